@@ -1,0 +1,87 @@
+// Finds the areas of glass that a design's lines enclose.
+import ../design/design { Design }
+import ../design/glass { Glass }
+import ../design/patch { Patch }
+import ../geometry/mesh { Edge, corners_of }
+import ../geometry/point { Bounds, Point, bounds_of }
+import ../geometry/shape { Ring, Shape, area_of, encloses, simplified }
+
+// One connected area of one patch. Its rim is its first ring. Two regions that touch have the very
+// same edges there, in opposite directions.
+pub data Region { rings: List<List<Edge>>, glass: Glass }
+
+pub fn Region.edges(self) -> List<Edge> { @rings.flatten() }
+
+pub fn Region.shape(self) -> Shape {
+  rings = @rings.map(ring => simplified(corners_of(ring), 0.012))
+  Shape { rings: rings.into_filtered(ring => not ring.is_empty()) }
+}
+
+pub fn of(design: Design) -> List<Region> {
+  ground = Patch { outline: design.frame.field(), glass: design.frame.ground }
+  inside_border = [ground] + design.motif_patches()
+  patches = inside_border + design.frame.border_tiles()
+  outlines = mesh.of(patches.map(patch => patch.outline))
+  rings = outlines.map(edges => corners_of(edges))
+  stack = Stack {
+    rings,
+    bounds: rings.map(ring => bounds_of(ring)),
+    first_tile: inside_border.size,
+  }
+
+  var regions = List<Region>()
+  for i, edges in stack.showing_edges(outlines.flatten()) {
+    regions.append(enclosed_by(edges, patches[i].glass))
+  }
+
+  regions
+}
+
+// The patches from back to front: the ground, the motifs' patches, and then the border's tiles.
+type Stack { rings: List<Ring>, bounds: List<Bounds>, first_tile: Int }
+
+fn Stack.covers(self, patch: Int, point: Point) -> Bool {
+  @bounds[patch].has(point) and encloses(@rings[patch], point)
+}
+
+// The patch that shows at a point. The motifs only show over the ground.
+fn Stack.top_at(self, point: Point) -> Int? {
+  (first, last) = if @covers(0, point) { (0, @first_tile) } else { (@first_tile, @rings.size) }
+  for patch in reverse first..last {
+    if @covers(patch, point) { return patch }
+  }
+
+  none
+}
+
+// For each patch, the edges round the parts of it that show.
+fn Stack.showing_edges(self, edges: [Edge]) -> List<List<Edge>> {
+  var showing = List.filled(@rings.size, List<Edge>()), seen = Set<(Int, Int)>()
+  for edge in edges {
+    if seen.has(edge.key()) or seen.has(edge.reverse_key()) { continue }
+    seen.add(edge.key())
+    back = edge.reversed()
+    (right, left) = (@top_at(edge.just_right()), @top_at(back.just_right()))
+    if right == left { continue }
+    if right is some(patch) { showing[patch].push(edge) }
+    if left is some(patch) { showing[patch].push(back) }
+  }
+
+  showing
+}
+
+// Sorts the edges round some glass into separate regions, and gives each hole to the one it's in.
+pub fn enclosed_by(edges: [Edge], glass: Glass) -> List<Region> {
+  rings = mesh.rings_of(edges)
+  rims = rings.filter(ring => area(ring) > 0.0).sorted_by(ring => area(ring))
+  var regions = rims.map(rim => Region { rings: [rim], glass })
+  for hole in rings.filter(ring => area(ring) < 0.0) {
+    owner = rims.find_where(rim => encloses(corners_of(rim), hole[0].just_right()))
+      else panic("a hole is outside every rim")
+    regions[owner].rings.push(hole)
+  }
+
+  regions
+}
+
+fn area(ring: [Edge]) -> F64 { area_of(corners_of(ring)) }
