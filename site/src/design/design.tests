@@ -28,3 +28,9 @@ test "a sunburst at full reach covers each corner of the window once" (frame: Fr
   corner = at(each(-0.5, 0.5) * frame.size().x, each(-0.5, 0.5) * frame.size().y) + at(0.0123, 0.0)
   expect patches.count(patch => encloses(flatten(patch.outline), corner)) == 1
 }
+
+test "a wide ray with a short point isn't turned inside out" {
+  sun = Motif { kind: :sunburst, size: 30, count: 3, rows: 3, point: 1, reach: 10 }
+  patches = (Design { motifs: [sun] }).motif_patches()
+  expect patches.all(patch => area_of(flatten(patch.outline)) > 0.0)
+}

@@ -71,6 +71,13 @@ fn Fan.across(self, ray: Int, distance: F64) -> Arc {
 fn Fan.point(self, ray: Int, base_distance: F64) -> List<Arc> {
   base = @across(ray, base_distance)
   tip = @center + polar(@radius, @angle(ray, @radius) + @step / 2.0)
-  sweep = @side(ray, base_distance, @radius).sweep
-  [Arc { from: base.from, to: tip, sweep }, Arc { from: tip, to: base.to, sweep: -sweep }]
+  curl = @side(ray, base_distance, @radius).sweep
+
+  // The sides of a short, wide point have to bulge, or they'd cut into the ray below.
+  least_out = 2.0 * base.heading_at(base.from).turn_to(tip - base.from)
+  least_back = 2.0 * (base.to - tip).turn_to(base.heading_at(base.to))
+  [
+    Arc { from: base.from, to: tip, sweep: max(curl, least_out) },
+    Arc { from: tip, to: base.to, sweep: max(-curl, least_back) },
+  ]
 }
