@@ -1,0 +1,38 @@
+import ./point { at, polar }
+import ./samples { block, pierced, polygon, ring }
+
+test "a block loses the distance from each side, until nothing is left" {
+  expect of(block(50, 20), 1.0).shape.area().is_near(48.0 * 18.0, 0.001)
+  expect of(block(50, 20), 9.0).shape.area().is_near(32.0 * 2.0, 0.001)
+  expect of(block(50, 20), 10.1).shape.rings.is_empty()
+}
+
+test "a hole grows, and an inward corner is rounded" {
+  expect of(pierced(20.0), 5.0).shape.area().is_near(8100.0 - 1963.5, 5.0)
+  elbow = polygon([(0, 0), (60, 0), (60, 30), (30, 30), (30, 60), (0, 60)])
+  expect of(elbow, 5.0).shape.area().is_near(1600.0 + 25.0 - 19.6, 0.1)
+  expect of(elbow, 5.0).pinches.is_empty()
+}
+
+test "an hourglass pinches once, at its waist" {
+  hourglass = polygon([(0, 0), (60, 0), (34, 50), (60, 100), (0, 100), (26, 50)])
+  expect of(hourglass, 3.9).pinches.is_empty()
+  [pinch] = of(hourglass, 4.1).pinches else panic("there isn't just one pinch")
+  expect pinch.distance(at(30.0, 50.0)) < 0.1
+}
+
+type Spike = Int where 8 <= it <= 60
+
+test "a star's inset holds just the points that are far enough inside it" (spikes: List<Spike>) {
+  radii = [30, 50, 20] + spikes.first_items(20).list()
+  step = 2.0 * pi / F64(radii.size)
+  star = Shape { rings: [List.filled_by(radii.size, i => polar(F64(radii[i]), step * F64(i)))] }
+  inset = of(star, 3.0).shape
+  for x in -20..=20 {
+    for y in -20..=20 {
+      point = at(F64(x), F64(y)) * 2.93
+      depth = if star.has(point) { star.clearance(point) } else { 0.0 }
+      if (depth - 3.0).abs() > 0.05 { expect inset.has(point) == (depth > 3.0) }
+    }
+  }
+}
