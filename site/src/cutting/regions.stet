@@ -13,7 +13,7 @@ pub data Region { rings: List<List<Edge>>, glass: Glass }
 pub fn Region.edges(self) -> List<Edge> { @rings.flatten() }
 
 pub fn Region.shape(self) -> Shape {
-  rings = @rings.map(ring => simplified(corners_of(ring), 0.012))
+  rings = @rings.map(ring => simplified(corners_of(ring), 0.03))
   Shape { rings: rings.into_filtered(ring => not ring.is_empty()) }
 }
 

@@ -1,0 +1,141 @@
+// Makes a piece's template, and checks it against the limits.
+import ../design/limits { Limits, Skill, max_taper }
+import ../geometry/inset
+import ../geometry/point { Point }
+import ../geometry/shape { Shape, edge_of, turn_at }
+import ./stretches { Step, breaks_round, stays_within }
+
+pub table Flaw | label: Str           | is_of_width: Bool {
+  sliver       | "Sliver"             | true
+  waist        | "Narrow waist"       | true
+  needle       | "Long thin point"    | true
+  hole         | "Hole"               | false
+  notch        | "Sharp notch"        | false
+  tight        | "Tight inward curve" | false
+  deep         | "Deep inward curve"  | false
+}
+
+pub data Fault { flaw: Flaw, place: Point }
+
+// The outline runs along the middle of the lead. The template is the glass itself, and is what the
+// faults are found in.
+pub data Inspection { outline: Shape, template: Shape, faults: List<Fault> }
+
+pub fn Inspection.has(self, flaw: Flaw) -> Bool { @faults.any(fault => fault.flaw == flaw) }
+pub fn Inspection.width_faults(self) -> Int { @faults.count(fault => fault.flaw.is_of_width) }
+
+pub fn inspect(outline: Shape, limits: Limits) -> Inspection {
+  claim identical(result.outline, outline)
+  claim if result.faults.is_empty() { keeps_curve_limits(result.template, limits.skill) }
+
+  glass = inset.of(outline, limits.lead.gap / 2.0)
+  curves = curve_faults(glass.shape, limits.skill)
+  Inspection {
+    outline,
+    template: glass.shape,
+    faults: width_faults(outline, glass, limits) + curves,
+  }
+}
+
+// The core of a piece is everywhere that the middle of a circle of the least width can go. A sliver
+// has no core, a waist pinches it, and a needle reaches far out from it.
+fn width_faults(outline: Shape, glass: inset.Inset, limits: Limits) -> List<Fault> {
+  radius = F64(limits.skill.min_width) / 2.0
+  core = inset.of(outline, limits.lead.gap / 2.0 + radius)
+  if core.shape.rings.is_empty() {
+    bounds = outline.bounds()
+    return [Fault { flaw: :sliver, place: bounds.low.halfway_to(bounds.high) }]
+  }
+
+  waists = if core.pinches.is_empty() { glass.pinches } else { core.pinches }
+  tips = glass.shape.rings.flat_map(ring => far_tips(ring, core.shape, radius + max_taper))
+  waists.map(place => Fault { flaw: :waist, place })
+    + tips.map(place => Fault { flaw: :needle, place })
+}
+
+// The corners that are beyond `reach` from the core, and further than those on either side.
+fn far_tips(ring: [Point], core: Shape, reach: F64) -> List<Point> {
+  landmarks = core.points()
+  distances = ring.map(point => {
+    is_near = landmarks.any(landmark => landmark.distance(point) <= reach)
+    if is_near { 0.0 } else { core.clearance(point) }
+  })
+
+  var tips = List<Point>()
+  for i, distance in distances {
+    (before, after) = (distances[(i + ring.size - 1) % ring.size], distances[(i + 1) % ring.size])
+    if distance > reach and distance >= before and distance >= after { tips.push(ring[i]) }
+  }
+
+  tips
+}
+
+// The template has no hole, and no stretch of its edge turns inward too tightly or too far.
+pub spec fn keeps_curve_limits(template: Shape, skill: Skill) -> Bool {
+  template.rings.size <= 1 and every ring in template.rings { is_gentle(ring, skill) }
+}
+
+spec fn is_gentle(ring: [Point], skill: Skill) -> Bool {
+  stays_within(turns_beyond_radius(ring, skill), skill.max_corner * 1000)
+    and stays_within(inward_turns(ring), skill.max_bay * 1000)
+}
+
+fn curve_faults(template: Shape, skill: Skill) -> List<Fault> {
+  claim result.is_empty() == keeps_curve_limits(template, skill)
+
+  var faults = List<Fault>()
+  for i, ring in template.rings {
+    if i > 0 { faults.push(Fault { flaw: :hole, place: ring[0] }) }
+    faults.append(bends_in(ring, skill))
+  }
+
+  faults
+}
+
+fn bends_in(ring: [Point], skill: Skill) -> List<Fault> {
+  claim result.is_empty() == is_gentle(ring, skill)
+
+  tight = breaks_round(turns_beyond_radius(ring, skill), skill.max_corner * 1000)
+    .map(step => tight_fault(ring, step / 2))
+  deep = breaks_round(inward_turns(ring), skill.max_bay * 1000)
+    .map(corner => Fault { flaw: :deep, place: ring[corner] })
+  spaced_out(tight + deep)
+}
+
+// Making room for the lead rounds a notch off, so a notch is known by its very short edges.
+fn tight_fault(ring: [Point], corner: Int) -> Fault {
+  (before, after) = (edge_of(ring, (corner + ring.size - 1) % ring.size), edge_of(ring, corner))
+  is_notch = min(before.length(), after.length()) < 0.5
+  Fault { flaw: if is_notch { :notch } else { :tight }, place: ring[corner] }
+}
+
+// One notch can break a limit several times over, and it should count once.
+fn spaced_out(faults: [Fault]) -> List<Fault> {
+  claim result.is_empty() == faults.is_empty()
+
+  var kept = List<Fault>()
+  for i, fault in faults {
+    invariant kept.is_empty() == (i == 0)
+
+    if kept.all(other => other.place.distance(fault.place) > 3.0) { kept.push(fault) }
+  }
+
+  kept
+}
+
+fn inward_turns(ring: [Point]) -> List<Step> {
+  List.filled_by(ring.size, i => millidegrees(-turn_at(ring, i)))
+}
+
+// Each corner's inward turn, and then, to take away from it, the turn that the next edge's length
+// would allow at the least radius.
+fn turns_beyond_radius(ring: [Point], skill: Skill) -> List<Step> {
+  List.filled_by(2 * ring.size, step => {
+    if step % 2 == 0 { return millidegrees(-turn_at(ring, step / 2)) }
+    millidegrees(-edge_of(ring, step / 2).length() / F64(skill.min_radius))
+  })
+}
+
+fn millidegrees(radians: F64) -> Step {
+  (radians.to_degrees() * 1000.0).round().to_int_clamped(-1_000_000_000, 1_000_000_000)
+}
