@@ -1,0 +1,102 @@
+// Absorbs the regions that are too small to cut into their neighbors.
+import ../design/limits { Limits }
+import ../geometry/inset
+import ../geometry/mesh { Edge }
+import ../geometry/shape { Shape }
+import ./inspection { Inspection, inspect }
+import ./regions { Region, enclosed_by }
+
+// Where two lines run together, rounding leaves specks between them. Below this many square
+// millimeters they're absorbed like any sliver, but aren't worth a mention.
+const least_visible_area = 2.0
+
+pub data Checked { region: Region, inspection: Inspection }
+
+// `slivers` has the outline that each one had before it was absorbed.
+pub data Outcome { kept: List<Checked>, slivers: List<Shape> }
+
+pub fn absorb(regions: [Region], limits: Limits) -> Outcome {
+  var board = Board(regions, limits), slivers = List<Shape>()
+
+  // The smallest is last, and so goes first.
+  var waiting = List.filled_by(regions.size, i => i).sorted_by(i => -regions[i].shape().area())
+  while waiting.pop() is some(index) {
+    sliver = board.regions[index] else continue
+    if not is_sliver(sliver.inspection, limits) { continue }
+    outline = copy sliver.inspection.outline
+    grown = board.give_away(index) else continue
+    waiting.push(grown)
+    if outline.area() >= least_visible_area { slivers.push(outline) }
+  }
+
+  Outcome { kept: board.regions.filter_map(checked => checked), slivers }
+}
+
+// A region that's too narrow in one place also counts, if it's nowhere twice the least width.
+fn is_sliver(inspection: Inspection, limits: Limits) -> Bool {
+  if inspection.width_faults() == 0 { return false }
+  inset.of(inspection.outline, limits.lead.gap / 2.0 + F64(limits.skill.min_width)).shape.rings
+    .is_empty()
+}
+
+fn checked(region: Region, limits: Limits) -> Checked {
+  Checked { region, inspection: inspect(region.shape(), limits) }
+}
+
+// A region is none once it has been absorbed. `owners` says which region is on each edge's right.
+type Board { regions: List<Checked?>, owners: Map<(Int, Int), Int>, limits: Limits }
+
+// One way to be rid of a sliver.
+type Merger { neighbor: Int, merged: Checked, new_faults: Int, shared_length: F64 }
+
+fn Board.new(regions: [Region], limits: Limits) -> Board {
+  var owners = Map<(Int, Int), Int>()
+  for i, region in regions {
+    for edge in region.edges() { owners[edge.key()] = i }
+  }
+
+  Board { regions: regions.map(region => some(checked(region, limits))), owners, limits }
+}
+
+fn Board.at(self, index: Int) -> read Checked {
+  @regions[index] else panic("an absorbed region still owns an edge")
+}
+
+// Gives a sliver to the neighbor that it harms least, or else the one that it touches most. Returns
+// that neighbor, or none if the sliver is the whole window.
+fn Board.give_away(edit self, sliver: Int) -> Int? {
+  edges = @at(sliver).region.edges()
+  var mergers = List<Merger>()
+  for neighbor, shared_length in @neighbors(edges) {
+    merged = checked(union(@at(sliver).region, @at(neighbor).region), @limits)
+    new_faults = merged.inspection.faults.size - @at(neighbor).inspection.faults.size
+    mergers.push(Merger { neighbor, merged, new_faults, shared_length })
+  }
+
+  best = try mergers.min_by(merger => (merger.new_faults, -merger.shared_length))
+  for edge in edges { @owners[edge.key()] = best.neighbor }
+  @regions[best.neighbor] = best.merged
+  @regions[sliver] = none
+  best.neighbor
+}
+
+// The regions across these edges, with the length that each one shares.
+fn Board.neighbors(self, edges: [Edge]) -> Map<Int, F64> {
+  var lengths = Map<Int, F64>()
+  for edge in edges {
+    neighbor = @owners.get(edge.reverse_key()) else continue
+    lengths.get_or_insert(neighbor, 0.0) += edge.segment().length()
+  }
+
+  lengths
+}
+
+// The edges that the two share vanish, and the larger one's glass is used for both.
+fn union(a: Region, b: Region) -> Region {
+  edges = a.edges() + b.edges()
+  keys = Set.of(edges.map(edge => edge.key()))
+  glass = if a.shape().area() > b.shape().area() { a.glass } else { b.glass }
+  [merged] = enclosed_by(edges.filter(edge => not keys.has(edge.reverse_key())), glass)
+    else panic("two neighbors didn't make one region")
+  merged
+}
