@@ -1,0 +1,55 @@
+import ./point { at, polar }
+import ./samples { block, pierced, polygon }
+
+fn areas(shapes: [Shape]) -> List<Int> {
+  shapes.map(shape => shape.area().round().to_int_clamped())
+}
+
+fn cut_from(shape: Shape, from: Point, heading: Point, bend: F64 = 0.0) -> Cut {
+  along(shape, Course { from, heading, bend }) else panic("the course doesn't cut the shape")
+}
+
+test "a straight cut parts an elbow at its inward corner" {
+  elbow = polygon([(0, 0), (60, 0), (60, 20), (30, 20), (30, 70), (0, 70)])
+  cut = cut_from(elbow, at(30.0, 20.0), at(-1.0, 0.0))
+  expect cut.length().is_near(30.0, 1e-9)
+  expect areas(cut.parts(elbow)) == [1200, 1500]
+}
+
+test "a curved cut follows its circle, and says how it would go on" {
+  cut = cut_from(block(100, 100), at(20.0, 0.0), at(0.0, 1.0), bend: 1.0 / 20.0)
+  expect cut.path.all(point => point.length().is_near(20.0, 0.05))
+  expect cut.onward.heading.distance(at(-1.0, 0.0)) < 0.01
+  expect areas(cut.parts(block(100, 100))) == [313, 9687]
+}
+
+test "a course that starts elsewhere, leads out or runs along an edge cuts nothing" {
+  (from, heading) = each(
+    (at(50.0, 50.0), at(0.0, 1.0)),
+    (at(50.0, 0.0), at(0.0, -1.0)),
+    (at(50.0, 0.0), at(1.0, 0.0)),
+    (at(0.0, 0.0), at(0.0, 1.0)),
+  )
+  expect along(block(100, 100), Course { from, heading }) is none
+}
+
+test "one cut opens a ring of glass, and a second parts it" {
+  [opened] = cut_from(pierced(20.0), at(50.0, 30.0), at(0.0, -1.0)).parts(pierced(20.0))
+    else panic("the ring fell apart")
+  expect opened.rings.size == 1 and areas([opened]) == areas([pierced(20.0)])
+  expect areas(cut_from(opened, at(50.0, 70.0), at(0.0, 1.0)).parts(opened)) == [4373, 4373]
+}
+
+test "a cut loses no glass, and leaves a hole with the part that it's in" (
+  x: u8,
+  aim: u8,
+  bend: i8,
+) {
+  shape = pierced(20.0)
+  from = at(F64(x) / 2.55, 0.0)
+  course = Course { from, heading: polar(1.0, F64(aim) / 81.0), bend: F64(bend) / 2000.0 }
+  cut = along(shape, course) else return
+  parts = cut.parts(shape)
+  expect parts.sum(part => part.area()).is_near(shape.area(), 1.0)
+  expect parts.all(part => part.area() > 0.0 and not part.has(at(50.0, 50.0)))
+}
