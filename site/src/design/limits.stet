@@ -25,5 +25,5 @@ pub table Lead | label: Str    | gap: F64 | face: F64 {
 
 pub Lead is Json
 
-pub data Limits { skill: Skill = :practiced, lead: Lead = :narrow }
+pub data Limits { skill: Skill = :practiced, lead: Lead = :narrow, allows_crosscuts: Bool = true }
 pub Limits is Json

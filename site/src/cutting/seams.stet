@@ -1,0 +1,112 @@
+// Chooses the seam that splits a troublesome piece.
+import ../design/limits { Limits }
+import ../geometry/cut { Course, Cut }
+import ../geometry/mesh { Edge }
+import ../geometry/shape { Shape, edge_of, turn_at }
+import ./inspection { Inspection, inspect }
+import ./regions { Region }
+
+// A continuation carries on a line that stops at the piece's edge. A crosscut leaves an inward
+// curve at a right angle, and is only for when there's no line to carry on.
+pub type Style = continuation | crosscut
+
+// `lead` is the seam's length, to the nearest millimeter.
+pub data Seam { style: Style, cut: Cut, lead: Int }
+
+// Where the design's lines stop, and how each was heading.
+pub fn loose_ends(regions: [Region]) -> List<Course> {
+  var ends = Map<(Int, Int), Course>()
+  for ring in regions.flat_map(region => region.rings) {
+    for line in ring.chunks_by(edge => edge.arc) {
+      // A scrap of a line is lost under the solder, so there's nothing there for the eye to follow.
+      if line.sum(edge => edge.segment().length()) < 2.0 { continue }
+      for edge in [line[0].reversed(), line[line.size - 1]] { ends[edge.key()] = beyond(edge) }
+    }
+  }
+
+  ends.values()
+}
+
+fn beyond(edge: Edge) -> Course {
+  Course { from: edge.to, heading: edge.arc.heading_at(edge.to), bend: edge.arc.bend() }
+}
+
+// Each line can go on round its own circle, straighten out, or swing the other way like an S.
+pub fn continuations(outline: Shape, ends: [Course]) -> List<Seam> {
+  claim every seam in result { seam.style == :continuation }
+
+  near = outline.bounds().grown(1.0)
+  courses = ends.filter(end => near.has(end.from)).flat_map(end => {
+    if end.bend == 0.0 { return [end] }
+    [end, Course { ..end, bend: 0.0 }, Course { ..end, bend: -end.bend }]
+  })
+
+  // Of two seams that tie, the earlier wins. This order has them lean the same way round a flower.
+  seams_along(outline, courses.sorted_by(course => course.bend < 0.0), :continuation)
+}
+
+// A crosscut starts from each inward corner, and from every few millimeters of an inward curve.
+pub fn crosscuts(outline: Shape) -> List<Seam> {
+  var courses = List<Course>()
+  for ring in outline.rings {
+    for i, from in ring {
+      turn = turn_at(ring, i)
+      is_crowded = courses.last() is some(last) and last.from.distance(from) < 4.0
+      if turn >= 0.0 or (turn > -0.2 and is_crowded) { continue }
+      heading = edge_of(ring, i).span().unit().right().rotated(-turn / 2.0)
+      courses.push(Course { from, heading })
+    }
+  }
+
+  seams_along(outline, courses, :crosscut)
+}
+
+fn seams_along(outline: Shape, courses: [Course], style: Style) -> List<Seam> {
+  claim every seam in result { seam.style == style }
+
+  courses
+    .filter_map(course => cut.along(outline, course))
+    .map(found => Seam { style, cut: found, lead: found.length().round().to_int_clamped() })
+}
+
+pub fn Seam.parts(self, piece: Inspection, limits: Limits) -> List<Inspection> {
+  @cut.parts(piece.outline).map(outline => inspect(outline, limits))
+}
+
+// A seam works if it leaves fewer faults, with no sliver and no more narrow places than there were.
+pub fn Seam.works(self, piece: Inspection, limits: Limits) -> Bool {
+  parts = @parts(piece, limits)
+  not parts.is_empty()
+    and not parts.any(part => part.has(:sliver))
+    and parts.sum(part => part.width_faults()) <= piece.width_faults()
+    and parts.sum(part => part.faults.size) < piece.faults.size
+}
+
+// Of the seams that work, the one that adds the least lead.
+pub fn least_lead(seams: [Seam], piece: Inspection, limits: Limits) -> Seam? {
+  claim if result is some(chosen) { chosen.works(piece, limits) }
+  claim if result is some(chosen) {
+    any seam in seams { identical(seam, chosen) }
+  }
+
+  claim every seam in seams {
+    if seam.works(piece, limits) { result is some(chosen) and chosen.lead <= seam.lead }
+  }
+
+  // Trying a seam is slow, so this stops at the first that works.
+  seams.sorted_by(seam => seam.lead).first_where(seam => seam.works(piece, limits))
+}
+
+// The seam to add to a piece, if any would help.
+pub fn choose(piece: Inspection, ends: [Course], limits: Limits) -> Seam? {
+  claim if result is some(chosen) { chosen.works(piece, limits) }
+  claim if result is some(chosen) { chosen.style == :continuation or limits.allows_crosscuts }
+  claim every seam in continuations(piece.outline, ends) {
+    if seam.works(piece, limits) {
+      result is some(chosen) and chosen.style == :continuation and chosen.lead <= seam.lead
+    }
+  }
+
+  if least_lead(continuations(piece.outline, ends), piece, limits) is some(seam) { return seam }
+  if limits.allows_crosscuts { least_lead(crosscuts(piece.outline), piece, limits) } else { none }
+}

@@ -1,0 +1,52 @@
+import ../design/design { Design }
+import ../design/motif { Motif }
+import ../geometry/point { at }
+import ../geometry/samples { pierced, polygon }
+
+// An L, with an arm across the top and a leg down the left, and the two lines that meet inside it.
+fn elbow(leg: Int, arm: Int) -> (Inspection, List<Course>) {
+  outline = polygon([(0, 0), (200, 0), (200, arm), (leg, arm), (leg, 200), (0, 200)])
+  from = at(F64(leg), F64(arm))
+  ends: List<Course> = [
+    Course { from, heading: at(-1.0, 0.0) },
+    Course { from, heading: at(0.0, -1.0) },
+  ]
+  (inspect(outline, Limits {}), ends)
+}
+
+test "of the two lines that could cure a notch, the shorter is carried on" {
+  (leg, arm, end) = each((30, 50, at(0.0, 50.0)), (50, 30, at(50.0, 0.0)))
+  (piece, ends) = elbow(leg, arm)
+  seam = choose(piece, ends, Limits {}) else panic("no seam was chosen")
+  expect seam.style == :continuation and seam.lead == 30
+  expect seam.cut.end.point.distance(end) < 1e-6
+  expect seam.parts(piece, Limits {}).all(part => part.faults.is_empty())
+}
+
+test "a shorter seam that cures nothing is passed over" {
+  (piece, ends) = elbow(30, 50)
+  across_a_corner = Course { from: at(182.0, 0.0), heading: at(1.0, 1.0).unit() }
+  expect continuations(piece.outline, [across_a_corner]).map(seam => seam.lead) == [25]
+  expect choose(piece, ends + [across_a_corner], Limits {})?.lead == 30
+}
+
+test "a shorter seam that would leave a sliver is passed over" {
+  outline = polygon([(0, 0), (200, 0), (200, 50), (30, 50), (30, 55), (0, 55)])
+  (_, ends) = elbow(30, 50)
+  expect choose(inspect(outline, Limits {}), ends, Limits {})?.lead == 50
+}
+
+test "with no line to carry on, it takes a crosscut, if those are allowed" {
+  piece = inspect(pierced(20.0), Limits {})
+  seam = choose(piece, [], Limits {}) else panic("no seam was chosen")
+  expect seam.style == :crosscut and seam.lead == 30
+  expect choose(piece, [], Limits { allows_crosscuts: false }) is none
+}
+
+test "a petal's sides go on from its tip, round their own circles" {
+  found = regions.of(Design { motifs: [Motif { kind: :flower, size: 20, count: 4, point: 100 }] })
+  at_tip = loose_ends(found).filter(end => end.from.distance(at(0.0, -90.0)) < 0.01)
+  [one, other] = at_tip else panic("two lines should end at a tip")
+  expect one.heading.y < 0.0 and one.heading.x.is_near(-other.heading.x, 1e-3)
+  expect one.bend != 0.0 and one.bend.is_near(-other.bend, 1e-9)
+}
