@@ -35,8 +35,7 @@ fn beyond(edge: Edge) -> Course {
 pub fn continuations(outline: Shape, ends: [Course]) -> List<Seam> {
   claim every seam in result { seam.style == :continuation }
 
-  near = outline.bounds().grown(1.0)
-  courses = ends.filter(end => near.has(end.from)).flat_map(end => {
+  courses = ends.flat_map(end => {
     if end.bend == 0.0 { return [end] }
     [end, Course { ..end, bend: 0.0 }, Course { ..end, bend: -end.bend }]
   })

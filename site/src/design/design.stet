@@ -2,6 +2,7 @@
 import json { Json }
 import ./flower
 import ./frame { Frame }
+import ./limits { Limits }
 import ./motif { Motif }
 import ./patch { Patch }
 import ./sunburst
@@ -9,7 +10,7 @@ import ./sunburst
 pub const max_motifs = 8
 
 // The motifs go from back to front.
-pub data Design { frame: Frame = Frame {}, motifs: List<Motif> = [] }
+pub data Design { frame: Frame = Frame {}, motifs: List<Motif> = [], limits: Limits = Limits {} }
   where motifs.size <= max_motifs
 
 pub Design is Json

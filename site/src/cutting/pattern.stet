@@ -1,0 +1,95 @@
+// The whole job: from a design to numbered pieces, each with its template and its verdict.
+import ../design/design { Design }
+import ../design/glass { Glass }
+import ../design/limits { Limits }
+import ../geometry/middle
+import ../geometry/point { Point }
+import ../geometry/shape { Shape }
+import ./inspection { Fault, inspect, keeps_curve_limits }
+import ./mending { Mend, Pane }
+import ./regions
+import ./slivers
+
+// The pieces are numbered like lines of text, in bands this many millimeters deep.
+const band_depth = 50.0
+
+// `outline` runs along the middle of the lead, and `template` is the glass inside it.
+pub data Piece {
+  key number: Int,
+  glass: Glass,
+  outline: Shape,
+  template: Shape,
+  faults: List<Fault>,
+  middle: Point,
+}
+
+pub fn Piece.is_flagged(self) -> Bool { not @faults.is_empty() }
+
+// A piece carries the template and the faults that an inspection of its outline gives.
+spec fn is_inspected(piece: Piece, limits: Limits) -> Bool {
+  found = inspect(piece.outline, limits)
+  identical(piece.template, found.template) and identical(piece.faults, found.faults)
+}
+
+pub type Pattern {
+  pub readonly design: Design,
+  pub readonly pieces: List<Piece>,
+  pub readonly mends: List<Mend>,
+  pub readonly slivers: List<Shape>,
+}
+  claim every i, piece in @pieces { piece.number == i + 1 }
+  claim every piece in @pieces { is_inspected(piece, @design.limits) }
+
+  // Nobody is handed a curve that's beyond her, without a warning.
+  claim every piece in @pieces {
+    piece.is_flagged() or keeps_curve_limits(piece.template, @design.limits.skill)
+  }
+
+pub fn Pattern.new(design: Design) -> Pattern {
+  claim identical(result.design, design)
+
+  absorbed = slivers.absorb(regions.of(design), design.limits)
+  mended = mending.mend(absorbed.kept, design.limits)
+  pieces = numbered(mended.panes, design.limits)
+  Pattern { design, pieces, mends: mended.mends, slivers: absorbed.slivers }
+}
+
+// Each piece is inspected afresh here, so its verdict doesn't depend on the steps that shaped it.
+fn numbered(panes: [Pane], limits: Limits) -> List<Piece> {
+  claim result.size == panes.size
+  claim every i, piece in result {
+    piece.number == i + 1
+      and is_inspected(piece, limits)
+      and (piece.is_flagged() or keeps_curve_limits(piece.template, limits.skill))
+  }
+
+  in_order = panes
+    .map(pane => (pane, middle.of(pane.inspection.template)))
+    .sorted_by(((_, place)) => ((place.y / band_depth).round(), place.x))
+
+  var pieces = List<Piece>()
+  for i, (pane, place) in in_order {
+    found = inspect(pane.inspection.outline, limits)
+    pieces.push(Piece {
+      number: i + 1,
+      glass: pane.glass,
+      outline: found.outline,
+      template: found.template,
+      faults: found.faults,
+      middle: place,
+    })
+  }
+
+  pieces
+}
+
+pub fn Pattern.piece(self, number: Int) -> read Piece? { @pieces.get(number - 1) }
+pub fn Pattern.flagged(self) -> List<Piece> { @pieces.filter(piece => piece.is_flagged()) }
+
+// In millimeters. A line inside the window is on two pieces' outlines, and the rim is on one.
+pub fn Pattern.lead_length(self) -> F64 {
+  rim = @design.frame.edge().sum(arc => arc.length())
+  (@pieces.sum(piece => piece.outline.perimeter()) + rim) / 2.0
+}
+
+pub fn Pattern.seam_length(self) -> Int { @mends.sum(mend => mend.seam.lead) }

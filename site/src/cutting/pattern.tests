@@ -1,0 +1,62 @@
+import ../design/frame { Frame }
+import ../design/motif { Motif }
+import ../geometry/arc { flatten }
+import ../geometry/point { at }
+import ../geometry/shape { area_of, encloses }
+
+const bare = Frame { outline: :panel, width: 400, tallness: 100, border: 0 }
+
+test "an empty window is one piece, with lead all round" {
+  pattern = Pattern(Design { frame: bare })
+  expect pattern.pieces.size == 1 and pattern.mends.is_empty() and pattern.flagged().is_empty()
+  expect pattern.lead_length().is_near(1600.0, 0.01)
+}
+
+test "a star's four points are each carried on to the frame" {
+  star = Motif { kind: :flower, count: 4, point: 100, fullness: 0, heart: 0 }
+  pattern = Pattern(Design { frame: bare, motifs: [star] })
+  expect pattern.pieces.size == 8 and pattern.flagged().is_empty()
+
+  // A side runs from (16.1, 16.1) to (100, 0), so it takes 101.8 mm to go 100 further across.
+  expect pattern.mends.map(mend => mend.seam.lead) == [102, 102, 102, 102]
+  expect pattern.lead_length().is_near(1600.0 + 4.0 * (22.78 + 2.0 * 85.42 + 101.83), 0.2)
+}
+
+// These tests take nothing from the code that makes a pattern, but measure what comes out.
+test "the templates cover the window once, with a gap for the lead" (
+  frame: Frame,
+  back: Motif,
+  front: Motif,
+  limits: Limits,
+) {
+  set_time_limit(300s)
+  pieces = Pattern(Design { frame, motifs: [back, front], limits }).pieces
+  window = flatten(frame.edge())
+  expect pieces
+    .sum(piece => piece.outline.area())
+    .is_near(area_of(window), area_of(window) / 1000.0)
+  for piece in pieces {
+    expect piece.template.has(piece.middle)
+    for corner in piece.template.points() {
+      expect piece.outline.has(corner)
+      expect piece.outline.clearance(corner).is_near(limits.lead.gap / 2.0, 0.02)
+    }
+  }
+
+  for i in 0..60 {
+    spot = at((F64(i) * 0.618).floor_mod(1.0) - 0.5, F64(i) / 60.0 - 0.493) * frame.size().x
+    under = pieces.count(piece => piece.template.has(spot))
+    is_in_lead = pieces.any(piece => piece.outline.clearance(spot) < limits.lead.gap / 2.0 + 0.1)
+    expect under == (if encloses(window, spot) { 1 } else { 0 }) or (is_in_lead and under == 0)
+  }
+}
+
+test "a seam's rivals are the longer seams that would have worked" {
+  // From the tip at (140, 0), both sides reach the frame in 61 mm. The other tips are further in,
+  // and the four lines between the points are further still.
+  star = Motif { kind: :flower, across: 60, count: 4, point: 100, fullness: 0, heart: 0 }
+  first = Pattern(Design { frame: bare, motifs: [star] }).mends[0]
+  expect first.seam.lead == 61
+  expect first.rivals(Limits {}).map(rival => rival.lead)
+    == [61, 102, 102, 102, 102, 143, 143, 203, 203, 260, 260]
+}
