@@ -47,53 +47,65 @@ pub fn Frame.size(self) -> Point {
   }
 }
 
-pub fn Frame.edge(self) -> List<Arc> { @outline.arcs(@size()) }
+pub fn Frame.edge(self) -> List<Arc> { @outline.arcs(@size(), 0.0) }
 
 // The outline of the part inside the border, where the flowers and rays show.
-pub fn Frame.field(self) -> List<Arc> { @tile_sides(@size() - 2.0 * F64(@border)) }
+pub fn Frame.field(self) -> List<Arc> { @tile_sides().map(((_, inner)) => inner) }
 
 pub fn Frame.border_tiles(self) -> List<Patch> {
   if @border == 0 { return [] }
-  (outer, inner) = (@tile_sides(@size()), @field())
-  List.filled_by(outer.size, i => Patch {
-    outline: [
-      outer[i],
-      line(outer[i].to, inner[i].to),
-      inner[i].reversed(),
-      line(inner[i].from, outer[i].from),
-    ],
-    glass: if i % 2 == 0 { @border_glass } else { @border_accent },
-  })
+  var tiles = List<Patch>()
+  for i, (outer, inner) in @tile_sides() {
+    tiles.push(Patch {
+      outline: [outer, line(outer.to, inner.to), inner.reversed(), line(inner.from, outer.from)],
+      glass: if i % 2 == 0 { @border_glass } else { @border_accent },
+    })
+  }
+
+  tiles
 }
 
-// The outline at some size, in one arc for each tile of the border.
-fn Frame.tile_sides(self, size: Point) -> List<Arc> {
-  edge = @edge()
-  var sides = List<Arc>()
-  for i, side in @outline.arcs(size) {
-    tiles = (edge[i].length() / border_tile_length).round().to_int_clamped(1, 100)
+// The outer and the inner side of each tile of the border.
+fn Frame.tile_sides(self) -> List<(Arc, Arc)> {
+  inner_sides = @outline.arcs(@size(), F64(@border))
+  var sides = List<(Arc, Arc)>()
+  for i, outer in @edge() {
+    inner = inner_sides[i]
+    tiles = (outer.length() / border_tile_length).round().to_int_clamped(1, 100)
     for tile in 0..tiles {
-      sides.push(side.part(F64(tile) / F64(tiles), F64(tile + 1) / F64(tiles)))
+      (start, end) = (F64(tile) / F64(tiles), F64(tile + 1) / F64(tiles))
+      inner_part = inner.part(opposite(outer, start, inner), opposite(outer, end, inner))
+      sides.push((outer.part(start, end), inner_part))
     }
   }
 
   sides
 }
 
-// The arcs run clockwise. An outline has the same number of them at any size.
-pub fn Outline.arcs(self, size: Point) -> List<Arc> {
-  half = size / 2.0
+// How far along the inner side a joint meets it. On a straight side the joints are square, apart
+// from the miters at its ends.
+fn opposite(outer: Arc, share: F64, inner: Arc) -> F64 {
+  if outer.sweep != 0.0 or share == 0.0 or share == 1.0 { return share }
+  span = inner.to - inner.from
+  (outer.point_at(share) - inner.from).dot(span) / span.dot(span)
+}
+
+// The outline of a window of this size, or a line that runs `inset` inside it. The arcs go
+// clockwise from the top, and their number doesn't depend on the size or the inset.
+pub fn Outline.arcs(self, size: Point, inset: F64) -> List<Arc> {
+  half = size / 2.0 - inset
+  (top, bottom) = (at(0.0, -half.y), at(0.0, half.y))
   right_side: List<Arc> = match self {
     :round => [around(Point {}, half.x, -pi / 2.0, 0.0), around(Point {}, half.x, 0.0, pi / 2.0)]
     :oval => oval_side(half)
-    :arch => arched_side(half, half.x)
-    :gothic => arched_side(half, min(0.866 * size.x, 0.7 * size.y))
-    :fanlight => [leaving(at(0.0, -half.y), at(1.0, 0.0), half)]
-    :panel => [line(at(half.x, -half.y), half)]
+    :arch => arched_side(size, size.x / 2.0, inset)
+    :gothic => arched_side(size, min(0.866 * size.x, 0.7 * size.y), inset)
+    :fanlight => [leaving(top, at(1.0, 0.0), half), line(half, bottom)]
+    :panel => lines_through([top, at(half.x, -half.y), half, bottom])
     :octagon => octagon_side(half)
   }
 
-  closed(right_side + right_side.reversed().map(arc => mirrored(arc)))
+  right_side + right_side.reversed().map(arc => mirrored(arc))
 }
 
 // The arc that sets off from one point in some direction, and reaches another.
@@ -105,16 +117,8 @@ fn mirrored(arc: Arc) -> Arc {
   Arc { from: at(-arc.to.x, arc.to.y), to: at(-arc.from.x, arc.from.y), sweep: arc.sweep }
 }
 
-// Fills each gap between the arcs with a straight line, such as a sill.
-fn closed(arcs: [Arc]) -> List<Arc> {
-  var outline = List<Arc>()
-  for i, arc in arcs {
-    outline.push(arc)
-    next = arcs[(i + 1) % arcs.size].from
-    if arc.to.distance(next) > 1e-6 { outline.push(line(arc.to, next)) }
-  }
-
-  outline
+fn lines_through(corners: [Point]) -> List<Arc> {
+  List.filled_by(corners.size - 1, i => line(corners[i], corners[i + 1]))
 }
 
 // A draftsman's oval, with two arcs to each quarter. They join smoothly at the center of the circle
@@ -130,17 +134,17 @@ fn oval_side(half: Point) -> List<Arc> {
   ]
 }
 
-fn arched_side(half: Point, rise: F64) -> List<Arc> {
-  spring = at(half.x, rise - half.y)
-  [leaving(spring, at(0.0, -1.0), at(0.0, -half.y)).reversed(), line(spring, half)]
+// The arch springs from the upright, `rise` below the top. An inset line shares its center.
+fn arched_side(size: Point, rise: F64, inset: F64) -> List<Arc> {
+  half = size / 2.0 - inset
+  radius = size.x / 4.0 + rise * rise / size.x - inset
+  spring = at(half.x, rise - size.y / 2.0)
+  apex = at(0.0, spring.y - (half.x * (2.0 * radius - half.x)).sqrt())
+  [leaving(spring, at(0.0, -1.0), apex).reversed()] + lines_through([spring, half, at(0.0, half.y)])
 }
 
 fn octagon_side(half: Point) -> List<Arc> {
   cut = 0.586 * min(half.x, half.y)
-  (upper, lower) = (at(half.x, cut - half.y), at(half.x, half.y - cut))
-  [
-    line(at(half.x - cut, -half.y), upper),
-    line(upper, lower),
-    line(lower, at(half.x - cut, half.y)),
-  ]
+  upper = [at(0.0, -half.y), at(half.x - cut, -half.y), at(half.x, cut - half.y)]
+  lines_through(upper + upper.reversed().map(corner => at(corner.x, -corner.y)))
 }
