@@ -1,26 +1,35 @@
+import icons { Icon }
+import widgets/menus
+import widgets/tooltips
 import ./design/gallery { Example }
-import ./geometry/svg
 import ./studio
-import ./views/sunlit
+import ./views/frame_panel { FramePanel }
+import ./views/stage { Stage }
 
 view Page() {
-  <main class="dark">
-    for example in Example.all {
-      <button on.click={studio.open(example)}>{example.label}</button>
-    }
-    if studio.pattern is some(pattern) {
-      <svg
-        viewBox={svg.view_box(sunlit.scene(pattern.design.frame))}
-        role="img"
-        aria-label="The window in sunlight"
-        style.height="700px"
-        style.width="100%"
-      >
-        <sunlit.Room pattern={pattern} daytime={-0.3}/>
-      </svg>
-      <p>
-        "{pattern.pieces.size} pieces, {pattern.flagged().size} flagged, {pattern.mends.size} seams"
-      </p>
-    }
-  </main>
+  <div class="workshop dark">
+    <Masthead/>
+    <main>
+      <Stage/>
+      <div class="panel design"><FramePanel/></div>
+    </main>
+    <tooltips.Tooltips/>
+  </div>
+}
+
+view Masthead() {
+  <header class="masthead">
+    <hgroup>
+      <h1>"A Window You Can Cut"</h1>
+      <p>"Turn the dials. Seams grow wherever the glass would be too hard to cut."</p>
+    </hgroup>
+    <div class="tools">
+      <menus.Menu aria-label="Examples">
+        view label() { <Icon name={icons.images}/> "Examples" }
+        for example in Example.all {
+          <menus.MenuItem on.click={studio.open(example)}>{example.label}</menus.MenuItem>
+        }
+      </menus.Menu>
+    </div>
+  </header>
 }

@@ -1,6 +1,7 @@
 // The page's state: the design that's being edited, and the pattern that was last made from it.
 import worker
 import ./cutting/pattern { Pattern }
+import ./design/frame { Frame }
 import ./design/gallery { Example }
 
 pub var design = Example.morning.design()
@@ -19,3 +20,5 @@ task make_patterns {
 }
 
 pub fn open(example: Example) { @design = example.design() }
+
+pub fn set_frame(frame: Frame) { @design.frame = frame }

@@ -1,0 +1,78 @@
+// A dial to turn by dragging. A slider that's hidden in it serves the keyboard and screen readers.
+import ../geometry/arc { around }
+import ../geometry/point { Point }
+import ../geometry/svg
+
+// A drag this many pixels long turns a dial from one stop to the other.
+const full_travel = 180.0
+
+pub data Scale { low: Int, high: Int, step: Int = 1 }
+
+// The setting that's some share of the whole scale away from another.
+fn Scale.moved(self, from: Int, share: F64) -> Int {
+  steps = (share * F64(@high - @low) / F64(@step)).round().to_int_clamped(-1000, 1000)
+  (from + steps * @step).clamp(@low, @high)
+}
+
+// In degrees from straight up.
+fn Scale.angle(self, setting: Int) -> F64 { 270.0 * F64(setting - @low) / F64(@high - @low) - 135.0 }
+
+fn track(from: F64, to: F64) -> Text {
+  if from == to { return "" }
+  svg.line(around(Point {}, 21.0, (from - 90.0).to_radians(), (to - 90.0).to_radians()).points())
+}
+
+type Grip { setting: Int, x: F64, y: F64 }
+
+// `on.turn` hears each new setting, and `on.release` that the dial has been let go.
+pub view Knob(label: Str, scale: Scale, setting: Int, reading: Str, on.turn: Int, on.release) {
+  var grip: Grip? = none
+
+  fn drag(event: PointerEvent) {
+    held = @grip else return
+    travel = event.client_x - held.x + held.y - event.client_y
+    turned = scale.moved(held.setting, travel / full_travel)
+    if turned != setting { on.turn(turned) }
+  }
+
+  fn release() {
+    @grip = none
+    on.release()
+  }
+
+  <label class="knob" class.held={@grip is not none}>
+    <span class="name">{label}</span>
+    <svg
+      viewBox="-24 -24 48 44"
+      aria-hidden="true"
+      on.pointerdown={
+        if event.button == 0 { @grip = Grip { setting, x: event.client_x, y: event.client_y } }
+      }
+      on.pointermove={drag(event)}
+      on.pointerup={release()}
+      on.pointercancel={release()}
+    >
+      <path class="track" d={track(-135.0, 135.0)}/>
+      <path class="travel" d={track(scale.angle(max(scale.low, 0)), scale.angle(setting))}/>
+      <circle class="rim" r="16"/>
+      <g transform="rotate({scale.angle(setting)})">
+        <circle class="knurl" r="15"/>
+        <circle class="cap" r="12.5"/>
+        <line class="pointer" y1="-4" y2="-11"/>
+      </g>
+    </svg>
+    <span class="reading" aria-hidden="true">{reading}</span>
+    <input
+      type="range"
+      class="sr-only"
+      aria-label={label}
+      aria-valuetext={reading}
+      min={scale.low}
+      max={scale.high}
+      step={scale.step}
+      value={setting}
+      on.input={on.turn(value)}
+      on.change={on.release()}
+    />
+  </label>
+}

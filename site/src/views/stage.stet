@@ -1,0 +1,30 @@
+// The middle of the page, which shows the window.
+import ../cutting/pattern { Pattern }
+import ../geometry/svg
+import ../studio
+import ./sunlit
+
+// In minutes since midnight.
+var time_of_day = 10 * 60
+
+pub view Stage() {
+  <section class="stage" aria-label="Preview" aria-busy={not studio.is_current}>
+    if studio.pattern is some(pattern) {
+      <Sunlight pattern={pattern}/>
+    } else {
+      <p class="waiting">"Finding the pieces…"</p>
+    }
+  </section>
+}
+
+view Sunlight(pattern: Pattern) {
+  <svg class="room" viewBox={svg.view_box(sunlit.scene(pattern.design.frame))} role="img" aria-label="The window in sunlight">
+    <sunlit.Room pattern={pattern} daytime={F64(@time_of_day - 12 * 60) / 360.0}/>
+  </svg>
+  <footer>
+    <label class="daytime">
+      "Sun at {@time_of_day / 60}:{(@time_of_day % 60).zero_pad(2)}"
+      <input type="range" aria-label="Time of day" min="360" max="1080" step="10" value={edit @time_of_day}/>
+    </label>
+  </footer>
+}
