@@ -52,7 +52,6 @@
 .knobs { display: grid; grid-template-columns: repeat(5, 1fr); gap: 0.6rem 0 }
 .glasses { display: grid; grid-template-columns: repeat(3, minmax(0, 1fr)); gap: 0.35rem }
 .glass-picker { justify-content: start; gap: 0.35rem; min-width: 0; padding-inline: 0.45rem }
-.glass-options:popover-open { display: grid; grid-template-columns: 1fr 1fr }
 .swatch {
   display: inline-block;
   flex: none;
@@ -62,3 +61,9 @@
   vertical-align: -0.18rem;
   box-shadow: 0 0 0 1px #0008;
 }
+
+.motifs { gap: 2px }
+.motifs > li { gap: 0; padding: 0 0.15rem; border-color: transparent; background: none; box-shadow: none }
+.motifs > li:has([aria-pressed="true"]) { border-color: #dcb15c66; background: #dcb15c1a }
+.motifs .choose { display: flex; flex: 1; align-items: center; gap: 0.5rem; padding: 0.3rem; background: none }
+.adders { display: grid; grid-template-columns: 1fr 1fr; gap: 0.35rem }

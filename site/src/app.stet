@@ -4,6 +4,7 @@ import widgets/tooltips
 import ./design/gallery { Example }
 import ./studio
 import ./views/frame_panel { FramePanel }
+import ./views/motif_panel { MotifPanel }
 import ./views/stage { Stage }
 
 view Page() {
@@ -11,7 +12,7 @@ view Page() {
     <Masthead/>
     <main>
       <Stage/>
-      <div class="panel design"><FramePanel/></div>
+      <div class="panel design"><FramePanel/><MotifPanel/></div>
     </main>
     <tooltips.Tooltips/>
   </div>

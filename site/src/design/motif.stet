@@ -5,11 +5,7 @@ import ../geometry/point { Point, at }
 import ./frame { Frame }
 import ./glass { Glass }
 
-pub table Kind | label: Str {
-  flower       | "Flower"
-  sunburst     | "Sunburst"
-}
-
+pub type Kind = flower | sunburst
 pub Kind is Json
 
 pub type Percent = Int where 0 <= it <= 100
@@ -56,3 +52,6 @@ pub fn Motif.angle(self) -> F64 { F64(@turn).to_radians() - pi / 2.0 }
 
 // The angle from one petal or ray to the next.
 pub fn Motif.step(self) -> F64 { 2.0 * pi / F64(@count) }
+
+// A name that tells a motif from the others in a list, such as "Ruby flower".
+pub fn Motif.name(self) -> Text { "{@glass.label} {@kind.name}" }

@@ -6,7 +6,7 @@ pub view Swatch(glass: Glass) {
 }
 
 pub view GlassPicker(label: Str, chosen: Glass, on.pick: Glass) {
-  <menus.Select aria-label="{label} glass" popup_class="glass-options" class="glass-picker small">
+  <menus.Select aria-label="{label} glass" class="glass-picker small">
     view label() {
       <Swatch glass={chosen}/>
       {label}
