@@ -65,5 +65,19 @@
 .motifs { gap: 2px }
 .motifs > li { gap: 0; padding: 0 0.15rem; border-color: transparent; background: none; box-shadow: none }
 .motifs > li:has([aria-pressed="true"]) { border-color: #dcb15c66; background: #dcb15c1a }
-.motifs .choose { display: flex; flex: 1; align-items: center; gap: 0.5rem; padding: 0.3rem; background: none }
+.motifs .choose { display: flex; justify-content: start; flex: 1; align-items: center; gap: 0.5rem; padding: 0.3rem; background: none }
 .adders { display: grid; grid-template-columns: 1fr 1fr; gap: 0.35rem }
+
+/* The report */
+
+.panel .segmented { display: grid; grid-template-columns: repeat(3, 1fr); width: 100% }
+.facts { display: grid; gap: 0.15rem; margin: 0 }
+.facts > div { display: flex; justify-content: space-between }
+.facts dt { margin: 0; font-weight: 400; color: var(--muted-foreground) }
+.facts dd { margin: 0; font-variant-numeric: tabular-nums }
+.verdict { display: flex; align-items: center; gap: 0.5rem; font-size: 1.1rem; font-weight: 600; color: #86dba6 }
+.verdict.failing { color: #ff8f86 }
+.flags { display: grid; gap: 2px; max-height: 7.2rem; margin: 0; padding: 0; overflow-y: auto; list-style: none }
+.flags li { margin: 0 }
+.flags button { display: flex; justify-content: start; gap: 0.5rem; width: 100%; padding: 0.25rem 0.5rem; border-radius: 5px; background: #f0483e1f; text-align: start }
+.flags button:is(:hover, [aria-pressed="true"]) { background: #f0483e4d }

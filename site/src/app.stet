@@ -3,6 +3,8 @@ import widgets/menus
 import widgets/tooltips
 import ./design/gallery { Example }
 import ./studio
+import ./views/closeup { Closeup }
+import ./views/cutting_panel { Report, SkillPanel }
 import ./views/frame_panel { FramePanel }
 import ./views/motif_panel { MotifPanel }
 import ./views/stage { Stage }
@@ -13,6 +15,13 @@ view Page() {
     <main>
       <Stage/>
       <div class="panel design"><FramePanel/><MotifPanel/></div>
+      <div class="panel cutting">
+        <SkillPanel/>
+        if studio.pattern is some(pattern) {
+          <Report pattern={pattern}/>
+          <Closeup pattern={pattern}/>
+        }
+      </div>
     </main>
     <tooltips.Tooltips/>
   </div>

@@ -1,22 +1,9 @@
-import test_tabs { BrowserTab, css, open_tab, wait }
+import test_tabs { BrowserTab, css, wait }
 import ./cutting/pattern { Pattern }
 import ./design/glass { Glass }
+import ./steps { clear_motifs, motif_names, opened, reading, turn }
 
 with test_tabs
-
-fn opened() -> BrowserTab {
-  tab = open_tab("/")
-  wait(1s)
-  tab
-}
-
-// Turns a dial as the keyboard would, and waits for the new pattern.
-fn turn(tab: BrowserTab, dial: Str, setting: Int) {
-  tab.type(dial, "{setting}")
-  wait(1s)
-}
-
-fn reading(tab: BrowserTab, dial: Str) -> Text { tab.attribute(dial, "aria-valuetext") else "" }
 
 test "the page opens on a finished window" {
   expect opened().count(css(".pane")) == Pattern(Example.morning.design()).pieces.size
@@ -48,13 +35,6 @@ test "a dial follows a drag up or to the right, as far as its stop, until it's l
   tab.pointer_up()
   tab.point_at(dial, 0.0, 0.0)
   expect reading(tab, "Width") == "900 mm"
-}
-
-fn motif_names(tab: BrowserTab) -> List<Text> { tab.texts(css(".motifs .choose")) }
-
-fn clear_motifs(tab: BrowserTab) {
-  for name in motif_names(tab) { tab.click("Remove {name}") }
-  wait(1s)
 }
 
 fn panes_of(tab: BrowserTab, glass: Glass) -> Int {

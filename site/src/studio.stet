@@ -3,6 +3,7 @@ import worker
 import ./cutting/pattern { Pattern }
 import ./design/design { Design }
 import ./design/dial { Dial }
+import ./design/limits { Limits }
 import ./design/motif { Kind, Motif }
 import ./design/frame { Frame }
 import ./design/gallery { Example }
@@ -24,7 +25,9 @@ task make_patterns {
 
 // The motif whose dials are showing is the one that was last chosen, or else the one in front.
 var chosen_id: Int? = none
-pub live motif: Motif? = @design.motifs.first_where(motif => motif.id == @chosen_id) else @design.motifs.last()
+
+pub live motif: Motif? =
+  @design.motifs.first_where(motif => motif.id == @chosen_id) else @design.motifs.last()
 
 pub fn choose(id: Int) { @chosen_id = id }
 
@@ -34,6 +37,8 @@ pub fn open(example: Example) {
 }
 
 pub fn set_frame(frame: Frame) { @design.frame = frame }
+
+pub fn set_limits(limits: Limits) { @design.limits = limits }
 
 pub fn add_motif(kind: Kind) {
   if @design.add(kind) is some(id) { choose(id) }

@@ -17,6 +17,11 @@ pub table Flaw | label: Str           | is_of_width: Bool {
 
 pub data Fault { flaw: Flaw, place: Point }
 
+// Each kind once.
+pub fn flaws_among(faults: [Fault]) -> List<Flaw> {
+  Flaw.all.filter(flaw => faults.any(fault => fault.flaw == flaw))
+}
+
 // The outline runs along the middle of the lead. The template is the glass itself, and is what the
 // faults are found in.
 pub data Inspection { outline: Shape, template: Shape, faults: List<Fault> }

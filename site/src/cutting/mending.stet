@@ -3,14 +3,15 @@ import ../design/glass { Glass }
 import ../design/limits { Limits }
 import ../geometry/cut { Course }
 import ../geometry/shape { Shape }
-import ./inspection { Inspection, inspect }
+import ./inspection { Flaw, Inspection, flaws_among, inspect }
 import ./seams { Seam }
 import ./slivers { Checked }
 
 pub data Pane { glass: Glass, inspection: Inspection }
 
-// A seam, with the piece that it split and the lines that it was chosen from.
-pub data Mend { seam: Seam, outline: Shape, ends: List<Course> }
+// A seam, with the piece that it split, what was wrong with that, and the lines that it was chosen
+// from.
+pub data Mend { seam: Seam, outline: Shape, flaws: List<Flaw>, ends: List<Course> }
 
 pub data Outcome { panes: List<Pane>, mends: List<Mend> }
 
@@ -38,7 +39,12 @@ pub fn mend(regions: [Checked], limits: Limits) -> Outcome {
     }
 
     ends.push(seam.cut.onward)
-    outcome.mends.push(Mend { seam, outline: piece.outline, ends: near })
+    outcome.mends.push(Mend {
+      seam,
+      outline: piece.outline,
+      flaws: flaws_among(piece.faults),
+      ends: near,
+    })
   }
 
   outcome

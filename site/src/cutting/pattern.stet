@@ -5,7 +5,7 @@ import ../design/limits { Limits }
 import ../geometry/middle
 import ../geometry/point { Point }
 import ../geometry/shape { Shape }
-import ./inspection { Fault, inspect, keeps_curve_limits }
+import ./inspection { Fault, Flaw, flaws_among, inspect, keeps_curve_limits }
 import ./mending { Mend, Pane }
 import ./regions
 import ./slivers
@@ -24,6 +24,7 @@ pub data Piece {
 }
 
 pub fn Piece.is_flagged(self) -> Bool { not @faults.is_empty() }
+pub fn Piece.flaws(self) -> List<Flaw> { flaws_among(@faults) }
 
 // A piece carries the template and the faults that an inspection of its outline gives.
 spec fn is_inspected(piece: Piece, limits: Limits) -> Bool {
@@ -93,3 +94,9 @@ pub fn Pattern.lead_length(self) -> F64 {
 }
 
 pub fn Pattern.seam_length(self) -> Int { @mends.sum(mend => mend.seam.lead) }
+
+// The height at which a piece's number fits inside its template.
+pub fn Piece.number_height(self, largest: F64) -> F64 {
+  digits = F64("{@number}".size)
+  min(largest, 2.0 * @template.clearance(@middle) / (0.4 + 0.45 * digits))
+}

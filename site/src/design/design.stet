@@ -42,12 +42,33 @@ pub fn Design.add(edit self, kind: Kind) -> Int? {
   match kind {
     :flower => {
       glass = flower_glasses[id.floor_mod(flower_glasses.size)]
-      @motifs.push(Motif { id, kind, across, down, size: 20, count: 6, point: 55, heart: 25, glass })
+      @motifs.push(Motif {
+        id,
+        kind,
+        across,
+        down,
+        size: 20,
+        count: 6,
+        point: 55,
+        heart: 25,
+        glass,
+      })
     }
     :sunburst => {
       is_first = not @motifs.any(motif => motif.kind == :sunburst)
       reach = if is_first { 100 } else { 25 }
-      sun = Motif { id, kind, across, down, size: 10, count: 12, reach, glass: :amber, accent: :cream }
+      sun = Motif {
+        id,
+        kind,
+        across,
+        down,
+        size: 10,
+        count: 12,
+        reach,
+        glass: :amber,
+        accent: :cream,
+      }
+
       behind_flowers = (@motifs.find_last_where(motif => motif.kind == :sunburst) else -1) + 1
       @motifs.insert(behind_flowers, sun)
     }

@@ -3,23 +3,23 @@ import ./frame { Frame }
 import ./motif { Kind, Motif }
 
 pub table Dial | label: Str | low: Int | high: Int {
-  across | "Across" | 0 | 100
-  down | "Down" | 0 | 100
-  size | "Size" | 4 | 60
-  turn | "Turn" | -180 | 180
-  count | "Count" | 3 | 24
-  rows | "Rows" | 1 | 3
-  point | "Point" | 0 | 100
-  fullness | "Fullness" | 0 | 100
-  heart | "Heart" | 0 | 50
-  reach | "Reach" | 10 | 100
-  curl | "Curl" | -100 | 100
+  across       | "Across"   | 0        | 100
+  down         | "Down"     | 0        | 100
+  size         | "Size"     | 4        | 60
+  turn         | "Turn"     | -180     | 180
+  count        | "Count"    | 3        | 24
+  rows         | "Rows"     | 1        | 3
+  point        | "Point"    | 0        | 100
+  fullness     | "Fullness" | 0        | 100
+  heart        | "Heart"    | 0        | 50
+  reach        | "Reach"    | 10       | 100
+  curl         | "Curl"     | -100     | 100
 }
 
 pub table has_dial(kind: Kind, dial: Dial) -> Bool {
-  :flower | :reach or :curl => false
+  :flower   | :reach or :curl     => false
   :sunburst | :fullness or :heart => false
-  _ | _ => true
+  _         | _                   => true
 }
 
 pub fn Dial.label_for(self, kind: Kind) -> Str {
@@ -49,7 +49,9 @@ pub fn Dial.setting(self, motif: Motif) -> Int {
 // A dial goes as near to the wanted setting as its stops allow, and moves no other.
 pub fn Dial.set(self, edit motif: Motif, wanted: Int) {
   claim @setting(motif) == wanted.clamp(@low, @high)
-  claim every other: Dial { other == self or other.setting(motif) == other.setting(old motif) }
+  claim every other: Dial {
+    other == self or other.setting(motif) == other.setting(old motif)
+  }
 
   setting = wanted.clamp(@low, @high)
   match self {

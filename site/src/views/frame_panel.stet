@@ -46,17 +46,33 @@ pub view FramePanel() {
       />
     </div>
     <div class="glasses">
-      <GlassPicker label="Ground" chosen={@frame.ground} on.pick={studio.set_frame(Frame { ..@frame, ground: value })}/>
+      <GlassPicker
+        label="Ground"
+        chosen={@frame.ground}
+        on.pick={studio.set_frame(Frame { ..@frame, ground: value })}
+      />
       if @frame.border > 0 {
-        <GlassPicker label="Border" chosen={@frame.border_glass} on.pick={studio.set_frame(Frame { ..@frame, border_glass: value })}/>
-        <GlassPicker label="Trim" chosen={@frame.border_accent} on.pick={studio.set_frame(Frame { ..@frame, border_accent: value })}/>
+        <GlassPicker
+          label="Border"
+          chosen={@frame.border_glass}
+          on.pick={studio.set_frame(Frame { ..@frame, border_glass: value })}
+        />
+        <GlassPicker
+          label="Trim"
+          chosen={@frame.border_accent}
+          on.pick={studio.set_frame(Frame { ..@frame, border_accent: value })}
+        />
       }
     </div>
   </section>
 }
 
 view OutlineButton(outline: Outline) {
-  live sample = Frame { outline, width: if outline.has_own_height { 300 } else { 380 }, tallness: 135 }
+  live sample = Frame {
+    outline,
+    width: if outline.has_own_height { 300 } else { 380 },
+    tallness: 135,
+  }
 
   <button
     class="ghost"
@@ -65,6 +81,8 @@ view OutlineButton(outline: Outline) {
     aria-pressed={studio.design.frame.outline == outline}
     on.click={studio.set_frame(Frame { ..studio.design.frame, outline })}
   >
-    <svg viewBox="-225 -225 450 450" aria-hidden="true"><path d={svg.ring(flatten(@sample.edge()))}/></svg>
+    <svg viewBox="-225 -225 450 450" aria-hidden="true">
+      <path d={svg.ring(flatten(@sample.edge()))}/>
+    </svg>
   </button>
 }

@@ -2,7 +2,10 @@ import widgets/menus
 import ../design/glass { Glass }
 
 pub view Swatch(glass: Glass) {
-  <span class="swatch" style.background="radial-gradient(circle at 30% 25%, {glass.glow}, {glass.color} 55%, {glass.shade})"></span>
+  <span
+    class="swatch"
+    style.background="radial-gradient(circle at 30% 25%, {glass.glow}, {glass.color} 55%, {glass.shade})"
+  ></span>
 }
 
 pub view GlassPicker(label: Str, chosen: Glass, on.pick: Glass) {

@@ -15,7 +15,9 @@ fn Scale.moved(self, from: Int, share: F64) -> Int {
 }
 
 // In degrees from straight up.
-fn Scale.angle(self, setting: Int) -> F64 { 270.0 * F64(setting - @low) / F64(@high - @low) - 135.0 }
+fn Scale.angle(self, setting: Int) -> F64 {
+  270.0 * F64(setting - @low) / F64(@high - @low) - 135.0
+}
 
 fn track(from: F64, to: F64) -> Text {
   if from == to { return "" }
@@ -46,7 +48,9 @@ pub view Knob(label: Str, scale: Scale, setting: Int, reading: Str, on.turn: Int
       viewBox="-24 -24 48 44"
       aria-hidden="true"
       on.pointerdown={
-        if event.button == 0 { @grip = Grip { setting, x: event.client_x, y: event.client_y } }
+        if event.button == 0 {
+          @grip = Grip { setting, x: event.client_x, y: event.client_y }
+        }
       }
       on.pointermove={drag(event)}
       on.pointerup={release()}

@@ -1,6 +1,6 @@
 // The list of flowers and sunbursts, and the dials of the one that's chosen.
-import extra/sortable { Sortable }
 import icons { Icon }
+import extra/sortable { Sortable }
 import ../design/design { max_motifs }
 import ../design/dial { Dial, has_dial }
 import ../design/motif { Motif }
@@ -23,7 +23,15 @@ pub view MotifPanel() {
     if @front_first.is_empty() {
       <p class="muted">"The window is bare. Add a flower or a sunburst to begin."</p>
     } else {
-      <Sortable class="motifs" items={@front_first} id={motif => motif.id} name={motif => motif.name()} label="Motifs" by_handle_only on.move={reorder(value)}>
+      <Sortable
+        class="motifs"
+        items={@front_first}
+        id={motif => motif.id}
+        name={motif => motif.name()}
+        label="Motifs"
+        by_handle_only
+        on.move={reorder(value)}
+      >
         view row(motif) { <MotifRow motif={motif}/> }
       </Sortable>
     }
@@ -31,21 +39,38 @@ pub view MotifPanel() {
       <button class="small" disabled={studio.design.is_full()} on.click={studio.add_motif(:flower)}>
         <Icon name={icons.plus}/>"Add flower"
       </button>
-      <button class="small" disabled={studio.design.is_full()} on.click={studio.add_motif(:sunburst)}>
+      <button
+        class="small"
+        disabled={studio.design.is_full()}
+        on.click={studio.add_motif(:sunburst)}
+      >
         <Icon name={icons.plus}/>"Add sunburst"
       </button>
     </div>
-    if studio.design.is_full() { <p class="muted">"A window has room for {max_motifs} of these."</p> }
+    if studio.design.is_full() {
+      <p class="muted">"A window has room for {max_motifs} of these."</p>
+    }
     if studio.motif is some(motif) { <MotifDials key={motif.id} motif={motif}/> }
   </section>
 }
 
 view MotifRow(motif: Motif) {
-  <button class="plain choose" aria-pressed={studio.motif?.id == motif.id} on.click={studio.choose(motif.id)}>
-    <Icon name={if motif.kind == :flower { icons.flower } else { icons.sun }} style.color={motif.glass.glow}/>
+  <button
+    class="plain choose"
+    aria-pressed={studio.motif?.id == motif.id}
+    on.click={studio.choose(motif.id)}
+  >
+    <Icon
+      name={if motif.kind == :flower { icons.flower } else { icons.sun }}
+      style.color={motif.glass.glow}
+    />
     {motif.name()}
   </button>
-  <button class="ghost icon small" aria-label="Remove {motif.name()}" on.click={studio.remove_motif(motif.id)}>
+  <button
+    class="ghost icon small"
+    aria-label="Remove {motif.name()}"
+    on.click={studio.remove_motif(motif.id)}
+  >
     <Icon name={icons.x}/>
   </button>
 }
@@ -66,12 +91,24 @@ view MotifDials(motif: Motif) {
     }
   </div>
   <div class="glasses">
-    <GlassPicker label={if @is_flower { "Petals" } else { "Rays" }} chosen={motif.glass} on.pick={studio.set_motif(Motif { ..motif, glass: value })}/>
+    <GlassPicker
+      label={if @is_flower { "Petals" } else { "Rays" }}
+      chosen={motif.glass}
+      on.pick={studio.set_motif(Motif { ..motif, glass: value })}
+    />
     if not @is_flower or motif.rows > 1 {
-      <GlassPicker label={if @is_flower { "Row 2" } else { "Between" }} chosen={motif.accent} on.pick={studio.set_motif(Motif { ..motif, accent: value })}/>
+      <GlassPicker
+        label={if @is_flower { "Row 2" } else { "Between" }}
+        chosen={motif.accent}
+        on.pick={studio.set_motif(Motif { ..motif, accent: value })}
+      />
     }
     if not @is_flower or motif.heart > 0 {
-      <GlassPicker label={if @is_flower { "Heart" } else { "Disc" }} chosen={motif.center_glass} on.pick={studio.set_motif(Motif { ..motif, center_glass: value })}/>
+      <GlassPicker
+        label={if @is_flower { "Heart" } else { "Disc" }}
+        chosen={motif.center_glass}
+        on.pick={studio.set_motif(Motif { ..motif, center_glass: value })}
+      />
     }
   </div>
 }

@@ -2,9 +2,11 @@
 import ../cutting/pattern { Pattern }
 import ../design/frame { Frame }
 import ../design/glass { Glass }
+import ../focus
 import ../geometry/arc { flatten }
 import ../geometry/point { Bounds, Point, at }
 import ../geometry/svg
+import ./cartoon { FaultMarks }
 
 // The light falls on each piece in one of these ways, so that no two neighbors look quite alike.
 const highlights = [at(0.3, 0.25), at(0.7, 0.45), at(0.45, 0.75)]
@@ -46,15 +48,21 @@ pub view Room(pattern: Pattern, daytime: F64) {
     for piece in pattern.pieces {
       <path
         class="pane"
+        role="presentation"
         d={svg.shape(piece.outline)}
         fill="url(#glass-{Int(piece.glass)}-{piece.number % 3})"
         stroke-width={pattern.design.limits.lead.face}
+        on.click={focus.pick(:piece(piece.number))}
       />
     }
   </g>
   <path class="ripples" d={@rim} filter="url(#ripples)"/>
   <path d={@rim} fill="url(#sun)" class="sunlight"/>
   <Leading pattern={pattern}/>
+  if focus.piece is some(piece) { <path class="picked" d={svg.shape(piece.outline)}/> }
+  for piece in pattern.flagged() {
+    <FaultMarks faults={piece.faults} radius={@size.length() / 80.0}/>
+  }
 }
 
 view Leading(pattern: Pattern) {

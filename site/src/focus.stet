@@ -1,0 +1,56 @@
+// What's being looked at: which view of the window, and which piece or seam.
+import ./cutting/mending { Mend }
+import ./cutting/pattern { Piece }
+import ./design/design { Design }
+import ./studio
+
+pub table View | label: Str {
+  sunlight     | "Sunlight"
+  pattern      | "Pattern"
+}
+
+pub var shown = View.sunlight
+
+pub fn show(wanted: View) { @shown = wanted }
+
+// Pieces and seams are both numbered from 1.
+pub type Part = piece(Int) | seam(Int)
+
+// The numbers change with the design, so a choice only holds for the design that it was made in.
+var choice: (Part, Design)? = none
+
+pub live part: Part? = if @choice is some((part, design)) and design == studio.pattern?.design {
+  part
+} else {
+  none
+}
+
+pub live piece: Piece? = if @part is some(:piece(number)) {
+  studio.pattern?.piece(number)
+} else {
+  none
+}
+
+pub live mend: Mend? = if @part is some(:seam(number)) {
+  studio.pattern?.mends.get(number - 1)
+} else {
+  none
+}
+
+// The seams that the chosen one was preferred to.
+pub live rivals = if (@mend, studio.pattern) is (some(mend), some(pattern)) {
+  mend.rivals(pattern.design.limits)
+} else {
+  []
+}
+
+pub fn pick(part: Part) {
+  @choice = studio.pattern.map(pattern => (part, pattern.design))
+}
+
+pub fn let_go() { @choice = none }
+
+pub fn point_out(part: Part) {
+  pick(part)
+  show(:pattern)
+}

@@ -1,0 +1,33 @@
+.table { flex: 1; min-height: 0; margin: 0 1rem; border-radius: 6px; overflow: hidden; background: var(--paper) }
+.cartoon { width: 100%; height: 100%; background: var(--paper); user-select: none }
+path { stroke-linejoin: round; stroke-linecap: round }
+
+.piece { fill: color-mix(in srgb, var(--glass) 24%, white); stroke: var(--ink); cursor: pointer }
+.piece:hover { fill: color-mix(in srgb, var(--glass) 45%, white) }
+.piece.flagged { fill: #f0483e }
+.seam, .seam-reach, .picked, .rival, path.sliver, g.fault { fill: none }
+.picked, .rival, .split, path.sliver, g.fault, text { pointer-events: none }
+.seam-reach { stroke: transparent; cursor: pointer }
+.seam-reach:hover { stroke: #1467e033 }
+.continuation { stroke: #1467e0; color: #4d94ff }
+.crosscut { stroke: #0b9460; color: #1fbd82 }
+path.sliver { stroke: #8a7a6a; stroke-dasharray: 0.1 2.5 }
+.picked { stroke: #f08c00 }
+.split { fill: #ffc94055 }
+.rival { stroke: #a3480b; stroke-dasharray: 4 4 }
+text { fill: var(--ink); font-weight: 600; text-anchor: middle; dominant-baseline: central }
+
+.legend {
+  display: flex;
+  flex-wrap: wrap;
+  justify-content: center;
+  gap: 0.2rem 1.3rem;
+  margin: 0;
+  padding: 0.7rem 1rem;
+  list-style: none;
+  color: var(--muted-foreground);
+}
+.legend li { display: flex; align-items: center; gap: 0.45rem; margin: 0 }
+i { width: 1.3rem; border-top: 3px solid }
+i.sliver { border-top: 2px dotted }
+i.fault { width: 0.85rem; height: 0.85rem; border: 2px solid #f0483e; border-radius: 50% }

@@ -1,0 +1,87 @@
+// The pattern on paper, which a glazier calls the cartoon.
+import extra/zoomable { Zoomable }
+import ../cutting/inspection { Fault }
+import ../cutting/pattern { Pattern, Piece }
+import ../focus
+import ../geometry/point { Bounds }
+import ../geometry/svg
+
+pub view Cartoon(pattern: Pattern) {
+  live half = pattern.design.frame.size() / 2.0
+
+  // Numbers and marks are sized in this unit, so that they look alike on any window.
+  live unit = max(@half.x, @half.y) / 300.0
+  live paper = (Bounds { low: -@half, high: @half }).grown(16.0 * @unit)
+
+  <div class="table">
+    <Zoomable label="The pattern" fills>
+      <svg
+        class="cartoon"
+        viewBox={svg.view_box(@paper)}
+        role="img"
+        aria-label="The numbered pattern"
+      >
+        for piece in pattern.pieces {
+          <path
+            class="piece"
+            role="presentation"
+            class.flagged={piece.is_flagged()}
+            d={svg.shape(piece.outline)}
+            style.--glass={piece.glass.color}
+            stroke-width={pattern.design.limits.lead.gap}
+            on.click={focus.pick(:piece(piece.number))}
+          />
+        }
+        for i, sliver in pattern.slivers key i {
+          <path class="sliver" d={svg.shape(sliver)} stroke-width={0.8 * @unit}/>
+        }
+        <Seams pattern={pattern} unit={@unit}/>
+        if focus.piece is some(piece) {
+          <path class="picked" d={svg.shape(piece.outline)} stroke-width={4.0 * @unit}/>
+        }
+        for piece in pattern.pieces {
+          <Number piece={piece} largest={13.0 * @unit}/>
+          <FaultMarks faults={piece.faults} radius={9.0 * @unit}/>
+        }
+      </svg>
+    </Zoomable>
+  </div>
+  <ul class="legend" aria-label="Key">
+    <li><i class="continuation"></i>"Line carried on"</li>
+    <li><i class="crosscut"></i>"Crosscut"</li>
+    <li><i class="sliver"></i>"Absorbed sliver"</li>
+    <li><i class="fault"></i>"Flagged"</li>
+  </ul>
+}
+
+view Seams(pattern: Pattern, unit: F64) {
+  for i, mend in pattern.mends key i {
+    path = svg.line(mend.seam.cut.path)
+    <g role="presentation" on.click={focus.pick(:seam(i + 1))}>
+      <path class="seam {mend.seam.style.name}" d={path} stroke-width={3.0 * unit}/>
+      <path class="seam-reach" d={path} stroke-width={9.0 * unit}/>
+    </g>
+  }
+  if focus.mend is some(mend) {
+    <path class="split" d={svg.shape(mend.outline)} fill-rule="evenodd"/>
+    for i, rival in focus.rivals key i {
+      <path class="rival" d={svg.line(rival.cut.path)} stroke-width={1.4 * unit}/>
+    }
+    <path class="picked" d={svg.line(mend.seam.cut.path)} stroke-width={5.0 * unit}/>
+  }
+}
+
+view Number(piece: Piece, largest: F64) {
+  <text x={piece.middle.x} y={piece.middle.y} font-size={piece.number_height(largest)}>
+    "{piece.number}"
+  </text>
+}
+
+pub view FaultMarks(faults: [Fault], radius: F64) {
+  for i, fault in faults key i {
+    <g class="fault" transform="translate({fault.place.x} {fault.place.y}) scale({radius})">
+      <circle r="1" stroke="white" stroke-width="0.42"/>
+      <circle r="1" stroke="#d81e1e" stroke-width="0.24"/>
+    </g>
+  }
+}

@@ -1,0 +1,8 @@
+header { display: flex; align-items: center }
+h2 { flex: 1 }
+svg[role="img"] { width: 100%; height: 8.5rem; border-radius: 6px; background: var(--paper) }
+.lead-line { fill: var(--ink) }
+.flaw b { color: #ff8f86 }
+
+/* However long the panel is, what's been picked stays in sight. */
+.open { position: sticky; bottom: 0; background: #241e1c; box-shadow: 0 -8px 20px #0007 }

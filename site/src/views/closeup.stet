@@ -1,0 +1,103 @@
+// The piece or the seam that's been picked, and why it's the way it is.
+import icons { Icon }
+import ../cutting/inspection { Flaw }
+import ../cutting/mending { Mend }
+import ../cutting/pattern { Pattern, Piece }
+import ../design/limits { Limits }
+import ../focus
+import ../geometry/svg
+import ./cartoon { FaultMarks }
+
+table advice(flaw: Flaw) -> Str {
+  :sliver => "Make the window or the motif larger."
+  :waist  => "It could snap here. Move the two lines further apart, or until they cross."
+  :needle => "The tip could snap off. Turn or move a motif so that the lines meet less sharply."
+  :hole   => "Allow crosscuts, or move the motif until it touches another line."
+  :notch  => "A score can't turn this corner, and no seam cures it. Move a motif a little."
+  :tight  => "Make the curve larger, or plan to grind it out."
+  :deep   => "Move a motif so that a line meets this curve, or take it out in several bites."
+}
+
+pub view Closeup(pattern: Pattern) {
+  <section aria-label="Closeup" class="closeup" class.open={focus.part is not none}>
+    if focus.piece is some(piece) {
+      <PieceCloseup piece={piece} limits={pattern.design.limits}/>
+    } else if (focus.part, focus.mend) is (some(:seam(number)), some(mend)) {
+      <SeamCloseup mend={mend} number={number} count={pattern.mends.size}/>
+    } else {
+      <p class="muted">"Pick any piece to see its template."</p>
+      if not pattern.mends.is_empty() {
+        <button on.click={focus.point_out(:seam(1))}>
+          <Icon name={icons.spline}/>"Why these seams?"
+        </button>
+      }
+    }
+  </section>
+}
+
+view Heading(title: Str, children: view()) {
+  <header>
+    <h2>{title}</h2>
+    children()
+    <button class="ghost icon small" aria-label="Close" on.click={focus.let_go()}>
+      <Icon name={icons.x}/>
+    </button>
+  </header>
+}
+
+view PieceCloseup(piece: Piece, limits: Limits) {
+  live bounds = piece.outline.bounds()
+  live unit = @bounds.size().length() / 100.0
+
+  <Heading title="Piece {piece.number}"/>
+  <svg
+    viewBox={svg.view_box(@bounds.grown(6.0 * @unit))}
+    role="img"
+    aria-label="The template of piece {piece.number}"
+  >
+    <path class="lead-line" d={svg.shape(piece.outline)}/>
+    <path class="glass" d={svg.shape(piece.template)} fill={piece.glass.color}/>
+    <FaultMarks faults={piece.faults} radius={4.0 * @unit}/>
+  </svg>
+  <p>"{piece.glass.label} glass, cut {limits.lead.gap / 2.0} mm inside the middle of the lead."</p>
+  for flaw in piece.flaws() { <p class="flaw"><b>"{flaw.label}. "</b>{advice(flaw)}</p> }
+  if not piece.is_flagged() {
+    <p class="muted">"It passes your curve and width limits."</p>
+  }
+}
+
+view SeamCloseup(mend: Mend, number: Int, count: Int) {
+  <Heading title="Seam {number} of {count}">
+    <button
+      class="ghost icon small"
+      aria-label="Previous seam"
+      on.click={focus.point_out(:seam((number - 2).floor_mod(count) + 1))}
+    >
+      <Icon name={icons.chevron_left}/>
+    </button>
+    <button
+      class="ghost icon small"
+      aria-label="Next seam"
+      on.click={focus.point_out(:seam(number % count + 1))}
+    >
+      <Icon name={icons.chevron_right}/>
+    </button>
+  </Heading>
+  <p>
+    "The shaded piece was too hard to cut: {mend.flaws.map(flaw => flaw.label.lower_ascii()).join(", ")}."
+  </p>
+  <p>
+    match mend.seam.style {
+      :continuation => "This seam carries a line on across it, with {mend.seam.lead} mm of lead."
+      :crosscut => "No line could be carried on, so this seam cuts straight across, with {mend.seam.lead} mm of lead."
+    }
+  </p>
+  <p class="muted">{comparison(focus.rivals.map(rival => rival.lead))}</p>
+}
+
+fn comparison(leads: [Int]) -> Text {
+  [least, ..] = leads else return "No other would have worked."
+  most = leads[leads.size - 1]
+  range = if least == most { "{least} mm" } else { "from {least} to {most} mm" }
+  "{leads.size.with_noun("other")} would have worked, shown dashed, taking {range}."
+}

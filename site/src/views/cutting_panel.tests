@@ -1,0 +1,65 @@
+import test_tabs { css, wait }
+import ../steps { opened_on_star, summary, turn }
+
+with test_tabs
+
+test "the report on a star agrees with one worked out by hand" {
+  tab = opened_on_star()
+  expect summary(tab) == "All 8 pieces pass"
+
+  // There are four seams of 102 mm. The frame takes 1600 mm more, and the star 774 mm.
+  expect tab.texts(css(".totals dd")) == ["4", "0", "0.41 m", "2.78 m"]
+  tab.click("Pattern")
+  expect tab.texts(css(".cartoon text")) == ["1", "2", "3", "4", "5", "6", "7", "8"]
+  expect tab.count(css(".seam.continuation")) == 4 and tab.count(css(".fault circle")) == 0
+}
+
+test "a beginner's thin points are flagged wherever they show, and an expert's pass" {
+  tab = opened_on_star()
+
+  // Each point is then 15.6 degrees, and runs 32 mm beyond the last circle of 10 mm that fits.
+  turn(tab, "Size", 45)
+  turn(tab, "Petals", 20)
+  tab.click("Beginner")
+  wait(1s)
+  expect tab.texts(css(".limits dd")) == ["10 mm", "30 mm", "25 mm", "70°", "20°"]
+  expect summary(tab) == "20 pieces of 40 are flagged"
+  expect tab.count(css("g.fault")) == 20
+  expect tab.texts(css(".flags button")).count(flag => flag.ends_with(" Long thin point")) == 20
+  tab.click(css(".flags li:first-child button"))
+  expect tab.count(css(".piece.flagged")) == 20
+  expect tab.texts(css(".flaw b")) == ["Long thin point."]
+  tab.click("Expert")
+  wait(1s)
+  expect summary(tab) == "All 40 pieces pass" and tab.count(css("g.fault")) == 0
+}
+
+test "picking a piece shows its template, until the design changes its number" {
+  set_time_limit(120s)
+  tab = opened_on_star()
+  tab.click("Pattern")
+  tab.point_at(css(".cartoon"), 0.0, -30.0)
+  tab.pointer_down()
+  tab.pointer_up()
+  expect tab.is_visible("Rose glass, cut 0.75 mm inside the middle of the lead.")
+  tab.type("Lead", "Wide came, with a gap of 2 mm")
+  wait(1s)
+  expect tab.is_visible("Pick any piece to see its template.")
+}
+
+test "each seam shows the longer ones that it was preferred to" {
+  tab = opened_on_star()
+  turn(tab, "Across", 60)
+  tab.click("Why these seams?")
+  expect tab.texts(css(".closeup h2, .closeup p")) == [
+    "Seam 1 of 4",
+    "The shaded piece was too hard to cut: hole, sharp notch.",
+    "This seam carries a line on across it, with 61 mm of lead.",
+    "11 others would have worked, shown dashed, taking from 61 to 260 mm.",
+  ]
+  expect tab.count(css(".rival")) == 11
+  tab.click("Previous seam")
+  expect tab.is_visible("Seam 4 of 4")
+  tab.click("Next seam")
+  expect tab.is_visible("Seam 1 of 4")
+}
