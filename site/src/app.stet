@@ -1,4 +1,5 @@
 import icons { Icon }
+import site
 import widgets/menus
 import widgets/tooltips
 import ./design/gallery { Example }
@@ -8,6 +9,8 @@ import ./views/cutting_panel { Report, SkillPanel }
 import ./views/frame_panel { FramePanel }
 import ./views/motif_panel { MotifPanel }
 import ./views/stage { Stage }
+
+const config = site.Config { base: "./", wasm: ["site/src/cutting/layout"] }
 
 view Page() {
   <div class="workshop dark">

@@ -2,16 +2,11 @@
 import ../design/design { Design }
 import ../design/glass { Glass }
 import ../design/limits { Limits }
-import ../geometry/middle
 import ../geometry/point { Point }
 import ../geometry/shape { Shape }
 import ./inspection { Fault, Flaw, flaws_among, inspect, keeps_curve_limits }
-import ./mending { Mend, Pane }
-import ./regions
-import ./slivers
-
-// The pieces are numbered like lines of text, in bands this many millimeters deep.
-const band_depth = 50.0
+import ./layout { Blank }
+import ./mending { Mend }
 
 // `outline` runs along the middle of the lead, and `template` is the glass inside it.
 pub data Piece {
@@ -49,35 +44,30 @@ pub type Pattern {
 pub fn Pattern.new(design: Design) -> Pattern {
   claim identical(result.design, design)
 
-  absorbed = slivers.absorb(regions.of(design), design.limits)
-  mended = mending.mend(absorbed.kept, design.limits)
-  pieces = numbered(mended.panes, design.limits)
-  Pattern { design, pieces, mends: mended.mends, slivers: absorbed.slivers }
+  laid = layout.of(design)
+  pieces = numbered(laid.blanks, design.limits)
+  Pattern { design, pieces, mends: laid.mends, slivers: laid.slivers }
 }
 
 // Each piece is inspected afresh here, so its verdict doesn't depend on the steps that shaped it.
-fn numbered(panes: [Pane], limits: Limits) -> List<Piece> {
-  claim result.size == panes.size
+fn numbered(blanks: [Blank], limits: Limits) -> List<Piece> {
+  claim result.size == blanks.size
   claim every i, piece in result {
     piece.number == i + 1
       and is_inspected(piece, limits)
       and (piece.is_flagged() or keeps_curve_limits(piece.template, limits.skill))
   }
 
-  in_order = panes
-    .map(pane => (pane, middle.of(pane.inspection.template)))
-    .sorted_by(((_, place)) => ((place.y / band_depth).round(), place.x))
-
   var pieces = List<Piece>()
-  for i, (pane, place) in in_order {
-    found = inspect(pane.inspection.outline, limits)
+  for i, blank in blanks {
+    found = inspect(blank.outline, limits)
     pieces.push(Piece {
       number: i + 1,
-      glass: pane.glass,
+      glass: blank.glass,
       outline: found.outline,
       template: found.template,
       faults: found.faults,
-      middle: place,
+      middle: blank.middle,
     })
   }
 
