@@ -1,4 +1,5 @@
 // What's being looked at: which view of the window, and which piece or seam.
+import ./cutting/layout
 import ./cutting/mending { Mend }
 import ./cutting/pattern { Piece }
 import ./design/design { Design }
@@ -37,12 +38,8 @@ pub live mend: Mend? = if @part is some(:seam(number)) {
   none
 }
 
-// The seams that the chosen one was preferred to.
-pub live rivals = if (@mend, studio.pattern) is (some(mend), some(pattern)) {
-  mend.rivals(pattern.design.limits)
-} else {
-  []
-}
+// The splits that the chosen one was preferred to.
+pub live rivals = if @mend is some(mend) { layout.rivals_of(mend) } else { [] }
 
 pub fn pick(part: Part) {
   @choice = studio.pattern.map(pattern => (part, pattern.design))

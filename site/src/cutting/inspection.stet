@@ -29,6 +29,9 @@ pub data Inspection { outline: Shape, template: Shape, faults: List<Fault> }
 pub fn Inspection.has(self, flaw: Flaw) -> Bool { @faults.any(fault => fault.flaw == flaw) }
 pub fn Inspection.width_faults(self) -> Int { @faults.count(fault => fault.flaw.is_of_width) }
 
+// However a needle is cut across, its tip is still a needle or a sliver.
+pub fn Inspection.needs_seam(self) -> Bool { @faults.any(fault => fault.flaw != :needle) }
+
 pub fn inspect(outline: Shape, limits: Limits) -> Inspection {
   claim identical(result.outline, outline)
   claim if result.faults.is_empty() { keeps_curve_limits(result.template, limits.skill) }

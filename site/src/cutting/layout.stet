@@ -7,6 +7,7 @@ import ../geometry/shape { Shape }
 import ./mending { Mend }
 import ./regions
 import ./slivers
+import ./splits { Split }
 
 // The pieces are read like lines of text, in bands this many millimeters deep.
 const band_depth = 50.0
@@ -29,3 +30,5 @@ export fn of(design: Design) -> Layout {
     .sorted_by(blank => ((blank.middle.y / band_depth).round(), blank.middle.x))
   Layout { blanks, mends: mended.mends, slivers: absorbed.slivers }
 }
+
+export fn rivals_of(mend: Mend) -> List<Split> { mend.problem.rivals_of(mend.split) }

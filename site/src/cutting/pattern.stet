@@ -83,7 +83,7 @@ pub fn Pattern.lead_length(self) -> F64 {
   (@pieces.sum(piece => piece.outline.perimeter()) + rim) / 2.0
 }
 
-pub fn Pattern.seam_length(self) -> Int { @mends.sum(mend => mend.seam.lead) }
+pub fn Pattern.seam_length(self) -> Int { @mends.sum(mend => Int(mend.seam().lead)) }
 
 // The height at which a piece's number fits inside its template.
 pub fn Piece.number_height(self, largest: F64) -> F64 {

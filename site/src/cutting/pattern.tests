@@ -18,7 +18,7 @@ test "a star's four points are each carried on to the frame" {
   expect pattern.pieces.size == 8 and pattern.flagged().is_empty()
 
   // A side runs from (16.1, 16.1) to (100, 0), so it takes 101.8 mm to go 100 further across.
-  expect pattern.mends.map(mend => mend.seam.lead) == [102, 102, 102, 102]
+  expect pattern.mends.map(mend => Int(mend.seam().lead)) == [102, 102, 102, 102]
   expect pattern.lead_length().is_near(1600.0 + 4.0 * (22.78 + 2.0 * 85.42 + 101.83), 0.2)
 }
 
@@ -56,7 +56,7 @@ test "a seam's rivals are the longer seams that would have worked" {
   // and the four lines between the points are further still.
   star = Motif { kind: :flower, across: 60, count: 4, point: 100, fullness: 0, heart: 0 }
   first = Pattern(Design { frame: bare, motifs: [star] }).mends[0]
-  expect first.seam.lead == 61
-  expect first.rivals(Limits {}).map(rival => rival.lead)
+  expect first.seam().lead == 61
+  expect layout.rivals_of(first).map(rival => rival.lead)
     == [61, 102, 102, 102, 102, 143, 143, 203, 203, 260, 260]
 }

@@ -1,4 +1,4 @@
-// Chooses the seam that splits a troublesome piece.
+// The seams that could be added to a troublesome piece.
 import ../design/limits { Limits }
 import ../geometry/cut { Course, Cut }
 import ../geometry/mesh { Edge }
@@ -11,7 +11,7 @@ import ./regions { Region }
 pub type Style = continuation | crosscut
 
 // `lead` is the seam's length, to the nearest millimeter.
-pub data Seam { style: Style, cut: Cut, lead: Int }
+pub data Seam { style: Style, cut: Cut, lead: Size }
 
 // Where the design's lines stop, and how each was heading.
 pub fn loose_ends(regions: [Region]) -> List<Course> {
@@ -46,6 +46,8 @@ pub fn continuations(outline: Shape, ends: [Course]) -> List<Seam> {
 
 // A crosscut starts from each inward corner, and from every few millimeters of an inward curve.
 pub fn crosscuts(outline: Shape) -> List<Seam> {
+  claim every seam in result { seam.style == :crosscut }
+
   var courses = List<Course>()
   for ring in outline.rings {
     for i, from in ring {
@@ -63,9 +65,11 @@ pub fn crosscuts(outline: Shape) -> List<Seam> {
 fn seams_along(outline: Shape, courses: [Course], style: Style) -> List<Seam> {
   claim every seam in result { seam.style == style }
 
-  courses
-    .filter_map(course => cut.along(outline, course))
-    .map(found => Seam { style, cut: found, lead: found.length().round().to_int_clamped() })
+  courses.filter_map(course => cut.along(outline, course)).map(found => Seam {
+    style,
+    cut: found,
+    lead: found.length().round().to_int_clamped(0, 1_000_000),
+  })
 }
 
 pub fn Seam.parts(self, piece: Inspection, limits: Limits) -> List<Inspection> {
@@ -74,38 +78,29 @@ pub fn Seam.parts(self, piece: Inspection, limits: Limits) -> List<Inspection> {
 
 // A seam works if it leaves fewer faults, with no sliver and no more narrow places than there were.
 pub fn Seam.works(self, piece: Inspection, limits: Limits) -> Bool {
-  parts = @parts(piece, limits)
-  not parts.is_empty()
-    and not parts.any(part => part.has(:sliver))
-    and parts.sum(part => part.width_faults()) <= piece.width_faults()
-    and parts.sum(part => part.faults.size) < piece.faults.size
+  var faults = 0, width_faults = 0
+  outlines = @cut.parts(piece.outline)
+
+  // The smaller part comes first, and often settles it without the cost of inspecting the larger.
+  for outline in outlines {
+    part = inspect(outline, limits)
+    faults += part.faults.size
+    width_faults += part.width_faults()
+    if part.has(:sliver) or faults >= piece.faults.size { return false }
+    if width_faults > piece.width_faults() { return false }
+  }
+
+  not outlines.is_empty()
 }
 
-// Of the seams that work, the one that adds the least lead.
-pub fn least_lead(seams: [Seam], piece: Inspection, limits: Limits) -> Seam? {
-  claim if result is some(chosen) { chosen.works(piece, limits) }
-  claim if result is some(chosen) {
-    any seam in seams { identical(seam, chosen) }
-  }
+// The shortest seam that works, whatever it leaves to be done. It's a continuation if it can be.
+pub fn shortest(piece: Inspection, ends: [Course], limits: Limits) -> Seam? {
+  if not piece.needs_seam() { return none }
+  carried_on = first_to_work(continuations(piece.outline, ends), piece, limits)
+  if carried_on is not none or not limits.allows_crosscuts { return carried_on }
+  first_to_work(crosscuts(piece.outline), piece, limits)
+}
 
-  claim every seam in seams {
-    if seam.works(piece, limits) { result is some(chosen) and chosen.lead <= seam.lead }
-  }
-
-  // Trying a seam is slow, so this stops at the first that works.
+fn first_to_work(seams: [Seam], piece: Inspection, limits: Limits) -> Seam? {
   seams.sorted_by(seam => seam.lead).first_where(seam => seam.works(piece, limits))
-}
-
-// The seam to add to a piece, if any would help.
-pub fn choose(piece: Inspection, ends: [Course], limits: Limits) -> Seam? {
-  claim if result is some(chosen) { chosen.works(piece, limits) }
-  claim if result is some(chosen) { chosen.style == :continuation or limits.allows_crosscuts }
-  claim every seam in continuations(piece.outline, ends) {
-    if seam.works(piece, limits) {
-      result is some(chosen) and chosen.style == :continuation and chosen.lead <= seam.lead
-    }
-  }
-
-  if least_lead(continuations(piece.outline, ends), piece, limits) is some(seam) { return seam }
-  if limits.allows_crosscuts { least_lead(crosscuts(piece.outline), piece, limits) } else { none }
 }

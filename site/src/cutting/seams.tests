@@ -17,7 +17,7 @@ fn elbow(leg: Int, arm: Int) -> (Inspection, List<Course>) {
 test "of the two lines that could cure a notch, the shorter is carried on" {
   (leg, arm, end) = each((30, 50, at(0.0, 50.0)), (50, 30, at(50.0, 0.0)))
   (piece, ends) = elbow(leg, arm)
-  seam = choose(piece, ends, Limits {}) else panic("no seam was chosen")
+  seam = shortest(piece, ends, Limits {}) else panic("no seam was chosen")
   expect seam.style == :continuation and seam.lead == 30
   expect seam.cut.end.point.distance(end) < 1e-6
   expect seam.parts(piece, Limits {}).all(part => part.faults.is_empty())
@@ -27,20 +27,20 @@ test "a shorter seam that cures nothing is passed over" {
   (piece, ends) = elbow(30, 50)
   across_a_corner = Course { from: at(182.0, 0.0), heading: at(1.0, 1.0).unit() }
   expect continuations(piece.outline, [across_a_corner]).map(seam => seam.lead) == [25]
-  expect choose(piece, ends + [across_a_corner], Limits {})?.lead == 30
+  expect shortest(piece, ends + [across_a_corner], Limits {})?.lead == 30
 }
 
 test "a shorter seam that would leave a sliver is passed over" {
   outline = polygon([(0, 0), (200, 0), (200, 50), (30, 50), (30, 55), (0, 55)])
   (_, ends) = elbow(30, 50)
-  expect choose(inspect(outline, Limits {}), ends, Limits {})?.lead == 50
+  expect shortest(inspect(outline, Limits {}), ends, Limits {})?.lead == 50
 }
 
 test "with no line to carry on, it takes a crosscut, if those are allowed" {
   piece = inspect(pierced(20.0), Limits {})
-  seam = choose(piece, [], Limits {}) else panic("no seam was chosen")
+  seam = shortest(piece, [], Limits {}) else panic("no seam was chosen")
   expect seam.style == :crosscut and seam.lead == 30
-  expect choose(piece, [], Limits { allows_crosscuts: false }) is none
+  expect shortest(piece, [], Limits { allows_crosscuts: false }) is none
 }
 
 test "a petal's sides go on from its tip, round their own circles" {

@@ -4,7 +4,7 @@
 // out. What's left is the new outline, still in order.
 import math { pi }
 import ./point { Bounds, Point, Segment, bounds_of }
-import ./shape { Shape, edge_of, simplified, turn_at }
+import ./shape { Shape, edge_of, simplified }
 
 // An inward corner is rounded in steps of this angle.
 const corner_step = pi / 18.0
@@ -40,35 +40,41 @@ fn Inset.note_gap(edit self, from: Point, to: Point) {
 
 fn moved_edges(ring: [Point], distance: F64) -> List<Segment> {
   var moved = List<Segment>()
-  for i in 0..ring.size {
-    edge = edge_of(ring, i)
-    shift = edge.span().unit().right() * distance
-    moved.push(Segment { from: edge.from + shift, to: edge.to + shift })
-    turn = turn_at(ring, (i + 1) % ring.size)
-    if turn < 0.0 { moved.append(round_corner(edge.to, shift, turn)) }
+  var from = moved_corner(ring, 0, distance).1
+  for i in 1..=ring.size {
+    (path, next) = moved_corner(ring, i % ring.size, distance)
+    for to in path {
+      moved.push(Segment { from, to })
+      from = to
+    }
+
+    from = next
   }
 
   moved
 }
 
-// The steps stay outside the circle round the corner, so that they're never too near it.
-fn round_corner(corner: Point, shift: Point, turn: F64) -> List<Segment> {
+// The points that the edge before a corner leads on to, and the point where the next edge starts.
+// At an outward corner the two edges overshoot, and rub out each other's ends. An inward corner is
+// rounded in steps, which stay outside the circle round it so that they're never too near.
+fn moved_corner(ring: [Point], index: Int, distance: F64) -> (List<Point>, Point) {
+  corner = ring[index]
+  before = edge_of(ring, (index + ring.size - 1) % ring.size).span().unit().right() * distance
+  after = edge_of(ring, index).span().unit().right() * distance
+  if before.cross(after) >= 0.0 { return ([corner + before], corner + after) }
+
+  turn = before.turn_to(after)
   steps = (-turn / corner_step).ceil().to_int_clamped(1, 18)
   step = turn / F64(steps)
-  var path: List<Point> = [corner + shift]
-  for i in 0..steps {
-    path.push(corner + shift.rotated(step * (F64(i) + 0.5)) / (step / 2.0).cos())
-  }
-
-  path.push(corner + shift.rotated(turn))
-  List
-    .filled_by(steps + 1, i => Segment { from: path[i], to: path[i + 1] })
-    .into_filtered(segment => segment.length() > 1e-6)
+  path =
+    List.filled_by(steps, i => corner + before.rotated(step * (F64(i) + 0.5)) / (step / 2.0).cos())
+  (path, path[steps - 1])
 }
 
 // A shape's edges, in short runs, so that most can be ruled out a run at a time.
 type Walls { runs: List<Run>, radius: F64 }
-type Run { edges: List<Segment>, reach: Bounds }
+type Run { walls: List<Wall>, reach: Bounds }
+type Wall { from: Point, direction: Point, length: F64 }
 
 // A stretch of a segment, as shares of its length.
 data Span { start: F64, end: F64 }
@@ -76,11 +82,22 @@ data Span { start: F64, end: F64 }
 fn Walls.new(shape: Shape, radius: F64) -> Walls {
   var runs = List<Run>()
   for edges in shape.edges().chunks(8) {
-    reach = bounds_of(edges.flat_map(edge => [edge.from, edge.to])).grown(radius)
-    runs.push(Run { edges: edges.list(), reach })
+    runs.push(Run {
+      walls: edges.map(edge => Wall {
+        from: edge.from,
+        direction: edge.span().unit(),
+        length: edge.length(),
+      }),
+      reach: bounds_of(edges.map(edge => edge.from) + edges.map(edge => edge.to)).grown(radius),
+    })
   }
 
   Walls { runs, radius }
+}
+
+// Where a point is, along the wall and then out from it.
+fn Wall.locate(self, point: Point) -> Point {
+  Point { x: @direction.dot(point - @from), y: @direction.cross(point - @from) }
 }
 
 // The parts of a segment that are at least `radius` from every wall.
@@ -103,37 +120,38 @@ fn Walls.clear_parts(self, segment: Segment) -> List<Segment> {
 
 fn Walls.blocked_spans(self, segment: Segment) -> List<Span> {
   bounds = segment.bounds()
-  near = bounds.grown(@radius)
   var spans = List<Span>()
   for run in @runs {
     if not run.reach.meets(bounds) { continue }
-    for wall in run.edges {
-      if not near.meets(wall.bounds()) { continue }
+    for wall in run.walls {
+      seen = Segment { from: wall.locate(segment.from), to: wall.locate(segment.to) }
+      if (seen.from.y >= @radius and seen.to.y >= @radius)
+          or (seen.from.y <= -@radius and seen.to.y <= -@radius) {
+        continue
+      }
 
       // A wall's far end is the next wall's near end, so this covers every corner.
-      if span_near_point(segment, wall.from, @radius) is some(span) { spans.push(span) }
-      if span_beside_wall(segment, wall, @radius) is some(span) { spans.push(span) }
+      if span_near_origin(seen, @radius) is some(span) { spans.push(span) }
+      if span_beside(seen, wall.length, @radius) is some(span) { spans.push(span) }
     }
   }
 
   spans
 }
 
-fn span_near_point(segment: Segment, point: Point, radius: F64) -> Span? {
-  (along, offset) = (segment.span(), point - segment.from)
-  length_squared = along.dot(along)
-  room = radius * radius * length_squared - along.cross(offset) * along.cross(offset)
+fn span_near_origin(segment: Segment, radius: F64) -> Span? {
+  along = segment.span()
+  (length_squared, miss) = (along.dot(along), along.cross(segment.from))
+  room = radius * radius * length_squared - miss * miss
   if room <= 0.0 { return none }
-  (middle, half) = (along.dot(offset) / length_squared, room.sqrt() / length_squared)
+  (middle, half) = (-along.dot(segment.from) / length_squared, room.sqrt() / length_squared)
   overlap(Span { start: 0.0, end: 1.0 }, Span { start: middle - half, end: middle + half })
 }
 
-fn span_beside_wall(segment: Segment, wall: Segment, radius: F64) -> Span? {
-  (direction, offset) = (wall.span().unit(), segment.from - wall.from)
-  across =
-    try span_between(direction.cross(offset), direction.cross(segment.span()), -radius, radius)
-  along = try span_between(direction.dot(offset), direction.dot(segment.span()), 0.0, wall.length())
-  overlap(across, along)
+// Where a segment is beside a wall that runs from the origin along the x axis.
+fn span_beside(segment: Segment, length: F64, radius: F64) -> Span? {
+  along = try span_between(segment.from.x, segment.span().x, 0.0, length)
+  overlap(along, try span_between(segment.from.y, segment.span().y, -radius, radius))
 }
 
 // The part of 0 to 1 in which `value + share * change` is between `low` and `high`.

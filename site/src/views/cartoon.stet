@@ -56,18 +56,18 @@ pub view Cartoon(pattern: Pattern) {
 
 view Seams(pattern: Pattern, unit: F64) {
   for i, mend in pattern.mends key i {
-    path = svg.line(mend.seam.cut.path)
+    path = svg.line(mend.seam().cut.path)
     <g role="presentation" on.click={focus.pick(:seam(i + 1))}>
-      <path class="seam {mend.seam.style.name}" d={path} stroke-width={3.0 * unit}/>
+      <path class="seam {mend.seam().style.name}" d={path} stroke-width={3.0 * unit}/>
       <path class="seam-reach" d={path} stroke-width={9.0 * unit}/>
     </g>
   }
   if focus.mend is some(mend) {
-    <path class="split" d={svg.shape(mend.outline)} fill-rule="evenodd"/>
+    <path class="split" d={svg.shape(mend.problem.piece.outline)} fill-rule="evenodd"/>
     for i, rival in focus.rivals key i {
-      <path class="rival" d={svg.line(rival.cut.path)} stroke-width={1.4 * unit}/>
+      <path class="rival" d={svg.line(rival.seam.cut.path)} stroke-width={1.4 * unit}/>
     }
-    <path class="picked" d={svg.line(mend.seam.cut.path)} stroke-width={5.0 * unit}/>
+    <path class="picked" d={svg.line(mend.seam().cut.path)} stroke-width={5.0 * unit}/>
   }
 }
 

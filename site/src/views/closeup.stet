@@ -1,6 +1,6 @@
 // The piece or the seam that's been picked, and why it's the way it is.
 import icons { Icon }
-import ../cutting/inspection { Flaw }
+import ../cutting/inspection { Flaw, flaws_among }
 import ../cutting/mending { Mend }
 import ../cutting/pattern { Pattern, Piece }
 import ../design/limits { Limits }
@@ -84,20 +84,23 @@ view SeamCloseup(mend: Mend, number: Int, count: Int) {
     </button>
   </Heading>
   <p>
-    "The shaded piece was too hard to cut: {mend.flaws.map(flaw => flaw.label.lower_ascii()).join(", ")}."
+    "The shaded piece was too hard to cut: {flaws_among(mend.problem.piece.faults).map(flaw => flaw.label.lower_ascii()).join(", ")}."
   </p>
   <p>
-    match mend.seam.style {
-      :continuation => "This seam carries a line on across it, with {mend.seam.lead} mm of lead."
-      :crosscut => "No line could be carried on, so this seam cuts straight across, with {mend.seam.lead} mm of lead."
+    match mend.seam().style {
+      :continuation => "This seam carries a line on across it, with {mend.seam().lead} mm of lead."
+      :crosscut => "Carrying a line on wouldn't do, so this seam cuts straight across, with {mend.seam().lead} mm of lead."
+    }
+    if mend.split.lead > mend.seam().lead {
+      " With the seams that have to follow, that's about {mend.split.lead} mm."
     }
   </p>
   <p class="muted">{comparison(focus.rivals.map(rival => rival.lead))}</p>
 }
 
 fn comparison(leads: [Int]) -> Text {
-  [least, ..] = leads else return "No other would have worked."
+  [least, ..] = leads else return "No other would have worked as well."
   most = leads[leads.size - 1]
   range = if least == most { "{least} mm" } else { "from {least} to {most} mm" }
-  "{leads.size.with_noun("other")} would have worked, shown dashed, taking {range}."
+  "{leads.size.with_noun("other")} would have worked, shown dashed, taking {range} in all."
 }

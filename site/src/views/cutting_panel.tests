@@ -55,7 +55,7 @@ test "each seam shows the longer ones that it was preferred to" {
     "Seam 1 of 4",
     "The shaded piece was too hard to cut: hole, sharp notch.",
     "This seam carries a line on across it, with 61 mm of lead.",
-    "11 others would have worked, shown dashed, taking from 61 to 260 mm.",
+    "11 others would have worked, shown dashed, taking from 61 to 260 mm in all.",
   ]
   expect tab.count(css(".rival")) == 11
   tab.click("Previous seam")

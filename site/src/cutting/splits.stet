@@ -1,0 +1,112 @@
+// Chooses how to split a troublesome piece.
+//
+// The shortest seam that helps can be a poor start, since it may leave a part that needs a second
+// seam or can't be cured at all. So each seam is judged together with the seams that would follow.
+import ../design/limits { Limits }
+import ../geometry/cut { Course }
+import ./inspection { Inspection }
+import ./seams { Seam, continuations, crosscuts }
+
+// Looking ahead is too slow for a piece with more faults than this, and its seams are judged alone.
+const max_foreseen_faults = 4
+
+// A first seam, with the lead that it and those after it add, and the faults that they'd leave.
+pub data Split { seam: Seam, lead: Int, faults_left: Size }
+
+// A piece that's to be split, with the lines that end on it.
+pub data Problem { piece: Inspection, ends: List<Course>, limits: Limits }
+
+// Curing more comes first, and then adding less lead.
+pub fn Split.is_as_good_as(self, other: Split) -> Bool {
+  @faults_left < other.faults_left or (@faults_left == other.faults_left and @lead <= other.lead)
+}
+
+// The split's seam works, and its figures are the ones for that seam.
+spec fn Problem.is_sound(self, split: Split) -> Bool {
+  split.seam.works(@piece, @limits) and identical(split, @split_by(split.seam))
+}
+
+// If this seam works, then something was chosen that's at least as good.
+spec fn Problem.does_no_worse(self, chosen: Split?, seam: Seam) -> Bool {
+  if seam.works(@piece, @limits) returns works {
+    if @split_by(seam) returns rival {
+      not works or (chosen is some(split) and split.is_as_good_as(rival))
+    }
+  }
+}
+
+// The split to make, if any would help.
+pub fn Problem.solve(self) -> Split? {
+  claim if result is some(chosen) { @is_sound(chosen) }
+  claim every seam in continuations(@piece.outline, @ends) { @does_no_worse(result, seam) }
+
+  // A crosscut is only made if it's allowed, and then it's the best of them.
+  claim if result is some(chosen) and chosen.seam.style == :crosscut {
+    @limits.allows_crosscuts
+      and every seam in crosscuts(@piece.outline) { @does_no_worse(result, seam) }
+  }
+
+  carried_on = @best_of(continuations(@piece.outline, @ends))
+  if carried_on?.faults_left == 0 or not @limits.allows_crosscuts { return carried_on }
+
+  // A crosscut has to cure more to be chosen, and not just be shorter.
+  across = @best_of(crosscuts(@piece.outline)) else return carried_on
+  if carried_on is some(split) and split.faults_left <= across.faults_left { split } else { across }
+}
+
+fn Problem.best_of(self, seams: [Seam]) -> Split? {
+  claim if result is some(chosen) {
+    @is_sound(chosen) and any seam in seams { identical(seam, chosen.seam) }
+  }
+
+  claim every seam in seams { @does_no_worse(result, seam) }
+
+  var best: Split? = none
+  shortest_first = seams.sorted_by(seam => seam.lead)
+  for i, seam in shortest_first {
+    invariant every tried in shortest_first[..i] { @does_no_worse(best, tried) }
+
+    // Trying a seam is slow, and from here on each is too long to win even by itself.
+    if best is some(split) and split.faults_left == 0 and split.lead <= seam.lead { break }
+    if not seam.works(@piece, @limits) { continue }
+    next = @split_by(seam)
+    if not (best is some(split) and split.is_as_good_as(next)) { best = next }
+  }
+
+  best
+}
+
+// Follows a seam through, by giving each part that it leaves the shortest seam that helps.
+pub fn Problem.split_by(self, first: Seam) -> Split {
+  claim identical(result.seam, first) and result.lead >= first.lead
+
+  var split = Split { seam: first, lead: first.lead, faults_left: 0 }
+
+  // A seam that works on a piece with one fault leaves nothing to follow.
+  if not 1 < @piece.faults.size <= max_foreseen_faults { return split }
+  var waiting = first.parts(@piece, @limits)
+  while waiting.pop() is some(part) {
+    if seams.shortest(part, @ends, @limits) is some(seam) {
+      split.lead += seam.lead
+      waiting.append(seam.parts(part, @limits))
+    } else {
+      split.faults_left += part.faults.size
+    }
+  }
+
+  split
+}
+
+// The other splits of its style that would have cured as much as this one, by their lead.
+pub fn Problem.rivals_of(self, chosen: Split) -> List<Split> {
+  tried = match chosen.seam.style {
+    :continuation => continuations(@piece.outline, @ends)
+    :crosscut => crosscuts(@piece.outline)
+  }
+
+  tried
+    .filter(seam => seam != chosen.seam and seam.works(@piece, @limits))
+    .map(seam => @split_by(seam))
+    .filter(split => split.faults_left <= chosen.faults_left)
+    .sorted_by(split => split.lead)
+}
