@@ -5,6 +5,7 @@ import ../geometry/mesh { Edge }
 import ../geometry/shape { Shape }
 import ./inspection { Inspection, inspect }
 import ./regions { Region, enclosed_by }
+import ./seams
 
 // Where two lines run together, rounding leaves specks between them. Below this many square
 // millimeters they're absorbed like any sliver, but aren't worth a mention.
@@ -22,7 +23,7 @@ pub fn absorb(regions: [Region], limits: Limits) -> Outcome {
   var waiting = List.filled_by(regions.size, i => i).sorted_by(i => -regions[i].shape().area())
   while waiting.pop() is some(index) {
     sliver = board.regions[index] else continue
-    if not is_sliver(sliver.inspection, limits) { continue }
+    if not is_sliver(sliver, limits) { continue }
     outline = copy sliver.inspection.outline
     grown = board.give_away(index) else continue
     waiting.push(grown)
@@ -32,14 +33,18 @@ pub fn absorb(regions: [Region], limits: Limits) -> Outcome {
   Outcome { kept: board.regions.filter_map(checked => checked), slivers }
 }
 
-// A region that's too narrow in one place also counts, if it's nowhere twice the least width.
-fn is_sliver(inspection: Inspection, limits: Limits) -> Bool {
-  if inspection.width_faults() == 0 { return false }
-  inset.of(inspection.outline, limits.lead.gap / 2.0 + F64(limits.skill.min_width)).shape.rings
-    .is_empty()
+// A sliver is nowhere twice the least width, and is either too narrow somewhere or has a fault that
+// it's too small to take a seam for.
+fn is_sliver(checked: Checked, limits: Limits) -> Bool {
+  piece = checked.inspection
+  if piece.faults.is_empty() { return false }
+  roomy_part = inset.of(piece.outline, limits.lead.gap / 2.0 + F64(limits.skill.min_width)).shape
+  if not roomy_part.rings.is_empty() { return false }
+  piece.width_faults() > 0
+    or seams.shortest(piece, seams.loose_ends([checked.region]), limits) is none
 }
 
-fn checked(region: Region, limits: Limits) -> Checked {
+fn check(region: Region, limits: Limits) -> Checked {
   Checked { region, inspection: inspect(region.shape(), limits) }
 }
 
@@ -55,7 +60,7 @@ fn Board.new(regions: [Region], limits: Limits) -> Board {
     for edge in region.edges() { owners[edge.key()] = i }
   }
 
-  Board { regions: regions.map(region => some(checked(region, limits))), owners, limits }
+  Board { regions: regions.map(region => some(check(region, limits))), owners, limits }
 }
 
 fn Board.at(self, index: Int) -> read Checked {
@@ -68,7 +73,7 @@ fn Board.give_away(edit self, sliver: Int) -> Int? {
   edges = @at(sliver).region.edges()
   var mergers = List<Merger>()
   for neighbor, shared_length in @neighbors(edges) {
-    merged = checked(union(@at(sliver).region, @at(neighbor).region), @limits)
+    merged = check(union(@at(sliver).region, @at(neighbor).region), @limits)
     new_faults = merged.inspection.faults.size - @at(neighbor).inspection.faults.size
     mergers.push(Merger { neighbor, merged, new_faults, shared_length })
   }

@@ -51,3 +51,12 @@ test "no sliver is left, and no glass is lost" (
   window = found.sum(region => region.shape().area())
   expect kept.sum(each => each.inspection.outline.area()).is_near(window, window / 1000.0)
 }
+
+test "a small piece is absorbed if it has a notch that no seam fits" {
+  found = blocks([
+    (:ruby, [(0, 0), (100, 0), (100, 50), (14, 50), (14, 42), (8, 42), (8, 36), (0, 36)]),
+    (:gold, [(0, 36), (8, 36), (8, 42), (14, 42), (14, 50), (0, 50)]),
+  ])
+  expect inspect(found[1].shape(), Limits {}).faults.map(fault => fault.flaw) == [:notch]
+  expect absorb(found, Limits {}).kept.map(kept => kept.inspection.outline.area()) == [5000.0]
+}

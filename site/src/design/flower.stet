@@ -15,8 +15,9 @@ pub fn patches(flower: Motif, frame: Frame) -> List<Patch> {
       laid.push(Patch { outline: petal(flower, center, radius, angle), glass })
     }
 
-    // Where it can, the next row ends just where this row's petals part.
-    radius *= parting(flower).clamp(0.5, 0.72)
+    // The next row ends where this row's petals part, or well away from there. A tip that only just
+    // poked out would make a notch that no seam could cure.
+    radius *= if parting(flower) < 0.4 { 0.62 } else { min(parting(flower), 0.72) }
   }
 
   if flower.heart > 0 {
