@@ -1,0 +1,35 @@
+import ../design/design { Design }
+import ../design/frame { Frame }
+import ../design/gallery { Example }
+import ../geometry/point { at }
+
+test "each piece is on paper once, whole, at its true size and the right way round" {
+  pattern = Pattern(each(Example.all).design())
+  sheets = Printout(pattern).sheets()
+
+  // A large template is counted at its first sheet.
+  firsts = sheets.filter(
+    sheet => sheet.tile is none or (sheet.tile?.row, sheet.tile?.column) == (some(1), some(1))
+  )
+  placed = firsts.flat_map(sheet => sheet.placed).sorted_by(one => one.template.number)
+  expect placed.map(one => one.template.number) == pattern.pieces.map(piece => piece.number)
+  for i, piece in pattern.pieces {
+    printed = placed[i].template
+
+    // A mirrored shape would have a negative area.
+    expect printed.shape.area().is_near(piece.template.area(), 1e-6)
+    expect printed.shape.perimeter().is_near(piece.template.perimeter(), 1e-6)
+    expect printed.shape.has(printed.middle)
+    bounds = printed.shape.bounds()
+    expect bounds.low.distance(at(3.0, 3.0)) < 1e-6
+    expect bounds.high.x < F64(printed.width) and bounds.high.y < F64(printed.height)
+  }
+}
+
+test "a piece that's larger than the paper is spread over sheets that meet edge to edge" {
+  frame = Frame { outline: :panel, width: 300, tallness: 150, border: 0 }
+  sheets = Printout(Pattern(Design { frame })).sheets()
+  expect sheets.map(sheet => (sheet.placed[0].x, sheet.placed[0].y))
+    == [(0, 0), (-190, 0), (0, -236), (-190, -236)]
+  expect sheets[1].tile == Tile { row: 1, rows: 2, column: 2, columns: 2 }
+}
