@@ -81,3 +81,12 @@
 .flags li { margin: 0 }
 .flags button { display: flex; justify-content: start; gap: 0.5rem; width: 100%; padding: 0.25rem 0.5rem; border-radius: 5px; background: #f0483e1f; text-align: start }
 .flags button:is(:hover, [aria-pressed="true"]) { background: #f0483e4d }
+
+/* On paper there's only the view that's showing. */
+
+@page { margin: 10mm }
+
+@media print {
+  .workshop, .workshop > main { display: block; height: auto; background: none }
+  .masthead, .panel { display: none }
+}

@@ -19,3 +19,9 @@ footer { display: flex; flex-wrap: wrap; justify-content: center; gap: 0.3rem 1.
   color: var(--muted-foreground);
 }
 .daytime input { width: 11rem }
+
+@media print {
+  .stage, .view { display: block; background: none }
+  .stage :global([role="tablist"]), footer { display: none }
+  .room { height: 250mm }
+}

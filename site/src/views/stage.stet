@@ -6,6 +6,7 @@ import ../geometry/svg
 import ../studio
 import ./cartoon { Cartoon }
 import ./sunlit
+import ./templates { Templates }
 
 // In minutes since midnight.
 var time_of_day = 10 * 60
@@ -26,6 +27,7 @@ pub view Stage() {
         match focus.shown {
           :sunlight => <Sunlight pattern={pattern}/>
           :pattern => <Cartoon pattern={pattern}/>
+          :templates => <Templates pattern={pattern}/>
         }
       } else {
         <p class="waiting">"Finding the pieces…"</p>

@@ -1,0 +1,122 @@
+// The templates, on sheets that print at full size.
+import browser
+import icons { Icon }
+import ../cutting/pattern { Pattern }
+import ../geometry/point { Bounds }
+import ../geometry/svg
+import ../printing/drawing
+import ../printing/packing { sheet_height, sheet_width }
+import ../printing/sheets { Placed, Printout, Sheet }
+import ../studio
+
+const heading_height = 16
+
+pub view Templates(pattern: Pattern) {
+  live sheets = Printout(pattern).sheets()
+  live count = @sheets.size + 1
+
+  <div class="actions">
+    <p>
+      "{pattern.pieces.size.with_noun("template")} and a map, on {@count} sheets of A4 or Letter. Print at 100%, and check the ruler."
+    </p>
+    <button class="primary" disabled={not studio.is_current} on.click={Window.print()}>
+      <Icon name={icons.printer}/>"Print"
+    </button>
+    <button
+      disabled={not studio.is_current}
+      on.click={Files.download(File([drawing.file_of(pattern)], "window.svg"))}
+    >
+      <Icon name={icons.download}/>"Full-size SVG"
+    </button>
+  </div>
+  <div class="sheets" tabindex="0" role="group" aria-label="Sheets">
+    <Paper number={1} count={@count} title="Map of the window, not to scale">
+      <WindowMap pattern={pattern}/>
+    </Paper>
+    for i, sheet in @sheets key i {
+      <Paper number={i + 2} count={@count} title={title_of(sheet)}>
+        if sheet.tile is not none {
+          <rect class="join" width={sheet_width} height={sheet_height}/>
+        }
+        for placed in sheet.placed key placed.template.number { <Outline placed={placed}/> }
+      </Paper>
+    }
+  </div>
+}
+
+fn title_of(sheet: Sheet) -> Text {
+  tile = sheet.tile else return "Each number stands upright in the window"
+  template = sheet.placed[0].template
+  "Piece {template.number}: row {tile.row} of {tile.rows}, column {tile.column} of {tile.columns}. Join on the dashes"
+}
+
+view Paper(number: Int, count: Int, title: Str, children: view()) {
+  <svg
+    class="sheet"
+    viewBox="0 {-heading_height} {sheet_width} {sheet_height + heading_height}"
+    role="img"
+    aria-label="Sheet {number}"
+  >
+    <text class="heading" y="-10">"Sheet {number} of {count}"</text>
+    <text class="note" y="-4">{title}</text>
+    <g transform="translate({sheet_width - 51} -10)">
+      <path class="ruler" d="M0 -2.5V0H50V-2.5M10 0v-1.5M20 0v-1.5M30 0v-1.5M40 0v-1.5"/>
+      <text class="note" x="25" y="5" text-anchor="middle">"50 mm"</text>
+    </g>
+    <svg width={sheet_width} height={sheet_height}>children()</svg>
+  </svg>
+}
+
+view WindowMap(pattern: Pattern) {
+  live half = pattern.design.frame.size() / 2.0
+  live unit = max(@half.x, @half.y) / 300.0
+
+  <svg
+    viewBox={svg.view_box((Bounds { low: -@half, high: @half }).grown(4.0))}
+    width={sheet_width}
+    height={sheet_height}
+  >
+    for piece in pattern.pieces {
+      <path
+        class="glass"
+        class.flagged={piece.is_flagged()}
+        d={svg.shape(piece.outline)}
+        style.--glass={piece.glass.color}
+        stroke-width={@unit}
+      />
+      <text
+        class="label"
+        x={piece.middle.x}
+        y={piece.middle.y}
+        font-size={piece.number_height(12.0 * @unit)}
+      >
+        "{piece.number}"
+      </text>
+    }
+  </svg>
+}
+
+view Outline(placed: Placed) {
+  live template = placed.template
+
+  <g class="template" transform="translate({placed.x} {placed.y})">
+    <path
+      class="glass"
+      class.flagged={@template.is_flagged}
+      d={svg.shape(@template.shape)}
+      style.--glass={@template.glass.color}
+      stroke-width="0.25"
+    />
+    for i, fault in @template.faults key i {
+      <circle class="fault" cx={fault.x} cy={fault.y} r="2.6"/>
+    }
+    <g transform="translate({@template.middle.x} {@template.middle.y}) rotate({@template.up.right().angle().to_degrees()})">
+      <text class="label number" font-size={@template.number_height}>"{@template.number}"</text>
+      if @template.shape.clearance(@template.middle) > 10.0 {
+        <text class="label" y="7.2" font-size="2.8">
+          {if @template.is_flagged { "FLAGGED" } else { @template.glass.label }}
+        </text>
+      }
+    </g>
+  </g>
+}

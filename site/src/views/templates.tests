@@ -1,0 +1,59 @@
+import test_tabs { css, wait }
+import ../steps { clear_motifs, opened, opened_on_star, summary, turn }
+
+with test_tabs
+
+test "each piece that the report counts has one template, and one place on the map" {
+  tab = opened()
+  tab.click("Templates")
+  numbers = tab.texts(css(`[aria-label="Sheet 1"] .label`))
+  expect summary(tab).contains(" {numbers.size} ")
+  expect numbers == List.filled_by(numbers.size, i => "{i + 1}")
+
+  // A large template is on several sheets, and all but the first are shifted.
+  printed = tab.texts(css(`.template:not([transform*="-"]) .number`))
+  expect printed.sorted() == numbers.sorted()
+}
+
+test "a template prints at its true size, less the gap for the lead" {
+  set_time_limit(120s)
+  tab = opened()
+  clear_motifs(tab)
+  tab.click("Panel")
+  for (dial, setting) in [("Width", 250), ("Height", 80), ("Border", 40)] {
+    turn(tab, dial, setting)
+  }
+
+  tab.click("Templates")
+  tab.set_printing(true)
+
+  // The ground is 170 by 120 mm between the lead's middles. CSS has 96 pixels to the inch.
+  ground = tab.bounding_box(css(`.template [style*="#7cc4ee"]`))
+  expect (ground.width * 25.4 / 96.0).is_near(168.5, 0.3)
+  expect (ground.height * 25.4 / 96.0).is_near(118.5, 0.3)
+  expect not tab.is_visible("Add flower")
+}
+
+test "a flagged piece is flagged on paper and in the file" {
+  tab = opened_on_star()
+  tab.click("Beginner")
+  turn(tab, "Size", 45)
+  turn(tab, "Petals", 20)
+  tab.click("Templates")
+  expect tab.count(css(".template .flagged")) == 20 and tab.count(css(".template .fault")) == 20
+  tab.click("Full-size SVG")
+  file = tab.downloads()[0].text()
+  expect file.contains(`width="420mm" height="420mm" viewBox="-210 -210 420 420"`)
+  expect ["stroke='red'", "stroke='black'", "<text"].map(
+    mark => file.split_text(mark).list().size - 1
+  ) == [20, 20, 40]
+}
+
+test "templates that are out of date can't be printed" {
+  tab = opened()
+  tab.click("Templates")
+  tab.click("Expert")
+  expect tab.is_disabled("Print") and tab.is_disabled("Full-size SVG")
+  wait(1s)
+  expect not tab.is_disabled("Print")
+}
