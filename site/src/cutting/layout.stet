@@ -25,7 +25,7 @@ export fn of(design: Design) -> Layout {
     .map(pane => Blank {
       glass: pane.glass,
       outline: pane.inspection.outline,
-      middle: middle.of(pane.inspection.template),
+      middle: middle.of(pane.inspection.template, 0.45 * F64(design.limits.skill.min_width)),
     })
     .sorted_by(blank => ((blank.middle.y / band_depth).round(), blank.middle.x))
   Layout { blanks, mends: mended.mends, slivers: absorbed.slivers }

@@ -37,6 +37,7 @@ test "the templates cover the window once, with a gap for the lead" (
     .is_near(area_of(window), area_of(window) / 1000.0)
   for piece in pieces {
     expect piece.template.has(piece.middle)
+    expect piece.template.clearance(piece.middle) > 0.35 * F64(limits.skill.min_width)
     for corner in piece.template.points() {
       expect piece.outline.has(corner)
       expect piece.outline.clearance(corner).is_near(limits.lead.gap / 2.0, 0.02)

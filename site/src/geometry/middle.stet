@@ -1,16 +1,14 @@
 import math { pi }
-import ./point { Point, at, polar }
+import ./inset
+import ./point { Point, polar }
 import ./shape { Shape }
 
 // A roomy spot in a shape, for its label. The middle of its bounds won't do, since that's outside a
-// crescent.
-pub fn of(shape: Shape) -> Point {
+// crescent. The search starts at least `depth` inside, so that it can't be trapped in a thin tail.
+pub fn of(shape: Shape, depth: F64) -> Point {
   bounds = shape.bounds()
   center = bounds.low.halfway_to(bounds.high)
-  edges = shape.edges()
-  beside_edges = edges.map(edge => edge.point_at(0.5) + edge.span().unit().right() * 0.5)
-  starts = [center] + beside_edges.chunks(edges.size / 6 + 1).list().map(points => points[0])
-
+  starts = [center] + inset.of(shape, depth).shape.points()
   var best = starts.max_by(point => merit(shape, center, point)) else center
   var stride = bounds.size().length() / 4.0
   while stride > 0.5 {
@@ -23,18 +21,9 @@ pub fn of(shape: Shape) -> Point {
   best
 }
 
-// Along a strip of even width, the slight pull toward the center settles the tie.
+// Along a strip of even width, a slight pull toward the center settles the tie.
 fn merit(shape: Shape, center: Point, point: Point) -> F64 {
-  if not shape.has(point) { return -F64.infinity() }
-  shape.clearance(point) - 0.03 * point.distance(center)
-}
-
-test "a label goes in the roomy part of an L" {
-  elbow = Shape {
-    rings: [
-      [at(0.0, 0.0), at(99.0, 0.0), at(99.0, 40.0), at(9.0, 40.0), at(9.0, 99.0), at(0.0, 99.0)],
-    ],
-  }
-
-  expect elbow.has(of(elbow)) and elbow.clearance(of(elbow)) > 19.0
+  if not shape.has(point) { return -1.0 }
+  distance = point.distance(center)
+  shape.clearance(point) * (1.0 - 0.2 * distance / (distance + 60.0))
 }
