@@ -21,7 +21,10 @@ fn lead_line(piece: Piece) -> Html { "<path d='{svg.shape(piece.outline)}'></pat
 
 fn cutting_line(piece: Piece) -> Html {
   outline = svg.shape(piece.template)
-  if piece.is_flagged() { return "<path stroke='red' fill='#fdd' d='{outline}'></path>" }
+  if piece.is_flagged() {
+    return "<path stroke='red' fill='#fdd' d='{outline}'></path>"
+  }
+
   "<path stroke='black' d='{outline}'></path>"
 }
 

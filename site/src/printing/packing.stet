@@ -1,4 +1,4 @@
-// Packs boxes onto sheets of paper, in shelves. Everything is in whole millimeters.
+// Packs boxes onto sheets of paper. Everything is in whole millimeters.
 
 // This much can be printed on both A4 and US Letter, under a heading.
 pub const sheet_width = 190
@@ -25,7 +25,7 @@ spec fn are_apart(a: Slot, b: Slot) -> Bool {
     or b.y + b.height <= a.y
 }
 
-// Gives each box a slot, in order. They pack best with the tallest first.
+// Gives each box a slot, in order. They pack best with the largest first.
 pub fn pack(boxes: [(Across, Down)]) -> List<Slot> {
   claim result.size == boxes.size
   claim every i, slot in result { (slot.width, slot.height) == boxes[i] and is_on_paper(slot) }
@@ -33,32 +33,49 @@ pub fn pack(boxes: [(Across, Down)]) -> List<Slot> {
     every earlier in 0..later { are_apart(result[earlier], result[later]) }
   }
 
-  var slots = List<Slot>()
-  var sheet = 0, x = 0, shelf_top = 0, shelf_bottom = 0
+  var slots = List<Slot>(), sheets = 0
   for (width, height) in boxes {
-    invariant sheet >= 0 and x >= 0 and 0 <= shelf_top <= shelf_bottom
-    invariant every slot in slots {
-      slot.sheet < sheet
-        or (slot.sheet == sheet
-          and slot.y + slot.height <= shelf_bottom
-          and (slot.y + slot.height <= shelf_top or slot.x + slot.width <= x))
-    }
+    invariant sheets >= 0 and every slot in slots { slot.sheet < sheets }
 
-    if x + width > sheet_width { (x, shelf_top) = (0, shelf_bottom) }
-    if shelf_top + height > sheet_height {
-      (sheet, x, shelf_top, shelf_bottom) = (sheet + 1, 0, 0, 0)
-    }
-
-    slots.push(Slot { sheet, x, y: shelf_top, width, height })
-    x += width
-    shelf_bottom = max(shelf_bottom, shelf_top + height)
+    slot = first_gap(slots, sheets, width, height)
+      else Slot { sheet: sheets, x: 0, y: 0, width, height }
+    sheets = max(sheets, slot.sheet + 1)
+    slots.push(slot)
   }
 
   slots
 }
 
-test "boxes fill a shelf, then a sheet, and then the next sheet" {
-  slots = pack([(100, 120), (90, 100), (1, 116), (190, 1)])
+// The first place on these sheets that has room for a box, just right of another or just below it.
+fn first_gap(slots: [Slot], sheets: Int, width: Across, height: Down) -> Slot? {
+  claim if result is some(gap) {
+    gap.width == width
+      and gap.height == height
+      and is_on_paper(gap)
+      and every slot in slots { are_apart(slot, gap) }
+  }
+
+  for sheet in 0..sheets {
+    taken = slots.filter(slot => slot.sheet == sheet)
+    corners =
+      taken.flat_map(slot => [(slot.y, slot.x + slot.width), (slot.y + slot.height, slot.x)])
+    for (y, x) in corners.sorted() {
+      if not (0 <= x <= sheet_width - width and 0 <= y <= sheet_height - height) { continue }
+      gap = Slot { sheet, x, y, width, height }
+      if not taken.any(slot => overlap(slot, gap)) { return gap }
+    }
+  }
+
+  none
+}
+
+fn overlap(a: Slot, b: Slot) -> Bool {
+  max(a.x, b.x) < min(a.x + a.width, b.x + b.width)
+    and max(a.y, b.y) < min(a.y + a.height, b.y + b.height)
+}
+
+test "a box goes in the first gap that fits it, even on an earlier sheet" {
+  slots = pack([(100, 200), (190, 100), (90, 100), (90, 136), (100, 36), (190, 137)])
   expect slots.map(slot => (slot.sheet, slot.x, slot.y))
-    == [(0, 0, 0), (0, 100, 0), (0, 0, 120), (1, 0, 0)]
+    == [(0, 0, 0), (1, 0, 0), (0, 100, 0), (0, 100, 100), (0, 0, 200), (2, 0, 0)]
 }

@@ -20,7 +20,7 @@ pub fn Printout.new(pattern: Pattern) -> Printout {
   claim is_permutation(result.small + result.large, pattern.pieces.map(piece => template.of(piece)))
 
   templates = pattern.pieces.map(piece => template.of(piece))
-  small = templates.filter(fits_a_sheet).sorted_by(each => (-each.height, each.number))
+  small = templates.filter(fits_a_sheet).sorted_by(each => -each.width * each.height)
   slots = pack(small.map(each => (Across(each.width), Down(each.height))))
   Printout { small, slots, large: templates.filter(each => not fits_a_sheet(each)) }
 }

@@ -45,7 +45,7 @@ pub fn of(piece: Piece) -> Template {
   }
 }
 
-// The turn that takes the fewest sheets, and then the least paper. Lying flat suits the shelves.
+// The turn that takes the fewest sheets, and then the least paper. Of two alike, it's the wider.
 fn best_angle(points: [Point]) -> F64 {
   angles = List.filled_by(60, i => F64(i - 30) * pi / 60.0)
   angles.min_by(angle => {
