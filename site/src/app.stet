@@ -1,6 +1,7 @@
 import icons { Icon }
 import site
 import widgets/menus
+import widgets/shortcuts { Command }
 import widgets/tooltips
 import ./design/gallery { Example }
 import ./studio
@@ -12,8 +13,25 @@ import ./views/stage { Stage }
 
 const config = site.Config { base: "./", wasm: ["site/src/cutting/layout"] }
 
+type Shortcut = undo | redo
+
+const commands: List<Command<Shortcut>> = [
+  Command { id: :undo, label: "Undo", keys: "mod+z" },
+  Command { id: :redo, label: "Redo", keys: "mod+shift+z" },
+  Command { id: :redo, label: "Redo", keys: "mod+y" },
+]
+
 view Page() {
-  <div class="workshop dark">
+  var keys = shortcuts.Listener()
+
+  <div
+    class="workshop dark"
+    on.keydown={match @keys.press(event, commands) {
+      some(:undo) => studio.undo()
+      some(:redo) => studio.redo()
+      none => return
+    }}
+  >
     <Masthead/>
     <main>
       <Stage/>
@@ -37,10 +55,28 @@ view Masthead() {
       <p>"Turn the dials. Seams grow wherever the glass would be too hard to cut."</p>
     </hgroup>
     <div class="tools">
+      <button
+        class="ghost icon"
+        aria-label="Undo"
+        data-tip="Undo"
+        disabled={not studio.can_undo}
+        on.click={studio.undo()}
+      >
+        <Icon name={icons.undo_2}/>
+      </button>
+      <button
+        class="ghost icon"
+        aria-label="Redo"
+        data-tip="Redo"
+        disabled={not studio.can_redo}
+        on.click={studio.redo()}
+      >
+        <Icon name={icons.redo_2}/>
+      </button>
       <menus.Menu aria-label="Examples">
         view label() { <Icon name={icons.images}/> "Examples" }
         for example in Example.all {
-          <menus.MenuItem on.click={studio.open(example)}>{example.label}</menus.MenuItem>
+          <menus.MenuItem on.click={studio.open(example.design())}>{example.label}</menus.MenuItem>
         }
       </menus.Menu>
     </div>

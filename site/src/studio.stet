@@ -1,14 +1,25 @@
 // The page's state: the design that's being edited, and the pattern that was last made from it.
+import storage
 import worker
+import extra/undo { History }
 import ./cutting/pattern { Pattern }
 import ./design/design { Design }
 import ./design/dial { Dial }
-import ./design/limits { Limits }
-import ./design/motif { Kind, Motif }
 import ./design/frame { Frame }
 import ./design/gallery { Example }
+import ./design/limits { Limits }
+import ./design/motif { Kind, Motif }
 
-pub var design = Example.morning.design()
+live saved = storage.slot("design", Example.morning.design(), on.outside_change: forget_history())
+var history = History<Design>.new(max_steps: 200)
+
+// While a dial is held, its changes go to a draft. That's saved as one step when it's let go.
+var draft: Design? = none
+var is_holding = false
+
+pub live design = @draft else @saved.value
+pub live can_undo = @history.can_undo() or @design != @saved.value
+pub live can_redo = @history.can_redo() and @design == @saved.value
 
 // This lags behind the design while a dial is being turned.
 pub var pattern: Pattern? = none
@@ -31,27 +42,59 @@ pub live motif: Motif? =
 
 pub fn choose(id: Int) { @chosen_id = id }
 
-pub fn open(example: Example) {
-  @design = example.design()
+pub fn hold() { @is_holding = true }
+
+pub fn release() {
+  @is_holding = false
+  changed = @draft.take() else return
+  if changed == @saved.value { return }
+  @history.record(@saved.value)
+  @saved.set(changed)
+}
+
+fn change_to(changed: Design) {
+  @draft = changed
+  if not @is_holding { release() }
+}
+
+pub fn undo() {
+  release()
+  var earlier = copy @saved.value
+  if @history.undo(edit earlier) { @saved.set(earlier) }
+}
+
+pub fn redo() {
+  release()
+  var later = copy @saved.value
+  if @history.redo(edit later) { @saved.set(later) }
+}
+
+// Another tab has changed the design, and an Undo here would erase that work.
+fn forget_history() { @history.clear() }
+
+// The maker keeps her own skill and lead, whatever design she opens.
+pub fn open(opened: Design) {
+  change_to(Design { ..opened, limits: @design.limits })
   @chosen_id = none
 }
 
-pub fn set_frame(frame: Frame) { @design.frame = frame }
-
-pub fn set_limits(limits: Limits) { @design.limits = limits }
+pub fn set_frame(frame: Frame) { change_to(Design { ..@design, frame }) }
+pub fn set_limits(limits: Limits) { change_to(Design { ..@design, limits }) }
+pub fn set_motifs(motifs: [Motif]) { change_to(Design { ..@design, motifs: motifs.list() }) }
 
 pub fn add_motif(kind: Kind) {
-  if @design.add(kind) is some(id) { choose(id) }
+  var fuller = copy @design
+  choose(fuller.add(kind) else return)
+  change_to(fuller)
 }
 
-pub fn remove_motif(id: Int) { @design.motifs.retain(motif => motif.id != id) }
-pub fn set_motifs(motifs: [Motif]) { @design = Design { ..@design, motifs: motifs.list() } }
+pub fn remove_motif(id: Int) { set_motifs(@design.motifs.filter(motif => motif.id != id)) }
 
 pub fn set_motif(changed: Motif) {
   set_motifs(@design.motifs.map(motif => if motif.id == changed.id { changed } else { motif }))
 }
 
-pub fn turn(dial: Dial, setting: Int) {
+pub fn set_dial(dial: Dial, setting: Int) {
   var turned = copy @motif else return
   dial.set(edit turned, setting)
   set_motif(turned)

@@ -24,7 +24,6 @@ pub view FramePanel() {
         setting={@frame.width}
         reading="{@frame.width} mm"
         on.turn={studio.set_frame(Frame { ..@frame, width: Width.of(value) else return })}
-        on.release={}
       />
       if @frame.outline.has_own_height {
         <Knob
@@ -33,7 +32,6 @@ pub view FramePanel() {
           setting={@frame.tallness}
           reading="{@frame.size().y.to_fixed(0)} mm"
           on.turn={studio.set_frame(Frame { ..@frame, tallness: Tallness.of(value) else return })}
-          on.release={}
         />
       }
       <Knob
@@ -42,7 +40,6 @@ pub view FramePanel() {
         setting={max(no_border, @frame.border)}
         reading={if @frame.border == 0 { "None" } else { "{@frame.border} mm" }}
         on.turn={studio.set_frame(Frame { ..@frame, border: Border.of(value) else 0 })}
-        on.release={}
       />
     </div>
     <div class="glasses">

@@ -2,6 +2,7 @@
 import ../geometry/arc { around }
 import ../geometry/point { Point }
 import ../geometry/svg
+import ../studio
 
 // A drag this many pixels long turns a dial from one stop to the other.
 const full_travel = 180.0
@@ -26,9 +27,15 @@ fn track(from: F64, to: F64) -> Text {
 
 type Grip { setting: Int, x: F64, y: F64 }
 
-// `on.turn` hears each new setting, and `on.release` that the dial has been let go.
-pub view Knob(label: Str, scale: Scale, setting: Int, reading: Str, on.turn: Int, on.release) {
+// `on.turn` hears each new setting. A whole drag is one step for Undo.
+pub view Knob(label: Str, scale: Scale, setting: Int, reading: Str, on.turn: Int) {
   var grip: Grip? = none
+
+  fn grab(event: PointerEvent) {
+    if event.button != 0 { return }
+    @grip = Grip { setting, x: event.client_x, y: event.client_y }
+    studio.hold()
+  }
 
   fn drag(event: PointerEvent) {
     held = @grip else return
@@ -39,7 +46,7 @@ pub view Knob(label: Str, scale: Scale, setting: Int, reading: Str, on.turn: Int
 
   fn release() {
     @grip = none
-    on.release()
+    studio.release()
   }
 
   <label class="knob" class.held={@grip is not none}>
@@ -47,11 +54,7 @@ pub view Knob(label: Str, scale: Scale, setting: Int, reading: Str, on.turn: Int
     <svg
       viewBox="-24 -24 48 44"
       aria-hidden="true"
-      on.pointerdown={
-        if event.button == 0 {
-          @grip = Grip { setting, x: event.client_x, y: event.client_y }
-        }
-      }
+      on.pointerdown={grab(event)}
       on.pointermove={drag(event)}
       on.pointerup={release()}
       on.pointercancel={release()}
@@ -76,7 +79,6 @@ pub view Knob(label: Str, scale: Scale, setting: Int, reading: Str, on.turn: Int
       step={scale.step}
       value={setting}
       on.input={on.turn(value)}
-      on.change={on.release()}
     />
   </label>
 }

@@ -85,8 +85,7 @@ view MotifDials(motif: Motif) {
         scale={Scale { low: dial.low, high: dial.high }}
         setting={dial.setting(motif)}
         reading={dial.reading(motif, studio.design.frame)}
-        on.turn={studio.turn(dial, value)}
-        on.release={}
+        on.turn={studio.set_dial(dial, value)}
       />
     }
   </div>

@@ -1,0 +1,93 @@
+import test_tabs { css, wait }
+import ./steps { motif_names, opened, reading, summary, turn }
+
+with test_tabs
+
+const width_dial = `.knob:has([aria-label="Width"]) svg`
+
+test "undo and redo step through the changes, by button or by key" {
+  tab = opened()
+  expect tab.is_disabled("Undo") and tab.is_disabled("Redo")
+  turn(tab, "Width", 600)
+  tab.click("Remove Ruby flower")
+  tab.click("Undo")
+  expect motif_names(tab).has("Ruby flower") and reading(tab, "Width") == "600 mm"
+  tab.press_in("Width", "ctrl+z")
+  expect reading(tab, "Width") == "500 mm" and tab.is_disabled("Undo")
+  tab.press("ctrl+shift+z")
+  expect reading(tab, "Width") == "600 mm"
+  tab.click("Expert")
+  expect tab.is_disabled("Redo")
+}
+
+test "pressing a button that changes nothing adds no step" {
+  tab = opened()
+  tab.click("Practiced")
+  expect tab.is_disabled("Undo")
+}
+
+test "a whole drag is one step, even if the browser cuts it short" {
+  set_time_limit(120s)
+  tab = opened()
+  tab.finger_down(css(width_dial), 0.0, 0.0)
+  for x in [18.0, 27.0, 36.0] { tab.finger_move(css(width_dial), x, 0.0) }
+  tab.cancel_touch()
+  expect reading(tab, "Width") == "630 mm"
+  tab.click("Expert")
+  tab.click("Undo")
+  expect reading(tab, "Width") == "630 mm"
+  tab.click("Undo")
+  expect reading(tab, "Width") == "500 mm" and tab.is_disabled("Undo")
+}
+
+test "changes that come faster than patterns end with the pattern of the last one" {
+  tab = opened()
+  before = summary(tab)
+  for width in [260, 900, 400, 500] {
+    tab.type("Width", "{width}")
+    wait(4ms)
+  }
+
+  wait(1s)
+  expect summary(tab) == before and tab.attribute(css(".stage"), "aria-busy") == "false"
+}
+
+test "the design outlasts a reload" {
+  tab = opened()
+  turn(tab, "Petals", 11)
+  tab.click("Beginner")
+  tab.reload()
+  expect reading(tab, "Petals") == "11" and tab.attribute("Beginner", "aria-pressed") == "true"
+}
+
+test "two tabs share the design, and one can't undo the other's work" {
+  (first, second) = (opened(), opened())
+  turn(first, "Width", 600)
+  turn(second, "Petals", 11)
+  expect reading(second, "Width") == "600 mm" and reading(first, "Petals") == "11"
+  expect first.is_disabled("Undo") and not second.is_disabled("Undo")
+}
+
+test "the page still works when nothing can be saved" {
+  tab = opened()
+  tab.set_storage_full(true)
+  turn(tab, "Width", 600)
+  turn(tab, "Petals", 11)
+  expect reading(tab, "Width") == "600 mm" and reading(tab, "Petals") == "11"
+}
+
+test "a saved design that's out of range gives way to the first example" {
+  tab = opened()
+  tab.store(:local, "design", `{"frame": {"width": 5}}`)
+  tab.reload()
+  expect reading(tab, "Width") == "500 mm"
+}
+
+test "opening an example keeps the maker's skill" {
+  tab = opened()
+  tab.click("Expert")
+  tab.click("Examples")
+  tab.click("Rose window")
+  expect tab.attribute("Round", "aria-pressed") == "true"
+  expect tab.attribute("Expert", "aria-pressed") == "true"
+}
