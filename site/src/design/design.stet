@@ -25,10 +25,14 @@ pub Design is Json
 
 // What shows inside the border, from back to front.
 pub fn Design.motif_patches(self) -> List<Patch> {
-  @motifs.flat_map(motif => match motif.kind {
-    :flower => flower.patches(motif, @frame)
-    :sunburst => sunburst.patches(motif, @frame)
-  })
+  @motifs.flat_map(motif => patches_of(motif, @frame))
+}
+
+pub fn patches_of(motif: Motif, frame: Frame) -> List<Patch> {
+  match motif.kind {
+    :flower => flower.patches(motif, frame)
+    :sunburst => sunburst.patches(motif, frame)
+  }
 }
 
 pub fn Design.is_full(self) -> Bool { @motifs.size >= max_motifs }

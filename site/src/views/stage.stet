@@ -1,15 +1,10 @@
 // The middle of the page, which shows the window.
 import widgets/tabs
-import ../cutting/pattern { Pattern }
 import ../focus { View }
-import ../geometry/svg
 import ../studio
 import ./cartoon { Cartoon }
-import ./sunlit
+import ./sunlight { Sunlight }
 import ./templates { Templates }
-
-// In minutes since midnight.
-var time_of_day = 10 * 60
 
 pub view Stage() {
   <section class="stage" aria-label="Preview" aria-busy={not studio.is_current}>
@@ -34,28 +29,4 @@ pub view Stage() {
       }
     </tabs.Panel>
   </section>
-}
-
-view Sunlight(pattern: Pattern) {
-  <svg
-    class="room"
-    viewBox={svg.view_box(sunlit.scene(pattern.design.frame))}
-    role="img"
-    aria-label="The window in sunlight"
-  >
-    <sunlit.Room pattern={pattern} daytime={F64(@time_of_day - 12 * 60) / 360.0}/>
-  </svg>
-  <footer>
-    <label class="daytime">
-      "Sun at {@time_of_day / 60}:{(@time_of_day % 60).zero_pad(2)}"
-      <input
-        type="range"
-        aria-label="Time of day"
-        min="360"
-        max="1080"
-        step="10"
-        value={edit @time_of_day}
-      />
-    </label>
-  </footer>
 }

@@ -1,0 +1,33 @@
+import test_tabs { BrowserTab, css, wait }
+import ../steps { opened, opened_on_star, reading }
+
+with test_tabs
+
+// The points are in millimeters from the middle of the window.
+fn pull(tab: BrowserTab, from: (F64, F64), to: (F64, F64)) {
+  tab.point_at(css(".room"), from.0, from.1)
+  tab.pointer_down()
+  tab.point_at(css(".room"), (from.0 + to.0) / 2.0, (from.1 + to.1) / 2.0)
+  tab.point_at(css(".room"), to.0, to.1)
+  tab.pointer_up()
+}
+
+test "studs move, size and turn a motif, and each drag is one step" {
+  set_time_limit(180s)
+  tab = opened_on_star()
+  pull(tab, (3.0, 0.0), (83.0, -40.0))
+  expect (reading(tab, "Across"), reading(tab, "Down")) == ("70%", "40%")
+  pull(tab, (80.0, -140.0), (20.0, -40.0))
+  expect (reading(tab, "Size"), reading(tab, "Turn")) == ("120 mm", "-90°")
+  tab.point_at(css(".room"), 0.0, 100.0)
+  tab.click("Undo")
+  expect (reading(tab, "Size"), reading(tab, "Across")) == ("200 mm", "70%")
+}
+
+test "grabbing another motif's stud chooses it, and it can't be dragged out of the window" {
+  set_time_limit(180s)
+  tab = opened()
+  pull(tab, (0.0, -140.0), (-900.0, -140.0))
+  expect tab.attribute("Gold sunburst", "aria-pressed") == "true"
+  expect (reading(tab, "Across"), reading(tab, "Down")) == ("0%", "30%")
+}
