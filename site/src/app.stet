@@ -1,13 +1,13 @@
 import icons { Icon }
 import site
-import widgets/menus
 import widgets/shortcuts { Command }
 import widgets/tooltips
-import ./design/gallery { Example }
+import ./design/surprise
 import ./studio
 import ./views/closeup { Closeup }
 import ./views/cutting_panel { Report, SkillPanel }
 import ./views/frame_panel { FramePanel }
+import ./views/gallery_dialog { Gallery }
 import ./views/motif_panel { MotifPanel }
 import ./views/stage { Stage }
 
@@ -73,12 +73,10 @@ view Masthead() {
       >
         <Icon name={icons.redo_2}/>
       </button>
-      <menus.Menu aria-label="Examples">
-        view label() { <Icon name={icons.images}/> "Examples" }
-        for example in Example.all {
-          <menus.MenuItem on.click={studio.open(example.design())}>{example.label}</menus.MenuItem>
-        }
-      </menus.Menu>
+      <Gallery/>
+      <button on.click={studio.open(surprise.design(Random.below(1_000_000_000)))}>
+        <Icon name={icons.dices}/>"Surprise me"
+      </button>
     </div>
   </header>
 }

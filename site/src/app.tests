@@ -1,5 +1,6 @@
 import test_tabs { BrowserTab, css, wait }
 import ./cutting/pattern { Pattern }
+import ./design/gallery { Example }
 import ./design/glass { Glass }
 import ./steps { clear_motifs, motif_names, opened, reading, turn }
 
@@ -75,4 +76,13 @@ test "a new sunburst goes behind the flowers, and the ninth motif is refused" {
     == ["Ruby flower", "Violet flower", "Emerald flower", "Amber sunburst", "Gold sunburst"]
   for _ in 0..3 { tab.click("Add flower") }
   expect tab.is_disabled("Add flower") and tab.is_disabled("Add sunburst")
+}
+
+test "a surprise is a new window, and Undo brings back the old one" {
+  tab = opened()
+  before = motif_names(tab)
+  tab.click("Surprise me")
+  expect motif_names(tab) != before
+  tab.click("Undo")
+  expect motif_names(tab) == before
 }

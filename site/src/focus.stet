@@ -8,7 +8,7 @@ import ./studio
 pub table View | label: Str {
   sunlight     | "Sunlight"
   pattern      | "Pattern"
-  templates | "Templates"
+  templates    | "Templates"
 }
 
 pub var shown = View.sunlight

@@ -35,6 +35,11 @@ pub fn patches_of(motif: Motif, frame: Frame) -> List<Patch> {
   }
 }
 
+// The same design, with an id of its own for each motif.
+pub fn Design.renumbered(self) -> Design {
+  Design { ..self, motifs: List.filled_by(@motifs.size, id => Motif { ..@motifs[id], id }) }
+}
+
 pub fn Design.is_full(self) -> Bool { @motifs.size >= max_motifs }
 
 // Puts a new motif in a spot that's free, and returns its id. A flower goes in front. A sunburst

@@ -22,15 +22,15 @@ pub fn Example.design(self) -> Design {
     :compass => compass()
   }
 
-  Design { frame, motifs: List.filled_by(motifs.size, id => Motif { ..motifs[id], id }) }
+  (Design { frame, motifs }).renumbered()
 }
 
 fn morning() -> (Frame, List<Motif>) {
   frame = Frame { outline: :arch, width: 500, tallness: 140 }
   sun = Motif {
     kind: :sunburst,
-    down: 30,
-    size: 12,
+    down: 29,
+    size: 11,
     count: 14,
     curl: 35,
     glass: :gold,
@@ -38,41 +38,41 @@ fn morning() -> (Frame, List<Motif>) {
     center_glass: :amber,
   }
 
-  big = Motif {
+  leaves = Motif {
     kind: :flower,
-    across: 36,
-    down: 71,
-    size: 27,
-    count: 8,
-    rows: 2,
-    point: 70,
-    heart: 18,
-    glass: :ruby,
-    accent: :coral,
+    across: 52,
+    down: 100,
+    size: 60,
+    count: 14,
+    point: 90,
+    fullness: 70,
+    heart: 0,
+    glass: :emerald,
   }
 
   small = Motif {
     kind: :flower,
-    across: 76,
-    down: 82,
+    across: 75,
+    down: 81,
     size: 18,
     count: 6,
     turn: 15,
-    point: 35,
+    point: 45,
     heart: 26,
     glass: :violet,
   }
 
-  leaves = Motif {
+  big = Motif {
     kind: :flower,
-    across: 50,
-    down: 96,
-    size: 52,
-    count: 14,
-    point: 100,
-    fullness: 70,
-    heart: 0,
-    glass: :emerald,
+    across: 35,
+    down: 69,
+    size: 28,
+    count: 8,
+    rows: 2,
+    point: 68,
+    heart: 18,
+    glass: :ruby,
+    accent: :coral,
   }
 
   (frame, [sun, leaves, small, big])
@@ -82,58 +82,49 @@ fn rose() -> (Frame, List<Motif>) {
   frame = Frame {
     outline: :round,
     width: 560,
+    ground: :cobalt,
     border_glass: :ruby,
     border_accent: :amber,
-    ground: :cobalt,
   }
 
   outer = Motif {
     kind: :flower,
-    size: 41,
-    count: 16,
+    size: 40,
+    count: 12,
     rows: 2,
-    point: 70,
+    point: 50,
     heart: 0,
     glass: :teal,
     accent: :violet,
   }
 
-  inner = Motif { kind: :flower, size: 21, count: 8, rows: 1, point: 45, heart: 30, glass: :ruby }
+  inner = Motif { kind: :flower, size: 17, count: 12, point: 45, heart: 36, glass: :coral }
   (frame, [outer, inner])
 }
 
 fn sunrise() -> (Frame, List<Motif>) {
   frame = Frame {
     outline: :fanlight,
-    width: 800,
+    width: 720,
     border: 30,
     border_glass: :teal,
     border_accent: :emerald,
   }
 
+  rays = Motif { kind: :sunburst, down: 100, size: 11, count: 18, glass: :gold, accent: :cream }
   sun = Motif {
-    kind: :sunburst,
-    down: 92,
-    size: 11,
-    count: 22,
-    glass: :amber,
-    accent: :cream,
-    center_glass: :ruby,
-  }
-
-  flames = Motif {
     kind: :flower,
-    down: 92,
-    size: 30,
-    count: 22,
-    point: 100,
-    fullness: 60,
-    heart: 40,
+    down: 100,
+    size: 31,
+    count: 18,
+    point: 67,
+    fullness: 70,
+    heart: 48,
     glass: :coral,
-    center_glass: :gold,
+    center_glass: :amber,
   }
 
-  (frame, [sun, flames])
+  (frame, [rays, sun])
 }
 
 fn blossom() -> (Frame, List<Motif>) {
@@ -161,7 +152,7 @@ fn blossom() -> (Frame, List<Motif>) {
   upper = Motif {
     kind: :flower,
     across: 57,
-    down: 32,
+    down: 30,
     size: 26,
     count: 5,
     turn: 12,
@@ -185,10 +176,10 @@ fn whirl() -> (Frame, List<Motif>) {
 
   sky = Motif {
     kind: :sunburst,
-    down: 38,
-    size: 14,
-    count: 12,
-    rows: 3,
+    down: 42,
+    size: 10,
+    count: 10,
+    rows: 2,
     curl: -90,
     glass: :cobalt,
     accent: :teal,
@@ -196,12 +187,13 @@ fn whirl() -> (Frame, List<Motif>) {
 
   star = Motif {
     kind: :flower,
-    down: 38,
-    size: 30,
-    count: 12,
-    point: 100,
-    fullness: 30,
-    heart: 36,
+    down: 42,
+    size: 34,
+    count: 10,
+    turn: -8,
+    point: 90,
+    fullness: 25,
+    heart: 28,
     glass: :gold,
     center_glass: :coral,
   }
@@ -223,7 +215,6 @@ fn compass() -> (Frame, List<Motif>) {
     kind: :sunburst,
     size: 24,
     count: 8,
-    turn: 0,
     glass: :cream,
     accent: :sky,
     center_glass: :cobalt,

@@ -27,7 +27,7 @@ test "studs move, size and turn a motif, and each drag is one step" {
 test "grabbing another motif's stud chooses it, and it can't be dragged out of the window" {
   set_time_limit(180s)
   tab = opened()
-  pull(tab, (0.0, -140.0), (-900.0, -140.0))
+  pull(tab, (0.0, -147.0), (-900.0, -147.0))
   expect tab.attribute("Gold sunburst", "aria-pressed") == "true"
-  expect (reading(tab, "Across"), reading(tab, "Down")) == ("0%", "30%")
+  expect (reading(tab, "Across"), reading(tab, "Down")) == ("0%", "29%")
 }
