@@ -3,6 +3,7 @@ import widgets/tabs
 import ../focus { View }
 import ../studio
 import ./cartoon { Cartoon }
+import ./cut_list { CutList }
 import ./sunlight { Sunlight }
 import ./templates { Templates }
 
@@ -23,6 +24,7 @@ pub view Stage() {
           :sunlight => <Sunlight pattern={pattern}/>
           :pattern => <Cartoon pattern={pattern}/>
           :templates => <Templates pattern={pattern}/>
+          :cut_list => <CutList pattern={pattern}/>
         }
       } else {
         <p class="waiting">"Finding the pieces…"</p>

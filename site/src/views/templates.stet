@@ -5,6 +5,7 @@ import ../cutting/pattern { Pattern }
 import ../geometry/point { Bounds }
 import ../geometry/svg
 import ../printing/drawing
+import ../printing/inventory { first_template_sheet }
 import ../printing/packing { sheet_height, sheet_width }
 import ../printing/sheets { Placed, Printout, Sheet }
 import ../studio
@@ -34,7 +35,7 @@ pub view Templates(pattern: Pattern) {
       <WindowMap pattern={pattern}/>
     </Paper>
     for i, sheet in @sheets key i {
-      <Paper number={i + 2} count={@count} title={title_of(sheet)}>
+      <Paper number={first_template_sheet + i} count={@count} title={title_of(sheet)}>
         if sheet.tile is not none {
           <rect class="join" width={sheet_width} height={sheet_height}/>
         }

@@ -1,0 +1,46 @@
+// What there is to cut, and how much glass it takes.
+import fields
+import ../cutting/pattern { Pattern }
+import ../design/glass { Glass }
+import ./sheets { Printout }
+
+// The map is the first sheet that's printed.
+pub const first_template_sheet = 2
+
+// The sizes are in millimeters, of the template as it lies on its sheet.
+pub data Entry { number: Int, glass: Glass, length: Int, width: Int, sheet: Int, verdict: Text }
+pub Entry is fields.Fields
+
+pub fn entries(pattern: Pattern) -> List<Entry> {
+  var listed = Map<Int, Entry>()
+  for i, sheet in Printout(pattern).sheets() {
+    for placed in sheet.placed {
+      number = placed.template.number
+      if listed.has(number) { continue }
+      piece = pattern.piece(number) else panic("a template has no piece")
+      size = placed.template.shape.bounds().size()
+      listed[number] = Entry {
+        number,
+        glass: piece.glass,
+        length: max(size.x, size.y).round().to_int_clamped(),
+        width: min(size.x, size.y).round().to_int_clamped(),
+        sheet: first_template_sheet + i,
+        verdict: if piece.is_flagged() { piece.flaws().map(flaw => flaw.label).join(", ") } else { "Passes" },
+      }
+    }
+  }
+
+  listed.values().sorted_by(entry => entry.number)
+}
+
+// `area` is in square centimeters, with nothing added for waste.
+pub data Stock { key glass: Glass, pieces: Int, area: F64 }
+
+pub fn stock(pattern: Pattern) -> List<Stock> {
+  Glass.all
+    .map(glass => {
+      pieces = pattern.pieces.filter(piece => piece.glass == glass)
+      Stock { glass, pieces: pieces.size, area: pieces.sum(piece => piece.template.area()) / 100.0 }
+    })
+    .into_filtered(needed => needed.pieces > 0)
+}

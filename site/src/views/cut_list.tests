@@ -1,0 +1,32 @@
+import test_tabs { css }
+import ../steps { clear_motifs, opened, opened_on_star, turn }
+
+with test_tabs
+
+test "the glass for a star is what was worked out by hand" {
+  tab = opened_on_star()
+  tab.click("Cut list")
+
+  // The petals cover 64.4 cm², and lose 0.75 mm along 866 mm of edge. The ground has the rest of
+  // the 1600 cm², and loses the same along 3098 mm.
+  expect tab.texts(css(".stock li")) == ["Sky 4 pieces, 1512 cm²", "Rose 4 pieces, 58 cm²"]
+}
+
+test "a piece's row gives its size, and the sheet that its template is on" {
+  tab = opened()
+  clear_motifs(tab)
+  tab.click("Panel")
+  tab.type("Lead", "Wide came, with a gap of 2 mm")
+  for (dial, setting) in [("Width", 250), ("Height", 80), ("Border", 40)] {
+    turn(tab, dial, setting)
+  }
+
+  tab.click("Cut list")
+  cells = tab.texts(css("tbody td:not(:empty)"))
+  row = cells.chunks(6).list().first_where(found => found[1] == "Sky") else panic("it has no row")
+  expect row[1..] == ["Sky", "168 mm", "118 mm", "2", "Passes"]
+  tab.click("Piece {row[0]}")
+  expect tab.is_visible("Sky glass, cut 1 mm inside the middle of the lead.")
+  tab.click("Templates")
+  expect tab.texts(css(`[aria-label="Sheet 2"] .number`)).has(row[0])
+}
