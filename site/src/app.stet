@@ -1,6 +1,7 @@
 import icons { Icon }
 import site
 import widgets/shortcuts { Command }
+import widgets/toasts
 import widgets/tooltips
 import ./design/surprise
 import ./studio
@@ -9,6 +10,7 @@ import ./views/cutting_panel { Report, SkillPanel }
 import ./views/frame_panel { FramePanel }
 import ./views/gallery_dialog { Gallery }
 import ./views/motif_panel { MotifPanel }
+import ./views/sharing { ShareButton }
 import ./views/stage { Stage }
 
 const config = site.Config { base: "./", wasm: ["site/src/cutting/layout"] }
@@ -45,6 +47,7 @@ view Page() {
       </div>
     </main>
     <tooltips.Tooltips/>
+    <toasts.ToastList/>
   </div>
 }
 
@@ -77,6 +80,7 @@ view Masthead() {
       <button on.click={studio.open(surprise.design(Random.below(1_000_000_000)))}>
         <Icon name={icons.dices}/>"Surprise me"
       </button>
+      <ShareButton/>
     </div>
   </header>
 }

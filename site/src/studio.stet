@@ -78,6 +78,12 @@ pub fn open(opened: Design) {
   @chosen_id = none
 }
 
+// Shows someone else's design. It's only a draft, so the maker's own stays saved until she edits it.
+pub fn visit(visited: Design) {
+  release()
+  @draft = Design { ..visited, limits: @design.limits }
+}
+
 pub fn set_frame(frame: Frame) { change_to(Design { ..@design, frame }) }
 pub fn set_limits(limits: Limits) { change_to(Design { ..@design, limits }) }
 pub fn set_motifs(motifs: [Motif]) { change_to(Design { ..@design, motifs: motifs.list() }) }
