@@ -90,3 +90,19 @@
   .workshop, .workshop > main { display: block; height: auto; background: none }
   .masthead, .panel { display: none }
 }
+
+/* On a tablet the two panels go under the window, which stays in view while they scroll. */
+
+@media screen and (width < 1080px) {
+  .workshop { display: block; height: auto }
+  .workshop > main { grid-template: "stage stage" "design cutting" / 1fr 1fr }
+  .panel { overflow: visible }
+}
+
+@media screen and (width < 680px) {
+  .workshop > main { grid-template: "stage" "design" "cutting" / minmax(0, 1fr) }
+  .panel.design, .panel.cutting { border: 0; border-top: 1px solid var(--rule) }
+  .tools { gap: 0.2rem }
+  .tools button:not(.icon) { padding-inline: 0.5rem }
+  .tools button:not(.icon) svg { display: none }
+}

@@ -55,7 +55,7 @@ view Masthead() {
   <header class="masthead">
     <hgroup>
       <h1>"A Window You Can Cut"</h1>
-      <p>"Turn the dials. Seams grow wherever the glass would be too hard to cut."</p>
+      <p>"Seams grow wherever the glass would be too hard to cut."</p>
     </hgroup>
     <div class="tools">
       <button

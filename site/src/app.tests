@@ -1,4 +1,4 @@
-import test_tabs { BrowserTab, css, wait }
+import test_tabs { BrowserTab, css, role, wait }
 import ./cutting/pattern { Pattern }
 import ./design/gallery { Example }
 import ./design/glass { Glass }
@@ -85,4 +85,14 @@ test "a surprise is a new window, and Undo brings back the old one" {
   expect motif_names(tab) != before
   tab.click("Undo")
   expect motif_names(tab) == before
+}
+
+test "every view fits a phone" {
+  set_time_limit(180s)
+  tab = opened()
+  tab.resize(360, 740)
+  for name in ["Sunlight", "Pattern", "Templates", "Cut list"] {
+    tab.click(role(:tab, name))
+    expect not tab.overflows_horizontally(css("html"))
+  }
 }

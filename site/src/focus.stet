@@ -14,7 +14,11 @@ pub table View | label: Str {
 
 pub var shown = View.sunlight
 
-pub fn show(wanted: View) { @shown = wanted }
+// Only the pattern shows a seam's rivals, so a seam is let go on leaving it.
+pub fn show(wanted: View) {
+  @shown = wanted
+  if wanted != :pattern and @part is some(:seam(_)) { let_go() }
+}
 
 // Pieces and seams are both numbered from 1.
 pub type Part = piece(Int) | seam(Int)

@@ -6,3 +6,7 @@ svg[role="img"] { width: 100%; height: 8.5rem; border-radius: 6px; background: v
 
 /* However long the panel is, what's been picked stays in sight. */
 .open { position: sticky; bottom: 0; background: #241e1c; box-shadow: 0 -8px 20px #0007 }
+
+@media (width < 680px) {
+  .open { position: fixed; inset: auto 0 0; z-index: 3; max-height: 45svh; overflow-y: auto }
+}

@@ -7,12 +7,12 @@ import ./glass_picker { Swatch }
 
 pub view CutList(pattern: Pattern) {
   live columns = [
-    column("number", "Piece"),
-    column("glass", "Glass"),
-    column("length", "Length", numeric: true),
-    column("width", "Width", numeric: true),
-    column("sheet", "Sheet", numeric: true),
-    column("verdict", "Verdict"),
+    column("number", "Piece", width: 76),
+    column("glass", "Glass", width: 116),
+    column("length", "Length", numeric: true, width: 90),
+    column("width", "Width", numeric: true, width: 84),
+    column("sheet", "Sheet", numeric: true, width: 78),
+    column("verdict", "Verdict", width: 150),
   ]
   live table = data_table.table(
     inventory.entries(pattern),

@@ -75,12 +75,12 @@ view Leading(pattern: Pattern) {
 
 // The window's image lies upside down on the floor, and slants away from the sun.
 view LightOnFloor(size: Point, daytime: F64) {
-  live middle = at(-0.3 * daytime * size.x, 0.64 * size.y + 20.0)
+  live middle = at(-0.22 * daytime * size.x, 0.64 * size.y + 20.0)
 
   <g filter="url(#soft)" opacity="0.55" class="floor">
     <use
       href="#glazing"
-      transform="matrix(1.25 0 {0.55 * daytime * size.x / size.y} -0.17 {@middle.x} {@middle.y})"
+      transform="matrix(1.05 0 {0.4 * daytime * size.x / size.y} -0.17 {@middle.x} {@middle.y})"
     />
   </g>
 }

@@ -7,14 +7,20 @@ import ./cut_list { CutList }
 import ./sunlight { Sunlight }
 import ./templates { Templates }
 
+// On a phone, a long view isn't pinned to the top, and would open out of sight.
+fn switch_to(wanted: View) {
+  focus.show(wanted)
+  Window.scroll_into_view("stage")
+}
+
 pub view Stage() {
-  <section class="stage" aria-label="Preview" aria-busy={not studio.is_current}>
+  <section id="stage" class="stage" class.pinned={focus.shown is :sunlight | :pattern} aria-label="Preview" aria-busy={not studio.is_current}>
     <tabs.Tabs
       id="views"
       aria-label="Views"
       items={View.all}
       selected={focus.shown}
-      on.select={focus.show(value)}
+      on.select={switch_to(value)}
     >
       view label(tab) { {tab.label} }
     </tabs.Tabs>

@@ -1,4 +1,4 @@
-.room { flex: 1; width: 100%; min-height: 0; user-select: none }
+.room { flex: 1; width: 100%; min-height: 0; overflow: visible; user-select: none }
 
 /* The handles keep out of the picture until the pointer comes near. */
 .handles { opacity: 0; transition: opacity 0.2s }
@@ -22,6 +22,8 @@ footer, label { display: flex; align-items: center; color: var(--muted-foregroun
 footer { flex-wrap: wrap; justify-content: center; gap: 0.2rem 2rem; padding: 0.6rem 1rem }
 label { gap: 0.8rem; font-weight: 400; font-variant-numeric: tabular-nums }
 input { width: 10rem }
+
+@media (width < 680px) { footer span { display: none } }
 
 @media print {
   .room { height: 250mm }
