@@ -21,13 +21,25 @@ pub fn of(shape: Shape, distance: F64) -> Inset {
   walls = Walls(shape, distance - 1e-6)
   var inset = Inset { shape: Shape { rings: [] }, pinches: [] }
   for ring in shape.rings {
-    parts = moved_edges(ring, distance).flat_map(edge => walls.clear_parts(edge))
+    parts = inside(shape, moved_edges(ring, distance).flat_map(edge => walls.clear_parts(edge)))
     outline = simplified(parts.flat_map(part => [part.from, part.to]), 0.012)
     if not outline.is_empty() { inset.shape.rings.push(outline) }
     for i, part in parts { inset.note_gap(part.to, parts[(i + 1) % parts.size].from) }
   }
 
   inset
+}
+
+// Rounding can twist a hairline spike inside out, and its edges then move out of the shape. A part
+// that carries on from the last one can't have crossed an edge, so it needn't be tested again.
+fn inside(shape: Shape, parts: [Segment]) -> List<Segment> {
+  var kept = List<Segment>(), is_inside = false
+  for i, part in parts {
+    if i == 0 or part.from.distance(parts[i - 1].to) > 0.1 { is_inside = shape.has(part.from) }
+    if is_inside { kept.push(part) }
+  }
+
+  kept
 }
 
 fn Inset.note_gap(edit self, from: Point, to: Point) {

@@ -36,3 +36,10 @@ test "a star's inset holds just the points that are far enough inside it" (spike
     }
   }
 }
+
+test "a spike whose sides have crossed doesn't grow outside the shape" {
+  spike = [at(40.0, 20.0), at(60.0, 20.02), at(60.0, 19.99), at(40.0, 20.01)]
+  shape = Shape { rings: [ring([(0, 0), (40, 0)]) + spike + ring([(40, 40), (0, 40)])] }
+  expect of(shape, 2.0).shape.bounds().high.x.is_near(38.0, 0.01)
+  expect of(shape, 2.0).pinches.is_empty()
+}
