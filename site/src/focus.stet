@@ -9,7 +9,7 @@ pub table View | label: Str {
   sunlight     | "Sunlight"
   pattern      | "Pattern"
   templates    | "Templates"
-  cut_list | "Cut list"
+  cut_list     | "Cut list"
 }
 
 pub var shown = View.sunlight

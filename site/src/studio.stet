@@ -78,7 +78,8 @@ pub fn open(opened: Design) {
   @chosen_id = none
 }
 
-// Shows someone else's design. It's only a draft, so the maker's own stays saved until she edits it.
+// Shows someone else's design. It's only a draft, so the maker's own stays saved until she edits
+// it.
 pub fn visit(visited: Design) {
   release()
   @draft = Design { ..visited, limits: @design.limits }

@@ -9,9 +9,9 @@ pub view CutList(pattern: Pattern) {
   live columns = [
     column("number", "Piece", width: 76),
     column("glass", "Glass", width: 116),
-    column("length", "Length", numeric: true, width: 90),
-    column("width", "Width", numeric: true, width: 84),
-    column("sheet", "Sheet", numeric: true, width: 78),
+    column("length", "Length", width: 90, numeric: true),
+    column("width", "Width", width: 84, numeric: true),
+    column("sheet", "Sheet", width: 78, numeric: true),
     column("verdict", "Verdict", width: 150),
   ]
   live table = data_table.table(

@@ -14,7 +14,13 @@ fn switch_to(wanted: View) {
 }
 
 pub view Stage() {
-  <section id="stage" class="stage" class.pinned={focus.shown is :sunlight | :pattern} aria-label="Preview" aria-busy={not studio.is_current}>
+  <section
+    id="stage"
+    class="stage"
+    class.pinned={focus.shown is :sunlight | :pattern}
+    aria-label="Preview"
+    aria-busy={not studio.is_current}
+  >
     <tabs.Tabs
       id="views"
       aria-label="Views"
