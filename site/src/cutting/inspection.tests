@@ -1,5 +1,6 @@
+import math { pi }
 import ../geometry/arc { Arc, flatten }
-import ../geometry/point { at }
+import ../geometry/point { at, polar }
 import ../geometry/samples { block, pierced, polygon }
 
 fn flaws(shape: Shape, skill: Skill) -> List<Flaw> {
@@ -71,4 +72,92 @@ test "a shallow bite may only be so tight" {
 test "nobody can cut a hole, and anybody can cut a disc" {
   expect flaws(pierced(20.0), :expert).has(:hole)
   expect flaws(Shape { rings: [flatten(arc.circle(at(0.0, 0.0), 8.0))] }, :beginner).is_empty()
+}
+
+// The rest compares the verdicts with slow measurements of the template, which share no code with
+// the inspection. Shapes that are too near a limit to call are let off.
+
+type Radius = Int where 3 <= it <= 45
+
+fn blob(radii: [Radius]) -> Shape {
+  corners = [30, 8, 45] + radii.first_items(9).list()
+  step = 2.0 * pi / F64(corners.size)
+  Shape { rings: [List.filled_by(corners.size, i => polar(F64(corners[i]), step * F64(i)))] }
+}
+
+// The points of a 1 mm grid where a circle of this radius fits in the template.
+fn centers(template: Shape, radius: F64) -> List<Point> {
+  List
+    .filled_by(91 * 91, i => at(F64(i % 91 - 45), F64(i / 91 - 45)))
+    .into_filtered(point => template.has(point) and template.clearance(point) >= radius)
+}
+
+// The points that can be reached from this one, in steps to a neighbor on the grid.
+fn reachable(points: [Point], start: Point) -> List<Point> {
+  var reached: List<Point> = [start], left = points.filter(point => point != start), next = 0
+  while next < reached.size {
+    from = reached[next]
+    reached.append(left.filter(point => point.distance(from) < 1.5))
+    left.retain(point => point.distance(from) >= 1.5)
+    next += 1
+  }
+
+  reached
+}
+
+test "a circle of the least width can roll all through a piece that passes" (
+  radii: List<Radius>,
+  limits: Limits,
+) {
+  set_time_limit(120s)
+  found = inspect(blob(radii), limits)
+  radius = F64(limits.skill.min_width) / 2.0
+  (surely, perhaps) = (centers(found.template, radius + 0.1), centers(found.template, radius - 0.8))
+  if not surely.is_empty() { expect not found.has(:sliver) }
+  if found.width_faults() > 0 { return }
+
+  expect not perhaps.is_empty()
+  if surely.first() is some(start) {
+    reached = reachable(perhaps, start)
+    expect surely.all(point => reached.has(point))
+  }
+
+  for corner in found.template.points() {
+    expect perhaps.any(center => center.distance(corner) <= radius + 31.0)
+  }
+}
+
+// In degrees, the furthest that any stretch turns inward, less `allowance` for each millimeter.
+fn worst_stretch(ring: [Point], allowance: F64) -> F64 {
+  var worst = 0.0
+  for start in 0..ring.size {
+    var turned = 0.0
+    for i in start..start + ring.size {
+      (a, b, c) = (ring[i % ring.size], ring[(i + 1) % ring.size], ring[(i + 2) % ring.size])
+      turned += ((b - a).angle() - (c - b).angle() + pi).floor_mod(2.0 * pi).to_degrees() - 180.0
+      worst = max(worst, turned)
+      turned -= allowance * b.distance(c)
+    }
+  }
+
+  worst
+}
+
+test "a piece has a fault in its curves just when some stretch is over a limit" (
+  radius: u8,
+  degrees: u8,
+  start: u8,
+  skill: Skill,
+) {
+  var outline = bitten(4.0 + F64(radius) / 2.0, 5.0 + F64(degrees) * 0.68)
+  outline.rings[0].rotate_left(Int(start) % outline.rings[0].size)
+  found = inspect(outline, Limits { skill })
+  ring = found.template.rings[0]
+  excess = max(
+    worst_stretch(ring, 0.0) - F64(skill.max_bay),
+    worst_stretch(ring, (1.0 / F64(skill.min_radius)).to_degrees()) - F64(skill.max_corner),
+  )
+  if excess.abs() > 0.1 {
+    expect (found.faults.size > found.width_faults()) == (excess > 0.0)
+  }
 }
