@@ -76,6 +76,7 @@
 .facts dt { margin: 0; font-weight: 400; color: var(--muted-foreground) }
 .facts dd { margin: 0; font-variant-numeric: tabular-nums }
 .verdict { display: flex; align-items: center; gap: 0.5rem; font-size: 1.1rem; font-weight: 600; color: #86dba6 }
+.panel [aria-busy="true"] { opacity: 0.4; transition: opacity 0.2s 0.35s }
 .verdict.failing { color: #ff8f86 }
 .flags { display: grid; gap: 2px; max-height: 7.2rem; margin: 0; padding: 0; overflow-y: auto; list-style: none }
 .flags li { margin: 0 }

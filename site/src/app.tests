@@ -96,3 +96,21 @@ test "every view fits a phone" {
     expect not tab.overflows_horizontally(css("html"))
   }
 }
+
+test "a motif that's moved to the front hides the others" {
+  set_time_limit(120s)
+  tab = opened()
+  tab.focus("Move Gold sunburst")
+  for key in ["space", "up", "up", "up", "space"] { tab.press(key) }
+  wait(1s)
+  expect motif_names(tab) == ["Gold sunburst", "Ruby flower", "Violet flower", "Emerald flower"]
+  expect panes_of(tab, :ruby) == 0 and panes_of(tab, :amber) == 1
+}
+
+test "nothing that's pressed at random breaks the page" {
+  set_time_limit(300s)
+  tab = opened()
+  tab.run_random_steps(60)
+  wait(1s)
+  expect tab.count(css(".verdict")) == 1
+}

@@ -1,7 +1,9 @@
 // What's being looked at: which view of the window, and which piece or seam.
+import worker
 import ./cutting/layout
 import ./cutting/mending { Mend }
 import ./cutting/pattern { Piece }
+import ./cutting/splits { Split }
 import ./design/design { Design }
 import ./studio
 
@@ -44,8 +46,16 @@ pub live mend: Mend? = if @part is some(:seam(number)) {
   none
 }
 
-// The splits that the chosen one was preferred to.
-pub live rivals = if @mend is some(mend) { layout.rivals_of(mend) } else { [] }
+// The splits that the chosen one was preferred to. It's none while they're being worked out.
+pub var rivals: List<Split>? = none
+
+task find_rivals {
+  restart on @mend
+
+  @rivals = none
+  chosen = @mend else return
+  @rivals = await worker.run(() => layout.rivals_of(chosen)) else layout.rivals_of(chosen)
+}
 
 pub fn pick(part: Part) {
   @choice = studio.pattern.map(pattern => (part, pattern.design))

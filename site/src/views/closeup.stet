@@ -3,6 +3,7 @@ import icons { Icon }
 import ../cutting/inspection { Flaw, flaws_among }
 import ../cutting/mending { Mend }
 import ../cutting/pattern { Pattern, Piece }
+import ../cutting/splits { Split }
 import ../design/limits { Limits }
 import ../focus
 import ../geometry/svg
@@ -67,6 +68,8 @@ view PieceCloseup(piece: Piece, limits: Limits) {
 }
 
 view SeamCloseup(mend: Mend, number: Int, count: Int) {
+  live flaws = flaws_among(mend.problem.piece.faults).map(flaw => flaw.label.lower_ascii())
+
   <Heading title="Seam {number} of {count}">
     <button
       class="ghost icon small"
@@ -84,7 +87,7 @@ view SeamCloseup(mend: Mend, number: Int, count: Int) {
     </button>
   </Heading>
   <p>
-    "The shaded piece was too hard to cut: {flaws_among(mend.problem.piece.faults).map(flaw => flaw.label.lower_ascii()).join(", ")}."
+    "The shaded piece was too hard to cut: {@flaws.join(", ")}."
   </p>
   <p>
     match mend.seam().style {
@@ -95,12 +98,16 @@ view SeamCloseup(mend: Mend, number: Int, count: Int) {
       " With the seams that have to follow, that's about {mend.split.lead} mm."
     }
   </p>
-  <p class="muted">{comparison(focus.rivals.map(rival => rival.lead))}</p>
+  <p class="muted">
+    if focus.rivals is some(rivals) { {comparison(rivals)} } else { "Trying the other seams…" }
+  </p>
 }
 
-fn comparison(leads: [Int]) -> Text {
-  [least, ..] = leads else return "No other would have worked as well."
-  most = leads[leads.size - 1]
+fn comparison(rivals: [Split]) -> Text {
+  [shortest, ..] = rivals else return "No other would have worked as well."
+  (least, most) = (shortest.lead, rivals[rivals.size - 1].lead)
   range = if least == most { "{least} mm" } else { "from {least} to {most} mm" }
-  "{leads.size.with_noun("other")} would have worked, shown dashed, taking {range} in all."
+  have_sequels = rivals.any(rival => rival.lead > rival.seam.lead)
+  ending = if have_sequels { " with any seams that follow" } else { "" }
+  "{rivals.size.with_noun("other")} would have worked, shown dashed, taking {range}{ending}."
 }

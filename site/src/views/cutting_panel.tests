@@ -51,15 +51,33 @@ test "each seam shows the longer ones that it was preferred to" {
   tab = opened_on_star()
   turn(tab, "Across", 60)
   tab.click("Why these seams?")
+  wait(1s)
   expect tab.texts(css(".closeup h2, .closeup p")) == [
     "Seam 1 of 4",
     "The shaded piece was too hard to cut: hole, sharp notch.",
     "This seam carries a line on across it, with 61 mm of lead.",
-    "11 others would have worked, shown dashed, taking from 61 to 260 mm in all.",
+    "11 others would have worked, shown dashed, taking from 61 to 260 mm.",
   ]
   expect tab.count(css(".rival")) == 11
   tab.click("Previous seam")
   expect tab.is_visible("Seam 4 of 4")
   tab.click("Next seam")
   expect tab.is_visible("Seam 1 of 4")
+  tab.click("Sunlight")
+  expect not tab.is_visible("Seam 1 of 4")
+}
+
+test "curves that only crosscuts can cure are flagged once they're switched off" {
+  tab = opened_on_star()
+
+  tab.click("Remove Rose flower")
+  tab.click("Add sunburst")
+  for (dial, setting) in [("Reach", 10), ("Rays", 3), ("Size", 20)] { turn(tab, dial, setting) }
+  tab.click("Beginner")
+  wait(1s)
+  expect summary(tab).ends_with("pieces pass")
+  tab.click("Crosscut if no line can be carried on")
+  wait(1s)
+  tab.click("Pattern")
+  expect summary(tab).ends_with("flagged") and tab.count(css(".seam.crosscut")) == 0
 }

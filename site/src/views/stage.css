@@ -1,4 +1,5 @@
 .stage {
+  position: relative;
   grid-area: stage;
   display: flex;
   flex-direction: column;
@@ -8,6 +9,11 @@
 }
 .stage :global([role="tablist"]) { flex: none; justify-content: center; margin: 0.3rem 0 0.5rem; border: 0; box-shadow: none }
 .view { display: flex; flex: 1; flex-direction: column; min-height: 0; margin: 0; padding: 0 }
+
+/* Most patterns are ready before this appears. */
+.busy { position: absolute; top: 0.8rem; right: 1rem; transition: opacity 0.2s 0.35s }
+@starting-style { .busy { opacity: 0 } }
+
 .waiting { margin: auto; color: var(--muted-foreground) }
 
 @media screen and (width < 1080px) {

@@ -42,5 +42,6 @@ pub view Stage() {
         <p class="waiting">"Finding the pieces…"</p>
       }
     </tabs.Panel>
+    if studio.pattern is not none and not studio.is_current { <span class="spinner busy" aria-hidden="true"></span> }
   </section>
 }
