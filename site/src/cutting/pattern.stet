@@ -52,6 +52,7 @@ pub fn Pattern.new(design: Design) -> Pattern {
 // Each piece is inspected afresh here, so its verdict doesn't depend on the steps that shaped it.
 fn numbered(blanks: [Blank], limits: Limits) -> List<Piece> {
   claim result.size == blanks.size
+  claim every i, piece in result { identical(piece.outline, blanks[i].outline) }
   claim every i, piece in result {
     piece.number == i + 1
       and is_inspected(piece, limits)

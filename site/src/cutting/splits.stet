@@ -17,7 +17,7 @@ pub data Split { seam: Seam, lead: Int, faults_left: Size }
 pub data Problem { piece: Inspection, ends: List<Course>, limits: Limits }
 
 // Curing more comes first, and then adding less lead.
-pub fn Split.is_as_good_as(self, other: Split) -> Bool {
+fn Split.is_as_good_as(self, other: Split) -> Bool {
   @faults_left < other.faults_left or (@faults_left == other.faults_left and @lead <= other.lead)
 }
 
@@ -26,11 +26,13 @@ spec fn Problem.is_sound(self, split: Split) -> Bool {
   split.seam.works(@piece, @limits) and identical(split, @split_by(split.seam))
 }
 
-// If this seam works, then something was chosen that's at least as good.
+// If this seam works, then something was chosen that cures more, or as much for no more lead.
 spec fn Problem.does_no_worse(self, chosen: Split?, seam: Seam) -> Bool {
   if seam.works(@piece, @limits) returns works {
     if @split_by(seam) returns rival {
-      not works or (chosen is some(split) and split.is_as_good_as(rival))
+      not works
+        or (chosen is some(split)
+          and (split.faults_left, split.lead) <= (rival.faults_left, rival.lead))
     }
   }
 }

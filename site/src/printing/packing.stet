@@ -25,13 +25,18 @@ spec fn are_apart(a: Slot, b: Slot) -> Bool {
     or b.y + b.height <= a.y
 }
 
+// No slot hangs off its sheet, or overlaps another.
+pub spec fn is_neat(slots: [Slot]) -> Bool {
+  every later, slot in slots {
+    is_on_paper(slot) and every earlier in 0..later { are_apart(slots[earlier], slot) }
+  }
+}
+
 // Gives each box a slot, in order. They pack best with the largest first.
 pub fn pack(boxes: [(Across, Down)]) -> List<Slot> {
   claim result.size == boxes.size
-  claim every i, slot in result { (slot.width, slot.height) == boxes[i] and is_on_paper(slot) }
-  claim every later in 0..result.size {
-    every earlier in 0..later { are_apart(result[earlier], result[later]) }
-  }
+  claim every i, slot in result { (slot.width, slot.height) == boxes[i] }
+  claim is_neat(result)
 
   var slots = List<Slot>(), sheets = 0
   for (width, height) in boxes {

@@ -1,6 +1,6 @@
 // Lays out the templates on paper, at full size.
 import ../cutting/pattern { Pattern }
-import ./packing { Across, Down, Slot, pack, sheet_height, sheet_width }
+import ./packing { Across, Down, Slot, is_neat, pack, sheet_height, sheet_width }
 import ./template { Template }
 
 // `slots[i]` is where `small[i]` goes. A large template has sheets of its own, to tape together.
@@ -10,6 +10,10 @@ pub type Printout {
   pub readonly large: List<Template>,
 }
   claim @slots.size == @small.size
+  claim every i, slot in @slots {
+    slot.width == @small[i].width and slot.height == @small[i].height
+  }
+  claim is_neat(@slots)
 
 fn fits_a_sheet(template: Template) -> Bool {
   template.width <= sheet_width and template.height <= sheet_height

@@ -86,9 +86,7 @@ view SeamCloseup(mend: Mend, number: Int, count: Int) {
       <Icon name={icons.chevron_right}/>
     </button>
   </Heading>
-  <p>
-    "The shaded piece was too hard to cut: {@flaws.join(", ")}."
-  </p>
+  <p>"The shaded piece was too hard to cut: {@flaws.join(", ")}."</p>
   <p>
     match mend.seam().style {
       :continuation => "This seam carries a line on across it, with {mend.seam().lead} mm of lead."

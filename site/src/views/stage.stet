@@ -42,6 +42,8 @@ pub view Stage() {
         <p class="waiting">"Finding the pieces…"</p>
       }
     </tabs.Panel>
-    if studio.pattern is not none and not studio.is_current { <span class="spinner busy" aria-hidden="true"></span> }
+    if studio.pattern is not none and not studio.is_current {
+      <span class="spinner busy" aria-hidden="true"></span>
+    }
   </section>
 }
