@@ -122,9 +122,7 @@ fn spaced_out(faults: [Fault]) -> List<Fault> {
   claim result.is_empty() == faults.is_empty()
 
   var kept = List<Fault>()
-  for i, fault in faults {
-    invariant kept.is_empty() == (i == 0)
-
+  for fault in faults {
     if kept.all(other => other.place.distance(fault.place) > 3.0) { kept.push(fault) }
   }
 

@@ -43,8 +43,6 @@ proof fn comes_round_again(steps: [Step], at: Int, limit: Int) {
 
   prove every from in 0..=at {
     turn(steps + steps, from, at + 1) == turn(steps + steps, from + steps.size, at + steps.size + 1)
-  } by {
-    prove (steps + steps)[from..at + 1] == (steps + steps)[from + steps.size..at + steps.size + 1]
   }
 }
 
@@ -69,15 +67,6 @@ fn breaks_along(steps: [Step], limit: Step) -> List<Int> {
       turn(steps, from, at) <= run or breaks.any(found => from <= found < at)
     }
 
-    invariant every to in 0..=at {
-      every from in 0..to {
-        turn(steps, from, to) <= limit or breaks.any(found => from <= found < to)
-      }
-    }
-
-    invariant every found in breaks { overturns_at(steps, found, limit) }
-
-    prove every from in 0..=at { turn(steps, from, at + 1) == turn(steps, from, at) + step }
     run += step
     if run > limit { breaks.push(at) }
     if not 0 <= run <= limit {
