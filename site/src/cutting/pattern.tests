@@ -61,3 +61,21 @@ test "a seam's rivals are the longer seams that would have worked" {
   expect layout.rivals_of(first).map(rival => rival.lead)
     == [61, 102, 102, 102, 102, 143, 143, 203, 203, 260, 260]
 }
+
+test "a seam can itself be carried on, across the next piece" {
+  // The star's six seams cross the sun's disc. Each ray curves round a third of that, which is too
+  // deep for a beginner, and one of the seams arrives near its middle.
+  sun = Motif { kind: :sunburst, size: 35, count: 3 }
+  star = Motif { kind: :flower, size: 20, count: 6, point: 100, fullness: 0, heart: 0 }
+  design = Design {
+    frame: Frame { border: 0 },
+    motifs: [sun, star],
+    limits: Limits { skill: :beginner },
+  }
+
+  seams = Pattern(design).mends.map(mend => mend.seam())
+  expect seams.size == 9 and seams.all(seam => seam.style == :continuation)
+  expect seams.count(
+    seam => seams.any(other => other.cut.end.point.distance(seam.cut.start.point) < 0.1)
+  ) == 3
+}

@@ -50,3 +50,24 @@ test "a petal's sides go on from its tip, round their own circles" {
   expect one.heading.y < 0.0 and one.heading.x.is_near(-other.heading.x, 1e-3)
   expect one.bend != 0.0 and one.bend.is_near(-other.bend, 1e-9)
 }
+
+test "a thin tail isn't cut off as a sliver, though that would leave fewer faults" {
+  piece = inspect(polygon([(0, 0), (200, 0), (200, 5), (50, 5), (50, 50), (0, 50)]), Limits {})
+  [seam] = continuations(piece.outline, [Course { from: at(50.0, 5.0), heading: at(0.0, -1.0) }])
+    else panic("the line doesn't cross the tail")
+  expect seam.parts(piece, Limits {}).sum(part => part.faults.size) < piece.faults.size
+  expect not seam.works(piece, Limits {})
+}
+
+test "two notches aren't cured at the price of a waist" {
+  outline = polygon([
+    (0, 60), (100, 60), (100, 0), (200, 0), (200, 60), (300, 60), (300, 95), (150, 66), (0, 95),
+  ])
+  piece = inspect(outline, Limits {})
+  [seam] = continuations(outline, [Course { from: at(100.0, 60.0), heading: at(1.0, 0.0) }])
+    else panic("the line doesn't cross the tab")
+  expect piece.faults.size == 2
+  expect seam.parts(piece, Limits {}).flat_map(part => part.faults).map(fault => fault.flaw)
+    == [:waist]
+  expect not seam.works(piece, Limits {})
+}

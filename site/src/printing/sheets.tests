@@ -1,6 +1,8 @@
 import ../design/design { Design }
 import ../design/frame { Frame }
 import ../design/gallery { Example }
+import ../design/limits { Limits }
+import ../design/motif { Motif }
 import ../geometry/point { at }
 
 test "each piece is on paper once, whole, at its true size and the right way round" {
@@ -32,4 +34,22 @@ test "a piece that's larger than the paper is spread over sheets that meet edge 
   expect sheets.map(sheet => (sheet.placed[0].x, sheet.placed[0].y))
     == [(0, 0), (-190, 0), (0, -236), (-190, -236)]
   expect sheets[1].tile == Tile { row: 1, rows: 2, column: 2, columns: 2 }
+}
+
+test "a template's faults, and which way is up, turn with it" {
+  star = Motif { kind: :flower, size: 45, count: 20, point: 100, fullness: 0, heart: 0 }
+  design = Design {
+    frame: Frame { width: 400, border: 0 },
+    motifs: [star],
+    limits: Limits { skill: :beginner },
+  }
+
+  flagged = Pattern(design).flagged()
+  expect flagged.size >= 20
+  for piece in flagged {
+    printed = template.of(piece)
+    (before, after) = (piece.faults[0].place - piece.middle, printed.faults[0] - printed.middle)
+    expect after.dot(printed.up).is_near(-before.y, 1e-6)
+    expect after.dot(printed.up.right()).is_near(before.x, 1e-6)
+  }
 }

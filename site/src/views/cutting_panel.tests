@@ -59,6 +59,10 @@ test "each seam shows the longer ones that it was preferred to" {
     "11 others would have worked, shown dashed, taking from 61 to 260 mm.",
   ]
   expect tab.count(css(".rival")) == 11
+
+  // The chosen seam leaves the right tip, and two of its rivals leave the left one.
+  expect tab.count(css(`.picked[d^="M140 0L"]`)) == 1
+  expect tab.count(css(`.rival[d^="M-60 0L"]`)) == 2
   tab.click("Previous seam")
   expect tab.is_visible("Seam 4 of 4")
   tab.click("Next seam")
@@ -80,4 +84,15 @@ test "curves that only crosscuts can cure are flagged once they're switched off"
   wait(1s)
   tab.click("Pattern")
   expect summary(tab).ends_with("flagged") and tab.count(css(".seam.crosscut")) == 0
+}
+
+test "the closeup draws the template inside the line of the lead" {
+  tab = opened_on_star()
+  tab.click("Remove Rose flower")
+  wait(1s)
+  expect summary(tab) == "The one piece passes"
+  tab.click(css(".pane"))
+  drawn = tab.attribute(css(".closeup .glass"), "d") else ""
+  expect drawn.contains("199.25 199.25") and not drawn.contains("200")
+  expect (tab.attribute(css(".closeup .lead-line"), "d") else "").contains("200 200")
 }

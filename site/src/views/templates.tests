@@ -57,3 +57,13 @@ test "templates that are out of date can't be printed" {
   wait(1s)
   expect not tab.is_disabled("Print")
 }
+
+test "the file has the line of the lead, and the template inside it" {
+  tab = opened_on_star()
+  tab.click("Remove Rose flower")
+  wait(1s)
+  tab.click("Templates")
+  tab.click("Full-size SVG")
+  [_, lead, templates, ..] = tab.downloads()[0].text().lines() else panic("the file is too short")
+  expect lead.contains("200 200") and templates.contains("199.25 199.25")
+}
