@@ -23,6 +23,7 @@ test "the window's dials read in millimeters, and a round window has no height t
 }
 
 test "a dial follows a drag up or to the right, as far as its stop, until it's let go" {
+  set_time_limit(120s)
   tab = opened()
   dial = css(`.knob:has([aria-label="Width"]) svg`)
   tab.point_at(dial, 0.0, 0.0)

@@ -25,11 +25,7 @@ pub fn entries(pattern: Pattern) -> List<Entry> {
         length: max(size.x, size.y).round().to_int_clamped(),
         width: min(size.x, size.y).round().to_int_clamped(),
         sheet: first_template_sheet + i,
-        verdict: if piece.is_flagged() {
-          piece.flaws().map(flaw => flaw.label).join(", ")
-        } else {
-          "Passes"
-        },
+        verdict: if piece.is_flagged() { "Flagged" } else { "Passes" },
       }
     }
   }

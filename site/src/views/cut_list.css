@@ -4,3 +4,4 @@ h2 small { margin-left: 0.3rem; font-weight: 400; color: var(--muted-foreground)
 .stock li { display: flex; align-items: center; gap: 0.45rem; margin: 0 }
 .stock span { color: var(--muted-foreground) }
 .pieces { flex: 1; min-height: 0 }
+.pieces :global(td), .pieces :global(th) { padding-inline: 0.5rem }

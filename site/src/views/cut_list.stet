@@ -12,7 +12,7 @@ pub view CutList(pattern: Pattern) {
     column("length", "Length", width: 90, numeric: true),
     column("width", "Width", width: 84, numeric: true),
     column("sheet", "Sheet", width: 78, numeric: true),
-    column("verdict", "Verdict", width: 150),
+    column("verdict", "Verdict", width: 100),
   ]
   live table = data_table.table(
     inventory.entries(pattern),

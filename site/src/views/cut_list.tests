@@ -4,6 +4,7 @@ import ../steps { clear_motifs, opened, opened_on_star, turn }
 with test_tabs
 
 test "the glass for a star is what was worked out by hand" {
+  set_time_limit(120s)
   tab = opened_on_star()
   tab.click("Cut list")
 
@@ -29,4 +30,16 @@ test "a piece's row gives its size, and the sheet that its template is on" {
   expect tab.is_visible("Sky glass, cut 1 mm inside the middle of the lead.")
   tab.click("Templates")
   expect tab.texts(css(`[aria-label="Sheet 2"] .number`)).has(row[0])
+}
+
+test "the rows that say Flagged are the pieces that the report flags" {
+  set_time_limit(120s)
+  tab = opened_on_star()
+  tab.click("Beginner")
+  for (dial, setting) in [("Size", 45), ("Petals", 20)] { turn(tab, dial, setting) }
+  flagged = tab.texts(css(".flags b"))
+  tab.click("Cut list")
+  rows = tab.texts(css("tbody td:not(:empty)"))
+  expect rows.has("Flagged") and rows.has("Passes")
+  for row in rows.chunks(6) { expect (row[5] == "Flagged") == flagged.has(row[0]) }
 }

@@ -37,7 +37,7 @@ pub view Room(pattern: Pattern, daytime: F64) {
       <stop offset="0.1" stop-color="#fff0bd" stop-opacity="0.4"/>
       <stop offset="0.32" stop-color="#ffd98a" stop-opacity="0.06"/>
       <stop offset="0.45" stop-color="#3a1c30" stop-opacity="0"/>
-      <stop offset="1" stop-color="#1c1030" stop-opacity={0.3 + 0.3 * daytime * daytime}/>
+      <stop offset="1" stop-color="#1c1030" stop-opacity={0.24 + 0.2 * daytime * daytime}/>
     </radialGradient>
   </defs>
   <use href="#glazing" filter="url(#haze)" opacity="0.5" transform="scale(1.05)"/>

@@ -18,7 +18,7 @@
 .ruler { fill: none; stroke: black; stroke-width: 0.3 }
 .join { fill: none; stroke: #777; stroke-width: 0.5; stroke-dasharray: 3 2 }
 .glass { fill: color-mix(in srgb, var(--glass) 16%, white); stroke: black; stroke-linejoin: round }
-.glass.flagged { fill: #ffb9b3; stroke: #c40000 }
+.glass.flagged { fill: #ff8f86; stroke: #c40000 }
 .fault { fill: none; stroke: #c40000; stroke-width: 0.6 }
 .label { font-weight: 600; text-anchor: middle; dominant-baseline: central }
 

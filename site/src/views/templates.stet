@@ -9,6 +9,7 @@ import ../printing/inventory { first_template_sheet }
 import ../printing/packing { sheet_height, sheet_width }
 import ../printing/sheets { Placed, Printout, Sheet }
 import ../studio
+import ./cartoon { FaultMarks }
 
 const heading_height = 16
 
@@ -94,6 +95,7 @@ view WindowMap(pattern: Pattern) {
         "{piece.number}"
       </text>
     }
+    for piece in pattern.flagged() { <FaultMarks faults={piece.faults} radius={7.0 * @unit}/> }
   </svg>
 }
 
