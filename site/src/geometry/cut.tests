@@ -53,3 +53,21 @@ test "a cut loses no glass, and leaves a hole with the part that it's in" (
   expect parts.sum(part => part.area()).is_near(shape.area(), 1.0)
   expect parts.all(part => part.area() > 0.0 and not part.has(at(50.0, 50.0)))
 }
+
+fn toward(from: Point, to: Point) -> Course { Course { from, heading: (to - from).unit() } }
+
+test "a cut that meets an earlier one's end, from the other side of a slit, leaves the hole alone" {
+  (one, other) = each((at(30.0, 0.0), at(30.0, 100.0)), (at(30.0, 100.0), at(30.0, 0.0)))
+  on_the_slit = at(20.0, 50.0)
+  var rest = pierced(20.0), cut_off = List<Shape>()
+  for course in [
+    toward(at(30.0, 50.0), on_the_slit),
+    toward(one, on_the_slit),
+    toward(other, on_the_slit),
+  ] {
+    cut_off.append(cut_from(rest, course.from, course.heading).parts(rest))
+    rest = cut_off.pop() else panic("nothing was left")
+  }
+
+  expect areas(cut_off) == [1250, 1250]
+}
