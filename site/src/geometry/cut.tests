@@ -71,3 +71,26 @@ test "a cut that meets an earlier one's end, from the other side of a slit, leav
 
   expect areas(cut_off) == [1250, 1250]
 }
+
+// With so few places to aim at, cuts often meet each other's ends.
+type Stop = Int where 1 <= it <= 3
+type Aims = List<(Stop, Stop, Bool)> where it.size <= 6
+
+test "after any cuts to a slit, each bit of the glass is in one part, and the hole is in none" (
+  aims: Aims,
+) {
+  glass = pierced(10.0)
+  var parts = cut_from(glass, at(40.0, 50.0), at(-1.0, 0.0)).parts(glass)
+  for (from, to, is_from_above) in aims {
+    start = at(F64(from) * 12.0, if is_from_above { 0.0 } else { 100.0 })
+    course = toward(start, at(F64(to) * 10.0, 50.0))
+    parts = parts.flat_map(part => along(part, course)?.parts(part) else [part])
+  }
+
+  for x in 0..20 {
+    for y in 0..20 {
+      spot = at(F64(x) * 5.0 + 2.31, F64(y) * 5.0 + 2.73)
+      expect parts.count(part => part.has(spot)) == (if glass.has(spot) { 1 } else { 0 })
+    }
+  }
+}
