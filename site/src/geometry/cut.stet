@@ -75,21 +75,35 @@ fn entry(shape: Shape, course: Course) -> Site? {
 // Where a step first leaves the shape. An earlier cut may have the shape on both its sides, so this
 // only looks at edges that face the step.
 fn exit(shape: Shape, step: Segment, start: Point) -> Site? {
-  var first: Site? = none, least_share = 2.0
+  var first: Site? = none, least_rank = 2.0
   for r, ring in shape.rings {
     for i in 0..ring.size {
       edge = edge_of(ring, i)
       if edge.span().cross(step.span()) >= 0.0 { continue }
       share = step.crossing(edge) else continue
       point = step.point_at(share)
-      if share < least_share and point.distance(start) > 1e-6 {
-        first = Site { ring: r, edge: i, point }
-        least_share = share
+      site = Site { ring: r, edge: i, point }
+
+      // A corner on the far side of an earlier cut is met at the same moment, and must lose the
+      // tie.
+      rank = if is_met_from_inside(shape, site, step) { share } else { share + 1e-6 }
+      if rank < least_rank and point.distance(start) > 1e-6 {
+        first = site
+        least_rank = rank
       }
     }
   }
 
   first
+}
+
+// If the site is a corner, whether the step comes to it between the corner's two edges.
+fn is_met_from_inside(shape: Shape, site: Site, step: Segment) -> Bool {
+  ring = shape.rings[site.ring]
+  corner = [site.edge, (site.edge + 1) % ring.size].first_where(
+    i => ring[i].distance(site.point) < 1e-6
+  ) else return true
+  edge_of(ring, corner).span().turn_to(-step.span()).floor_mod(tau) <= pi - turn_at(ring, corner)
 }
 
 // What a cut leaves: two shapes, or one if it only opened up a hole.
