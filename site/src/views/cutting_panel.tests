@@ -1,5 +1,5 @@
-import test_tabs { css, wait }
-import ../steps { opened_on_star, summary, turn }
+import test_tabs { BrowserTab, css, wait }
+import ../steps { clear_motifs, opened, opened_on_star, summary, turn }
 
 with test_tabs
 
@@ -95,4 +95,26 @@ test "the closeup draws the template inside the line of the lead" {
   drawn = tab.attribute(css(".closeup .glass"), "d") else ""
   expect drawn.contains("199.25 199.25") and not drawn.contains("200")
   expect (tab.attribute(css(".closeup .lead-line"), "d") else "").contains("200 200")
+}
+
+// A round window of 450 mm, with a sun whose rays stop 81.7 mm from the border.
+fn opened_on_small_sun() -> BrowserTab {
+  tab = opened()
+  clear_motifs(tab)
+  tab.click("Round")
+  tab.click("Add sunburst")
+  for (dial, setting) in [("Width", 450), ("Reach", 25)] { tab.type(dial, "{setting}") }
+  tab.click("Beginner")
+  wait(1s)
+  tab
+}
+
+test "a beginner's small sun has six of its rays carried on, with crosscuts on or off" {
+  tab = opened_on_small_sun()
+  if each(false, true) { tab.click("Crosscut if no line can be carried on") }
+  wait(1s)
+  expect summary(tab) == "All 31 pieces pass"
+  expect tab.texts(css(".totals dd"))[..3] == ["6", "0", "0.49 m"]
+  tab.click("Pattern")
+  expect tab.count(css(".seam.continuation")) == 6 and tab.count(css(".seam.crosscut")) == 0
 }
