@@ -2,6 +2,9 @@ import ../design/design { Design }
 import ../design/frame { Frame }
 import ../design/limits { Skill }
 import ../design/motif { Motif }
+import ../design/surprise
+import ../geometry/middle
+import ./regions
 import ./pattern { Pattern }
 
 // Its rays end 118.3 mm from the middle, which is 81.7 mm from the border.
@@ -38,4 +41,79 @@ test "a small sun needs no crosscut, however many rays it has" {
   set_time_limit(120s)
   sun = Motif { ..small_sun, count: each(8..=24) }
   expect is_cured_by_its_lines(Pattern(alone(sun, each(Skill.all), each(true, false))))
+}
+
+// The least lead that cures a piece, by trying every line in it, and every line in each part.
+fn least_lead(
+  piece: Inspection,
+  ends: [Course],
+  limits: Limits,
+  edit known: Map<Text, Int?>,
+) -> Int? {
+  if piece.faults.is_empty() { return 0 }
+  if piece.has(:sliver) or piece.has(:needle) { return none }
+  corners = piece.outline.points().map(point => "{point.x.to_fixed(1)} {point.y.to_fixed(1)}")
+  name = corners.sorted().join(",")
+  if known.get(name) is some(answer) { return answer }
+  var least: Int? = none
+  for seam in seams.continuations(piece.outline, ends) {
+    if least is some(lead) and lead <= seam.lead { continue }
+    var total: Int? = seam.lead
+    for part in seam.parts(piece, limits) {
+      so_far = total else break
+      total = least_lead(part, ends, limits, edit known).map(lead => so_far + lead)
+    }
+
+    least = [least, total].filter_map(lead => lead).min()
+  }
+
+  known[name] = least
+  least
+}
+
+// It's none if there's no cure, or if there are too many lines to try them all.
+fn plain_cure(piece: Inspection, ends: [Course], limits: Limits) -> Int? {
+  if seams.continuations(piece.outline, ends).size > 12 { return none }
+  var known = Map<Text, Int?>()
+  least_lead(piece, ends, limits, edit known)
+}
+
+fn expect_cures_are_found(design: Design) {
+  kept = slivers.absorb(regions.of(design), design.limits).kept
+  ends = seams.loose_ends(kept.map(checked => checked.region))
+  outcome = mend(kept, design.limits)
+  for checked in kept {
+    outline = checked.inspection.outline
+    least = plain_cure(checked.inspection, ends, design.limits) else continue
+    parts = outcome.panes.filter(pane => outline.has(middle.of(pane.inspection.template, 1.0)))
+    inside = outcome.mends
+      .map(added => added.seam())
+      .filter(seam => { outline.has(seam.cut.path[0].halfway_to(seam.cut.path[1])) })
+
+    expect parts.all(pane => pane.inspection.faults.is_empty())
+    expect inside.all(seam => seam.style == :continuation)
+    expect inside.sum(seam => seam.lead) <= least
+  }
+}
+
+type Rays = Int where 3 <= it <= 12
+type Middling = Int where 40 <= it <= 60
+
+test "round any sun, what lines can cure is cured by them, with the least lead" (
+  count: Rays,
+  across: Middling,
+  down: Middling,
+  limits: Limits,
+) {
+  set_time_limit(300s)
+  sun = Motif { ..small_sun, count, across, down, reach: 10 }
+  expect_cures_are_found(Design { frame: Frame { border: 0 }, motifs: [sun], limits })
+}
+
+test "in any surprise, what lines can cure is cured by them, with the least lead" (
+  seed: Int,
+  limits: Limits,
+) {
+  set_time_limit(300s)
+  expect_cures_are_found(Design { ..surprise.design(seed), limits })
 }
