@@ -65,7 +65,7 @@ pub fn crosscuts(outline: Shape) -> List<Seam> {
 fn seams_along(outline: Shape, courses: [Course], style: Style) -> List<Seam> {
   claim every seam in result { seam.style == style }
 
-  courses.filter_map(course => cut.along(outline, course)).map(found => Seam {
+  cut.trails(outline, courses).filter_map(trail => trail.cut).map(found => Seam {
     style,
     cut: found,
     lead: found.length().round().to_int_clamped(0, 1_000_000),

@@ -1,8 +1,8 @@
 // Cuts a shape along a curve that sets off from its edge.
 import math { pi, tau }
 import ./arc { Arc }
-import ./point { Point, Segment }
-import ./shape { Ring, Shape, area_of, edge_of, encloses, length_of, simplified, turn_at }
+import ./point { Bounds, Point, Segment, bounds_of }
+import ./shape { Ring, Shape, area_of, edge_of, edges_of, encloses, length_of, simplified, turn_at }
 
 // A point this near an edge is on it. Outlines only follow their arcs to within about as much.
 const touching = 0.08
@@ -24,22 +24,51 @@ pub data Cut { start: Site, end: Site, path: List<Point>, onward: Course }
 
 pub fn Cut.length(self) -> F64 { length_of(@path) }
 
-// Follows a course until it comes out of the shape. It's none if the course doesn't lead in.
-pub fn along(shape: Shape, course: Course) -> Cut? {
-  start = try entry(shape, course)
-  arc = arc_from(start.point, course, shape.bounds().size().length() + 1.0)
+// Where a course goes inside a shape. It makes no cut if it curls round without coming out.
+pub data Trail { course: Course, path: List<Point>, cut: Cut? }
+
+// The cut that a course makes, if it leads into the shape and comes out again.
+pub fn along(shape: Shape, course: Course) -> Cut? { (try trails(shape, [course]).first()).cut }
+
+// Follows each course that leads into the shape, until it comes out.
+pub fn trails(shape: Shape, courses: [Course]) -> List<Trail> {
+  walls = walls_of(shape)
+  reach = shape.bounds().size().length() + 1.0
+  courses.filter_map(course => follow(shape, walls, try entry(shape, walls, course), course, reach))
+}
+
+// An edge of a shape, with the box outside which nothing touches it.
+type Wall { ring: Int, edge: Int, segment: Segment, bounds: Bounds }
+
+fn walls_of(shape: Shape) -> List<Wall> {
+  var walls = List<Wall>()
+  for ring, corners in shape.rings {
+    for edge, segment in edges_of(corners) {
+      walls.push(Wall { ring, edge, segment, bounds: segment.bounds().grown(touching) })
+    }
+  }
+
+  walls
+}
+
+fn follow(shape: Shape, all_walls: [Wall], start: Site, course: Course, reach: F64) -> Trail {
+  arc = arc_from(start.point, course, reach)
+  points = arc.points()
+  near = bounds_of(points)
+  walls = all_walls.filter(wall => wall.bounds.meets(near))
   var path: List<Point> = [start.point]
-  for next in arc.points()[1..] {
+  for next in points[1..] {
     step = Segment { from: path[path.size - 1], to: next }
-    if exit(shape, step, start.point) is some(end) {
+    if exit(shape, walls, step, start.point) is some(end) {
       onward = Course { from: end.point, heading: arc.heading_at(end.point), bend: course.bend }
-      return Cut { start, end, path: path + [end.point], onward }
+      path.push(end.point)
+      return Trail { course, path, cut: Cut { start, end, path, onward } }
     }
 
     path.push(next)
   }
 
-  none
+  Trail { course, path, cut: none }
 }
 
 // An arc that gets `reach` away from its start, unless it curls round first.
@@ -51,21 +80,20 @@ fn arc_from(from: Point, course: Course, reach: F64) -> Arc {
   Arc { from, to: from + chord, sweep: 2.0 * turn }
 }
 
-fn entry(shape: Shape, course: Course) -> Site? {
-  for r, ring in shape.rings {
-    for i in 0..ring.size {
-      edge = edge_of(ring, i)
-      if edge.distance(course.from) > touching or edge.to.distance(course.from) <= touching {
-        continue
-      }
+fn entry(shape: Shape, walls: [Wall], course: Course) -> Site? {
+  for wall in walls {
+    if not wall.bounds.has(course.from) { continue }
+    edge = wall.segment
+    if edge.distance(course.from) > touching or edge.to.distance(course.from) <= touching {
+      continue
+    }
 
-      is_at_corner = edge.from.distance(course.from) <= touching
-      opening = if is_at_corner { pi - turn_at(ring, i) } else { pi }
-      angle = edge.span().turn_to(course.heading).floor_mod(tau)
-      if least_angle < angle < opening - least_angle {
-        point = if is_at_corner { edge.from } else { edge.nearest(course.from) }
-        return Site { ring: r, edge: i, point }
-      }
+    is_at_corner = edge.from.distance(course.from) <= touching
+    opening = if is_at_corner { pi - turn_at(shape.rings[wall.ring], wall.edge) } else { pi }
+    angle = edge.span().turn_to(course.heading).floor_mod(tau)
+    if least_angle < angle < opening - least_angle {
+      point = if is_at_corner { edge.from } else { edge.nearest(course.from) }
+      return Site { ring: wall.ring, edge: wall.edge, point }
     }
   }
 
@@ -74,23 +102,21 @@ fn entry(shape: Shape, course: Course) -> Site? {
 
 // Where a step first leaves the shape. An earlier cut may have the shape on both its sides, so this
 // only looks at edges that face the step.
-fn exit(shape: Shape, step: Segment, start: Point) -> Site? {
+fn exit(shape: Shape, walls: [Wall], step: Segment, start: Point) -> Site? {
   var first: Site? = none, least_rank = 2.0
-  for r, ring in shape.rings {
-    for i in 0..ring.size {
-      edge = edge_of(ring, i)
-      if edge.span().cross(step.span()) >= 0.0 { continue }
-      share = step.crossing(edge) else continue
-      point = step.point_at(share)
-      site = Site { ring: r, edge: i, point }
+  near = step.bounds()
+  for wall in walls {
+    if not wall.bounds.meets(near) { continue }
+    if wall.segment.span().cross(step.span()) >= 0.0 { continue }
+    share = step.crossing(wall.segment) else continue
+    point = step.point_at(share)
+    site = Site { ring: wall.ring, edge: wall.edge, point }
 
-      // A corner on the far side of an earlier cut is met at the same moment, and must lose the
-      // tie.
-      rank = if is_met_from_inside(shape, site, step) { share } else { share + 1e-6 }
-      if rank < least_rank and point.distance(start) > 1e-6 {
-        first = site
-        least_rank = rank
-      }
+    // A corner on the far side of an earlier cut is met at the same moment, and must lose.
+    rank = if is_met_from_inside(shape, site, step) { share } else { share + 1e-6 }
+    if rank < least_rank and point.distance(start) > 1e-6 {
+      first = site
+      least_rank = rank
     }
   }
 

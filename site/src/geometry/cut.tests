@@ -94,3 +94,11 @@ test "after any cuts to a slit, each bit of the glass is in one part, and the ho
     }
   }
 }
+
+test "a course that curls round without coming out leaves a trail, but no cut" {
+  curl = Course { from: at(50.0, 0.0), heading: at(0.0, 1.0), bend: 1.0 / 10.0 }
+  outside = Course { from: at(50.0, 0.0), heading: at(0.0, -1.0) }
+  found = trails(block(100, 100), [curl, outside, Course { ..curl, bend: 0.0 }])
+  expect found.map(trail => trail.cut is not none) == [false, true]
+  expect length_of(found[0].path).is_near(10.0 * max_sweep, 0.1)
+}
