@@ -3,7 +3,7 @@ import ../design/limits { Limits, Skill, max_taper }
 import ../geometry/inset
 import ../geometry/point { Point }
 import ../geometry/shape { Shape, edge_of, turn_at }
-import ./stretches { Step, breaks_round, stays_within }
+import ./stretches { Step, Stretch, breaks_round, shortest_round, stays_within }
 
 pub table Flaw | label: Str           | is_of_width: Bool {
   sliver       | "Sliver"             | true
@@ -108,6 +108,14 @@ fn bends_in(ring: [Point], skill: Skill) -> List<Fault> {
   deep = breaks_round(inward_turns(ring), skill.max_bay * 1000)
     .map(corner => Fault { flaw: :deep, place: ring[corner] })
   spaced_out(tight + deep)
+}
+
+// The corners along each shortest stretch of a template's ring that breaks a curve limit.
+pub fn overturns(ring: [Point], skill: Skill) -> List<Stretch> {
+  tight = shortest_round(turns_beyond_radius(ring, skill), skill.max_corner * 1000)
+    .map(steps => Stretch { first: steps.first / 2, last: steps.last / 2 })
+  deep = shortest_round(inward_turns(ring), skill.max_bay * 1000)
+  (tight + deep).sorted_by(stretch => stretch.last)
 }
 
 // Making room for the lead rounds a notch off, so a notch is known by its very short edges.

@@ -13,6 +13,10 @@ pub type Style = continuation | crosscut
 // `lead` is the seam's length, to the nearest millimeter.
 pub data Seam { style: Style, cut: Cut, lead: Size }
 
+pub fn Seam.new(style: Style, cut: Cut) -> Seam {
+  Seam { style, cut, lead: cut.length().round().to_int_clamped(0, 1_000_000) }
+}
+
 // Where the design's lines stop, and how each was heading.
 pub fn loose_ends(regions: [Region]) -> List<Course> {
   var ends = Map<(Int, Int), Course>()
@@ -31,17 +35,21 @@ fn beyond(edge: Edge) -> Course {
   Course { from: edge.to, heading: edge.arc.heading_at(edge.to), bend: edge.arc.bend() }
 }
 
-// Each line can go on round its own circle, straighten out, or swing the other way like an S.
 pub fn continuations(outline: Shape, ends: [Course]) -> List<Seam> {
   claim every seam in result { seam.style == :continuation }
 
+  seams_along(outline, ways_on(ends), :continuation)
+}
+
+// Each line can go on round its own circle, straighten out, or swing the other way like an S.
+pub fn ways_on(ends: [Course]) -> List<Course> {
   courses = ends.flat_map(end => {
     if end.bend == 0.0 { return [end] }
     [end, Course { ..end, bend: 0.0 }, Course { ..end, bend: -end.bend }]
   })
 
   // Of two seams that tie, the earlier wins. This order has them lean the same way round a flower.
-  seams_along(outline, courses.sorted_by(course => course.bend < 0.0), :continuation)
+  courses.sorted_by(course => course.bend < 0.0)
 }
 
 // A crosscut starts from each inward corner, and from every few millimeters of an inward curve.
@@ -65,11 +73,7 @@ pub fn crosscuts(outline: Shape) -> List<Seam> {
 fn seams_along(outline: Shape, courses: [Course], style: Style) -> List<Seam> {
   claim every seam in result { seam.style == style }
 
-  cut.trails(outline, courses).filter_map(trail => trail.cut).map(found => Seam {
-    style,
-    cut: found,
-    lead: found.length().round().to_int_clamped(0, 1_000_000),
-  })
+  cut.trails(outline, courses).filter_map(trail => trail.cut).map(found => Seam(style, found))
 }
 
 pub fn Seam.parts(self, piece: Inspection, limits: Limits) -> List<Inspection> {

@@ -78,10 +78,44 @@ fn breaks_along(steps: [Step], limit: Step) -> List<Int> {
   breaks
 }
 
+// From one step to another, both included. `last` counts on into a second lap if it has to.
+pub data Stretch { first: Int, last: Int }
+
+// Each stretch that turns further than the limit and has no shorter one inside it, in order.
+pub fn shortest_round(steps: [Step], limit: Step) -> List<Stretch> {
+  var found = List<Stretch>()
+  for first in 0..steps.size {
+    var run = 0
+    for last in first..first + steps.size {
+      run += steps[last % steps.size]
+      if run <= 0 { break }
+      if run > limit {
+        if found.last()?.last == last { _ = found.pop() }
+        found.push(Stretch { first, last })
+        break
+      }
+    }
+  }
+
+  found
+}
+
+// Whether the other stretch is all inside this one, on an outline with this many steps.
+pub fn Stretch.covers(self, other: Stretch, steps: Int) -> Bool {
+  (other.first - @first).floor_mod(steps) + other.last - other.first <= @last - @first
+}
+
 test "a bay is broken as few times as will do, wherever the outline starts" {
   expect breaks_round([30, 30, 30, 30, 30, -500], 70) == [2]
   expect breaks_round([30, 30, 30, -500, 30, 30], 70) == [0]
   expect breaks_round([30, 30, 30, 30, 30, 30, -500], 70) == [2, 5]
   expect breaks_round([40, -10, 40, -500], 70).is_empty()
   expect breaks_round([], 70).is_empty()
+}
+
+test "the shortest stretches that turn too far are found, even across the start" {
+  expect shortest_round([10, 40, 40, 40, -500], 70)
+    == [Stretch { first: 1, last: 2 }, Stretch { first: 2, last: 3 }]
+  expect shortest_round([40, -500, 40], 70) == [Stretch { first: 2, last: 3 }]
+  expect shortest_round([40, -10, 40, -500], 70).is_empty()
 }
