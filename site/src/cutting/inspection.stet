@@ -28,6 +28,7 @@ pub data Inspection { outline: Shape, template: Shape, faults: List<Fault> }
 
 pub fn Inspection.has(self, flaw: Flaw) -> Bool { @faults.any(fault => fault.flaw == flaw) }
 pub fn Inspection.width_faults(self) -> Int { @faults.count(fault => fault.flaw.is_of_width) }
+pub fn Inspection.needles(self) -> Int { @faults.count(fault => fault.flaw == :needle) }
 
 // However a needle is cut across, its tip is still a needle or a sliver.
 pub fn Inspection.needs_seam(self) -> Bool { @faults.any(fault => fault.flaw != :needle) }
@@ -45,11 +46,20 @@ pub fn inspect(outline: Shape, limits: Limits) -> Inspection {
   }
 }
 
-// The core of a piece is everywhere that the middle of a circle of the least width can go. A sliver
-// has no core, a waist pinches it, and a needle reaches far out from it.
+// The core of a piece is everywhere that the middle of a circle of the least width can go.
+fn core_of(outline: Shape, limits: Limits) -> inset.Inset {
+  inset.of(outline, limits.lead.gap / 2.0 + F64(limits.skill.min_width) / 2.0)
+}
+
+// Whether an inspection would find a sliver, for less than it costs to make one.
+pub fn is_too_thin(outline: Shape, limits: Limits) -> Bool {
+  core_of(outline, limits).shape.rings.is_empty()
+}
+
+// A sliver has no core, a waist pinches it, and a needle reaches far out from it.
 fn width_faults(outline: Shape, glass: inset.Inset, limits: Limits) -> List<Fault> {
   radius = F64(limits.skill.min_width) / 2.0
-  core = inset.of(outline, limits.lead.gap / 2.0 + radius)
+  core = core_of(outline, limits)
   if core.shape.rings.is_empty() {
     bounds = outline.bounds()
     return [Fault { flaw: :sliver, place: bounds.low.halfway_to(bounds.high) }]

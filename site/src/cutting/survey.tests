@@ -1,5 +1,5 @@
 import ../geometry/point { at }
-import ../geometry/samples { pierced, spokes, stairs }
+import ../geometry/samples { pierced, polygon, spokes, stairs }
 import ./inspection { inspect }
 
 const ring = inspect(pierced(20.0), Limits {})
@@ -30,4 +30,13 @@ test "a line is only useful if it reaches a fault" {
   elsewhere = Course { from: at(0.0, 150.0), heading: at(1.0, 0.0) }
   piece = inspect(stairs(), Limits {})
   expect useful_ways(piece, [elsewhere, at_a_notch], Limits {}) == [at_a_notch]
+}
+
+test "a line that curls round can still be used, once another is there to stop it" {
+  elbow = polygon([(0, 0), (400, 0), (400, 100), (350, 100), (350, 200), (0, 200)])
+  curl = Course { from: at(350.0, 100.0), heading: at(-1.0, 0.0), bend: 1.0 / 30.0 }
+  across = Course { from: at(330.0, 0.0), heading: at(0.0, 1.0) }
+  expect cut.along(elbow, curl) is none
+  found = of(inspect(elbow, Limits {}), [curl, across], Limits {})
+  expect found?.openings.map(opening => opening.seam.lead) == [200]
 }
