@@ -1,9 +1,8 @@
 // What's being looked at: which view of the window, and which piece or seam.
 import worker
 import ./cutting/layout
-import ./cutting/mending { Mend }
+import ./cutting/mending { Mend, Rivals }
 import ./cutting/pattern { Piece }
-import ./cutting/splits { Split }
 import ./design/design { Design }
 import ./studio
 
@@ -47,7 +46,7 @@ pub live mend: Mend? = if @part is some(:seam(number)) {
 }
 
 // The splits that the chosen one was preferred to. It's none while they're being worked out.
-pub var rivals: List<Split>? = none
+pub var rivals: Rivals? = none
 
 task find_rivals {
   restart on @mend

@@ -33,6 +33,13 @@ pub fn Cure.as_it_is(piece: Inspection) -> Cure? {
   if piece.needs_seam() { none } else { Cure { steps: [], parts: [piece] } }
 }
 
+// A seam, and then a cure for each of the parts that it leaves.
+pub fn Cure.new(piece: Inspection, seam: Seam, sequels: [Cure]) -> Cure {
+  proved require seam.style == :continuation
+
+  Cure.starting([Step { piece, seam, lead: seam.lead }], sequels)
+}
+
 fn Cure.starting(take steps: List<Step>, sequels: [Cure]) -> Cure {
   steps[0].lead = steps.sum(step => step.seam.lead) + sequels.sum(sequel => sequel.lead())
   Cure {
@@ -48,6 +55,19 @@ pub fn find(piece: Inspection, ends: [Course], limits: Limits) -> Finding {
   var search = Search(piece, ends, limits, max_trials)
   cure = search.cure(search.add(piece), endless)
   Finding { cure, is_cut_short: search.is_cut_short }
+}
+
+// For each seam that reaches a fault, the first step of the shortest cure that starts with it. It's
+// none if finding them all would take more than three searches' worth of trials.
+pub fn first_steps(piece: Inspection, ends: [Course], limits: Limits) -> List<Step>? {
+  var search = Search(piece, ends, limits, 3 * max_trials), firsts = List<Step>()
+  whole = Start { steps: [], parts: [search.add(piece)] }
+  for way in survey.useful_ways(piece, search.ways, limits) {
+    start = search.carry_on(whole, way) else continue
+    if search.follow_up(start, endless) is some(cure) { firsts.push(cure.steps[0]) }
+  }
+
+  if search.is_cut_short { none } else { firsts }
 }
 
 // No cure for a part takes less than `least_lead`. `cure` is its shortest, once that's known.
@@ -148,6 +168,16 @@ fn Search.try_seam(edit self, start: Start, place: Int, seam: Seam) -> Start? {
   if parts.is_empty() { return none }
   step = Step { piece: @parts[place].piece, seam, lead: seam.lead }
   Start { steps: start.steps + [step], parts: parts + start.parts.filter(other => other != place) }
+}
+
+// Tries a line in the part that it leads into.
+fn Search.carry_on(edit self, start: Start, way: Course) -> Start? {
+  for place in start.parts {
+    found = cut.along(@parts[place].piece.outline, way) else continue
+    return @try_seam(start, place, Seam(:continuation, found))
+  }
+
+  none
 }
 
 fn Search.helps(self, start: Start) -> Bool {

@@ -120,11 +120,13 @@ fn bends_in(ring: [Point], skill: Skill) -> List<Fault> {
   spaced_out(tight + deep)
 }
 
-// The corners along each shortest stretch of a template's ring that breaks a curve limit.
+// The corners along each shortest stretch of a template's ring that breaks a curve limit by more
+// than a degree. A seam nearby can shift a stretch by a little, through rounding, without touching
+// it.
 pub fn overturns(ring: [Point], skill: Skill) -> List<Stretch> {
-  tight = shortest_round(turns_beyond_radius(ring, skill), skill.max_corner * 1000)
+  tight = shortest_round(turns_beyond_radius(ring, skill), (skill.max_corner + 1) * 1000)
     .map(steps => Stretch { first: steps.first / 2, last: steps.last / 2 })
-  deep = shortest_round(inward_turns(ring), skill.max_bay * 1000)
+  deep = shortest_round(inward_turns(ring), (skill.max_bay + 1) * 1000)
   (tight + deep).sorted_by(stretch => stretch.last)
 }
 

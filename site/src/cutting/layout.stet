@@ -4,10 +4,9 @@ import ../design/glass { Glass }
 import ../geometry/middle
 import ../geometry/point { Point }
 import ../geometry/shape { Shape }
-import ./mending { Mend }
+import ./mending { Mend, Rivals }
 import ./regions
 import ./slivers
-import ./splits { Split }
 
 // The pieces are read like lines of text, in bands this many millimeters deep.
 const band_depth = 50.0
@@ -31,4 +30,4 @@ export fn of(design: Design) -> Layout {
   Layout { blanks, mends: mended.mends, slivers: absorbed.slivers }
 }
 
-export fn rivals_of(mend: Mend) -> List<Split> { mend.problem.rivals_of(mend.split) }
+export fn rivals_of(mend: Mend) -> Rivals { mend.rivals() }

@@ -1,51 +1,127 @@
-// Splits each troublesome piece, a seam at a time, until it passes or no seam would help.
+// Cures each troublesome piece by carrying lines on. One that can't be cured that way is split a
+// seam at a time, until its parts can be, or no seam would help.
 import ../design/glass { Glass }
 import ../design/limits { Limits }
 import ../geometry/cut { Course }
+import ./cures
 import ./inspection { Inspection }
-import ./seams { Seam }
+import ./seams { Seam, continuations, ends_on }
 import ./slivers { Checked }
 import ./splits { Problem, Split }
 
 pub data Pane { glass: Glass, inspection: Inspection }
 
-// A seam that was added, and why.
-pub data Mend { problem: Problem, split: Split }
+// A seam starts the `cure` of its piece, or is the most `help` that could be had for one with no
+// cure.
+pub type Role = cure | help
+
+// A seam that was added, and why. `is_cut_short` is about the search for its piece's cure.
+pub data Mend { problem: Problem, split: Split, role: Role, is_cut_short: Bool }
 
 pub fn Mend.seam(self) -> read Seam { @split.seam }
 
-pub data Outcome { panes: List<Pane>, mends: List<Mend> }
+pub fn has_crosscut(mends: [Mend]) -> Bool { mends.any(added => added.seam().style == :crosscut) }
 
-pub fn mend(regions: [Checked], limits: Limits) -> Outcome {
-  var ends = seams.loose_ends(regions.map(checked => checked.region))
-  var outcome = Outcome { panes: [], mends: [] }
+// The other seams that would have done, by their lead. If there are too many to find a cure that
+// starts with each, these are the ones that would have helped, with just their own lead.
+pub data Rivals { splits: List<Split>, are_too_many: Bool = false }
 
-  // The largest is last, and so goes first. Its seams can then run on through its neighbors.
-  var waiting = regions
-    .map(checked => Pane { glass: checked.region.glass, inspection: checked.inspection })
-    .sorted_by(pane => pane.inspection.outline.area())
-
-  // This ends, since each seam leaves fewer faults.
-  while waiting.pop() is some(pane) {
-    problem = Problem { piece: pane.inspection, ends: ends_on(pane.inspection, ends), limits }
-    solution = if pane.inspection.needs_seam() { problem.solve() } else { none }
-    split = solution else {
-      outcome.panes.push(pane)
-      continue
-    }
-
-    for part in split.seam.parts(pane.inspection, limits) {
-      waiting.push(Pane { glass: pane.glass, inspection: part })
-    }
-
-    ends.push(split.seam.cut.onward)
-    outcome.mends.push(Mend { problem, split })
+pub fn Mend.rivals(self) -> Rivals {
+  if @role == :help { return Rivals { splits: @problem.rivals_of(@split) } }
+  firsts = cures.first_steps(@problem.piece, @problem.ends, @problem.limits)
+  splits = if firsts is some(steps) {
+    steps.map(step => Split { seam: step.seam, lead: step.lead, faults_left: 0 })
+  } else {
+    continuations(@problem.piece.outline, @problem.ends)
+      .filter(seam => seam.works(@problem.piece, @problem.limits))
+      .map(seam => Split { seam, lead: seam.lead, faults_left: 0 })
   }
 
-  outcome
+  Rivals {
+    splits: splits.filter(split => split.seam != @seam()).sorted_by(split => split.lead),
+    are_too_many: firsts is none,
+  }
 }
 
-fn ends_on(piece: Inspection, ends: [Course]) -> List<Course> {
-  bounds = piece.outline.bounds().grown(1.0)
-  ends.filter(end => bounds.has(end.from) and piece.outline.clearance(end.from) < 1.0)
+pub data Outcome { panes: List<Pane>, mends: List<Mend> }
+
+// A piece that no cure was found for, back when the bench had this many ends.
+type Stuck { glass: Glass, problem: Problem, ends_seen: Int }
+
+// `ends` has the design's lines, and the seams that have been added so far.
+type Bench { limits: Limits, ends: List<Course>, stuck: List<Stuck> = [], outcome: Outcome }
+  claim every stuck in @stuck { stuck.problem.limits == @limits }
+  claim @limits.allows_crosscuts or not has_crosscut(@outcome.mends)
+
+pub fn mend(regions: [Checked], limits: Limits) -> Outcome {
+  claim limits.allows_crosscuts or not has_crosscut(result.mends)
+
+  ends = seams.loose_ends(regions.map(checked => checked.region))
+  var bench = Bench { limits, ends, outcome: Outcome { panes: [], mends: [] } }
+
+  // The largest goes first. Its seams can then run on through its neighbors.
+  for checked in reverse regions.sorted_by(checked => checked.inspection.outline.area()) {
+    bench.cure(checked.region.glass, Problem { piece: checked.inspection, ends: [], limits })
+  }
+
+  // A neighbor's seam may bring the line that a piece was lacking, so splitting one comes last.
+  // This ends, since each seam leaves fewer faults.
+  while not bench.stuck.is_empty() {
+    bench.stuck.sort_by(stuck => -stuck.problem.piece.outline.area())
+    if bench.stuck.find_where(stuck => bench.has_new_lines(stuck)) is some(i) {
+      Stuck { glass, problem, ends_seen: _ } = bench.stuck.remove(i)
+      bench.cure(glass, problem)
+    } else {
+      bench.split(bench.stuck.remove(0))
+    }
+  }
+
+  bench.outcome
+}
+
+fn Bench.has_new_lines(self, stuck: Stuck) -> Bool {
+  not ends_on(stuck.problem.piece.outline, @ends[stuck.ends_seen..]).is_empty()
+}
+
+fn Bench.cure(edit self, glass: Glass, unsolved: Problem) {
+  proved require unsolved.limits == @limits
+
+  if not unsolved.piece.needs_seam() { return @keep(glass, unsolved.piece) }
+  problem = Problem { ..unsolved, ends: ends_on(unsolved.piece.outline, @ends) }
+  found = problem.cure()
+  cure = found.cure else {
+    @stuck.push(Stuck { glass, problem: problem.without_cure(found), ends_seen: @ends.size })
+    return
+  }
+
+  for step in cure.steps {
+    @add(Mend {
+      problem: Problem { piece: step.piece, ends: copy problem.ends, limits: problem.limits },
+      split: Split { seam: step.seam, lead: step.lead, faults_left: 0 },
+      role: :cure,
+      is_cut_short: found.is_cut_short,
+    })
+  }
+
+  for part in cure.parts { @keep(glass, part) }
+}
+
+fn Bench.split(edit self, stuck: Stuck) {
+  proved require stuck.problem.limits == @limits
+
+  Stuck { glass, problem, ends_seen: _ } = stuck
+  split = problem.solve() else return @keep(glass, problem.piece)
+  @add(Mend { problem, split, role: :help, is_cut_short: problem.gave_up_at is not none })
+  for part in reverse problem.after(split.seam) { @cure(glass, part) }
+}
+
+fn Bench.add(edit self, added: Mend) {
+  proved require @limits.allows_crosscuts or added.seam().style == :continuation
+
+  @ends.push(added.seam().cut.onward)
+  @outcome.mends.push(added)
+}
+
+fn Bench.keep(edit self, glass: Glass, inspection: Inspection) {
+  @outcome.panes.push(Pane { glass, inspection })
 }

@@ -1,5 +1,6 @@
 import ../design/design { Design }
 import ../design/frame { Frame }
+import ../design/gallery { Example }
 import ../design/limits { Skill }
 import ../design/motif { Motif }
 import ../design/surprise
@@ -116,4 +117,60 @@ test "in any surprise, what lines can cure is cured by them, with the least lead
 ) {
   set_time_limit(300s)
   expect_cures_are_found(Design { ..surprise.design(seed), limits })
+}
+
+// The petals are too deep for a beginner, and too few lines end on them.
+const lone_flower = Motif { kind: :flower, size: 25, count: 8, point: 30, heart: 25 }
+
+test "the search finishes within its limit for a sun, a beginner's flower and the examples" {
+  set_time_limit(120s)
+  skill = each(Skill.all)
+  design = each(
+    [alone(lone_flower, :beginner, true), alone(lone_flower, :beginner, false)]
+      + List.filled_by(17, i => alone(Motif { ..small_sun, count: 8 + i }, skill, true))
+      + Example.all.map(example => Design { ..example.design(), limits: Limits { skill } })
+  )
+  expect Pattern(design).mends.all(added => not added.is_cut_short)
+}
+
+test "a flower that lines can't cure still gets its crosscuts" {
+  pattern = Pattern(alone(lone_flower, :beginner, true))
+  expect pattern.flagged().is_empty()
+  expect pattern.mends.any(added => added.seam().style == :crosscut)
+}
+
+test "a search that's cut short does no worse than one helpful seam after another" {
+  (skill, one_by_one) = each((Skill.practiced, 838), (Skill.expert, 733))
+  pattern = Pattern(alone(lone_flower, skill, true))
+  expect pattern.mends[0].is_cut_short
+  expect is_cured_by_its_lines(pattern) and pattern.seam_length() <= one_by_one
+}
+
+fn expect_honest_figures(design: Design) {
+  mends = Pattern(design).mends
+  for i, added in mends {
+    if added.role != :cure { continue }
+    outline = added.problem.piece.outline
+    inside = mends[i..]
+      .map(later => later.seam())
+      .filter(seam => { outline.has(seam.cut.path[0].halfway_to(seam.cut.path[1])) })
+
+    expect inside.sum(seam => seam.lead) == added.split.lead
+    rivals = added.rivals()
+    if added.is_cut_short or rivals.are_too_many { continue }
+    expect rivals.splits.all(rival => rival.lead >= added.split.lead)
+  }
+}
+
+test "a curve that's over its limit by a rounding error doesn't get a seam of its own" {
+  limits = Limits { skill: :beginner, lead: :foil, allows_crosscuts: false }
+  expect_honest_figures(Design { ..surprise.design(1), limits })
+}
+
+test "a cure's seams add up to what it says, and no rival would have taken less" (
+  seed: Int,
+  limits: Limits,
+) {
+  set_time_limit(300s)
+  expect_honest_figures(Design { ..surprise.design(seed), limits })
 }

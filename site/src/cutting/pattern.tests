@@ -52,14 +52,15 @@ test "the templates cover the window once, with a gap for the lead" (
   }
 }
 
-test "a seam's rivals are the longer seams that would have worked" {
-  // From the tip at (140, 0), both sides reach the frame in 61 mm. The other tips are further in,
-  // and the four lines between the points are further still.
+test "a seam's rivals are the other seams that a cure could have started with" {
+  // From the tip at (140, 0), both sides reach the frame in 61 mm. The other tips are further in.
+  // Each tip takes one seam, so it comes to the same whichever is made first. The four lines
+  // between the points are extra.
   star = Motif { kind: :flower, across: 60, count: 4, point: 100, fullness: 0, heart: 0 }
   first = Pattern(Design { frame: bare, motifs: [star] }).mends[0]
-  expect first.seam().lead == 61
-  expect layout.rivals_of(first).map(rival => rival.lead)
-    == [61, 102, 102, 102, 102, 143, 143, 203, 203, 260, 260]
+  expect (first.seam().lead, first.split.lead) == (61, 61 + 102 + 102 + 143)
+  expect layout.rivals_of(first).splits.map(rival => rival.lead - first.split.lead)
+    == [0, 0, 0, 0, 0, 0, 0, 203, 203, 260, 260]
 }
 
 test "a seam can itself be carried on, across the next piece" {

@@ -31,6 +31,11 @@ pub fn loose_ends(regions: [Region]) -> List<Course> {
   ends.values()
 }
 
+pub fn ends_on(outline: Shape, ends: [Course]) -> List<Course> {
+  bounds = outline.bounds().grown(1.0)
+  ends.filter(end => bounds.has(end.from) and outline.clearance(end.from) < 1.0)
+}
+
 fn beyond(edge: Edge) -> Course {
   Course { from: edge.to, heading: edge.arc.heading_at(edge.to), bend: edge.arc.bend() }
 }

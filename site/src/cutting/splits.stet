@@ -1,9 +1,10 @@
-// Chooses how to split a troublesome piece.
+// Chooses how to split a troublesome piece, where carrying lines on can't cure all of it.
 //
 // The shortest seam that helps can be a poor start, since it may leave a part that needs a second
 // seam or can't be cured at all. So each seam is judged together with the seams that would follow.
 import ../design/limits { Limits }
 import ../geometry/cut { Course }
+import ./cures { Cure, Finding }
 import ./inspection { Inspection }
 import ./seams { Seam, continuations, crosscuts }
 
@@ -13,8 +14,57 @@ const max_foreseen_faults = 4
 // A first seam, with the lead that it and those after it add, and the faults that they'd leave.
 pub data Split { seam: Seam, lead: Int, faults_left: Size }
 
-// A piece that's to be split, with the lines that end on it.
-pub data Problem { piece: Inspection, ends: List<Course>, limits: Limits }
+// A piece that's to be split, with the lines that end on it. If the search for its cure was cut
+// short, `gave_up_at` is how many faults it had then.
+pub data Problem { piece: Inspection, ends: List<Course>, limits: Limits, gave_up_at: Int? = none }
+
+// A search that ran out would only do so again, one seam later.
+fn Problem.is_worth_searching(self) -> Bool {
+  not (@gave_up_at is some(faults) and 2 * @piece.faults.size > faults)
+}
+
+fn Problem.search(self) -> Finding {
+  if not @is_worth_searching() { return Finding { cure: none, is_cut_short: true } }
+  cures.find(@piece, @ends, @limits)
+}
+
+// How to cure the whole piece by carrying lines on.
+pub fn Problem.cure(self) -> Finding {
+  found = @search()
+  if not (found.is_cut_short and @is_worth_searching()) { return found }
+
+  // The search may not have got as far as the obvious way.
+  limits = Limits { ..@limits, allows_crosscuts: false }
+  obvious = (Problem { ..self, limits, gave_up_at: 0 }).cure_by_splits()
+  both = [found.cure, obvious].filter_map(cure => cure)
+  Finding { ..found, cure: both.min_by(cure => cure.lead()) }
+}
+
+// The same problem, once a search has found no cure for it.
+pub fn Problem.without_cure(self, found: Finding) -> Problem {
+  if not @is_worth_searching() { return self }
+  Problem { ..self, gave_up_at: if found.is_cut_short { @piece.faults.size } else { none } }
+}
+
+// The cure that comes of making one helpful seam after another, if that gets all the way.
+fn Problem.cure_by_splits(self) -> Cure? {
+  proved require not @limits.allows_crosscuts
+
+  if Cure.as_it_is(@piece) is some(cure) { return cure }
+  seam = (try @solve()).seam
+  parts = @after(seam)
+  if parts.sum(part => part.piece.needles()) > @piece.needles() { return none }
+  var sequels = List<Cure>()
+  for part in parts { sequels.push(try part.cure_by_splits()) }
+  Cure(@piece, seam, sequels)
+}
+
+// What's left to solve once a seam has been made.
+pub fn Problem.after(self, seam: Seam) -> List<Problem> {
+  claim every part in result { part.limits == @limits }
+
+  seam.parts(@piece, @limits).map(piece => Problem { ..self, piece })
+}
 
 // Curing more comes first, and then adding less lead.
 fn Split.is_as_good_as(self, other: Split) -> Bool {
@@ -78,7 +128,8 @@ fn Problem.best_of(self, seams: [Seam]) -> Split? {
   best
 }
 
-// Follows a seam through, by giving each part that it leaves the shortest seam that helps.
+// Follows a seam through, by giving each part that it leaves its cure, or else the shortest seam
+// that helps.
 pub fn Problem.split_by(self, first: Seam) -> Split {
   claim identical(result.seam, first) and result.lead >= first.lead
 
@@ -86,13 +137,18 @@ pub fn Problem.split_by(self, first: Seam) -> Split {
 
   // A seam that works on a piece with one fault leaves nothing to follow.
   if not 1 < @piece.faults.size <= max_foreseen_faults { return split }
-  var waiting = first.parts(@piece, @limits)
+  var waiting = @after(first)
   while waiting.pop() is some(part) {
-    if seams.shortest(part, @ends, @limits) is some(seam) {
+    if not part.piece.needs_seam() {
+      split.faults_left += part.piece.faults.size
+    } else if part.search().cure is some(cure) {
+      split.lead += cure.lead()
+      split.faults_left += cure.parts.sum(piece => piece.faults.size)
+    } else if seams.shortest(part.piece, @ends, @limits) is some(seam) {
       split.lead += seam.lead
-      waiting.append(seam.parts(part, @limits))
+      waiting.append(part.after(seam))
     } else {
-      split.faults_left += part.faults.size
+      split.faults_left += part.piece.faults.size
     }
   }
 

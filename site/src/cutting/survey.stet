@@ -49,7 +49,7 @@ pub fn of(piece: Inspection, ways: [Course], limits: Limits) -> Survey? {
   }
 
   // That one could have been made first, so it's enough to try the tangle round any one need.
-  tightest = needs.min_by(need => need.size) else List.filled_by(lines.size, line => line)
+  tightest = try needs.min_by(need => (need.size, need.sum(line => web.least_lengths[line])))
   openings = web.tangle(tightest)
     .sorted_by(line => (not needs.any(need => need.has(line)), lines[line].seam?.lead else 0, line))
     .filter_map(line => {
@@ -101,9 +101,12 @@ fn needs_of(piece: Inspection, lines: [Line], limits: Limits) -> List<Need> {
     }
   }
 
-  needs + waists.map(waist => {
-    numbers.filter(line => lines[line].steps.any(step => step.distance(waist) <= reach))
-  })
+  for waist in waists {
+    needs.push(numbers.filter(line => lines[line].steps.any(step => step.distance(waist) <= reach)))
+  }
+
+  // A fault that's only just over its limit might be cured by any line.
+  if needs.is_empty() { [numbers] } else { needs }
 }
 
 fn comes_near(ring: [Point], stretch: Stretch, place: Point, reach: F64) -> Bool {

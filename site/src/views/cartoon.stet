@@ -64,7 +64,7 @@ view Seams(pattern: Pattern, unit: F64) {
   }
   if focus.mend is some(mend) {
     <path class="split" d={svg.shape(mend.problem.piece.outline)} fill-rule="evenodd"/>
-    for i, rival in (focus.rivals else []) key i {
+    for i, rival in (focus.rivals?.splits else []) key i {
       <path class="rival" d={svg.line(rival.seam.cut.path)} stroke-width={1.4 * unit}/>
     }
     <path class="picked" d={svg.line(mend.seam().cut.path)} stroke-width={5.0 * unit}/>

@@ -1,9 +1,10 @@
 // The piece or the seam that's been picked, and why it's the way it is.
 import icons { Icon }
+import ../cutting/cures { max_trials }
 import ../cutting/inspection { Flaw, flaws_among }
-import ../cutting/mending { Mend }
+import ../cutting/mending { Mend, Rivals }
 import ../cutting/pattern { Pattern, Piece }
-import ../cutting/splits { Split }
+import ../cutting/seams { Style }
 import ../design/limits { Limits }
 import ../focus
 import ../geometry/svg
@@ -88,10 +89,7 @@ view SeamCloseup(mend: Mend, number: Int, count: Int) {
   </Heading>
   <p>"The shaded piece was too hard to cut: {@flaws.join(", ")}."</p>
   <p>
-    match mend.seam().style {
-      :continuation => "This seam carries a line on across it, with {mend.seam().lead} mm of lead."
-      :crosscut => "Carrying a line on wouldn't do, so this seam cuts straight across, with {mend.seam().lead} mm of lead."
-    }
+    {account(mend.seam().style, mend.is_cut_short)}", with {mend.seam().lead} mm of lead."
     if mend.split.lead > mend.seam().lead {
       " With the seams that have to follow, that's about {mend.split.lead} mm."
     }
@@ -99,13 +97,33 @@ view SeamCloseup(mend: Mend, number: Int, count: Int) {
   <p class="muted">
     if focus.rivals is some(rivals) { {comparison(rivals)} } else { "Trying the other seams…" }
   </p>
+  if mend.is_cut_short {
+    <p class="muted">
+      "The search stopped at its limit of {max_trials} trial seams, so it may have missed a better way."
+    </p>
+  }
 }
 
-fn comparison(rivals: [Split]) -> Text {
-  [shortest, ..] = rivals else return "No other would have worked as well."
-  (least, most) = (shortest.lead, rivals[rivals.size - 1].lead)
+table account(style: Style, is_cut_short: Bool) -> Str {
+  :continuation | _     => "This seam carries a line on across it"
+  :crosscut     | false => "Carrying a line on wouldn't do, so this seam cuts straight across"
+  :crosscut     | true  => "No line was found that would do, so this seam cuts straight across"
+}
+
+fn comparison(rivals: Rivals) -> Text {
+  splits = rivals.splits
+  too_many = "There are too many other seams to follow each one up."
+  [shortest, ..] = splits else {
+    return if rivals.are_too_many { too_many } else { "No other would have worked as well." }
+  }
+
+  (least, most) = (shortest.lead, splits[splits.size - 1].lead)
   range = if least == most { "{least} mm" } else { "from {least} to {most} mm" }
-  have_sequels = rivals.any(rival => rival.lead > rival.seam.lead)
+  if rivals.are_too_many {
+    return "{too_many} {splits.size} would have helped, shown dashed, taking {range} before any seams that follow."
+  }
+
+  have_sequels = splits.any(rival => rival.lead > rival.seam.lead)
   ending = if have_sequels { " with any seams that follow" } else { "" }
-  "{rivals.size.with_noun("other")} would have worked, shown dashed, taking {range}{ending}."
+  "{splits.size.with_noun("other")} would have worked, shown dashed, taking {range}{ending}."
 }

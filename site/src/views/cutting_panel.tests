@@ -47,7 +47,7 @@ test "picking a piece shows its template, until the design changes its number" {
   expect tab.is_visible("Pick any piece to see its template.")
 }
 
-test "each seam shows the longer ones that it was preferred to" {
+test "each seam shows the others that it was preferred to" {
   tab = opened_on_star()
   turn(tab, "Across", 60)
   tab.click("Why these seams?")
@@ -55,8 +55,8 @@ test "each seam shows the longer ones that it was preferred to" {
   expect tab.texts(css(".closeup h2, .closeup p")) == [
     "Seam 1 of 4",
     "The shaded piece was too hard to cut: hole, sharp notch.",
-    "This seam carries a line on across it, with 61 mm of lead.",
-    "11 others would have worked, shown dashed, taking from 61 to 260 mm.",
+    "This seam carries a line on across it, with 61 mm of lead. With the seams that have to follow, that's about 408 mm.",
+    "11 others would have worked, shown dashed, taking from 408 to 668 mm with any seams that follow.",
   ]
   expect tab.count(css(".rival")) == 11
 
@@ -117,4 +117,56 @@ test "a beginner's small sun has six of its rays carried on, with crosscuts on o
   expect tab.texts(css(".totals dd"))[..3] == ["6", "0", "0.49 m"]
   tab.click("Pattern")
   expect tab.count(css(".seam.continuation")) == 6 and tab.count(css(".seam.crosscut")) == 0
+}
+
+test "a seam that cures nothing by itself is explained by those that follow it" {
+  tab = opened_on_small_sun()
+  tab.click("Why these seams?")
+  wait(1s)
+
+  // The twelve rays and the border's twelve joints are in line, and any of them could start.
+  expect tab.texts(css(".closeup p")) == [
+    "The shaded piece was too hard to cut: hole, deep inward curve.",
+    "This seam carries a line on across it, with 82 mm of lead. With the seams that have to follow, that's about 492 mm.",
+    "23 others would have worked, shown dashed, taking 492 mm with any seams that follow.",
+  ]
+}
+
+// The same window, with a flower of eight full petals in the middle.
+fn opened_on_flower() -> BrowserTab {
+  tab = opened_on_small_sun()
+  clear_motifs(tab)
+  tab.click("Add flower")
+  for (dial, setting) in [("Size", 25), ("Petals", 8), ("Point", 30)] {
+    tab.type(dial, "{setting}")
+  }
+
+  wait(1s)
+  tab
+}
+
+test "a crosscut says that lines wouldn't do, once the search has ruled them out" {
+  set_time_limit(120s)
+  tab = opened_on_flower()
+  expect summary(tab).ends_with("pieces pass")
+  tab.click("Why these seams?")
+  tab.click("Next seam")
+  wait(1s)
+  expect tab.texts(css(".closeup p"))[1].starts_with("Carrying a line on wouldn't do, so this seam")
+  expect not tab.screen().contains("stopped at its limit")
+}
+
+test "a seam says so if the search for it was cut short" {
+  set_time_limit(120s)
+  tab = opened_on_flower()
+  tab.click("Practiced")
+  wait(1s)
+  tab.click("Why these seams?")
+  wait(1s)
+  [_, _, rivals, warning] = tab.texts(css(".closeup p")) else panic("there should be four lines")
+  expect rivals.starts_with(
+    "There are too many other seams to follow each one up. {tab.count(css(".rival"))} would have helped"
+  )
+  expect warning
+    == "The search stopped at its limit of 300 trial seams, so it may have missed a better way."
 }
