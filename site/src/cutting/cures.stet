@@ -17,8 +17,14 @@ pub const max_trials = 300
 // More lead than any cure takes.
 const endless = 1_000_000_000
 
-// A seam and the piece that it helps to cure. `lead` counts the seams that follow it there too.
-pub type Step { pub readonly piece: Inspection, pub readonly seam: Seam, pub readonly lead: Size }
+// A seam and the piece that it helps to cure. `lead` counts the seams that follow it there too. A
+// line that crosses a seam makes two steps, which only count their own lead.
+pub type Step {
+  pub readonly piece: Inspection,
+  pub readonly seam: Seam,
+  pub readonly lead: Size,
+  pub readonly is_crossing: Bool = false,
+}
   claim @seam.style == :continuation
 
 // The seams in the order that they're made, and the pieces that they leave. Nothing cures a thin
@@ -64,7 +70,7 @@ pub fn first_steps(piece: Inspection, ends: [Course], limits: Limits) -> List<St
   whole = Start { steps: [], parts: [search.add(piece)] }
   for way in survey.useful_ways(piece, search.ways, limits) {
     start = search.carry_on(whole, way) else continue
-    if search.follow_up(start, endless) is some(cure) { firsts.push(cure.steps[0]) }
+    if search.finish(start, endless) is some(cure) { firsts.push(cure.steps[0]) }
   }
 
   if search.is_cut_short { none } else { firsts }
@@ -138,7 +144,7 @@ fn Search.cure(edit self, place: Int, under: Int) -> Cure? {
 
   for (start, least_lead) in starts {
     to_beat = best?.lead() else under
-    if least_lead < to_beat and @follow_up(start, to_beat) is some(cure) { best = cure }
+    if least_lead < to_beat and @finish(start, to_beat) is some(cure) { best = cure }
   }
 
   @parts[place].least_lead = best?.lead() else under
@@ -166,7 +172,8 @@ fn Search.try_seam(edit self, start: Start, place: Int, seam: Seam) -> Start? {
   }
 
   if parts.is_empty() { return none }
-  step = Step { piece: @parts[place].piece, seam, lead: seam.lead }
+  piece = start.steps.first()?.piece else @parts[place].piece
+  step = Step { piece, seam, lead: seam.lead, is_crossing: not start.steps.is_empty() }
   Start { steps: start.steps + [step], parts: parts + start.parts.filter(other => other != place) }
 }
 
@@ -197,4 +204,43 @@ fn Search.follow_up(edit self, start: Start, under: Int) -> Cure? {
   }
 
   Cure.starting(start.steps, sequels)
+}
+
+// The shortest cure with this start, if that takes less lead than `under`. A line may have to be
+// carried on to one of its seams, and then across that, to get at a fault on the other side.
+fn Search.finish(edit self, start: Start, under: Int) -> Cure? {
+  var best = @follow_up(start, under)
+  for crossing in @crossings(start, best?.lead() else under) {
+    to_beat = best?.lead() else under
+    if start.lead() + crossing.lead >= to_beat { continue }
+    halfway = @carry_on(start, crossing.way) else continue
+    across = @carry_on(halfway, crossing.onward) else continue
+    if @finish(across, to_beat) is some(cure) { best = cure }
+  }
+
+  best
+}
+
+// A line that comes to a seam, and one way for it to go on from there. `lead` is for the first leg.
+type Crossing { way: Course, lead: Int, onward: Course }
+
+fn Search.crossings(self, start: Start, under: Int) -> List<Crossing> {
+  if @is_cut_short { return [] }
+  var all = List<Crossing>()
+  for place in start.parts {
+    for trail in cut.trails(@parts[place].piece.outline, @ways) {
+      seam = Seam(:continuation, trail.cut else continue)
+      if start.lead() + seam.lead >= under { continue }
+      for onward in ways_on([seam.cut.onward]) {
+        all.push(Crossing { way: trail.course, lead: seam.lead, onward })
+      }
+    }
+  }
+
+  // If one part can't do without a line from another, it's enough to try those that reach it.
+  needy = start.parts.filter(place => start.lead() + @parts[place].least_lead >= under)
+  takers = if needy.is_empty() { start.parts } else { needy[..1].list() }
+  onwards = all.map(crossing => crossing.onward)
+  useful = takers.flat_map(place => survey.useful_ways(@parts[place].piece, onwards, @limits))
+  all.filter(crossing => useful.has(crossing.onward))
 }

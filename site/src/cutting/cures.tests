@@ -44,3 +44,13 @@ test "a thin tip is left as it is, and the rest of its piece is cured" {
   cure = find(piece, [Course { from: at(60.0, 30.0), heading: at(0.0, -1.0) }], Limits {}).cure
   expect cure?.parts.flat_map(part => part.faults).map(fault => fault.flaw) == [:needle]
 }
+
+test "a line is carried on across another seam, where each has to reach its own notch" {
+  ends: List<Course> = [
+    Course { from: at(60.0, 0.0), heading: at(0.0, 1.0) },
+    Course { from: at(0.0, 60.0), heading: at(1.0, 0.0) },
+  ]
+  expect leads(stairs(), ends) == [40, 60, 100]
+  cure = find(inspect(stairs(), Limits {}), ends, Limits {}).cure
+  expect cure?.steps.map(step => step.is_crossing) == [false, true, true]
+}

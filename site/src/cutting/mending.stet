@@ -11,9 +11,9 @@ import ./splits { Problem, Split }
 
 pub data Pane { glass: Glass, inspection: Inspection }
 
-// A seam starts the `cure` of its piece, or is the most `help` that could be had for one with no
-// cure.
-pub type Role = cure | help
+// A seam starts the `cure` of its piece, or is one leg of a line's `crossing` of such a seam, or is
+// the most `help` that could be had for a piece with no cure.
+pub type Role = cure | crossing | help
 
 // A seam that was added, and why. `is_cut_short` is about the search for its piece's cure.
 pub data Mend { problem: Problem, split: Split, role: Role, is_cut_short: Bool }
@@ -28,6 +28,7 @@ pub data Rivals { splits: List<Split>, are_too_many: Bool = false }
 
 pub fn Mend.rivals(self) -> Rivals {
   if @role == :help { return Rivals { splits: @problem.rivals_of(@split) } }
+  if @role == :crossing { return Rivals { splits: [] } }
   firsts = cures.first_steps(@problem.piece, @problem.ends, @problem.limits)
   splits = if firsts is some(steps) {
     steps.map(step => Split { seam: step.seam, lead: step.lead, faults_left: 0 })
@@ -98,7 +99,7 @@ fn Bench.cure(edit self, glass: Glass, unsolved: Problem) {
     @add(Mend {
       problem: Problem { piece: step.piece, ends: copy problem.ends, limits: problem.limits },
       split: Split { seam: step.seam, lead: step.lead, faults_left: 0 },
-      role: :cure,
+      role: if step.is_crossing { :crossing } else { :cure },
       is_cut_short: found.is_cut_short,
     })
   }

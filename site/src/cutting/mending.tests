@@ -174,3 +174,11 @@ test "a cure's seams add up to what it says, and no rival would have taken less"
   set_time_limit(300s)
   expect_honest_figures(Design { ..surprise.design(seed), limits })
 }
+
+test "a surprise whose lines have to cross each other needs no crosscut for that" {
+  design = Design { ..surprise.design(36), limits: Limits { skill: :beginner } }
+  [first, ..] = Pattern(design).mends.filter(added => added.role == :crossing)
+    else panic("no line crosses a seam")
+  expect not first.is_cut_short and first.problem.piece.faults.size == 3
+  expect_honest_figures(design)
+}

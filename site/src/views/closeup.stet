@@ -95,7 +95,13 @@ view SeamCloseup(mend: Mend, number: Int, count: Int) {
     }
   </p>
   <p class="muted">
-    if focus.rivals is some(rivals) { {comparison(rivals)} } else { "Trying the other seams…" }
+    if mend.role == :crossing {
+      "Its line crosses an earlier seam to get at a fault, so it was chosen along with that seam."
+    } else if focus.rivals is some(rivals) {
+      {comparison(rivals)}
+    } else {
+      "Trying the other seams…"
+    }
   </p>
   if mend.is_cut_short {
     <p class="muted">

@@ -1,4 +1,8 @@
 import test_tabs { BrowserTab, css, wait }
+import ../cutting/pattern { Pattern }
+import ../design/design { Design }
+import ../design/link
+import ../design/surprise
 import ../steps { clear_motifs, opened, opened_on_star, summary, turn }
 
 with test_tabs
@@ -169,4 +173,20 @@ test "a seam says so if the search for it was cut short" {
   )
   expect warning
     == "The search stopped at its limit of 300 trial seams, so it may have missed a better way."
+}
+
+test "a seam whose line crosses another says why, and has no rivals of its own" {
+  set_time_limit(120s)
+  design = Design { ..surprise.design(36), limits: Limits { skill: :beginner } }
+  before = Pattern(design).mends.find_where(added => added.role == :crossing) else panic("none")
+  tab = opened()
+  tab.click("Beginner")
+  tab.visit("/#{link.encode(design)}")
+  wait(1s)
+  tab.click("Why these seams?")
+  for _ in 0..before { tab.click("Next seam") }
+  wait(1s)
+  expect tab.texts(css(".closeup p"))[2]
+    == "Its line crosses an earlier seam to get at a fault, so it was chosen along with that seam."
+  expect tab.count(css(".rival")) == 0
 }
