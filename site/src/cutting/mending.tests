@@ -5,6 +5,7 @@ import ../design/limits { Skill }
 import ../design/motif { Motif }
 import ../design/surprise
 import ../geometry/middle
+import ../geometry/shape { edge_of }
 import ./regions
 import ./pattern { Pattern }
 
@@ -181,4 +182,28 @@ test "a surprise whose lines have to cross each other needs no crosscut for that
     else panic("no line crosses a seam")
   expect not first.is_cut_short and first.problem.piece.faults.size == 3
   expect_honest_figures(design)
+}
+
+// The pieces that are just to the right and to the left of a seam, at places all along it.
+fn sides_of(seam: Seam, pattern: Pattern) -> List<(Int?, Int?)> {
+  steps = List.filled_by(seam.cut.path.size - 1, i => edge_of(seam.cut.path, i))
+  steps.filter(step => step.length() > 0.5).flat_map(step => [0.1, 0.5, 0.9].map(share => {
+    (place, aside) = (step.point_at(share), step.span().unit().right() * 0.04)
+    (
+      pattern.pieces.find_where(piece => piece.outline.has(place + aside)),
+      pattern.pieces.find_where(piece => piece.outline.has(place - aside)),
+    )
+  }))
+}
+
+fn expect_seams_to_part(pattern: Pattern) {
+  for added in pattern.mends {
+    for (right, left) in sides_of(added.seam(), pattern) { expect right != left }
+  }
+}
+
+test "the ground round a flower is parted, though that cures none of it" {
+  pattern = Pattern(alone(lone_flower, :beginner, false))
+  expect_seams_to_part(pattern)
+  expect pattern.pieces.all(piece => not piece.flaws().has(:hole))
 }
