@@ -207,3 +207,24 @@ test "the ground round a flower is parted, though that cures none of it" {
   expect_seams_to_part(pattern)
   expect pattern.pieces.all(piece => not piece.flaws().has(:hole))
 }
+
+type Small = Int where 4 <= it <= 18
+
+test "every seam has a different piece on each side" (
+  frame: Frame,
+  motifs: [(Motif, Middling, Small); 2],
+  is_alone: Bool,
+  limits: Limits,
+) {
+  set_time_limit(300s)
+
+  // Small motifs that are well inside the frame leave holes in the ground.
+  islands = motifs.map(((motif, down, size)) => Motif { ..motif, down, size, reach: 10 })
+  placed: List<Motif> = if is_alone {
+    [Motif { ..islands[0], across: 50 }]
+  } else {
+    [Motif { ..islands[0], across: 30 }, Motif { ..islands[1], across: 70 }]
+  }
+
+  expect_seams_to_part(Pattern(Design { frame, motifs: placed, limits }))
+}
