@@ -66,7 +66,7 @@ pub fn mend(regions: [Checked], limits: Limits) -> Outcome {
   }
 
   // A neighbor's seam may bring the line that a piece was lacking, so splitting one comes last.
-  // This ends, since each seam leaves fewer faults.
+  // This ends, since each seam leaves fewer faults, or parts a ring that the last one opened.
   while not bench.stuck.is_empty() {
     bench.stuck.sort_by(stuck => -stuck.problem.piece.outline.area())
     if bench.stuck.find_where(stuck => bench.has_new_lines(stuck)) is some(i) {

@@ -208,6 +208,14 @@ test "the ground round a flower is parted, though that cures none of it" {
   expect pattern.pieces.all(piece => not piece.flaws().has(:hole))
 }
 
+test "a ring that can't be parted stays whole, and is flagged as a hole" {
+  // No line runs out from these round petals, and there's no border to send one in.
+  flower = Motif { kind: :flower, across: 40, size: 10, count: 3, fullness: 100 }
+  pattern = Pattern(Design { ..alone(flower, :beginner, false), frame: Frame { border: 0 } })
+  expect pattern.mends.is_empty()
+  expect pattern.pieces.count(piece => piece.flaws().has(:hole)) == 1
+}
+
 type Small = Int where 4 <= it <= 18
 
 test "every seam has a different piece on each side" (

@@ -86,7 +86,8 @@ pub fn Seam.parts(self, piece: Inspection, limits: Limits) -> List<Inspection> {
 }
 
 // A seam works if it leaves fewer faults, with no sliver and no more narrow places than there were.
-pub fn Seam.works(self, piece: Inspection, limits: Limits) -> Bool {
+// `spare` is how many faults it's let off.
+pub fn Seam.works(self, piece: Inspection, limits: Limits, spare: Int = 0) -> Bool {
   var faults = 0, width_faults = 0
   outlines = @cut.parts(piece.outline)
 
@@ -95,21 +96,9 @@ pub fn Seam.works(self, piece: Inspection, limits: Limits) -> Bool {
     part = inspect(outline, limits)
     faults += part.faults.size
     width_faults += part.width_faults()
-    if part.has(:sliver) or faults >= piece.faults.size { return false }
+    if part.has(:sliver) or faults >= piece.faults.size + spare { return false }
     if width_faults > piece.width_faults() { return false }
   }
 
   not outlines.is_empty()
-}
-
-// The shortest seam that works, whatever it leaves to be done. It's a continuation if it can be.
-pub fn shortest(piece: Inspection, ends: [Course], limits: Limits) -> Seam? {
-  if not piece.needs_seam() { return none }
-  carried_on = first_to_work(continuations(piece.outline, ends), piece, limits)
-  if carried_on is not none or not limits.allows_crosscuts { return carried_on }
-  first_to_work(crosscuts(piece.outline), piece, limits)
-}
-
-fn first_to_work(seams: [Seam], piece: Inspection, limits: Limits) -> Seam? {
-  seams.sorted_by(seam => seam.lead).first_where(seam => seam.works(piece, limits))
 }

@@ -1,3 +1,4 @@
+import ./splits { Problem }
 import ../design/design { Design }
 import ../design/motif { Motif }
 import ../geometry/point { at }
@@ -12,6 +13,10 @@ fn elbow(leg: Int, arm: Int) -> (Inspection, List<Course>) {
     Course { from, heading: at(0.0, -1.0) },
   ]
   (inspect(outline, Limits {}), ends)
+}
+
+fn shortest(piece: Inspection, ends: [Course], limits: Limits) -> Seam? {
+  (Problem { piece, ends: ends.list(), limits }).shortest()
 }
 
 test "of the two lines that could cure a notch, the shorter is carried on" {

@@ -6,6 +6,7 @@ import ../geometry/shape { Shape }
 import ./inspection { Inspection, inspect }
 import ./regions { Region, enclosed_by }
 import ./seams
+import ./splits { Problem }
 
 // Where two lines run together, rounding leaves specks between them. Below this many square
 // millimeters they're absorbed like any sliver, but aren't worth a mention.
@@ -40,8 +41,8 @@ fn is_sliver(checked: Checked, limits: Limits) -> Bool {
   if piece.faults.is_empty() { return false }
   roomy_part = inset.of(piece.outline, limits.lead.gap / 2.0 + F64(limits.skill.min_width)).shape
   if not roomy_part.rings.is_empty() { return false }
-  piece.width_faults() > 0
-    or seams.shortest(piece, seams.loose_ends([checked.region]), limits) is none
+  if piece.width_faults() > 0 { return true }
+  (Problem { piece, ends: seams.loose_ends([checked.region]), limits }).shortest() is none
 }
 
 fn check(region: Region, limits: Limits) -> Checked {

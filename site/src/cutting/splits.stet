@@ -3,7 +3,7 @@
 // The shortest seam that helps can be a poor start, since it may leave a part that needs a second
 // seam or can't be cured at all. So each seam is judged together with the seams that would follow.
 import ../design/limits { Limits }
-import ../geometry/cut { Course }
+import ../geometry/cut { Course, Slit }
 import ./cures { Cure, Finding }
 import ./inspection { Inspection }
 import ./seams { Seam, continuations, crosscuts }
@@ -14,9 +14,18 @@ const max_foreseen_faults = 4
 // A first seam, with the lead that it and those after it add, and the faults that they'd leave.
 pub data Split { seam: Seam, lead: Int, faults_left: Size }
 
-// A piece that's to be split, with the lines that end on it. If the search for its cure was cut
-// short, `gave_up_at` is how many faults it had then.
-pub data Problem { piece: Inspection, ends: List<Course>, limits: Limits, gave_up_at: Int? = none }
+// A piece that's to be split, with the lines that end on it.
+// - `slit`: the last seam only opened a ring, so the next has to part it.
+// - `spare`: how many faults that next seam is let off.
+// - `gave_up_at`: the search for a cure was cut short, back when the piece had this many faults.
+pub data Problem {
+  piece: Inspection,
+  ends: List<Course>,
+  limits: Limits,
+  slit: Slit? = none,
+  spare: Int = 0,
+  gave_up_at: Int? = none,
+}
 
 // A search that ran out would only do so again, one seam later.
 fn Problem.is_worth_searching(self) -> Bool {
@@ -59,11 +68,45 @@ fn Problem.cure_by_splits(self) -> Cure? {
   Cure(@piece, seam, sequels)
 }
 
+// A seam that would only open a ring is no help, unless a second can then part it.
+pub fn Problem.is_helped_by(self, seam: Seam) -> Bool {
+  if @slit is not none { return @is_parted_by(seam) }
+  if not seam.works(@piece, @limits) { return false }
+  seam.cut.slit(@piece.outline) is none or @after(seam).all(part => part.can_be_parted())
+}
+
+fn Problem.is_parted_by(self, seam: Seam) -> Bool {
+  @slit is some(slit) and slit.is_parted_by(seam.cut) and seam.works(@piece, @limits, spare: @spare)
+}
+
+fn Problem.can_be_parted(self) -> Bool {
+  continuations(@piece.outline, @ends).any(seam => @is_parted_by(seam))
+    or (@limits.allows_crosscuts and crosscuts(@piece.outline).any(seam => @is_parted_by(seam)))
+}
+
 // What's left to solve once a seam has been made.
 pub fn Problem.after(self, seam: Seam) -> List<Problem> {
   claim every part in result { part.limits == @limits }
 
-  seam.parts(@piece, @limits).map(piece => Problem { ..self, piece })
+  slit = seam.cut.slit(@piece.outline)
+  seam.parts(@piece, @limits).map(piece => {
+    part = Problem { ..self, piece, slit, spare: 0 }
+
+    // Parting a ring is worth a seam, even if there's none that cures something as well.
+    if slit is not none and not part.can_be_parted() { Problem { ..part, spare: 1 } } else { part }
+  })
+}
+
+// The shortest seam that helps, whatever it leaves to be done. It's a continuation if it can be.
+pub fn Problem.shortest(self) -> Seam? {
+  if not @piece.needs_seam() { return none }
+  carried_on = @first_to_help(continuations(@piece.outline, @ends))
+  if carried_on is not none or not @limits.allows_crosscuts { return carried_on }
+  @first_to_help(crosscuts(@piece.outline))
+}
+
+fn Problem.first_to_help(self, seams: [Seam]) -> Seam? {
+  seams.sorted_by(seam => seam.lead).first_where(seam => @is_helped_by(seam))
 }
 
 // Curing more comes first, and then adding less lead.
@@ -73,12 +116,12 @@ fn Split.is_as_good_as(self, other: Split) -> Bool {
 
 // The split's seam works, and its figures are the ones for that seam.
 spec fn Problem.is_sound(self, split: Split) -> Bool {
-  split.seam.works(@piece, @limits) and identical(split, @split_by(split.seam))
+  @is_helped_by(split.seam) and identical(split, @split_by(split.seam))
 }
 
 // If this seam works, then something was chosen that cures more, or as much for no more lead.
 spec fn Problem.does_no_worse(self, chosen: Split?, seam: Seam) -> Bool {
-  if seam.works(@piece, @limits) returns works {
+  if @is_helped_by(seam) returns works {
     if @split_by(seam) returns rival {
       not works
         or (chosen is some(split)
@@ -120,7 +163,7 @@ fn Problem.best_of(self, seams: [Seam]) -> Split? {
 
     // Trying a seam is slow, and from here on each is too long to win even by itself.
     if best is some(split) and split.faults_left == 0 and split.lead <= seam.lead { break }
-    if not seam.works(@piece, @limits) { continue }
+    if not @is_helped_by(seam) { continue }
     next = @split_by(seam)
     if not (best is some(split) and split.is_as_good_as(next)) { best = next }
   }
@@ -136,7 +179,7 @@ pub fn Problem.split_by(self, first: Seam) -> Split {
   var split = Split { seam: first, lead: first.lead, faults_left: 0 }
 
   // A seam that works on a piece with one fault leaves nothing to follow.
-  if not 1 < @piece.faults.size <= max_foreseen_faults { return split }
+  if @piece.faults.size + @spare <= 1 or @piece.faults.size > max_foreseen_faults { return split }
   var waiting = @after(first)
   while waiting.pop() is some(part) {
     if not part.piece.needs_seam() {
@@ -144,7 +187,7 @@ pub fn Problem.split_by(self, first: Seam) -> Split {
     } else if part.search().cure is some(cure) {
       split.lead += cure.lead()
       split.faults_left += cure.parts.sum(piece => piece.faults.size)
-    } else if seams.shortest(part.piece, @ends, @limits) is some(seam) {
+    } else if part.shortest() is some(seam) {
       split.lead += seam.lead
       waiting.append(part.after(seam))
     } else {
@@ -163,7 +206,7 @@ pub fn Problem.rivals_of(self, chosen: Split) -> List<Split> {
   }
 
   tried
-    .filter(seam => seam != chosen.seam and seam.works(@piece, @limits))
+    .filter(seam => seam != chosen.seam and @is_helped_by(seam))
     .map(seam => @split_by(seam))
     .filter(split => split.faults_left <= chosen.faults_left)
     .sorted_by(split => split.lead)

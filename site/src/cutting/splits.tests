@@ -1,6 +1,6 @@
 import ./inspection { inspect }
 import ../geometry/point { at }
-import ../geometry/samples { pierced, polygon }
+import ../geometry/samples { pierced, polygon, spokes }
 
 // A block with a tab on top, which makes two notches. The tab is `tab` wide, on glass 40 deep.
 fn tabbed(tab: Int) -> Problem {
@@ -42,4 +42,18 @@ test "a line is carried on even where a crosscut would be shorter" {
 test "without crosscuts, an island that no line leaves can't be freed" {
   limits = Limits { allows_crosscuts: false }
   expect (Problem { piece: inspect(pierced(20.0), limits), ends: [], limits }).solve() is none
+}
+
+test "a ring is only opened if a second seam can part it" {
+  limits = Limits { skill: :expert, allows_crosscuts: false }
+  ring = Problem { piece: inspect(pierced(20.0), limits), ends: spokes(20.0, [0]), limits }
+  expect ring.solve() is none
+
+  // The second spoke is too near the first to cure anything, but it does part the ring.
+  with_two = Problem { ..ring, ends: spokes(20.0, [0, 20]) }
+  [opened] = with_two.after((with_two.solve() else panic("it stayed whole")).seam)
+    else panic("the ring fell apart")
+  parts = opened.after((opened.solve() else panic("it was left with a slit")).seam)
+  expect parts.size == 2
+  expect parts.sum(part => part.piece.faults.size) == opened.piece.faults.size
 }

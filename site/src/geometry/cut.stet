@@ -132,6 +132,27 @@ fn is_met_from_inside(shape: Shape, site: Site, step: Segment) -> Bool {
   edge_of(ring, corner).span().turn_to(-step.span()).floor_mod(tau) <= pi - turn_at(ring, corner)
 }
 
+// A cut from one ring to another has the same shape on both its sides. These are those two rings.
+pub data Slit { from: Shape, to: Shape }
+
+pub fn Cut.slit(self, shape: Shape) -> Slit? {
+  if @start.ring == @end.ring { return none }
+  Slit {
+    from: Shape { rings: [shape.rings[@start.ring]] },
+    to: Shape { rings: [shape.rings[@end.ring]] },
+  }
+}
+
+// It takes a second cut between the same two rings to put a different shape on each side of a slit.
+pub fn Slit.is_parted_by(self, cut: Cut) -> Bool {
+  @joins(cut.start.point, cut.end.point) or @joins(cut.end.point, cut.start.point)
+}
+
+fn Slit.joins(self, from: Point, to: Point) -> Bool {
+  @from.clearance(from) < min(touching, @to.clearance(from))
+    and @to.clearance(to) < min(touching, @from.clearance(to))
+}
+
 // What a cut leaves: two shapes, or one if it only opened up a hole.
 pub fn Cut.parts(self, shape: Shape) -> List<Shape> {
   (first, second) = (shape.rings[@start.ring], shape.rings[@end.ring])
