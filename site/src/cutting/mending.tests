@@ -236,3 +236,10 @@ test "every seam has a different piece on each side" (
 
   expect_seams_to_part(Pattern(Design { frame, motifs: placed, limits }))
 }
+
+test "a narrow band of ground that lines can cure isn't absorbed" {
+  // The rays end 12 mm short of the border.
+  pattern = Pattern(alone(Motif { ..small_sun, size: 38, reach: 10 }, :beginner, each(false, true)))
+  expect is_cured_by_its_lines(pattern) and pattern.slivers.is_empty()
+  expect (pattern.pieces.size, pattern.seam_length()) == (31, 6 * 12)
+}
