@@ -6,6 +6,7 @@ import ../design/motif { Motif }
 import ../design/surprise
 import ../geometry/middle
 import ../geometry/shape { edge_of }
+import ./inspection { inspect }
 import ./regions
 import ./pattern { Pattern }
 
@@ -242,4 +243,21 @@ test "a narrow band of ground that lines can cure isn't absorbed" {
   pattern = Pattern(alone(Motif { ..small_sun, size: 38, reach: 10 }, :beginner, each(false, true)))
   expect is_cured_by_its_lines(pattern) and pattern.slivers.is_empty()
   expect (pattern.pieces.size, pattern.seam_length()) == (31, 6 * 12)
+}
+
+type Large = Int where 40 <= it <= 46
+
+test "nothing is absorbed that the lines round it could have cured" (
+  count: Rays,
+  size: Large,
+  limits: Limits,
+) {
+  set_time_limit(300s)
+  sun = Motif { ..small_sun, count, size, reach: 10 }
+  absorbed =
+    slivers.absorb(regions.of(Design { frame: Frame { border: 0 }, motifs: [sun] }), limits)
+  ends = seams.loose_ends(absorbed.kept.map(checked => checked.region))
+  for outline in absorbed.slivers {
+    expect plain_cure(inspect(outline, limits), ends, limits) is none
+  }
 }
