@@ -3,6 +3,7 @@ import ../design/limits { Limits }
 import ../geometry/inset
 import ../geometry/mesh { Edge }
 import ../geometry/shape { Shape }
+import ./cures
 import ./inspection { Inspection, inspect }
 import ./regions { Region, enclosed_by }
 import ./seams
@@ -21,14 +22,22 @@ pub fn absorb(regions: [Region], limits: Limits) -> Outcome {
   var board = Board(regions, limits), slivers = List<Shape>()
 
   // The smallest is last, and so goes first.
-  var waiting = List.filled_by(regions.size, i => i).sorted_by(i => -regions[i].shape().area())
-  while waiting.pop() is some(index) {
-    sliver = board.regions[index] else continue
-    if not is_sliver(sliver, limits) { continue }
-    outline = copy sliver.inspection.outline
-    grown = board.give_away(index) else continue
-    waiting.push(grown)
-    if outline.area() >= least_visible_area { slivers.push(outline) }
+  by_size = List.filled_by(regions.size, i => i).sorted_by(i => -regions[i].shape().area())
+
+  // A sliver takes a line with it, which a piece that was spared earlier may have been counting on.
+  var is_settled = false
+  while not is_settled {
+    is_settled = true
+    var waiting = copy by_size
+    while waiting.pop() is some(index) {
+      sliver = board.regions[index] else continue
+      if not board.is_sliver(sliver) { continue }
+      outline = copy sliver.inspection.outline
+      grown = board.give_away(index) else continue
+      waiting.push(grown)
+      is_settled = false
+      if outline.area() >= least_visible_area { slivers.push(outline) }
+    }
   }
 
   Outcome { kept: board.regions.filter_map(checked => checked), slivers }
@@ -36,13 +45,16 @@ pub fn absorb(regions: [Region], limits: Limits) -> Outcome {
 
 // A sliver is nowhere twice the least width, and is either too narrow somewhere or has a fault that
 // it's too small to take a seam for.
-fn is_sliver(checked: Checked, limits: Limits) -> Bool {
+fn Board.is_sliver(self, checked: Checked) -> Bool {
   piece = checked.inspection
   if piece.faults.is_empty() { return false }
-  roomy_part = inset.of(piece.outline, limits.lead.gap / 2.0 + F64(limits.skill.min_width)).shape
+  roomy_part = inset.of(piece.outline, @limits.lead.gap / 2.0 + F64(@limits.skill.min_width)).shape
   if not roomy_part.rings.is_empty() { return false }
   if piece.width_faults() > 0 { return true }
-  (Problem { piece, ends: seams.loose_ends([checked.region]), limits }).shortest() is none
+  by_its_own_lines = Problem { piece, ends: seams.loose_ends([checked.region]), limits: @limits }
+  if by_its_own_lines.shortest() is not none { return false }
+  ends = seams.loose_ends(@regions.filter_map(other => other?.region))
+  cures.find(piece, seams.ends_on(piece.outline, ends), @limits).cure is none
 }
 
 fn check(region: Region, limits: Limits) -> Checked {
