@@ -261,3 +261,14 @@ test "nothing is absorbed that the lines round it could have cured" (
     expect plain_cure(inspect(outline, limits), ends, limits) is none
   }
 }
+
+test "switching crosscuts on adds none, where absorbing a piece does without them" {
+  // Each ray is 13 mm deep and curves 90 degrees, and no line ends on it.
+  design = Design {
+    frame: Frame { border: 0 },
+    motifs: [Motif { kind: :sunburst, size: 47, count: 4 }],
+    limits: Limits { skill: :beginner, allows_crosscuts: each(false, true) },
+  }
+
+  expect is_cured_by_its_lines(Pattern(design))
+}
