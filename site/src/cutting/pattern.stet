@@ -6,7 +6,7 @@ import ../geometry/point { Point }
 import ../geometry/shape { Shape }
 import ./inspection { Fault, Flaw, flaws_among, inspect, keeps_curve_limits }
 import ./layout { Blank }
-import ./mending { Mend }
+import ./mending { Mend, has_crosscut }
 
 // `outline` runs along the middle of the lead, and `template` is the glass inside it.
 pub data Piece {
@@ -47,6 +47,15 @@ pub fn Pattern.new(design: Design) -> Pattern {
   laid = layout.of(design)
   pieces = numbered(laid.blanks, design.limits)
   Pattern { design, pieces, mends: laid.mends, slivers: laid.slivers }
+}
+
+// If every piece passes with crosscuts off, switching them on adds none.
+pub proof fn crosscuts_come_last(design: Design) {
+  claim if Pattern(design.without_crosscuts()) returns off {
+    if Pattern(design) returns on {
+      off.pieces.any(piece => piece.is_flagged()) or not has_crosscut(on.mends)
+    }
+  }
 }
 
 // Each piece is inspected afresh here, so its verdict doesn't depend on the steps that shaped it.

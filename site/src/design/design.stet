@@ -40,6 +40,10 @@ pub fn Design.renumbered(self) -> Design {
   Design { ..self, motifs: List.filled_by(@motifs.size, id => Motif { ..@motifs[id], id }) }
 }
 
+pub fn Design.without_crosscuts(self) -> Design {
+  Design { ..self, limits: Limits { ..@limits, allows_crosscuts: false } }
+}
+
 pub fn Design.is_full(self) -> Bool { @motifs.size >= max_motifs }
 
 // Puts a new motif in a spot that's free, and returns its id. A flower goes in front. A sunburst
