@@ -4,7 +4,8 @@ import ../design/glass { Glass }
 import ../geometry/middle
 import ../geometry/point { Point }
 import ../geometry/shape { Shape }
-import ./mending { Mend, Rivals }
+import ./inspection { inspect }
+import ./mending { Mend, Rivals, has_crosscut }
 import ./regions
 import ./slivers
 
@@ -18,6 +19,17 @@ pub data Blank { glass: Glass, outline: Shape, middle: Point }
 pub data Layout { blanks: List<Blank>, mends: List<Mend>, slivers: List<Shape> }
 
 export fn of(design: Design) -> Layout {
+  laid = laid_out(design)
+  if not has_crosscut(laid.mends) { return laid }
+
+  // Doing without crosscuts changes which pieces are absorbed, and that may be all that it takes.
+  strict = design.without_crosscuts()
+  other = laid_out(strict)
+  passes = other.blanks.all(blank => inspect(blank.outline, strict.limits).faults.is_empty())
+  if passes { other } else { laid }
+}
+
+fn laid_out(design: Design) -> Layout {
   absorbed = slivers.absorb(regions.of(design), design.limits)
   mended = mending.mend(absorbed.kept, design.limits)
   blanks = mended.panes
