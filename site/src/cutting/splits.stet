@@ -69,7 +69,7 @@ fn Problem.cure_by_splits(self) -> Cure? {
 }
 
 // A seam that would only open a ring is no help, unless a second can then part it.
-pub fn Problem.is_helped_by(self, seam: Seam) -> Bool {
+fn Problem.is_helped_by(self, seam: Seam) -> Bool {
   if @slit is not none { return @is_parted_by(seam) }
   if not seam.works(@piece, @limits) { return false }
   seam.cut.slit(@piece.outline) is none or @after(seam).all(part => part.can_be_parted())

@@ -1,8 +1,8 @@
 // What can be told about curing a piece before any seam is tried.
 //
 // A fault stays until a seam reaches it, so each fault has a *need*: the lines that could reach it,
-// one of which has to be carried on. The needs say where to start, and the least that it could
-// take.
+// one of which has to be carried on. The needs say where to start, and the least it could take.
+// They go by each line's own course, and don't allow for one that changes its bend on the way.
 import ../design/limits { Limits, max_taper }
 import ../geometry/cut { Course }
 import ../geometry/point { Bounds, Point, Segment, bounds_of }

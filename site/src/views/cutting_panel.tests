@@ -128,7 +128,7 @@ test "a seam that cures nothing by itself is explained by those that follow it" 
   tab.click("Why these seams?")
   wait(1s)
 
-  // The twelve rays and the border's twelve joints are in line, and any of them could start.
+  // Any of the twelve rays, or of the border's twelve joints, could have come first.
   expect tab.texts(css(".closeup p")) == [
     "The shaded piece was too hard to cut: hole, deep inward curve.",
     "This seam carries a line on across it, with 82 mm of lead. With the seams that have to follow, that's about 492 mm.",
