@@ -1,3 +1,4 @@
+import ../design/drawn
 import ../design/frame { Frame }
 import ../design/motif { Motif }
 import ../geometry/arc { flatten }
@@ -22,15 +23,9 @@ test "a star's four points are each carried on to the frame" {
   expect pattern.lead_length().is_near(1600.0 + 4.0 * (22.78 + 2.0 * 85.42 + 101.83), 0.2)
 }
 
-// These tests take nothing from the code that makes a pattern, but measure what comes out.
-test "the templates cover the window once, with a gap for the lead" (
-  frame: Frame,
-  back: Motif,
-  front: Motif,
-  limits: Limits,
-) {
-  set_time_limit(300s)
-  pieces = Pattern(Design { frame, motifs: [back, front], limits }).pieces
+// This takes nothing from the code that makes a pattern, but measures what comes out.
+fn expect_templates_to_cover(design: Design) {
+  (frame, limits, pieces) = (design.frame, design.limits, Pattern(design).pieces)
   window = flatten(frame.edge())
   expect pieces
     .sum(piece => piece.outline.area())
@@ -44,12 +39,30 @@ test "the templates cover the window once, with a gap for the lead" (
     }
   }
 
-  for i in 0..60 {
-    spot = at((F64(i) * 0.618).floor_mod(1.0) - 0.5, F64(i) / 60.0 - 0.493) * frame.size().x
-    under = pieces.count(piece => piece.template.has(spot))
-    is_in_lead = pieces.any(piece => piece.outline.clearance(spot) < limits.lead.gap / 2.0 + 0.1)
+  boxes = pieces.map(piece => piece.outline.bounds().grown(2.0))
+  for i in 0..1000 {
+    (across, down) = ((F64(i) * 0.618034).floor_mod(1.0), (F64(i) + 0.42) / 1000.0)
+    spot = at((across - 0.5) * frame.size().x, (down - 0.5) * frame.size().y)
+    near = pieces.filter(piece => boxes[piece.number - 1].has(spot))
+    under = near.count(piece => piece.template.has(spot))
+    is_in_lead = near.any(piece => piece.outline.clearance(spot) < limits.lead.gap / 2.0 + 0.1)
     expect under == (if encloses(window, spot) { 1 } else { 0 }) or (is_in_lead and under == 0)
   }
+}
+
+test "the templates cover the window once, with a gap for the lead" (
+  frame: Frame,
+  back: Motif,
+  front: Motif,
+  limits: Limits,
+) {
+  set_time_limit(300s)
+  expect_templates_to_cover(Design { frame, motifs: [back, front], limits })
+}
+
+test "so do the templates of a design with any number of motifs" {
+  set_time_limit(600s)
+  expect_templates_to_cover(drawn.from_seed(each(0..8)))
 }
 
 test "a seam's rivals are the other seams that a cure could have started with" {
