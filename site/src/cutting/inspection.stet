@@ -23,7 +23,7 @@ pub fn flaws_among(faults: [Fault]) -> List<Flaw> {
 }
 
 // The outline runs along the middle of the lead. The template is the glass itself, and is what the
-// faults are found in.
+// faults are found in. Where the lead closes up a waist, the template has a lobe on each side.
 pub data Inspection { outline: Shape, template: Shape, faults: List<Fault> }
 
 pub fn Inspection.has(self, flaw: Flaw) -> Bool { @faults.any(fault => fault.flaw == flaw) }
@@ -37,13 +37,20 @@ pub fn inspect(outline: Shape, limits: Limits) -> Inspection {
   claim identical(result.outline, outline)
   claim if result.faults.is_empty() { keeps_curve_limits(result.template, limits.skill) }
 
-  glass = inset.of(outline, limits.lead.gap / 2.0)
+  glass = inset.in_lobes(outline, limits.lead.gap / 2.0)
   curves = curve_faults(glass.shape, limits.skill)
   Inspection {
     outline,
     template: glass.shape,
-    faults: width_faults(outline, glass, limits) + curves,
+    faults: width_faults(outline, glass, limits) + holes_in(outline) + curves,
   }
+}
+
+fn holes_in(outline: Shape) -> List<Fault> {
+  claim result.is_empty() == (outline.rings.size <= 1)
+
+  if outline.rings.is_empty() { return [] }
+  outline.rings[1..].map(hole => Fault { flaw: :hole, place: hole[0] })
 }
 
 // The core of a piece is everywhere that the middle of a circle of the least width can go.
@@ -58,6 +65,8 @@ pub fn is_too_thin(outline: Shape, limits: Limits) -> Bool {
 
 // A sliver has no core, a waist pinches it, and a needle reaches far out from it.
 fn width_faults(outline: Shape, glass: inset.Inset, limits: Limits) -> List<Fault> {
+  claim if result.is_empty() { glass.pinches.is_empty() }
+
   radius = F64(limits.skill.min_width) / 2.0
   core = core_of(outline, limits)
   if core.shape.rings.is_empty() {
@@ -88,7 +97,8 @@ fn far_tips(ring: [Point], core: Shape, reach: F64) -> List<Point> {
   tips
 }
 
-// The template has no hole, and no stretch of its edge turns inward too tightly or too far.
+// The template is all in one, with no hole, and no stretch of its edge turns inward too tightly or
+// too far.
 pub spec fn keeps_curve_limits(template: Shape, skill: Skill) -> Bool {
   template.rings.size <= 1 and every ring in template.rings { is_gentle(ring, skill) }
 }
@@ -99,14 +109,10 @@ spec fn is_gentle(ring: [Point], skill: Skill) -> Bool {
 }
 
 fn curve_faults(template: Shape, skill: Skill) -> List<Fault> {
-  claim result.is_empty() == keeps_curve_limits(template, skill)
+  claim result.is_empty() == every ring in template.rings { is_gentle(ring, skill) }
 
   var faults = List<Fault>()
-  for i, ring in template.rings {
-    if i > 0 { faults.push(Fault { flaw: :hole, place: ring[0] }) }
-    faults.append(bends_in(ring, skill))
-  }
-
+  for ring in template.rings { faults.append(bends_in(ring, skill)) }
   faults
 }
 

@@ -48,6 +48,12 @@ test "a waist is found where it is" {
   expect flaws(tie, :practiced).is_empty()
 }
 
+test "a waist that the lead closes up leaves two lobes, which aren't taken for a hole" {
+  tie = polygon([(0, 0), (100, 15), (200, 0), (200, 31), (100, 16), (0, 31)])
+  expect inspect(tie, Limits { lead: :wide }).template.rings.size == 2
+  expect flaws(tie, :expert) == [:waist]
+}
+
 test "an inward corner is one notch, unless it's very shallow" {
   expect flaws(polygon([(0, 0), (50, 80), (100, 0), (100, 150), (0, 150)]), :beginner) == [:notch]
 

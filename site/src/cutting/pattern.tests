@@ -23,6 +23,15 @@ test "a star's four points are each carried on to the frame" {
   expect pattern.lead_length().is_near(1600.0 + 4.0 * (22.78 + 2.0 * 85.42 + 101.83), 0.2)
 }
 
+fn expect_room_for_lead(piece: Piece, gap: F64) {
+  for edge in piece.template.edges() {
+    for share in [0.0, 0.25, 0.5, 0.75] {
+      expect piece.outline.has(edge.point_at(share))
+      expect piece.outline.clearance(edge.point_at(share)).is_near(gap / 2.0, 0.02)
+    }
+  }
+}
+
 // This takes nothing from the code that makes a pattern, but measures what comes out.
 fn expect_templates_to_cover(design: Design) {
   (frame, limits, pieces) = (design.frame, design.limits, Pattern(design).pieces)
@@ -33,10 +42,7 @@ fn expect_templates_to_cover(design: Design) {
   for piece in pieces {
     expect piece.template.has(piece.middle)
     expect piece.template.clearance(piece.middle) > 0.35 * F64(limits.skill.min_width)
-    for corner in piece.template.points() {
-      expect piece.outline.has(corner)
-      expect piece.outline.clearance(corner).is_near(limits.lead.gap / 2.0, 0.02)
-    }
+    expect_room_for_lead(piece, limits.lead.gap)
   }
 
   boxes = pieces.map(piece => piece.outline.bounds().grown(2.0))
@@ -63,6 +69,13 @@ test "the templates cover the window once, with a gap for the lead" (
 test "so do the templates of a design with any number of motifs" {
   set_time_limit(600s)
   expect_templates_to_cover(drawn.from_seed(each(0..8)))
+}
+
+test "where the lead closes up a piece's waist, its template doesn't run across that" {
+  set_time_limit(300s)
+
+  // One of this design's templates ran outside its own outline.
+  expect_templates_to_cover(drawn.from_seed(193))
 }
 
 test "a seam's rivals are the other seams that a cure could have started with" {

@@ -94,7 +94,7 @@ fn needs_of(piece: Inspection, lines: [Line], limits: Limits) -> List<Need> {
   for ring in piece.template.rings {
     touches = lines.map(line => line.touches(ring, limits.lead.gap / 2.0 + 0.1))
     for stretch in overturns(ring, limits.skill) {
-      // A template jumps across a waist, so a seam there can remove a turn without touching it.
+      // A template may break off at a waist, so its turns there are left to the waist's own need.
       if waists.any(waist => comes_near(ring, stretch, waist, reach)) { continue }
       need = numbers.filter(line => touches[line].any(touch => stretch.covers(touch, ring.size)))
       if needs.last() != need { needs.push(need) }

@@ -10,24 +10,77 @@ import ./shape { Shape, edge_of, simplified }
 const corner_step = pi / 18.0
 
 // A gap shorter than this comes from rounding corners in steps, and isn't a pinch.
-const least_pinch = 0.5
+fn least_pinch(distance: F64) -> F64 { min(0.5, distance / 4.0) }
 
-// Where a shape is too narrow to survive, its outline jumps straight across a pinch. So the shape
-// stays in one piece, and `pinches` says where that happened. If nothing is left, it has no rings.
+// `pinches` are the places where the shape was too narrow to survive. If nothing is left, it has no
+// rings.
 pub data Inset { shape: Shape, pinches: List<Point> }
 
-pub fn of(shape: Shape, distance: F64) -> Inset {
+// The outline jumps straight across each pinch, so the shape stays in one piece. That's for
+// measuring, and not for cutting to, since a jump can even leave the shape.
+pub fn of(shape: Shape, distance: F64) -> Inset { joined(moved_rings(shape, distance), distance) }
+
+// The outline turns back at each pinch, so the shape may fall into lobes, each with a rim.
+pub fn in_lobes(shape: Shape, distance: F64) -> Inset {
+  claim if result.pinches.is_empty() { result.shape.rings.size <= shape.rings.size }
+
+  rings = moved_rings(shape, distance)
+  whole = joined(rings, distance)
+  if whole.pinches.is_empty() { return whole }
+  Inset { ..whole, shape: joined(turned_back(rings, distance), distance).shape }
+}
+
+// What's left of some edges once they've been moved, in order.
+type Parts = List<Segment>
+
+fn moved_rings(shape: Shape, distance: F64) -> List<Parts> {
   // The allowance stops an edge from rubbing out its own moved copy.
   walls = Walls(shape, distance - 1e-6)
+  shape.rings.map(
+    ring => inside(shape, moved_edges(ring, distance).flat_map(edge => walls.clear_parts(edge)))
+  )
+}
+
+fn joined(rings: [Parts], distance: F64) -> Inset {
+  claim result.shape.rings.size <= rings.size
+
   var inset = Inset { shape: Shape { rings: [] }, pinches: [] }
-  for ring in shape.rings {
-    parts = inside(shape, moved_edges(ring, distance).flat_map(edge => walls.clear_parts(edge)))
+  for parts in rings {
     outline = simplified(parts.flat_map(part => [part.from, part.to]), 0.012)
     if not outline.is_empty() { inset.shape.rings.push(outline) }
-    for i, part in parts { inset.note_gap(part.to, parts[(i + 1) % parts.size].from) }
+    for i, part in parts {
+      inset.note_gap(part.to, parts[(i + 1) % parts.size].from, distance)
+    }
   }
 
   inset
+}
+
+// Where one side of a pinch stops, the other side starts. So each stretch between pinches is
+// followed by the one that starts nearest to its end.
+fn turned_back(rings: [Parts], distance: F64) -> List<Parts> {
+  var waiting = rings.flat_map(parts => between_pinches(parts, distance)), lobes = List<Parts>()
+  while waiting.pop() is some(stretch) {
+    end = stretch[stretch.size - 1].to
+    waiting.sort_by(other => -other[0].from.distance(end))
+    if waiting.last() is some(next) and next[0].from.distance(end) < stretch[0].from.distance(end) {
+      waiting[waiting.size - 1] = stretch + next
+    } else {
+      lobes.push(stretch)
+    }
+  }
+
+  lobes
+}
+
+fn between_pinches(parts: [Segment], distance: F64) -> List<Parts> {
+  var stretches = List<Parts>()
+  for i, part in parts {
+    if i == 0 or part.from.distance(parts[i - 1].to) >= least_pinch(distance) { stretches.push([]) }
+    stretches[stretches.size - 1].push(part)
+  }
+
+  stretches
 }
 
 // Rounding can twist a hairline spike inside out, and its edges then move out of the shape. A part
@@ -42,8 +95,8 @@ fn inside(shape: Shape, parts: [Segment]) -> List<Segment> {
   kept
 }
 
-fn Inset.note_gap(edit self, from: Point, to: Point) {
-  if from.distance(to) < least_pinch { return }
+fn Inset.note_gap(edit self, from: Point, to: Point, distance: F64) {
+  if from.distance(to) < least_pinch(distance) { return }
 
   // The outline jumps each pinch once on the way out, and again on the way back.
   middle = from.halfway_to(to)

@@ -21,6 +21,28 @@ test "an hourglass pinches once, at its waist" {
   expect pinch.distance(at(30.0, 50.0)) < 0.1
 }
 
+test "in lobes, an hourglass is two pieces, with nothing across its waist" {
+  hourglass = polygon([(0, 0), (60, 0), (34, 50), (60, 100), (0, 100), (26, 50)])
+  expect in_lobes(hourglass, 3.9) == of(hourglass, 3.9)
+  lobes = in_lobes(hourglass, 6.0)
+  expect lobes.shape.rings.size == 2 and lobes.pinches == of(hourglass, 6.0).pinches
+  expect lobes.shape.area().is_near(of(hourglass, 6.0).shape.area(), 1.0)
+  expect lobes.shape.edges().all(edge => hourglass.clearance(edge.point_at(0.5)) > 5.98)
+}
+
+test "a slight inset finds a pinch that's very short" {
+  hourglass = polygon([(0, 0), (60, 0), (31, 50), (60, 100), (0, 100), (30, 50)])
+  expect in_lobes(hourglass, 0.53).shape.rings.size == 2
+}
+
+test "in lobes, a ring that's pinched on one side is opened there" {
+  // The glass is 2 mm wide on the left of the hole, and 30 mm elsewhere.
+  hole = ring([(2, 30), (2, 70), (70, 70), (70, 30)])
+  opened = in_lobes(Shape { rings: block(100, 100).rings + [hole] }, 2.0).shape
+  expect opened.rings.size == 1 and opened.clearance(at(1.0, 50.0)) > 20.0
+  expect opened.area().is_near(96.0 * 96.0 - 70.0 * 44.0 + 1.7, 0.1)
+}
+
 type Spike = Int where 8 <= it <= 60
 
 test "a star's inset holds just the points that are far enough inside it" (spikes: List<Spike>) {

@@ -5,7 +5,8 @@ import ./point { Point, Segment, Bounds, bounds_of }
 // runs clockwise and a hole runs the other way.
 pub type Ring = List<Point>
 
-// The first ring is the rim, and any others are holes.
+// The first ring is the rim, and any others are holes. Only an inset that has fallen into lobes has
+// several rims, in any order.
 pub data Shape { rings: List<Ring> }
 
 pub fn edge_of(ring: [Point], index: Int) -> Segment {
