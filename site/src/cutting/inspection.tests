@@ -1,7 +1,12 @@
 import math { pi }
+import ../design/design { Design }
+import ../design/drawn
+import ../design/gallery { Example }
 import ../geometry/arc { Arc, flatten }
 import ../geometry/point { at, polar }
 import ../geometry/samples { block, pierced, polygon }
+import ./gauges { Grid, worst_stretch }
+import ./pattern { Pattern }
 
 fn flaws(shape: Shape, skill: Skill) -> List<Flaw> {
   inspect(shape, Limits { skill, lead: :wide }).faults.map(fault => fault.flaw)
@@ -80,8 +85,8 @@ test "nobody can cut a hole, and anybody can cut a disc" {
   expect flaws(Shape { rings: [flatten(arc.circle(at(0.0, 0.0), 8.0))] }, :beginner).is_empty()
 }
 
-// The rest compares the verdicts with slow measurements of the template, which share no code with
-// the inspection. Shapes that are too near a limit to call are let off.
+// The rest compares the verdicts with slow measurements of the template. Shapes that are too near a
+// limit to call are let off.
 
 type Radius = Int where 3 <= it <= 45
 
@@ -91,24 +96,30 @@ fn blob(radii: [Radius]) -> Shape {
   Shape { rings: [List.filled_by(corners.size, i => polar(F64(corners[i]), step * F64(i)))] }
 }
 
-// The points of a 1 mm grid where a circle of this radius fits in the template.
-fn centers(template: Shape, radius: F64) -> List<Point> {
-  List
-    .filled_by(91 * 91, i => at(F64(i % 91 - 45), F64(i / 91 - 45)))
-    .into_filtered(point => template.has(point) and template.clearance(point) >= radius)
-}
-
-// The points that can be reached from this one, in steps to a neighbor on the grid.
-fn reachable(points: [Point], start: Point) -> List<Point> {
-  var reached: List<Point> = [start], left = points.filter(point => point != start), next = 0
-  while next < reached.size {
-    from = reached[next]
-    reached.append(left.filter(point => point.distance(from) < 1.5))
-    left.retain(point => point.distance(from) >= 1.5)
-    next += 1
+// A circle that fits may miss the grid's points by 0.8 mm.
+fn expect_true_widths(found: Inspection, skill: Skill) {
+  (grid, radius) = (Grid(found.template), F64(skill.min_width) / 2.0)
+  (surely, perhaps) = (radius + 0.1, radius - 0.8)
+  if found.has(:sliver) {
+    expect not grid.fits(surely)
+    return
   }
 
-  reached
+  expect grid.fits(perhaps)
+  for fault in found.faults {
+    if fault.flaw == :needle {
+      expect not grid.fits_near(surely, fault.place, radius + 30.0)
+    }
+  }
+
+  if not found.has(:waist) { expect grid.rolls(perhaps, surely) }
+  if found.width_faults() > 0 { return }
+  for corner in found.template.points() { expect grid.fits_near(perhaps, corner, radius + 31.0) }
+}
+
+test "a strip of any width gets the verdict that the slow measurements give" {
+  skill = each(Skill.all)
+  expect_true_widths(inspect(block(60, each(1..=14)), Limits { skill }), skill)
 }
 
 test "a circle of the least width can roll all through a piece that passes" (
@@ -116,37 +127,23 @@ test "a circle of the least width can roll all through a piece that passes" (
   limits: Limits,
 ) {
   set_time_limit(120s)
-  found = inspect(blob(radii), limits)
-  radius = F64(limits.skill.min_width) / 2.0
-  (surely, perhaps) = (centers(found.template, radius + 0.1), centers(found.template, radius - 0.8))
-  if not surely.is_empty() { expect not found.has(:sliver) }
-  if found.width_faults() > 0 { return }
-
-  expect not perhaps.is_empty()
-  if surely.first() is some(start) {
-    reached = reachable(perhaps, start)
-    expect surely.all(point => reached.has(point))
-  }
-
-  for corner in found.template.points() {
-    expect perhaps.any(center => center.distance(corner) <= radius + 31.0)
-  }
+  expect_true_widths(inspect(blob(radii), limits), limits.skill)
 }
 
-// In degrees, the furthest that any stretch turns inward, less `allowance` for each millimeter.
-fn worst_stretch(ring: [Point], allowance: F64) -> F64 {
-  var worst = 0.0
-  for start in 0..ring.size {
-    var turned = 0.0
-    for i in start..start + ring.size {
-      (a, b, c) = (ring[i % ring.size], ring[(i + 1) % ring.size], ring[(i + 2) % ring.size])
-      turned += ((b - a).angle() - (c - b).angle() + pi).floor_mod(2.0 * pi).to_degrees() - 180.0
-      worst = max(worst, turned)
-      turned -= allowance * b.distance(c)
-    }
+fn expect_true_curves(found: Inspection, skill: Skill) {
+  allowance = (1.0 / F64(skill.min_radius)).to_degrees()
+  excess = found.template.rings
+      .map(
+        ring => max(
+          worst_stretch(ring, 0.0) - F64(skill.max_bay),
+          worst_stretch(ring, allowance) - F64(skill.max_corner),
+        )
+      )
+      .max()
+    else return
+  if excess.abs() > 0.1 {
+    expect [Flaw.notch, :tight, :deep].any(flaw => found.has(flaw)) == (excess > 0.0)
   }
-
-  worst
 }
 
 test "a piece has a fault in its curves just when some stretch is over a limit" (
@@ -157,13 +154,24 @@ test "a piece has a fault in its curves just when some stretch is over a limit" 
 ) {
   var outline = bitten(4.0 + F64(radius) / 2.0, 5.0 + F64(degrees) * 0.68)
   outline.rings[0].rotate_left(Int(start) % outline.rings[0].size)
-  found = inspect(outline, Limits { skill })
-  ring = found.template.rings[0]
-  excess = max(
-    worst_stretch(ring, 0.0) - F64(skill.max_bay),
-    worst_stretch(ring, (1.0 / F64(skill.min_radius)).to_degrees()) - F64(skill.max_corner),
-  )
-  if excess.abs() > 0.1 {
-    expect (found.faults.size > found.width_faults()) == (excess > 0.0)
+  expect_true_curves(inspect(outline, Limits { skill }), skill)
+}
+
+fn expect_true_verdicts(design: Design) {
+  for piece in Pattern(design).pieces {
+    found = Inspection { outline: piece.outline, template: piece.template, faults: piece.faults }
+    expect_true_widths(found, design.limits.skill)
+    expect_true_curves(found, design.limits.skill)
   }
+}
+
+test "each piece of a drawn design gets the verdict that the slow measurements give" {
+  set_time_limit(600s)
+  expect_true_verdicts(drawn.from_seed(each(0..23)))
+}
+
+test "so does each piece of the examples" {
+  set_time_limit(600s)
+  limits = Limits { skill: each(Skill.all) }
+  expect_true_verdicts(Design { ..each(Example.all).design(), limits })
 }
