@@ -2,7 +2,8 @@
 import ../design/limits { Limits, Skill, max_taper }
 import ../geometry/inset
 import ../geometry/point { Point }
-import ../geometry/shape { Shape, edge_of, turn_at }
+import ../geometry/shape { Shape, edge_of }
+import ../geometry/turning { Corner, along_arcs, corners_of }
 import ./stretches { Step, Stretch, breaks_round, shortest_round, stays_within }
 
 pub table Flaw | label: Str           | is_of_width: Bool {
@@ -104,8 +105,8 @@ pub spec fn keeps_curve_limits(template: Shape, skill: Skill) -> Bool {
 }
 
 spec fn is_gentle(ring: [Point], skill: Skill) -> Bool {
-  stays_within(turns_beyond_radius(ring, skill), skill.max_corner * 1000)
-    and stays_within(inward_turns(ring), skill.max_bay * 1000)
+  stays_within(turns_beyond_radius(corners_of(ring), skill), skill.max_corner * 1000)
+    and stays_within(inward_turns(corners_of(ring)), skill.max_bay * 1000)
 }
 
 fn curve_faults(template: Shape, skill: Skill) -> List<Fault> {
@@ -119,9 +120,10 @@ fn curve_faults(template: Shape, skill: Skill) -> List<Fault> {
 fn bends_in(ring: [Point], skill: Skill) -> List<Fault> {
   claim result.is_empty() == is_gentle(ring, skill)
 
-  tight = breaks_round(turns_beyond_radius(ring, skill), skill.max_corner * 1000)
+  corners = corners_of(ring)
+  tight = breaks_round(turns_beyond_radius(corners, skill), skill.max_corner * 1000)
     .map(step => tight_fault(ring, step / 2))
-  deep = breaks_round(inward_turns(ring), skill.max_bay * 1000)
+  deep = breaks_round(inward_turns(corners), skill.max_bay * 1000)
     .map(corner => Fault { flaw: :deep, place: ring[corner] })
   spaced_out(tight + deep)
 }
@@ -130,9 +132,10 @@ fn bends_in(ring: [Point], skill: Skill) -> List<Fault> {
 // than a degree. A seam nearby can shift a stretch by a little, through rounding, without touching
 // it.
 pub fn overturns(ring: [Point], skill: Skill) -> List<Stretch> {
-  tight = shortest_round(turns_beyond_radius(ring, skill), (skill.max_corner + 1) * 1000)
+  corners = corners_of(ring)
+  tight = shortest_round(turns_beyond_radius(corners, skill), (skill.max_corner + 1) * 1000)
     .map(steps => Stretch { first: steps.first / 2, last: steps.last / 2 })
-  deep = shortest_round(inward_turns(ring), (skill.max_bay + 1) * 1000)
+  deep = shortest_round(inward_turns(corners), (skill.max_bay + 1) * 1000)
   (tight + deep).sorted_by(stretch => stretch.last)
 }
 
@@ -155,16 +158,17 @@ fn spaced_out(faults: [Fault]) -> List<Fault> {
   kept
 }
 
-fn inward_turns(ring: [Point]) -> List<Step> {
-  List.filled_by(ring.size, i => millidegrees(-turn_at(ring, i)))
-}
+fn inward_turns(corners: [Corner]) -> List<Step> { along_arcs(corners).map(millidegrees) }
 
 // Each corner's inward turn, and then, to take away from it, the turn that the next edge's length
 // would allow at the least radius.
-fn turns_beyond_radius(ring: [Point], skill: Skill) -> List<Step> {
-  List.filled_by(2 * ring.size, step => {
-    if step % 2 == 0 { return millidegrees(-turn_at(ring, step / 2)) }
-    millidegrees(-edge_of(ring, step / 2).length() / F64(skill.min_radius))
+fn turns_beyond_radius(corners: [Corner], skill: Skill) -> List<Step> {
+  allowance = 1.0 / F64(skill.min_radius)
+  turns = along_arcs(corners, allowance)
+  List.filled_by(2 * corners.size, step => {
+    millidegrees(
+      if step % 2 == 0 { turns[step / 2] } else { -allowance * corners[step / 2].length }
+    )
   })
 }
 

@@ -2,11 +2,13 @@ import math { pi }
 import ../design/design { Design }
 import ../design/drawn
 import ../design/gallery { Example }
+import ../design/motif { Motif }
 import ../geometry/arc { Arc, flatten }
 import ../geometry/point { at, polar }
 import ../geometry/samples { block, pierced, polygon }
 import ./gauges { Grid, worst_stretch }
 import ./pattern { Pattern }
+import ./true_curves { Bend, bends_round, lead_of, worst_of }
 
 fn flaws(shape: Shape, skill: Skill) -> List<Flaw> {
   inspect(shape, Limits { skill, lead: :wide }).faults.map(fault => fault.flaw)
@@ -130,19 +132,34 @@ test "a circle of the least width can roll all through a piece that passes" (
   expect_true_widths(inspect(blob(radii), limits), limits.skill)
 }
 
-fn expect_true_curves(found: Inspection, skill: Skill) {
+// How many degrees a true curve may be over its limit, and still pass. The steps of a tiny arc are
+// too few and too uneven to tell much from.
+fn leeway(bends: [Bend], usual: F64) -> F64 {
+  has_tiny_arc = bends.any(bend => 0.0 < bend.length < 5.0 * bend.degrees.abs().to_radians())
+  if has_tiny_arc { 15.0 } else { usual }
+}
+
+// `curves` are the template's true curves. Its straight steps have to keep the limits as well.
+fn expect_true_curves(found: Inspection, curves: [List<Bend>], skill: Skill, usual_leeway: F64) {
   allowance = (1.0 / F64(skill.min_radius)).to_degrees()
-  excess = found.template.rings
-      .map(
-        ring => max(
-          worst_stretch(ring, 0.0) - F64(skill.max_bay),
-          worst_stretch(ring, allowance) - F64(skill.max_corner),
-        )
-      )
+  (max_bay, max_corner) = (F64(skill.max_bay), F64(skill.max_corner))
+  in_steps = found.template.rings
+      .flat_map(ring => [
+        worst_stretch(ring, 0.0) - max_bay,
+        worst_stretch(ring, allowance) - max_corner,
+      ])
       .max()
     else return
-  if excess.abs() > 0.1 {
-    expect [Flaw.notch, :tight, :deep].any(flaw => found.has(flaw)) == (excess > 0.0)
+  truly = curves
+      .flat_map(bends => [worst_of(bends, 0.0) - max_bay, worst_of(bends, allowance) - max_corner])
+      .max()
+    else return
+  margin = leeway(curves.flatten(), usual_leeway)
+  if [Flaw.notch, :tight, :deep].any(flaw => found.has(flaw)) {
+    expect in_steps > -0.1 or truly > -margin
+  } else {
+    expect in_steps < 0.1
+    expect truly < margin
   }
 }
 
@@ -152,17 +169,53 @@ test "a piece has a fault in its curves just when some stretch is over a limit" 
   start: u8,
   skill: Skill,
 ) {
-  var outline = bitten(4.0 + F64(radius) / 2.0, 5.0 + F64(degrees) * 0.68)
+  (bite_radius, sweep) = (4.0 + F64(radius) / 2.0, 5.0 + F64(degrees) * 0.68)
+  var outline = bitten(bite_radius, sweep)
   outline.rings[0].rotate_left(Int(start) % outline.rings[0].size)
-  expect_true_curves(inspect(outline, Limits { skill }), skill)
+
+  // The lead takes 0.75 mm from round the bite, and the same from the top of the square.
+  cut_radius = bite_radius + 0.75
+  turn = 2.0 * ((bite_radius * (sweep / 2.0).to_radians().cos() + 0.75) / cut_radius).acos()
+  bite = Bend { degrees: turn.to_degrees(), length: turn * cut_radius }
+  expect_true_curves(inspect(outline, Limits { skill }), [[bite]], skill, 1.0)
 }
 
-fn expect_true_verdicts(design: Design) {
-  for piece in Pattern(design).pieces {
+test "a bite that's a degree too deep is flagged, and one that's a degree short isn't" {
+  (radius, skill) = (F64(5 * each(6..=26)), each(Skill.all))
+  (excess, is_deep) = each((1.0, true), (-1.0, false))
+  half = ((F64(skill.max_bay) + excess) / 2.0).to_radians()
+  sweep = 2.0 * (((radius + 1.0) * half.cos() - 1.0) / radius).acos().to_degrees()
+  expect flaws(bitten(radius, sweep), skill).has(:deep) == is_deep
+}
+
+test "so is a notch between two outward curves" {
+  (radius, skill) = (F64(10 * each(2..=20)), each(Skill.all))
+  is_sharp = each(true, false)
+
+  // The lead rounds the notch to a radius of 1 mm, and that length is allowed some turn too.
+  just_over = F64(skill.max_corner + 1) / (1.0 - 1.0 / F64(skill.min_radius))
+  half = (if is_sharp { just_over } else { F64(skill.max_corner - 1) }).to_radians() / 2.0
+  (offset, up) = (at(radius * half.sin(), 0.0), -pi / 2.0)
+  (left, right) =
+    (arc.around(-offset, radius, -pi, up + half), arc.around(offset, radius, up - half, 0.0))
+  heart = Shape { rings: [flatten([left, right, arc.line(right.to, left.from)])] }
+  expect flaws(heart, skill).is_empty() != is_sharp
+}
+
+fn expect_true_verdicts(design: Design, leeway_in_degrees: F64 = 4.0) {
+  (pattern, limits) = (Pattern(design), design.limits)
+  lead = lead_of(pattern)
+  for piece in pattern.pieces {
     found = Inspection { outline: piece.outline, template: piece.template, faults: piece.faults }
-    expect_true_widths(found, design.limits.skill)
-    expect_true_curves(found, design.limits.skill)
+    curves = piece.template.rings.map(ring => bends_round(ring, lead, limits.lead.gap))
+    expect_true_widths(found, limits.skill)
+    expect_true_curves(found, curves, limits.skill, leeway_in_degrees)
   }
+}
+
+test "a beginner isn't left with ground that wraps 72 degrees of a sun" {
+  sun = Motif { kind: :sunburst, size: 10, count: 10, reach: 25 }
+  expect_true_verdicts(Design { motifs: [sun], limits: Limits { skill: :beginner } }, 0.0)
 }
 
 test "each piece of a drawn design gets the verdict that the slow measurements give" {
@@ -170,7 +223,12 @@ test "each piece of a drawn design gets the verdict that the slow measurements g
   expect_true_verdicts(drawn.from_seed(each(0..23)))
 }
 
-test "so does each piece of the examples" {
+test "a blunt outward corner isn't taken for a step of an arc" {
+  set_time_limit(300s)
+  expect_true_verdicts(drawn.from_seed(151))
+}
+
+test "each piece of the examples gets the verdict that the slow measurements give" {
   set_time_limit(600s)
   limits = Limits { skill: each(Skill.all) }
   expect_true_verdicts(Design { ..each(Example.all).design(), limits })

@@ -4,8 +4,8 @@ import math { pi }
 import ./point { Point, polar }
 
 // An arc is drawn as short straight steps, which stray no further from it than this.
-const max_stray = 0.04
-const max_step_turn = pi / 24.0
+pub const max_stray = 0.04
+pub const max_step_turn = pi / 24.0
 
 // `sweep` is how far the arc turns to the right, in radians.
 pub data Arc { from: Point, to: Point, sweep: F64 = 0.0 }
