@@ -2,7 +2,7 @@
 import fields
 import ../cutting/pattern { Pattern }
 import ../design/glass { Glass }
-import ./sheets { Printout }
+import ./sheets
 
 // The map is the first sheet that's printed.
 pub const first_template_sheet = 2
@@ -13,7 +13,7 @@ pub Entry is fields.Fields
 
 pub fn entries(pattern: Pattern) -> List<Entry> {
   var listed = Map<Int, Entry>()
-  for i, sheet in Printout(pattern).sheets() {
+  for i, sheet in sheets.of(pattern) {
     for placed in sheet.placed {
       number = placed.template.number
       if listed.has(number) { continue }

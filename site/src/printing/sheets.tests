@@ -1,13 +1,16 @@
 import ../design/design { Design }
+import ../design/drawn
 import ../design/frame { Frame }
 import ../design/gallery { Example }
 import ../design/limits { Limits }
 import ../design/motif { Motif }
 import ../geometry/point { at }
+import ./inventory
 
 test "each piece is on paper once, whole, at its true size and the right way round" {
-  pattern = Pattern(each(Example.all).design())
-  sheets = Printout(pattern).sheets()
+  pattern =
+    Pattern(each(Example.all.map(example => example.design()) + [5, 193].map(drawn.from_seed)))
+  sheets = of(pattern)
 
   // A large template is counted at its first sheet.
   firsts = sheets.filter(
@@ -28,9 +31,19 @@ test "each piece is on paper once, whole, at its true size and the right way rou
   }
 }
 
+test "the cut list has a row for each piece, with the first sheet that it's on" {
+  pattern = Pattern(each(Example.all).design())
+  (sheets, entries) = (of(pattern), inventory.entries(pattern))
+  expect entries.map(entry => entry.number) == pattern.pieces.map(piece => piece.number)
+  for entry in entries {
+    first = sheets.find_where(sheet => sheet.placed.any(one => one.template.number == entry.number))
+    expect first == entry.sheet - 2
+  }
+}
+
 test "a piece that's larger than the paper is spread over sheets that meet edge to edge" {
   frame = Frame { outline: :panel, width: 300, tallness: 150, border: 0 }
-  sheets = Printout(Pattern(Design { frame })).sheets()
+  sheets = of(Pattern(Design { frame }))
   expect sheets.map(sheet => (sheet.placed[0].x, sheet.placed[0].y))
     == [(0, 0), (-190, 0), (0, -236), (-190, -236)]
   expect sheets[1].tile == Tile { row: 1, rows: 2, column: 2, columns: 2 }

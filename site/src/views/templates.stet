@@ -7,15 +7,15 @@ import ../geometry/svg
 import ../printing/drawing
 import ../printing/inventory { first_template_sheet }
 import ../printing/packing { sheet_height, sheet_width }
-import ../printing/sheets { Placed, Printout, Sheet }
+import ../printing/sheets { Placed, Sheet }
 import ../studio
 import ./cartoon { FaultMarks }
 
 const heading_height = 16
 
 pub view Templates(pattern: Pattern) {
-  live sheets = Printout(pattern).sheets()
-  live count = @sheets.size + 1
+  live pages = sheets.of(pattern)
+  live count = @pages.size + 1
 
   <div class="actions">
     <p>
@@ -35,7 +35,7 @@ pub view Templates(pattern: Pattern) {
     <Paper number={1} count={@count} title="Map of the window, not to scale">
       <WindowMap pattern={pattern}/>
     </Paper>
-    for i, sheet in @sheets key i {
+    for i, sheet in @pages key i {
       <Paper number={first_template_sheet + i} count={@count} title={title_of(sheet)}>
         if sheet.tile is not none {
           <rect class="join" width={sheet_width} height={sheet_height}/>

@@ -34,6 +34,19 @@ test "a template prints at its true size, less the gap for the lead" {
   expect not tab.is_visible("Add flower")
 }
 
+test "a template that's larger than the paper is drawn on each of its sheets, moved along" {
+  tab = opened_on_star()
+  tab.click("Remove Rose flower")
+  wait(1s)
+  tab.click("Templates")
+  moves = ["0 0", "-190 0", "-380 0", "0 -236", "-190 -236", "-380 -236"]
+  expect tab.count(css(".sheet")) == 1 + moves.size
+  for i, move in moves {
+    drawn = css(`[aria-label="Sheet ` + "{i + 2}" + `"] .template`)
+    expect tab.attribute(drawn, "transform") == "translate({move})"
+  }
+}
+
 test "a flagged piece is flagged on paper and in the file" {
   tab = opened_on_star()
   tab.click("Beginner")
