@@ -20,6 +20,18 @@ pub data Mend { problem: Problem, split: Split, role: Role, is_cut_short: Bool }
 
 pub fn Mend.seam(self) -> read Seam { @split.seam }
 
+// A seam either carries a line on as part of a cure, or is the best split of its piece.
+pub spec fn Mend.is_well_chosen(self) -> Bool {
+  if @role == :help { @problem.is_best(@split) } else { @split.seam.style == :continuation }
+}
+
+// It was chosen for this maker's skill and lead, and is only a crosscut if she allows those.
+pub spec fn Mend.suits(self, limits: Limits) -> Bool {
+  @problem.limits.skill == limits.skill
+    and @problem.limits.lead == limits.lead
+    and (limits.allows_crosscuts or @split.seam.style == :continuation)
+}
+
 pub fn has_crosscut(mends: [Mend]) -> Bool { mends.any(added => added.seam().style == :crosscut) }
 
 // The other seams that would have done, by their lead. If there are too many to find a cure that
@@ -53,9 +65,11 @@ type Stuck { glass: Glass, problem: Problem, ends_seen: Int }
 type Bench { limits: Limits, ends: List<Course>, stuck: List<Stuck> = [], outcome: Outcome }
   claim every stuck in @stuck { stuck.problem.limits == @limits }
   claim @limits.allows_crosscuts or not has_crosscut(@outcome.mends)
+  claim every added in @outcome.mends { added.is_well_chosen() and added.suits(@limits) }
 
 pub fn mend(regions: [Checked], limits: Limits) -> Outcome {
   claim limits.allows_crosscuts or not has_crosscut(result.mends)
+  claim every added in result.mends { added.is_well_chosen() and added.suits(limits) }
 
   ends = seams.loose_ends(regions.map(checked => checked.region))
   var bench = Bench { limits, ends, outcome: Outcome { panes: [], mends: [] } }
@@ -117,7 +131,7 @@ fn Bench.split(edit self, stuck: Stuck) {
 }
 
 fn Bench.add(edit self, added: Mend) {
-  proved require @limits.allows_crosscuts or added.seam().style == :continuation
+  proved require added.is_well_chosen() and added.suits(@limits)
 
   @ends.push(added.seam().cut.onward)
   @outcome.mends.push(added)

@@ -41,6 +41,8 @@ pub type Pattern {
     piece.is_flagged() or keeps_curve_limits(piece.template, @design.limits.skill)
   }
 
+  claim every mend in @mends { mend.is_well_chosen() and mend.suits(@design.limits) }
+
 pub fn Pattern.new(design: Design) -> Pattern {
   claim identical(result.design, design)
 

@@ -130,16 +130,29 @@ spec fn Problem.does_no_worse(self, chosen: Split?, seam: Seam) -> Bool {
   }
 }
 
+// If this seam works, it leaves more faults than the chosen split does.
+spec fn Problem.cures_less(self, seam: Seam, chosen: Split) -> Bool {
+  if @is_helped_by(seam) returns works {
+    if @split_by(seam) returns rival { not works or rival.faults_left > chosen.faults_left }
+  }
+}
+
+// The split helps, and no continuation would leave fewer faults, or as few for less lead. A
+// crosscut has to be allowed, be the best of its kind, and cure more than any continuation.
+pub spec fn Problem.is_best(self, chosen: Split) -> Bool {
+  @is_sound(chosen)
+    and (every seam in continuations(@piece.outline, @ends) { @does_no_worse(chosen, seam) })
+    and if chosen.seam.style == :crosscut {
+      @limits.allows_crosscuts
+        and (every seam in crosscuts(@piece.outline) { @does_no_worse(chosen, seam) })
+        and every seam in continuations(@piece.outline, @ends) { @cures_less(seam, chosen) }
+    }
+}
+
 // The split to make, if any would help.
 pub fn Problem.solve(self) -> Split? {
-  claim if result is some(chosen) { @is_sound(chosen) }
+  claim if result is some(chosen) { @is_best(chosen) }
   claim every seam in continuations(@piece.outline, @ends) { @does_no_worse(result, seam) }
-
-  // A crosscut is only made if it's allowed, and then it's the best of them.
-  claim if result is some(chosen) and chosen.seam.style == :crosscut {
-    @limits.allows_crosscuts
-      and every seam in crosscuts(@piece.outline) { @does_no_worse(result, seam) }
-  }
 
   carried_on = @best_of(continuations(@piece.outline, @ends))
   if carried_on?.faults_left == 0 or not @limits.allows_crosscuts { return carried_on }
