@@ -18,46 +18,125 @@ pub const max_trials = 300
 const endless = 1_000_000_000
 
 // A seam and the piece that it helps to cure. `lead` counts the seams that follow it there too. A
-// line that crosses a seam makes two steps, which only count their own lead.
+// line that crosses a seam makes two steps, which only count their own lead. `part` is what the
+// seam runs across, which for those two is only some of the piece. `left` names what it leaves.
 pub type Step {
   pub readonly piece: Inspection,
   pub readonly seam: Seam,
   pub readonly lead: Size,
   pub readonly is_crossing: Bool = false,
+  part: ProofOnly<Shape>,
+  left: ProofOnly<List<Name>>,
 }
   claim @seam.style == :continuation
+  claim @is_crossing or identical(@part, @piece.outline)
+  claim are_names_of(@left, @seam.cut.parts(@part))
+
+// An outline goes by its corners, to a hundredth of a millimeter, since the same part comes out a
+// little differently when its seams are made in another order.
+data Name { corners: List<(Int, Int)> }
+
+fn name_of(outline: Shape) -> Name {
+  corners = outline.points().map(point => (hundredths(point.x), hundredths(point.y)))
+  Name { corners: corners.sorted() }
+}
+
+fn hundredths(length: F64) -> Int { (length * 100.0).round().to_int_clamped() }
+
+spec fn are_names_of(names: [Name], outlines: [Shape]) -> Bool {
+  names.size == outlines.size and every i, outline in outlines { name_of(outline) == names[i] }
+}
+
+spec fn times(names: [Name], name: Name) -> Int { names.count(other => other == name) }
+
+// How many more outlines of this name there are after these steps. Each uses one up, and leaves
+// what its cut leaves.
+spec fn gained(steps: [Step], name: Name) -> Int { steps.sum(step => step.gain(name)) }
+
+spec fn Step.gain(self, name: Name) -> Int { times(@left, name) - Int(name_of(@part) == name) }
+
+spec fn tally(parts: [Inspection], name: Name) -> Int {
+  parts.count(part => name_of(part.outline) == name)
+}
+
+pub spec fn lead_in(steps: [Step]) -> Int { steps.sum(step => step.seam.lead) }
 
 // The seams in the order that they're made, and the pieces that they leave. Nothing cures a thin
 // tip, so a part may still have one that the piece had.
 pub type Cure { pub readonly steps: List<Step>, pub readonly parts: List<Inspection> }
   claim every part in @parts { not part.needs_seam() }
+  claim @steps.is_empty() or @steps[0].lead == lead_in(@steps)
 
-pub fn Cure.lead(self) -> Size { @steps.first()?.lead else 0 }
+pub fn Cure.lead(self) -> Size {
+  claim result == lead_in(@steps)
+
+  @steps.first()?.lead else 0
+}
+
+// Its parts are just what its seams leave of this outline, with none lost and none extra.
+pub spec fn Cure.is_of(self, whole: Shape) -> Bool { @accounts_for(name_of(whole)) }
+
+spec fn Cure.accounts_for(self, whole: Name) -> Bool {
+  every name: Name {
+    tally(@parts, name) == Int(whole == name) + gained(@steps, name)
+  }
+}
 
 // A piece that needs no seam is its own cure.
 pub fn Cure.as_it_is(piece: Inspection) -> Cure? {
+  claim if result is some(cure) { cure.is_of(piece.outline) }
+
   if piece.needs_seam() { none } else { Cure { steps: [], parts: [piece] } }
 }
 
 // A seam, and then a cure for each of the parts that it leaves.
 pub fn Cure.new(piece: Inspection, seam: Seam, sequels: [Cure]) -> Cure {
   proved require seam.style == :continuation
+  proved require sequels.size == seam.cut.parts(piece.outline).size
+  proved require every i, outline in seam.cut.parts(piece.outline) { sequels[i].is_of(outline) }
+  claim result.is_of(piece.outline)
 
-  Cure.starting([Step { piece, seam, lead: seam.lead }], sequels)
+  left = seam.cut.parts(piece.outline).map(name_of)
+  step = Step {
+    piece,
+    seam,
+    lead: seam.lead,
+    part: proof_only(piece.outline),
+    left: proof_only(left),
+  }
+
+  Cure.starting([step], sequels, proof_only(left))
 }
 
-fn Cure.starting(take steps: List<Step>, sequels: [Cure]) -> Cure {
-  steps[0].lead = steps.sum(step => step.seam.lead) + sequels.sum(sequel => sequel.lead())
-  Cure {
-    steps: steps + sequels.flat_map(sequel => sequel.steps),
-    parts: sequels.flat_map(sequel => sequel.parts),
+// `left` names the parts that the steps leave.
+fn Cure.starting(take steps: List<Step>, sequels: [Cure], left: ProofOnly<List<Name>>) -> Cure {
+  proved require sequels.size == left.size
+  proved require every i, sequel in sequels { sequel.accounts_for(left[i]) }
+  claim every name: Name {
+    tally(result.parts, name) - gained(result.steps, name)
+      == times(left, name) - gained(old steps, name)
   }
+
+  var parts = List<Inspection>()
+  for i, sequel in sequels {
+    invariant every name: Name {
+      tally(parts, name) - gained(steps, name) == times(left[..i], name) - gained(old steps, name)
+    }
+
+    steps.extend(sequel.steps)
+    parts.extend(sequel.parts)
+  }
+
+  steps[0].lead = steps.sum(step => step.seam.lead)
+  Cure { steps, parts }
 }
 
 // If the search was cut short, it may have missed a cure, or a shorter one.
 pub data Finding { cure: Cure?, is_cut_short: Bool }
 
 pub fn find(piece: Inspection, ends: [Course], limits: Limits) -> Finding {
+  claim if result.cure is some(found) { found.is_of(piece.outline) }
+
   var search = Search(piece, ends, limits, max_trials)
   cure = search.cure(search.add(piece), endless)
   Finding { cure, is_cut_short: search.is_cut_short }
@@ -67,7 +146,7 @@ pub fn find(piece: Inspection, ends: [Course], limits: Limits) -> Finding {
 // none if finding them all would take more than three searches' worth of trials.
 pub fn first_steps(piece: Inspection, ends: [Course], limits: Limits) -> List<Step>? {
   var search = Search(piece, ends, limits, 3 * max_trials), firsts = List<Step>()
-  whole = Start { steps: [], parts: [search.add(piece)] }
+  whole = search.start_on(search.add(piece))
   for way in survey.useful_ways(piece, search.ways, limits) {
     start = search.carry_on(whole, way) else continue
     if search.finish(start, endless) is some(cure) { firsts.push(cure.steps[0]) }
@@ -78,20 +157,54 @@ pub fn first_steps(piece: Inspection, ends: [Course], limits: Limits) -> List<St
 
 // No cure for a part takes less than `least_lead`. `cure` is its shortest, once that's known.
 type Part { piece: Inspection, openings: List<Opening> = [], least_lead: Int, cure: Cure? = none }
+  claim if @cure is some(cure) { cure.is_of(@piece.outline) }
 
-// The first seams of a cure, and the parts that they leave.
-type Start { steps: List<Step>, parts: List<Int> }
+// The first seams of a cure, and the parts that they leave of the `whole`. `left` has their names.
+type Start {
+  steps: List<Step>,
+  parts: List<Int>,
+  whole: ProofOnly<Name>,
+  left: ProofOnly<List<Name>>,
+}
+  claim @left.size == @parts.size
+  claim every name: Name {
+    times(@left, name) == Int(@whole == name) + gained(@steps, name)
+  }
 
 fn Start.lead(self) -> Int { @steps.sum(step => step.seam.lead) }
 
-// A part goes by its place in `parts`, which `places` finds from its corners.
+// A part goes by its place in `parts`, which `places` finds from its name.
 type Search {
   ways: List<Course>,
   limits: Limits,
   parts: List<Part> = [],
-  places: Map<List<(Int, Int)>, Int> = Map(),
+  places: Map<Name, Int> = Map(),
   trials_left: Int,
   is_cut_short: Bool = false,
+}
+  claim every name, place in @places { is_named(@parts, place, name) }
+
+spec fn is_named(parts: [Part], place: Int, name: Name) -> Bool {
+  0 <= place < parts.size and name_of(parts[place].piece.outline) == name
+}
+
+spec fn Search.has(self, start: Start) -> Bool {
+  every i, place in start.parts { is_named(@parts, place, start.left[i]) }
+}
+
+// A part never changes its place or its outline.
+spec fn Search.grew_from(self, earlier: Search) -> Bool {
+  @parts.size >= earlier.parts.size and every place, part in earlier.parts {
+    identical(@parts[place].piece.outline, part.piece.outline)
+  }
+}
+
+fn Search.start_on(self, place: Int) -> Start {
+  require 0 <= place < @parts.size
+  claim @has(result) and is_named(@parts, place, result.whole)
+
+  name = name_of(@parts[place].piece.outline)
+  Start { steps: [], parts: [place], whole: proof_only(name), left: proof_only([name]) }
 }
 
 fn Search.new(piece: Inspection, ends: [Course], limits: Limits, trials: Int) -> Search {
@@ -105,6 +218,9 @@ fn Search.new(piece: Inspection, ends: [Course], limits: Limits, trials: Int) ->
 }
 
 fn Search.add(edit self, piece: Inspection) -> Int {
+  claim @grew_from(old self)
+  claim 0 <= result < @parts.size and identical(@parts[result].piece.outline, piece.outline)
+
   part = if Cure.as_it_is(piece) is some(cure) {
     Part { piece, least_lead: 0, cure }
   } else if survey.of(piece, @ways, @limits) is some(found) {
@@ -117,32 +233,41 @@ fn Search.add(edit self, piece: Inspection) -> Int {
   @parts.size - 1
 }
 
-fn Search.place_of(edit self, outline: Shape) -> Int {
-  corners = outline.points().map(point => (hundredths(point.x), hundredths(point.y))).sorted()
-  if @places.get(corners) is some(place) { return place }
+fn Search.place_of(edit self, outline: Shape, name: Name) -> Int {
+  proved require name == name_of(outline)
+  claim @grew_from(old self) and is_named(@parts, result, name)
+
+  if @places.get(name) is some(place) { return place }
   place = @add(inspect(outline, @limits))
-  @places[corners] = place
+  @places[name] = place
   place
 }
 
-fn hundredths(length: F64) -> Int { (length * 100.0).round().to_int_clamped() }
-
 // A part's shortest cure, if that takes less lead than `under`.
 fn Search.cure(edit self, place: Int, under: Int) -> Cure? {
+  require 0 <= place < @parts.size
+  claim @grew_from(old self)
+  claim if result is some(found) { found.is_of(@parts[place].piece.outline) }
+
   if @parts[place].least_lead >= under { return none }
   if @parts[place].cure is some(cure) { return cure }
-  whole = Start { steps: [], parts: [place] }
+  whole = @start_on(place)
   var best: Cure? = none, starts = List<(Start, Int)>()
 
   // The search may be cut short, so the seams that help by themselves are followed up first.
   for opening in copy @parts[place].openings {
+    invariant @grew_from(old self) and if best is some(found) { found.accounts_for(whole.whole) }
+    invariant every tried in starts { @has(tried.0) and tried.0.whole == whole.whole }
+
     if opening.least_lead >= (best?.lead() else under) { continue }
-    start = @try_seam(whole, place, opening.seam) else continue
+    start = @try_seam(whole, 0, opening.seam) else continue
     if @helps(start) and @follow_up(start, best?.lead() else under) is some(cure) { best = cure }
     starts.push((start, opening.least_lead))
   }
 
   for (start, least_lead) in starts {
+    invariant @grew_from(old self) and if best is some(found) { found.accounts_for(whole.whole) }
+
     to_beat = best?.lead() else under
     if least_lead < to_beat and @finish(start, to_beat) is some(cure) { best = cure }
   }
@@ -154,8 +279,12 @@ fn Search.cure(edit self, place: Int, under: Int) -> Cure? {
 
 // Adds a seam in one of the parts. It's none if that leaves a sliver or a new thin tip, which no
 // other seam could put right.
-fn Search.try_seam(edit self, start: Start, place: Int, seam: Seam) -> Start? {
+fn Search.try_seam(edit self, start: Start, which: Int, seam: Seam) -> Start? {
+  require 0 <= which < start.parts.size
   proved require seam.style == :continuation
+  proved require @has(start)
+  claim @grew_from(old self)
+  claim if result is some(next) { @has(next) and next.whole == start.whole }
 
   if @trials_left == 0 {
     @is_cut_short = true
@@ -163,9 +292,15 @@ fn Search.try_seam(edit self, start: Start, place: Int, seam: Seam) -> Start? {
   }
 
   @trials_left -= 1
+  place = start.parts[which]
+  outlines = seam.cut.parts(@parts[place].piece.outline)
+  names = outlines.map(name_of)
   var parts = List<Int>(), needles = 0
-  for outline in seam.cut.parts(@parts[place].piece.outline) {
-    part = @place_of(outline)
+  for i, outline in outlines {
+    invariant @grew_from(old self) and parts.size == i
+    invariant every j, made in parts { is_named(@parts, made, names[j]) }
+
+    part = @place_of(outline, names[i])
     needles += @parts[part].piece.needles()
     if @parts[part].piece.has(:sliver) or needles > @parts[place].piece.needles() { return none }
     parts.push(part)
@@ -173,15 +308,43 @@ fn Search.try_seam(edit self, start: Start, place: Int, seam: Seam) -> Start? {
 
   if parts.is_empty() { return none }
   piece = start.steps.first()?.piece else @parts[place].piece
-  step = Step { piece, seam, lead: seam.lead, is_crossing: not start.steps.is_empty() }
-  Start { steps: start.steps + [step], parts: parts + start.parts.filter(other => other != place) }
+  step = Step {
+    piece,
+    seam,
+    lead: seam.lead,
+    is_crossing: not start.steps.is_empty(),
+    part: proof_only(@parts[place].piece.outline),
+    left: proof_only(names),
+  }
+
+  proof one_fewer(start.left, which)
+  Start {
+    steps: start.steps + [step],
+    parts: parts + start.parts[..which] + start.parts[which + 1..],
+    whole: start.whole,
+    left: proof_only(names + start.left[..which] + start.left[which + 1..]),
+  }
+}
+
+proof fn one_fewer(names: [Name], at: Int) {
+  require 0 <= at < names.size
+  claim every name: Name {
+    times(names[..at], name) + times(names[at + 1..], name)
+      == times(names, name) - Int(names[at] == name)
+  }
+
+  prove identical(names, names[..at] + [names[at]] + names[at + 1..])
 }
 
 // Tries a line in the part that it leads into.
 fn Search.carry_on(edit self, start: Start, way: Course) -> Start? {
-  for place in start.parts {
+  proved require @has(start)
+  claim @grew_from(old self)
+  claim if result is some(next) { @has(next) and next.whole == start.whole }
+
+  for which, place in start.parts {
     found = cut.along(@parts[place].piece.outline, way) else continue
-    return @try_seam(start, place, Seam(:continuation, found))
+    return @try_seam(start, which, Seam(:continuation, found))
   }
 
   none
@@ -195,20 +358,31 @@ fn Search.helps(self, start: Start) -> Bool {
 
 // Cures each part by itself, if that comes to less lead than `under` in all.
 fn Search.follow_up(edit self, start: Start, under: Int) -> Cure? {
+  proved require @has(start)
+  claim @grew_from(old self)
+  claim if result is some(found) { found.accounts_for(start.whole) }
+
   var sequels = List<Cure>(), left = under - start.lead()
   for i, place in start.parts {
+    invariant @grew_from(old self) and sequels.size == i
+    invariant every j, done in sequels { done.accounts_for(start.left[j]) }
+
     for_the_rest = start.parts[i + 1..].sum(later => @parts[later].least_lead)
     sequel = try @cure(place, left - for_the_rest)
     left -= sequel.lead()
     sequels.push(sequel)
   }
 
-  Cure.starting(start.steps, sequels)
+  Cure.starting(start.steps, sequels, start.left)
 }
 
 // The shortest cure with this start, if that takes less lead than `under`. A line may have to be
 // carried on to one of its seams, and then across that, to get at a fault on the other side.
 fn Search.finish(edit self, start: Start, under: Int) -> Cure? {
+  proved require @has(start)
+  claim @grew_from(old self)
+  claim if result is some(found) { found.accounts_for(start.whole) }
+
   var best = @follow_up(start, under)
   for crossing in @crossings(start, best?.lead() else under) {
     to_beat = best?.lead() else under

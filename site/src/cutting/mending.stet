@@ -3,7 +3,7 @@
 import ../design/glass { Glass }
 import ../design/limits { Limits }
 import ../geometry/cut { Course }
-import ./cures
+import ./cures { Cure }
 import ./inspection { Inspection }
 import ./seams { Seam, continuations, ends_on }
 import ./slivers { Checked }
@@ -109,12 +109,28 @@ fn Bench.cure(edit self, glass: Glass, unsolved: Problem) {
     return
   }
 
+  @carry_out(cure, glass, problem, found.is_cut_short)
+}
+
+// The outcome gains just the cure's seams, with their lead, and just the parts that they leave.
+fn Bench.carry_out(edit self, cure: Cure, glass: Glass, problem: Problem, is_cut_short: Bool) {
+  proved require problem.limits == @limits and cure.is_of(problem.piece.outline)
+  claim identical(
+    @outcome.mends.map(added => (added.split.seam, added.split.lead)),
+    (old @outcome.mends).map(added => (added.split.seam, added.split.lead))
+      + cure.steps.map(step => (step.seam, Int(step.lead))),
+  )
+  claim identical(
+    @outcome.panes.map(pane => pane.inspection),
+    (old @outcome.panes).map(pane => pane.inspection) + cure.parts,
+  )
+
   for step in cure.steps {
     @add(Mend {
       problem: Problem { piece: step.piece, ends: copy problem.ends, limits: problem.limits },
       split: Split { seam: step.seam, lead: step.lead, faults_left: 0 },
       role: if step.is_crossing { :crossing } else { :cure },
-      is_cut_short: found.is_cut_short,
+      is_cut_short,
     })
   }
 

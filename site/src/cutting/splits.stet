@@ -39,6 +39,8 @@ fn Problem.search(self) -> Finding {
 
 // How to cure the whole piece by carrying lines on.
 pub fn Problem.cure(self) -> Finding {
+  claim if result.cure is some(chosen) { chosen.is_of(@piece.outline) }
+
   found = @search()
   if not (found.is_cut_short and @is_worth_searching()) { return found }
 
@@ -58,6 +60,7 @@ pub fn Problem.without_cure(self, found: Finding) -> Problem {
 // The cure that comes of making one helpful seam after another, if that gets all the way.
 fn Problem.cure_by_splits(self) -> Cure? {
   proved require not @limits.allows_crosscuts
+  claim if result is some(made) { made.is_of(@piece.outline) }
 
   if Cure.as_it_is(@piece) is some(cure) { return cure }
   seam = (try @solve()).seam
