@@ -1,5 +1,10 @@
+import ../design/drawn
 import ../geometry/point { at }
 import ../geometry/samples { pierced, polygon, spokes, stairs }
+import ./plain_search { Answer, across_seams, part_by_part }
+import ./regions
+import ./slivers
+import ./splits { Problem }
 
 fn leads(outline: Shape, ends: [Course]) -> List<Int>? {
   found = find(inspect(outline, Limits {}), ends, Limits {})
@@ -53,4 +58,68 @@ test "a line is carried on across another seam, where each has to reach its own 
   expect leads(stairs(), ends) == [40, 60, 100]
   cure = find(inspect(stairs(), Limits {}), ends, Limits {}).cure
   expect cure?.steps.map(step => step.is_crossing) == [false, true, true]
+}
+
+fn troublesome_pieces(seed: Int) -> List<Problem> {
+  design = drawn.from_seed(seed)
+  kept = slivers.absorb(regions.of(design), design.limits).kept
+  ends = seams.loose_ends(kept.map(checked => checked.region))
+  kept
+    .map(checked => checked.inspection)
+    .into_filtered(piece => not plain_search.is_cured(piece))
+    .map(piece => Problem {
+      piece,
+      ends: seams.ends_on(piece.outline, ends),
+      limits: design.limits,
+    })
+}
+
+// What the page and each of the plain searches make of one piece.
+type Comparison { seed: Int, page: Answer, by_parts: Answer, crossing: Answer, swerving: Answer }
+
+fn compare(seed: Int, problem: Problem) -> Comparison {
+  (piece, ends, limits, trials) = (problem.piece, problem.ends, problem.limits, 1000)
+  Comparison {
+    seed,
+    page: if problem.cure().cure is some(cure) { :least(cure.lead()) } else { :no_cure },
+    by_parts: part_by_part(piece, ends, limits, trials),
+    crossing: across_seams(piece, ends, limits, trials, may_swerve: false),
+    swerving: across_seams(piece, ends, limits, trials),
+  }
+}
+
+test "the plain searches finish for most troublesome pieces, and agree with the page" {
+  set_time_limit(600s)
+  var all = List<Comparison>()
+  for seed in 0..24 {
+    all.append(troublesome_pieces(seed).map(problem => compare(seed, problem)))
+  }
+
+  for one in all {
+    if one.by_parts is :least(plain) { expect one.page is :least(lead) and lead <= plain }
+    if one.crossing != :too_many_ways { expect one.page == one.crossing }
+  }
+
+  // The page can miss a cure whose line changes its bend at a crossing. These two are known.
+  missed = all.filter(one => one.swerving != :too_many_ways and one.swerving != one.page)
+  expect missed.map(one => (one.seed, one.swerving))
+    == [(4, Answer.least(251)), (4, Answer.least(251))]
+
+  // None of that means much unless the searches finish, and find cures.
+  expect all.size >= 200
+  expect 100 * all.count(one => one.by_parts != :too_many_ways) >= 90 * all.size
+  expect 100 * all.count(one => one.crossing != :too_many_ways) >= 85 * all.size
+  expect 100 * all.count(one => one.swerving != :too_many_ways) >= 85 * all.size
+  expect all.count(one => one.swerving is :least(_)) >= 100
+}
+
+// No drawn piece that the plain search finishes needs this, so these are made up.
+test "where lines have to cross, the page takes as little lead as the plain search" {
+  ends: List<Course> = [
+    Course { from: at(60.0, 0.0), heading: at(0.0, 1.0) },
+    Course { from: at(0.0, 60.0), heading: at(1.0, 0.0) },
+    Course { from: at(each(30.0, 80.0, 150.0), 0.0), heading: at(0.0, 1.0) },
+  ]
+  one = compare(0, Problem { piece: inspect(stairs(), Limits {}), ends, limits: Limits {} })
+  expect one.by_parts == :no_cure and one.page is :least(_) and one.page == one.crossing
 }

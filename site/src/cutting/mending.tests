@@ -1,4 +1,5 @@
 import ../design/design { Design }
+import ../design/drawn
 import ../design/frame { Frame }
 import ../design/gallery { Example }
 import ../design/limits { Skill }
@@ -9,6 +10,7 @@ import ../geometry/shape { edge_of }
 import ./inspection { inspect }
 import ./regions
 import ./pattern { Pattern }
+import ./plain_search { is_cured, part_by_part }
 
 // Its rays end 118.3 mm from the middle, which is 81.7 mm from the border.
 const small_sun = Motif { kind: :sunburst, size: 10, count: 12, reach: 25 }
@@ -46,54 +48,20 @@ test "a small sun needs no crosscut, however many rays it has" {
   expect is_cured_by_its_lines(Pattern(alone(sun, each(Skill.all), each(true, false))))
 }
 
-// The least lead that cures a piece, by trying every line in it, and every line in each part.
-fn least_lead(
-  piece: Inspection,
-  ends: [Course],
-  limits: Limits,
-  edit known: Map<Text, Int?>,
-) -> Int? {
-  if piece.faults.is_empty() { return 0 }
-  if piece.has(:sliver) or piece.has(:needle) { return none }
-  corners = piece.outline.points().map(point => "{point.x.to_fixed(1)} {point.y.to_fixed(1)}")
-  name = corners.sorted().join(",")
-  if known.get(name) is some(answer) { return answer }
-  var least: Int? = none
-  for seam in seams.continuations(piece.outline, ends) {
-    if least is some(lead) and lead <= seam.lead { continue }
-    var total: Int? = seam.lead
-    for part in seam.parts(piece, limits) {
-      so_far = total else break
-      total = least_lead(part, ends, limits, edit known).map(lead => so_far + lead)
-    }
-
-    least = [least, total].filter_map(lead => lead).min()
-  }
-
-  known[name] = least
-  least
-}
-
-// It's none if there's no cure, or if there are too many lines to try them all.
-fn plain_cure(piece: Inspection, ends: [Course], limits: Limits) -> Int? {
-  if seams.continuations(piece.outline, ends).size > 12 { return none }
-  var known = Map<Text, Int?>()
-  least_lead(piece, ends, limits, edit known)
-}
-
 fn expect_cures_are_found(design: Design) {
   kept = slivers.absorb(regions.of(design), design.limits).kept
   ends = seams.loose_ends(kept.map(checked => checked.region))
   outcome = mend(kept, design.limits)
   for checked in kept {
     outline = checked.inspection.outline
-    least = plain_cure(checked.inspection, ends, design.limits) else continue
+    :least(least) = part_by_part(checked.inspection, ends, design.limits) else continue
     parts = outcome.panes.filter(pane => outline.has(middle.of(pane.inspection.template, 1.0)))
     inside = outcome.mends
       .map(added => added.seam())
       .filter(seam => { outline.has(seam.cut.path[0].halfway_to(seam.cut.path[1])) })
 
-    expect parts.all(pane => pane.inspection.faults.is_empty())
+    expect not parts.is_empty() and parts.all(pane => is_cured(pane.inspection))
+    expect parts.sum(pane => pane.inspection.faults.size) <= checked.inspection.needles()
     expect inside.all(seam => seam.style == :continuation)
     expect inside.sum(seam => seam.lead) <= least
   }
@@ -238,6 +206,13 @@ test "every seam has a different piece on each side" (
   expect_seams_to_part(Pattern(Design { frame, motifs: placed, limits }))
 }
 
+test "a crowded design's seams part its pieces too, and add up to what they say" {
+  set_time_limit(600s)
+  design = drawn.from_seed(each(0..8))
+  expect_seams_to_part(Pattern(design))
+  expect_honest_figures(design)
+}
+
 test "a narrow band of ground that lines can cure isn't absorbed" {
   // The rays end 12 mm short of the border.
   pattern = Pattern(alone(Motif { ..small_sun, size: 38, reach: 10 }, :beginner, each(false, true)))
@@ -258,7 +233,9 @@ test "nothing is absorbed that the lines round it could have cured" (
     slivers.absorb(regions.of(Design { frame: Frame { border: 0 }, motifs: [sun] }), limits)
   ends = seams.loose_ends(absorbed.kept.map(checked => checked.region))
   for outline in absorbed.slivers {
-    expect plain_cure(inspect(outline, limits), ends, limits) is none
+    // A small piece with a thin tip is too narrow, and so is a sliver whatever lines could do.
+    piece = inspect(outline, limits)
+    expect piece.has(:needle) or part_by_part(piece, ends, limits) is not :least(_)
   }
 }
 
