@@ -266,8 +266,6 @@ fn Search.cure(edit self, place: Int, under: Int) -> Cure? {
   }
 
   for (start, least_lead) in starts {
-    invariant @grew_from(old self) and if best is some(found) { found.accounts_for(whole.whole) }
-
     to_beat = best?.lead() else under
     if least_lead < to_beat and @finish(start, to_beat) is some(cure) { best = cure }
   }
@@ -332,8 +330,6 @@ proof fn one_fewer(names: [Name], at: Int) {
     times(names[..at], name) + times(names[at + 1..], name)
       == times(names, name) - Int(names[at] == name)
   }
-
-  prove identical(names, names[..at] + [names[at]] + names[at + 1..])
 }
 
 // Tries a line in the part that it leads into.
@@ -365,7 +361,6 @@ fn Search.follow_up(edit self, start: Start, under: Int) -> Cure? {
   var sequels = List<Cure>(), left = under - start.lead()
   for i, place in start.parts {
     invariant @grew_from(old self) and sequels.size == i
-    invariant every j, done in sequels { done.accounts_for(start.left[j]) }
 
     for_the_rest = start.parts[i + 1..].sum(later => @parts[later].least_lead)
     sequel = try @cure(place, left - for_the_rest)

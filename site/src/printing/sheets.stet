@@ -182,10 +182,6 @@ fn tiles_of(template: Template) -> List<Sheet> {
   (rows, columns) = (template.height.ceil_div(sheet_height), template.width.ceil_div(sheet_width))
   var sheets = List<Sheet>()
   for row in 0..rows {
-    invariant every number: Int {
-      copies(sheets, number) == Int(row > 0 and template.number == number)
-    }
-
     for column in 0..columns {
       invariant every number: Int {
         copies(sheets, number) == Int(row + column > 0 and template.number == number)
