@@ -1,8 +1,10 @@
-import test_tabs { BrowserTab, open_tab, wait }
+import json
+import test_tabs { BrowserTab, css, open_tab, wait }
 import ../design/design { Design }
 import ../design/frame { Frame, Width }
 import ../design/link
-import ../steps { opened, reading, turn }
+import ../design/motif { Motif }
+import ../steps { motif_names, opened, reading, turn }
 
 with test_tabs
 
@@ -34,7 +36,8 @@ test "a damaged link is explained" {
 }
 
 fn open_link_to(tab: BrowserTab, width: Width) {
-  tab.visit("/#{link.encode(Design { frame: Frame { width } })}")
+  sun = Motif { kind: :sunburst, size: 10 }
+  tab.visit("/#{link.encode(Design { frame: Frame { width }, motifs: [sun] })}")
   wait(1s)
 }
 
@@ -66,4 +69,45 @@ test "a damaged link shows her own window, even after a good one" {
   wait(1s)
   expect tab.is_visible("That link is damaged, so this is your own window.")
   expect reading(tab, "Width") == "500 mm"
+}
+
+// What she can do on the page without editing the window that's showing.
+type Look =
+  | skill
+  | lead
+  | crosscuts
+  | same_outline
+  | touch_dial
+  | touch_stud
+  | undo
+  | redo
+  | good_link
+  | damaged_link
+
+fn Look.take_in(self, tab: BrowserTab) {
+  match self {
+    :skill => tab.click("Expert")
+    :lead => tab.type("Lead", "Wide came, with a gap of 2 mm")
+    :crosscuts => tab.click("Crosscut if no line can be carried on")
+    :same_outline => tab.click(css(`.outlines [aria-pressed="true"]`))
+    :touch_dial => tab.click(css(`.knob:has([aria-label="Width"]) svg`))
+    :touch_stud => tab.click(css(".stud:last-child"))
+    :undo => tab.press("ctrl+z")
+    :redo => tab.press("ctrl+y")
+    :good_link => open_link_to(tab, 400)
+    :damaged_link => tab.visit("/#eyJmcmFt")
+  }
+
+  wait(1s)
+}
+
+test "however she looks at a friend's window, hers stays saved" (looks: [Look; 4]) {
+  set_time_limit(300s)
+  tab = open_tab("/")
+  own = Design { frame: Frame { width: 770 }, motifs: [Motif { kind: :sunburst, glass: :teal }] }
+  tab.store(:local, "design", json.encode(own))
+  open_link_to(tab, 300)
+  for look in looks { look.take_in(tab) }
+  tab.reload()
+  expect reading(tab, "Width") == "770 mm" and motif_names(tab) == ["Teal sunburst"]
 }
