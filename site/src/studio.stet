@@ -4,6 +4,7 @@ import worker
 import extra/undo { History }
 import ./cutting/pattern { Pattern }
 import ./design/design { Design }
+import ./design/desk { Desk }
 import ./design/dial { Dial }
 import ./design/frame { Frame }
 import ./design/gallery { Example }
@@ -11,15 +12,17 @@ import ./design/limits { Limits }
 import ./design/motif { Kind, Motif }
 
 live saved = storage.slot("design", Example.morning.design(), on.outside_change: forget_history())
-var history = History<Design>.new(max_steps: 200)
+var visited: Design? = none
+live desk = Desk { own: @saved.value, visited: @visited }
+var history = History<Desk>.new(max_steps: 200)
 
 // While a dial is held, its changes go to a draft. That's saved as one step when it's let go.
 var draft: Design? = none
 var is_holding = false
 
-pub live design = @draft else @saved.value
-pub live can_undo = @history.can_undo() or @design != @saved.value
-pub live can_redo = @history.can_redo() and @design == @saved.value
+pub live design = @draft else @desk.shown()
+pub live can_undo = @history.can_undo() or @design != @desk.shown()
+pub live can_redo = @history.can_redo() and @design == @desk.shown()
 
 // This lags behind the design while a dial is being turned.
 pub var pattern: Pattern? = none
@@ -47,9 +50,19 @@ pub fn hold() { @is_holding = true }
 pub fn release() {
   @is_holding = false
   changed = @draft.take() else return
-  if changed == @saved.value { return }
-  @history.record(@saved.value)
-  @saved.set(changed)
+  step_to(@desk.showing(changed))
+}
+
+// A whole visit is one step, so that Undo always leads from it to the maker's own design.
+fn step_to(next: Desk) {
+  if next == @desk { return }
+  if @visited is none { @history.record(@desk) }
+  put_out(next)
+}
+
+fn put_out(next: Desk) {
+  @visited = next.visited
+  if next.own != @saved.value { @saved.set(next.own) }
 }
 
 fn change_to(changed: Design) {
@@ -59,18 +72,22 @@ fn change_to(changed: Design) {
 
 pub fn undo() {
   release()
-  var earlier = copy @saved.value
-  if @history.undo(edit earlier) { @saved.set(earlier) }
+  var earlier = copy @desk
+  if @history.undo(edit earlier) { put_out(earlier) }
 }
 
 pub fn redo() {
   release()
-  var later = copy @saved.value
-  if @history.redo(edit later) { @saved.set(later) }
+  var later = copy @desk
+  if @history.redo(edit later) { put_out(later) }
 }
 
-// Another tab has changed the design, and an Undo here would erase that work.
-fn forget_history() { @history.clear() }
+// Another tab has changed the design, and an Undo here would erase that work. The way back from a
+// visit stays, and leads to the design as it now is.
+fn forget_history() {
+  @history.clear()
+  if @visited is not none { @history.record(Desk { own: @saved.value }) }
+}
 
 // The maker keeps her own skill and lead, whatever design she opens.
 pub fn open(opened: Design) {
@@ -78,11 +95,18 @@ pub fn open(opened: Design) {
   @chosen_id = none
 }
 
-// Shows someone else's design. It's only a draft, so the maker's own stays saved until she edits
-// it.
-pub fn visit(visited: Design) {
+// Shows someone else's design. The maker's own stays saved until she edits that one.
+pub fn visit(other: Design) {
   release()
-  @draft = Design { ..visited, limits: @design.limits }
+  step_to(Desk { ..@desk, visited: other })
+}
+
+// Goes back to her own window, with any limits that she has set since.
+pub fn end_visit() {
+  if @visited is none { return }
+  limits = copy @design.limits
+  undo()
+  set_limits(limits)
 }
 
 pub fn set_frame(frame: Frame) { change_to(Design { ..@design, frame }) }

@@ -14,6 +14,7 @@ task open_link {
     studio.visit(design)
     toasts.show("This window came in the link. Undo goes back to your own.")
   } else {
+    studio.end_visit()
     toasts.show("That link is damaged, so this is your own window.", kind: :error)
   }
 

@@ -1,5 +1,5 @@
 import json
-import test_tabs { BrowserTab, css, open_tab, wait }
+import test_tabs { BrowserTab, css, open_blank_tab, open_tab, wait }
 import ../design/design { Design }
 import ../design/frame { Frame, Width }
 import ../design/link
@@ -65,10 +65,22 @@ test "Undo goes back to her own window from a second link too" {
 test "a damaged link shows her own window, even after a good one" {
   tab = opened()
   open_link_to(tab, 300)
+  tab.click("Expert")
   tab.visit("/#eyJmcmFt")
   wait(1s)
   expect tab.is_visible("That link is damaged, so this is your own window.")
-  expect reading(tab, "Width") == "500 mm"
+  expect reading(tab, "Width") == "500 mm" and tab.attribute("Expert", "aria-pressed") == "true"
+}
+
+test "Undo leaves a friend's window for her own, as another tab has since changed it" {
+  (own, visiting) = (opened(), opened())
+  open_link_to(visiting, 300)
+  turn(own, "Width", 770)
+  expect reading(visiting, "Width") == "300 mm"
+  visiting.click("Undo")
+  wait(1s)
+  expect reading(visiting, "Width") == "770 mm" and visiting.is_disabled("Undo")
+  expect reading(own, "Width") == "770 mm" and not own.is_disabled("Undo")
 }
 
 // What she can do on the page without editing the window that's showing.
@@ -103,7 +115,7 @@ fn Look.take_in(self, tab: BrowserTab) {
 
 test "however she looks at a friend's window, hers stays saved" (looks: [Look; 4]) {
   set_time_limit(300s)
-  tab = open_tab("/")
+  tab = open_blank_tab()
   own = Design { frame: Frame { width: 770 }, motifs: [Motif { kind: :sunburst, glass: :teal }] }
   tab.store(:local, "design", json.encode(own))
   open_link_to(tab, 300)
