@@ -1,5 +1,5 @@
 import test_tabs { BrowserTab, css, wait }
-import ../steps { opened, opened_on_star, reading }
+import ../steps { opened, opened_on_star, reading, turn }
 
 with test_tabs
 
@@ -30,4 +30,31 @@ test "grabbing another motif's stud chooses it, and it can't be dragged out of t
   pull(tab, (0.0, -147.0), (-900.0, -147.0))
   expect tab.attribute("Gold sunburst", "aria-pressed") == "true"
   expect (reading(tab, "Across"), reading(tab, "Down")) == ("0%", "29%")
+}
+
+test "changes are still saved after the view is switched in the middle of a drag" {
+  set_time_limit(180s)
+  tab = opened()
+  tab.point_at(css(".room"), 0.0, -147.0)
+  tab.pointer_down()
+  tab.press_in("Pattern", "enter")
+  expect tab.count(css(".room")) == 0
+  tab.pointer_up()
+  turn(tab, "Width", 770)
+  tab.reload()
+  expect reading(tab, "Width") == "770 mm"
+}
+
+test "a drag doesn't pass to another motif when Undo takes its own away" {
+  set_time_limit(180s)
+  tab = opened_on_star()
+  tab.click("Add flower")
+  wait(1s)
+  expect (reading(tab, "Across"), reading(tab, "Down")) == ("50%", "20%")
+  tab.point_at(css(".room"), 0.0, -120.0)
+  tab.pointer_down()
+  tab.press("ctrl+z")
+  tab.point_at(css(".room"), 80.0, -120.0)
+  tab.pointer_up()
+  expect (reading(tab, "Across"), reading(tab, "Down")) == ("50%", "50%")
 }
