@@ -1,5 +1,5 @@
 import test_tabs { css, wait }
-import ./steps { motif_names, opened, reading, summary, turn }
+import ./steps { motif_names, opened, opened_on_star, reading, summary, turn }
 
 with test_tabs
 
@@ -38,6 +38,31 @@ test "a whole drag is one step, even if the browser cuts it short" {
   expect reading(tab, "Width") == "630 mm"
   tab.click("Undo")
   expect reading(tab, "Width") == "500 mm" and tab.is_disabled("Undo")
+}
+
+// A key or a second finger can take away what's being dragged, or the control that's held.
+test "whatever interrupts a drag, it moves no other motif, and later changes are saved" {
+  set_time_limit(600s)
+  (held, x, y) = each(
+    (".room", 0.0, -120.0),
+    (`.knob:has([aria-label="Height"]) svg`, 0.0, 0.0),
+    (`.knob:has([aria-label="Down"]) svg`, 0.0, 0.0),
+  )
+  interruption = each("Pattern", "Round", "Undo", "Rose flower", "Remove Violet flower")
+  tab = opened_on_star()
+  tab.click("Add flower")
+  wait(1s)
+  tab.point_at(css(held), x, y)
+  tab.pointer_down()
+  tab.press_in(interruption, "enter")
+  tab.point_at(css(".workshop"), 600.0, 200.0)
+  tab.point_at(css(".workshop"), 640.0, 240.0)
+  tab.pointer_up()
+  turn(tab, "Width", 770)
+  tab.reload()
+  expect reading(tab, "Width") == "770 mm"
+  tab.click("Rose flower")
+  expect (reading(tab, "Across"), reading(tab, "Down")) == ("50%", "50%")
 }
 
 test "changes that come faster than patterns end with the pattern of the last one" {
