@@ -47,7 +47,15 @@ pub fn choose(id: Int) { @chosen_id = id }
 
 pub fn hold() { @is_holding = true }
 
-pub fn release() {
+// The control that was held may have gone by the time it's let go, so it's the window that listens.
+task end_drags {
+  loop {
+    await Window.wait_for(["pointerup", "pointercancel"])
+    release()
+  }
+}
+
+fn release() {
   @is_holding = false
   changed = @draft.take() else return
   step_to(@desk.showing(changed))

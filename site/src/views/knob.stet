@@ -44,11 +44,6 @@ pub view Knob(label: Str, scale: Scale, setting: Int, reading: Str, on.turn: Int
     if turned != setting { on.turn(turned) }
   }
 
-  fn release() {
-    @grip = none
-    studio.release()
-  }
-
   <label class="knob" class.held={@grip is not none}>
     <span class="name">{label}</span>
     <svg
@@ -56,8 +51,8 @@ pub view Knob(label: Str, scale: Scale, setting: Int, reading: Str, on.turn: Int
       aria-hidden="true"
       on.pointerdown={grab(event)}
       on.pointermove={drag(event)}
-      on.pointerup={release()}
-      on.pointercancel={release()}
+      on.pointerup={@grip = none}
+      on.pointercancel={@grip = none}
     >
       <path class="track" d={track(-135.0, 135.0)}/>
       <path class="travel" d={track(scale.angle(max(scale.low, 0)), scale.angle(setting))}/>

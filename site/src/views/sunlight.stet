@@ -13,7 +13,7 @@ import ./room { Room, scene }
 var time_of_day = 10 * 60
 
 // Where the handle was when it was grabbed, and where the pointer was on the screen.
-type Grip { handle: Handle, start: Point, pointer: Point }
+type Grip { motif_id: Int, handle: Handle, start: Point, pointer: Point }
 
 pub view Sunlight(pattern: Pattern) {
   var grip: Grip? = none
@@ -24,21 +24,20 @@ pub view Sunlight(pattern: Pattern) {
   fn grab(motif: Motif, handle: Handle, pointer: Point) {
     studio.choose(motif.id)
     studio.hold()
-    @grip = Grip { handle, start: handle.place(motif, @frame), pointer }
+    @grip = Grip { motif_id: motif.id, handle, start: handle.place(motif, @frame), pointer }
   }
 
   fn drag(event: PointerEvent) {
     held = @grip else return
-    motif = studio.motif else return
+    motif = studio.design.motifs.first_where(one => one.id == held.motif_id) else {
+      @grip = none
+      return
+    }
 
     // The picture is drawn as large as fits in its element.
     scale = max(@bounds.size().x / event.width, @bounds.size().y / event.height)
     to = held.start + (at(event.client_x, event.client_y) - held.pointer) * scale
     studio.set_motif(held.handle.moved(motif, @frame, to))
-  }
-
-  fn release() {
-    if @grip.take() is not none { studio.release() }
   }
 
   <svg
@@ -48,8 +47,8 @@ pub view Sunlight(pattern: Pattern) {
     role="img"
     aria-label="The window in sunlight"
     on.pointermove={drag(event)}
-    on.pointerup={release()}
-    on.pointercancel={release()}
+    on.pointerup={@grip = none}
+    on.pointercancel={@grip = none}
   >
     <Room pattern={pattern} daytime={F64(@time_of_day - 12 * 60) / 360.0}/>
     <g class="handles">
