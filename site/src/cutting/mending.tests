@@ -185,6 +185,17 @@ test "a ring that can't be parted stays whole, and is flagged as a hole" {
   expect pattern.pieces.count(piece => piece.flaws().has(:hole)) == 1
 }
 
+test "a ring that's thinner than the lead isn't passed for having a slit in it" {
+  // The rays end 0.8 mm short of the rim, and one of them absorbs that ring of ground.
+  pattern = Pattern(Design {
+    frame: Frame { width: 250, border: 0 },
+    motifs: [Motif { kind: :sunburst, size: 40, count: 8, turn: 1, reach: 25 }],
+    limits: Limits { lead: :wide, allows_crosscuts: each(false, true) },
+  })
+
+  expect_seams_to_part(pattern)
+}
+
 type Small = Int where 4 <= it <= 18
 
 test "every seam has a different piece on each side" (
