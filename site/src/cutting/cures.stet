@@ -65,6 +65,7 @@ pub spec fn lead_in(steps: [Step]) -> Int { steps.sum(step => step.seam.lead) }
 // tip, so a part may still have one that the piece had.
 pub type Cure { pub readonly steps: List<Step>, pub readonly parts: List<Inspection> }
   claim every part in @parts { not part.needs_seam() }
+  claim every part in @parts { not part.outline.has_slit() }
   claim @steps.is_empty() or @steps[0].lead == lead_in(@steps)
 
 pub fn Cure.lead(self) -> Size {

@@ -3,7 +3,7 @@ import ../design/drawn
 import ../design/frame { Frame }
 import ../design/gallery { Example }
 import ../design/limits { Skill }
-import ../design/motif { Motif }
+import ../design/motif { Motif, Turn }
 import ../design/surprise
 import ../geometry/middle
 import ../geometry/shape { edge_of }
@@ -215,6 +215,24 @@ test "every seam has a different piece on each side" (
   }
 
   expect_seams_to_part(Pattern(Design { frame, motifs: placed, limits }))
+}
+
+// With these widths, the rays end from 0.1 to 3 mm short of the border.
+type Tight = Int where 520 <= it <= 605
+
+test "so does every seam in a ring that's hardly there" (
+  width: Tight,
+  count: Rays,
+  turn: Turn,
+  limits: Limits,
+) {
+  set_time_limit(300s)
+  sun = Motif { ..small_sun, size: 43, reach: 13, count, turn }
+  expect_seams_to_part(Pattern(Design {
+    frame: Frame { width, border: 15 },
+    motifs: [sun],
+    limits,
+  }))
 }
 
 test "a crowded design's seams part its pieces too, and add up to what they say" {

@@ -67,6 +67,14 @@ pub fn Shape.has(self, point: Point) -> Bool {
   @rings.count(ring => encloses(ring, point)) % 2 == 1
 }
 
+// Whether some edge has the shape on both its sides, as a cut that only opens a ring does.
+pub fn Shape.has_slit(self) -> Bool {
+  @edges().any(edge => {
+    (middle, aside) = (edge.point_at(0.5), edge.span().unit().right() * 0.02)
+    @has(middle - aside) and @has(middle + aside)
+  })
+}
+
 // The distance to the nearest edge, from inside or outside.
 pub fn Shape.clearance(self, point: Point) -> F64 {
   var nearest = F64.infinity()
