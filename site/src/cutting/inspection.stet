@@ -31,8 +31,11 @@ pub fn Inspection.has(self, flaw: Flaw) -> Bool { @faults.any(fault => fault.fla
 pub fn Inspection.width_faults(self) -> Int { @faults.count(fault => fault.flaw.is_of_width) }
 pub fn Inspection.needles(self) -> Int { @faults.count(fault => fault.flaw == :needle) }
 
-// However a needle is cut across, its tip is still a needle or a sliver.
-pub fn Inspection.needs_seam(self) -> Bool { @faults.any(fault => fault.flaw != :needle) }
+// However a needle is cut across, its tip is still a needle or a sliver. A slit ring has yet to be
+// parted, even if it has no fault because the lead hides the rest of the ring.
+pub fn Inspection.needs_seam(self) -> Bool {
+  @faults.any(fault => fault.flaw != :needle) or @outline.has_slit()
+}
 
 pub fn inspect(outline: Shape, limits: Limits) -> Inspection {
   claim identical(result.outline, outline)

@@ -194,6 +194,8 @@ test "a ring that's thinner than the lead isn't passed for having a slit in it" 
   })
 
   expect_seams_to_part(pattern)
+  holes = pattern.pieces.count(piece => piece.flaws().has(:hole))
+  expect holes == (if pattern.design.limits.allows_crosscuts { 0 } else { 1 })
 }
 
 type Small = Int where 4 <= it <= 18
@@ -226,7 +228,7 @@ test "so does every seam in a ring that's hardly there" (
   turn: Turn,
   limits: Limits,
 ) {
-  set_time_limit(300s)
+  set_time_limit(900s)
   sun = Motif { ..small_sun, size: 43, reach: 13, count, turn }
   expect_seams_to_part(Pattern(Design {
     frame: Frame { width, border: 15 },

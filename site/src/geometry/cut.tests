@@ -38,6 +38,10 @@ test "one cut opens a ring of glass, and a second parts it" {
     else panic("the ring fell apart")
   expect opened.rings.size == 1 and areas([opened]) == areas([pierced(20.0)])
   expect areas(cut_from(opened, at(50.0, 70.0), at(0.0, 1.0)).parts(opened)) == [4373, 4373]
+  expect opened.has_slit() and not pierced(20.0).has_slit()
+  expect cut_from(opened, at(50.0, 70.0), at(0.0, 1.0))
+    .parts(opened)
+    .all(half => not half.has_slit())
 }
 
 test "a cut loses no glass, and leaves a hole with the part that it's in" (
