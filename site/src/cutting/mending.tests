@@ -153,6 +153,11 @@ test "a surprise whose lines have to cross each other needs no crosscut for that
   expect_honest_figures(design)
 }
 
+test "a piece isn't flagged if a line can cure it by changing its bend at a crossing" {
+  pattern = Pattern(drawn.from_seed(4))
+  expect pattern.flagged().is_empty() and not has_crosscut(pattern.mends)
+}
+
 // The pieces that are just to the right and to the left of a seam, at places all along it.
 fn sides_of(seam: Seam, pattern: Pattern) -> List<(Int?, Int?)> {
   steps = List.filled_by(seam.cut.path.size - 1, i => edge_of(seam.cut.path, i))
