@@ -75,12 +75,11 @@ fn troublesome_pieces(seed: Int) -> List<Problem> {
 }
 
 // What the page and each of the plain searches make of one piece.
-type Comparison { seed: Int, page: Answer, by_parts: Answer, crossing: Answer, swerving: Answer }
+type Comparison { page: Answer, by_parts: Answer, crossing: Answer, swerving: Answer }
 
-fn compare(seed: Int, problem: Problem) -> Comparison {
+fn compare(problem: Problem) -> Comparison {
   (piece, ends, limits, trials) = (problem.piece, problem.ends, problem.limits, 1000)
   Comparison {
-    seed,
     page: if problem.cure().cure is some(cure) { :least(cure.lead()) } else { :no_cure },
     by_parts: part_by_part(piece, ends, limits, trials),
     crossing: across_seams(piece, ends, limits, trials, may_swerve: false),
@@ -91,19 +90,13 @@ fn compare(seed: Int, problem: Problem) -> Comparison {
 test "the plain searches finish for most troublesome pieces, and agree with the page" {
   set_time_limit(600s)
   var all = List<Comparison>()
-  for seed in 0..24 {
-    all.append(troublesome_pieces(seed).map(problem => compare(seed, problem)))
-  }
+  for seed in 0..24 { all.append(troublesome_pieces(seed).map(compare)) }
 
   for one in all {
     if one.by_parts is :least(plain) { expect one.page is :least(lead) and lead <= plain }
-    if one.crossing != :too_many_ways { expect one.page == one.crossing }
+    if one.crossing is :least(plain) { expect one.page is :least(lead) and lead <= plain }
+    if one.swerving != :too_many_ways { expect one.page == one.swerving }
   }
-
-  // The page can miss a cure whose line changes its bend at a crossing. These two are known.
-  missed = all.filter(one => one.swerving != :too_many_ways and one.swerving != one.page)
-  expect missed.map(one => (one.seed, one.swerving))
-    == [(4, Answer.least(251)), (4, Answer.least(251))]
 
   // None of that means much unless the searches finish, and find cures.
   expect all.size >= 200
@@ -120,6 +113,6 @@ test "where lines have to cross, the page takes as little lead as the plain sear
     Course { from: at(0.0, 60.0), heading: at(1.0, 0.0) },
     Course { from: at(each(30.0, 80.0, 150.0), 0.0), heading: at(0.0, 1.0) },
   ]
-  one = compare(0, Problem { piece: inspect(stairs(), Limits {}), ends, limits: Limits {} })
+  one = compare(Problem { piece: inspect(stairs(), Limits {}), ends, limits: Limits {} })
   expect one.by_parts == :no_cure and one.page is :least(_) and one.page == one.crossing
 }
