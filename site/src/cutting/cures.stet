@@ -139,7 +139,8 @@ pub fn find(piece: Inspection, ends: [Course], limits: Limits) -> Finding {
   claim if result.cure is some(found) { found.is_of(piece.outline) }
 
   var search = Search(piece, ends, limits, max_trials)
-  cure = search.cure(search.add(piece), endless)
+  place = search.add(piece)
+  cure = search.cure(place, endless) else search.cure_by_crossing(place)
   Finding { cure, is_cut_short: search.is_cut_short }
 }
 
@@ -273,6 +274,24 @@ fn Search.cure(edit self, place: Int, under: Int) -> Cure? {
 
   @parts[place].least_lead = best?.lead() else under
   @parts[place].cure = best
+  best
+}
+
+// The survey rules a seam out if no line's own course needs it. But a line that stops at that seam
+// can change its bend there, and so reach a fault that it would have missed.
+fn Search.cure_by_crossing(edit self, place: Int) -> Cure? {
+  require 0 <= place < @parts.size
+  claim if result is some(found) { found.is_of((old @parts)[place].piece.outline) }
+
+  whole = @start_on(place)
+  var best: Cure? = none
+  for way in copy @ways {
+    invariant @has(whole) and if best is some(found) { found.accounts_for(whole.whole) }
+
+    start = @carry_on(whole, way) else continue
+    if @finish(start, best?.lead() else endless) is some(cure) { best = cure }
+  }
+
   best
 }
 
