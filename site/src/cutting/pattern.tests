@@ -78,6 +78,14 @@ test "where the lead closes up a piece's waist, its template doesn't run across 
   expect_templates_to_cover(drawn.from_seed(193))
 }
 
+test "a straight line that crosses a slit doesn't stop at its own first leg" {
+  set_time_limit(300s)
+
+  // One of this design's trial seams ended in the middle of the glass, and the search then
+  // panicked.
+  expect_templates_to_cover(drawn.from_seed(3634))
+}
+
 test "a seam's rivals are the other seams that a cure could have started with" {
   // From the tip at (140, 0), both sides reach the frame in 61 mm. The other tips are further in.
   // Each tip takes one seam, so it comes to the same whichever is made first. The four lines
