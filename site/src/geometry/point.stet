@@ -98,3 +98,16 @@ test "segments meet where they cross, and not where their lines would" {
   expect level.crossing(level) is none
   expect level.distance(at(11.0, 4.0)) == 5.0 and level.distance(at(3.0, 4.0)) == 4.0
 }
+
+test "segments only meet at a point that's on both, even if they lie along one line" (
+  x: i8,
+  y: i8,
+  ends: [i8; 4],
+) {
+  for degrees in 0..360 {
+    (origin, heading) = (at(F64(x), F64(y)) * 1.7, polar(3.1, F64(degrees).to_radians()))
+    [a, b, c, d] = ends.map(end => origin + heading * F64(end)) else panic("there are four ends")
+    (one, other) = (Segment { from: a, to: b }, Segment { from: c, to: d })
+    if one.crossing(other) is some(share) { expect other.distance(one.point_at(share)) < 0.001 }
+  }
+}
