@@ -88,7 +88,9 @@ pub fn Segment.crossing(self, other: Segment) -> F64? {
   // The margin stops a line from slipping between two segments at the point that they share.
   margin = 1e-9
   meets = -margin <= along_this <= 1.0 + margin and -margin <= along_other <= 1.0 + margin
-  if meets { along_this } else { none }
+
+  // For two segments along one line, both shares are only rounding errors, and may be anything.
+  if meets and other.distance(@point_at(along_this)) < 1e-5 { along_this } else { none }
 }
 
 test "segments meet where they cross, and not where their lines would" {
