@@ -85,6 +85,25 @@ test "the design outlasts a reload" {
   expect reading(tab, "Petals") == "11" and tab.attribute("Beginner", "aria-pressed") == "true"
 }
 
+test "Undo brings back a window that was replaced, after a reload or a closed tab" {
+  presses = each(["Surprise me", "Surprise me", "Surprise me"].list(), ["Examples", "Sunrise"])
+  var tab = opened()
+  turn(tab, "Width", 770)
+  names = motif_names(tab)
+  for button in presses { tab.click(button) }
+  if each(false, true) {
+    tab.close()
+    tab = opened()
+  } else {
+    tab.reload()
+  }
+
+  for _ in 0..presses.count(button => button != "Examples") { tab.click("Undo") }
+  expect reading(tab, "Width") == "770 mm" and motif_names(tab) == names
+  tab.reload()
+  expect reading(tab, "Width") == "770 mm" and motif_names(tab) == names
+}
+
 test "two tabs share the design, and one can't undo the other's work" {
   (first, second) = (opened(), opened())
   turn(first, "Width", 600)

@@ -83,6 +83,23 @@ test "Undo leaves a friend's window for her own, as another tab has since change
   expect reading(own, "Width") == "770 mm" and not own.is_disabled("Undo")
 }
 
+test "a friend's window leaves a step behind after a reload, but only if she edited it" {
+  tab = opened()
+  for width in [760, 770] { turn(tab, "Width", width) }
+  open_link_to(tab, 300)
+  turn(tab, "Rays", 9)
+  tab.reload()
+  expect reading(tab, "Width") == "300 mm"
+  tab.click("Undo")
+  expect reading(tab, "Width") == "770 mm"
+
+  open_link_to(tab, 300)
+  tab.reload()
+  expect reading(tab, "Width") == "770 mm"
+  tab.click("Undo")
+  expect reading(tab, "Width") == "760 mm"
+}
+
 // What she can do on the page without editing the window that's showing.
 type Look =
   | skill
