@@ -10,11 +10,14 @@ import ./design/frame { Frame }
 import ./design/gallery { Example }
 import ./design/limits { Limits }
 import ./design/motif { Kind, Motif }
+import ./keeping
+
+const max_steps = 200
 
 live saved = storage.slot("design", Example.morning.design(), on.outside_change: forget_history())
 var visited: Design? = none
 live desk = Desk { own: @saved.value, visited: @visited }
-var history = History<Desk>.new(max_steps: 200)
+var history = history_of(keeping.steps_up_to(@saved.value), Desk { own: @saved.value })
 
 // While a dial is held, its changes go to a draft. That's saved as one step when it's let go.
 var draft: Design? = none
@@ -64,13 +67,40 @@ fn release() {
 // A whole visit is one step, so that Undo always leads from it to the maker's own design.
 fn step_to(next: Desk) {
   if next == @desk { return }
-  if @visited is none { @history.record(@desk) }
+  var steps = steps_in(copy @history, @desk)
+  if @visited is none { steps.push(@desk.own) }
+  @history = history_of(steps, next)
   put_out(next)
 }
 
 fn put_out(next: Desk) {
   @visited = next.visited
-  if next.own != @saved.value { @saved.set(next.own) }
+  if next.own == @saved.value { return }
+
+  // If there isn't room for both, the design comes before its steps.
+  keeping.make_room()
+  @saved.set(next.own)
+  steps = steps_in(copy @history, next)
+  keeping.save(steps[..steps.size - Int(is_only_looking(next, steps))], next.own)
+}
+
+// The last step only leads from a friend's window back to her own design, as it is. A reload does
+// that too, so it isn't one of the steps that are counted and saved.
+fn is_only_looking(desk: Desk, steps: [Design]) -> Bool {
+  desk.visited is not none and steps.last() == desk.own
+}
+
+fn history_of(steps: [Design], desk: Desk) -> History<Desk> {
+  var built = History<Desk>.new(max_steps: max_steps + Int(is_only_looking(desk, steps)))
+  for own in steps { built.record(Desk { own }) }
+  built
+}
+
+// The designs that Undo would go through, oldest first.
+fn steps_in(take history: History<Desk>, take desk: Desk) -> List<Design> {
+  var steps = List<Design>()
+  while history.undo(edit desk) { steps.push(desk.own) }
+  steps.reversed()
 }
 
 fn change_to(changed: Design) {
@@ -93,6 +123,7 @@ pub fn redo() {
 // Another tab has changed the design, and an Undo here would erase that work. The way back from a
 // visit stays, and leads to the design as it now is.
 fn forget_history() {
+  keeping.disown()
   @history.clear()
   if @visited is not none { @history.record(Desk { own: @saved.value }) }
 }
