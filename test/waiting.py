@@ -6,16 +6,23 @@ import threading, time
 BUSY = "document.querySelector('.stage')?.ariaBusy != 'false'"
 
 
-def flower(across, down):
-    return dict(kind="flower", across=across, down=down, size=8, count=24, point=30, heart=25)
+def flower(id):
+    place = dict(across=20 + 30 * (id % 3), down=20 + 30 * (id // 3))
+    return dict(id=id, kind="flower", size=8, count=24, point=30, heart=25) | place
 
 
 # Eight flowers of 24 petals, whose pattern takes many seconds.
 SLOW = dict(
     frame=dict(outline="panel", width=900, tallness=100, border=0),
-    motifs=[flower(across, down) for down in (20, 50, 80) for across in (20, 50, 80)][:8],
+    motifs=[flower(id) for id in range(8)],
     limits=dict(skill="expert"),
 )
+
+# Its pattern takes longer than any pause in a drag.
+MIDDLING = SLOW | dict(motifs=SLOW["motifs"][:3])
+
+# Its sun hides seven of those flowers, until its Reach is turned down.
+VEILED = SLOW | dict(motifs=SLOW["motifs"][:7] + [dict(id=7, kind="sunburst", size=4, count=12)])
 
 
 class Files(http.server.SimpleHTTPRequestHandler):
@@ -27,9 +34,11 @@ class Tab:
     """Talks to Chromium by its DevTools protocol."""
 
     def __init__(self, browser, address):
-        self.browser, self.address, self.calls, self.session = browser, address, 0, {}
+        self.browser, self.calls, self.session = browser, 0, {}
         target = self.call("Target.createTarget", url="about:blank")
         self.session = self.call("Target.attachToTarget", flatten=True, **target)
+        self.call("Page.navigate", url=address)
+        self.wait()
 
     def call(self, method, **params):
         self.calls += 1
@@ -59,6 +68,26 @@ class Tab:
         fragment = base64.urlsafe_b64encode(json.dumps(design).encode()).decode().rstrip("=")
         self.run(f"location.hash = '{fragment}'")
 
+    def grab(self, dial):
+        self.x, self.y = self.run(f"""{{
+            const dial = document.querySelector('.knob:has([aria-label={dial}]) svg')
+            dial.scrollIntoView()
+            const box = dial.getBoundingClientRect();
+            [box.x + box.width / 2, box.y + box.height / 2] }}""")
+        self.mouse("mousePressed")
+
+    def mouse(self, type, by=0):
+        self.x += by
+        self.call(
+            "Input.dispatchMouseEvent", type=type, x=self.x, y=self.y, button="left", clickCount=1
+        )
+
+    def set_dial(self, dial, setting):
+        self.run(f"""{{
+            const slider = document.querySelector('input[aria-label={dial}]')
+            slider.value = {setting}
+            slider.dispatchEvent(new Event('input', {{ bubbles: true }})) }}""")
+
     def wait(self):
         """Returns the seconds until the pattern is that of the design."""
         start = time.monotonic()
@@ -69,12 +98,14 @@ class Tab:
         return time.monotonic() - start
 
     def start_on(self, design):
-        self.call("Page.navigate", url=self.address)
-        self.wait()
         self.run(f"localStorage.clear(); localStorage.design = `{json.dumps(design)}`")
-        self.call("Page.reload")
-        time.sleep(0.2)
+        self.reload()
         self.wait()
+
+    def reload(self):
+        self.run("window.isOld = true; location.reload()")
+        while self.run("window.isOld || !document.querySelector('.stage')"):
+            time.sleep(0.02)
 
 
 @contextlib.contextmanager
@@ -105,19 +136,106 @@ def pick_sunrise(tab):
     tab.click("Sunrise")
 
 
+def expect_to_be_stuck(tab):
+    time.sleep(1)
+    assert tab.run(BUSY), "the slow design isn't slow"
+
+
+def came_in_time(tab, name):
+    """The design that's showing comes within a second of the time that it takes by itself."""
+    took = tab.wait()
+    tab.reload()
+    alone = tab.wait()
+    print(f"{name}: {took:.2f} s, and {alone:.2f} s by itself")
+    return took <= alone + 1
+
+
+def changes_dont_wait(tab):
+    changes = {
+        "an Example": lambda: pick_sunrise(tab),
+        "a surprise": lambda: tab.click("Surprise me"),
+        "Undo": lambda: [tab.click("Undo") for _ in range(2)],
+        "a key on a dial": lambda: tab.set_dial("Reach", 99),
+        "another tab": lambda: tab.run("""
+            document.body.appendChild(document.createElement('iframe'))
+                .contentWindow.localStorage.design = '{}'"""),
+    }
+    for name, change in changes.items():
+        tab.start_on(VEILED)
+        tab.set_dial("Reach", 98)
+        tab.wait()
+        tab.set_dial("Reach", 10)
+        expect_to_be_stuck(tab)
+        change()
+        yield came_in_time(tab, name)
+
+
+def letting_go_doesnt_wait(tab):
+    for name, back in [("a drag", 178), ("a drag that ends where it began", 180)]:
+        tab.start_on(VEILED)
+        tab.grab("Reach")
+        tab.mouse("mouseMoved", by=-4)
+        tab.wait()
+        tab.mouse("mouseMoved", by=-176)
+        expect_to_be_stuck(tab)
+        tab.mouse("mouseMoved", by=back)
+        tab.mouse("mouseReleased")
+        yield came_in_time(tab, name)
+
+
+def shows_progress(tab, name, step, pause, seconds):
+    """Two new patterns are drawn within that time, while the design goes on changing."""
+    drawn = "[...document.querySelectorAll('.pane')].map(pane => pane.getAttribute('d')).join()"
+    seen, start, steps = {tab.run(drawn)}, time.monotonic(), 0
+    while len(seen) < 3 and time.monotonic() - start < seconds:
+        steps += 1
+        step(steps)
+        time.sleep(pause)
+        seen.add(tab.run(drawn))
+    print(f"{name}: {len(seen) - 1} patterns in {time.monotonic() - start:.1f} s")
+    return len(seen) == 3
+
+
+def long_drags_show_progress(tab):
+    tab.start_on(MIDDLING)
+    tab.grab("Turn")
+    yield shows_progress(tab, "a slow drag", lambda _: tab.mouse("mouseMoved", by=1), 0.4, 60)
+    tab.mouse("mouseReleased")
+
+    tab.start_on(MIDDLING)
+    press = lambda steps: tab.set_dial("Turn", steps % 180)
+    yield shows_progress(tab, "a held key", press, 0.03, 60)
+
+    tab.start_on(VEILED)
+    tab.set_dial("Reach", 10)
+    expect_to_be_stuck(tab)
+    tab.grab("Reach")
+    move = lambda steps: tab.mouse("mouseMoved", by=180 if steps == 1 else -2)
+    yield shows_progress(tab, "a drag away from a slow design", move, 0.4, 5)
+    tab.mouse("mouseReleased")
+
+
+def rivals_dont_hold_up_the_only_core(tab):
+    tab.call("Emulation.setHardwareConcurrencyOverride", hardwareConcurrency=1)
+    tab.start_on(SLOW)
+    tab.click("Why these seams?")
+    time.sleep(0.1)
+    pick_sunrise(tab)
+    yield came_in_time(tab, "after picking a seam, on one core")
+
+
 def main():
     with opened() as tab:
         tab.start_on(dict(limits=SLOW["limits"]))
-        pick_sunrise(tab)
-        alone = tab.wait()
-        tab.start_on(dict(limits=SLOW["limits"]))
         tab.open_link(SLOW)
-        time.sleep(1)
-        assert tab.run(BUSY), "the slow design isn't slow"
+        expect_to_be_stuck(tab)
         pick_sunrise(tab)
-        took = tab.wait()
-        print(f"Sunrise took {took:.2f} s, and {alone:.2f} s by itself")
-        assert took <= alone + 1
+        results = [came_in_time(tab, "Sunrise after a link")]
+        results += changes_dont_wait(tab)
+        results += letting_go_doesnt_wait(tab)
+        results += long_drags_show_progress(tab)
+        results += rivals_dont_hold_up_the_only_core(tab)
+        assert all(results), f"{results.count(False)} of {len(results)} took too long"
 
 
 if __name__ == "__main__":
