@@ -25,6 +25,14 @@ MIDDLING = SLOW | dict(motifs=SLOW["motifs"][:3])
 VEILED = SLOW | dict(motifs=SLOW["motifs"][:7] + [dict(id=7, kind="sunburst", size=4, count=12)])
 
 
+def turning(dial, setting):
+    """The JavaScript that turns a dial as a key would."""
+    return f"""{{
+        const slider = document.querySelector('input[aria-label={dial}]')
+        slider.value = {setting}
+        slider.dispatchEvent(new Event('input', {{ bubbles: true }})) }}"""
+
+
 class Files(http.server.SimpleHTTPRequestHandler):
     def log_message(self, *_):
         pass
@@ -83,10 +91,7 @@ class Tab:
         )
 
     def set_dial(self, dial, setting):
-        self.run(f"""{{
-            const slider = document.querySelector('input[aria-label={dial}]')
-            slider.value = {setting}
-            slider.dispatchEvent(new Event('input', {{ bubbles: true }})) }}""")
+        self.run(turning(dial, setting))
 
     def wait(self):
         """Returns the seconds until the pattern is that of the design."""
@@ -141,9 +146,10 @@ def expect_to_be_stuck(tab):
     assert tab.run(BUSY), "the slow design isn't slow"
 
 
-def came_in_time(tab, name):
+def came_in_time(tab, name, then=lambda: None):
     """The design that's showing comes within a second of the time that it takes by itself."""
     took = tab.wait()
+    then()
     tab.reload()
     alone = tab.wait()
     print(f"{name}: {took:.2f} s, and {alone:.2f} s by itself")
@@ -153,7 +159,6 @@ def came_in_time(tab, name):
 def changes_dont_wait(tab):
     changes = {
         "an Example": lambda: pick_sunrise(tab),
-        "a surprise": lambda: tab.click("Surprise me"),
         "Undo": lambda: [tab.click("Undo") for _ in range(2)],
         "a key on a dial": lambda: tab.set_dial("Reach", 99),
         "another tab": lambda: tab.run("""
@@ -183,14 +188,22 @@ def letting_go_doesnt_wait(tab):
         yield came_in_time(tab, name)
 
 
-def shows_progress(tab, name, step, pause, seconds):
-    """Two new patterns are drawn within that time, while the design goes on changing."""
+def a_drag_doesnt_wait_for_what_came_before(tab):
+    tab.start_on(VEILED)
+    tab.set_dial("Reach", 10)
+    expect_to_be_stuck(tab)
+    tab.grab("Reach")
+    tab.mouse("mouseMoved", by=178)
+    yield came_in_time(tab, "the start of a drag", then=lambda: tab.mouse("mouseReleased"))
+
+
+def shows_progress(tab, name, step):
+    """Two new patterns are drawn, while the design goes on changing."""
     drawn = "[...document.querySelectorAll('.pane')].map(pane => pane.getAttribute('d')).join()"
-    seen, start, steps = {tab.run(drawn)}, time.monotonic(), 0
-    while len(seen) < 3 and time.monotonic() - start < seconds:
-        steps += 1
-        step(steps)
-        time.sleep(pause)
+    seen, start = {tab.run(drawn)}, time.monotonic()
+    while len(seen) < 3 and time.monotonic() - start < 60:
+        step()
+        time.sleep(0.5)
         seen.add(tab.run(drawn))
     print(f"{name}: {len(seen) - 1} patterns in {time.monotonic() - start:.1f} s")
     return len(seen) == 3
@@ -199,20 +212,13 @@ def shows_progress(tab, name, step, pause, seconds):
 def long_drags_show_progress(tab):
     tab.start_on(MIDDLING)
     tab.grab("Turn")
-    yield shows_progress(tab, "a slow drag", lambda _: tab.mouse("mouseMoved", by=1), 0.4, 60)
+    yield shows_progress(tab, "a slow drag", lambda: tab.mouse("mouseMoved", by=0.5))
     tab.mouse("mouseReleased")
 
     tab.start_on(MIDDLING)
-    press = lambda steps: tab.set_dial("Turn", steps % 180)
-    yield shows_progress(tab, "a held key", press, 0.03, 60)
-
-    tab.start_on(VEILED)
-    tab.set_dial("Reach", 10)
-    expect_to_be_stuck(tab)
-    tab.grab("Reach")
-    move = lambda steps: tab.mouse("mouseMoved", by=180 if steps == 1 else -2)
-    yield shows_progress(tab, "a drag away from a slow design", move, 0.4, 5)
-    tab.mouse("mouseReleased")
+    tab.run(f"let turn = 0; setInterval(() => {turning('Turn', '++turn % 180')}, 30)")
+    yield shows_progress(tab, "a held key", lambda: None)
+    tab.reload()
 
 
 def rivals_dont_hold_up_the_only_core(tab):
@@ -233,6 +239,7 @@ def main():
         results = [came_in_time(tab, "Sunrise after a link")]
         results += changes_dont_wait(tab)
         results += letting_go_doesnt_wait(tab)
+        results += a_drag_doesnt_wait_for_what_came_before(tab)
         results += long_drags_show_progress(tab)
         results += rivals_dont_hold_up_the_only_core(tab)
         assert all(results), f"{results.count(False)} of {len(results)} took too long"

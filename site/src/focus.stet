@@ -49,9 +49,11 @@ pub live mend: Mend? = if @part is some(:seam(number)) {
 pub var rivals: Rivals? = none
 
 task find_rivals {
-  restart on @mend
+  restart on @mend, studio.is_current
 
+  // A new pattern comes first, and there may be only one worker.
   @rivals = none
+  if not studio.is_current { return }
   chosen = @mend else return
   @rivals = await worker.run(() => layout.rivals_of(chosen)) else layout.rivals_of(chosen)
 }

@@ -14,6 +14,9 @@ import ./keeping
 
 const max_steps = 200
 
+// This is longer than a held key takes to repeat.
+const settling_time = 200ms
+
 live saved = storage.slot("design", Example.morning.design(), on.outside_change: forget_history())
 var visited: Design? = none
 live desk = Desk { own: @saved.value, visited: @visited }
@@ -31,12 +34,27 @@ pub live can_redo = @history.can_redo() and @design == @desk.shown()
 pub var pattern: Pattern? = none
 pub live is_current = @pattern is some(pattern) and pattern.design == @design
 
-// Each pattern is finished before the next is begun, so that a long drag still shows progress.
 task make_patterns {
   loop {
     await until not @is_current
     wanted = @design
-    @pattern = await worker.run(() => Pattern(wanted)) else Pattern(wanted)
+    await race(() => await make_pattern(wanted), () => await move_on_from(wanted))
+  }
+}
+
+fn make_pattern(wanted: Design) {
+  @pattern = await worker.run(() => Pattern(wanted)) else Pattern(wanted)
+}
+
+// Returns once a design's pattern is no longer worth finishing. One that's begun in a drag is safe
+// until that ends, and so is one that a held key has passed by, so that both still show progress.
+fn move_on_from(wanted: Design) {
+  await until @draft is none
+  loop {
+    await until @design != wanted
+    latest = @design
+    await sleep(settling_time)
+    if @design == latest or @draft is not none { return }
   }
 }
 
