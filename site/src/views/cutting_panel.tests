@@ -190,3 +190,37 @@ test "a seam whose line crosses another says why, and has no rivals of its own" 
     == "Its line crosses an earlier seam to get at a fault, so it was chosen along with that seam."
   expect tab.count(css(".rival")) == 0
 }
+
+fn turn_all(tab: BrowserTab, settings: [(Str, Int)]) {
+  for (dial, setting) in settings { tab.type(dial, "{setting}") }
+  wait(1s)
+}
+
+test "a thin ring of ground is shared among the rays, and is drawn and counted once" {
+  set_time_limit(120s)
+  tab = opened_on_small_sun()
+  tab.click("Pattern")
+  for _ in 0..2 {
+    for reach in 49..=52 {
+      turn(tab, "Reach", reach)
+      expect summary(tab) == "All 25 pieces pass"
+      expect tab.texts(css(".totals dd")) == ["0", "1", "0.00 m", "5.11 m"]
+      expect tab.count(css(".cartoon .sliver")) == 1 and tab.count(css(".seam")) == 0
+    }
+
+    // This ring is wide enough to cut.
+    turn(tab, "Reach", 48)
+    expect summary(tab) == "All 31 pieces pass" and tab.texts(css(".totals dd"))[..2] == ["6", "0"]
+    tab.click("Crosscut if no line can be carried on")
+  }
+}
+
+test "so is a crescent, a ring round five rays, and one with no border" {
+  tab = opened_on_small_sun()
+  turn_all(tab, [("Across", 51), ("Reach", 51)])
+  expect summary(tab) == "All 25 pieces pass" and tab.texts(css(".totals dd"))[0] == "0"
+  turn_all(tab, [("Across", 50), ("Reach", 50), ("Rays", 5)])
+  expect summary(tab) == "All 23 pieces pass" and tab.texts(css(".totals dd"))[0] == "5"
+  turn_all(tab, [("Rays", 12), ("Border", 10), ("Reach", 61)])
+  expect summary(tab) == "All 13 pieces pass" and tab.texts(css(".totals dd"))[3] == "3.86 m"
+}
