@@ -1,7 +1,7 @@
 import ../design/design { Design }
 import ../design/frame { Frame }
 import ../design/glass { Glass }
-import ../design/motif { Motif }
+import ../design/motif { Curl, Motif, Turn }
 import ../geometry/arc { line }
 import ../geometry/samples { ring }
 import ../geometry/shape { edges_of }
@@ -59,4 +59,31 @@ test "a small piece is absorbed if it has a notch that no seam fits" {
   ])
   expect inspect(found[1].shape(), Limits {}).faults.map(fault => fault.flaw) == [:notch]
   expect absorb(found, Limits {}).kept.map(kept => kept.inspection.outline.area()) == [5000.0]
+}
+
+type Rays = Int where 3 <= it <= 24
+type Nudge = Int where 49 <= it <= 51
+
+test "a sun that only just falls short of the rim is as easy to cut as one that reaches it" (
+  count: Rays,
+  turn: Turn,
+  across: Nudge,
+  curl: Curl,
+  has_border: Bool,
+  is_further: Bool,
+  limits: Limits,
+) {
+  set_time_limit(300s)
+
+  // The rays end about 2 or 4 mm short. A nudge moves the sun 4.5 mm, which leaves a crescent.
+  frame = Frame { border: if has_border { 25 } else { 0 } }
+  reach = (if has_border { 38 } else { 49 }) - Int(is_further)
+  sun = Motif { kind: :sunburst, size: 25, count, turn, across, reach, curl: curl / 4 }
+  short = absorb(regions.of(Design { frame, motifs: [sun] }), limits).kept
+  long = absorb(regions.of(Design { frame, motifs: [Motif { ..sun, reach: 52 }] }), limits).kept
+  expect short.map(kept => kept.region.glass) == long.map(kept => kept.region.glass)
+  for i, kept in short {
+    expect kept.inspection.faults.size == long[i].inspection.faults.size
+    expect kept.region.shape().area().is_near(long[i].region.shape().area(), 30.0)
+  }
 }
