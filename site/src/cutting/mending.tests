@@ -6,7 +6,7 @@ import ../design/limits { Skill }
 import ../design/motif { Motif, Turn }
 import ../design/surprise
 import ../geometry/middle
-import ../geometry/shape { edge_of }
+import ../geometry/shape { Shape, edge_of }
 import ./inspection { inspect }
 import ./regions
 import ./pattern { Pattern }
@@ -159,21 +159,37 @@ test "a piece isn't flagged if a line can cure it by changing its bend at a cros
 }
 
 // The pieces that are just to the right and to the left of a seam, at places all along it.
-fn sides_of(seam: Seam, pattern: Pattern) -> List<(Int?, Int?)> {
+fn sides_of(seam: Seam, outlines: [Shape]) -> List<(Int?, Int?)> {
   steps = List.filled_by(seam.cut.path.size - 1, i => edge_of(seam.cut.path, i))
   steps.filter(step => step.length() > 0.5).flat_map(step => [0.1, 0.5, 0.9].map(share => {
     (place, aside) = (step.point_at(share), step.span().unit().right() * 0.04)
     (
-      pattern.pieces.find_where(piece => piece.outline.has(place + aside)),
-      pattern.pieces.find_where(piece => piece.outline.has(place - aside)),
+      outlines.find_where(outline => outline.has(place + aside)),
+      outlines.find_where(outline => outline.has(place - aside)),
     )
   }))
 }
 
-fn expect_seams_to_part(pattern: Pattern) {
-  for added in pattern.mends {
-    for (right, left) in sides_of(added.seam(), pattern) { expect right != left }
+fn expect_to_part(mends: [Mend], outlines: [Shape]) {
+  for added in mends {
+    for (right, left) in sides_of(added.seam(), outlines) { expect right != left }
   }
+}
+
+fn expect_seams_to_part(pattern: Pattern) {
+  expect_to_part(pattern.mends, pattern.pieces.map(piece => piece.outline))
+}
+
+// A thin ring is only left on one ray if sharing it is no better, so this puts it there by hand.
+fn mended_with_ring_on_one_ray(design: Design) -> Outcome {
+  found = regions.of(design)
+  edges = found[0].edges() + found[1].edges()
+  keys = Set.of(edges.map(edge => edge.key()))
+  ringed =
+    regions.enclosed_by(edges.filter(edge => not keys.has(edge.reverse_key())), found[1].glass)
+  outcome = mend(slivers.absorb(ringed + found[2..], design.limits).kept, design.limits)
+  expect_to_part(outcome.mends, outcome.panes.map(pane => pane.inspection.outline))
+  outcome
 }
 
 test "the ground round a flower is parted, though that cures none of it" {
@@ -191,16 +207,16 @@ test "a ring that can't be parted stays whole, and is flagged as a hole" {
 }
 
 test "a ring that's thinner than the lead isn't passed for having a slit in it" {
-  // The rays end 0.8 mm short of the rim, and one of them absorbs that ring of ground.
-  pattern = Pattern(Design {
+  // The rays end 0.8 mm short of the rim.
+  design = Design {
     frame: Frame { width: 250, border: 0 },
     motifs: [Motif { kind: :sunburst, size: 40, count: 8, turn: 1, reach: 25 }],
     limits: Limits { lead: :wide, allows_crosscuts: each(false, true) },
-  })
+  }
 
-  expect_seams_to_part(pattern)
-  holes = pattern.pieces.count(piece => piece.flaws().has(:hole))
-  expect holes == (if pattern.design.limits.allows_crosscuts { 0 } else { 1 })
+  holes = mended_with_ring_on_one_ray(design).panes.count(pane => pane.inspection.has(:hole))
+  expect holes == (if design.limits.allows_crosscuts { 0 } else { 1 })
+  expect Pattern(design).flagged().is_empty()
 }
 
 type Small = Int where 4 <= it <= 18
@@ -235,11 +251,9 @@ test "so does every seam in a ring that's hardly there" (
 ) {
   set_time_limit(900s)
   sun = Motif { ..small_sun, size: 43, reach: 13, count, turn }
-  expect_seams_to_part(Pattern(Design {
-    frame: Frame { width, border: 15 },
-    motifs: [sun],
-    limits,
-  }))
+  design = Design { frame: Frame { width, border: 15 }, motifs: [sun], limits }
+  expect_seams_to_part(Pattern(design))
+  _ = mended_with_ring_on_one_ray(design)
 }
 
 test "a crowded design's seams part its pieces too, and add up to what they say" {

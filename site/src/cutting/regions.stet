@@ -8,7 +8,7 @@ import ../geometry/shape { Ring, Shape, area_of, encloses, simplified }
 
 // One connected area of one patch. Its rim is its first ring. Two regions that touch have the very
 // same edges there, in opposite directions.
-pub data Region { rings: List<List<Edge>>, glass: Glass }
+pub data Region { rings: List<List<Edge>>, glass: Glass, is_border: Bool = false }
 
 pub fn Region.edges(self) -> List<Edge> { @rings.flatten() }
 
@@ -31,7 +31,7 @@ pub fn of(design: Design) -> List<Region> {
 
   var regions = List<Region>()
   for i, edges in stack.showing_edges(outlines.flatten()) {
-    regions.append(enclosed_by(edges, patches[i].glass))
+    regions.append(enclosed_by(edges, patches[i].glass, is_border: i >= stack.first_tile))
   }
 
   regions
@@ -71,10 +71,10 @@ fn Stack.showing_edges(self, edges: [Edge]) -> List<List<Edge>> {
 }
 
 // Sorts the edges round some glass into separate regions, and gives each hole to the one it's in.
-pub fn enclosed_by(edges: [Edge], glass: Glass) -> List<Region> {
+pub fn enclosed_by(edges: [Edge], glass: Glass, is_border: Bool = false) -> List<Region> {
   rings = mesh.rings_of(edges)
   rims = rings.filter(ring => area(ring) > 0.0).sorted_by(ring => area(ring))
-  var regions = rims.map(rim => Region { rings: [rim], glass })
+  var regions = rims.map(rim => Region { rings: [rim], glass, is_border })
   for hole in rings.filter(ring => area(ring) < 0.0) {
     owner = rims.find_where(rim => encloses(corners_of(rim), hole[0].just_right()))
       else panic("a hole is outside every rim")

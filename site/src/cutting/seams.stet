@@ -36,7 +36,7 @@ pub fn ends_on(outline: Shape, ends: [Course]) -> List<Course> {
   ends.filter(end => bounds.has(end.from) and outline.clearance(end.from) < 1.0)
 }
 
-fn beyond(edge: Edge) -> Course {
+pub fn beyond(edge: Edge) -> Course {
   Course { from: edge.to, heading: edge.arc.heading_at(edge.to), bend: edge.arc.bend() }
 }
 

@@ -5,6 +5,7 @@ import ../geometry/mesh { Edge }
 import ../geometry/shape { Shape }
 import ./cures
 import ./inspection { Inspection, inspect }
+import ./parting { Parting }
 import ./regions { Region, enclosed_by }
 import ./seams
 import ./splits { Problem }
@@ -34,7 +35,7 @@ pub fn absorb(regions: [Region], limits: Limits) -> Outcome {
       if not board.is_sliver(sliver) { continue }
       outline = copy sliver.inspection.outline
       grown = board.give_away(index) else continue
-      waiting.push(grown)
+      waiting.append(grown)
       is_settled = false
       if outline.area() >= least_visible_area { slivers.push(outline) }
     }
@@ -64,57 +65,146 @@ fn check(region: Region, limits: Limits) -> Checked {
 // A region is none once it has been absorbed. `owners` says which region is on each edge's right.
 type Board { regions: List<Checked?>, owners: Map<(Int, Int), Int>, limits: Limits }
 
-// One way to be rid of a sliver.
+// What a neighbor would be like with a sliver, or with a share of one.
 type Merger { neighbor: Int, merged: Checked, new_faults: Int, shared_length: F64 }
 
-fn Board.new(regions: [Region], limits: Limits) -> Board {
-  var owners = Map<(Int, Int), Int>()
-  for i, region in regions {
-    for edge in region.edges() { owners[edge.key()] = i }
-  }
+// One way to share a sliver out. `neighbors` has all of them, as they'd be afterward.
+type Sharing { neighbors: Map<Int, Checked>, mergers: List<Merger> = [] }
 
-  Board { regions: regions.map(region => some(check(region, limits))), owners, limits }
+fn Board.new(regions: [Region], limits: Limits) -> Board {
+  var board = Board { regions: List.filled(regions.size, none), owners: Map(), limits }
+  for i, region in regions { board.put(i, check(region, limits)) }
+  board
+}
+
+fn Board.put(edit self, index: Int, take checked: Checked) {
+  for edge in checked.region.edges() { @owners[edge.key()] = index }
+  @regions[index] = checked
 }
 
 fn Board.at(self, index: Int) -> read Checked {
   @regions[index] else panic("an absorbed region still owns an edge")
 }
 
-// Gives a sliver to the neighbor that it harms least, or else the one that it touches most. Returns
-// that neighbor, or none if the sliver is the whole window.
-fn Board.give_away(edit self, sliver: Int) -> Int? {
-  edges = @at(sliver).region.edges()
+// Gives a sliver to the neighbor that it harms least, or else the one that it touches most, unless
+// sharing it would leave fewer faults. Returns those that grew, or none if it's the whole window.
+fn Board.give_away(edit self, index: Int) -> List<Int>? {
+  sliver = copy @at(index).region
   var mergers = List<Merger>()
-  for neighbor, shared_length in @neighbors(edges) {
-    merged = check(union(@at(sliver).region, @at(neighbor).region), @limits)
-    new_faults = merged.inspection.faults.size - @at(neighbor).inspection.faults.size
-    mergers.push(Merger { neighbor, merged, new_faults, shared_length })
+  for neighbor, shared_length in neighbors(sliver.edges(), @owners) {
+    piece = @at(neighbor)
+    larger = if sliver.shape().area() > piece.region.shape().area() { sliver } else { piece.region }
+    mergers.push(@merger(neighbor, piece, union(sliver, piece.region, like: larger), shared_length))
   }
 
-  best = try mergers.min_by(merger => (merger.new_faults, -merger.shared_length))
-  for edge in edges { @owners[edge.key()] = best.neighbor }
-  @regions[best.neighbor] = best.merged
-  @regions[sliver] = none
-  best.neighbor
+  whole = try mergers.min_by(merger => (merger.new_faults, -merger.shared_length))
+  sharings = @sides(sliver).filter_map(lines => @share_out(sliver, lines))
+  @regions[index] = none
+  if sharings.min_by(sharing => rank(sharing.mergers)) is some(best)
+      and best.mergers.sum(merger => merger.new_faults) < whole.new_faults {
+    for neighbor, checked in best.neighbors { @put(neighbor, checked) }
+    return best.mergers.map(merger => merger.neighbor)
+  }
+
+  @put(whole.neighbor, whole.merged)
+  [whole.neighbor]
+}
+
+fn Board.merger(self, neighbor: Int, before: Checked, after: Region, shared_length: F64) -> Merger {
+  merged = check(after, @limits)
+  new_faults = merged.inspection.faults.size - before.inspection.faults.size
+  Merger { neighbor, merged, new_faults, shared_length }
+}
+
+// Of two sides, or of two pieces beside a share. Fewer faults come first, then keeping it from the
+// border, and then the longer edge.
+fn rank(mergers: [Merger]) -> (Int, F64, F64) {
+  (
+    mergers.sum(merger => merger.new_faults),
+    mergers.filter(merger => merger.merged.region.is_border).sum(merger => merger.shared_length),
+    -mergers.sum(merger => merger.shared_length),
+  )
+}
+
+// The lines that end on each side of a sliver. A side runs on from one neighbor to the next, as
+// long as the line between them is heading across the sliver.
+fn Board.sides(self, sliver: Region) -> List<List<Edge>> {
+  sliver.rings.flat_map(ring => {
+    var sides: List<List<Edge>> = [[]]
+    for i, edge in ring {
+      before = ring[(i + ring.size - 1) % ring.size]
+      if @owners.get(before.reverse_key()) == @owners.get(edge.reverse_key()) { continue }
+      if @line_between(sliver, before, edge) is some(line) {
+        sides[sides.size - 1].push(line)
+      } else {
+        sides.push([])
+      }
+    }
+
+    // The ring may have started partway along a side.
+    if sides.size > 1 {
+      rest = sides.remove(0)
+      sides[sides.size - 1].append(rest)
+    }
+
+    sides.filter(lines => not lines.is_empty())
+  })
+}
+
+// The last step of the line between the neighbors across two edges, if it's heading over the
+// sliver.
+fn Board.line_between(self, sliver: Region, before: Edge, after: Edge) -> Edge? {
+  (first, second) = (try @owners.get(before.reverse_key()), try @owners.get(after.reverse_key()))
+  edges = @at(first).region.edges() + @at(second).region.edges().map(edge => edge.reversed())
+  edges.first_where(line => line.to == after.from and parting.leads_across(sliver, line))
+}
+
+// Parts a sliver by these lines, and gives each share to the best of the pieces beside it. It's
+// none if they don't part it, or if they leave a share that's beside no piece.
+fn Board.share_out(self, sliver: Region, lines: [Edge]) -> Sharing? {
+  indexes = neighbors(sliver.edges(), @owners).keys()
+  parted = Parting(sliver, indexes.map(index => @at(index).region), lines)
+  if parted.shares.size < 2 { return none }
+  var sharing = Sharing { neighbors: Map() }, owners = Map<(Int, Int), Int>()
+  for i, region in parted.neighbors {
+    for edge in region.edges() { owners[edge.key()] = indexes[i] }
+    sharing.neighbors[indexes[i]] = Checked { region, inspection: @at(indexes[i]).inspection }
+  }
+
+  for share in parted.shares {
+    mergers = neighbors(share.edges(), owners).map((neighbor, shared_length) => {
+      piece =
+        sharing.neighbors.get(neighbor) else panic("a share has a neighbor that its sliver hasn't")
+      @merger(neighbor, piece, union(share, piece.region, like: piece.region), shared_length)
+    })
+
+    best = try mergers.min_by(merger => rank([merger]))
+    sharing.neighbors[best.neighbor] = best.merged
+    sharing.mergers.push(best)
+  }
+
+  sharing
 }
 
 // The regions across these edges, with the length that each one shares.
-fn Board.neighbors(self, edges: [Edge]) -> Map<Int, F64> {
+fn neighbors(edges: [Edge], owners: Map<(Int, Int), Int>) -> Map<Int, F64> {
   var lengths = Map<Int, F64>()
   for edge in edges {
-    neighbor = @owners.get(edge.reverse_key()) else continue
+    neighbor = owners.get(edge.reverse_key()) else continue
     lengths.get_or_insert(neighbor, 0.0) += edge.segment().length()
   }
 
   lengths
 }
 
-// The edges that the two share vanish, and the larger one's glass is used for both.
-fn union(a: Region, b: Region) -> Region {
+// The edges that the two share vanish, and the glass of one is used for both.
+fn union(a: Region, b: Region, like: Region) -> Region {
   edges = a.edges() + b.edges()
   keys = Set.of(edges.map(edge => edge.key()))
-  glass = if a.shape().area() > b.shape().area() { a.glass } else { b.glass }
-  [merged] = enclosed_by(edges.filter(edge => not keys.has(edge.reverse_key())), glass)
-    else panic("two neighbors didn't make one region")
+  [merged] = enclosed_by(
+    edges.filter(edge => not keys.has(edge.reverse_key())),
+    like.glass,
+    like.is_border,
+  ) else panic("two neighbors didn't make one region")
   merged
 }

@@ -36,7 +36,7 @@ pub fn of(outlines: [List<Arc>]) -> List<List<Edge>> {
   steps.map(edges => edges.flat_map(edge => broken_at(stops, edge)))
 }
 
-fn snapped(point: Point) -> Point {
+pub fn snapped(point: Point) -> Point {
   cells = (point - cell_shift) / cell
   at(cells.x.round(), cells.y.round()) * cell
 }
@@ -78,7 +78,8 @@ fn broken_at(stops: [Point], edge: Edge) -> List<Edge> {
 }
 
 // Joins the edges round some area into closed rings. Where the area touches itself at a point,
-// taking the sharpest right turn keeps its two parts apart.
+// taking the sharpest right turn keeps its two parts apart. An edge with the area on both its sides
+// is there twice, and a ring doesn't turn straight back along it.
 pub fn rings_of(edges: [Edge]) -> List<List<Edge>> {
   var leaving = Map<Int, List<Int>>()
   for i, edge in edges { leaving.get_or_insert(key_of(edge.from), []).push(i) }
@@ -91,8 +92,9 @@ pub fn rings_of(edges: [Edge]) -> List<List<Edge>> {
       edge = edges[index]
       ring.push(edge)
       choices = leaving.get(key_of(edge.to)) else panic("an outline has a gap")
-      index = choices.max_by(i => (edge.to - edge.from).turn_to(edges[i].to - edges[i].from))
-        else panic("a point was listed with no edge")
+      index = choices.max_by(
+        i => (edges[i].to != edge.from, (edge.to - edge.from).turn_to(edges[i].to - edges[i].from))
+      ) else panic("a point was listed with no edge")
     }
 
     if not ring.is_empty() { rings.push(ring) }
