@@ -1,7 +1,9 @@
 import test_tabs { BrowserTab, css, wait }
 import ../cutting/pattern { Pattern }
 import ../design/design { Design }
+import ../design/frame { Frame }
 import ../design/link
+import ../design/motif { Motif }
 import ../design/surprise
 import ../steps { clear_motifs, opened, opened_on_star, summary, turn }
 
@@ -223,4 +225,61 @@ test "so is a crescent, a ring round five rays, and one with no border" {
   expect summary(tab) == "All 23 pieces pass" and tab.texts(css(".totals dd"))[0] == "5"
   turn_all(tab, [("Rays", 12), ("Border", 10), ("Reach", 61)])
   expect summary(tab) == "All 13 pieces pass" and tab.texts(css(".totals dd"))[3] == "3.86 m"
+}
+
+// The lead that a seam's closeup gives for it and for its shortest rival, with the seams that
+// follow.
+fn leads_shown(tab: BrowserTab) -> (Int, Int?) {
+  [_, own, rivals, ..] = tab.texts(css(".closeup p")) else panic("there should be three lines")
+  taking = if rivals.contains("would have worked, shown dashed") {
+    rivals.cut_text("taking").1
+  } else {
+    none
+  }
+
+  (
+    own.words().list().filter_map(word => word.to_int()).last() else panic("it gives no lead"),
+    (taking else "").words().list().filter_map(word => word.to_int()).first(),
+  )
+}
+
+test "a flower's seams take the shorter ways that the page can show" {
+  set_time_limit(600s)
+  flower = Motif { kind: :flower, heart: 25 }
+  (skill, frame, motif, most_lead) = each(
+    (
+      "Expert",
+      Frame { outline: :panel, width: 400, border: 0 },
+      Motif { ..flower, down: 60, count: 11, point: 40, fullness: 100 },
+      0.96,
+    ),
+    (
+      "Beginner",
+      Frame { width: 400 },
+      Motif { ..flower, count: 12, point: 30, fullness: 70 },
+      1.49,
+    ),
+  )
+
+  tab = opened()
+  tab.click(skill)
+  tab.visit("/#{link.encode(Design { frame, motifs: [motif] })}")
+  wait(1s)
+  expect summary(tab).ends_with("pieces pass")
+  [seams, _, lead, _] = tab.texts(css(".totals dd")) else panic("there should be four totals")
+  expect lead.cut(' ').0.to_float() is some(meters) and meters <= most_lead
+  tab.click("Why these seams?")
+  var compared = 0
+  for _ in 0..(seams.to_int() else 0) {
+    wait(1s)
+    expect tab.screen().contains("it may have missed a better way")
+    if leads_shown(tab) is (own, some(rival)) {
+      expect own <= rival
+      compared += 1
+    }
+
+    tab.click("Next seam")
+  }
+
+  expect compared >= 3
 }
