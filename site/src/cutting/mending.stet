@@ -39,6 +39,11 @@ pub fn has_crosscut(mends: [Mend]) -> Bool { mends.any(added => added.seam().sty
 pub data Rivals { splits: List<Split>, are_too_many: Bool = false }
 
 pub fn Mend.rivals(self) -> Rivals {
+  // She's never told that a seam with less lead would have worked.
+  claim if @is_well_chosen() and not result.are_too_many {
+    every rival in result.splits { rival.lead >= @split.lead }
+  }
+
   if @role == :help { return Rivals { splits: @problem.rivals_of(@split) } }
   if @role == :crossing { return Rivals { splits: [] } }
   firsts = cures.first_steps(@problem.piece, @problem.ends, @problem.limits)

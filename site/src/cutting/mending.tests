@@ -1,6 +1,7 @@
+import random
 import ../design/design { Design }
 import ../design/drawn
-import ../design/frame { Frame }
+import ../design/frame { Frame, Outline }
 import ../design/gallery { Example }
 import ../design/limits { Skill }
 import ../design/motif { Motif, Turn }
@@ -119,6 +120,8 @@ test "a search that's cut short does no worse than one helpful seam after anothe
 fn expect_honest_figures(design: Design) {
   mends = Pattern(design).mends
   for i, added in mends {
+    rivals = added.rivals()
+    expect rivals.are_too_many or rivals.splits.all(rival => rival.lead >= added.split.lead)
     if added.role != :cure { continue }
     outline = added.problem.piece.outline
     inside = mends[i..]
@@ -126,10 +129,43 @@ fn expect_honest_figures(design: Design) {
       .filter(seam => { outline.has(seam.cut.path[0].halfway_to(seam.cut.path[1])) })
 
     expect inside.sum(seam => seam.lead) == added.split.lead
-    rivals = added.rivals()
-    if added.is_cut_short or rivals.are_too_many { continue }
-    expect rivals.splits.all(rival => rival.lead >= added.split.lead)
+
+    // Nor is a shorter way known, and just left off the list.
+    firsts = cures.first_steps(added.problem.piece, added.problem.ends, design.limits)
+    expect (firsts else []).all(first => first.lead >= added.split.lead)
   }
+}
+
+// Its lines cross in so many ways that the search is often cut short.
+fn flower_on_plain_ground(seed: Int) -> Design {
+  var rng = random.new(seed)
+  flower = Motif {
+    ..lone_flower,
+    down: rng.between(40, 60),
+    count: rng.between(5, 12),
+    point: rng.between(10, 80),
+    fullness: rng.between(50, 100),
+  }
+
+  Design { ..drawn.from_seed(seed), motifs: [flower] }
+}
+
+test "round any flower, no seam is beaten by a rival" {
+  set_time_limit(600s)
+  expect_honest_figures(flower_on_plain_ground(each(0..24)))
+}
+
+test "nor where the search finished, but had missed a shorter cure" {
+  set_time_limit(300s)
+  (outline, width, skill, size, count, point, fullness) = each(
+    (Outline.octagon, 480, Skill.expert, 26, 14, 20, 54),
+    (Outline.round, 490, Skill.practiced, 28, 14, 10, 53),
+  )
+  expect_honest_figures(Design {
+    frame: Frame { outline, width, border: 0 },
+    motifs: [Motif { ..lone_flower, size, count, point, fullness }],
+    limits: Limits { skill, lead: :foil, allows_crosscuts: false },
+  })
 }
 
 test "a curve that's over its limit by a rounding error doesn't get a seam of its own" {
