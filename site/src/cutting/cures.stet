@@ -14,6 +14,13 @@ import ./survey { Opening }
 // The search of one piece stops once it has tried this many seams.
 pub const max_trials = 300
 
+// So does the search for a seam's rivals, after this many.
+pub const max_rival_trials = 3 * max_trials
+
+// A search that finished is seldom beaten, so its cure is only tried against rivals that are as
+// quick to find as this. Trying them all would make some patterns ten times slower.
+const max_quick_trials = 100
+
 // More lead than any cure takes.
 const endless = 1_000_000_000
 
@@ -62,11 +69,22 @@ spec fn tally(parts: [Inspection], name: Name) -> Int {
 pub spec fn lead_in(steps: [Step]) -> Int { steps.sum(step => step.seam.lead) }
 
 // The seams in the order that they're made, and the pieces that they leave. Nothing cures a thin
-// tip, so a part may still have one that the piece had.
-pub type Cure { pub readonly steps: List<Step>, pub readonly parts: List<Inspection> }
+// tip, so a part may still have one that the piece had. The first `start_size` steps leave the
+// parts that `left` names, and the rest is made up of `sequels`, which each cure one of those.
+pub type Cure {
+  pub readonly steps: List<Step>,
+  pub readonly parts: List<Inspection>,
+  start_size: Size,
+  sequels: List<Frozen<Cure>>,
+  left: ProofOnly<List<Name>>,
+}
   claim every part in @parts { not part.needs_seam() }
   claim every part in @parts { not part.outline.has_slit() }
   claim @steps.is_empty() or @steps[0].lead == lead_in(@steps)
+  claim @steps.is_empty() or @is_of(@steps[0].piece.outline)
+  claim @start_size <= @steps.size and @sequels.size == @left.size
+  claim every i, sequel in @sequels { sequel.accounts_for(@left[i]) }
+  claim @steps.is_empty() or leaves(@steps[..@start_size], @left)
 
 pub fn Cure.lead(self) -> Size {
   claim result == lead_in(@steps)
@@ -83,11 +101,29 @@ spec fn Cure.accounts_for(self, whole: Name) -> Bool {
   }
 }
 
+pub spec fn Cure.cures_the_same(self, other: Cure) -> Bool {
+  every name: Name {
+    tally(@parts, name) - gained(@steps, name)
+      == tally(other.parts, name) - gained(other.steps, name)
+  }
+}
+
+// These steps leave just these parts of the piece that they help to cure.
+spec fn leaves(steps: [Step], left: [Name]) -> Bool {
+  not steps.is_empty() and every name: Name {
+    times(left, name) == Int(name_of(steps[0].piece.outline) == name) + gained(steps, name)
+  }
+}
+
 // A piece that needs no seam is its own cure.
 pub fn Cure.as_it_is(piece: Inspection) -> Cure? {
   claim if result is some(cure) { cure.is_of(piece.outline) }
 
-  if piece.needs_seam() { none } else { Cure { steps: [], parts: [piece] } }
+  if piece.needs_seam() {
+    none
+  } else {
+    Cure { steps: [], parts: [piece], start_size: 0, sequels: [], left: proof_only([]) }
+  }
 }
 
 // A seam, and then a cure for each of the parts that it leaves.
@@ -111,13 +147,14 @@ pub fn Cure.new(piece: Inspection, seam: Seam, sequels: [Cure]) -> Cure {
 
 // `left` names the parts that the steps leave.
 fn Cure.starting(take steps: List<Step>, sequels: [Cure], left: ProofOnly<List<Name>>) -> Cure {
-  proved require sequels.size == left.size
+  proved require leaves(steps, left) and sequels.size == left.size
   proved require every i, sequel in sequels { sequel.accounts_for(left[i]) }
   claim every name: Name {
     tally(result.parts, name) - gained(result.steps, name)
       == times(left, name) - gained(old steps, name)
   }
 
+  start_size = steps.size
   var parts = List<Inspection>()
   for i, sequel in sequels {
     invariant every name: Name {
@@ -129,7 +166,7 @@ fn Cure.starting(take steps: List<Step>, sequels: [Cure], left: ProofOnly<List<N
   }
 
   steps[0].lead = steps.sum(step => step.seam.lead)
-  Cure { steps, parts }
+  Cure { steps, parts, start_size, sequels: sequels.map(sequel => Frozen.of(sequel)), left }
 }
 
 // If the search was cut short, it may have missed a cure, or a shorter one.
@@ -144,17 +181,67 @@ pub fn find(piece: Inspection, ends: [Course], limits: Limits) -> Finding {
   Finding { cure, is_cut_short: search.is_cut_short }
 }
 
-// For each seam that reaches a fault, the first step of the shortest cure that starts with it. It's
-// none if finding them all would take more than three searches' worth of trials.
-pub fn first_steps(piece: Inspection, ends: [Course], limits: Limits) -> List<Step>? {
-  var search = Search(piece, ends, limits, 3 * max_trials), firsts = List<Step>()
+// For each seam that reaches a fault, the shortest cure that starts with it. It's none if finding
+// them all would take more trials than this.
+pub fn rivals(piece: Inspection, ends: [Course], limits: Limits, trials: Int) -> List<Cure>? {
+  claim if result is some(found) {
+    every cure in found { cure.is_of(piece.outline) }
+  }
+
+  var search = Search(piece, ends, limits, trials), all = List<Cure>()
   whole = search.start_on(search.add(piece))
   for way in survey.useful_ways(piece, search.ways, limits) {
     start = search.carry_on(whole, way) else continue
-    if search.finish(start, endless) is some(cure) { firsts.push(cure.steps[0]) }
+    if search.finish(start, endless) is some(cure) { all.push(cure) }
   }
 
-  if search.is_cut_short { none } else { firsts }
+  if search.is_cut_short { none } else { all }
+}
+
+// The same finding, once each seam has given way to any rival that takes less lead.
+pub fn Finding.reviewed(self, ends: [Course], limits: Limits) -> Finding {
+  claim (result.cure is none) == (@cure is none)
+  claim if (@cure, result.cure) is (some(before), some(after)) { after.cures_the_same(before) }
+
+  trials = if @is_cut_short { max_rival_trials } else { max_quick_trials }
+  cure = @cure else return self
+  Finding { ..self, cure: cure.review(ends, limits, trials).cure }
+}
+
+// `has_too_many` is set if the rivals of one of the cure's seams couldn't all be found.
+type Review { cure: Cure, has_too_many: Bool = false }
+
+// This works back from the last seams. It stops at one with too many rivals, since those before it
+// have a larger piece to cure.
+fn Cure.review(self, ends: [Course], limits: Limits, trials: Int) -> Review {
+  claim result.cure.cures_the_same(self)
+
+  review = @review_sequels(ends, limits, trials)
+  first = @steps.first() else return review
+  if review.has_too_many { return review }
+  others = rivals(first.piece, ends, limits, trials)
+    else return Review { ..review, has_too_many: true }
+  if others.min_by(other => other.lead()) is some(best) and best.lead() < review.cure.lead() {
+    return best.review_sequels(ends, limits, trials)
+  }
+
+  review
+}
+
+fn Cure.review_sequels(self, ends: [Course], limits: Limits, trials: Int) -> Review {
+  claim result.cure.cures_the_same(self)
+
+  if @steps.is_empty() { return Review { cure: self } }
+  var sequels = List<Cure>(), has_too_many = false
+  for i, sequel in @sequels {
+    invariant sequels.size == i and every j, made in sequels { made.accounts_for(@left[j]) }
+
+    review = sequel.review(ends, limits, trials)
+    has_too_many = has_too_many or review.has_too_many
+    sequels.push(review.cure)
+  }
+
+  Review { cure: Cure.starting(@steps[..@start_size].list(), sequels, @left), has_too_many }
 }
 
 // No cure for a part takes less than `least_lead`. `cure` is its shortest, once that's known.
@@ -169,9 +256,14 @@ type Start {
   left: ProofOnly<List<Name>>,
 }
   claim @left.size == @parts.size
+  claim @steps.is_empty() or name_of(@steps[0].piece.outline) == @whole
   claim every name: Name {
     times(@left, name) == Int(@whole == name) + gained(@steps, name)
   }
+
+spec fn Start.goes_on_from(self, earlier: Start) -> Bool {
+  @whole == earlier.whole and not @steps.is_empty()
+}
 
 fn Start.lead(self) -> Int { @steps.sum(step => step.seam.lead) }
 
@@ -259,7 +351,7 @@ fn Search.cure(edit self, place: Int, under: Int) -> Cure? {
   // The search may be cut short, so the seams that help by themselves are followed up first.
   for opening in copy @parts[place].openings {
     invariant @grew_from(old self) and if best is some(found) { found.accounts_for(whole.whole) }
-    invariant every tried in starts { @has(tried.0) and tried.0.whole == whole.whole }
+    invariant every tried in starts { @has(tried.0) and tried.0.goes_on_from(whole) }
 
     if opening.least_lead >= (best?.lead() else under) { continue }
     start = @try_seam(whole, 0, opening.seam) else continue
@@ -302,7 +394,7 @@ fn Search.try_seam(edit self, start: Start, which: Int, seam: Seam) -> Start? {
   proved require seam.style == :continuation
   proved require @has(start)
   claim @grew_from(old self)
-  claim if result is some(next) { @has(next) and next.whole == start.whole }
+  claim if result is some(next) { @has(next) and next.goes_on_from(start) }
 
   if @trials_left == 0 {
     @is_cut_short = true
@@ -356,7 +448,7 @@ proof fn one_fewer(names: [Name], at: Int) {
 fn Search.carry_on(edit self, start: Start, way: Course) -> Start? {
   proved require @has(start)
   claim @grew_from(old self)
-  claim if result is some(next) { @has(next) and next.whole == start.whole }
+  claim if result is some(next) { @has(next) and next.goes_on_from(start) }
 
   for which, place in start.parts {
     found = cut.along(@parts[place].piece.outline, way) else continue
@@ -374,7 +466,7 @@ fn Search.helps(self, start: Start) -> Bool {
 
 // Cures each part by itself, if that comes to less lead than `under` in all.
 fn Search.follow_up(edit self, start: Start, under: Int) -> Cure? {
-  proved require @has(start)
+  proved require @has(start) and not start.steps.is_empty()
   claim @grew_from(old self)
   claim if result is some(found) { found.accounts_for(start.whole) }
 
@@ -394,7 +486,7 @@ fn Search.follow_up(edit self, start: Start, under: Int) -> Cure? {
 // The shortest cure with this start, if that takes less lead than `under`. A line may have to be
 // carried on to one of its seams, and then across that, to get at a fault on the other side.
 fn Search.finish(edit self, start: Start, under: Int) -> Cure? {
-  proved require @has(start)
+  proved require @has(start) and not start.steps.is_empty()
   claim @grew_from(old self)
   claim if result is some(found) { found.accounts_for(start.whole) }
 

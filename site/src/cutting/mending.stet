@@ -46,9 +46,13 @@ pub fn Mend.rivals(self) -> Rivals {
 
   if @role == :help { return Rivals { splits: @problem.rivals_of(@split) } }
   if @role == :crossing { return Rivals { splits: [] } }
-  firsts = cures.first_steps(@problem.piece, @problem.ends, @problem.limits)
-  splits = if firsts is some(steps) {
-    steps.map(step => Split { seam: step.seam, lead: step.lead, faults_left: 0 })
+  others = cures.rivals(@problem.piece, @problem.ends, @problem.limits, cures.max_rival_trials)
+  splits = if others is some(found) {
+    // The seam has already given way to any shorter rival, except one that's slow to find and
+    // that a finished search missed.
+    found
+      .map(cure => Split { seam: cure.steps[0].seam, lead: cure.lead(), faults_left: 0 })
+      .filter(split => split.lead >= @split.lead)
   } else {
     continuations(@problem.piece.outline, @problem.ends)
       .filter(seam => seam.works(@problem.piece, @problem.limits))
@@ -57,7 +61,7 @@ pub fn Mend.rivals(self) -> Rivals {
 
   Rivals {
     splits: splits.filter(split => split.seam != @seam()).sorted_by(split => split.lead),
-    are_too_many: firsts is none,
+    are_too_many: others is none,
   }
 }
 

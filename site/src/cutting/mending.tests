@@ -131,8 +131,9 @@ fn expect_honest_figures(design: Design) {
     expect inside.sum(seam => seam.lead) == added.split.lead
 
     // Nor is a shorter way known, and just left off the list.
-    firsts = cures.first_steps(added.problem.piece, added.problem.ends, design.limits)
-    expect (firsts else []).all(first => first.lead >= added.split.lead)
+    others =
+      cures.rivals(added.problem.piece, added.problem.ends, design.limits, cures.max_rival_trials)
+    expect (others else []).all(other => other.lead() >= added.split.lead)
   }
 }
 

@@ -42,13 +42,13 @@ pub fn Problem.cure(self) -> Finding {
   claim if result.cure is some(chosen) { chosen.is_of(@piece.outline) }
 
   found = @search()
-  if not (found.is_cut_short and @is_worth_searching()) { return found }
+  if not (found.is_cut_short and @is_worth_searching()) { return found.reviewed(@ends, @limits) }
 
   // The search may not have got as far as the obvious way.
   limits = Limits { ..@limits, allows_crosscuts: false }
   obvious = (Problem { ..self, limits, gave_up_at: 0 }).cure_by_splits()
   both = [found.cure, obvious].filter_map(cure => cure)
-  Finding { ..found, cure: both.min_by(cure => cure.lead()) }
+  (Finding { ..found, cure: both.min_by(cure => cure.lead()) }).reviewed(@ends, @limits)
 }
 
 // The same problem, once a search has found no cure for it.
