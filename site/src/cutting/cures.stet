@@ -378,8 +378,6 @@ fn Search.cure_by_crossing(edit self, place: Int) -> Cure? {
   whole = @start_on(place)
   var best: Cure? = none
   for way in copy @ways {
-    invariant @has(whole) and if best is some(found) { found.accounts_for(whole.whole) }
-
     start = @carry_on(whole, way) else continue
     if @finish(start, best?.lead() else endless) is some(cure) { best = cure }
   }

@@ -48,8 +48,7 @@ pub fn Mend.rivals(self) -> Rivals {
   if @role == :crossing { return Rivals { splits: [] } }
   others = cures.rivals(@problem.piece, @problem.ends, @problem.limits, cures.max_rival_trials)
   splits = if others is some(found) {
-    // The seam has already given way to any shorter rival, except one that's slow to find and
-    // that a finished search missed.
+    // The seam has already given way to any shorter rival, unless its cure's review stopped first.
     found
       .map(cure => Split { seam: cure.steps[0].seam, lead: cure.lead(), faults_left: 0 })
       .filter(split => split.lead >= @split.lead)
