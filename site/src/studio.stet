@@ -176,7 +176,7 @@ pub fn add_motif(kind: Kind) {
   change_to(fuller)
 }
 
-pub fn remove_motif(id: Int) { set_motifs(@design.motifs.filter(motif => motif.id != id)) }
+pub fn remove_motif(id: Int) { change_to(@design.without_motif(id)) }
 
 pub fn set_motif(changed: Motif) {
   set_motifs(@design.motifs.map(motif => if motif.id == changed.id { changed } else { motif }))

@@ -13,8 +13,13 @@ pub fn Desk.showing(self, changed: Design) -> Desk {
   // Whatever she edits is hers, and she only loses her window by editing one.
   claim is_same_window(result.own, if is_same_window(changed, @shown()) { @own } else { changed })
 
+  // A seam that she draws, moves or deletes is never lost to a reload.
+  claim changed.seams == @shown().seams or result.own == changed
+
   if not is_same_window(changed, @shown()) { return Desk { own: changed } }
   Desk { ..self, own: Design { ..@own, limits: changed.limits } }
 }
 
-fn is_same_window(a: Design, b: Design) -> Bool { a.frame == b.frame and a.motifs == b.motifs }
+fn is_same_window(a: Design, b: Design) -> Bool {
+  a.frame == b.frame and a.motifs == b.motifs and a.seams == b.seams
+}

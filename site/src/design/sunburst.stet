@@ -32,9 +32,9 @@ pub fn patches(sun: Motif, frame: Frame) -> List<Patch> {
 
 // The lines between the rays. Each is an arc from the center, which has swung aside by `curl` when
 // it reaches `radius`.
-type Fan { center: Point, radius: F64, first_angle: F64, step: F64, curl: F64 }
+pub type Fan { center: Point, pub readonly radius: F64, first_angle: F64, step: F64, curl: F64 }
 
-fn Fan.new(sun: Motif, frame: Frame) -> Fan {
+pub fn Fan.new(sun: Motif, frame: Frame) -> Fan {
   center = sun.center(frame)
   to_furthest_corner = (frame.size() / 2.0 + at(center.x.abs(), center.y.abs())).length()
 
@@ -49,7 +49,7 @@ fn Fan.new(sun: Motif, frame: Frame) -> Fan {
   }
 }
 
-fn Fan.swing(self, distance: F64) -> F64 { (distance / @radius * @curl.sin()).asin() }
+pub fn Fan.swing(self, distance: F64) -> F64 { (distance / @radius * @curl.sin()).asin() }
 
 // The direction from the center to a point on the line that begins a ray.
 fn Fan.angle(self, ray: Int, distance: F64) -> F64 {

@@ -16,6 +16,8 @@ const max_sweep = pi * 0.75
 // Where a curve sets off, in which direction, and how far it turns right in each millimeter.
 pub data Course { from: Point, heading: Point, bend: F64 = 0.0 }
 
+pub fn Course.is_straight(self) -> Bool { @bend.abs() < 1e-5 }
+
 // A point on a shape's outline, and the edge that it's on.
 pub data Site { ring: Int, edge: Int, point: Point }
 
@@ -73,7 +75,7 @@ fn follow(shape: Shape, all_walls: [Wall], start: Site, course: Course, reach: F
 
 // An arc that gets `reach` away from its start, unless it curls round first.
 fn arc_from(from: Point, course: Course, reach: F64) -> Arc {
-  if course.bend.abs() < 1e-5 { return Arc { from, to: from + course.heading * reach } }
+  if course.is_straight() { return Arc { from, to: from + course.heading * reach } }
   half_sweep = min((reach * course.bend.abs() / 2.0).clamp(0.0, 1.0).asin(), max_sweep / 2.0)
   turn = half_sweep * course.bend.sign()
   chord = course.heading.rotated(turn) * (2.0 * turn.sin() / course.bend)
