@@ -5,7 +5,7 @@ import ./point { Bounds, Point, Segment, bounds_of }
 import ./shape { Ring, Shape, area_of, edge_of, edges_of, encloses, length_of, simplified, turn_at }
 
 // A point this near an edge is on it. Outlines only follow their arcs to within about as much.
-const touching = 0.08
+pub const touching = 0.08
 
 // A cut that leaves an edge at less than this angle is only running along it.
 const least_angle = pi / 24.0
@@ -17,6 +17,15 @@ const max_sweep = pi * 0.75
 pub data Course { from: Point, heading: Point, bend: F64 = 0.0 }
 
 pub fn Course.is_straight(self) -> Bool { @bend.abs() < 1e-5 }
+pub fn Course.reversed(self) -> Course { Course { ..self, heading: -@heading, bend: -@bend } }
+
+// How it goes on from this much further along.
+pub fn Course.after(self, length: F64) -> Course {
+  if @is_straight() { return Course { ..self, from: @from + @heading * length } }
+  half_turn = @bend * length / 2.0
+  chord = @heading.rotated(half_turn) * (2.0 * half_turn.sin() / @bend)
+  Course { ..self, from: @from + chord, heading: @heading.rotated(2.0 * half_turn) }
+}
 
 // A point on a shape's outline, and the edge that it's on.
 pub data Site { ring: Int, edge: Int, point: Point }
@@ -81,6 +90,9 @@ fn arc_from(from: Point, course: Course, reach: F64) -> Arc {
   chord = course.heading.rotated(turn) * (2.0 * turn.sin() / course.bend)
   Arc { from, to: from + chord, sweep: 2.0 * turn }
 }
+
+// Where a course that starts on a shape's edge leads into it, if it plainly does.
+pub fn entry_to(shape: Shape, course: Course) -> Site? { entry(shape, walls_of(shape), course) }
 
 fn entry(shape: Shape, walls: [Wall], course: Course) -> Site? {
   for wall in walls {
@@ -158,7 +170,9 @@ fn Slit.joins(self, from: Point, to: Point) -> Bool {
 // What a cut leaves: two shapes, or one if it only opened up a hole.
 pub fn Cut.parts(self, shape: Shape) -> List<Shape> {
   (first, second) = (shape.rings[@start.ring], shape.rings[@end.ring])
-  var rings: List<Ring> = if @start.ring == @end.ring {
+  var rings: List<Ring> = if @start == @end {
+    @round_loop(first)
+  } else if @start.ring == @end.ring {
     [@path + between(first, @end, @start), @path.reversed() + between(first, @start, @end)]
   } else {
     [@path + all_round(second, @end) + @path.reversed() + all_round(first, @start)]
@@ -169,6 +183,17 @@ pub fn Cut.parts(self, shape: Shape) -> List<Shape> {
   }
 
   assembled(rings.map(ring => simplified(ring, 0.012)))
+}
+
+// The two sides of a cut that comes back to its start. The ring that it touches joins one of them.
+fn Cut.round_loop(self, ring: [Point]) -> List<Ring> {
+  inner = if area_of(@path) > 0.0 { copy @path } else { @path.reversed() }
+  furthest = ring.max_by(corner => corner.distance(@start.point)) else panic("a ring is empty")
+  if encloses(inner, furthest) {
+    [inner + all_round(ring, @start), inner.reversed()]
+  } else {
+    [inner, inner.reversed() + all_round(ring, @start)]
+  }
 }
 
 // The corners that are passed in going from a site right round to it again.

@@ -1,0 +1,104 @@
+// Cuts a shape along a course that the maker chose. Unlike a line that's carried on, it may start
+// in the open, go right round, or only graze an edge, which stops it too.
+import math { pi, tau }
+import ./arc { Arc }
+import ./cut { Course, Cut, Site, touching }
+import ./point { Point }
+import ./shape { Shape, edge_of, turn_at }
+
+// A course that's this near an edge has met it.
+const least_gap = 0.0005
+
+// One that sets off from an edge and is still touching it after this far is running along it.
+const max_run_up = 5.0
+
+// An outline that turns inward by more than this has a corner, and not just a step of an arc.
+const least_corner = pi / 10.0
+
+// The cut both ways from a point inside the shape. It's none for a circle that touches no edge.
+pub fn through(shape: Shape, course: Course) -> Cut? {
+  behind = try first_touch(shape, course.reversed())
+  ahead = try first_touch(shape, course)
+  from_behind = course.after(-behind.length)
+  joining(shape, behind.site, ahead.site, from_behind, behind.length + ahead.length)
+}
+
+// The cut forward from a point on the shape's edge. It's none if that doesn't lead into the shape.
+pub fn from_edge(shape: Shape, course: Course) -> Cut? {
+  if cut.entry_to(shape, course) is some(start) {
+    (onward, run_up) = (Course { ..course, from: start.point }, 0.01)
+    if not shape.has(onward.after(run_up).from) { return none }
+    ahead = try first_touch(shape, onward.after(run_up))
+    return joining(shape, start, ahead.site, onward, run_up + ahead.length)
+  }
+
+  // At a shallow angle, it only shows which side it's going to once it's clear of the edge.
+  for step in 1..=50 {
+    further = course.after(max_run_up * F64(step) / 50.0)
+    if shape.clearance(further.from) <= touching { continue }
+    return if shape.has(further.from) { through(shape, further) } else { none }
+  }
+
+  none
+}
+
+// The nearest site to a point that's `length` along a course, and `gap` from it.
+type Touch { site: Site, gap: F64, length: F64 }
+
+// Each step is shorter than the gap to the nearest edge, so none can cross one.
+fn first_touch(shape: Shape, course: Course) -> Touch? {
+  once_round = if course.is_straight() { F64.infinity() } else { tau / course.bend.abs() }
+  var last = try nearest(shape, course, 0.0), is_nearing = false
+  while last.gap > least_gap {
+    if last.length > once_round { return none }
+    next = try nearest(shape, course, last.length + 0.9 * last.gap)
+    if is_nearing and last.gap <= touching and next.gap >= last.gap { break }
+    is_nearing = next.gap < last.gap
+    last = next
+    if is_nearing and last.gap <= touching and is_corner(shape, last.site) { break }
+  }
+
+  last
+}
+
+fn is_corner(shape: Shape, site: Site) -> Bool {
+  ring = shape.rings[site.ring]
+  site.point == ring[site.edge] and turn_at(ring, site.edge) < -least_corner
+}
+
+// An earlier cut may have the shape on both its sides, so this only looks at what faces the point.
+fn nearest(shape: Shape, course: Course, length: F64) -> Touch? {
+  from = course.after(length).from
+  var best: Touch? = none
+  for ring, corners in shape.rings {
+    for edge in 0..corners.size {
+      segment = edge_of(corners, edge)
+      point = segment.nearest(from)
+      gap = point.distance(from)
+      if point == segment.to or (best is some(other) and other.gap <= gap) { continue }
+      opening = if point == segment.from { pi - turn_at(corners, edge) } else { pi }
+      if segment.span().turn_to(from - point).floor_mod(tau) > opening { continue }
+      best = Touch { site: Site { ring, edge, point }, gap, length }
+    }
+  }
+
+  best
+}
+
+// The cut that follows a course for this length, from one site to another.
+fn joining(shape: Shape, start: Site, landing: Site, course: Course, length: F64) -> Cut {
+  // Where a circle grazes an edge from both sides, its two ends could cross.
+  edges = shape.rings[start.ring].size
+  is_loop = (course.bend * length).abs() > pi
+    and start.ring == landing.ring
+    and (landing.edge - start.edge + 1).floor_mod(edges) <= 2
+    and start.point.distance(landing.point) < 4.0 * touching
+  end = if is_loop { start } else { landing }
+
+  // No one arc can go right round.
+  (middle, last, sweep) = (course.after(length / 2.0), course.after(length), course.bend * length)
+  points = (Arc { from: course.from, to: middle.from, sweep: sweep / 2.0 }).points()
+    + (Arc { from: middle.from, to: last.from, sweep: sweep / 2.0 }).points()[1..]
+  path: List<Point> = [start.point] + points[1..points.size - 1] + [end.point]
+  Cut { start, end, path, onward: Course { ..last, from: end.point } }
+}
