@@ -4,7 +4,8 @@ import ../design/glass { Glass }
 import ../design/limits { Limits }
 import ../geometry/cut { Course }
 import ./cures { Cure }
-import ./inspection { Inspection }
+import ./inspection { Inspection, inspect }
+import ./laying { Lay, Laying, slit_in }
 import ./seams { Seam, continuations, ends_on }
 import ./slivers { Checked }
 import ./splits { Problem, Split }
@@ -69,22 +70,23 @@ pub data Outcome { panes: List<Pane>, mends: List<Mend> }
 // A piece that no cure was found for, back when the bench had this many ends.
 type Stuck { glass: Glass, problem: Problem, ends_seen: Int }
 
-// `ends` has the design's lines, and the seams that have been added so far.
-type Bench { limits: Limits, ends: List<Course>, stuck: List<Stuck> = [], outcome: Outcome }
+// `ends` has the design's lines, the maker's seams, and those that have been added so far.
+type Bench { limits: Limits, ends: List<Course>, lays: List<Lay>, stuck: List<Stuck> = [], outcome: Outcome }
   claim every stuck in @stuck { stuck.problem.limits == @limits }
   claim @limits.allows_crosscuts or not has_crosscut(@outcome.mends)
   claim every added in @outcome.mends { added.is_well_chosen() and added.suits(@limits) }
 
-pub fn mend(regions: [Checked], limits: Limits) -> Outcome {
+// `laid` is what the maker's own seams have left of the regions.
+pub fn mend(regions: [Checked], laid: Laying, limits: Limits) -> Outcome {
   claim limits.allows_crosscuts or not has_crosscut(result.mends)
   claim every added in result.mends { added.is_well_chosen() and added.suits(limits) }
 
-  ends = seams.loose_ends(regions.map(checked => checked.region))
-  var bench = Bench { limits, ends, outcome: Outcome { panes: [], mends: [] } }
+  var bench =
+    Bench { limits, ends: laid.ends, lays: laid.lays, outcome: Outcome { panes: [], mends: [] } }
 
   // The largest goes first. Its seams can then run on through its neighbors.
-  for checked in reverse regions.sorted_by(checked => checked.inspection.outline.area()) {
-    bench.cure(checked.region.glass, Problem { piece: checked.inspection, ends: [], limits })
+  for pane in reverse panes_of(regions, laid, limits).sorted_by(pane => pane.inspection.outline.area()) {
+    bench.cure(pane.glass, Problem { piece: pane.inspection, ends: [], limits })
   }
 
   // A neighbor's seam may bring the line that a piece was lacking, so splitting one comes last.
@@ -100,6 +102,16 @@ pub fn mend(regions: [Checked], limits: Limits) -> Outcome {
   }
 
   bench.outcome
+}
+
+// A region that she hasn't cut keeps its place, and needn't be inspected again.
+fn panes_of(regions: [Checked], laid: Laying, limits: Limits) -> List<Pane> {
+  List.filled_by(laid.areas.size, i => {
+    area = laid.areas[i]
+    is_whole = i < regions.size and regions[i].inspection.outline == area.outline
+    inspection = if is_whole { regions[i].inspection } else { inspect(area.outline, limits) }
+    Pane { glass: area.glass, inspection }
+  })
 }
 
 fn Bench.has_new_lines(self, stuck: Stuck) -> Bool {
@@ -148,7 +160,8 @@ fn Bench.carry_out(edit self, cure: Cure, glass: Glass, problem: Problem, is_cut
 fn Bench.split(edit self, stuck: Stuck) {
   proved require stuck.problem.limits == @limits
 
-  Stuck { glass, problem, ends_seen: _ } = stuck
+  glass = stuck.glass
+  problem = stuck.problem.opened_by(slit_in(stuck.problem.piece.outline, @lays))
   split = problem.solve() else return @keep(glass, problem.piece)
   @add(Mend { problem, split, role: :help, is_cut_short: problem.gave_up_at is not none })
   for part in reverse problem.after(split.seam) { @cure(glass, part) }

@@ -8,7 +8,6 @@ import ../design/motif { Motif, Turn }
 import ../design/surprise
 import ../geometry/middle
 import ../geometry/shape { Shape, edge_of }
-import ./inspection { inspect }
 import ./regions
 import ./pattern { Pattern }
 import ./plain_search { is_cured, part_by_part }
@@ -52,7 +51,7 @@ test "a small sun needs no crosscut, however many rays it has" {
 fn expect_cures_are_found(design: Design) {
   kept = slivers.absorb(regions.of(design), design.limits).kept
   ends = seams.loose_ends(kept.map(checked => checked.region))
-  outcome = mend(kept, design.limits)
+  outcome = mend(kept, Laying(kept.map(checked => checked.region)), design.limits)
   for checked in kept {
     outline = checked.inspection.outline
     :least(least) = part_by_part(checked.inspection, ends, design.limits) else continue
@@ -224,7 +223,8 @@ fn mended_with_ring_on_one_ray(design: Design) -> Outcome {
   keys = Set.of(edges.map(edge => edge.key()))
   ringed =
     regions.enclosed_by(edges.filter(edge => not keys.has(edge.reverse_key())), found[1].glass)
-  outcome = mend(slivers.absorb(ringed + found[2..], design.limits).kept, design.limits)
+  kept = slivers.absorb(ringed + found[2..], design.limits).kept
+  outcome = mend(kept, Laying(kept.map(checked => checked.region)), design.limits)
   expect_to_part(outcome.mends, outcome.panes.map(pane => pane.inspection.outline))
   outcome
 }

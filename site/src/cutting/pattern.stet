@@ -5,6 +5,7 @@ import ../design/limits { Limits }
 import ../geometry/point { Point }
 import ../geometry/shape { Shape }
 import ./inspection { Fault, Flaw, flaws_among, inspect, keeps_curve_limits }
+import ./laying { Lay, Laying }
 import ./layout { Blank }
 import ./mending { Mend, has_crosscut }
 
@@ -32,6 +33,8 @@ pub type Pattern {
   pub readonly pieces: List<Piece>,
   pub readonly mends: List<Mend>,
   pub readonly slivers: List<Shape>,
+  pub readonly lays: List<Lay>,
+  pub readonly bare: Laying,
 }
   claim every i, piece in @pieces { piece.number == i + 1 }
   claim every piece in @pieces { is_inspected(piece, @design.limits) }
@@ -43,12 +46,20 @@ pub type Pattern {
 
   claim every mend in @mends { mend.is_well_chosen() and mend.suits(@design.limits) }
 
+  // Each seam of the maker's, and each of its repeats, is either laid or idle. None is dropped.
+  claim identical(@lays.map(lay => lay.stroke), @design.strokes())
+
+  // No piece has itself on both sides of one that's laid.
+  claim every lay in @lays {
+    every piece in @pieces { not lay.is_on_any(piece.outline.slit_middles()) }
+  }
+
 pub fn Pattern.new(design: Design) -> Pattern {
   claim identical(result.design, design)
 
   laid = layout.of(design)
   pieces = numbered(laid.blanks, design.limits)
-  Pattern { design, pieces, mends: laid.mends, slivers: laid.slivers }
+  Pattern { design, pieces, mends: laid.mends, slivers: laid.slivers, lays: laid.lays, bare: laid.bare }
 }
 
 // If every piece passes with crosscuts off, switching them on adds none.
@@ -94,6 +105,8 @@ pub fn Pattern.lead_length(self) -> F64 {
   rim = @design.frame.edge().sum(arc => arc.length())
   (@pieces.sum(piece => piece.outline.perimeter()) + rim) / 2.0
 }
+
+pub fn Pattern.own_paths(self) -> List<List<Point>> { @lays.filter_map(lay => lay.path()) }
 
 pub fn Pattern.seam_length(self) -> Int { @mends.sum(mend => Int(mend.seam().lead)) }
 

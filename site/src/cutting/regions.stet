@@ -1,6 +1,7 @@
 // Finds the areas of glass that a design's lines enclose.
-import ../design/design { Design }
+import ../design/design { Design, patches_of }
 import ../design/glass { Glass }
+import ../design/own_seam { Surface }
 import ../design/patch { Patch }
 import ../geometry/mesh { Edge, corners_of }
 import ../geometry/point { Bounds, Point, bounds_of }
@@ -8,7 +9,7 @@ import ../geometry/shape { Ring, Shape, area_of, encloses, simplified }
 
 // One connected area of one patch. Its rim is its first ring. Two regions that touch have the very
 // same edges there, in opposite directions.
-pub data Region { rings: List<List<Edge>>, glass: Glass, is_border: Bool = false }
+pub data Region { rings: List<List<Edge>>, glass: Glass, surface: Surface = :ground }
 
 pub fn Region.edges(self) -> List<Edge> { @rings.flatten() }
 
@@ -19,19 +20,22 @@ pub fn Region.shape(self) -> Shape {
 
 pub fn of(design: Design) -> List<Region> {
   ground = Patch { outline: design.frame.field(), glass: design.frame.ground }
-  inside_border = [ground] + design.motif_patches()
-  patches = inside_border + design.frame.border_tiles()
+  var patches: List<Patch> = [ground], surfaces: List<Surface> = [:ground]
+  for motif in design.motifs {
+    patches.append(patches_of(motif, design.frame))
+    surfaces.grow_by(patches.size - surfaces.size, :motif(motif.id))
+  }
+
+  first_tile = patches.size
+  patches.append(design.frame.border_tiles())
+  surfaces.grow_by(patches.size - first_tile, :border)
   outlines = mesh.of(patches.map(patch => patch.outline))
   rings = outlines.map(edges => corners_of(edges))
-  stack = Stack {
-    rings,
-    bounds: rings.map(ring => bounds_of(ring)),
-    first_tile: inside_border.size,
-  }
+  stack = Stack { rings, bounds: rings.map(ring => bounds_of(ring)), first_tile }
 
   var regions = List<Region>()
   for i, edges in stack.showing_edges(outlines.flatten()) {
-    regions.append(enclosed_by(edges, patches[i].glass, is_border: i >= stack.first_tile))
+    regions.append(enclosed_by(edges, patches[i].glass, surfaces[i]))
   }
 
   regions
@@ -71,10 +75,10 @@ fn Stack.showing_edges(self, edges: [Edge]) -> List<List<Edge>> {
 }
 
 // Sorts the edges round some glass into separate regions, and gives each hole to the one it's in.
-pub fn enclosed_by(edges: [Edge], glass: Glass, is_border: Bool = false) -> List<Region> {
+pub fn enclosed_by(edges: [Edge], glass: Glass, surface: Surface = :ground) -> List<Region> {
   rings = mesh.rings_of(edges)
   rims = rings.filter(ring => area(ring) > 0.0).sorted_by(ring => area(ring))
-  var regions = rims.map(rim => Region { rings: [rim], glass, is_border })
+  var regions = rims.map(rim => Region { rings: [rim], glass, surface })
   for hole in rings.filter(ring => area(ring) < 0.0) {
     owner = rims.find_where(rim => encloses(corners_of(rim), hole[0].just_right()))
       else panic("a hole is outside every rim")

@@ -121,7 +121,9 @@ fn Board.merger(self, neighbor: Int, before: Checked, after: Region, shared_leng
 fn rank(mergers: [Merger]) -> (Int, F64, F64) {
   (
     mergers.sum(merger => merger.new_faults),
-    mergers.filter(merger => merger.merged.region.is_border).sum(merger => merger.shared_length),
+    mergers
+      .filter(merger => merger.merged.region.surface == :border)
+      .sum(merger => merger.shared_length),
     -mergers.sum(merger => merger.shared_length),
   )
 }
@@ -204,7 +206,7 @@ fn union(a: Region, b: Region, like: Region) -> Region {
   [merged] = enclosed_by(
     edges.filter(edge => not keys.has(edge.reverse_key())),
     like.glass,
-    like.is_border,
+    like.surface,
   ) else panic("two neighbors didn't make one region")
   merged
 }

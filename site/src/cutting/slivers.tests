@@ -108,7 +108,7 @@ test "if either side could share a sliver, it isn't the border that does" {
   var found = strip_between_rows()
   (border, areas) =
     each(([0, 1], [5000.0, 5000.0, 3180.0, 7420.0]), ([3, 4], [5300.0, 5300.0, 3000.0, 7000.0]))
-  for i in border { found[i].is_border = true }
+  for i in border { found[i].surface = :border }
   outcome = absorb(found, Limits {})
   expect outcome.kept.map(kept => kept.inspection.outline.area()) == areas
   expect outcome.slivers.map(sliver => sliver.area()) == [600.0]

@@ -154,7 +154,7 @@ pub fn Design.anchor_of(self, seam: OwnSeam) -> Anchor? {
 }
 
 // One line to lay, which is a seam of the maker's or one of its repeats. `seam` is that one's id.
-pub data Stroke { seam: Int, surface: Surface, course: Course }
+pub data Stroke { seam: Int, repeat: Int, surface: Surface, course: Course }
 
 // In the order that they're laid.
 pub fn Design.strokes(self) -> List<Stroke> {
@@ -163,6 +163,7 @@ pub fn Design.strokes(self) -> List<Stroke> {
     count = if seam.is_repeated and anchor.motif is some(motif) { motif.count } else { 1 }
     List.filled_by(count, repeat => Stroke {
       seam: seam.id,
+      repeat,
       surface: seam.surface,
       course: anchor.course(seam.pose, repeat),
     })

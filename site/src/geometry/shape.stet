@@ -29,6 +29,12 @@ pub fn length_of(path: [Point]) -> F64 {
   length
 }
 
+pub fn distance_to(path: [Point], point: Point) -> F64 {
+  var nearest = F64.infinity()
+  for i in 1..path.size { nearest = min(nearest, edge_of(path, i - 1).distance(point)) }
+  nearest
+}
+
 pub fn encloses(ring: [Point], point: Point) -> Bool {
   var from = ring.last() else return false
   var is_inside = false
@@ -68,11 +74,22 @@ pub fn Shape.has(self, point: Point) -> Bool {
 }
 
 // Whether some edge has the shape on both its sides, as a cut that only opens a ring does.
-pub fn Shape.has_slit(self) -> Bool {
-  @edges().any(edge => {
-    (middle, aside) = (edge.point_at(0.5), edge.span().unit().right() * 0.02)
-    @has(middle - aside) and @has(middle + aside)
-  })
+pub fn Shape.has_slit(self) -> Bool { @edges().any(edge => @is_either_side_of(edge)) }
+
+// The middle of each such edge.
+pub fn Shape.slit_middles(self) -> List<Point> {
+  @edges().filter(edge => @is_either_side_of(edge)).map(edge => edge.point_at(0.5))
+}
+
+fn Shape.is_either_side_of(self, edge: Segment) -> Bool {
+  (middle, aside) = (edge.point_at(0.5), edge.span().unit().right() * 0.02)
+  @has(middle - aside) and @has(middle + aside)
+}
+
+// The nearest point of any edge.
+pub fn Shape.nearest(self, point: Point) -> Point {
+  @edges().map(edge => edge.nearest(point)).min_by(near => near.distance(point))
+    else panic("a shape has no edges")
 }
 
 // The distance to the nearest edge, from inside or outside.
