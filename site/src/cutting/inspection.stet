@@ -37,6 +37,11 @@ pub fn Inspection.needs_seam(self) -> Bool {
   @faults.any(fault => fault.flaw != :needle) or @outline.has_slit()
 }
 
+// A sliver that the maker cuts may be thinner than the lead. It's flagged, and shown by its outline.
+pub fn to_draw(template: Shape, outline: Shape) -> read Shape {
+  if template.rings.is_empty() { outline } else { template }
+}
+
 pub fn inspect(outline: Shape, limits: Limits) -> Inspection {
   claim identical(result.outline, outline)
   claim if result.faults.is_empty() { keeps_curve_limits(result.template, limits.skill) }

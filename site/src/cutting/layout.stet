@@ -5,7 +5,7 @@ import ../design/limits { Limits }
 import ../geometry/middle
 import ../geometry/point { Point }
 import ../geometry/shape { Shape }
-import ./inspection { inspect }
+import ./inspection { inspect, to_draw }
 import ./laying { Lay, Laying }
 import ./mending { Mend, Pane, Rivals, has_crosscut }
 import ./regions
@@ -55,7 +55,7 @@ fn blanks_of(panes: [Pane], limits: Limits) -> List<Blank> {
     .map(pane => Blank {
       glass: pane.glass,
       outline: pane.inspection.outline,
-      middle: middle.of(pane.inspection.template, 0.45 * F64(limits.skill.min_width)),
+      middle: middle.of(to_draw(pane.inspection.template, pane.inspection.outline), 0.45 * F64(limits.skill.min_width)),
     })
     .sorted_by(blank => ((blank.middle.y / band_depth).round(), blank.middle.x))
 }

@@ -4,7 +4,7 @@ import ../design/glass { Glass }
 import ../design/limits { Limits }
 import ../geometry/point { Point }
 import ../geometry/shape { Shape }
-import ./inspection { Fault, Flaw, flaws_among, inspect, keeps_curve_limits }
+import ./inspection { Fault, Flaw, flaws_among, inspect, keeps_curve_limits, to_draw }
 import ./laying { Lay, Laying }
 import ./layout { Blank }
 import ./mending { Mend, has_crosscut }
@@ -21,6 +21,7 @@ pub data Piece {
 
 pub fn Piece.is_flagged(self) -> Bool { not @faults.is_empty() }
 pub fn Piece.flaws(self) -> List<Flaw> { flaws_among(@faults) }
+pub fn Piece.to_draw(self) -> read Shape { to_draw(@template, @outline) }
 
 // A piece carries the template and the faults that an inspection of its outline gives.
 spec fn is_inspected(piece: Piece, limits: Limits) -> Bool {
@@ -110,8 +111,9 @@ pub fn Pattern.own_paths(self) -> List<List<Point>> { @lays.filter_map(lay => la
 
 pub fn Pattern.seam_length(self) -> Int { @mends.sum(mend => Int(mend.seam().lead)) }
 
-// The height at which a piece's number fits inside its template.
+// The height at which a piece's number fits inside its template. A sliver's has to overhang.
 pub fn Piece.number_height(self, largest: F64) -> F64 {
+  if @flaws().has(:sliver) { return 0.6 * largest }
   digits = F64("{@number}".size)
   min(largest, 2.0 * @template.clearance(@middle) / (0.4 + 0.45 * digits))
 }

@@ -92,14 +92,12 @@ pub fn Problem.after(self, seam: Seam) -> List<Problem> {
   claim every part in result { part.limits == @limits }
 
   slit = seam.cut.slit(@piece.outline)
-  seam.parts(@piece, @limits).map(piece => (Problem { ..self, piece }).with_slit(slit))
+  seam.parts(@piece, @limits).map(piece => (Problem { ..self, piece, slit, spare: 0 }).with_spare())
 }
 
-fn Problem.with_slit(self, slit: Slit?) -> Problem {
-  part = Problem { ..self, slit, spare: 0 }
-
-  // Parting a ring is worth a seam, even if there's none that cures something as well.
-  if slit is not none and not part.can_be_parted() { Problem { ..part, spare: 1 } } else { part }
+// Parting a ring is worth a seam, even if there's none that cures something as well.
+fn Problem.with_spare(take self) -> Problem {
+  if @slit is not none and not @can_be_parted() { Problem { ..self, spare: 1 } } else { self }
 }
 
 // A ring that the maker has opened is parted next, like one that the page has, if it can be.
@@ -107,7 +105,7 @@ pub fn Problem.opened_by(self, slit: Slit?) -> Problem {
   claim result.limits == @limits
 
   if slit is none or @slit is not none { return self }
-  opened = @with_slit(slit)
+  opened = (Problem { ..self, slit }).with_spare()
   if opened.can_be_parted() { opened } else { self }
 }
 

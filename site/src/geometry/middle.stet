@@ -8,7 +8,8 @@ import ./shape { Shape }
 pub fn of(shape: Shape, depth: F64) -> Point {
   bounds = shape.bounds()
   center = bounds.low.halfway_to(bounds.high)
-  starts = [center] + inset.of(shape, depth).shape.points()
+  deep = inset.of(shape, depth).shape.points()
+  starts = [center] + (if deep.is_empty() { just_inside(shape) } else { deep })
   var best = starts.max_by(point => merit(shape, center, point)) else center
   var stride = bounds.size().length() / 4.0
   while stride > 0.5 {
@@ -19,6 +20,11 @@ pub fn of(shape: Shape, depth: F64) -> Point {
   }
 
   best
+}
+
+// A sliver has no depth to start at.
+fn just_inside(shape: Shape) -> List<Point> {
+  shape.edges().map(edge => edge.point_at(0.5) + edge.span().unit().right() * 0.01)
 }
 
 // Along a strip of even width, a slight pull toward the center settles the tie.

@@ -20,7 +20,7 @@ pub fn file_of(pattern: Pattern) -> Text {
 fn lead_line(piece: Piece) -> Html { "<path d='{svg.shape(piece.outline)}'></path>" }
 
 fn cutting_line(piece: Piece) -> Html {
-  outline = svg.shape(piece.template)
+  outline = svg.shape(piece.to_draw())
   if piece.is_flagged() {
     return "<path stroke='red' fill='#fdd' d='{outline}'></path>"
   }

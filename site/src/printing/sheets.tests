@@ -1,9 +1,11 @@
+import ../design/cases { course_at, square }
 import ../design/design { Design }
 import ../design/drawn
 import ../design/frame { Frame }
 import ../design/gallery { Example }
 import ../design/limits { Limits }
 import ../design/motif { Motif }
+import ../design/own_seam { Anchor, OwnSeam }
 import ../geometry/point { at }
 import ./inventory
 
@@ -65,4 +67,16 @@ test "a template's faults, and which way is up, turn with it" {
     expect after.dot(printed.up).is_near(-before.y, 1e-6)
     expect after.dot(printed.up.right()).is_near(before.x, 1e-6)
   }
+}
+
+test "a curved sliver has its number on it and a template, even if it's thinner than the lead" {
+  round = Design { frame: Frame { ..square.frame, outline: :round } }
+  course = course_at(200.0, each(0.5, 1.0, 4.0), 90.0, bend: 1.0 / 230.0)
+  seam = OwnSeam { surface: :ground, pose: (Anchor { frame: round.frame }).pose(course) }
+  pattern = Pattern(Design { ..round, seams: [seam] })
+  [sliver] = pattern.flagged() else panic("just the sliver should be flagged")
+  expect sliver.outline.has(sliver.middle) and sliver.number_height(10.0) == 6.0
+  printed = template.of(sliver)
+  expect printed.is_flagged and printed.shape.has(printed.middle)
+  expect inventory.entries(pattern).map(entry => entry.number) == [1, 2]
 }

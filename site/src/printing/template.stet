@@ -28,9 +28,9 @@ pub data Template {
 pub fn of(piece: Piece) -> Template {
   claim result.number == piece.number and result.is_flagged == piece.is_flagged()
 
-  angle = best_angle(piece.template.points())
-  bounds = bounds_of(piece.template.points().map(point => point.rotated(angle))).grown(margin)
-  rings = piece.template.rings.map(ring => ring.map(point => point.rotated(angle) - bounds.low))
+  angle = best_angle(piece.to_draw().points())
+  bounds = bounds_of(piece.to_draw().points().map(point => point.rotated(angle))).grown(margin)
+  rings = piece.to_draw().rings.map(ring => ring.map(point => point.rotated(angle) - bounds.low))
   Template {
     number: piece.number,
     glass: piece.glass,
