@@ -17,7 +17,7 @@ fn with_seam(
   design.with_seams([seam]) else panic("there's no room")
 }
 
-fn figures(design: Design) -> Text {
+pub fn figures(design: Design) -> Text {
   pattern = Pattern(design)
   "{pattern.pieces.size} pieces, {pattern.flagged().size} flagged, {pattern.own_paths().size} mine, {pattern.mends.size} added, {(pattern.lead_length() / 1000.0).to_fixed(2)} m"
 }
