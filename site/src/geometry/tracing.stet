@@ -45,17 +45,21 @@ pub fn from_edge(shape: Shape, course: Course) -> Cut? {
 // The nearest site to a point that's `length` along a course, and `gap` from it.
 type Touch { site: Site, gap: F64, length: F64 }
 
-// Each step is shorter than the gap to the nearest edge, so none can cross one.
+// Each step is shorter than the gap to the nearest edge, so none can cross one. A course can't
+// graze an edge until it has got clear of the one that it set off from.
 fn first_touch(shape: Shape, course: Course) -> Touch? {
   once_round = if course.is_straight() { F64.infinity() } else { tau / course.bend.abs() }
-  var last = try nearest(shape, course, 0.0), is_nearing = false
+  var last = try nearest_ahead(shape, course, 0.0), has_cleared = false
   while last.gap > least_gap {
+    is_grazing = has_cleared and last.gap <= touching
+    if is_grazing and is_corner(shape, last.site) { break }
     if last.length > once_round { return none }
-    next = try nearest(shape, course, last.length + 0.9 * last.gap)
-    if is_nearing and last.gap <= touching and next.gap >= last.gap { break }
-    is_nearing = next.gap < last.gap
+    room = shape.clearance(course.after(last.length).from)
+    has_cleared = has_cleared or room > touching
+    stride = 0.9 * min(last.gap, max(room, touching / 4.0))
+    next = try nearest_ahead(shape, course, last.length + stride)
+    if is_grazing and next.gap >= last.gap { break }
     last = next
-    if is_nearing and last.gap <= touching and is_corner(shape, last.site) { break }
   }
 
   last
@@ -66,9 +70,10 @@ fn is_corner(shape: Shape, site: Site) -> Bool {
   site.point == ring[site.edge] and turn_at(ring, site.edge) < -least_corner
 }
 
-// An earlier cut may have the shape on both its sides, so this only looks at what faces the point.
-fn nearest(shape: Shape, course: Course, length: F64) -> Touch? {
-  from = course.after(length).from
+// An earlier cut may have the shape on both its sides, and those may overlap a little. So this only
+// looks at edges that face the course, and that it's getting nearer to.
+fn nearest_ahead(shape: Shape, course: Course, length: F64) -> Touch? {
+  Course { from, heading, bend: _ } = course.after(length)
   var best: Touch? = none
   for ring, corners in shape.rings {
     for edge in 0..corners.size {
@@ -76,6 +81,7 @@ fn nearest(shape: Shape, course: Course, length: F64) -> Touch? {
       point = segment.nearest(from)
       gap = point.distance(from)
       if point == segment.to or (best is some(other) and other.gap <= gap) { continue }
+      if heading.dot(point - from) < 0.0 { continue }
       opening = if point == segment.from { pi - turn_at(corners, edge) } else { pi }
       if segment.span().turn_to(from - point).floor_mod(tau) > opening { continue }
       best = Touch { site: Site { ring, edge, point }, gap, length }

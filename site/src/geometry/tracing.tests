@@ -64,6 +64,15 @@ test "a circle round a hole may start and end on the two sides of a slit" {
   expect areas(from_edge(opened, down), opened) == [16, 72]
 }
 
+test "a cut lands on the near side of a slit, even if tidying has made the two sides overlap" {
+  overlap = F64(each(1..=40)) * 0.0003
+  rim = ring([(100, 50), (100, 100), (0, 100), (0, 0), (100, 0)])
+    + [at(100.0, 50.0 + overlap), at(70.0, 50.0 + overlap)]
+  opened = Shape { rings: [rim + ring([(70, 30), (30, 30), (30, 70), (70, 70), (70, 50)])] }
+  (y, heading) = each((20.0, at(0.0, 1.0)), (80.0, at(0.0, -1.0)))
+  expect areas(through(opened, Course { from: at(90.0, y), heading }), opened) == [5, 79]
+}
+
 test "any cut stays on its circle and in the glass, and loses none" (
   x: u8,
   y: u8,
