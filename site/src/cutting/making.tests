@@ -1,4 +1,5 @@
 import ../design/cases { at_skill, course_at, small_sun, square, twelve_petals }
+import ../design/drawn as designs
 import ../design/gallery { Example }
 import ../design/motif { Motif }
 import ../geometry/point { polar }
@@ -99,4 +100,12 @@ fn expect_to_stay(pattern: Pattern) {
 test "every seam of an example, and every rival, is within 0.1 mm of where it was once it's kept" {
   set_time_limit(300s)
   expect_to_stay(Pattern(each(Example.all).design()))
+}
+
+test "so is every seam of a crowded design" {
+  set_time_limit(300s)
+
+  // Once, no edge was found ahead of a seam in each of these.
+  pattern = Pattern(designs.from_seed(each(27, 1002, 1038)))
+  for place in 0..pattern.mends.size { expect stray_once_kept(pattern, place, none) < 0.1 }
 }

@@ -80,15 +80,23 @@ fn nearest_ahead(shape: Shape, course: Course, length: F64) -> Touch? {
       segment = edge_of(corners, edge)
       point = segment.nearest(from)
       gap = point.distance(from)
-      if point == segment.to or (best is some(other) and other.gap <= gap) { continue }
-      if heading.dot(point - from) < 0.0 { continue }
-      opening = if point == segment.from { pi - turn_at(corners, edge) } else { pi }
-      if segment.span().turn_to(from - point).floor_mod(tau) > opening { continue }
-      best = Touch { site: Site { ring, edge, point }, gap, length }
+      if (best is some(other) and other.gap <= gap) or heading.dot(point - from) < 0.0 { continue }
+      site = Site {
+        ring,
+        edge: if point == segment.to { (edge + 1) % corners.size } else { edge },
+        point,
+      }
+
+      if gap > touching or faces(corners, site, from) { best = Touch { site, gap, length } }
     }
   }
 
   best
+}
+
+fn faces(ring: [Point], site: Site, point: Point) -> Bool {
+  opening = if site.point == ring[site.edge] { pi - turn_at(ring, site.edge) } else { pi }
+  edge_of(ring, site.edge).span().turn_to(point - site.point).floor_mod(tau) <= opening
 }
 
 // The cut that follows a course for this length, from one site to another.
