@@ -50,6 +50,7 @@
 .outlines [aria-pressed="true"] svg { fill: #dcb15c40; stroke: var(--brass) }
 
 .knobs { display: grid; grid-template-columns: repeat(5, 1fr); gap: 0.6rem 0 }
+.knobs.of-seam { grid-template-columns: repeat(4, 1fr) }
 .glasses { display: grid; grid-template-columns: repeat(3, minmax(0, 1fr)); gap: 0.35rem }
 .glass-picker { justify-content: start; gap: 0.35rem; min-width: 0; padding-inline: 0.45rem }
 .swatch {
@@ -82,6 +83,9 @@
 .flags li { margin: 0 }
 .flags button { display: flex; justify-content: start; gap: 0.5rem; width: 100%; padding: 0.25rem 0.5rem; border-radius: 5px; background: #f0483e1f; text-align: start }
 .flags button:is(:hover, [aria-pressed="true"]) { background: #f0483e4d }
+.facts.yours { margin-top: -0.55rem }
+.flags.idle button { background: #e26bee1f }
+.flags.idle button:is(:hover, [aria-pressed="true"]) { background: #e26bee47 }
 
 /* On paper there's only the view that's showing. */
 

@@ -4,6 +4,7 @@ import ./cutting/layout
 import ./cutting/mending { Mend, Rivals }
 import ./cutting/pattern { Piece }
 import ./design/design { Design }
+import ./design/own_seam { OwnSeam }
 import ./studio
 
 pub table View | label: Str {
@@ -18,17 +19,24 @@ pub var shown = View.sunlight
 // Only the pattern shows a seam's rivals, so a seam is let go on leaving it.
 pub fn show(wanted: View) {
   @shown = wanted
-  if wanted != :pattern and @part is some(:seam(_)) { let_go() }
+  if wanted != :pattern and @part is some(:seam(_) | :own(_)) { let_go() }
 }
 
-// Pieces and seams are both numbered from 1.
-pub type Part = piece(Int) | seam(Int)
+// Pieces and seams are both numbered from 1. The maker's own seams go by their ids.
+pub type Part = piece(Int) | seam(Int) | own(Int)
 
 // The numbers change with the design, so a choice only holds for the design that it was made in.
+// An id doesn't, and holds for as long as its seam is there.
 var choice: (Part, Design)? = none
 
-pub live part: Part? = if @choice is some((part, design)) and design == studio.pattern?.design {
-  part
+pub live part: Part? = match @choice {
+  some((:own(_), _)) => @own.map(seam => Part.own(seam.id))
+  some((part, design)) if design == studio.pattern?.design => part
+  else => none
+}
+
+pub live own: OwnSeam? = if @choice is some((:own(id), _)) {
+  studio.design.seams.first_where(seam => seam.id == id)
 } else {
   none
 }

@@ -1,8 +1,18 @@
 // Steps that the page tests share.
-import test_tabs { BrowserTab, css, open_tab, wait }
+import json
+import test_tabs { BrowserTab, css, open_blank_tab, open_tab, wait }
+import ./design/design { Design }
 
 pub fn opened() -> BrowserTab {
   tab = open_tab("/")
+  wait(1s)
+  tab
+}
+
+pub fn opened_on(saved: Design) -> BrowserTab {
+  tab = open_blank_tab()
+  tab.store(:local, "design", json.encode(saved))
+  tab.visit("/")
   wait(1s)
   tab
 }
@@ -38,3 +48,10 @@ pub fn opened_on_star() -> BrowserTab {
 }
 
 pub fn summary(tab: BrowserTab) -> Text { tab.texts(css(".verdict")).join("") }
+
+// The report, once the pattern has come.
+pub fn report(tab: BrowserTab) -> Text {
+  wait(1s)
+  [added, _, _, lead, mine] = tab.texts(css(".totals dd, .yours dd")) else panic("there's no report")
+  "{summary(tab)}: {mine} mine, {added} added, {lead}"
+}

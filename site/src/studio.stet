@@ -10,6 +10,7 @@ import ./design/frame { Frame }
 import ./design/gallery { Example }
 import ./design/limits { Limits }
 import ./design/motif { Kind, Motif }
+import ./design/own_seam { OwnSeam }
 import ./keeping
 
 const max_steps = 200
@@ -186,4 +187,13 @@ pub fn set_dial(dial: Dial, setting: Int) {
   var turned = copy @motif else return
   dial.set(edit turned, setting)
   set_motif(turned)
+}
+
+pub fn set_seam(changed: OwnSeam) {
+  seams = @design.seams.map(seam => if seam.id == changed.id { changed } else { seam })
+  change_to(Design { ..@design, seams })
+}
+
+pub fn remove_seam(id: Int) {
+  change_to(Design { ..@design, seams: @design.seams.filter(seam => seam.id != id) })
 }

@@ -6,7 +6,7 @@ import ../geometry/point { at, polar }
 import ./pattern { Pattern }
 
 // The seam follows the first motif, if there is one.
-fn with_seam(
+pub fn with_seam(
   design: Design,
   course: Course,
   surface: Surface = :ground,

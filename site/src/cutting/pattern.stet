@@ -2,10 +2,11 @@
 import ../design/design { Design }
 import ../design/glass { Glass }
 import ../design/limits { Limits }
+import ../design/own_seam { Surface }
 import ../geometry/point { Point }
 import ../geometry/shape { Shape }
 import ./inspection { Fault, Flaw, flaws_among, inspect, keeps_curve_limits, to_draw }
-import ./laying { Lay, Laying }
+import ./laying { Idleness, Lay, Laying }
 import ./layout { Blank }
 import ./mending { Mend, has_crosscut }
 
@@ -108,6 +109,20 @@ pub fn Pattern.lead_length(self) -> F64 {
 }
 
 pub fn Pattern.own_paths(self) -> List<List<Point>> { @lays.filter_map(lay => lay.path()) }
+
+// `count` of a seam's `repeats` are idle for this reason.
+pub data Idler { seam: Int, surface: Surface, reason: Idleness, count: Int, repeats: Int }
+
+pub fn Pattern.idlers(self) -> List<Idler> {
+  @lays.chunks_by(lay => lay.stroke.seam).flat_map(repeats => {
+    stroke = repeats[0].stroke
+    Idleness.all.filter_map(reason => {
+      count = repeats.count(lay => lay.fate == :idle(reason))
+      if count == 0 { return none }
+      Idler { seam: stroke.seam, surface: stroke.surface, reason, count, repeats: repeats.size }
+    })
+  })
+}
 
 pub fn Pattern.seam_length(self) -> Int { @mends.sum(mend => Int(mend.seam().lead)) }
 

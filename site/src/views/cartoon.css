@@ -6,11 +6,13 @@ path { stroke-linejoin: round; stroke-linecap: round }
 .piece:hover { fill: color-mix(in srgb, var(--glass) 45%, white) }
 .piece.flagged { fill: #f0483e }
 .seam, .seam-reach, .picked, .rival, path.sliver, g.fault { fill: none }
-.picked, .rival, .split, path.sliver, g.fault, text { pointer-events: none }
+.picked, .rival, .split, .spot, path.sliver, g.fault, text { pointer-events: none }
 .seam-reach { stroke: transparent; cursor: pointer }
 .seam-reach:hover { stroke: #1467e033 }
 .continuation { stroke: #1467e0; color: #4d94ff }
 .crosscut { stroke: #0b9460; color: #1fbd82 }
+.own { stroke: #a21caf; color: #e26bee }
+.spot { fill: white; stroke: #a21caf; stroke-width: 2 }
 path.sliver { stroke: #8a7a6a; stroke-dasharray: 0.1 2.5 }
 .picked { stroke: #f08c00 }
 .split { fill: #ffc94055 }

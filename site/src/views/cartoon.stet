@@ -3,8 +3,10 @@ import extra/zoomable { Zoomable }
 import ../cutting/inspection { Fault }
 import ../cutting/pattern { Pattern, Piece }
 import ../focus
+import ../geometry/cut { Course }
 import ../geometry/point { Bounds }
 import ../geometry/svg
+import ../studio
 
 pub view Cartoon(pattern: Pattern) {
   live half = pattern.design.frame.size() / 2.0
@@ -36,6 +38,7 @@ pub view Cartoon(pattern: Pattern) {
           <path class="sliver" d={svg.shape(sliver)} stroke-width={0.8 * @unit}/>
         }
         <Seams pattern={pattern} unit={@unit}/>
+        <OwnSeams pattern={pattern} unit={@unit}/>
         if focus.piece is some(piece) {
           <path class="picked" d={svg.shape(piece.outline)} stroke-width={4.0 * @unit}/>
         }
@@ -49,6 +52,7 @@ pub view Cartoon(pattern: Pattern) {
   <ul class="legend" aria-label="Key">
     <li><i class="continuation"></i>"Line carried on"</li>
     <li><i class="crosscut"></i>"Crosscut"</li>
+    <li><i class="own"></i>"Your seam"</li>
     <li><i class="sliver"></i>"Absorbed sliver"</li>
     <li><i class="fault"></i>"Flagged"</li>
   </ul>
@@ -69,6 +73,33 @@ view Seams(pattern: Pattern, unit: F64) {
     }
     <path class="picked" d={svg.line(mend.seam().cut.path)} stroke-width={5.0 * unit}/>
   }
+}
+
+view OwnSeams(pattern: Pattern, unit: F64) {
+  for i, lay in pattern.lays key i {
+    path = svg.line(lay.path() else continue)
+    <g role="presentation" on.click={focus.pick(:own(lay.stroke.seam))}>
+      if focus.own?.id == lay.stroke.seam { <path class="picked" d={path} stroke-width={7.0 * unit}/> }
+      <path class="seam own" d={path} stroke-width={3.0 * unit}/>
+      <path class="seam-reach" d={path} stroke-width={9.0 * unit}/>
+    </g>
+  }
+
+  // These keep up with the dials, and show where an idle seam is. Any after the first are repeats.
+  if focus.own is some(seam) {
+    for i, stroke in studio.design.strokes().filter(stroke => stroke.seam == seam.id) key i {
+      <Spot course={stroke.course} unit={if i == 0 { unit } else { 0.6 * unit }}/>
+    }
+  }
+}
+
+view Spot(course: Course, unit: F64) {
+  live degrees = course.heading.angle().to_degrees()
+
+  <g class="spot" transform="translate({course.from.x} {course.from.y}) rotate({@degrees}) scale({unit})">
+    <path d="M8 -5L16 0L8 5Z"/>
+    <circle r="4.5"/>
+  </g>
 }
 
 view Number(piece: Piece, largest: F64) {

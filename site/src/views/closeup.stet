@@ -8,7 +8,9 @@ import ../cutting/seams { Style }
 import ../design/limits { Limits }
 import ../focus
 import ../geometry/svg
+import ../studio
 import ./cartoon { FaultMarks }
+import ./own_seams { OwnSeamCloseup }
 
 table advice(flaw: Flaw) -> Str {
   :sliver => "Make the window or the motif larger."
@@ -26,6 +28,8 @@ pub view Closeup(pattern: Pattern) {
       <PieceCloseup piece={piece} limits={pattern.design.limits}/>
     } else if (focus.part, focus.mend) is (some(:seam(number)), some(mend)) {
       <SeamCloseup mend={mend} number={number} count={pattern.mends.size}/>
+    } else if focus.own is some(seam) {
+      <OwnSeamCloseup seam={seam}/>
     } else {
       <p class="muted">"Pick any piece to see its template."</p>
       if not pattern.mends.is_empty() {
@@ -33,11 +37,16 @@ pub view Closeup(pattern: Pattern) {
           <Icon name={icons.spline}/>"Why these seams?"
         </button>
       }
+      if studio.design.seams.first() is some(seam) {
+        <button on.click={focus.point_out(:own(seam.id))}>
+          <Icon name={icons.pencil}/>"Edit your seams"
+        </button>
+      }
     }
   </section>
 }
 
-view Heading(title: Str, children: view()) {
+pub view Heading(title: Str, children: view()) {
   <header>
     <h2>{title}</h2>
     children()
@@ -45,6 +54,15 @@ view Heading(title: Str, children: view()) {
       <Icon name={icons.x}/>
     </button>
   </header>
+}
+
+pub view Stepper(number: Int, count: Int, on.step: Int) {
+  <button class="ghost icon small" aria-label="Previous seam" on.click={on.step((number - 2).floor_mod(count) + 1)}>
+    <Icon name={icons.chevron_left}/>
+  </button>
+  <button class="ghost icon small" aria-label="Next seam" on.click={on.step(number % count + 1)}>
+    <Icon name={icons.chevron_right}/>
+  </button>
 }
 
 view PieceCloseup(piece: Piece, limits: Limits) {
@@ -72,20 +90,7 @@ view SeamCloseup(mend: Mend, number: Int, count: Int) {
   live flaws = flaws_among(mend.problem.piece.faults).map(flaw => flaw.label.lower_ascii())
 
   <Heading title="Seam {number} of {count}">
-    <button
-      class="ghost icon small"
-      aria-label="Previous seam"
-      on.click={focus.point_out(:seam((number - 2).floor_mod(count) + 1))}
-    >
-      <Icon name={icons.chevron_left}/>
-    </button>
-    <button
-      class="ghost icon small"
-      aria-label="Next seam"
-      on.click={focus.point_out(:seam(number % count + 1))}
-    >
-      <Icon name={icons.chevron_right}/>
-    </button>
+    <Stepper number={number} count={count} on.step={focus.point_out(:seam(value))}/>
   </Heading>
   <p>"The shaded piece was too hard to cut: {@flaws.join(", ")}."</p>
   <p>

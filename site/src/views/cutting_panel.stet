@@ -4,6 +4,7 @@ import ../cutting/pattern { Pattern }
 import ../design/limits { Lead, Limits, Skill, max_taper }
 import ../focus
 import ../studio
+import ./own_seams { IdleSeams }
 
 pub view SkillPanel() {
   live limits = studio.design.limits
@@ -79,6 +80,10 @@ pub view Report(pattern: Pattern) {
       <div><dt>"Lead in the seams"</dt><dd>{meters(F64(pattern.seam_length()))}</dd></div>
       <div><dt>"Lead in all"</dt><dd>{meters(pattern.lead_length())}</dd></div>
     </dl>
+    <dl class="facts yours">
+      <div><dt>"Your seams"</dt><dd>"{pattern.own_paths().size}"</dd></div>
+    </dl>
+    <IdleSeams pattern={pattern}/>
   </section>
 }
 

@@ -7,17 +7,27 @@ import ../studio
 // A drag this many pixels long turns a dial from one stop to the other.
 const full_travel = 180.0
 
-pub data Scale { low: Int, high: Int, step: Int = 1 }
+// A scale that runs evenly either side of zero can turn more slowly toward its stops.
+pub data Scale { low: Int, high: Int, step: Int = 1, is_finer_at_stops: Bool = false }
 
 // The setting that's some share of the whole scale away from another.
 fn Scale.moved(self, from: Int, share: F64) -> Int {
-  steps = (share * F64(@high - @low) / F64(@step)).round().to_int_clamped(-1000, 1000)
+  change = share * F64(@high - @low)
+  wanted = @warped(@warped(F64(from), 1.0 / 3.0) + change, 3.0)
+  steps = ((wanted - F64(from)) / F64(@step)).round().to_int_clamped(-10_000, 10_000)
   (from + steps * @step).clamp(@low, @high)
+}
+
+// Raises what's left of the way to the nearer stop to some power.
+fn Scale.warped(self, setting: F64, power: F64) -> F64 {
+  if not @is_finer_at_stops { return setting }
+  left = max(0.0, 1.0 - setting.abs() / F64(@high))
+  setting.sign() * F64(@high) * (1.0 - left.pow(power))
 }
 
 // In degrees from straight up.
 fn Scale.angle(self, setting: Int) -> F64 {
-  270.0 * F64(setting - @low) / F64(@high - @low) - 135.0
+  270.0 * (@warped(F64(setting.clamp(@low, @high)), 1.0 / 3.0) - F64(@low)) / F64(@high - @low) - 135.0
 }
 
 fn track(from: F64, to: F64) -> Text {
