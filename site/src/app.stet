@@ -4,6 +4,7 @@ import widgets/shortcuts { Command }
 import widgets/toasts
 import widgets/tooltips
 import ./design/surprise
+import ./drafting
 import ./studio
 import ./views/closeup { Closeup }
 import ./views/cutting_panel { Report, SkillPanel }
@@ -33,6 +34,7 @@ view Page() {
       some(:redo) => studio.redo()
       none => return
     }}
+    on.keydown.escape={drafting.cancel()}
   >
     <Masthead/>
     <main>

@@ -19,11 +19,11 @@ pub var shown = View.sunlight
 // Only the pattern shows a seam's rivals, so a seam is let go on leaving it.
 pub fn show(wanted: View) {
   @shown = wanted
-  if wanted != :pattern and @part is some(:seam(_) | :own(_)) { let_go() }
+  if wanted != :pattern and @part is some(:seam(_) | :own(_) | :new_seam) { let_go() }
 }
 
 // Pieces and seams are both numbered from 1. The maker's own seams go by their ids.
-pub type Part = piece(Int) | seam(Int) | own(Int)
+pub type Part = piece(Int) | seam(Int) | own(Int) | new_seam
 
 // The numbers change with the design, so a choice only holds for the design that it was made in.
 // An id doesn't, and holds for as long as its seam is there.
@@ -31,6 +31,7 @@ var choice: (Part, Design)? = none
 
 pub live part: Part? = match @choice {
   some((:own(_), _)) => @own.map(seam => Part.own(seam.id))
+  some((:new_seam, _)) => :new_seam
   some((part, design)) if design == studio.pattern?.design => part
   else => none
 }

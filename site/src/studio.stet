@@ -189,6 +189,12 @@ pub fn set_dial(dial: Dial, setting: Int) {
   set_motif(turned)
 }
 
+// Returns the id of the last, or none if there isn't room for them all.
+pub fn add_seams(seams: [OwnSeam]) -> Int? {
+  change_to(try @design.with_seams(seams))
+  @design.seams.last()?.id
+}
+
 pub fn set_seam(changed: OwnSeam) {
   seams = @design.seams.map(seam => if seam.id == changed.id { changed } else { seam })
   change_to(Design { ..@design, seams })

@@ -19,13 +19,16 @@ path.sliver { stroke: #8a7a6a; stroke-dasharray: 0.1 2.5 }
 .rival { stroke: #a3480b; stroke-dasharray: 4 4 }
 text { fill: var(--ink); font-weight: 600; text-anchor: middle; dominant-baseline: central }
 
+footer { display: flex; align-items: center; justify-content: space-between; gap: 1rem; padding: 0.6rem 1rem }
+footer button { flex: none }
+
 .legend {
   display: flex;
   flex-wrap: wrap;
-  justify-content: center;
-  gap: 0.2rem 1.3rem;
+  justify-content: end;
+  gap: 0.2rem 1rem;
   margin: 0;
-  padding: 0.7rem 1rem;
+  padding: 0;
   list-style: none;
   color: var(--muted-foreground);
 }

@@ -1,12 +1,15 @@
 // The pattern on paper, which a glazier calls the cartoon.
+import icons { Icon }
 import extra/zoomable { Zoomable }
 import ../cutting/inspection { Fault }
 import ../cutting/pattern { Pattern, Piece }
+import ../drafting
 import ../focus
 import ../geometry/cut { Course }
 import ../geometry/point { Bounds }
 import ../geometry/svg
 import ../studio
+import ./drawing_board { DrawingBoard }
 
 pub view Cartoon(pattern: Pattern) {
   live half = pattern.design.frame.size() / 2.0
@@ -46,16 +49,35 @@ pub view Cartoon(pattern: Pattern) {
           <Number piece={piece} largest={13.0 * @unit}/>
           <FaultMarks faults={piece.faults} radius={9.0 * @unit}/>
         }
+        if drafting.is_on { <DrawingBoard paper={@paper} unit={@unit}/> }
       </svg>
     </Zoomable>
   </div>
-  <ul class="legend" aria-label="Key">
-    <li><i class="continuation"></i>"Line carried on"</li>
-    <li><i class="crosscut"></i>"Crosscut"</li>
-    <li><i class="own"></i>"Your seam"</li>
-    <li><i class="sliver"></i>"Absorbed sliver"</li>
-    <li><i class="fault"></i>"Flagged"</li>
-  </ul>
+  <footer>
+    <button
+      class="small"
+      class.primary={drafting.is_on}
+      aria-pressed={drafting.is_on}
+      on.click={toggle_drawing(event)}
+    >
+      <Icon name={icons.pencil}/>"Draw a seam"
+    </button>
+    <ul class="legend" aria-label="Key">
+      <li><i class="continuation"></i>"Line carried on"</li>
+      <li><i class="crosscut"></i>"Crosscut"</li>
+      <li><i class="own"></i>"Your seam"</li>
+      <li><i class="sliver"></i>"Absorbed sliver"</li>
+      <li><i class="fault"></i>"Flagged"</li>
+    </ul>
+  </footer>
+}
+
+fn toggle_drawing(event: PointerEvent) {
+  if drafting.is_on { return drafting.cancel() }
+  drafting.begin()
+
+  // By keyboard, the new seam's dials would be a long way off.
+  if drafting.is_on and event.click_count == 0 { Window.focus("closeup") }
 }
 
 view Seams(pattern: Pattern, unit: F64) {
@@ -79,7 +101,9 @@ view OwnSeams(pattern: Pattern, unit: F64) {
   for i, lay in pattern.lays key i {
     path = svg.line(lay.path() else continue)
     <g role="presentation" on.click={focus.pick(:own(lay.stroke.seam))}>
-      if focus.own?.id == lay.stroke.seam { <path class="picked" d={path} stroke-width={7.0 * unit}/> }
+      if focus.own?.id == lay.stroke.seam {
+        <path class="picked" d={path} stroke-width={7.0 * unit}/>
+      }
       <path class="seam own" d={path} stroke-width={3.0 * unit}/>
       <path class="seam-reach" d={path} stroke-width={9.0 * unit}/>
     </g>
@@ -93,10 +117,13 @@ view OwnSeams(pattern: Pattern, unit: F64) {
   }
 }
 
-view Spot(course: Course, unit: F64) {
+pub view Spot(course: Course, unit: F64) {
   live degrees = course.heading.angle().to_degrees()
 
-  <g class="spot" transform="translate({course.from.x} {course.from.y}) rotate({@degrees}) scale({unit})">
+  <g
+    class="spot"
+    transform="translate({course.from.x} {course.from.y}) rotate({@degrees}) scale({unit})"
+  >
     <path d="M8 -5L16 0L8 5Z"/>
     <circle r="4.5"/>
   </g>

@@ -10,7 +10,7 @@ import ../focus
 import ../geometry/svg
 import ../studio
 import ./cartoon { FaultMarks }
-import ./own_seams { OwnSeamCloseup }
+import ./own_seams { NewSeamCloseup, OwnSeamCloseup }
 
 table advice(flaw: Flaw) -> Str {
   :sliver => "Make the window or the motif larger."
@@ -23,13 +23,15 @@ table advice(flaw: Flaw) -> Str {
 }
 
 pub view Closeup(pattern: Pattern) {
-  <section aria-label="Closeup" class="closeup" class.open={focus.part is not none}>
+  <section id="closeup" tabindex="-1" aria-label="Closeup" class="closeup" class.open={focus.part is not none}>
     if focus.piece is some(piece) {
       <PieceCloseup piece={piece} limits={pattern.design.limits}/>
     } else if (focus.part, focus.mend) is (some(:seam(number)), some(mend)) {
       <SeamCloseup mend={mend} number={number} count={pattern.mends.size}/>
     } else if focus.own is some(seam) {
       <OwnSeamCloseup seam={seam}/>
+    } else if focus.part == :new_seam {
+      <NewSeamCloseup/>
     } else {
       <p class="muted">"Pick any piece to see its template."</p>
       if not pattern.mends.is_empty() {

@@ -6,6 +6,7 @@ import ../cutting/pattern { Pattern }
 import ../design/design { Design }
 import ../design/own_seam { OwnSeam, Surface }
 import ../design/seam_dial { SeamDial }
+import ../drafting
 import ../focus
 import ../geometry/cut { Course }
 import ../studio
@@ -55,6 +56,15 @@ pub view OwnSeamCloseup(seam: OwnSeam) {
       <Icon name={icons.trash}/>"Delete"
     </button>
   </div>
+}
+
+pub view NewSeamCloseup() {
+  <Heading title="New seam"/>
+  <p class="muted">"Drag a line on the pattern, or place one with these dials."</p>
+  <SeamDials course={drafting.draft} on.turn={drafting.set(value)}/>
+  <button disabled={drafting.board is none} on.click={drafting.finish()}>
+    <Icon name={icons.plus}/>"Add this seam"
+  </button>
 }
 
 view SeamDials(course: Course, on.turn: Course) {

@@ -1,0 +1,79 @@
+// The seam that's being drawn, and how a seam becomes the maker's.
+import widgets/toasts
+import ./cutting/laying { Laying }
+import ./cutting/making
+import ./design/design { max_seams }
+import ./design/own_seam { OwnSeam }
+import ./focus
+import ./geometry/cut { Course }
+import ./geometry/point { Point, at, polar }
+import ./studio
+
+// The dials move by a millimeter, so with this reach they can get to any corner or line.
+const dials_reach = 0.7
+
+pub live is_on = focus.part == :new_seam
+
+// It's none until the pattern has caught up with a change of window.
+pub live board: Laying? = if @is_on and studio.pattern is some(pattern) {
+  making.board_for(studio.design, pattern)
+} else {
+  none
+}
+
+// The course that the dials show, and how far its spot may snap.
+pub var draft = Course { from: Point {}, heading: at(1.0, 0.0) }
+var reach = dials_reach
+
+pub live course = Course { ..@draft, from: snapped(@draft.from, @reach) }
+pub live path: List<Point>? = @board?.run(@course).map(((_, found)) => found.path)
+
+fn snapped(point: Point, within: F64) -> Point {
+  if @board is some(board) { making.snapped(board, point, within) } else { point }
+}
+
+pub fn begin() {
+  if studio.design.seams.size == max_seams { return refuse() }
+  set(Course { from: Point {}, heading: at(1.0, 0.0) })
+  focus.pick(:new_seam)
+}
+
+pub fn cancel() {
+  if @is_on { focus.let_go() }
+}
+
+pub fn set(turned: Course) {
+  @draft = turned
+  @reach = dials_reach
+}
+
+// A spot that doesn't snap goes to a whole millimeter from the top left, as the dials would put it.
+pub fn press(point: Point, within: F64) {
+  corner = studio.design.frame.size() / -2.0
+  rounded = corner + at((point.x - corner.x).round(), (point.y - corner.y).round())
+  @draft.from = snapped(if within > dials_reach { rounded } else { point }, within)
+  @reach = 0.0
+}
+
+pub fn aim_at(point: Point) {
+  @draft.heading = polar(1.0, (point - @draft.from).angle().to_degrees().round().to_radians())
+}
+
+pub fn finish() {
+  glass = @board else return
+  seam = making.drawn(studio.design, glass, @course)
+    else return toasts.show("A seam has to start inside the window.", kind: :warning)
+
+  add([seam])
+}
+
+fn add(seams: [OwnSeam]) {
+  focus.pick(:own(studio.add_seams(seams) else return refuse()))
+}
+
+fn refuse() {
+  toasts.show(
+    "You can have {max_seams} seams of your own. Delete one to make room.",
+    kind: :warning,
+  )
+}

@@ -1,0 +1,132 @@
+import test_tabs { BrowserTab, css, wait }
+import ./cutting/laying { with_seam }
+import ./design/cases { at_skill, course_at, square, twelve_petals }
+import ./design/design { Design }
+import ./design/link
+import ./steps { opened, opened_on, reading, report, turn }
+
+with test_tabs
+
+fn opened_to_draw(design: Design) -> BrowserTab {
+  tab = opened_on(design)
+  tab.click("Pattern")
+  tab
+}
+
+// The points are in millimeters from the top left of a window that's 400 mm each way.
+fn point_to(tab: BrowserTab, place: (F64, F64)) {
+  tab.point_at(css(".cartoon"), place.0 - 200.0, place.1 - 200.0)
+}
+
+fn draw(tab: BrowserTab, from: (F64, F64), to: (F64, F64)) {
+  tab.click("Draw a seam")
+  point_to(tab, from)
+  tab.pointer_down()
+  point_to(tab, to)
+  tab.pointer_up()
+}
+
+fn dials(tab: BrowserTab) -> List<Text> {
+  ["Spot across", "Spot down", "Direction"].map(dial => reading(tab, dial))
+}
+
+test "a drag draws a seam, which stops at an earlier one, and is one step" {
+  set_time_limit(180s)
+  tab = opened_to_draw(square)
+  draw(tab, (100.0, 200.0), (180.0, 200.3))
+  expect report(tab) == "All 2 pieces pass: 1 mine, 0 added, 2.00 m"
+  expect dials(tab) == ["100 mm", "200 mm", "90°"]
+  draw(tab, (200.0, 50.0), (200.0, 250.0))
+  expect report(tab) == "All 3 pieces pass: 2 mine, 0 added, 2.20 m"
+  point_to(tab, (300.0, 200.0))
+  tab.pointer_down()
+  tab.pointer_up()
+  expect tab.is_visible("Your seam 1 of 2")
+  for _ in 0..2 { tab.click("Undo") }
+  expect report(tab) == "The one piece passes: 0 mine, 0 added, 1.60 m" and tab.is_disabled("Undo")
+}
+
+test "a spot that's 8 mm from the rim doesn't snap to it, even on a phone" {
+  set_time_limit(180s)
+  tab = opened_to_draw(square)
+  if each(false, true) { tab.resize(360, 740) }
+  draw(tab, (100.0, 8.0), (300.0, 8.0))
+  expect report(tab) == "1 piece of 2 is flagged: 1 mine, 0 added, 2.00 m"
+  expect tab.texts(css(".flags button")) == ["1 Sliver"] and tab.texts(css(".totals dd"))[1] == "0"
+}
+
+test "a press near a petal's tip snaps to it, zoomed in or not" {
+  set_time_limit(180s)
+  tab = opened_to_draw(twelve_petals)
+  if each(false, true) {
+    tab.click("Zoom in")
+    wait(1s)
+  }
+
+  draw(tab, (201.0, 102.0), (200.0, 94.0))
+  expect dials(tab) == ["200 mm", "100 mm", "0°"]
+  tab.click("Repeat")
+  expect report(tab) == "All 37 pieces pass: 12 mine, 0 added, 5.17 m"
+}
+
+test "a click, Escape or a press outside the window draws nothing" {
+  set_time_limit(180s)
+  tab = opened_to_draw(twelve_petals)
+  draw(tab, (200.0, 60.0), (200.0, 60.0))
+  expect tab.is_visible("New seam")
+  tab.pointer_down()
+  point_to(tab, (260.0, 60.0))
+  tab.press("escape")
+  tab.pointer_up()
+  expect not tab.is_visible("New seam")
+  draw(tab, (10.0, 10.0), (100.0, 100.0))
+  expect tab.is_visible("A seam has to start inside the window.") and tab.is_disabled("Undo")
+}
+
+test "a seam can be added by keyboard, and snaps to the corner between two petals" {
+  set_time_limit(300s)
+  tab = opened_to_draw(at_skill(twelve_petals, :beginner))
+  tab.press_in("Draw a seam", "enter")
+  expect tab.is_focused(css(".closeup"))
+  for (dial, setting) in [("Spot across", 221), ("Spot down", 123), ("Direction", 15)] {
+    turn(tab, dial, setting)
+  }
+
+  expect tab.count(css(".draft")) == 1 and tab.is_disabled("Undo")
+  tab.press_in("Add this seam", "enter")
+  expect tab.is_focused(css(".closeup"))
+  tab.click("Repeat")
+  expect report(tab) == "All 49 pieces pass: 12 mine, 12 added, 5.75 m"
+  expect tab.texts(css(".totals dd"))[2] == "0.35 m"
+}
+
+test "drawing on a friend's window makes it her own" {
+  tab = opened()
+  tab.visit("/#{link.encode(square)}")
+  wait(1s)
+  for button in ["Pattern", "Draw a seam", "Add this seam"] { tab.click(button) }
+  tab.reload()
+  expect report(tab) == "All 2 pieces pass: 1 mine, 0 added, 2.00 m"
+  tab.click("Undo")
+  expect report(tab).starts_with("All 88 pieces pass: 0 mine, 16 added")
+}
+
+const no_room = "You can have 40 seams of your own. Delete one to make room."
+
+fn with_stripes(take design: Design, count: Int) -> Design {
+  for i in 1..=count {
+    design = with_seam(design, course_at(100.0, 9.7 * F64(i), 90.0))
+  }
+
+  design
+}
+
+test "she can have 40 seams, and is told so at the 41st" {
+  tab = opened_to_draw(with_stripes(square, 39))
+  tab.click("Draw a seam")
+  turn(tab, "Spot down", 389)
+  tab.click("Add this seam")
+  expect report(tab).starts_with("All 41 pieces pass: 40 mine") and not tab.is_visible(no_room)
+  tab.click("Draw a seam")
+  expect tab.is_visible(no_room) and not tab.is_visible("New seam")
+}
