@@ -5,7 +5,7 @@ import ./cutting/making
 import ./design/design { max_seams }
 import ./design/own_seam { OwnSeam }
 import ./focus
-import ./geometry/cut { Course }
+import ./geometry/cut { Course, Cut }
 import ./geometry/point { Point, at, polar }
 import ./studio
 
@@ -33,7 +33,7 @@ fn snapped(point: Point, within: F64) -> Point {
 }
 
 pub fn begin() {
-  if studio.design.seams.size == max_seams { return refuse() }
+  if studio.design.seams.size == max_seams { return refuse(1) }
   set(Course { from: Point {}, heading: at(1.0, 0.0) })
   focus.pick(:new_seam)
 }
@@ -67,13 +67,22 @@ pub fn finish() {
   add([seam])
 }
 
-fn add(seams: [OwnSeam]) {
-  focus.pick(:own(studio.add_seams(seams) else return refuse()))
+// Makes the seam of the page's that's picked her own, or else a rival of it.
+pub fn keep(rival: Cut? = none) {
+  (some(:seam(number)), some(pattern)) = (focus.part, studio.pattern) else return
+  if studio.is_current { add(making.kept(pattern, number - 1, rival)) }
 }
 
-fn refuse() {
-  toasts.show(
-    "You can have {max_seams} seams of your own. Delete one to make room.",
-    kind: :warning,
-  )
+fn add(seams: [OwnSeam]) {
+  focus.pick(:own(studio.add_seams(seams) else return refuse(seams.size)))
+}
+
+fn refuse(wanted: Int) {
+  advice = if wanted == 1 {
+    "Delete one to make room."
+  } else {
+    "This would add {wanted}, with the seams that it starts or ends on."
+  }
+
+  toasts.show("You can have {max_seams} seams of your own. {advice}", kind: :warning)
 }

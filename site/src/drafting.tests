@@ -1,8 +1,12 @@
 import test_tabs { BrowserTab, css, wait }
 import ./cutting/laying { with_seam }
-import ./design/cases { at_skill, course_at, square, twelve_petals }
+import ./cutting/making
+import ./cutting/pattern { Pattern }
+import ./design/cases { at_skill, course_at, small_sun, square, twelve_petals }
 import ./design/design { Design }
 import ./design/link
+import ./geometry/point { Point, at }
+import ./geometry/shape { distance_to }
 import ./steps { opened, opened_on, reading, report, turn }
 
 with test_tabs
@@ -129,4 +133,74 @@ test "she can have 40 seams, and is told so at the 41st" {
   expect report(tab).starts_with("All 41 pieces pass: 40 mine") and not tab.is_visible(no_room)
   tab.click("Draw a seam")
   expect tab.is_visible(no_room) and not tab.is_visible("New seam")
+}
+
+fn pick_seam(tab: BrowserTab, number: Int) {
+  tab.click("Why these seams?")
+  for _ in 1..number { tab.click("Next seam") }
+  wait(1s)
+}
+
+test "a seam of the page's can be kept, and then repeated" {
+  tab = opened_on(small_sun)
+  expect report(tab) == "All 31 pieces pass: 0 mine, 6 added, 6.19 m"
+  pick_seam(tab, 3)
+  tab.click("Keep this seam")
+  expect report(tab) == "All 31 pieces pass: 1 mine, 5 added, 6.19 m"
+  expect tab.count(css(".seam.own")) == 1 and tab.count(css(".rival")) == 0
+  tab.click("Repeat")
+  expect report(tab) == "All 37 pieces pass: 12 mine, 0 added, 6.28 m"
+}
+
+// The line that an element draws.
+fn points_of(tab: BrowserTab, selector: Str) -> List<Point> {
+  (tab.attribute(css(selector), "d") else "M")[1..].split('L').list().map(pair => {
+    [x, y] = pair.words().list().filter_map(word => word.to_float()) else panic("it isn't a point")
+    at(x, y)
+  })
+}
+
+test "a dashed rival becomes hers where it was, outlasts a reload, and is one step" {
+  set_time_limit(300s)
+  tab = opened()
+  pick_seam(tab, each(1, 7))
+  tab.focus(css(".rivals button:last-child"))
+  dashed = points_of(tab, ".eyed")
+  if each(false, true) {
+    tab.press("enter")
+  } else {
+    near_end = dashed[dashed.size - 2].halfway_to(dashed[dashed.size - 1])
+    tab.point_at(css(".cartoon"), near_end.x, near_end.y)
+    tab.pointer_down()
+    tab.pointer_up()
+  }
+
+  tab.reload()
+  expect report(tab).contains(": 1 mine")
+  tab.click("Pattern")
+  mine = points_of(tab, ".seam.own")
+  expect mine.all(point => distance_to(dashed, point) < 0.1)
+  expect dashed.all(point => distance_to(mine, point) < 0.1)
+  tab.click("Undo")
+  expect report(tab).starts_with("All 88 pieces pass: 0 mine, 16 added")
+}
+
+test "a seam that ends on another brings that one with it, unless there's no room for both" {
+  set_time_limit(300s)
+  design = twelve_petals
+  pattern = Pattern(design)
+  place = List.filled_by(pattern.mends.size, i => making.kept(pattern, i).size).find(2)
+    else panic("no seam ends on another")
+
+  // These are all outside the window, and so are idle.
+  others = each(38, 39)
+  var crowded = copy design
+  for _ in 0..others { crowded = with_seam(crowded, course_at(0.0, 0.0, 0.0)) }
+  tab = opened_on(crowded)
+  pick_seam(tab, place + 1)
+  tab.click("Keep this seam")
+  expect report(tab).contains(if others == 38 { ": 2 mine" } else { ": 0 mine" })
+  expect (others == 39) == tab.is_visible(
+    "You can have 40 seams of your own. This would add 2, with the seams that it starts or ends on."
+  )
 }

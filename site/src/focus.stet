@@ -57,11 +57,17 @@ pub live mend: Mend? = if @part is some(:seam(number)) {
 // The splits that the chosen one was preferred to. It's none while they're being worked out.
 pub var rivals: Rivals? = none
 
+// The rival that the pointer or the focus is on, by its place among them.
+pub var eyed_rival: Int? = none
+
+pub fn eye_rival(place: Int?) { @eyed_rival = place }
+
 task find_rivals {
   restart on @mend, studio.is_current
 
   // A new pattern comes first, and there may be only one worker.
   @rivals = none
+  @eyed_rival = none
   if not studio.is_current { return }
   chosen = @mend else return
   @rivals = await worker.run(() => layout.rivals_of(chosen)) else layout.rivals_of(chosen)

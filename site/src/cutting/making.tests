@@ -102,7 +102,17 @@ test "every seam of an example, and every rival, is within 0.1 mm of where it wa
   expect_to_stay(Pattern(each(Example.all).design()))
 }
 
-test "so is every seam of a crowded design" {
+test "in Morning garden, none of them then ends up idle, though some are under a millimeter long" {
+  set_time_limit(300s)
+  pattern = Pattern(Example.morning.design())
+  place = each(0..16)
+  for rival in [none] + pattern.mends[place].rivals().splits.map(split => some(split.seam.cut)) {
+    design = pattern.design.with_seams(kept(pattern, place, rival)) else panic("there's room")
+    expect Pattern(design).idlers().is_empty()
+  }
+}
+
+test "the seams of a crowded design stay where they were too" {
   set_time_limit(300s)
 
   // Once, no edge was found ahead of a seam in each of these.

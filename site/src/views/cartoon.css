@@ -5,13 +5,16 @@ path { stroke-linejoin: round; stroke-linecap: round }
 .piece { fill: color-mix(in srgb, var(--glass) 24%, white); stroke: var(--ink); cursor: pointer }
 .piece:hover { fill: color-mix(in srgb, var(--glass) 45%, white) }
 .piece.flagged { fill: #f0483e }
-.seam, .seam-reach, .picked, .rival, path.sliver, g.fault { fill: none }
-.picked, .rival, .split, .spot, path.sliver, g.fault, text { pointer-events: none }
-.seam-reach { stroke: transparent; cursor: pointer }
+.seam, .seam-reach, .rival-reach, .eyed, .halo, .picked, .rival, path.sliver, g.fault { fill: none }
+.picked, .rival, .eyed, .in-hand, .split, .spot, path.sliver, g.fault, text { pointer-events: none }
+.seam-reach, .rival-reach { stroke: transparent; cursor: pointer }
 .seam-reach:hover { stroke: #1467e033 }
+.seam { cursor: pointer }
+.eyed { stroke: #a21caf80 }
 .continuation { stroke: #1467e0; color: #4d94ff }
 .crosscut { stroke: #0b9460; color: #1fbd82 }
 .own { stroke: #a21caf; color: #e26bee }
+.halo { stroke: #e26bee73 }
 .spot { fill: white; stroke: #a21caf; stroke-width: 2 }
 path.sliver { stroke: #8a7a6a; stroke-dasharray: 0.1 2.5 }
 .picked { stroke: #f08c00 }
@@ -26,7 +29,8 @@ footer button { flex: none }
   display: flex;
   flex-wrap: wrap;
   justify-content: end;
-  gap: 0.2rem 1rem;
+  gap: 0.2rem 0.9rem;
+  font-size: 0.85rem;
   margin: 0;
   padding: 0;
   list-style: none;

@@ -3,6 +3,7 @@ import icons { Icon }
 import extra/zoomable { Zoomable }
 import ../cutting/inspection { Fault }
 import ../cutting/pattern { Pattern, Piece }
+import ../cutting/splits { Split }
 import ../drafting
 import ../focus
 import ../geometry/cut { Course }
@@ -81,19 +82,55 @@ fn toggle_drawing(event: PointerEvent) {
 }
 
 view Seams(pattern: Pattern, unit: F64) {
+  live rivals = focus.rivals?.splits else []
+
+  // A click that's right on a line beats one that's only near another. A rival may lie along one of
+  // the page's seams, and then the click is for picking that seam.
+  <RivalReaches rivals={@rivals} width={9.0 * unit}/>
   for i, mend in pattern.mends key i {
-    path = svg.line(mend.seam().cut.path)
-    <g role="presentation" on.click={focus.pick(:seam(i + 1))}>
-      <path class="seam {mend.seam().style.name}" d={path} stroke-width={3.0 * unit}/>
-      <path class="seam-reach" d={path} stroke-width={9.0 * unit}/>
-    </g>
+    <path
+      class="seam-reach"
+      class.in-hand={focus.part == :seam(i + 1)}
+      role="presentation"
+      d={svg.line(mend.seam().cut.path)}
+      stroke-width={9.0 * unit}
+      on.click={focus.pick(:seam(i + 1))}
+    />
+  }
+  <RivalReaches rivals={@rivals} width={2.0 * unit}/>
+  for i, mend in pattern.mends key i {
+    <path
+      class="seam {mend.seam().style.name}"
+      class.in-hand={focus.part == :seam(i + 1)}
+      role="presentation"
+      d={svg.line(mend.seam().cut.path)}
+      stroke-width={3.0 * unit}
+      on.click={focus.pick(:seam(i + 1))}
+    />
   }
   if focus.mend is some(mend) {
     <path class="split" d={svg.shape(mend.problem.piece.outline)} fill-rule="evenodd"/>
-    for i, rival in (focus.rivals?.splits else []) key i {
+    for i, rival in @rivals key i {
       <path class="rival" d={svg.line(rival.seam.cut.path)} stroke-width={1.4 * unit}/>
     }
     <path class="picked" d={svg.line(mend.seam().cut.path)} stroke-width={5.0 * unit}/>
+    if focus.eyed_rival is some(i) and @rivals.get(i) is some(rival) {
+      <path class="eyed" d={svg.line(rival.seam.cut.path)} stroke-width={6.0 * unit}/>
+    }
+  }
+}
+
+view RivalReaches(rivals: [Split], width: F64) {
+  for i, rival in rivals key i {
+    <path
+      class="rival-reach"
+      role="presentation"
+      d={svg.line(rival.seam.cut.path)}
+      stroke-width={width}
+      on.pointerenter={focus.eye_rival(i)}
+      on.pointerleave={focus.eye_rival(none)}
+      on.click={drafting.keep(rival.seam.cut)}
+    />
   }
 }
 
@@ -102,7 +139,7 @@ view OwnSeams(pattern: Pattern, unit: F64) {
     path = svg.line(lay.path() else continue)
     <g role="presentation" on.click={focus.pick(:own(lay.stroke.seam))}>
       if focus.own?.id == lay.stroke.seam {
-        <path class="picked" d={path} stroke-width={7.0 * unit}/>
+        <path class="halo" d={path} stroke-width={9.0 * unit}/>
       }
       <path class="seam own" d={path} stroke-width={3.0 * unit}/>
       <path class="seam-reach" d={path} stroke-width={9.0 * unit}/>

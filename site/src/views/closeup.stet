@@ -6,6 +6,7 @@ import ../cutting/mending { Mend, Rivals }
 import ../cutting/pattern { Pattern, Piece }
 import ../cutting/seams { Style }
 import ../design/limits { Limits }
+import ../drafting
 import ../focus
 import ../geometry/svg
 import ../studio
@@ -115,6 +116,29 @@ view SeamCloseup(mend: Mend, number: Int, count: Int) {
       "The search stopped at its limit of {max_trials} trial seams, so it may have missed a better way."
     </p>
   }
+  <button disabled={not studio.is_current} on.click={drafting.keep()}>
+    <Icon name={icons.pin}/>"Keep this seam"
+  </button>
+  if focus.rivals is some(rivals) and not rivals.splits.is_empty() { <RivalButtons rivals={rivals}/> }
+}
+
+view RivalButtons(rivals: Rivals) {
+  <small class="muted" id="rivals">"Or choose a dashed one, here or on the pattern:"</small>
+  <div class="rivals" role="group" aria-labelledby="rivals">
+    for i, rival in rivals.splits key i {
+      <button
+        class="ghost small"
+        aria-label="Choose rival {i + 1}, of {rival.seam.lead} mm"
+        on.pointerenter={focus.eye_rival(i)}
+        on.pointerleave={focus.eye_rival(none)}
+        on.focus={focus.eye_rival(i)}
+        on.blur={focus.eye_rival(none)}
+        on.click={drafting.keep(rival.seam.cut)}
+      >
+        "{rival.seam.lead} mm"
+      </button>
+    }
+  </div>
 }
 
 table account(style: Style, is_cut_short: Bool) -> Str {

@@ -62,7 +62,7 @@ fn opened_on_spokes() -> BrowserTab {
 test "repeats are edited as one, go idle with a reason, and go with their flower" {
   set_time_limit(300s)
   tab = opened_on_spokes()
-  expect tab.is_visible("Your seam 1 of 1") and tab.count(css(".picked")) == 12
+  expect tab.is_visible("Your seam 1 of 1") and tab.count(css(".halo")) == 12
   turn(tab, "Size", 45)
   expect report(tab).contains(": 0 mine") and reading(tab, "Spot down") == "20 mm"
   expect idle(tab)
