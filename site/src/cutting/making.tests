@@ -1,8 +1,12 @@
+import random
 import ../design/cases { at_skill, course_at, small_sun, square, twelve_petals }
 import ../design/drawn as designs
 import ../design/gallery { Example }
 import ../design/motif { Motif }
-import ../geometry/point { polar }
+import ../geometry/arc { flatten }
+import ../geometry/point { at, polar }
+import ../geometry/shape { area_of, encloses }
+import ./mending { expect_seams_to_part, sides_of }
 import ./laying { figures }
 
 fn board_of(design: Design) -> Laying {
@@ -118,4 +122,88 @@ test "the seams of a crowded design stay where they were too" {
   // Once, no edge was found ahead of a seam in each of these.
   pattern = Pattern(designs.from_seed(each(27, 1002, 1038)))
   for place in 0..pattern.mends.size { expect stray_once_kept(pattern, place, none) < 0.1 }
+}
+
+// Half of these start on lead, and many are level, upright, tightly bent or repeated.
+fn scribbled_on(take design: Design, seed: Int) -> Design {
+  var rng = random.new(seed)
+  (bare, size) = (Pattern(design), design.frame.size())
+  for _ in 0..10 {
+    board = board_for(design, bare) else panic("it's the same window")
+    point = at((rng.float() - 0.5) * size.x, (rng.float() - 0.5) * size.y)
+    degrees = [45 * rng.below(8), rng.below(360)][rng.below(2)]
+    course = Course {
+      from: snapped(board, point, [0.7, 40.0][rng.below(2)]),
+      heading: polar(1.0, F64(degrees).to_radians()),
+      bend: [0.0, 0.0, 1.0, -1.0][rng.below(4)] / F64(rng.between(10, [60, 500][rng.below(2)])),
+    }
+
+    seam = OwnSeam {
+      ..(drawn(design, board, course) else continue),
+      is_repeated: rng.below(4) == 0,
+    }
+
+    design = design.with_seams([seam]) else panic("there's room")
+  }
+
+  design
+}
+
+// This takes nothing from the code that lays a seam, but measures what comes out.
+fn expect_her_seams_to_hold(design: Design) {
+  (pattern, bare) = (Pattern(design), Pattern(Design { ..design, seams: [] }).bare.areas)
+  outlines = pattern.pieces.map(piece => piece.outline)
+  expect_seams_to_part(pattern)
+  for i, lay in pattern.lays {
+    (path, course) = (lay.path() else continue, lay.stroke.course)
+    for (right, left) in sides_of(path, outlines) { expect right != left }
+
+    // It ends on the design's lines or her earlier seams, and keeps to one piece of its surface.
+    earlier = pattern.lays[..i].filter_map(other => other.path())
+    for end in [path[0], path[path.size - 1]] {
+      expect bare.any(area => area.outline.clearance(end) < 0.1)
+        or earlier.any(other => distance_to(other, end) < 0.1)
+    }
+
+    expect bare.any(
+      area => area.surface == lay.stroke.surface
+        and path.all(point => area.outline.has(point) or area.outline.clearance(point) < 0.1)
+    )
+
+    // It keeps to its circle, and to its spot but for a shallow start.
+    expect distance_to(path, course.from) < 5.0
+    for point in path {
+      arm = point - course.from
+      expect (course.heading.cross(arm) - course.bend * arm.dot(arm) / 2.0).abs() < 0.35
+    }
+  }
+
+  (window, size) = (flatten(design.frame.edge()), design.frame.size())
+  expect outlines.sum(outline => outline.area()).is_near(area_of(window), area_of(window) / 1000.0)
+  for i in 0..300 {
+    spot = at(
+      ((F64(i) * 0.618034).floor_mod(1.0) - 0.5) * size.x,
+      ((F64(i) + 0.42) / 300.0 - 0.5) * size.y,
+    )
+    expect outlines.count(outline => outline.has(spot)) == Int(encloses(window, spot))
+      or outlines.any(outline => outline.clearance(spot) < 0.1)
+  }
+
+  for piece in pattern.pieces { expect piece.outline.has(piece.middle) }
+}
+
+test "whatever she draws, each seam parts its own glass or is idle, and the window is covered once" {
+  set_time_limit(600s)
+  seed = each(0..12)
+  crowded = designs.from_seed(seed)
+  design = Design { ..crowded, motifs: crowded.motifs[..min(seed % 4, crowded.motifs.size)].list() }
+  scribbled = scribbled_on(design, seed)
+  expect Pattern(scribbled).own_paths().size >= 3
+  expect_her_seams_to_hold(scribbled)
+}
+
+test "so it is with any seams that a link could hold" (seams: [OwnSeam; 3]) {
+  set_time_limit(300s)
+  sun = Motif { ..small_sun.motifs[0], reach: 100, curl: 40 }
+  expect_her_seams_to_hold((Design { motifs: [sun], seams: seams.list() }).renumbered())
 }

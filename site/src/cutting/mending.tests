@@ -7,6 +7,7 @@ import ../design/limits { Skill }
 import ../design/motif { Motif, Turn }
 import ../design/surprise
 import ../geometry/middle
+import ../geometry/point { Point }
 import ../geometry/shape { Shape, edge_of }
 import ./regions
 import ./pattern { Pattern }
@@ -195,8 +196,8 @@ test "a piece isn't flagged if a line can cure it by changing its bend at a cros
 }
 
 // The pieces that are just to the right and to the left of a seam, at places all along it.
-fn sides_of(seam: Seam, outlines: [Shape]) -> List<(Int?, Int?)> {
-  steps = List.filled_by(seam.cut.path.size - 1, i => edge_of(seam.cut.path, i))
+pub fn sides_of(path: [Point], outlines: [Shape]) -> List<(Int?, Int?)> {
+  steps = List.filled_by(path.size - 1, i => edge_of(path, i))
   steps.filter(step => step.length() > 0.5).flat_map(step => [0.1, 0.5, 0.9].map(share => {
     (place, aside) = (step.point_at(share), step.span().unit().right() * 0.04)
     (
@@ -208,11 +209,11 @@ fn sides_of(seam: Seam, outlines: [Shape]) -> List<(Int?, Int?)> {
 
 fn expect_to_part(mends: [Mend], outlines: [Shape]) {
   for added in mends {
-    for (right, left) in sides_of(added.seam(), outlines) { expect right != left }
+    for (right, left) in sides_of(added.seam().cut.path, outlines) { expect right != left }
   }
 }
 
-fn expect_seams_to_part(pattern: Pattern) {
+pub fn expect_seams_to_part(pattern: Pattern) {
   expect_to_part(pattern.mends, pattern.pieces.map(piece => piece.outline))
 }
 
