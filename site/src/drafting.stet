@@ -68,7 +68,7 @@ pub fn finish() {
 }
 
 // Makes the seam of the page's that's picked her own, or else a rival of it.
-pub fn keep(rival: Cut? = none) {
+pub fn keep(rival: read Cut? = none) {
   (some(:seam(number)), some(pattern)) = (focus.part, studio.pattern) else return
   if studio.is_current { add(making.kept(pattern, number - 1, rival)) }
 }

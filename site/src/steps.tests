@@ -52,6 +52,7 @@ pub fn summary(tab: BrowserTab) -> Text { tab.texts(css(".verdict")).join("") }
 // The report, once the pattern has come.
 pub fn report(tab: BrowserTab) -> Text {
   wait(1s)
-  [added, _, _, lead, mine] = tab.texts(css(".totals dd, .yours dd")) else panic("there's no report")
+  [added, _, _, lead, mine] =
+    tab.texts(css(".totals dd, .yours dd")) else panic("there's no report")
   "{summary(tab)}: {mine} mine, {added} added, {lead}"
 }

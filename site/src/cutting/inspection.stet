@@ -37,7 +37,8 @@ pub fn Inspection.needs_seam(self) -> Bool {
   @faults.any(fault => fault.flaw != :needle) or @outline.has_slit()
 }
 
-// A sliver that the maker cuts may be thinner than the lead. It's flagged, and shown by its outline.
+// A sliver that the maker cuts may be thinner than the lead. It's flagged, and shown by its
+// outline.
 pub fn to_draw(template: Shape, outline: Shape) -> read Shape {
   if template.rings.is_empty() { outline } else { template }
 }

@@ -6,8 +6,8 @@ import ../geometry/cut { Course, Cut, Slit, touching }
 import ../geometry/point { Bounds, Point }
 import ../geometry/shape { Shape, distance_to }
 import ../geometry/tracing
-import ./regions { Region }
 import ./seams
+import ./slivers { Checked }
 
 // A spot this near a line is on it. Outlines are a little off their arcs, and a motif that grows
 // makes that worse.
@@ -36,15 +36,13 @@ pub fn Lay.is_on_any(self, middles: [Point]) -> Bool {
 // `ends` has the design's lines, and both ends of each stroke that's laid.
 pub data Laying { areas: List<Area>, ends: List<Course>, lays: List<Lay> = [] }
 
-pub fn Laying.new(regions: [Region]) -> Laying {
-  claim result.lays.is_empty()
-
-  areas = regions.map(region => {
-    outline = region.shape()
+pub fn Laying.new(regions: [Checked]) -> Laying {
+  areas = regions.map(checked => {
+    (region, outline) = (checked.region, checked.inspection.outline)
     Area { surface: region.surface, glass: region.glass, outline, bounds: outline.bounds() }
   })
 
-  Laying { areas, ends: seams.loose_ends(regions) }
+  Laying { areas, ends: seams.loose_ends(regions.map(checked => checked.region)) }
 }
 
 // Lays these in order, but for those that are known to end up with one piece on both sides.

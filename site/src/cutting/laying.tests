@@ -1,9 +1,11 @@
 import ../design/cases { at_skill, course_at, square, twelve_petals }
 import ../design/design { Design }
+import ../design/drawn
 import ../design/motif { Motif }
 import ../design/own_seam { Anchor, OwnSeam }
 import ../geometry/point { at, polar }
 import ./pattern { Pattern }
+import ./regions
 
 // The seam follows the first motif, if there is one.
 pub fn with_seam(
@@ -24,6 +26,14 @@ pub fn figures(design: Design) -> Text {
 
 fn reasons(design: Design) -> List<Idleness> {
   Pattern(design).lays.filter_map(lay => if lay.fate is :idle(reason) { reason } else { none })
+}
+
+test "with no seams of hers, the page starts from just what absorbing the slivers left" {
+  // A sliver is shared here, which gives its neighbors corners that their outlines haven't.
+  design = drawn.from_seed(11)
+  kept = slivers.absorb(regions.of(design), design.limits).kept
+  expect Laying(kept).after([], []).areas.map(area => area.outline)
+    == kept.map(checked => checked.inspection.outline)
 }
 
 test "a seam runs to the rim, or to an earlier seam" {

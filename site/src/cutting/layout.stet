@@ -18,7 +18,13 @@ const band_depth = 50.0
 pub data Blank { glass: Glass, outline: Shape, middle: Point }
 
 // The blanks are in reading order. `bare` is the glass before any seam, hers or the page's.
-pub data Layout { blanks: List<Blank>, mends: List<Mend>, slivers: List<Shape>, lays: List<Lay>, bare: Laying }
+pub data Layout {
+  blanks: List<Blank>,
+  mends: List<Mend>,
+  slivers: List<Shape>,
+  lays: List<Lay>,
+  bare: Laying,
+}
 
 export fn of(design: Design) -> Layout {
   laid = laid_out(design)
@@ -33,17 +39,21 @@ export fn of(design: Design) -> Layout {
 
 fn laid_out(design: Design) -> Layout {
   absorbed = slivers.absorb(regions.of(design), design.limits)
-  (bare, strokes) = (Laying(absorbed.kept.map(checked => checked.region)), design.strokes())
+  (bare, strokes) = (Laying(absorbed.kept), design.strokes())
 
-  // Whether a seam of hers parts the glass depends on the seams that come after it, and those depend
-  // on it. So the oldest that doesn't is left out, and the rest are laid again.
+  // Whether a seam of hers parts the glass depends on the seams that come after it, and those
+  // depend on it. So the oldest that doesn't is left out, and the rest are laid again.
   var one_sided = List<Stroke>()
   loop {
-    laid = bare.after(strokes, one_sided)
+    laid = (copy bare).after(strokes, one_sided)
     mended = mending.mend(absorbed.kept, laid, design.limits)
     blanks = blanks_of(mended.panes, design.limits)
-    stroke = first_one_sided(laid.lays, blanks) else {
-      return Layout { blanks, mends: mended.mends, slivers: absorbed.slivers, lays: laid.lays, bare }
+    stroke = first_one_sided(laid.lays, blanks) else return Layout {
+      blanks,
+      mends: mended.mends,
+      slivers: absorbed.slivers,
+      lays: laid.lays,
+      bare,
     }
 
     one_sided.push(stroke)
@@ -55,14 +65,19 @@ fn blanks_of(panes: [Pane], limits: Limits) -> List<Blank> {
     .map(pane => Blank {
       glass: pane.glass,
       outline: pane.inspection.outline,
-      middle: middle.of(to_draw(pane.inspection.template, pane.inspection.outline), 0.45 * F64(limits.skill.min_width)),
+      middle: middle.of(
+        to_draw(pane.inspection.template, pane.inspection.outline),
+        0.45 * F64(limits.skill.min_width),
+      ),
     })
     .sorted_by(blank => ((blank.middle.y / band_depth).round(), blank.middle.x))
 }
 
 fn first_one_sided(lays: [Lay], blanks: [Blank]) -> Stroke? {
   claim if result is none {
-    every lay in lays { every blank in blanks { not lay.is_on_any(blank.outline.slit_middles()) } }
+    every lay in lays {
+      every blank in blanks { not lay.is_on_any(blank.outline.slit_middles()) }
+    }
   }
 
   if lays.is_empty() { return none }

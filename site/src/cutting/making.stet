@@ -41,7 +41,7 @@ pub fn drawn(design: Design, board: Laying, course: Course) -> OwnSeam? {
 }
 
 // The seam at this place among the page's, or a `rival` of it, after any that it starts or ends on.
-pub fn kept(pattern: Pattern, place: Int, rival: Cut? = none) -> List<OwnSeam> {
+pub fn kept(pattern: Pattern, place: Int, rival: read Cut? = none) -> List<OwnSeam> {
   var cuts: List<Cut> = [rival else pattern.mends[place].seam().cut]
   for mend in reverse pattern.mends[..place] {
     earlier = mend.seam().cut

@@ -71,7 +71,13 @@ pub data Outcome { panes: List<Pane>, mends: List<Mend> }
 type Stuck { glass: Glass, problem: Problem, ends_seen: Int }
 
 // `ends` has the design's lines, the maker's seams, and those that have been added so far.
-type Bench { limits: Limits, ends: List<Course>, lays: List<Lay>, stuck: List<Stuck> = [], outcome: Outcome }
+type Bench {
+  limits: Limits,
+  ends: List<Course>,
+  lays: List<Lay>,
+  stuck: List<Stuck> = [],
+  outcome: Outcome,
+}
   claim every stuck in @stuck { stuck.problem.limits == @limits }
   claim @limits.allows_crosscuts or not has_crosscut(@outcome.mends)
   claim every added in @outcome.mends { added.is_well_chosen() and added.suits(@limits) }
@@ -81,11 +87,16 @@ pub fn mend(regions: [Checked], laid: Laying, limits: Limits) -> Outcome {
   claim limits.allows_crosscuts or not has_crosscut(result.mends)
   claim every added in result.mends { added.is_well_chosen() and added.suits(limits) }
 
-  var bench =
-    Bench { limits, ends: laid.ends, lays: laid.lays, outcome: Outcome { panes: [], mends: [] } }
+  var bench = Bench {
+    limits,
+    ends: laid.ends,
+    lays: laid.lays,
+    outcome: Outcome { panes: [], mends: [] },
+  }
 
   // The largest goes first. Its seams can then run on through its neighbors.
-  for pane in reverse panes_of(regions, laid, limits).sorted_by(pane => pane.inspection.outline.area()) {
+  for pane in reverse panes_of(regions, laid, limits)
+      .sorted_by(pane => pane.inspection.outline.area()) {
     bench.cure(pane.glass, Problem { piece: pane.inspection, ends: [], limits })
   }
 

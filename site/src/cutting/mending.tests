@@ -52,7 +52,7 @@ test "a small sun needs no crosscut, however many rays it has" {
 fn expect_cures_are_found(design: Design) {
   kept = slivers.absorb(regions.of(design), design.limits).kept
   ends = seams.loose_ends(kept.map(checked => checked.region))
-  outcome = mend(kept, Laying(kept.map(checked => checked.region)), design.limits)
+  outcome = mend(kept, Laying(kept), design.limits)
   for checked in kept {
     outline = checked.inspection.outline
     :least(least) = part_by_part(checked.inspection, ends, design.limits) else continue
@@ -225,7 +225,7 @@ fn mended_with_ring_on_one_ray(design: Design) -> Outcome {
   ringed =
     regions.enclosed_by(edges.filter(edge => not keys.has(edge.reverse_key())), found[1].glass)
   kept = slivers.absorb(ringed + found[2..], design.limits).kept
-  outcome = mend(kept, Laying(kept.map(checked => checked.region)), design.limits)
+  outcome = mend(kept, Laying(kept), design.limits)
   expect_to_part(outcome.mends, outcome.panes.map(pane => pane.inspection.outline))
   outcome
 }

@@ -61,7 +61,14 @@ pub fn Pattern.new(design: Design) -> Pattern {
 
   laid = layout.of(design)
   pieces = numbered(laid.blanks, design.limits)
-  Pattern { design, pieces, mends: laid.mends, slivers: laid.slivers, lays: laid.lays, bare: laid.bare }
+  Pattern {
+    design,
+    pieces,
+    mends: laid.mends,
+    slivers: laid.slivers,
+    lays: laid.lays,
+    bare: laid.bare,
+  }
 }
 
 // If every piece passes with crosscuts off, switching them on adds none.

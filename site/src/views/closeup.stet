@@ -24,7 +24,13 @@ table advice(flaw: Flaw) -> Str {
 }
 
 pub view Closeup(pattern: Pattern) {
-  <section id="closeup" tabindex="-1" aria-label="Closeup" class="closeup" class.open={focus.part is not none}>
+  <section
+    id="closeup"
+    tabindex="-1"
+    aria-label="Closeup"
+    class="closeup"
+    class.open={focus.part is not none}
+  >
     if focus.piece is some(piece) {
       <PieceCloseup piece={piece} limits={pattern.design.limits}/>
     } else if (focus.part, focus.mend) is (some(:seam(number)), some(mend)) {
@@ -60,7 +66,11 @@ pub view Heading(title: Str, children: view()) {
 }
 
 pub view Stepper(number: Int, count: Int, on.step: Int) {
-  <button class="ghost icon small" aria-label="Previous seam" on.click={on.step((number - 2).floor_mod(count) + 1)}>
+  <button
+    class="ghost icon small"
+    aria-label="Previous seam"
+    on.click={on.step((number - 2).floor_mod(count) + 1)}
+  >
     <Icon name={icons.chevron_left}/>
   </button>
   <button class="ghost icon small" aria-label="Next seam" on.click={on.step(number % count + 1)}>
@@ -119,7 +129,9 @@ view SeamCloseup(mend: Mend, number: Int, count: Int) {
   <button disabled={not studio.is_current} on.click={drafting.keep()}>
     <Icon name={icons.pin}/>"Keep this seam"
   </button>
-  if focus.rivals is some(rivals) and not rivals.splits.is_empty() { <RivalButtons rivals={rivals}/> }
+  if focus.rivals is some(rivals) and not rivals.splits.is_empty() {
+    <RivalButtons rivals={rivals}/>
+  }
 }
 
 view RivalButtons(rivals: Rivals) {

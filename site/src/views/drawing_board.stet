@@ -4,7 +4,8 @@ import ../geometry/point { Bounds, Point, at }
 import ../geometry/svg
 import ./cartoon { Spot }
 
-// A press snaps to a line that's this many pixels away, and a shorter drag than this is only a click.
+// A press snaps to a line that's this many pixels away, and a shorter drag than this is only a
+// click.
 const near_pixels = 6.0
 
 // The pointer that's drawing, and where it was pressed on the screen.
@@ -39,7 +40,9 @@ pub view DrawingBoard(paper: Bounds, unit: F64) {
     if @press.take()?.has_moved == true { drafting.finish() }
   }
 
-  if drafting.path is some(path) { <path class="draft" d={svg.line(path)} stroke-width={3.0 * unit}/> }
+  if drafting.path is some(path) {
+    <path class="draft" d={svg.line(path)} stroke-width={3.0 * unit}/>
+  }
   <Spot course={drafting.course} unit={unit}/>
   <rect
     class="board"

@@ -27,7 +27,8 @@ fn Scale.warped(self, setting: F64, power: F64) -> F64 {
 
 // In degrees from straight up.
 fn Scale.angle(self, setting: Int) -> F64 {
-  270.0 * (@warped(F64(setting.clamp(@low, @high)), 1.0 / 3.0) - F64(@low)) / F64(@high - @low) - 135.0
+  270.0 * (@warped(F64(setting.clamp(@low, @high)), 1.0 / 3.0) - F64(@low)) / F64(@high - @low)
+    - 135.0
 }
 
 fn track(from: F64, to: F64) -> Text {
