@@ -126,6 +126,15 @@ test "her design opens and saves, whatever has become of the steps" {
   expect undo_all(tab) == ["400 mm, Practiced"]
 }
 
+test "a design and steps that were saved before there were seams of her own still open" {
+  tab = open_blank_tab()
+  (earlier, latest) = (`{"frame":{"width":300},"motifs":[]}`, `{"frame":{"width":400},"motifs":[]}`)
+  tab.store(:local, "design", latest)
+  tab.store(:local, "steps", "\{\"steps\":[{earlier}],\"up_to\":{latest}}")
+  tab.visit("/")
+  expect reading(tab, "Width") == "400 mm" and undo_all(tab) == ["300 mm, Practiced"]
+}
+
 test "a change that can't be saved doesn't spoil the design that was" {
   tab = opened_on_bare()
   tab.type("Width", "300")
