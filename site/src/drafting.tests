@@ -73,6 +73,20 @@ test "a press near a petal's tip snaps to it, zoomed in or not" {
   expect report(tab) == "All 37 pieces pass: 12 mine, 0 added, 5.17 m"
 }
 
+test "a finger draws too, unless the browser takes it away" {
+  set_time_limit(180s)
+  tab = opened_to_draw(square)
+  tab.click("Draw a seam")
+  for is_lifted in [false, true] {
+    tab.finger_down(css(".cartoon"), -100.0, 0.0)
+    for x in [-60.0, 0.0] { tab.finger_move(css(".cartoon"), x, 0.0) }
+    if is_lifted { tab.finger_up() } else { tab.cancel_touch() }
+    expect tab.is_disabled("Undo") != is_lifted
+  }
+
+  expect report(tab) == "All 2 pieces pass: 1 mine, 0 added, 2.00 m"
+}
+
 test "a click, Escape or a press outside the window draws nothing" {
   set_time_limit(180s)
   tab = opened_to_draw(twelve_petals)
@@ -183,6 +197,32 @@ test "a dashed rival becomes hers where it was, outlasts a reload, and is one st
   expect dashed.all(point => distance_to(mine, point) < 0.1)
   tab.click("Undo")
   expect report(tab).starts_with("All 88 pieces pass: 0 mine, 16 added")
+}
+
+test "panning from a rival doesn't choose it, and nor does a click on a seam that it lies along" {
+  set_time_limit(300s)
+  tab = opened_on(small_sun)
+  pick_seam(tab, 1)
+  [first, second, ..] =
+    Pattern(small_sun).mends.map(mend => mend.seam().cut.path) else panic("none")
+  on_second = second[0].halfway_to(second[1])
+  tab.point_at(css(".cartoon"), on_second.x, on_second.y)
+  tab.pointer_down()
+  tab.pointer_up()
+  expect tab.is_visible("Seam 2 of 6")
+
+  // The next ray's line is one of its rivals.
+  wait(1s)
+  on_rival = first[0].halfway_to(first[1]).rotated(30.0.to_radians())
+  tab.point_at(css(".cartoon"), on_rival.x, on_rival.y)
+  expect tab.count(css(".eyed")) == 1
+  tab.pointer_down()
+  for by in [0.9, 0.7, 1.0] {
+    tab.point_at(css(".cartoon"), by * on_rival.x, by * on_rival.y)
+  }
+
+  tab.pointer_up()
+  expect tab.is_disabled("Undo")
 }
 
 test "a seam that ends on another brings that one with it, unless there's no room for both" {

@@ -1,5 +1,6 @@
 .table { flex: 1; min-height: 0; margin: 0 1rem; border-radius: 6px; overflow: hidden; background: var(--paper) }
 .cartoon { width: 100%; height: 100%; background: var(--paper); user-select: none }
+.cartoon.drawing { touch-action: none }
 path { stroke-linejoin: round; stroke-linecap: round }
 
 .piece { fill: color-mix(in srgb, var(--glass) 24%, white); stroke: var(--ink); cursor: pointer }

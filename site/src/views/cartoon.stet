@@ -23,6 +23,7 @@ pub view Cartoon(pattern: Pattern) {
     <Zoomable label="The pattern" fills>
       <svg
         class="cartoon"
+        class.drawing={drafting.is_on}
         viewBox={svg.view_box(@paper)}
         role="img"
         aria-label="The numbered pattern"

@@ -14,7 +14,7 @@ import ./cartoon { FaultMarks }
 import ./own_seams { NewSeamCloseup, OwnSeamCloseup }
 
 table advice(flaw: Flaw) -> Str {
-  :sliver => "Make the window or the motif larger."
+  :sliver => "Move your seam, or make the window or the motif larger."
   :waist  => "It could snap here. Move the two lines further apart, or until they cross."
   :needle => "The tip could snap off. Turn or move a motif so that the lines meet less sharply."
   :hole   => "Allow crosscuts, or move the motif until it touches another line."

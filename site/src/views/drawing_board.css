@@ -1,3 +1,3 @@
 .draft { fill: none; stroke: #a21caf; stroke-dasharray: 6 4; opacity: 0.7 }
-.board { fill: transparent; cursor: crosshair; touch-action: none }
+.board { fill: transparent; cursor: crosshair }
 .board.waiting { cursor: progress }
