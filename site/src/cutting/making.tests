@@ -4,6 +4,7 @@ import ../design/drawn as designs
 import ../design/gallery { Example }
 import ../design/motif { Motif }
 import ../geometry/arc { flatten }
+import ../geometry/cut { Site }
 import ../geometry/point { at, polar }
 import ../geometry/shape { area_of, encloses }
 import ./mending { expect_seams_to_part, sides_of }
@@ -77,6 +78,33 @@ test "any of a small sun's seams can be kept, and then repeated" {
   one = small_sun.with_seams(kept(Pattern(small_sun), each(0..6))) else panic("there's room")
   expect figures(one) == "31 pieces, 0 flagged, 1 mine, 5 added, 6.19 m"
   expect figures(repeated(one)) == "37 pieces, 0 flagged, 12 mine, 0 added, 6.28 m"
+}
+
+test "a seam that only opens a ring stays laid once it's kept, though the next cures nothing" {
+  flower = Motif { kind: :flower, count: 8, point: 30, heart: 25 }
+  design = at_skill(Design { motifs: [flower] }, :beginner, allows_crosscuts: false)
+  before = Pattern(design)
+  after = Pattern(design.with_seams(kept(before, 0)) else panic("there's room"))
+  expect before.mends[0].role == :help and after.own_paths().size == 1
+  expect (after.pieces.size, after.mends.size) == (before.pieces.size, before.mends.size - 1)
+}
+
+test "a seam brings those that it ends on or carries on, but not one that only shares its corner" {
+  first = straight(at(0.0, 0.0), at(100.0, 0.0))
+  (from, to, expected) = each(
+    (at(50.0, 50.0), at(50.0, 0.0), true),
+    (at(50.0, 0.0), at(50.0, 50.0), true),
+    (at(100.0, 0.0), at(150.0, 0.0), true),
+    (at(0.0, 0.0), at(0.0, 50.0), false),
+    (at(100.0, 50.0), at(100.0, 0.0), false),
+    (at(50.0, 50.0), at(50.0, 1.0), false),
+  )
+  expect rests_on(straight(from, to), first) == expected
+}
+
+fn straight(from: Point, to: Point) -> Cut {
+  [start, end] = [from, to].map(point => Site { ring: 0, edge: 0, point }) else panic("two ends")
+  Cut { start, end, path: [from, to], onward: Course { from: to, heading: (to - from).unit() } }
 }
 
 // How far either path strays from the other.
