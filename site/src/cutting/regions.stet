@@ -3,9 +3,10 @@ import ../design/design { Design, patches_of }
 import ../design/glass { Glass }
 import ../design/own_seam { Surface }
 import ../design/patch { Patch }
+import ../geometry/arc { line }
 import ../geometry/mesh { Edge, corners_of }
 import ../geometry/point { Bounds, Point, bounds_of }
-import ../geometry/shape { Ring, Shape, area_of, encloses, simplified }
+import ../geometry/shape { Ring, Shape, area_of, edges_of, encloses, simplified }
 
 // One connected area of one patch. Its rim is its first ring. Two regions that touch have the very
 // same edges there, in opposite directions.
@@ -13,9 +14,11 @@ pub data Region { rings: List<List<Edge>>, glass: Glass, surface: Surface = :gro
 
 pub fn Region.edges(self) -> List<Edge> { @rings.flatten() }
 
-pub fn Region.shape(self) -> Shape {
-  rings = @rings.map(ring => simplified(corners_of(ring), 0.03))
-  Shape { rings: rings.into_filtered(ring => not ring.is_empty()) }
+pub fn Region.shape(self) -> Shape { shape_of(@rings) }
+
+fn shape_of(rings: [List<Edge>]) -> Shape {
+  tidied = rings.map(ring => simplified(corners_of(ring), 0.03))
+  Shape { rings: tidied.into_filtered(ring => not ring.is_empty()) }
 }
 
 pub fn of(design: Design) -> List<Region> {
@@ -74,18 +77,40 @@ fn Stack.showing_edges(self, edges: [Edge]) -> List<List<Edge>> {
   showing
 }
 
-// Sorts the edges round some glass into separate regions, and gives each hole to the one it's in.
+// The separate parts of a shape that are inside a fence. They're found on the mesh, so a side that
+// runs right along the fence is no special case.
+pub fn parts_within(shape: Shape, fence: Ring) -> List<Shape> {
+  outlines = mesh.of(
+    ([fence] + shape.rings).map(ring => edges_of(ring).map(edge => line(edge.from, edge.to)))
+  )
+  rings = outlines.map(edges => corners_of(edges))
+  snapped = Shape { rings: rings[1..].list() }
+  var kept = List<Edge>(), seen = Set<(Int, Int)>()
+  for edge in outlines.flatten().flat_map(edge => [edge, edge.reversed()]) {
+    if seen.has(edge.key()) { continue }
+    seen.add(edge.key())
+    if snapped.has(edge.just_right()) and encloses(rings[0], edge.just_right()) { kept.push(edge) }
+  }
+
+  sorted_out(kept).map(part => shape_of(part)).into_filtered(part => not part.rings.is_empty())
+}
+
 pub fn enclosed_by(edges: [Edge], glass: Glass, surface: Surface = :ground) -> List<Region> {
+  sorted_out(edges).map(rings => Region { rings, glass, surface })
+}
+
+// Sorts the edges round some glass into separate parts, and gives each hole to the one it's in.
+fn sorted_out(edges: [Edge]) -> List<List<List<Edge>>> {
   rings = mesh.rings_of(edges)
   rims = rings.filter(ring => area(ring) > 0.0).sorted_by(ring => area(ring))
-  var regions = rims.map(rim => Region { rings: [rim], glass, surface })
+  var parts: List<List<List<Edge>>> = rims.map(rim => [rim])
   for hole in rings.filter(ring => area(ring) < 0.0) {
     owner = rims.find_where(rim => encloses(corners_of(rim), hole[0].just_right()))
       else panic("a hole is outside every rim")
-    regions[owner].rings.push(hole)
+    parts[owner].push(hole)
   }
 
-  regions
+  parts
 }
 
 fn area(ring: [Edge]) -> F64 { area_of(corners_of(ring)) }

@@ -1,8 +1,10 @@
 // The window's outline and its border. The middle of the window is at (0, 0).
 import json { Json }
 import math { pi }
-import ../geometry/arc { Arc, around, line }
+import ../geometry/arc { Arc, around, flatten, line }
+import ../geometry/inset
 import ../geometry/point { Point, at }
+import ../geometry/shape { Ring, Shape }
 import ./glass { Glass }
 import ./patch { Patch }
 
@@ -48,6 +50,12 @@ pub fn Frame.size(self) -> Point {
 }
 
 pub fn Frame.edge(self) -> List<Arc> { @outline.arcs(@size(), 0.0) }
+
+// The line that's everywhere this far inside the edge. The border's inner side is only a smaller
+// outline of the same kind, which strays from that on an oval, a fanlight or an octagon.
+pub fn Frame.line_inside(self, depth: F64) -> Ring {
+  inset.of(Shape { rings: [flatten(@edge())] }, depth).shape.rings[0]
+}
 
 // The outline of the part inside the border, where the flowers and rays show.
 pub fn Frame.field(self) -> List<Arc> { @tile_sides().map(((_, inner)) => inner) }

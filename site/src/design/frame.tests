@@ -1,6 +1,5 @@
 import ../geometry/point { bounds_of }
-import ../geometry/shape { area_of }
-import ../geometry/arc { flatten }
+import ../geometry/shape { area_of, edges_of, turn_at }
 
 test "each outline has the area that its name suggests" {
   (outline, expected) = each(
@@ -21,4 +20,37 @@ test "the field and the border's tiles fill the window" (frame: Frame) {
   tiles = frame.border_tiles().map(tile => area_of(flatten(tile.outline)))
   expect tiles.all(area => area > 200.0)
   expect (tiles.sum() + area_of(flatten(frame.field()))).is_near(area_of(edge), 60.0)
+}
+
+// How far a point is inside the window's true arcs, and not their steps. It's negative outside.
+pub fn depth_in(frame: Frame, point: Point) -> F64 {
+  nearest = frame.edge().map(arc => distance_from(arc, point)).min() else panic("it has no edge")
+  if nearest < 0.05 or shape.encloses(flatten(frame.edge()), point) { nearest } else { -nearest }
+}
+
+fn distance_from(arc: Arc, point: Point) -> F64 {
+  if arc.sweep.abs() < 1e-6 { return shape.distance_to([arc.from, arc.to], point) }
+  center = arc.from + arc.heading_at(arc.from).right() / arc.bend()
+  turn = (arc.point_at(0.5) - center).turn_to(point - center)
+  if turn.abs() > arc.sweep.abs() / 2.0 {
+    return min(point.distance(arc.from), point.distance(arc.to))
+  }
+
+  (point.distance(center) - arc.from.distance(center)).abs()
+}
+
+type Depth = Int where 1 <= it <= 48
+
+test "a line inside the edge keeps its distance all round, and never turns inward" (
+  frame: Frame,
+  quarters: Depth,
+) {
+  depth = F64(quarters) / 4.0
+  inside = frame.line_inside(depth)
+  for i, edge in edges_of(inside) {
+    expect turn_at(inside, i) > 0.0
+    for share in [0.0, 0.5] {
+      expect depth - 0.001 < depth_in(frame, edge.point_at(share)) < depth + 0.06
+    }
+  }
 }
