@@ -1,12 +1,14 @@
 // Makes a piece's template, and checks it against the limits.
 import ../design/limits { Limits, Skill, max_taper }
 import ../geometry/inset
+import ../geometry/middle
 import ../geometry/point { Point }
 import ../geometry/shape { Shape, edge_of }
 import ../geometry/turning { Corner, along_arcs, corners_of }
 import ./stretches { Step, Stretch, breaks_round, shortest_round, stays_within }
 
 pub table Flaw | label: Str           | is_of_width: Bool {
+  no_glass     | "No glass left"      | true
   sliver       | "Sliver"             | true
   waist        | "Narrow waist"       | true
   needle       | "Long thin point"    | true
@@ -41,6 +43,10 @@ pub fn Inspection.needs_seam(self) -> Bool {
 // outline.
 pub fn to_draw(template: Shape, outline: Shape) -> read Shape {
   if template.rings.is_empty() { outline } else { template }
+}
+
+pub fn spot_for_number(drawn: Shape, limits: Limits) -> Point {
+  middle.of(drawn, 0.45 * F64(limits.skill.min_width))
 }
 
 pub fn inspect(outline: Shape, limits: Limits) -> Inspection {

@@ -109,7 +109,7 @@ test "both sides of a seam keep their glass, on the border or on a motif" {
     == before.pieces.count(piece => piece.glass == glass) + 1
 }
 
-fn with_spokes(flower: Motif) -> Design {
+pub fn with_spokes(flower: Motif) -> Design {
   spoked = with_seam(twelve_petals, course_at(200.0, 100.0, 0.0), is_repeated: true)
   Design { ..spoked, motifs: [flower] }
 }

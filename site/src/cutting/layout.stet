@@ -2,10 +2,9 @@
 import ../design/design { Design, Stroke }
 import ../design/glass { Glass }
 import ../design/limits { Limits }
-import ../geometry/middle
 import ../geometry/point { Point }
 import ../geometry/shape { Shape }
-import ./inspection { inspect, to_draw }
+import ./inspection { inspect, spot_for_number, to_draw }
 import ./laying { Lay, Laying }
 import ./mending { Mend, Pane, Rivals, has_crosscut }
 import ./regions
@@ -65,10 +64,7 @@ fn blanks_of(panes: [Pane], limits: Limits) -> List<Blank> {
     .map(pane => Blank {
       glass: pane.glass,
       outline: pane.inspection.outline,
-      middle: middle.of(
-        to_draw(pane.inspection.template, pane.inspection.outline),
-        0.45 * F64(limits.skill.min_width),
-      ),
+      middle: spot_for_number(to_draw(pane.inspection.template, pane.inspection.outline), limits),
     })
     .sorted_by(blank => ((blank.middle.y / band_depth).round(), blank.middle.x))
 }

@@ -1,20 +1,25 @@
 // The whole job: from a design to numbered pieces, each with its template and its verdict.
 import ../design/design { Design }
 import ../design/glass { Glass }
-import ../design/limits { Limits }
+import ../design/limits { EdgeAllowance, Limits }
 import ../design/own_seam { Surface }
 import ../geometry/point { Point }
 import ../geometry/shape { Shape }
-import ./inspection { Fault, Flaw, flaws_among, inspect, keeps_curve_limits, to_draw }
+import ./inspection {
+  Fault, Flaw, Inspection, flaws_among, inspect, keeps_curve_limits, spot_for_number, to_draw,
+}
 import ./laying { Idleness, Lay, Laying }
 import ./layout { Blank }
 import ./mending { Mend, has_crosscut }
+import ./trimming { Strip, strip_of }
 
-// `outline` runs along the middle of the lead, and `template` is the glass inside it.
+// `outline` runs along the middle of the lead, and `template` is the glass inside it. If the edge
+// allowance has trimmed that, `trimmed` is the outline of what it has left.
 pub data Piece {
   key number: Int,
   glass: Glass,
   outline: Shape,
+  trimmed: Shape?,
   template: Shape,
   faults: List<Fault>,
   middle: Point,
@@ -22,11 +27,17 @@ pub data Piece {
 
 pub fn Piece.is_flagged(self) -> Bool { not @faults.is_empty() }
 pub fn Piece.flaws(self) -> List<Flaw> { flaws_among(@faults) }
-pub fn Piece.to_draw(self) -> read Shape { to_draw(@template, @outline) }
 
-// A piece carries the template and the faults that an inspection of its outline gives.
-spec fn is_inspected(piece: Piece, limits: Limits) -> Bool {
-  found = inspect(piece.outline, limits)
+// It has no rings if the edge allowance has taken the whole piece.
+pub fn Piece.to_draw(self) -> read Shape {
+  if @trimmed is some(left) { to_draw(@template, left) } else { to_draw(@template, @outline) }
+}
+
+// A piece carries the template and the faults that an inspection of its outline gives, once any
+// strip has been trimmed from it.
+spec fn is_inspected(piece: Piece, strip: Strip?, limits: Limits) -> Bool {
+  whole = inspect(piece.outline, limits)
+  found = strip?.trim(whole, limits) else whole
   identical(piece.template, found.template) and identical(piece.faults, found.faults)
 }
 
@@ -39,7 +50,7 @@ pub type Pattern {
   pub readonly bare: Laying,
 }
   claim every i, piece in @pieces { piece.number == i + 1 }
-  claim every piece in @pieces { is_inspected(piece, @design.limits) }
+  claim every piece in @pieces { is_inspected(piece, strip_of(@design), @design.limits) }
 
   // Nobody is handed a curve that's beyond her, without a warning.
   claim every piece in @pieces {
@@ -59,8 +70,8 @@ pub type Pattern {
 pub fn Pattern.new(design: Design) -> Pattern {
   claim identical(result.design, design)
 
-  laid = layout.of(design)
-  pieces = numbered(laid.blanks, design.limits)
+  laid = layout.of(design.with_allowance(0))
+  pieces = numbered(laid.blanks, strip_of(design), design.limits)
   Pattern {
     design,
     pieces,
@@ -71,39 +82,71 @@ pub fn Pattern.new(design: Design) -> Pattern {
   }
 }
 
-// If every piece passes with crosscuts off, switching them on adds none.
+// If every piece passes with crosscuts off, before any trim, switching them on adds none.
 pub proof fn crosscuts_come_last(design: Design) {
-  claim if Pattern(design.without_crosscuts()) returns off {
+  claim if Pattern(design.with_allowance(0).without_crosscuts()) returns off {
     if Pattern(design) returns on {
       off.pieces.any(piece => piece.is_flagged()) or not has_crosscut(on.mends)
     }
   }
 }
 
+// Changing the edge allowance never moves a line or a seam, or renumbers a piece.
+pub proof fn allowance_only_trims(design: Design, allowance: EdgeAllowance) {
+  claim if Pattern(design) returns before {
+    if Pattern(design.with_allowance(allowance)) returns after {
+      identical(after.mends, before.mends)
+        and identical(after.lays, before.lays)
+        and identical(after.slivers, before.slivers)
+        and after.pieces.size == before.pieces.size
+        and every i, piece in after.pieces {
+          piece.number == before.pieces[i].number
+            and piece.glass == before.pieces[i].glass
+            and identical(piece.outline, before.pieces[i].outline)
+        }
+    }
+  }
+}
+
 // Each piece is inspected afresh here, so its verdict doesn't depend on the steps that shaped it.
-fn numbered(blanks: [Blank], limits: Limits) -> List<Piece> {
+fn numbered(blanks: [Blank], strip: Strip?, limits: Limits) -> List<Piece> {
   claim result.size == blanks.size
-  claim every i, piece in result { identical(piece.outline, blanks[i].outline) }
+  claim every i, piece in result {
+    identical(piece.outline, blanks[i].outline) and piece.glass == blanks[i].glass
+  }
+
   claim every i, piece in result {
     piece.number == i + 1
-      and is_inspected(piece, limits)
+      and is_inspected(piece, strip, limits)
       and (piece.is_flagged() or keeps_curve_limits(piece.template, limits.skill))
   }
 
   var pieces = List<Piece>()
   for i, blank in blanks {
-    found = inspect(blank.outline, limits)
-    pieces.push(Piece {
+    whole = inspect(blank.outline, limits)
+    var piece = Piece {
       number: i + 1,
       glass: blank.glass,
-      outline: found.outline,
-      template: found.template,
-      faults: found.faults,
+      outline: whole.outline,
+      trimmed: none,
+      template: whole.template,
+      faults: whole.faults,
       middle: blank.middle,
-    })
+    }
+
+    if strip?.trim(whole, limits) is some(left) { piece.trim_to(left, limits) }
+    pieces.push(piece)
   }
 
   pieces
+}
+
+// The number moves to stay on what's left.
+fn Piece.trim_to(edit self, left: Inspection, limits: Limits) {
+  @trimmed = left.outline
+  @template = left.template
+  @faults = left.faults
+  if not @to_draw().rings.is_empty() { @middle = spot_for_number(@to_draw(), limits) }
 }
 
 pub fn Pattern.piece(self, number: Int) -> read Piece? { @pieces.get(number - 1) }
@@ -135,7 +178,7 @@ pub fn Pattern.seam_length(self) -> Int { @mends.sum(mend => Int(mend.seam().lea
 
 // The height at which a piece's number fits inside its template. A sliver's has to overhang.
 pub fn Piece.number_height(self, largest: F64) -> F64 {
-  if @flaws().has(:sliver) { return 0.6 * largest }
+  if @flaws().any(flaw => flaw is :sliver | :no_glass) { return 0.6 * largest }
   digits = F64("{@number}".size)
   min(largest, 2.0 * @template.clearance(@middle) / (0.4 + 0.45 * digits))
 }

@@ -1,5 +1,5 @@
 import ../design/drawn
-import ../design/frame { Frame }
+import ../design/frame { Frame, depth_in }
 import ../design/motif { Motif }
 import ../geometry/arc { flatten }
 import ../geometry/point { at }
@@ -23,11 +23,18 @@ test "a star's four points are each carried on to the frame" {
   expect pattern.lead_length().is_near(1600.0 + 4.0 * (22.78 + 2.0 * 85.42 + 101.83), 0.2)
 }
 
-fn expect_room_for_lead(piece: Piece, gap: F64) {
+// Where an edge has been trimmed, there's more room than the lead needs.
+fn expect_room_for_lead(piece: Piece, design: Design) {
+  (half_gap, allowance) = (design.limits.lead.gap / 2.0, F64(design.limits.edge_allowance))
   for edge in piece.template.edges() {
     for share in [0.0, 0.25, 0.5, 0.75] {
-      expect piece.outline.has(edge.point_at(share))
-      expect piece.outline.clearance(edge.point_at(share)).is_near(gap / 2.0, 0.02)
+      point = edge.point_at(share)
+      room = piece.outline.clearance(point)
+      expect piece.outline.has(point)
+      expect room.is_near(half_gap, 0.02)
+        or (allowance > 0.0
+          and room > half_gap
+          and depth_in(design.frame, point).is_near(allowance, 0.1))
     }
   }
 }
@@ -40,9 +47,11 @@ fn expect_templates_to_cover(design: Design) {
     .sum(piece => piece.outline.area())
     .is_near(area_of(window), area_of(window) / 1000.0)
   for piece in pieces {
+    expect_room_for_lead(piece, design)
+    if piece.trimmed is not none and piece.flaws().has(:no_glass) { continue }
     expect piece.template.has(piece.middle)
+    if piece.trimmed is not none and piece.flaws().has(:sliver) { continue }
     expect piece.template.clearance(piece.middle) > 0.35 * F64(limits.skill.min_width)
-    expect_room_for_lead(piece, limits.lead.gap)
   }
 
   boxes = pieces.map(piece => piece.outline.bounds().grown(2.0))
@@ -52,7 +61,10 @@ fn expect_templates_to_cover(design: Design) {
     near = pieces.filter(piece => boxes[piece.number - 1].has(spot))
     under = near.count(piece => piece.template.has(spot))
     is_in_lead = near.any(piece => piece.outline.clearance(spot) < limits.lead.gap / 2.0 + 0.1)
-    expect under == (if encloses(window, spot) { 1 } else { 0 }) or (is_in_lead and under == 0)
+    is_in_strip =
+      limits.edge_allowance > 0 and depth_in(frame, spot) < F64(limits.edge_allowance) + 0.1
+    expect under == (if encloses(window, spot) { 1 } else { 0 })
+      or ((is_in_lead or is_in_strip) and under == 0)
   }
 }
 
@@ -69,6 +81,25 @@ test "the templates cover the window once, with a gap for the lead" (
 test "so do the templates of a design with any number of motifs" {
   set_time_limit(600s)
   expect_templates_to_cover(drawn.from_seed(each(0..8)))
+}
+
+test "a trim that's just short of a curve's corner doesn't straighten that curve" {
+  sun = Motif {
+    kind: :sunburst,
+    across: 0,
+    down: 0,
+    size: 4,
+    count: 3,
+    turn: 25,
+    reach: 25,
+    curl: 2,
+  }
+
+  expect_templates_to_cover(Design {
+    frame: Frame { outline: :octagon, width: 303, tallness: 80, border: 0 },
+    motifs: [sun],
+    limits: Limits { lead: :wide, allows_crosscuts: false, edge_allowance: 2 },
+  })
 }
 
 test "where the lead closes up a piece's waist, its template doesn't run across that" {

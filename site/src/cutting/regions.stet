@@ -14,10 +14,10 @@ pub data Region { rings: List<List<Edge>>, glass: Glass, surface: Surface = :gro
 
 pub fn Region.edges(self) -> List<Edge> { @rings.flatten() }
 
-pub fn Region.shape(self) -> Shape { shape_of(@rings) }
+pub fn Region.shape(self) -> Shape { shape_of(@rings, 0.03) }
 
-fn shape_of(rings: [List<Edge>]) -> Shape {
-  tidied = rings.map(ring => simplified(corners_of(ring), 0.03))
+fn shape_of(rings: [List<Edge>], tolerance: F64) -> Shape {
+  tidied = rings.map(ring => simplified(corners_of(ring), tolerance))
   Shape { rings: tidied.into_filtered(ring => not ring.is_empty()) }
 }
 
@@ -92,7 +92,10 @@ pub fn parts_within(shape: Shape, fence: Ring) -> List<Shape> {
     if snapped.has(edge.just_right()) and encloses(rings[0], edge.just_right()) { kept.push(edge) }
   }
 
-  sorted_out(kept).map(part => shape_of(part)).into_filtered(part => not part.rings.is_empty())
+  // The shape is already tidy, so this only leaves out the corners that snapping has added.
+  sorted_out(kept)
+    .map(part => shape_of(part, 0.006))
+    .into_filtered(part => not part.rings.is_empty())
 }
 
 pub fn enclosed_by(edges: [Edge], glass: Glass, surface: Surface = :ground) -> List<Region> {

@@ -4,7 +4,7 @@ import ../geometry/cut { Course }
 import ./flower
 import ./frame { Frame }
 import ./glass { Glass }
-import ./limits { Limits }
+import ./limits { EdgeAllowance, Limits }
 import ./motif { Kind, Motif, Percent }
 import ./own_seam { Anchor, OwnSeam, Surface }
 import ./patch { Patch }
@@ -66,6 +66,10 @@ fn Design.renumbered_surface(self, surface: Surface) -> Surface {
 
 pub fn Design.without_crosscuts(self) -> Design {
   Design { ..self, limits: Limits { ..@limits, allows_crosscuts: false } }
+}
+
+pub fn Design.with_allowance(self, edge_allowance: EdgeAllowance) -> Design {
+  Design { ..self, limits: Limits { ..@limits, edge_allowance } }
 }
 
 pub fn Design.is_full(self) -> Bool { @motifs.size >= max_motifs }

@@ -25,5 +25,15 @@ pub table Lead | label: Str    | gap: F64 | face: F64 {
 
 pub Lead is Json
 
-pub data Limits { skill: Skill = :practiced, lead: Lead = :narrow, allows_crosscuts: Bool = true }
+// How many millimeters the glass stops short of the window's edge. At 0, it's half the lead's gap.
+pub const max_edge_allowance = 12
+pub type EdgeAllowance = Int where 0 <= it <= max_edge_allowance
+
+pub data Limits {
+  skill: Skill = :practiced,
+  lead: Lead = :narrow,
+  allows_crosscuts: Bool = true,
+  edge_allowance: EdgeAllowance = 0,
+}
+
 pub Limits is Json

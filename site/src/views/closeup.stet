@@ -14,6 +14,7 @@ import ./cartoon { FaultMarks }
 import ./own_seams { NewSeamCloseup, OwnSeamCloseup }
 
 table advice(flaw: Flaw) -> Str {
+  :no_glass => "It's all under the frame, so there's nothing to cut."
   :sliver => "Move your seam, or make the window or the motif larger."
   :waist  => "It could snap here. Move the two lines further apart, or until they cross."
   :needle => "The tip could snap off. Turn or move a motif so that the lines meet less sharply."
