@@ -99,7 +99,7 @@ fn blob(radii: [Radius]) -> Shape {
 }
 
 // A circle that fits may miss the grid's points by 0.8 mm.
-fn expect_true_widths(found: Inspection, skill: Skill) {
+pub fn expect_true_widths(found: Inspection, skill: Skill) {
   (grid, radius) = (Grid(found.template), F64(skill.min_width) / 2.0)
   (surely, perhaps) = (radius + 0.1, radius - 0.8)
   if found.has(:sliver) {

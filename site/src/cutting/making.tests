@@ -153,7 +153,7 @@ test "the seams of a crowded design stay where they were too" {
 }
 
 // Half of these start on lead, and many are level, upright, tightly bent or repeated.
-fn scribbled_on(take design: Design, seed: Int) -> Design {
+pub fn scribbled_on(take design: Design, seed: Int) -> Design {
   var rng = random.new(seed)
   (bare, size) = (Pattern(design), design.frame.size())
   for _ in 0..10 {

@@ -14,11 +14,11 @@ pub data Region { rings: List<List<Edge>>, glass: Glass, surface: Surface = :gro
 
 pub fn Region.edges(self) -> List<Edge> { @rings.flatten() }
 
-pub fn Region.shape(self) -> Shape { shape_of(@rings, 0.03) }
+pub fn Region.shape(self) -> Shape { tidied(@rings.map(ring => corners_of(ring)), 0.03) }
 
-fn shape_of(rings: [List<Edge>], tolerance: F64) -> Shape {
-  tidied = rings.map(ring => simplified(corners_of(ring), tolerance))
-  Shape { rings: tidied.into_filtered(ring => not ring.is_empty()) }
+fn tidied(rings: [Ring], tolerance: F64) -> Shape {
+  kept = rings.map(ring => simplified(ring, tolerance))
+  Shape { rings: kept.into_filtered(ring => not ring.is_empty()) }
 }
 
 pub fn of(design: Design) -> List<Region> {
@@ -92,9 +92,14 @@ pub fn parts_within(shape: Shape, fence: Ring) -> List<Shape> {
     if snapped.has(edge.just_right()) and encloses(rings[0], edge.just_right()) { kept.push(edge) }
   }
 
-  // The shape is already tidy, so this only leaves out the corners that snapping has added.
+  // Its own corners go back just where they were, since even the mesh's rounding can tip a curve
+  // over a limit. The tidying only leaves out those that snapping has added.
+  exact = Map.of(fence + shape.points(), corner => (mesh.key_of(mesh.snapped(corner)), corner))
   sorted_out(kept)
-    .map(part => shape_of(part, 0.006))
+    .map(
+      part => part.map(ring => ring.map(edge => exact.get(mesh.key_of(edge.from)) else edge.from))
+    )
+    .map(part => tidied(part, 0.006))
     .into_filtered(part => not part.rings.is_empty())
 }
 

@@ -6,6 +6,9 @@ import ../geometry/shape { Ring, Shape, encloses }
 import ./inspection { Fault, Inspection, inspect, keeps_curve_limits, spot_for_number, to_draw }
 import ./regions { parts_within }
 
+// Glass with less area than this is finer than the trim is measured, and counts as none.
+const speck = 0.1 * 0.1
+
 // The band round the window that's given up. The glass stops at `glass_line`, as if there were lead
 // along `lead_line`. That's none if the real lead at the rim already leaves enough room.
 pub type Strip { glass_line: Ring, lead_line: Ring? }
@@ -33,7 +36,7 @@ pub fn Strip.trim(self, whole: Inspection, limits: Limits) -> Inspection? {
 
   parts = parts_within(whole.outline, try @lead_line)
     .map(outline => inspect(outline, limits))
-    .filter(part => not part.template.rings.is_empty())
+    .filter(part => not part.template.rings.is_empty() and part.template.area() > speck)
   var left = copy parts.first() else return nothing_left(whole.outline, limits)
   for part in parts[1..] {
     place = part.template.points().min_by(corner => left.template.clearance(corner))

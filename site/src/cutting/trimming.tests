@@ -1,11 +1,16 @@
 import ../design/cases { course_at, square, twelve_petals }
+import ../design/drawn
 import ../design/frame { Frame, Outline, depth_in }
 import ../design/gallery { Example }
 import ../design/glass { Glass }
-import ../design/limits { Lead }
+import ../design/limits { EdgeAllowance, Lead }
+import ../design/motif { Motif }
 import ../geometry/point { Point, at }
 import ../printing/inventory
+import ./gauges { worst_stretch }
+import ./inspection { Flaw, expect_true_widths }
 import ./laying { figures, with_seam, with_spokes }
+import ./making { scribbled_on }
 import ./pattern { Pattern, Piece }
 
 fn sizes(design: Design) -> List<Text> {
@@ -105,4 +110,140 @@ test "only the border of Morning garden is trimmed" {
     expect piece.template != before.pieces[piece.number - 1].template
     expect depth_in(garden.frame, piece.middle) < F64(garden.frame.border)
   }
+}
+
+fn flaws(design: Design) -> List<List<Flaw>> { Pattern(design).pieces.map(piece => piece.flaws()) }
+
+test "a border that the trim leaves too narrow is flagged, and its numbers stay on the glass" {
+  // The border's glass is 14.25 mm less the allowance, and she can cut 7 mm.
+  bordered = Design {
+    frame: Frame { outline: each(Outline.round, :panel), width: 400, border: 15 },
+  }
+
+  expect Pattern(bordered.with_allowance(7)).flagged().is_empty()
+  pattern = Pattern(bordered.with_allowance(each(8, 12)))
+  expect pattern.flagged().size == pattern.pieces.size - 1 and pattern.mends.is_empty()
+  for piece in pattern.flagged() {
+    expect piece.flaws() == [:sliver] and piece.template.has(piece.middle)
+  }
+}
+
+test "a thin tip that's trimmed off is no longer flagged" {
+  // The wedge's tip is 11 degrees, and runs 33.0 mm beyond the last circle of 7 mm that fits.
+  wedge = with_seam(with_seam(square, course_at(200.0, 0.0, 174.5)), course_at(200.0, 0.0, 185.5))
+  expect flaws(wedge) == [[], [], [:needle]]
+  expect flaws(wedge.with_allowance(12)) == [[], [], []]
+}
+
+test "a piece that the trim parts keeps both lobes under one number, and is flagged" {
+  // The seam is a hump whose top is 10 mm from the top of the window.
+  humped = with_seam(square, course_at(200.0, 10.0, 90.0, bend: 1.0 / 600.0))
+  expect flaws(humped) == [[], []]
+  [parted, _] = Pattern(humped.with_allowance(12)).pieces else panic("there aren't two pieces")
+  expect parted.template.rings.size == 2 and parted.flaws().has(:waist)
+  expect parted.template.has(parted.middle)
+}
+
+test "a piece that's all in the strip keeps its number, and is flagged with nothing to cut" {
+  // With Wide came, the seam's edge is right on the line of a 9 mm allowance.
+  striped = with_lead(with_seam(square, course_at(100.0, 10.0, 90.0)), :wide)
+  expect flaws(striped) == [[], []] and flaws(striped.with_allowance(8)) == [[:sliver], []]
+  framed = striped.with_allowance(each(9, 10, 11, 12))
+  expect flaws(framed) == [[:no_glass], []]
+  lost = Pattern(framed).pieces[0]
+  expect lost.number == 1 and lost.to_draw().rings.is_empty() and lost.outline.has(lost.middle)
+}
+
+test "the outline that's printed for a sliver thinner than the lead is trimmed too" {
+  level = with_lead(with_seam(square, course_at(100.0, 200.0, 90.0)), :wide)
+  allowance = each(1, 6)
+  pattern = Pattern(with_seam(level, course_at(100.0, 201.0, 90.0)).with_allowance(allowance))
+  [sliver] = pattern.flagged() else panic("just the sliver should be flagged")
+  expect sliver.flaws() == [:sliver] and sliver.template.rings.is_empty()
+  expect sliver.to_draw().bounds().size().distance(at(400.0 - 2.0 * F64(allowance), 1.0)) < 0.01
+}
+
+// This takes nothing from the code that trims, but compares what comes out with the pattern at
+// None, and measures from the window's true arcs.
+fn expect_only_a_trim(before: Pattern, allowance: EdgeAllowance) {
+  after = Pattern(before.design.with_allowance(allowance))
+  (frame, skill, depth) = (before.design.frame, before.design.limits.skill, F64(allowance))
+  expect after.pieces.size == before.pieces.size and after.lead_length() == before.lead_length()
+  for i, piece in after.pieces {
+    whole = before.pieces[i]
+    (was, now) = (whole.to_draw(), piece.to_draw())
+    if was.points().all(corner => depth_in(frame, corner) > depth + 0.1) {
+      expect piece == whole
+      continue
+    }
+
+    // Each edge that's left is an old one or on the allowance's line.
+    for point in round_the_edge(now) {
+      expect depth_in(frame, point) > depth - 0.1
+      expect was.clearance(point) < 0.05
+        or (was.has(point) and depth_in(frame, point) < depth + 0.1)
+    }
+
+    // The rest of the glass is left, wherever it has room for a speck of 0.1 mm.
+    for edge in was.edges() {
+      for share in [0.05, 0.5, 0.95] {
+        point = edge.point_at(share) + edge.span().unit().right() * 0.06
+        if depth_in(frame, point) < depth + 0.1 or now.has(point) { continue }
+        expect not was.has(point) or was.clearance(point) < 0.05
+      }
+    }
+
+    expect now.has(piece.middle) or piece.flaws() == [:no_glass]
+    if piece.template.rings.size != 1 { expect piece.is_flagged() }
+    if piece.template.rings.size == 1 {
+      found = Inspection { outline: piece.outline, template: piece.template, faults: piece.faults }
+      expect_true_widths(found, skill)
+    }
+
+    // Trimming along a line that never turns inward can't make a curve any harder.
+    if not whole.is_flagged() { expect piece.flaws().all(flaw => flaw.is_of_width) }
+    if not piece.is_flagged() {
+      expect worst_stretch(now.rings[0], 0.0) < F64(skill.max_bay) + 0.1
+      expect worst_stretch(now.rings[0], (1.0 / F64(skill.min_radius)).to_degrees())
+        < F64(skill.max_corner) + 0.1
+    }
+  }
+}
+
+test "any allowance trims just what's too near the edge, and what's left gets a true verdict" (
+  frame: Frame,
+  back: Motif,
+  front: Motif,
+  limits: Limits,
+) {
+  set_time_limit(300s)
+  design = Design { frame, motifs: [back, front], limits }
+  expect_only_a_trim(Pattern(design.with_allowance(0)), limits.edge_allowance)
+}
+
+// A drawn design with no border, so that pieces of every kind reach the edge.
+fn unbordered(seed: Int) -> Design {
+  crowded = drawn.from_seed(seed)
+  design = Design {
+    ..crowded,
+    frame: Frame { ..crowded.frame, border: 0, width: 250 + seed % 200 },
+  }
+
+  if seed % 2 == 0 { scribbled_on(design, seed) } else { design }
+}
+
+test "so it does in a crowded window with no border, and with seams of hers" {
+  set_time_limit(600s)
+  seed = each(0..8)
+  before = Pattern(unbordered(seed))
+  for allowance in [1 + seed, 12] { expect_only_a_trim(before, allowance) }
+}
+
+test "a trim leaves no speck for a template, and doesn't nudge a curve or a tip that's far from it" {
+  set_time_limit(600s)
+
+  // Once, the first had a template of 0.05 mm, the second a curve that went over its limit, and the
+  // others a corner that moved by up to 0.2 mm.
+  (seed, allowance) = each((1023, 11), (1242, 3), (1394, 3), (1532, 1))
+  expect_only_a_trim(Pattern(unbordered(seed)), allowance)
 }

@@ -22,10 +22,9 @@ test "the field and the border's tiles fill the window" (frame: Frame) {
   expect (tiles.sum() + area_of(flatten(frame.field()))).is_near(area_of(edge), 60.0)
 }
 
-// How far a point is inside the window's true arcs, and not their steps. It's negative outside.
+// How far a point of the window is from the true arcs of its edge, and not from their steps.
 pub fn depth_in(frame: Frame, point: Point) -> F64 {
-  nearest = frame.edge().map(arc => distance_from(arc, point)).min() else panic("it has no edge")
-  if nearest < 0.05 or shape.encloses(flatten(frame.edge()), point) { nearest } else { -nearest }
+  frame.edge().map(arc => distance_from(arc, point)).min() else panic("it has no edge")
 }
 
 fn distance_from(arc: Arc, point: Point) -> F64 {
@@ -47,6 +46,7 @@ test "a line inside the edge keeps its distance all round, and never turns inwar
 ) {
   depth = F64(quarters) / 4.0
   inside = frame.line_inside(depth)
+  expect shape.encloses(flatten(frame.edge()), inside[0])
   for i, edge in edges_of(inside) {
     expect turn_at(inside, i) > 0.0
     for share in [0.0, 0.5] {
