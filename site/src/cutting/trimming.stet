@@ -32,12 +32,12 @@ pub fn Strip.trim(self, whole: Inspection, limits: Limits) -> Inspection? {
   // A window never curves inward, so a shape is clear of the strip if its corners are.
   corners = to_draw(whole.template, whole.outline).points()
   if corners.all(corner => encloses(@glass_line, corner)) { return none }
-  if whole.template.rings.is_empty() { return @trim_hairline(whole.outline, limits) }
+  if whole.template.rings.is_empty() { return @trim_hairline(whole, limits) }
 
   parts = parts_within(whole.outline, try @lead_line)
     .map(outline => inspect(outline, limits))
     .filter(part => not part.template.rings.is_empty() and part.template.area() > speck)
-  var left = copy parts.first() else return nothing_left(whole.outline, limits)
+  var left = copy parts.first() else return nothing_left(whole, limits)
   for part in parts[1..] {
     place = part.template.points().min_by(corner => left.template.clearance(corner))
       else panic("a template has no corners")
@@ -50,14 +50,15 @@ pub fn Strip.trim(self, whole: Inspection, limits: Limits) -> Inspection? {
 }
 
 // A sliver that's thinner than the lead is printed by its outline, so that has to keep clear too.
-fn Strip.trim_hairline(self, whole: Shape, limits: Limits) -> Inspection {
-  outline = Shape { rings: parts_within(whole, @glass_line).flat_map(part => part.rings) }
+fn Strip.trim_hairline(self, whole: Inspection, limits: Limits) -> Inspection {
+  outline = Shape { rings: parts_within(whole.outline, @glass_line).flat_map(part => part.rings) }
   if outline.rings.is_empty() { return nothing_left(whole, limits) }
   sliver = Fault { flaw: :sliver, place: spot_for_number(outline, limits) }
   Inspection { outline, template: Shape { rings: [] }, faults: [sliver] }
 }
 
-fn nothing_left(whole: Shape, limits: Limits) -> Inspection {
-  (nothing, place) = (Shape { rings: [] }, spot_for_number(whole, limits))
+// The fault is marked where the piece's number is.
+fn nothing_left(whole: Inspection, limits: Limits) -> Inspection {
+  (nothing, place) = (Shape { rings: [] }, spot_for_number(to_draw(whole.template, whole.outline), limits))
   Inspection { outline: nothing, template: nothing, faults: [Fault { flaw: :no_glass, place }] }
 }

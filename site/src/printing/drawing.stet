@@ -30,5 +30,12 @@ fn cutting_line(piece: Piece) -> Html {
 
 fn number(piece: Piece) -> Html {
   (x, y) = (piece.middle.x.round_to(1), piece.middle.y.round_to(1))
-  "<text x='{x}' y='{y}' font-size='{piece.number_height(10.0).round_to(1)}'>{piece.number}</text>"
+  height = piece.number_height(10.0).round_to(1)
+
+  // With no cutting line to show the flag, the number does.
+  if piece.to_draw().rings.is_empty() {
+    return "<text x='{x}' y='{y}' font-size='{height}' fill='red'>{piece.number}</text>"
+  }
+
+  "<text x='{x}' y='{y}' font-size='{height}'>{piece.number}</text>"
 }

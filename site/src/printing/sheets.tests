@@ -10,8 +10,8 @@ import ../geometry/point { at }
 import ./inventory
 
 test "each piece is on paper once, whole, at its true size and the right way round" {
-  pattern =
-    Pattern(each(Example.all.map(example => example.design()) + [5, 193].map(drawn.from_seed)))
+  design = each(Example.all.map(example => example.design()) + [5, 193].map(drawn.from_seed))
+  pattern = Pattern(design.with_allowance(each(0, 6)))
   sheets = of(pattern)
 
   // A large template is counted at its first sheet.

@@ -9,6 +9,9 @@ import ./packing { sheet_height, sheet_width }
 // The room that's left round a template for the scissors, in millimeters.
 const margin = 3.0
 
+// A piece with nothing to cut still has this much room each way round its number, to say so in.
+const label_room = 12.0
+
 pub type Extent = Int where 1 <= it <= 10_000
 
 // The shape is never mirrored or scaled. It lies in a box of `width` by `height`, from (0, 0).
@@ -28,8 +31,14 @@ pub data Template {
 pub fn of(piece: Piece) -> Template {
   claim result.number == piece.number and result.is_flagged == piece.is_flagged()
 
-  angle = best_angle(piece.to_draw().points())
-  bounds = bounds_of(piece.to_draw().points().map(point => point.rotated(angle))).grown(margin)
+  corners = piece.to_draw().points()
+  angle = if corners.is_empty() { 0.0 } else { best_angle(corners) }
+  bounds = if corners.is_empty() {
+    bounds_of([piece.middle]).grown(label_room)
+  } else {
+    bounds_of(corners.map(point => point.rotated(angle))).grown(margin)
+  }
+
   rings = piece.to_draw().rings.map(ring => ring.map(point => point.rotated(angle) - bounds.low))
   Template {
     number: piece.number,

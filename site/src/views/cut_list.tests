@@ -1,5 +1,7 @@
 import test_tabs { css }
-import ../steps { clear_motifs, opened, opened_on_star, turn }
+import ../cutting/laying { with_seam }
+import ../design/cases { course_at, square }
+import ../steps { clear_motifs, opened, opened_on, opened_on_star, turn }
 
 with test_tabs
 
@@ -42,4 +44,22 @@ test "the rows that say Flagged are the pieces that the report flags" {
   rows = tab.texts(css("tbody td:not(:empty)"))
   expect rows.has("Flagged") and rows.has("Passes")
   for row in rows.chunks(6) { expect (row[5] == "Flagged") == flagged.has(row[0]) }
+}
+
+test "sizes and areas go by the trimmed templates" {
+  set_time_limit(120s)
+  (allowance, size, area) = each((0, "399 mm", 1588), (6, "388 mm", 1505))
+  tab = opened_on(square.with_allowance(allowance))
+  tab.click("Cut list")
+  expect tab.texts(css(".stock li")) == ["Sky 1 piece, {area} cm²"]
+  expect tab.texts(css("tbody td:not(:empty)")) == ["1", "Sky", size, size, "2", "Passes"]
+}
+
+test "a piece with no glass left keeps its row, and takes no glass" {
+  set_time_limit(120s)
+  tab = opened_on(with_seam(square, course_at(100.0, 10.0, 90.0)).with_allowance(12))
+  tab.click("Cut list")
+  expect tab.texts(css(".stock li")) == ["Sky 2 pieces, 1414 cm²"]
+  expect tab.texts(css("tbody td:not(:empty)"))
+    == ["1", "Sky", "0 mm", "0 mm", "2", "Flagged", "2", "Sky", "376 mm", "376 mm", "3", "Passes"]
 }

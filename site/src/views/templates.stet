@@ -115,7 +115,9 @@ view Outline(placed: Placed) {
     }
     <g transform="translate({@template.middle.x} {@template.middle.y}) rotate({@template.up.right().angle().to_degrees()})">
       <text class="label number" font-size={@template.number_height}>"{@template.number}"</text>
-      if @template.shape.clearance(@template.middle) > 10.0 {
+      if @template.shape.rings.is_empty() {
+        <text class="label" y="7.2" font-size="2.8">"NO GLASS LEFT"</text>
+      } else if @template.shape.clearance(@template.middle) > 10.0 {
         <text class="label" y="7.2" font-size="2.8">
           {if @template.is_flagged { "FLAGGED" } else { @template.glass.label }}
         </text>

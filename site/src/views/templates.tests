@@ -1,5 +1,7 @@
 import test_tabs { css, wait }
-import ../steps { clear_motifs, opened, opened_on_star, summary, turn }
+import ../cutting/laying { with_seam }
+import ../design/cases { course_at, square }
+import ../steps { clear_motifs, opened, opened_on, opened_on_star, summary, turn }
 
 with test_tabs
 
@@ -79,4 +81,29 @@ test "the file has the line of the lead, and the template inside it" {
   tab.click("Full-size SVG")
   [_, lead, templates, ..] = tab.downloads()[0].text().lines() else panic("the file is too short")
   expect lead.contains("200 200") and templates.contains("199.25 199.25")
+}
+
+test "the sheets and the file go by the trimmed template, and the lead stays at the edge" {
+  tab = opened_on(square.with_allowance(6))
+  tab.click("Templates")
+  expect tab.attribute(css(`[aria-label="Sheet 2"] .glass`), "d") == "M391 391L3 391L3 3L391 3Z"
+  tab.click("Full-size SVG")
+  [top, lead, templates, ..] = tab.downloads()[0].text().lines() else panic("the file is too short")
+  expect top.contains(`width="420mm" height="420mm"`) and lead.contains("200 200")
+  expect templates.contains("d='M-194 194L-194 -194L194 -194L194 194Z'")
+}
+
+test "a piece with no glass left has its number on paper and in the file, and no line to cut" {
+  tab = opened_on(with_seam(square, course_at(100.0, 10.0, 90.0)).with_allowance(12))
+  expect summary(tab) == "1 piece of 2 is flagged"
+  tab.click("Templates")
+  expect tab.texts(css(`[aria-label="Sheet 2"] .label`)) == ["1", "NO GLASS LEFT"]
+  expect tab.attribute(css(`[aria-label="Sheet 2"] .glass`), "d") == ""
+  (x, y) = (css(`[aria-label="Sheet 2"] [cx="12"]`), css(`[aria-label="Sheet 2"] [cy="12"]`))
+  expect tab.count(x) == 1 and tab.count(y) == 1
+  tab.click("Full-size SVG")
+  [_, _, templates, numbers, ..] =
+    tab.downloads()[0].text().lines() else panic("the file is too short")
+  expect templates.contains("d=''") and not templates.contains("200")
+  expect numbers.contains("fill='red'>1<") and numbers.contains("'10'>2<")
 }
