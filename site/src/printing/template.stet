@@ -10,7 +10,7 @@ import ./packing { sheet_height, sheet_width }
 const margin = 3.0
 
 // A piece with nothing to cut still has this much room each way round its number, to say so in.
-const label_room = 12.0
+const label_room = 14.0
 
 pub type Extent = Int where 1 <= it <= 10_000
 

@@ -7,7 +7,7 @@ path { stroke-linejoin: round; stroke-linecap: round }
 .piece:hover { fill: color-mix(in srgb, var(--glass) 45%, white) }
 .piece.flagged { fill: #f0483e }
 .seam, .seam-reach, .rival-reach, .eyed, .halo, .picked, .rival, path.sliver, g.fault { fill: none }
-.picked, .rival, .eyed, .in-hand, .split, .spot, path.sliver, g.fault, text { pointer-events: none }
+.picked, .rival, .eyed, .in-hand, .split, .spot, path.strip, path.sliver, g.fault, text { pointer-events: none }
 .seam-reach, .rival-reach { stroke: transparent; cursor: pointer }
 .seam-reach:hover { stroke: #1467e033 }
 .seam { cursor: pointer }
@@ -17,6 +17,7 @@ path { stroke-linejoin: round; stroke-linecap: round }
 .own { stroke: #a21caf; color: #e26bee }
 .halo { stroke: #e26bee73 }
 .spot { fill: white; stroke: #a21caf; stroke-width: 2 }
+path.strip { fill: #5b636ba6; stroke: var(--ink) }
 path.sliver { stroke: #8a7a6a; stroke-dasharray: 0.1 2.5 }
 .picked { stroke: #f08c00 }
 .split { fill: #ffc94055 }
@@ -40,4 +41,5 @@ footer button { flex: none }
 .legend li { display: flex; align-items: center; gap: 0.45rem; margin: 0 }
 i { width: 1.3rem; border-top: 3px solid }
 i.sliver { border-top: 2px dotted }
+i.strip { height: 0.6rem; border: 0; background: #8b939b }
 i.fault { width: 0.85rem; height: 0.85rem; border: 2px solid #f0483e; border-radius: 50% }

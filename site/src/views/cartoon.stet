@@ -4,8 +4,10 @@ import extra/zoomable { Zoomable }
 import ../cutting/inspection { Fault }
 import ../cutting/pattern { Pattern, Piece }
 import ../cutting/splits { Split }
+import ../design/frame { Frame }
 import ../drafting
 import ../focus
+import ../geometry/arc { flatten }
 import ../geometry/cut { Course }
 import ../geometry/point { Bounds }
 import ../geometry/svg
@@ -17,6 +19,7 @@ pub view Cartoon(pattern: Pattern) {
 
   // Numbers and marks are sized in this unit, so that they look alike on any window.
   live unit = max(@half.x, @half.y) / 300.0
+  live allowance = pattern.design.limits.edge_allowance
   live paper = (Bounds { low: -@half, high: @half }).grown(16.0 * @unit)
 
   <div class="table">
@@ -39,6 +42,7 @@ pub view Cartoon(pattern: Pattern) {
             on.click={focus.pick(:piece(piece.number))}
           />
         }
+        if @allowance > 0 { <Strip frame={pattern.design.frame} depth={F64(@allowance)} unit={@unit}/> }
         for i, sliver in pattern.slivers key i {
           <path class="sliver" d={svg.shape(sliver)} stroke-width={0.8 * @unit}/>
         }
@@ -69,6 +73,7 @@ pub view Cartoon(pattern: Pattern) {
       <li><i class="crosscut"></i>"Crosscut"</li>
       <li><i class="own"></i>"Your seam"</li>
       <li><i class="sliver"></i>"Absorbed sliver"</li>
+      if @allowance > 0 { <li><i class="strip"></i>"Edge allowance"</li> }
       <li><i class="fault"></i>"Flagged"</li>
     </ul>
   </footer>
@@ -80,6 +85,16 @@ fn toggle_drawing(event: PointerEvent) {
 
   // By keyboard, the new seam's dials would be a long way off.
   if drafting.is_on and event.click_count == 0 { Window.focus("closeup") }
+}
+
+// What's given up to the frame.
+view Strip(frame: Frame, depth: F64, unit: F64) {
+  <path
+    class="strip"
+    d={svg.ring(flatten(frame.edge())) + svg.ring(frame.line_inside(depth))}
+    fill-rule="evenodd"
+    stroke-width={0.6 * unit}
+  />
 }
 
 view Seams(pattern: Pattern, unit: F64) {

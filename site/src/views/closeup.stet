@@ -14,7 +14,7 @@ import ./cartoon { FaultMarks }
 import ./own_seams { NewSeamCloseup, OwnSeamCloseup }
 
 table advice(flaw: Flaw) -> Str {
-  :no_glass => "It's all under the frame, so there's nothing to cut."
+  :no_glass => "The edge allowance takes all of it, so there's nothing to cut."
   :sliver => "Move your seam, or make the window or the motif larger."
   :waist  => "It could snap here. Move the two lines further apart, or until they cross."
   :needle => "The tip could snap off. Turn or move a motif so that the lines meet less sharply."
@@ -93,11 +93,21 @@ view PieceCloseup(piece: Piece, limits: Limits) {
     <path class="glass" d={svg.shape(piece.template)} fill={piece.glass.color}/>
     <FaultMarks faults={piece.faults} radius={4.0 * @unit}/>
   </svg>
-  <p>"{piece.glass.label} glass, cut {limits.lead.gap / 2.0} mm inside the middle of the lead."</p>
+  <p>{how_to_cut(piece, limits)}</p>
   for flaw in piece.flaws() { <p class="flaw"><b>"{flaw.label}. "</b>{advice(flaw)}</p> }
   if not piece.is_flagged() {
     <p class="muted">"It passes your curve and width limits."</p>
+  } else if piece.trimmed is not none {
+    <p class="muted">"It's checked after the trim, so a smaller edge allowance or a wider border may help."</p>
   }
+}
+
+fn how_to_cut(piece: Piece, limits: Limits) -> Text {
+  glass = "{piece.glass.label} glass"
+  if piece.flaws().has(:no_glass) { return "{glass}." }
+  cut = "{glass}, cut {limits.lead.gap / 2.0} mm inside the middle of the lead"
+  if piece.trimmed is none { return "{cut}." }
+  "{cut}, and {limits.edge_allowance} mm from the window's edge."
 }
 
 view SeamCloseup(mend: Mend, number: Int, count: Int) {

@@ -1,7 +1,7 @@
 // The maker's skill, and what the page made of her design.
 import icons { Icon }
 import ../cutting/pattern { Pattern }
-import ../design/limits { Lead, Limits, Skill, max_taper }
+import ../design/limits { Lead, Limits, Skill, max_edge_allowance, max_taper }
 import ../focus
 import ../studio
 import ./own_seams { IdleSeams }
@@ -38,6 +38,16 @@ pub view SkillPanel() {
         <option value={lead.name}>"{lead.label}, with a gap of {lead.gap} mm"</option>
       }
     </select>
+    <label>
+      "Edge allowance"
+      <select
+        value={@limits.edge_allowance}
+        on.change={studio.set_limits(Limits { ..@limits, edge_allowance: value })}
+      >
+        <option value="0">"None"</option>
+        for depth in 1..=max_edge_allowance { <option value="{depth}">"{depth} mm"</option> }
+      </select>
+    </label>
     <label>
       <input
         type="checkbox"

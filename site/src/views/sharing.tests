@@ -104,6 +104,7 @@ test "a friend's window leaves a step behind after a reload, but only if she edi
 type Look =
   | skill
   | lead
+  | allowance
   | crosscuts
   | same_outline
   | touch_dial
@@ -117,6 +118,7 @@ fn Look.take_in(self, tab: BrowserTab) {
   match self {
     :skill => tab.click("Expert")
     :lead => tab.type("Lead", "Wide came, with a gap of 2 mm")
+    :allowance => tab.type("Edge allowance", "4 mm")
     :crosscuts => tab.click("Crosscut if no line can be carried on")
     :same_outline => tab.click(css(`.outlines [aria-pressed="true"]`))
     :touch_dial => tab.click(css(`.knob:has([aria-label="Width"]) svg`))

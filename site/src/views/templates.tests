@@ -99,7 +99,7 @@ test "a piece with no glass left has its number on paper and in the file, and no
   tab.click("Templates")
   expect tab.texts(css(`[aria-label="Sheet 2"] .label`)) == ["1", "NO GLASS LEFT"]
   expect tab.attribute(css(`[aria-label="Sheet 2"] .glass`), "d") == ""
-  (x, y) = (css(`[aria-label="Sheet 2"] [cx="12"]`), css(`[aria-label="Sheet 2"] [cy="12"]`))
+  (x, y) = (css(`[aria-label="Sheet 2"] [cx="14"]`), css(`[aria-label="Sheet 2"] [cy="14"]`))
   expect tab.count(x) == 1 and tab.count(y) == 1
   tab.click("Full-size SVG")
   [_, _, templates, numbers, ..] =
