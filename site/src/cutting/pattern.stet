@@ -57,6 +57,11 @@ pub type Pattern {
     piece.is_flagged() or keeps_curve_limits(piece.template, @design.limits.skill)
   }
 
+  // Nor is she left to find that the edge allowance has parted a template, or taken all of it.
+  claim every piece in @pieces {
+    piece.trimmed is none or piece.is_flagged() or piece.template.rings.size == 1
+  }
+
   claim every mend in @mends { mend.is_well_chosen() and mend.suits(@design.limits) }
 
   // Each seam of the maker's, and each of its repeats, is either laid or idle. None is dropped.
@@ -119,6 +124,7 @@ fn numbered(blanks: [Blank], strip: Strip?, limits: Limits) -> List<Piece> {
     piece.number == i + 1
       and is_inspected(piece, strip, limits)
       and (piece.is_flagged() or keeps_curve_limits(piece.template, limits.skill))
+      and (piece.trimmed is none or piece.is_flagged() or piece.template.rings.size == 1)
   }
 
   var pieces = List<Piece>()

@@ -14,6 +14,8 @@ const speck = 0.1 * 0.1
 pub type Strip { glass_line: Ring, lead_line: Ring? }
 
 pub fn strip_of(design: Design) -> Strip? {
+  claim (result is none) == (design.limits.edge_allowance == 0)
+
   if design.limits.edge_allowance == 0 { return none }
   depth = F64(design.limits.edge_allowance)
   extra = depth - design.limits.lead.gap / 2.0
@@ -59,6 +61,7 @@ fn Strip.trim_hairline(self, whole: Inspection, limits: Limits) -> Inspection {
 
 // The fault is marked where the piece's number is.
 fn nothing_left(whole: Inspection, limits: Limits) -> Inspection {
-  (nothing, place) = (Shape { rings: [] }, spot_for_number(to_draw(whole.template, whole.outline), limits))
+  (nothing, place) =
+    (Shape { rings: [] }, spot_for_number(to_draw(whole.template, whole.outline), limits))
   Inspection { outline: nothing, template: nothing, faults: [Fault { flaw: :no_glass, place }] }
 }

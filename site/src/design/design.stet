@@ -69,6 +69,8 @@ pub fn Design.without_crosscuts(self) -> Design {
 }
 
 pub fn Design.with_allowance(self, edge_allowance: EdgeAllowance) -> Design {
+  claim result.limits.edge_allowance == edge_allowance
+
   Design { ..self, limits: Limits { ..@limits, edge_allowance } }
 }
 

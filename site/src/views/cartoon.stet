@@ -42,7 +42,9 @@ pub view Cartoon(pattern: Pattern) {
             on.click={focus.pick(:piece(piece.number))}
           />
         }
-        if @allowance > 0 { <Strip frame={pattern.design.frame} depth={F64(@allowance)} unit={@unit}/> }
+        if @allowance > 0 {
+          <Strip frame={pattern.design.frame} depth={F64(@allowance)} unit={@unit}/>
+        }
         for i, sliver in pattern.slivers key i {
           <path class="sliver" d={svg.shape(sliver)} stroke-width={0.8 * @unit}/>
         }

@@ -15,13 +15,13 @@ import ./own_seams { NewSeamCloseup, OwnSeamCloseup }
 
 table advice(flaw: Flaw) -> Str {
   :no_glass => "The edge allowance takes all of it, so there's nothing to cut."
-  :sliver => "Move your seam, or make the window or the motif larger."
-  :waist  => "It could snap here. Move the two lines further apart, or until they cross."
-  :needle => "The tip could snap off. Turn or move a motif so that the lines meet less sharply."
-  :hole   => "Allow crosscuts, or move the motif until it touches another line."
-  :notch  => "A score can't turn this corner, and no seam cures it. Move a motif a little."
-  :tight  => "Make the curve larger, or plan to grind it out."
-  :deep   => "Move a motif so that a line meets this curve, or take it out in several bites."
+  :sliver   => "Move your seam, or make the window or the motif larger."
+  :waist    => "It could snap here. Move the two lines further apart, or until they cross."
+  :needle   => "The tip could snap off. Turn or move a motif so that the lines meet less sharply."
+  :hole     => "Allow crosscuts, or move the motif until it touches another line."
+  :notch    => "A score can't turn this corner, and no seam cures it. Move a motif a little."
+  :tight    => "Make the curve larger, or plan to grind it out."
+  :deep     => "Move a motif so that a line meets this curve, or take it out in several bites."
 }
 
 pub view Closeup(pattern: Pattern) {
@@ -98,7 +98,9 @@ view PieceCloseup(piece: Piece, limits: Limits) {
   if not piece.is_flagged() {
     <p class="muted">"It passes your curve and width limits."</p>
   } else if piece.trimmed is not none {
-    <p class="muted">"It's checked after the trim, so a smaller edge allowance or a wider border may help."</p>
+    <p class="muted">
+      "It's checked after the trim, so a smaller edge allowance or a wider border may help."
+    </p>
   }
 }
 
