@@ -147,7 +147,7 @@ fn forget_history() {
   if @visited is not none { @history.record(Desk { own: @saved.value }) }
 }
 
-// The maker keeps her own skill and lead, whatever design she opens.
+// The maker keeps her own skill, lead and edge allowance, whatever design she opens.
 pub fn open(opened: Design) {
   change_to(Design { ..opened, limits: @design.limits })
   @chosen_id = none

@@ -3,7 +3,7 @@ import ./design { Design }
 
 pub data Desk { own: Design, visited: Design? = none }
 
-// She keeps her own skill and lead, whoever's window it is.
+// She keeps her own skill, lead and edge allowance, whoever's window it is.
 pub fn Desk.shown(self) -> Design { Design { ..(@visited else @own), limits: @own.limits } }
 
 // The desk once what's shown has been changed. Editing a visited window makes it her own.
