@@ -1,5 +1,6 @@
 import test_tabs { css, wait }
-import ./steps { motif_names, opened, opened_on_star, reading, summary, turn }
+import ./design/cases { four_points, rows_of_three_points }
+import ./steps { motif_names, opened, opened_on, opened_on_star, report, reading, summary, turn }
 
 with test_tabs
 
@@ -134,4 +135,18 @@ test "opening an example keeps the maker's skill" {
   tab.click("Rose window")
   expect tab.attribute("Round", "aria-pressed") == "true"
   expect tab.attribute("Expert", "aria-pressed") == "true"
+}
+
+test "a flower with straight petals can be printed and reloaded, and the next design comes too" {
+  set_time_limit(120s)
+  tab = opened_on(each(four_points, rows_of_three_points))
+  before = report(tab)
+  tab.reload()
+  expect report(tab) == before
+  tab.click("Templates")
+  expect not tab.is_disabled("Print")
+  tab.click("Full-size SVG")
+  expect summary(tab).contains(" {tab.downloads()[0].text().split_text("<text").list().size - 1} ")
+  for button in ["Examples", "Sunrise"] { tab.click(button) }
+  expect report(tab).starts_with("All 44 pieces pass")
 }

@@ -1,3 +1,4 @@
+import ../design/cases { four_points, rows_of_three_points }
 import ../design/drawn
 import ../design/frame { Frame, depth_in }
 import ../design/motif { Motif }
@@ -81,6 +82,11 @@ test "the templates cover the window once, with a gap for the lead" (
 test "so do the templates of a design with any number of motifs" {
   set_time_limit(600s)
   expect_templates_to_cover(drawn.from_seed(each(0..8)))
+}
+
+test "so do those of a flower with straight petals" {
+  set_time_limit(120s)
+  expect_templates_to_cover(each(four_points, rows_of_three_points))
 }
 
 test "a trim that's just short of a curve's corner doesn't straighten that curve" {

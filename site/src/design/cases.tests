@@ -1,4 +1,4 @@
-// The windows that the tests of the maker's own seams start from.
+// The windows that several files' tests start from.
 import ../geometry/cut { Course }
 import ../geometry/point { at, polar }
 import ./design { Design }
@@ -16,6 +16,17 @@ pub const twelve_petals = Design {
 pub const small_sun = Design {
   motifs: [Motif { kind: :sunburst, size: 10, count: 12, reach: 48 }],
   limits: Limits { skill: :beginner },
+}
+
+// As Add flower leaves it, in the middle of the window.
+pub const new_flower = Motif { id: 1, kind: :flower, size: 20, count: 6, point: 55, heart: 25 }
+
+pub const straight_petals = Motif { ..new_flower, size: 22, count: 4, point: 0, fullness: 0 }
+pub const four_points = Design { motifs: [straight_petals] }
+
+pub const rows_of_three_points = Design {
+  frame: Frame { width: 600, border: 40 },
+  motifs: [Motif { ..straight_petals, size: 36, count: 3, rows: 3 }],
 }
 
 pub fn at_skill(design: Design, skill: Skill, allows_crosscuts: Bool = true) -> Design {
