@@ -1,4 +1,4 @@
-import ../design/cases { four_points, rows_of_three_points }
+import ../design/cases { four_points, rows_of_three_points, straight_petals }
 import ../design/drawn
 import ../design/frame { Frame, depth_in }
 import ../design/motif { Motif }
@@ -87,6 +87,17 @@ test "so do the templates of a design with any number of motifs" {
 test "so do those of a flower with straight petals" {
   set_time_limit(120s)
   expect_templates_to_cover(each(four_points, rows_of_three_points))
+}
+
+test "and of that flower at every size" {
+  set_time_limit(600s)
+  flower = Motif { ..straight_petals, size: each(4..=60), count: each(3, 4, 5) }
+  expect_templates_to_cover(Design { motifs: [flower] })
+}
+
+test "and of any symmetrical design" (seed: Int) {
+  set_time_limit(300s)
+  expect_templates_to_cover(drawn.symmetrical(seed))
 }
 
 test "a trim that's just short of a curve's corner doesn't straighten that curve" {

@@ -1,3 +1,4 @@
+import ./mesh
 import ./point { at, polar }
 import ./samples { block, pierced, polygon }
 
@@ -91,10 +92,46 @@ test "after any cuts to a slit, each bit of the glass is in one part, and the ho
     parts = parts.flat_map(part => along(part, course)?.parts(part) else [part])
   }
 
-  for x in 0..20 {
-    for y in 0..20 {
+  expect_to_share_out(glass, parts)
+}
+
+fn expect_to_share_out(glass: Shape, parts: [Shape]) {
+  for x in -4..24 {
+    for y in -4..24 {
       spot = at(F64(x) * 5.0 + 2.31, F64(y) * 5.0 + 2.73)
       expect parts.count(part => part.has(spot)) == (if glass.has(spot) { 1 } else { 0 })
+    }
+  }
+}
+
+// The ways to cut at a tip: along each of its sides, either straight or bent, in from the rim, and
+// right past it. The corners are on the mesh, so they're a little off those lines, as in a design.
+fn ways_at_a_tip(points: Int, radius: F64) -> (Shape, List<Course>) {
+  (middle, step) = (at(50.0, 50.0), pi / F64(points))
+  star = List.filled_by(2 * points, i => {
+    middle + polar(if i % 2 == 0 { radius } else { 0.45 * radius }, -pi / 2.0 - step * F64(i))
+  })
+
+  tip = mesh.snapped(star[0])
+  sides = [star[1], star[star.size - 1]].map(base => (star[0] - base).unit())
+  ways = sides.flat_map(heading => [0.0, 0.02].map(bend => Course { from: tip, heading, bend }))
+    + [toward(at(50.0, 0.0), tip), toward(at(0.0, tip.y), tip), toward(at(20.0, 0.0), tip)]
+  (Shape { rings: block(100, 100).rings + [star.map(mesh.snapped)] }, ways)
+}
+
+test "so it is after any three cuts that meet at the tip of a star" {
+  set_time_limit(300s)
+  (glass, ways) = ways_at_a_tip(each(3, 4, 5), each(22.0, 31.0))
+  for first in ways {
+    for second in ways {
+      for third in ways {
+        var parts: List<Shape> = [glass]
+        for course in [first, second, third] {
+          parts = parts.flat_map(part => along(part, course)?.parts(part) else [part])
+        }
+
+        expect_to_share_out(glass, parts)
+      }
     }
   }
 }
