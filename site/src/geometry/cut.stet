@@ -107,6 +107,10 @@ fn entry(shape: Shape, walls: [Wall], course: Course) -> Site? {
     angle = edge.span().turn_to(course.heading).floor_mod(tau)
     if least_angle < angle < opening - least_angle {
       point = if is_at_corner { edge.from } else { edge.nearest(course.from) }
+
+      // Where a tip touches another edge, a course can lead in from one and straight out by the
+      // other.
+      if not shape.has(point + course.heading * 1e-4) { continue }
       return Site { ring: wall.ring, edge: wall.edge, point }
     }
   }
@@ -182,7 +186,7 @@ pub fn Cut.parts(self, shape: Shape) -> List<Shape> {
     if r != @start.ring and r != @end.ring { rings.push(ring) }
   }
 
-  assembled(rings.map(ring => simplified(ring, 0.012)))
+  assembled(rings.map(ring => simplified(ring, 0.012, keeps_slits: true)))
 }
 
 // The two sides of a cut that comes back to its start. The ring that it touches joins one of them.
