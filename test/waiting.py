@@ -1,9 +1,12 @@
 #!/usr/bin/env python3
-"""Times the built page in Chromium. A page test can't, since its workers always take 10 ms."""
+"""Times the built page in Chromium, and breaks its workers. A page test can't do either, since its
+workers always take 10 ms, and any panic fails it."""
 import base64, contextlib, functools, http.server, json, os, shutil, subprocess, tempfile
 import threading, time
 
 BUSY = "document.querySelector('.stage')?.ariaBusy != 'false'"
+
+BREAKAGE = b"if (!globalThis.document) Math.sqrt = () => { throw new Error('broken') };"
 
 
 def flower(id):
@@ -34,6 +37,20 @@ def turning(dial, setting):
 
 
 class Files(http.server.SimpleHTTPRequestHandler):
+    # A worker that starts while this is set can make no pattern.
+    breaks_workers = False
+
+    def do_GET(self):
+        if not self.path.endswith(".js"):
+            return super().do_GET()
+        with open(self.translate_path(self.path), "rb") as file:
+            script = file.read()
+        self.send_response(200)
+        self.send_header("Content-Type", "text/javascript")
+        self.send_header("Cache-Control", "no-store")
+        self.end_headers()
+        self.wfile.write((BREAKAGE if Files.breaks_workers else b"") + script)
+
     def log_message(self, *_):
         pass
 
@@ -93,12 +110,15 @@ class Tab:
     def set_dial(self, dial, setting):
         self.run(turning(dial, setting))
 
-    def wait(self):
-        """Returns the seconds until the pattern is that of the design."""
+    def texts(self, selector):
+        return self.run(f"[...document.querySelectorAll('{selector}')].map(one => one.textContent)")
+
+    def wait(self, seconds=120):
+        """Returns the seconds until the page has stopped waiting for a pattern."""
         start = time.monotonic()
         time.sleep(0.05)
         while self.run(BUSY):
-            assert time.monotonic() - start < 120, "the pattern never came"
+            assert time.monotonic() - start < seconds, "the pattern never came"
             time.sleep(0.02)
         return time.monotonic() - start
 
@@ -230,8 +250,32 @@ def rivals_dont_hold_up_the_only_core(tab):
     yield came_in_time(tab, "after picking a seam, on one core")
 
 
+def a_failure_doesnt_stick(tab):
+    changes = {
+        "an Example": (lambda: pick_sunrise(tab), "All 44 pieces pass"),
+        "Undo": (lambda: tab.click("Undo"), "All 17 pieces pass"),
+        "a dial": (lambda: tab.set_dial("Border", 10), "The one piece passes"),
+    }
+    for name, (change, verdict) in changes.items():
+        tab.start_on(dict(frame=dict(width=600)))
+        Files.breaks_workers = True
+        tab.reload()
+        for width in [600, 610, 600]:
+            tab.set_dial("Width", width)
+            tab.wait(seconds=20)
+            assert "couldn't be made" in "".join(tab.texts(".stage [role=alert]"))
+            assert not tab.texts(".verdict, .spinner, .waiting")
+
+        Files.breaks_workers = False
+        change()
+        tab.wait(seconds=20)
+        print(f"after a failure, {name}: {tab.texts('.verdict')}")
+        assert tab.texts(".verdict") == [verdict] and not tab.texts(".stage [role=alert]")
+
+
 def main():
     with opened() as tab:
+        a_failure_doesnt_stick(tab)
         tab.start_on(dict(limits=SLOW["limits"]))
         tab.open_link(SLOW)
         expect_to_be_stuck(tab)
