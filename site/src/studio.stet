@@ -1,5 +1,6 @@
 // The page's state: the design that's being edited, and the pattern that was last made from it.
 import storage
+import tasks
 import worker
 import extra/undo { History }
 import ./cutting/pattern { Pattern }
@@ -35,16 +36,27 @@ pub live can_redo = @history.can_redo() and @design == @desk.shown()
 pub var pattern: Pattern? = none
 pub live is_current = @pattern is some(pattern) and pattern.design == @design
 
+// The design that was last tried, if making its pattern panicked. There's then no pattern to show.
+var failed: Design? = none
+pub live has_failed = @failed == @design
+pub live is_waiting = not @is_current and not @has_failed
+
 task make_patterns {
   loop {
-    await until not @is_current
+    await until @is_waiting
+    @failed = none
     wanted = @design
     await race(() => await make_pattern(wanted), () => await move_on_from(wanted))
   }
 }
 
 fn make_pattern(wanted: Design) {
-  @pattern = await worker.run(() => Pattern(wanted)) else Pattern(wanted)
+  @pattern = await tasks.isolated(() => {
+    await worker.run(() => Pattern(wanted)) else Pattern(wanted)
+  }) catch tasks.StopReport(_) {
+    @failed = wanted
+    none
+  }
 }
 
 // Returns once a design's pattern is no longer worth finishing. One that's begun in a drag is safe

@@ -15,6 +15,7 @@
 @starting-style { .busy { opacity: 0 } }
 
 .waiting { margin: auto; color: var(--muted-foreground) }
+.failure { margin: auto; padding: 1rem; color: #ff8f86; text-align: center }
 
 @media screen and (width < 1080px) {
   .stage { height: 80svh }

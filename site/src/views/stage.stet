@@ -19,7 +19,7 @@ pub view Stage() {
     class="stage"
     class.pinned={focus.shown is :sunlight | :pattern}
     aria-label="Preview"
-    aria-busy={not studio.is_current}
+    aria-busy={studio.is_waiting}
   >
     <tabs.Tabs
       id="views"
@@ -38,6 +38,10 @@ pub view Stage() {
           :templates => <Templates pattern={pattern}/>
           :cut_list => <CutList pattern={pattern}/>
         }
+      } else if studio.has_failed {
+        <p class="failure" role="alert">
+          "This design's pattern couldn't be made. Turn a dial, press Undo or open an Example."
+        </p>
       } else {
         <p class="waiting">"Finding the pieces…"</p>
       }
