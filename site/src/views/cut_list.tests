@@ -1,6 +1,9 @@
 import test_tabs { css }
 import ../cutting/laying { with_seam }
 import ../design/cases { course_at, square }
+import ../design/design { Design }
+import ../design/frame { Frame }
+import ../design/limits { Limits }
 import ../steps { clear_motifs, opened, opened_on, opened_on_star, turn }
 
 with test_tabs
@@ -62,4 +65,20 @@ test "a piece with no glass left keeps its row, and takes no glass" {
   expect tab.texts(css(".stock li")) == ["Sky 2 pieces, 1414 cm²"]
   expect tab.texts(css("tbody td:not(:empty)"))
     == ["1", "Sky", "0 mm", "0 mm", "2", "Flagged", "2", "Sky", "376 mm", "376 mm", "3", "Passes"]
+}
+
+test "a strip that lies aslant on its sheet is still listed as a strip" {
+  set_time_limit(120s)
+  (edge_allowance, sizes) =
+    each((0, "248 mm by 18 mm, 248 mm by 228 mm"), (5, "240 mm by 14 mm, 240 mm by 224 mm"))
+  panel = Design {
+    frame: Frame { ..square.frame, width: 250 },
+    limits: Limits { lead: :wide, edge_allowance },
+  }
+
+  // That's 20 mm from the top of this window.
+  tab = opened_on(with_seam(panel, course_at(200.0, 95.0, 90.0)))
+  tab.click("Cut list")
+  rows = tab.texts(css("tbody td:not(:empty)")).chunks(6).list()
+  expect rows.map(row => "{row[2]} by {row[3]}").join(", ") == sizes
 }
