@@ -2,12 +2,13 @@
 import fields
 import ../cutting/pattern { Pattern }
 import ../design/glass { Glass }
+import ../geometry/extent
 import ./sheets
 
 // The map is the first sheet that's printed.
 pub const first_template_sheet = 2
 
-// The sizes are in millimeters, of the template as it lies on its sheet.
+// The sizes are in millimeters, of the narrowest strip that holds the template.
 pub data Entry { number: Int, glass: Glass, length: Int, width: Int, sheet: Int, verdict: Text }
 pub Entry is fields.Fields
 
@@ -18,12 +19,12 @@ pub fn entries(pattern: Pattern) -> List<Entry> {
       number = placed.template.number
       if listed.has(number) { continue }
       piece = pattern.piece(number) else panic("a template has no piece")
-      size = placed.template.shape.bounds().size()
+      size = extent.of(piece.to_draw().points())
       listed[number] = Entry {
         number,
         glass: piece.glass,
-        length: max(size.x, size.y).round().to_int_clamped(),
-        width: min(size.x, size.y).round().to_int_clamped(),
+        length: size.length.round().to_int_clamped(),
+        width: size.width.round().to_int_clamped(),
         sheet: first_template_sheet + i,
         verdict: if piece.is_flagged() { "Flagged" } else { "Passes" },
       }
