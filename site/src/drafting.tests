@@ -4,6 +4,7 @@ import ./cutting/making
 import ./cutting/pattern { Pattern }
 import ./design/cases { at_skill, course_at, small_sun, square, twelve_petals }
 import ./design/design { Design }
+import ./design/gallery { Example }
 import ./design/link
 import ./geometry/point { Point, at }
 import ./geometry/shape { distance_to }
@@ -116,6 +117,23 @@ test "a seam can be added by keyboard, and snaps to the corner between two petal
   tab.click("Repeat")
   expect report(tab) == "All 49 pieces pass: 12 mine, 12 added, 5.75 m"
   expect tab.texts(css(".totals dd"))[2] == "0.35 m"
+}
+
+test "a seam from the corner of Compass's border crosses the ray, by dragging or by the dials" {
+  set_time_limit(300s)
+  tab = opened_to_draw(Example.compass.design())
+  if each(false, true) {
+    // This window reaches 40 mm further up and to the left.
+    draw(tab, (25.0 - 40.0, 329.0 - 40.0), (100.0, 329.0 - 40.0))
+  } else {
+    tab.click("Draw a seam")
+    for (dial, setting) in [("Spot across", 25), ("Spot down", 329)] { turn(tab, dial, setting) }
+    tab.click("Add this seam")
+  }
+
+  expect report(tab) == "All 50 pieces pass: 1 mine, 8 added, 7.48 m"
+  turn(tab, "Direction", 120)
+  expect report(tab) == "All 50 pieces pass: 1 mine, 8 added, 7.51 m"
 }
 
 test "drawing on a friend's window makes it her own" {

@@ -6,7 +6,7 @@ import ../design/motif { Motif }
 import ../geometry/arc { flatten }
 import ../geometry/cut { Site }
 import ../geometry/point { at, polar }
-import ../geometry/shape { area_of, encloses }
+import ../geometry/shape { area_of, encloses, length_of }
 import ./mending { expect_seams_to_part, sides_of }
 import ./laying { figures }
 
@@ -71,6 +71,44 @@ test "seams from between a beginner's petals aren't enough, so the page adds its
   spoked = repeated(with_drawn(design, Course { ..course_at(0.0, 0.0, 15.0), from }))
   expect figures(spoked) == "49 pieces, 0 flagged, 12 mine, 12 added, 5.75 m"
   expect (F64(Pattern(spoked).seam_length()) / 1000.0).to_fixed(2) == "0.35"
+}
+
+// The place is in millimeters from the top left, and the direction in degrees from straight up.
+fn from_press(design: Design, board: Laying, place: Point, direction: Int) -> Course {
+  from = snapped(board, place - design.frame.size() / 2.0, 4.0)
+  Course { ..course_at(0.0, 0.0, F64(direction)), from }
+}
+
+// How her seam would be laid, without the page's search for its own. An idle one has no path.
+fn path_once_drawn(design: Design, board: Laying, course: Course) -> List<Point> {
+  seam = drawn(design, board, course) else return []
+  strokes = (Design { ..design, seams: [seam] }).strokes()
+  (copy board).after(strokes, []).lays[0].path() else []
+}
+
+test "a seam from any press near the corner of Compass's border crosses the ray" {
+  set_time_limit(120s)
+  compass = Example.compass.design()
+  board = board_of(compass)
+  (direction, length, lead) = each((90, 114.0, "7.48"), (120, 166.0, "7.51"))
+  for across in 22..=28 {
+    for down in 326..=332 {
+      course = from_press(compass, board, at(F64(across), F64(down)), direction)
+      expect length_of(path_once_drawn(compass, board, course)).round() == length
+    }
+  }
+
+  expect figures(with_drawn(compass, from_press(compass, board, at(25.0, 329.0), direction)))
+    == "50 pieces, 0 flagged, 1 mine, 8 added, {lead} m"
+}
+
+test "one from where a ray's side meets a petal in Morning garden crosses the petal" {
+  garden = Example.morning.design()
+  board = board_of(garden)
+  (direction, length) = each((135, 17.0), (160, 33.0))
+  path = path_once_drawn(garden, board, from_press(garden, board, at(378.0, 438.0), direction))
+  expect length_of(path).is_near(length, 1.0)
+  expect Pattern(garden).piece(39)?.outline.has(path[0].halfway_to(path[1])) == true
 }
 
 test "any of a small sun's seams can be kept, and then repeated" {
