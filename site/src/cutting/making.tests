@@ -9,6 +9,8 @@ import ../geometry/point { at, polar }
 import ../geometry/shape { area_of, encloses, length_of }
 import ./mending { expect_seams_to_part, sides_of }
 import ./laying { figures }
+import ./regions
+import ./slivers
 
 fn board_of(design: Design) -> Laying {
   board_for(design, Pattern(design)) else panic("the pattern is of this design")
@@ -109,6 +111,55 @@ test "one from where a ray's side meets a petal in Morning garden crosses the pe
   path = path_once_drawn(garden, board, from_press(garden, board, at(378.0, 438.0), direction))
   expect length_of(path).is_near(length, 1.0)
   expect Pattern(garden).piece(39)?.outline.has(path[0].halfway_to(path[1])) == true
+}
+
+test "from each inner corner of Compass's border, a seam is as long as its mirror image" {
+  set_time_limit(300s)
+  compass = Example.compass.design()
+  board = board_of(compass)
+  place = each(at(25.0, 151.0), at(25.0, 329.0), at(151.0, 25.0), at(151.0, 455.0))
+  for direction in 0..360 {
+    [one, across, down] = [
+      (place, direction),
+      (at(480.0 - place.x, place.y), -direction),
+      (at(place.x, 480.0 - place.y), 180 - direction),
+    ].map(((spot, aim)) => {
+      length_of(path_once_drawn(compass, board, from_press(compass, board, spot, aim)))
+    }) else panic("there are three")
+
+    expect one.is_near(across, 1.0) and one.is_near(down, 1.0)
+  }
+}
+
+// Wherever a line from a corner is in open glass from 3 to 8 mm along, a seam that's drawn there
+// crosses that glass. Or else it has parted a neck on the way, with a real piece on each side.
+fn expect_corners_to_lead_across(design: Design) {
+  board = Laying(slivers.absorb(regions.of(design), design.limits).kept)
+  var corners = board.ends.map(end => end.from).sorted_by(corner => (corner.x, corner.y))
+  corners.dedup()
+  for i, from in corners {
+    near = board.areas.filter(area => area.bounds.grown(8.0).has(from)).map(area => area.outline)
+    for degrees in i % 40..360 by 40 {
+      course = Course { from, heading: polar(1.0, F64(degrees).to_radians()) }
+      ahead = List.filled_by(6, step => course.after(3.0 + F64(step)).from)
+      is_open = near.any(
+        outline => ahead.all(point => outline.has(point) and outline.clearance(point) > 1.0)
+      )
+      if not is_open or distance_to(path_once_drawn(design, board, course), ahead[5]) <= 2.0 {
+        continue
+      }
+
+      expect board.run(course) is some((index, found))
+        and found.parts(board.areas[index].outline).all(part => part.area() > 20.0)
+    }
+  }
+}
+
+test "a seam from any corner crosses the glass that it heads into" {
+  set_time_limit(600s)
+  expect_corners_to_lead_across(
+    each(Example.all.map(example => example.design()) + [1, 2, 9, 10].map(designs.from_seed))
+  )
 }
 
 test "any of a small sun's seams can be kept, and then repeated" {
