@@ -3,15 +3,19 @@ import ../design/design { Stroke }
 import ../design/glass { Glass }
 import ../design/own_seam { Surface }
 import ../geometry/cut { Course, Cut, Slit, touching }
+import ../geometry/inset
 import ../geometry/point { Bounds, Point }
 import ../geometry/shape { Shape, distance_to }
-import ../geometry/tracing
+import ../geometry/tracing { max_run_up }
 import ./seams
 import ./slivers { Checked }
 
 // A spot this near a line is on it. Outlines are a little off their arcs, and a motif that grows
 // makes that worse.
 pub const on_lead = 0.25
+
+// Corners that are this near each other are one to her eye, since the lead hides what's between.
+const knot = 2.0
 
 // A region, or a part that her seams have left of one.
 pub data Area { surface: Surface, glass: Glass, outline: Shape, bounds: Bounds }
@@ -59,13 +63,15 @@ pub fn Laying.after(take self, strokes: [Stroke], one_sided: [Stroke]) -> Laying
 }
 
 fn Laying.lay(edit self, stroke: Stroke) -> Fate {
-  if not @areas_at(stroke.course.from).any(index => @areas[index].surface == stroke.surface) {
-    return :idle(:off_surface)
+  is_on_surface =
+    @areas_at(stroke.course.from).any(index => @areas[index].surface == stroke.surface)
+  (index, found) = @run(stroke.course, stroke.surface)
+    else return :idle(if is_on_surface { @miss(stroke.course) } else { :off_surface })
+  area = copy @areas[index]
+  if area.surface != stroke.surface {
+    return :idle(if is_on_surface { :heads_away } else { :off_surface })
   }
 
-  (index, found) = @run(stroke.course, stroke.surface) else return :idle(@miss(stroke.course))
-  area = copy @areas[index]
-  if area.surface != stroke.surface { return :idle(:heads_away) }
   slit = found.slit(area.outline)
   parts =
     found.parts(area.outline).map(outline => Area { ..area, outline, bounds: outline.bounds() })
@@ -93,7 +99,20 @@ pub fn Laying.areas_at(self, point: Point) -> List<Int> {
 
 // The area that a course would cut, and how. At a corner, the `wanted` surface is tried first.
 pub fn Laying.run(self, course: Course, wanted: Surface? = none) -> (Int, Cut)? {
-  for index in @areas_at(course.from).sorted_by(index => @areas[index].surface != wanted) {
+  direct = @ways_from(course, wanted)
+  if not @is_at_corner(course.from) { return direct.first() }
+  if direct.first() is some(way) and @takes_off(way, knot) { return way }
+
+  // From one corner of a knot, it may only clip another, or miss the glass that's just beyond. If
+  // it can only cut a thin sliver, it does, but not a speck or a hair.
+  ways = direct + @ways_past_knot(course, wanted)
+  ways.first_where(way => @takes_off(way, knot))
+    else ways.first_where(way => way.1.length() > knot and @takes_off(way, 2.0 * touching))
+}
+
+// How a course would cut each area that its spot is in or on the lead of.
+fn Laying.ways_from(self, course: Course, wanted: Surface?) -> List<(Int, Cut)> {
+  @areas_at(course.from).sorted_by(index => @areas[index].surface != wanted).filter_map(index => {
     outline = @areas[index].outline
     from = outline.nearest(course.from)
     found = if from.distance(course.from) <= on_lead {
@@ -102,10 +121,55 @@ pub fn Laying.run(self, course: Course, wanted: Surface? = none) -> (Int, Cut)? 
       tracing.through(outline, course)
     }
 
-    if found is some(made) { return (index, made) }
+    (index, try found)
+  })
+}
+
+fn Laying.is_at_corner(self, point: Point) -> Bool {
+  @ends.any(end => end.from.distance(point) <= knot)
+    and @areas_at(point).any(index => @areas[index].outline.clearance(point) <= on_lead)
+}
+
+// Whether a cut opens a ring, or takes off a part that's at least this wide somewhere.
+fn Laying.takes_off(self, way: (Int, Cut), width: F64) -> Bool {
+  (outline, found) = (@areas[way.0].outline, way.1)
+  if found.slit(outline) is not none { return true }
+  [smaller, _] = found.parts(outline) else return false
+  not inset.of(smaller, width / 2.0).shape.rings.is_empty()
+}
+
+// The cuts from each corner of the knot instead, nearest first, and then those across each area
+// that the course soon gets into.
+fn Laying.ways_past_knot(self, course: Course, wanted: Surface?) -> List<(Int, Cut)> {
+  entered = @areas_entered(course)
+
+  // One that keeps to the lead mustn't be moved off it.
+  reach = if entered.is_empty() { touching } else { knot }
+  var corners = @areas
+    .filter(area => area.bounds.grown(reach).has(course.from))
+    .flat_map(area => area.outline.points())
+    .filter(corner => corner.distance(course.from) <= reach)
+    .sorted_by(corner => corner.distance(course.from))
+  corners.dedup()
+  corners.flat_map(from => @ways_from(Course { ..course, from }, wanted))
+    + entered.filter_map(((index, further)) => {
+      (index, try tracing.through(@areas[index].outline, further))
+    })
+}
+
+// Each area in which a course gets clear of the lead within its run-up, and how it goes on there.
+fn Laying.areas_entered(self, course: Course) -> List<(Int, Course)> {
+  var entered = List<(Int, Course)>()
+  for step in 1..=20 {
+    further = course.after(max_run_up * F64(step) / 20.0)
+    for index in @areas_at(further.from) {
+      outline = @areas[index].outline
+      is_clear = outline.has(further.from) and outline.clearance(further.from) > touching
+      if is_clear and entered.last()?.0 != index { entered.push((index, further)) }
+    }
   }
 
-  none
+  entered
 }
 
 // A course that cuts no area either keeps to a line, or goes round in a circle or out of the

@@ -10,7 +10,7 @@ import ./shape { Shape, edge_of, turn_at }
 const least_gap = 0.0005
 
 // One that sets off from an edge and is still touching it after this far is running along it.
-const max_run_up = 5.0
+pub const max_run_up = 5.0
 
 // An outline that turns inward by more than this has a corner, and not just a step of an arc.
 const least_corner = pi / 10.0
