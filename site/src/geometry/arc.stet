@@ -20,7 +20,7 @@ pub fn circle(center: Point, radius: F64) -> List<Arc> {
   [around(center, radius, -pi / 2.0, pi / 2.0), around(center, radius, pi / 2.0, 1.5 * pi)]
 }
 
-fn Arc.is_straight(self) -> Bool { @sweep.abs() < 1e-6 }
+pub fn Arc.is_straight(self) -> Bool { @sweep.abs() < 1e-6 }
 
 pub fn Arc.reversed(self) -> Arc { Arc { from: @to, to: @from, sweep: -@sweep } }
 
@@ -42,6 +42,12 @@ pub fn Arc.point_at(self, share: F64) -> Point {
 pub fn Arc.heading_at(self, point: Point) -> Point {
   at_start = (@to - @from).unit().rotated(-@sweep / 2.0)
   (at_start + (point - @from).right() * @bend()).unit()
+}
+
+// How far a point that's near the arc's circle is to the right of it.
+pub fn Arc.offset(self, point: Point) -> F64 {
+  arm = point - @from
+  @heading_at(@from).cross(arm) - @bend() * arm.dot(arm) / 2.0
 }
 
 pub fn Arc.part(self, start: F64, end: F64) -> Arc {

@@ -4,14 +4,18 @@
 // give answers that contradict each other. So this uses snap rounding: each end and each crossing
 // moves to the nearest point of a fine grid, and any edge that passes through that point's cell is
 // bent to meet it. After that, points can be compared exactly.
-import ./arc { Arc }
-import ./point { Point, Segment, at }
+import ./arc { Arc, max_stray }
+import ./point { Point, Segment, at, bounds_of }
+import ./shape { nearest_on }
 
 // This is a power of two, so that arithmetic on the grid is exact.
 const cell = 1.0 / 128.0
 
 // The cells are a little off center, so that a symmetrical design doesn't run along their borders.
 const cell_shift = at(0.0123, 0.0371) * cell
+
+// A tip that touches a curve is no further than this from one of its steps.
+const max_landing = 2.0 * max_stray + cell
 
 // A straight step of an outline, with the arc that it's part of.
 pub data Edge { from: Point, to: Point, arc: Arc }
@@ -31,7 +35,8 @@ pub fn key_of(point: Point) -> Int { ((point.x * 4_194_304.0 + point.y) / cell).
 
 // The edges of each outline, in order.
 pub fn of(outlines: [List<Arc>]) -> List<List<Edge>> {
-  steps = outlines.map(outline => outline.flat_map(arc => steps_of(arc)))
+  landings = landings_of(outlines)
+  steps = outlines.map(outline => outline.flat_map(arc => steps_of(arc, landings)))
   stops = stops_of(steps.flatten().map(edge => edge.segment()))
   steps.map(edges => edges.flat_map(edge => broken_at(stops, edge)))
 }
@@ -41,8 +46,49 @@ pub fn snapped(point: Point) -> Point {
   at(cells.x.round(), cells.y.round()) * cell
 }
 
-fn steps_of(arc: Arc) -> List<Edge> {
-  points = arc.points().map(point => snapped(point))
+// A curve's steps cut inside it, so a tip that only touches the curve would poke through a step, or
+// stop short of one. This has the point of that step which each such tip moves to, by its key.
+fn landings_of(outlines: [List<Arc>]) -> Map<Int, Point> {
+  tips = outlines.flat_map(outline => tips_of(outline)).sorted_by(tip => tip.point.x)
+  var landings = Map<Int, Point>()
+  for curve in outlines.flatten().filter(arc => not arc.is_straight()) {
+    points = curve.points().map(point => snapped(point))
+    near = bounds_of(points).grown(max_landing)
+    first = tips.partition_point(tip => tip.point.x < near.low.x)
+    last = tips.partition_point(tip => tip.point.x <= near.high.x)
+    for tip in tips[first..last] {
+      if not (near.has(tip.point) and tip.touches(curve)) { continue }
+      landing = nearest_on(points, tip.point)
+      if landing.distance(tip.point) <= max_landing {
+        landings[key_of(snapped(tip.point))] = snapped(landing)
+      }
+    }
+  }
+
+  landings
+}
+
+// A corner of an outline, and the direction in which each of its sides leaves it.
+type Tip { point: Point, sides: [Point; 2] }
+
+fn tips_of(outline: [Arc]) -> List<Tip> {
+  List.filled_by(outline.size, i => {
+    (before, after) = (outline[i], outline[(i + 1) % outline.size])
+    Tip { point: after.from, sides: [-before.heading_at(before.to), after.heading_at(after.from)] }
+  })
+}
+
+// It's on the curve's circle, and neither crosses it there nor runs along it. One that's next to
+// either end is only meeting another corner.
+fn Tip.touches(self, curve: Arc) -> Bool {
+  if curve.offset(@point).abs() > max_stray { return false }
+  if min(@point.distance(curve.from), @point.distance(curve.to)) < 0.3 { return false }
+  slants = @sides.map(side => curve.heading_at(@point).cross(side))
+  slants.all(slant => slant > 0.01) or slants.all(slant => slant < -0.01)
+}
+
+fn steps_of(arc: Arc, landings: Map<Int, Point>) -> List<Edge> {
+  points = arc.points().map(point => landings.get(key_of(snapped(point))) else snapped(point))
   List
     .filled_by(points.size - 1, i => Edge { from: points[i], to: points[i + 1], arc })
     .into_filtered(edge => edge.from != edge.to)

@@ -35,6 +35,13 @@ pub fn distance_to(path: [Point], point: Point) -> F64 {
   nearest
 }
 
+pub fn nearest_on(path: [Point], point: Point) -> Point {
+  List
+      .filled_by(path.size - 1, i => edge_of(path, i).nearest(point))
+      .min_by(near => near.distance(point))
+    else panic("a path has no steps")
+}
+
 pub fn encloses(ring: [Point], point: Point) -> Bool {
   var from = ring.last() else return false
   var is_inside = false
