@@ -1,9 +1,11 @@
 // The red rings that mark faults, as they're drawn.
 import test_tabs { BrowserTab, css }
 import ../cutting/laying { with_seam }
-import ../cutting/pattern { Pattern }
+import ../cutting/making { scribbled_on }
+import ../cutting/pattern { Pattern, Piece }
 import ../design/cases { course_at }
 import ../design/design { Design }
+import ../design/drawn
 import ../design/frame { Frame }
 import ../design/limits { Limits }
 import ../geometry/point { Bounds, Point, at }
@@ -40,10 +42,11 @@ test "each flagged piece has the middle of its ring on it, in Sunlight, in Patte
   (design, count) = each((thin_border, 8), (beginners_border, 12), (crescent(), 1))
   (tab, flagged) = (opened_on(design), Pattern(design).flagged())
   expect flagged.size == count
+  owners = flagged.flat_map(piece => piece.faults.map(_ => piece))
   for view in ["Sunlight", "Pattern", "Templates"] {
     tab.click(view)
-    expect tab.count(css("g.fault")) == count
-    for i, piece in flagged {
+    expect tab.count(css("g.fault")) == owners.size
+    for i, piece in owners {
       transform = tab.attribute(css(nth("g.fault", i)), "transform") else ""
       [x, y, _] = numbers_in(transform) else panic("a ring has no place")
       expect piece.template.has(at(x, y))
@@ -93,4 +96,85 @@ test "on its sheet, a sliver's ring is on it and clear of its number" {
   }
 
   expect seen == count
+}
+
+fn figures_of(tab: BrowserTab, selector: Str, names: [Str]) -> List<F64> {
+  names.flat_map(name => numbers_in(tab.attribute(css(selector), name) else ""))
+}
+
+// A ring's line runs this far each side of its radius. It's clear of a number that it's right
+// round.
+fn is_clear_of(middle: Point, radius: F64, number: Bounds) -> Bool {
+  offset = middle - number.low.halfway_to(number.high)
+  (away, half) = (at(offset.x.abs(), offset.y.abs()), number.size() / 2.0)
+  nearest = at(max(0.0, away.x - half.x), max(0.0, away.y - half.y)).length()
+  nearest > 1.21 * radius or (away + half).length() < 0.79 * radius
+}
+
+// The ink of a bold digit is at most this wide and tall, for its font's size.
+fn ink_of(number: Int, middle: Point, size: F64) -> Bounds {
+  half = at(0.7 * F64("{number}".size), 0.8) * (size / 2.0)
+  Bounds { low: middle - half, high: middle + half }
+}
+
+fn is_on(shape: Shape, point: Point) -> Bool { shape.has(point) or shape.clearance(point) < 0.02 }
+
+fn expect_true_rings(tab: BrowserTab, picture: Str, pieces: [Piece]) {
+  numbers = List.filled_by(tab.count(css("{picture} > text")), i => {
+    [x, y, size] = figures_of(tab, "{picture} > {nth("text", i)}", ["x", "y", "font-size"])
+      else panic("a number has no place")
+    ink_of(i + 1, at(x, y), size)
+  })
+
+  owners = pieces.flat_map(piece => piece.faults.map(_ => piece.number))
+  expect tab.count(css("{picture} g.fault")) == owners.size
+  for i, owner in owners {
+    [x, y, radius] = figures_of(tab, "{picture} {nth("g.fault", i)}", ["transform"])
+      else panic("a ring has no place")
+    expect is_on(pieces[owner - 1].outline, at(x, y))
+    expect numbers.all(number => is_clear_of(at(x, y), radius, number))
+  }
+}
+
+fn expect_true_rings_on_sheets(tab: BrowserTab) {
+  for sheet in 0..tab.count(css(".sheet")) {
+    on_sheet = nth(".sheet", sheet)
+    for i in 0..tab.count(css("{on_sheet} .template:has(.fault)")) {
+      template = "{on_sheet} {nth(".template:has(.fault)", i)}"
+      outlines = (tab.attribute(css("{template} .glass"), "d") else "").split('Z').list()
+      rings = outlines.map(path => numbers_in(path).chunks(2).list().map(xy => at(xy[0], xy[1])))
+      shape = Shape { rings: rings.filter(ring => not ring.is_empty()) }
+      [x, y, degrees] =
+        figures_of(tab, "{template} > g", ["transform"]) else panic("it has no place")
+      size = figures_of(tab, "{template} .number", ["font-size"])[0]
+      number = ink_of(tab.texts(css("{template} .number"))[0].to_int() else 0, Point {}, size)
+      for j in 0..tab.count(css("{template} .fault")) {
+        [cx, cy, radius] = figures_of(tab, "{template} {nth(".fault", j)}", ["cx", "cy", "r"])
+          else panic("a ring has no place")
+        expect shape.rings.is_empty() or is_on(shape, at(cx, cy))
+        expect is_clear_of(at(cx - x, cy - y).rotated(-degrees.to_radians()), radius, number)
+      }
+    }
+  }
+}
+
+test "whatever is flagged, each ring's middle is on its own piece, and its line is on no number" {
+  set_time_limit(600s)
+  seed = each(0, 1, 2, 8, 9, 10)
+  crowded = drawn.from_seed(seed)
+  strict = Design {
+    ..crowded,
+    frame: Frame { ..crowded.frame, width: 300, border: 15 * (seed % 2) },
+    limits: Limits { skill: :beginner, allows_crosscuts: false },
+  }
+
+  design = scribbled_on(strict, seed).with_allowance(each(0, 12))
+  (tab, pieces) = (opened_on(design), Pattern(design).pieces)
+  expect pieces.any(piece => piece.is_flagged())
+  expect_true_rings(tab, ".room", pieces)
+  tab.click("Pattern")
+  expect_true_rings(tab, ".cartoon", pieces)
+  tab.click("Templates")
+  expect_true_rings(tab, `[aria-label="Sheet 1"] svg svg`, pieces)
+  expect_true_rings_on_sheets(tab)
 }
