@@ -18,6 +18,7 @@ pub table Flaw | label: Str           | is_of_width: Bool {
   deep         | "Deep inward curve"  | false
 }
 
+// The place of a sliver or a waist may be off the glass, so it's marks.stet that places the rings.
 pub data Fault { flaw: Flaw, place: Point }
 
 // Each kind once.

@@ -63,7 +63,8 @@ test "a template's faults, and which way is up, turn with it" {
   expect flagged.size >= 20
   for piece in flagged {
     printed = template.of(piece)
-    (before, after) = (piece.faults[0].place - piece.middle, printed.faults[0] - printed.middle)
+    (before, after) =
+      (piece.faults[0].place - piece.middle, printed.marks[0].middle - printed.middle)
     expect after.dot(printed.up).is_near(-before.y, 1e-6)
     expect after.dot(printed.up.right()).is_near(before.x, 1e-6)
   }

@@ -2,8 +2,9 @@
 import math { pi }
 import ../cutting/pattern { Piece }
 import ../design/glass { Glass }
-import ../geometry/point { Point, at, bounds_of }
+import ../geometry/point { Bounds, Point, at, bounds_of }
 import ../geometry/shape { Shape }
+import ./marks { Mark }
 import ./packing { sheet_height, sheet_width }
 
 // The room that's left round a template for the scissors, in millimeters.
@@ -11,6 +12,9 @@ const margin = 3.0
 
 // A piece with nothing to cut still has this much room each way round its number, to say so in.
 const label_room = 14.0
+
+const largest_number = 8.0
+const mark_radius = 2.6
 
 pub type Extent = Int where 1 <= it <= 10_000
 
@@ -20,7 +24,7 @@ pub data Template {
   glass: Glass,
   is_flagged: Bool,
   shape: Shape,
-  faults: List<Point>,
+  marks: List<Mark>,
   middle: Point,
   number_height: F64,
   up: Point,  // The direction that's up in the window, for glass that has a grain.
@@ -33,10 +37,13 @@ pub fn of(piece: Piece) -> Template {
 
   corners = piece.to_draw().points()
   angle = if corners.is_empty() { 0.0 } else { best_angle(corners) }
+  number = marks.box_of_number(piece, largest_number)
+  flags = marks.on(piece, piece.to_draw(), mark_radius, [number])
   bounds = if corners.is_empty() {
     bounds_of([piece.middle]).grown(label_room)
   } else {
-    bounds_of(corners.map(point => point.rotated(angle))).grown(margin)
+    bounds_of(corners.map(point => point.rotated(angle)) + overhang(piece, number, flags, angle))
+      .grown(margin)
   }
 
   rings = piece.to_draw().rings.map(ring => ring.map(point => point.rotated(angle) - bounds.low))
@@ -45,13 +52,22 @@ pub fn of(piece: Piece) -> Template {
     glass: piece.glass,
     is_flagged: piece.is_flagged(),
     shape: Shape { rings },
-    faults: piece.faults.map(fault => fault.place.rotated(angle) - bounds.low),
+    marks: flags.map(mark => Mark { ..mark, middle: mark.middle.rotated(angle) - bounds.low }),
     middle: piece.middle.rotated(angle) - bounds.low,
-    number_height: piece.number_height(8.0),
+    number_height: piece.number_height(largest_number),
     up: at(0.0, -1.0).rotated(angle),
     width: bounds.size().x.ceil().to_int_clamped(1, 10_000),
     height: bounds.size().y.ceil().to_int_clamped(1, 10_000),
   }
+}
+
+// A sliver's number, or a ring round that, may need more than the margin. These corners allow for
+// the rest, so that one template's ring is never on another's number.
+fn overhang(piece: Piece, number: Bounds, flags: [Mark], angle: F64) -> List<Point> {
+  radius = max(number.size().length() / 2.0, flags.map(mark => mark.radius).max() else return [])
+  if radius <= mark_radius { return [] }
+  (middle, extra) = (piece.middle.rotated(angle), radius - mark_radius)
+  [middle - extra, middle + extra]
 }
 
 // The turn that takes the fewest sheets, and then the least paper. Of two alike, it's the wider.

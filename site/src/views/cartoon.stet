@@ -1,7 +1,6 @@
 // The pattern on paper, which a glazier calls the cartoon.
 import icons { Icon }
 import extra/zoomable { Zoomable }
-import ../cutting/inspection { Fault }
 import ../cutting/pattern { Pattern, Piece }
 import ../cutting/splits { Split }
 import ../design/frame { Frame }
@@ -11,6 +10,7 @@ import ../geometry/arc { flatten }
 import ../geometry/cut { Course }
 import ../geometry/point { Bounds }
 import ../geometry/svg
+import ../printing/marks { Mark }
 import ../studio
 import ./drawing_board { DrawingBoard }
 
@@ -19,6 +19,7 @@ pub view Cartoon(pattern: Pattern) {
 
   // Numbers and marks are sized in this unit, so that they look alike on any window.
   live unit = max(@half.x, @half.y) / 300.0
+  live number_height = 13.0 * @unit
   live allowance = pattern.design.limits.edge_allowance
   live paper = (Bounds { low: -@half, high: @half }).grown(16.0 * @unit)
 
@@ -53,10 +54,8 @@ pub view Cartoon(pattern: Pattern) {
         if focus.piece is some(piece) {
           <path class="picked" d={svg.shape(piece.outline)} stroke-width={4.0 * @unit}/>
         }
-        for piece in pattern.pieces {
-          <Number piece={piece} largest={13.0 * @unit}/>
-          <FaultMarks faults={piece.faults} radius={9.0 * @unit}/>
-        }
+        <FaultMarks rings={marks.in_window(pattern, 9.0 * @unit, largest: @number_height)}/>
+        for piece in pattern.pieces { <Number piece={piece} largest={@number_height}/> }
         if drafting.is_on { <DrawingBoard paper={@paper} unit={@unit}/> }
       </svg>
     </Zoomable>
@@ -190,9 +189,9 @@ view Number(piece: Piece, largest: F64) {
   </text>
 }
 
-pub view FaultMarks(faults: [Fault], radius: F64) {
-  for i, fault in faults key i {
-    <g class="fault" transform="translate({fault.place.x} {fault.place.y}) scale({radius})">
+pub view FaultMarks(rings: [Mark]) {
+  for i, mark in rings key i {
+    <g class="fault" transform="translate({mark.middle.x} {mark.middle.y}) scale({mark.radius})">
       <circle r="1" stroke="white" stroke-width="0.42"/>
       <circle r="1" stroke="#d81e1e" stroke-width="0.24"/>
     </g>

@@ -9,6 +9,7 @@ import ../design/limits { Limits }
 import ../drafting
 import ../focus
 import ../geometry/svg
+import ../printing/marks
 import ../studio
 import ./cartoon { FaultMarks }
 import ./own_seams { NewSeamCloseup, OwnSeamCloseup }
@@ -91,7 +92,7 @@ view PieceCloseup(piece: Piece, limits: Limits) {
   >
     <path class="lead-line" d={svg.shape(piece.outline)}/>
     <path class="glass" d={svg.shape(piece.template)} fill={piece.glass.color}/>
-    <FaultMarks faults={piece.faults} radius={4.0 * @unit}/>
+    <FaultMarks rings={marks.inside_lead(piece, 4.0 * @unit)}/>
   </svg>
   <p>{how_to_cut(piece, limits)}</p>
   for flaw in piece.flaws() { <p class="flaw"><b>"{flaw.label}. "</b>{advice(flaw)}</p> }

@@ -49,7 +49,7 @@ test "each flagged piece has the middle of its ring on it, in Sunlight, in Patte
     for i, piece in owners {
       transform = tab.attribute(css(nth("g.fault", i)), "transform") else ""
       [x, y, _] = numbers_in(transform) else panic("a ring has no place")
-      expect piece.template.has(at(x, y))
+      expect is_on(piece.template, at(x, y))
     }
   }
 }
@@ -126,12 +126,17 @@ fn expect_true_rings(tab: BrowserTab, picture: Str, pieces: [Piece]) {
     ink_of(i + 1, at(x, y), size)
   })
 
-  owners = pieces.flat_map(piece => piece.faults.map(_ => piece.number))
-  expect tab.count(css("{picture} g.fault")) == owners.size
-  for i, owner in owners {
+  // The rings come in their faults' order. A few may be left out, but only to make way for numbers.
+  owners = pieces.flat_map(piece => piece.faults.map(_ => piece.outline))
+  count = tab.count(css("{picture} g.fault"))
+  expect count == owners.size or (not numbers.is_empty() and 10 * count >= 8 * owners.size)
+  var passed = 0
+  for i in 0..count {
     [x, y, radius] = figures_of(tab, "{picture} {nth("g.fault", i)}", ["transform"])
       else panic("a ring has no place")
-    expect is_on(pieces[owner - 1].outline, at(x, y))
+    passed += 1
+      + (owners[passed..].find_where(outline => is_on(outline, at(x, y))) else owners.size)
+    expect passed <= owners.size
     expect numbers.all(number => is_clear_of(at(x, y), radius, number))
   }
 }

@@ -6,6 +6,7 @@ import ../focus
 import ../geometry/arc { flatten }
 import ../geometry/point { Bounds, Point, at }
 import ../geometry/svg
+import ../printing/marks
 import ./cartoon { FaultMarks }
 
 // The light falls on each piece in one of these ways, so that no two neighbors look quite alike.
@@ -60,9 +61,7 @@ pub view Room(pattern: Pattern, daytime: F64) {
   <path d={@rim} fill="url(#sun)" class="sunlight"/>
   <Leading pattern={pattern}/>
   if focus.piece is some(piece) { <path class="picked" d={svg.shape(piece.outline)}/> }
-  for piece in pattern.flagged() {
-    <FaultMarks faults={piece.faults} radius={@size.length() / 80.0}/>
-  }
+  <FaultMarks rings={marks.in_window(pattern, @size.length() / 80.0)}/>
 }
 
 view Leading(pattern: Pattern) {

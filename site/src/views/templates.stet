@@ -6,6 +6,7 @@ import ../geometry/point { Bounds }
 import ../geometry/svg
 import ../printing/drawing
 import ../printing/inventory { first_template_sheet }
+import ../printing/marks
 import ../printing/packing { sheet_height, sheet_width }
 import ../printing/sheets { Placed, Sheet }
 import ../studio
@@ -72,6 +73,7 @@ view Paper(number: Int, count: Int, title: Str, children: view()) {
 view WindowMap(pattern: Pattern) {
   live half = pattern.design.frame.size() / 2.0
   live unit = max(@half.x, @half.y) / 300.0
+  live number_height = 12.0 * @unit
 
   <svg
     viewBox={svg.view_box((Bounds { low: -@half, high: @half }).grown(4.0))}
@@ -86,16 +88,18 @@ view WindowMap(pattern: Pattern) {
         style.--glass={piece.glass.color}
         stroke-width={@unit}
       />
+    }
+    <FaultMarks rings={marks.in_window(pattern, 7.0 * @unit, largest: @number_height)}/>
+    for piece in pattern.pieces {
       <text
         class="label"
         x={piece.middle.x}
         y={piece.middle.y}
-        font-size={piece.number_height(12.0 * @unit)}
+        font-size={piece.number_height(@number_height)}
       >
         "{piece.number}"
       </text>
     }
-    for piece in pattern.flagged() { <FaultMarks faults={piece.faults} radius={7.0 * @unit}/> }
   </svg>
 }
 
@@ -110,13 +114,13 @@ view Outline(placed: Placed) {
       style.--glass={@template.glass.color}
       stroke-width="0.25"
     />
-    for i, fault in @template.faults key i {
-      <circle class="fault" cx={fault.x} cy={fault.y} r="2.6"/>
+    for i, mark in @template.marks key i {
+      <circle class="fault" cx={mark.middle.x} cy={mark.middle.y} r={mark.radius}/>
     }
     <g transform="translate({@template.middle.x} {@template.middle.y}) rotate({@template.up.right().angle().to_degrees()})">
       <text class="label number" font-size={@template.number_height}>"{@template.number}"</text>
       if @template.shape.rings.is_empty() {
-        <text class="label" y="7.2" font-size="2.8">"NO GLASS LEFT"</text>
+        <text class="label" y="10.5" font-size="2.8">"NO GLASS LEFT"</text>
       } else if @template.shape.clearance(@template.middle) > 10.0 {
         <text class="label" y="7.2" font-size="2.8">
           {if @template.is_flagged { "FLAGGED" } else { @template.glass.label }}
