@@ -103,9 +103,12 @@ pub fn Laying.run(self, course: Course, wanted: Surface? = none) -> (Int, Cut)? 
   if not @is_at_corner(course.from) { return direct.first() }
   if direct.first() is some(way) and @takes_off(way, knot) { return way }
 
-  // From one corner of a knot, it may only clip another, or miss the glass that's just beyond. If
-  // it can only cut a thin sliver, it does, but not a speck or a hair.
-  ways = direct + @ways_past_knot(course, wanted)
+  // From one corner of a knot, it may only clip another, or miss the glass that's just beyond. It
+  // isn't moved within glass that it already runs well into.
+  crossed = direct.filter(way => way.1.length() > max_run_up).map(way => way.0)
+  ways = direct + @ways_past_knot(course, wanted).filter(way => not crossed.has(way.0))
+
+  // If it can only cut a thin sliver, it does, but not a speck or a hair.
   ways.first_where(way => @takes_off(way, knot))
     else ways.first_where(way => way.1.length() > knot and @takes_off(way, 2.0 * touching))
 }

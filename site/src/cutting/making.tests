@@ -131,6 +131,16 @@ test "from each inner corner of Compass's border, a seam is as long as its mirro
   }
 }
 
+test "a seam that runs well into its glass isn't moved, though it only takes off a sliver" {
+  // The second makes another corner, 1.5 mm from the window's own.
+  var design = copy square
+  for (across, down, direction) in [(100.0, 80.0, 90.0), (1.5, 0.0, 135.0), (0.0, 0.0, 179.0)] {
+    design = with_drawn(design, course_at(across, down, direction))
+  }
+
+  expect Pattern(design).own_paths()[2][0].distance(at(-200.0, -200.0)) < 0.1
+}
+
 // Wherever a line from a corner is in open glass from 3 to 8 mm along, a seam that's drawn there
 // crosses that glass. Or else it has parted a neck on the way, with a real piece on each side.
 fn expect_corners_to_lead_across(design: Design) {
