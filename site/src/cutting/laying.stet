@@ -106,7 +106,7 @@ pub fn Laying.run(self, course: Course, wanted: Surface? = none) -> (Int, Cut)? 
   // From one corner of a knot, it may only clip another, or miss the glass that's just beyond. It
   // isn't moved within glass that it already runs well into.
   crossed = direct.filter(way => way.1.length() > max_run_up).map(way => way.0)
-  ways = direct + @ways_past_knot(course, wanted).filter(way => not crossed.has(way.0))
+  ways = direct + @ways_past_knot(course, wanted, crossed)
 
   // If it can only cut a thin sliver, it does, but not a speck or a hair.
   ways.first_where(way => @takes_off(way, knot))
@@ -114,8 +114,9 @@ pub fn Laying.run(self, course: Course, wanted: Surface? = none) -> (Int, Cut)? 
 }
 
 // How a course would cut each area that its spot is in or on the lead of.
-fn Laying.ways_from(self, course: Course, wanted: Surface?) -> List<(Int, Cut)> {
+fn Laying.ways_from(self, course: Course, wanted: Surface?, except: [Int] = []) -> List<(Int, Cut)> {
   @areas_at(course.from).sorted_by(index => @areas[index].surface != wanted).filter_map(index => {
+    if except.has(index) { return none }
     outline = @areas[index].outline
     from = outline.nearest(course.from)
     found = if from.distance(course.from) <= on_lead {
@@ -143,7 +144,7 @@ fn Laying.takes_off(self, way: (Int, Cut), width: F64) -> Bool {
 
 // The cuts from each corner of the knot instead, nearest first, and then those across each area
 // that the course soon gets into.
-fn Laying.ways_past_knot(self, course: Course, wanted: Surface?) -> List<(Int, Cut)> {
+fn Laying.ways_past_knot(self, course: Course, wanted: Surface?, except: [Int]) -> List<(Int, Cut)> {
   entered = @areas_entered(course)
 
   // One that keeps to the lead mustn't be moved off it.
@@ -154,8 +155,9 @@ fn Laying.ways_past_knot(self, course: Course, wanted: Surface?) -> List<(Int, C
     .filter(corner => corner.distance(course.from) <= reach)
     .sorted_by(corner => corner.distance(course.from))
   corners.dedup()
-  corners.flat_map(from => @ways_from(Course { ..course, from }, wanted))
+  corners.flat_map(from => @ways_from(Course { ..course, from }, wanted, except: except))
     + entered.filter_map(((index, further)) => {
+      if except.has(index) { return none }
       (index, try tracing.through(@areas[index].outline, further))
     })
 }
