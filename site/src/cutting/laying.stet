@@ -63,8 +63,9 @@ pub fn Laying.after(take self, strokes: [Stroke], one_sided: [Stroke]) -> Laying
 }
 
 fn Laying.lay(edit self, stroke: Stroke) -> Fate {
-  is_on_surface =
-    @areas_at(stroke.course.from).any(index => @areas[index].surface == stroke.surface)
+  spot = stroke.course.from
+  near = @areas_at(spot, reach: if @is_at_corner(spot) { knot } else { on_lead })
+  is_on_surface = near.any(index => @areas[index].surface == stroke.surface)
   (index, found) = @run(stroke.course, stroke.surface)
     else return :idle(if is_on_surface { @miss(stroke.course) } else { :off_surface })
   area = copy @areas[index]
@@ -86,13 +87,13 @@ fn Laying.lay(edit self, stroke: Stroke) -> Fate {
 }
 
 // The areas that a point is in or on the lead of, nearest first.
-pub fn Laying.areas_at(self, point: Point) -> List<Int> {
+pub fn Laying.areas_at(self, point: Point, reach: F64 = on_lead) -> List<Int> {
   List
     .filled_by(@areas.size, index => index)
     .filter(index => {
       area = @areas[index]
-      area.bounds.grown(on_lead).has(point)
-        and (area.outline.clearance(point) <= on_lead or area.outline.has(point))
+      area.bounds.grown(reach).has(point)
+        and (area.outline.clearance(point) <= reach or area.outline.has(point))
     })
     .sorted_by(index => @areas[index].outline.clearance(point))
 }

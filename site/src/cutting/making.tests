@@ -113,6 +113,15 @@ test "one from where a ray's side meets a petal in Morning garden crosses the pe
   expect Pattern(garden).piece(39)?.outline.has(path[0].halfway_to(path[1])) == true
 }
 
+test "turned back into the ray, that seam heads away from the petal, and hasn't left it" {
+  garden = Example.morning.design()
+  course = from_press(garden, board_of(garden), at(378.0, 438.0), 135)
+  design = with_drawn(garden, course)
+  anchor = design.anchor_of(design.seams[0]) else panic("its motif is there")
+  turned = OwnSeam { ..design.seams[0], pose: anchor.pose(course.reversed()) }
+  expect Pattern(Design { ..design, seams: [turned] }).lays[0].fate == :idle(:heads_away)
+}
+
 test "from each inner corner of Compass's border, a seam is as long as its mirror image" {
   set_time_limit(300s)
   compass = Example.compass.design()
