@@ -115,7 +115,12 @@ pub fn Laying.run(self, course: Course, wanted: Surface? = none) -> (Int, Cut)? 
 }
 
 // How a course would cut each area that its spot is in or on the lead of.
-fn Laying.ways_from(self, course: Course, wanted: Surface?, except: [Int] = []) -> List<(Int, Cut)> {
+fn Laying.ways_from(
+  self,
+  course: Course,
+  wanted: Surface?,
+  except: [Int] = [],
+) -> List<(Int, Cut)> {
   @areas_at(course.from).sorted_by(index => @areas[index].surface != wanted).filter_map(index => {
     if except.has(index) { return none }
     outline = @areas[index].outline
@@ -145,7 +150,12 @@ fn Laying.takes_off(self, way: (Int, Cut), width: F64) -> Bool {
 
 // The cuts from each corner of the knot instead, nearest first, and then those across each area
 // that the course soon gets into.
-fn Laying.ways_past_knot(self, course: Course, wanted: Surface?, except: [Int]) -> List<(Int, Cut)> {
+fn Laying.ways_past_knot(
+  self,
+  course: Course,
+  wanted: Surface?,
+  except: [Int],
+) -> List<(Int, Cut)> {
   entered = @areas_entered(course)
 
   // One that keeps to the lead mustn't be moved off it.
