@@ -2,7 +2,7 @@ import test_tabs { BrowserTab, css, role, wait }
 import ./cutting/pattern { Pattern }
 import ./design/gallery { Example }
 import ./design/glass { Glass }
-import ./steps { clear_motifs, motif_names, opened, reading, turn }
+import ./fixtures/steps { clear_motifs, motif_names, opened, reading, turn }
 
 with test_tabs
 

@@ -1,14 +1,13 @@
 import test_tabs { BrowserTab, css, wait }
-import ./cutting/laying { with_seam }
 import ./cutting/making
 import ./cutting/pattern { Pattern }
-import ./design/cases { at_skill, course_at, small_sun, square, twelve_petals }
 import ./design/design { Design }
 import ./design/gallery { Example }
 import ./design/link
+import ./fixtures/steps { opened, opened_on, reading, report, turn }
+import ./fixtures/windows { at_skill, course_at, small_sun, square, twelve_petals, with_seam }
 import ./geometry/point { Point, at }
 import ./geometry/shape { distance_to }
-import ./steps { opened, opened_on, reading, report, turn }
 
 with test_tabs
 

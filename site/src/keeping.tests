@@ -4,7 +4,7 @@ import test_tabs { BrowserTab, css, open_blank_tab, open_tab, wait }
 import ./design/design { Design }
 import ./design/frame { Frame, Width }
 import ./design/link
-import ./steps { motif_names, reading }
+import ./fixtures/steps { motif_names, reading }
 
 with test_tabs
 

@@ -1,6 +1,8 @@
 import test_tabs { css, wait }
-import ./design/cases { four_points, rows_of_three_points }
-import ./steps { motif_names, opened, opened_on, opened_on_star, report, reading, summary, turn }
+import ./fixtures/steps {
+  motif_names, opened, opened_on, opened_on_star, reading, report, summary, turn,
+}
+import ./fixtures/windows { four_points, rows_of_three_points }
 
 with test_tabs
 

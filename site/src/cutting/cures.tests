@@ -1,6 +1,6 @@
-import ../design/drawn
+import ../fixtures/drawn
+import ../fixtures/shapes { pierced, polygon, spokes, stairs }
 import ../geometry/point { at }
-import ../geometry/samples { pierced, polygon, spokes, stairs }
 import ./plain_search { Answer, across_seams, part_by_part }
 import ./regions
 import ./slivers

@@ -1,11 +1,12 @@
 import math { pi }
 import ../design/design { Design }
-import ../design/drawn
 import ../design/gallery { Example }
 import ../design/motif { Motif }
+import ../fixtures/drawn
+import ../fixtures/measures { expect_true_widths }
+import ../fixtures/shapes { block, pierced, polygon }
 import ../geometry/arc { Arc, flatten }
 import ../geometry/point { at, polar }
-import ../geometry/samples { block, pierced, polygon }
 import ./gauges { Grid, worst_stretch }
 import ./pattern { Pattern }
 import ./true_curves { Bend, bends_round, lead_of, worst_of }
@@ -96,27 +97,6 @@ fn blob(radii: [Radius]) -> Shape {
   corners = [30, 8, 45] + radii.first_items(9).list()
   step = 2.0 * pi / F64(corners.size)
   Shape { rings: [List.filled_by(corners.size, i => polar(F64(corners[i]), step * F64(i)))] }
-}
-
-// A circle that fits may miss the grid's points by 0.8 mm.
-pub fn expect_true_widths(found: Inspection, skill: Skill) {
-  (grid, radius) = (Grid(found.template), F64(skill.min_width) / 2.0)
-  (surely, perhaps) = (radius + 0.1, radius - 0.8)
-  if found.has(:sliver) {
-    expect not grid.fits(surely)
-    return
-  }
-
-  expect grid.fits(perhaps)
-  for fault in found.faults {
-    if fault.flaw == :needle {
-      expect not grid.fits_near(surely, fault.place, radius + 30.0)
-    }
-  }
-
-  if not found.has(:waist) { expect grid.rolls(perhaps, surely) }
-  if found.width_faults() > 0 { return }
-  for corner in found.template.points() { expect grid.fits_near(perhaps, corner, radius + 31.0) }
 }
 
 test "a strip of any width gets the verdict that the slow measurements give" {

@@ -1,28 +1,12 @@
-import ../design/cases { at_skill, course_at, square, twelve_petals }
 import ../design/design { Design }
-import ../design/drawn
 import ../design/motif { Motif }
 import ../design/own_seam { Anchor, OwnSeam }
+import ../fixtures/drawn
+import ../fixtures/measures { figures }
+import ../fixtures/windows { at_skill, course_at, square, twelve_petals, with_seam, with_spokes }
 import ../geometry/point { at, polar }
 import ./pattern { Pattern }
 import ./regions
-
-// The seam follows the first motif, if there is one.
-pub fn with_seam(
-  design: Design,
-  course: Course,
-  surface: Surface = :ground,
-  is_repeated: Bool = false,
-) -> Design {
-  anchor = Anchor { frame: design.frame, motif: design.motifs.first() }
-  seam = OwnSeam { owner: anchor.motif?.id, surface, pose: anchor.pose(course), is_repeated }
-  design.with_seams([seam]) else panic("there's no room")
-}
-
-pub fn figures(design: Design) -> Text {
-  pattern = Pattern(design)
-  "{pattern.pieces.size} pieces, {pattern.flagged().size} flagged, {pattern.own_paths().size} mine, {pattern.mends.size} added, {(pattern.lead_length() / 1000.0).to_fixed(2)} m"
-}
 
 fn reasons(design: Design) -> List<Idleness> {
   Pattern(design).lays.filter_map(lay => if lay.fate is :idle(reason) { reason } else { none })
@@ -107,11 +91,6 @@ test "both sides of a seam keep their glass, on the border or on a motif" {
   )
   expect after.pieces.count(piece => piece.glass == glass)
     == before.pieces.count(piece => piece.glass == glass) + 1
-}
-
-pub fn with_spokes(flower: Motif) -> Design {
-  spoked = with_seam(twelve_petals, course_at(200.0, 100.0, 0.0), is_repeated: true)
-  Design { ..spoked, motifs: [flower] }
 }
 
 test "a repeated seam follows its flower's size, petals and turn" {

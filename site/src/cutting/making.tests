@@ -1,14 +1,12 @@
-import random
-import ../design/cases { at_skill, course_at, small_sun, square, twelve_petals }
-import ../design/drawn as designs
 import ../design/gallery { Example }
 import ../design/motif { Motif }
+import ../fixtures/drawn as designs { scribbled_on }
+import ../fixtures/measures { expect_seams_to_part, figures, sides_of }
+import ../fixtures/windows { at_skill, course_at, small_sun, square, twelve_petals }
 import ../geometry/arc { flatten }
 import ../geometry/cut { Site }
 import ../geometry/point { at, polar }
 import ../geometry/shape { area_of, encloses, length_of }
-import ./mending { expect_seams_to_part, sides_of }
-import ./laying { figures }
 import ./regions
 import ./slivers
 
@@ -258,31 +256,6 @@ test "the seams of a crowded design stay where they were too" {
   // Once, no edge was found ahead of a seam in each of these.
   pattern = Pattern(designs.from_seed(each(27, 1002, 1038)))
   for place in 0..pattern.mends.size { expect stray_once_kept(pattern, place, none) < 0.1 }
-}
-
-// Half of these start on lead, and many are level, upright, tightly bent or repeated.
-pub fn scribbled_on(take design: Design, seed: Int) -> Design {
-  var rng = random.new(seed)
-  (bare, size) = (Pattern(design), design.frame.size())
-  for _ in 0..10 {
-    board = board_for(design, bare) else panic("it's the same window")
-    point = at((rng.float() - 0.5) * size.x, (rng.float() - 0.5) * size.y)
-    degrees = [45 * rng.below(8), rng.below(360)][rng.below(2)]
-    course = Course {
-      from: snapped(board, point, [0.7, 40.0][rng.below(2)]),
-      heading: polar(1.0, F64(degrees).to_radians()),
-      bend: [0.0, 0.0, 1.0, -1.0][rng.below(4)] / F64(rng.between(10, [60, 500][rng.below(2)])),
-    }
-
-    seam = OwnSeam {
-      ..(drawn(design, board, course) else continue),
-      is_repeated: rng.below(4) == 0,
-    }
-
-    design = design.with_seams([seam]) else panic("there's room")
-  }
-
-  design
 }
 
 // This takes nothing from the code that lays a seam, but measures what comes out.

@@ -1,17 +1,16 @@
 import random
 import ../design/design { Design }
-import ../design/drawn
 import ../design/frame { Frame, Outline }
 import ../design/gallery { Example }
 import ../design/limits { Skill }
 import ../design/motif { Motif, Turn }
 import ../design/surprise
+import ../fixtures/drawn
+import ../fixtures/measures { expect_seams_to_part, expect_to_part }
 import ../geometry/middle
-import ../geometry/point { Point }
-import ../geometry/shape { Shape, edge_of }
-import ./regions
 import ./pattern { Pattern }
 import ./plain_search { is_cured, part_by_part }
+import ./regions
 
 // Its rays end 118.3 mm from the middle, which is 81.7 mm from the border.
 const small_sun = Motif { kind: :sunburst, size: 10, count: 12, reach: 25 }
@@ -193,28 +192,6 @@ test "a surprise whose lines have to cross each other needs no crosscut for that
 test "a piece isn't flagged if a line can cure it by changing its bend at a crossing" {
   pattern = Pattern(drawn.from_seed(4))
   expect pattern.flagged().is_empty() and not has_crosscut(pattern.mends)
-}
-
-// The pieces that are just to the right and to the left of a seam, at places all along it.
-pub fn sides_of(path: [Point], outlines: [Shape]) -> List<(Int?, Int?)> {
-  steps = List.filled_by(path.size - 1, i => edge_of(path, i))
-  steps.filter(step => step.length() > 0.5).flat_map(step => [0.1, 0.5, 0.9].map(share => {
-    (place, aside) = (step.point_at(share), step.span().unit().right() * 0.04)
-    (
-      outlines.find_where(outline => outline.has(place + aside)),
-      outlines.find_where(outline => outline.has(place - aside)),
-    )
-  }))
-}
-
-fn expect_to_part(mends: [Mend], outlines: [Shape]) {
-  for added in mends {
-    for (right, left) in sides_of(added.seam().cut.path, outlines) { expect right != left }
-  }
-}
-
-pub fn expect_seams_to_part(pattern: Pattern) {
-  expect_to_part(pattern.mends, pattern.pieces.map(piece => piece.outline))
 }
 
 // A thin ring is only left on one ray if sharing it is no better, so this puts it there by hand.

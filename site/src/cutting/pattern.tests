@@ -1,22 +1,21 @@
-import ../design/cases { four_points, rows_of_three_points, straight_petals }
-import ../design/drawn
-import ../design/frame { Frame, depth_in }
+import ../design/frame { Frame }
 import ../design/motif { Motif }
+import ../fixtures/drawn
+import ../fixtures/measures { depth_in }
+import ../fixtures/windows { four_points, rows_of_three_points, square, straight_petals }
 import ../geometry/arc { flatten }
 import ../geometry/point { at }
 import ../geometry/shape { area_of, encloses }
 
-const bare = Frame { outline: :panel, width: 400, tallness: 100, border: 0 }
-
 test "an empty window is one piece, with lead all round" {
-  pattern = Pattern(Design { frame: bare })
+  pattern = Pattern(square)
   expect pattern.pieces.size == 1 and pattern.mends.is_empty() and pattern.flagged().is_empty()
   expect pattern.lead_length().is_near(1600.0, 0.01)
 }
 
 test "a star's four points are each carried on to the frame" {
   star = Motif { kind: :flower, count: 4, point: 100, fullness: 0, heart: 0 }
-  pattern = Pattern(Design { frame: bare, motifs: [star] })
+  pattern = Pattern(Design { ..square, motifs: [star] })
   expect pattern.pieces.size == 8 and pattern.flagged().is_empty()
 
   // A side runs from (16.1, 16.1) to (100, 0), so it takes 101.8 mm to go 100 further across.
@@ -139,7 +138,7 @@ test "a seam's rivals are the other seams that a cure could have started with" {
   // Each tip takes one seam, so it comes to the same whichever is made first. The four lines
   // between the points are extra.
   star = Motif { kind: :flower, across: 60, count: 4, point: 100, fullness: 0, heart: 0 }
-  first = Pattern(Design { frame: bare, motifs: [star] }).mends[0]
+  first = Pattern(Design { ..square, motifs: [star] }).mends[0]
   expect (first.seam().lead, first.split.lead) == (61, 61 + 102 + 102 + 143)
   expect layout.rivals_of(first).splits.map(rival => rival.lead - first.split.lead)
     == [0, 0, 0, 0, 0, 0, 0, 203, 203, 260, 260]

@@ -1,8 +1,8 @@
 // Slow searches for a cure, which try every line and know nothing of the survey.
 import ../design/limits { Limits }
+import ../fixtures/shapes { polygon, stairs }
 import ../geometry/cut { Course }
 import ../geometry/point { at }
-import ../geometry/samples { polygon, stairs }
 import ./inspection { Inspection, inspect }
 import ./seams { Seam, continuations, ways_on }
 

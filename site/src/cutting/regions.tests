@@ -1,12 +1,11 @@
 import ../design/frame { Frame }
 import ../design/motif { Motif }
+import ../fixtures/shapes { block, pierced, polygon, ring }
+import ../fixtures/windows { square }
 import ../geometry/arc { flatten }
-import ../geometry/samples { block, pierced, polygon, ring }
-
-const bare = Frame { outline: :panel, width: 400, tallness: 100, border: 0 }
 
 test "a flower by itself leaves a hole in the ground" {
-  regions = of(Design { frame: bare, motifs: [Motif { kind: :flower, count: 6, point: 60 }] })
+  regions = of(Design { ..square, motifs: [Motif { kind: :flower, count: 6, point: 60 }] })
   expect regions.map(region => region.glass.name).join(" ")
     == "sky rose rose rose rose rose rose gold"
   expect regions.map(region => region.rings.size) == [2, 1, 1, 1, 1, 1, 1, 1]
@@ -16,7 +15,7 @@ test "a flower by itself leaves a hole in the ground" {
 test "a motif hides what's behind it, and the frame cuts it off" {
   sun = Motif { kind: :sunburst, across: 0, down: 0, count: 12, turn: 15 }
   flower = Motif { kind: :flower, across: 0, down: 0, size: 10 }
-  regions = of(Design { frame: bare, motifs: [flower, sun] })
+  regions = of(Design { ..square, motifs: [flower, sun] })
 
   // A quarter of the sun shows, which is three rays and part of its disc.
   expect regions.size == 4
@@ -24,8 +23,8 @@ test "a motif hides what's behind it, and the frame cuts it off" {
 }
 
 test "a motif laid exactly on its twin adds nothing" (motif: Motif) {
-  once = of(Design { frame: bare, motifs: [motif] })
-  expect of(Design { frame: bare, motifs: [motif, motif] }).size == once.size
+  once = of(Design { ..square, motifs: [motif] })
+  expect of(Design { ..square, motifs: [motif, motif] }).size == once.size
 }
 
 test "the regions add up to the window, and no edge has glass on one side twice" (

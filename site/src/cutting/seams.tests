@@ -1,8 +1,8 @@
-import ./splits { Problem }
 import ../design/design { Design }
 import ../design/motif { Motif }
+import ../fixtures/shapes { pierced, polygon }
 import ../geometry/point { at }
-import ../geometry/samples { pierced, polygon }
+import ./splits { Problem }
 
 // An L, with an arm across the top and a leg down the left, and the two lines that meet inside it.
 fn elbow(leg: Int, arm: Int) -> (Inspection, List<Course>) {

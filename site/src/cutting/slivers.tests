@@ -1,18 +1,17 @@
 import ../design/design { Design }
-import ../design/drawn
 import ../design/frame { Frame }
 import ../design/glass { Glass }
 import ../design/motif { Curl, Motif, Turn }
+import ../fixtures/drawn
+import ../fixtures/shapes { ring }
+import ../fixtures/windows { square }
 import ../geometry/arc { line }
 import ../geometry/point { Point }
-import ../geometry/samples { ring }
 import ../geometry/shape { edges_of }
-
-const bare = Frame { outline: :panel, width: 400, tallness: 100, border: 0 }
 
 test "a flower's heart is absorbed for a beginner, and kept for an expert" {
   // The heart is 8 mm across.
-  found = regions.of(Design { frame: bare, motifs: [Motif { kind: :flower, count: 5, heart: 4 }] })
+  found = regions.of(Design { ..square, motifs: [Motif { kind: :flower, count: 5, heart: 4 }] })
   for_beginner = absorb(found, Limits { skill: :beginner })
   expect for_beginner.kept.size == 6 and for_beginner.slivers.size == 1
   expect for_beginner.kept.all(kept => kept.region.glass != :gold)
@@ -144,8 +143,7 @@ test "a piece keeps its glass, even if its share is the larger" {
 test "a heart that's shared leaves its petals meeting in the middle" {
   count = each(5, 6, 7)
   flower = Motif { kind: :flower, count, point: 60, heart: 4 }
-  kept =
-    absorb(regions.of(Design { frame: bare, motifs: [flower] }), Limits { skill: :beginner }).kept
+  kept = absorb(regions.of(Design { ..square, motifs: [flower] }), Limits { skill: :beginner }).kept
   petals = kept[1..].map(petal => petal.inspection)
   expect petals.size == count and petals.all(petal => petal.faults.is_empty())
   expect petals.all(petal => petal.outline.clearance(Point {}) < 0.1)

@@ -1,6 +1,6 @@
-import ./inspection { inspect }
+import ../fixtures/shapes { pierced, polygon, spokes }
 import ../geometry/point { at }
-import ../geometry/samples { pierced, polygon, spokes }
+import ./inspection { inspect }
 
 // A block with a tab on top, which makes two notches. The tab is `tab` wide, on glass 40 deep.
 fn tabbed(tab: Int) -> Problem {

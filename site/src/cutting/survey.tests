@@ -1,5 +1,5 @@
+import ../fixtures/shapes { pierced, polygon, spokes, stairs }
 import ../geometry/point { at }
-import ../geometry/samples { pierced, polygon, spokes, stairs }
 import ./inspection { inspect }
 
 const ring = inspect(pierced(20.0), Limits {})

@@ -1,11 +1,11 @@
 // Tips that touch the edge of another piece, and go no further.
-import ../design/cases { at_skill, new_flower }
 import ../design/design { Design }
 import ../design/frame { Frame }
 import ../design/limits { Limits }
 import ../design/motif { Count, Motif, Percent, Turn }
+import ../fixtures/measures { figures }
+import ../fixtures/windows { at_skill, new_flower }
 import ./inspection { Inspection, inspect }
-import ./laying { figures }
 import ./pattern { Pattern }
 import ./regions
 

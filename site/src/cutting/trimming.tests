@@ -1,16 +1,15 @@
-import ../design/cases { course_at, square, twelve_petals }
-import ../design/drawn
-import ../design/frame { Frame, Outline, depth_in }
+import ../design/frame { Frame, Outline }
 import ../design/gallery { Example }
 import ../design/glass { Glass }
 import ../design/limits { EdgeAllowance, Lead }
 import ../design/motif { Motif }
+import ../fixtures/drawn { scribbled_on }
+import ../fixtures/measures { depth_in, expect_true_widths, figures }
+import ../fixtures/windows { course_at, square, twelve_petals, with_seam, with_spokes }
 import ../geometry/point { Point, at }
 import ../printing/inventory
 import ./gauges { worst_stretch }
-import ./inspection { Flaw, expect_true_widths }
-import ./laying { figures, with_seam, with_spokes }
-import ./making { scribbled_on }
+import ./inspection { Flaw }
 import ./pattern { Pattern, Piece }
 
 fn sizes(design: Design) -> List<Text> {

@@ -1,3 +1,4 @@
+import ../fixtures/measures { depth_in }
 import ../geometry/point { bounds_of }
 import ../geometry/shape { area_of, edges_of, turn_at }
 
@@ -20,22 +21,6 @@ test "the field and the border's tiles fill the window" (frame: Frame) {
   tiles = frame.border_tiles().map(tile => area_of(flatten(tile.outline)))
   expect tiles.all(area => area > 200.0)
   expect (tiles.sum() + area_of(flatten(frame.field()))).is_near(area_of(edge), 60.0)
-}
-
-// How far a point of the window is from the true arcs of its edge, and not from their steps.
-pub fn depth_in(frame: Frame, point: Point) -> F64 {
-  frame.edge().map(arc => distance_from(arc, point)).min() else panic("it has no edge")
-}
-
-fn distance_from(arc: Arc, point: Point) -> F64 {
-  if arc.sweep.abs() < 1e-6 { return shape.distance_to([arc.from, arc.to], point) }
-  center = arc.from + arc.heading_at(arc.from).right() / arc.bend()
-  turn = (arc.point_at(0.5) - center).turn_to(point - center)
-  if turn.abs() > arc.sweep.abs() / 2.0 {
-    return min(point.distance(arc.from), point.distance(arc.to))
-  }
-
-  (point.distance(center) - arc.from.distance(center)).abs()
 }
 
 type Depth = Int where 1 <= it <= 48

@@ -1,10 +1,10 @@
 import codec
 import json
+import ../fixtures/windows { square }
 import ./design { Design }
 import ./link
 import ./motif { Count, Curl, Percent, Reach, Size, Turn }
 
-const square = Frame { outline: :panel, width: 400, tallness: 100, border: 0 }
 const flower = Motif { id: 7, kind: :flower, count: 4 }
 
 fn expect_same(found: Course, expected: Course) {
@@ -14,7 +14,7 @@ fn expect_same(found: Course, expected: Course) {
 }
 
 fn seam_of(motif: Motif, surface: Surface, course: Course) -> OwnSeam {
-  OwnSeam { owner: motif.id, surface, pose: (Anchor { frame: square, motif }).pose(course) }
+  OwnSeam { owner: motif.id, surface, pose: (Anchor { frame: square.frame, motif }).pose(course) }
 }
 
 const from_the_tip = Course { from: at(0.0, -100.0), heading: at(0.0, -1.0), bend: 1.0 / 50.0 }
@@ -31,15 +31,19 @@ test "a seam stays where it's put, whatever it follows" (anchor: Anchor, x: i8, 
 
 test "a window's seam keeps its spot as a share of the width and height" {
   course = Course { from: at(-100.0, 50.0), heading: polar(1.0, 0.5), bend: -0.01 }
-  wider = Anchor { frame: Frame { ..square, width: 600, tallness: 200 } }
-  expect_same(wider.course((Anchor { frame: square }).pose(course)), Course {
+  wider = Anchor { frame: Frame { ..square.frame, width: 600, tallness: 200 } }
+  expect_same(wider.course((Anchor { frame: square.frame }).pose(course)), Course {
     ..course,
     from: at(-150.0, 150.0),
   })
 }
 
 test "a flower's seam moves, turns and grows with it" {
-  changed = Anchor { frame: square, motif: Motif { ..flower, across: 25, turn: 90, size: 50 } }
+  changed = Anchor {
+    frame: square.frame,
+    motif: Motif { ..flower, across: 25, turn: 90, size: 50 },
+  }
+
   expect_same(changed.course(seam_of(flower, :ground, from_the_tip).pose), Course {
     from: at(100.0, 0.0),
     heading: at(1.0, 0.0),
@@ -57,17 +61,17 @@ test "a sunburst's seam stays on its corner of a ray" (
   before = Motif { kind: :sunburst, size: 10, rows: 2, reach: 40, curl: 20 }
   after = Motif { ..before, across, size, turn, reach, curl }
   (patch, arc) = (each(3, 11), each(0..4))
-  corner = sunburst.patches(before, square)[patch].outline[arc].from
+  corner = sunburst.patches(before, square.frame)[patch].outline[arc].from
   pose = seam_of(before, :ground, Course { ..from_the_tip, from: corner }).pose
-  expect (Anchor { frame: square, motif: after }).course(pose).from
-      .distance(sunburst.patches(after, square)[patch].outline[arc].from)
+  expect (Anchor { frame: square.frame, motif: after }).course(pose).from
+      .distance(sunburst.patches(after, square.frame)[patch].outline[arc].from)
     < 0.005
 }
 
 test "repeats go clockwise, one for each petal, before any newer seam" (count: Count) {
   repeated = OwnSeam { ..seam_of(flower, :ground, from_the_tip), is_repeated: true }
   seams = [repeated, OwnSeam { ..repeated, id: 1, owner: none }]
-  strokes = (Design { frame: square, motifs: [Motif { ..flower, count }], seams }).strokes()
+  strokes = (Design { ..square, motifs: [Motif { ..flower, count }], seams }).strokes()
   expect strokes.map(stroke => stroke.seam) == List.filled(count, 0) + [1]
   for i in 0..count {
     heading = polar(1.0, (360.0 * F64(i) / F64(count) - 90.0).to_radians())
@@ -79,7 +83,7 @@ test "repeats go clockwise, one for each petal, before any newer seam" (count: C
 fn two_flowers() -> Design {
   back = Motif { ..flower, id: 9, across: 30 }
   seams = [seam_of(back, :ground, from_the_tip), seam_of(flower, :motif(9), from_the_tip)]
-  (Design { frame: square, motifs: [back, flower] }).with_seams(seams) else panic("there's room")
+  (Design { ..square, motifs: [back, flower] }).with_seams(seams) else panic("there's room")
 }
 
 test "a motif takes its own seams with it, and leaves those that were drawn on it" {

@@ -1,4 +1,4 @@
-import ./cases { course_at, square }
+import ../fixtures/windows { course_at, square }
 
 fn readings(course: Course) -> List<Text> {
   SeamDial.all.map(dial => dial.reading(course, square.frame))

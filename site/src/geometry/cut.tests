@@ -1,6 +1,6 @@
+import ../fixtures/shapes as samples { block, pierced, polygon }
 import ./mesh
 import ./point { at, polar }
-import ./samples { block, pierced, polygon }
 
 fn areas(shapes: [Shape]) -> List<Int> {
   shapes.map(shape => shape.area().round().to_int_clamped())

@@ -1,5 +1,5 @@
+import ../fixtures/shapes { block, pierced, polygon, ring }
 import ./point { at, polar }
-import ./samples { block, pierced, polygon, ring }
 
 test "a block loses the distance from each side, until nothing is left" {
   expect of(block(50, 20), 1.0).shape.area().is_near(48.0 * 18.0, 0.001)

@@ -1,4 +1,4 @@
-import ./samples { polygon }
+import ../fixtures/shapes { polygon }
 
 test "a label goes in the roomy part of an L" {
   elbow = polygon([(0, 0), (99, 0), (99, 40), (9, 40), (9, 99), (0, 99)])

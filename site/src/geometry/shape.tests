@@ -1,5 +1,5 @@
+import ../fixtures/shapes { block, pierced, ring }
 import ./point { at }
-import ./samples { block, pierced, ring }
 
 test "a hole isn't part of its shape" {
   shape = pierced(20.0)

@@ -1,5 +1,5 @@
+import ../fixtures/shapes { block, pierced, polygon, ring }
 import ./point { at, polar }
-import ./samples { block, pierced, polygon, ring }
 
 fn level(x: F64, y: F64, bend: F64 = 0.0) -> Course {
   Course { from: at(x, y), heading: at(1.0, 0.0), bend }

@@ -1,6 +1,5 @@
-import ../cutting/making { scribbled_on }
-import ../design/drawn
 import ../design/gallery { Example }
+import ../fixtures/drawn { scribbled_on }
 import ../geometry/point { Point, bounds_of }
 
 test "a slanting piece is listed by its own length and width" {

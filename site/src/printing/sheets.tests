@@ -1,11 +1,11 @@
-import ../design/cases { course_at, square }
 import ../design/design { Design }
-import ../design/drawn
 import ../design/frame { Frame }
 import ../design/gallery { Example }
 import ../design/limits { Limits }
 import ../design/motif { Motif }
 import ../design/own_seam { Anchor, OwnSeam }
+import ../fixtures/drawn
+import ../fixtures/windows { course_at, square }
 import ../geometry/point { at }
 import ./inventory
 

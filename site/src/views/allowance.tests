@@ -1,9 +1,9 @@
 import test_tabs { BrowserTab, css, open_blank_tab, wait }
-import ../design/cases { square }
 import ../design/design { Design }
 import ../design/frame { Frame }
 import ../design/link
-import ../steps { opened, opened_on, reading, report, summary }
+import ../fixtures/steps { opened, opened_on, reading, report, summary }
+import ../fixtures/windows { square }
 
 with test_tabs
 

@@ -1,10 +1,9 @@
 import test_tabs { css }
-import ../cutting/laying { with_seam }
-import ../design/cases { course_at, square }
 import ../design/design { Design }
 import ../design/frame { Frame }
 import ../design/limits { Limits }
-import ../steps { clear_motifs, opened, opened_on, opened_on_star, turn }
+import ../fixtures/steps { clear_motifs, opened, opened_on, opened_on_star, turn }
+import ../fixtures/windows { course_at, square, with_seam }
 
 with test_tabs
 

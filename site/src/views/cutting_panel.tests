@@ -5,7 +5,7 @@ import ../design/frame { Frame }
 import ../design/link
 import ../design/motif { Motif }
 import ../design/surprise
-import ../steps { clear_motifs, opened, opened_on_star, summary, turn }
+import ../fixtures/steps { clear_motifs, opened, opened_on_star, summary, turn }
 
 with test_tabs
 

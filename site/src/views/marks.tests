@@ -1,16 +1,14 @@
 // The red rings that mark faults, as they're drawn.
 import test_tabs { BrowserTab, css }
-import ../cutting/laying { with_seam }
-import ../cutting/making { scribbled_on }
 import ../cutting/pattern { Pattern, Piece }
-import ../design/cases { course_at }
 import ../design/design { Design }
-import ../design/drawn
 import ../design/frame { Frame }
 import ../design/limits { Limits }
+import ../fixtures/drawn { scribbled_on }
+import ../fixtures/steps { opened_on }
+import ../fixtures/windows { course_at, with_seam }
 import ../geometry/point { Bounds, Point, at }
 import ../geometry/shape { Shape }
-import ../steps { opened_on }
 
 with test_tabs
 

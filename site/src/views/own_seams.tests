@@ -1,7 +1,6 @@
 import test_tabs { BrowserTab, css, open_tab, wait }
-import ../cutting/laying { with_seam }
-import ../design/cases { at_skill, course_at, square, twelve_petals }
-import ../steps { opened_on, reading, report, turn }
+import ../fixtures/steps { opened_on, reading, report, turn }
+import ../fixtures/windows { at_skill, course_at, square, twelve_petals, with_seam }
 
 with test_tabs
 

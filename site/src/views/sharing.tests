@@ -4,7 +4,7 @@ import ../design/design { Design }
 import ../design/frame { Frame, Width }
 import ../design/link
 import ../design/motif { Motif }
-import ../steps { motif_names, opened, reading, turn }
+import ../fixtures/steps { motif_names, opened, reading, turn }
 
 with test_tabs
 

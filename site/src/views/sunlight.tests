@@ -1,5 +1,5 @@
 import test_tabs { BrowserTab, css, wait }
-import ../steps { opened, opened_on_star, reading, turn }
+import ../fixtures/steps { opened, opened_on_star, reading, turn }
 
 with test_tabs
 

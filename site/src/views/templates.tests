@@ -1,7 +1,6 @@
 import test_tabs { css, wait }
-import ../cutting/laying { with_seam }
-import ../design/cases { course_at, square }
-import ../steps { clear_motifs, opened, opened_on, opened_on_star, summary, turn }
+import ../fixtures/steps { clear_motifs, opened, opened_on, opened_on_star, summary, turn }
+import ../fixtures/windows { course_at, square, with_seam }
 
 with test_tabs
 
