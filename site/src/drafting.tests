@@ -5,7 +5,7 @@ import ./design/design { Design }
 import ./design/gallery { Example }
 import ./design/link
 import ./fixtures/steps { opened, opened_on, reading, report, turn }
-import ./fixtures/windows { at_skill, course_at, small_sun, square, twelve_petals, with_seam }
+import ./fixtures/windows { Place, at_skill, point_in, small_sun, square, twelve_petals, with_seam }
 import ./geometry/point { Point, at }
 import ./geometry/shape { distance_to }
 
@@ -17,16 +17,16 @@ fn opened_to_draw(design: Design) -> BrowserTab {
   tab
 }
 
-// The points are in millimeters from the top left of a window that's 400 mm each way.
-fn point_to(tab: BrowserTab, place: (F64, F64)) {
-  tab.point_at(css(".cartoon"), place.0 - 200.0, place.1 - 200.0)
+fn point_to(tab: BrowserTab, design: Design, place: Place) {
+  point = point_in(design, place)
+  tab.point_at(css(".cartoon"), point.x, point.y)
 }
 
-fn draw(tab: BrowserTab, from: (F64, F64), to: (F64, F64)) {
+fn draw(tab: BrowserTab, design: Design, from: Place, to: Place) {
   tab.click("Draw a seam")
-  point_to(tab, from)
+  point_to(tab, design, from)
   tab.pointer_down()
-  point_to(tab, to)
+  point_to(tab, design, to)
   tab.pointer_up()
 }
 
@@ -37,12 +37,12 @@ fn dials(tab: BrowserTab) -> List<Text> {
 test "a drag draws a seam, which stops at an earlier one, and is one step" {
   set_time_limit(180s)
   tab = opened_to_draw(square)
-  draw(tab, (100.0, 200.0), (180.0, 200.3))
+  draw(tab, square, (100.0, 200.0), (180.0, 200.3))
   expect report(tab) == "All 2 pieces pass: 1 mine, 0 added, 2.00 m"
   expect dials(tab) == ["100 mm", "200 mm", "90°"]
-  draw(tab, (200.0, 50.0), (200.0, 250.0))
+  draw(tab, square, (200.0, 50.0), (200.0, 250.0))
   expect report(tab) == "All 3 pieces pass: 2 mine, 0 added, 2.20 m"
-  point_to(tab, (300.0, 200.0))
+  point_to(tab, square, (300.0, 200.0))
   tab.pointer_down()
   tab.pointer_up()
   expect tab.is_visible("Your seam 1 of 2")
@@ -54,7 +54,7 @@ test "a spot that's 8 mm from the rim doesn't snap to it, even on a phone" {
   set_time_limit(180s)
   tab = opened_to_draw(square)
   if each(false, true) { tab.resize(360, 740) }
-  draw(tab, (100.0, 8.0), (300.0, 8.0))
+  draw(tab, square, (100.0, 8.0), (300.0, 8.0))
   expect report(tab) == "1 piece of 2 is flagged: 1 mine, 0 added, 2.00 m"
   expect tab.texts(css(".flags button")) == ["1 Sliver"] and tab.texts(css(".totals dd"))[1] == "0"
 }
@@ -67,7 +67,7 @@ test "a press near a petal's tip snaps to it, zoomed in or not" {
     wait(1s)
   }
 
-  draw(tab, (201.0, 102.0), (200.0, 94.0))
+  draw(tab, twelve_petals, (201.0, 102.0), (200.0, 94.0))
   expect dials(tab) == ["200 mm", "100 mm", "0°"]
   tab.click("Repeat")
   expect report(tab) == "All 37 pieces pass: 12 mine, 0 added, 5.17 m"
@@ -90,14 +90,14 @@ test "a finger draws too, unless the browser takes it away" {
 test "a click, Escape or a press outside the window draws nothing" {
   set_time_limit(180s)
   tab = opened_to_draw(twelve_petals)
-  draw(tab, (200.0, 60.0), (200.0, 60.0))
+  draw(tab, twelve_petals, (200.0, 60.0), (200.0, 60.0))
   expect tab.is_visible("New seam")
   tab.pointer_down()
-  point_to(tab, (260.0, 60.0))
+  point_to(tab, twelve_petals, (260.0, 60.0))
   tab.press("escape")
   tab.pointer_up()
   expect not tab.is_visible("New seam")
-  draw(tab, (10.0, 10.0), (100.0, 100.0))
+  draw(tab, twelve_petals, (10.0, 10.0), (100.0, 100.0))
   expect tab.is_visible("A seam has to start inside the window.") and tab.is_disabled("Undo")
 }
 
@@ -120,10 +120,10 @@ test "a seam can be added by keyboard, and snaps to the corner between two petal
 
 test "a seam from the corner of Compass's border crosses the ray, by dragging or by the dials" {
   set_time_limit(300s)
-  tab = opened_to_draw(Example.compass.design())
+  compass = Example.compass.design()
+  tab = opened_to_draw(compass)
   if each(false, true) {
-    // This window reaches 40 mm further up and to the left.
-    draw(tab, (25.0 - 40.0, 329.0 - 40.0), (100.0, 329.0 - 40.0))
+    draw(tab, compass, (25.0, 329.0), (140.0, 329.0))
   } else {
     tab.click("Draw a seam")
     for (dial, setting) in [("Spot across", 25), ("Spot down", 329)] { turn(tab, dial, setting) }
@@ -149,9 +149,7 @@ test "drawing on a friend's window makes it her own" {
 const no_room = "You can have 40 seams of your own. Delete one to make room."
 
 fn with_stripes(take design: Design, count: Int) -> Design {
-  for i in 1..=count {
-    design = with_seam(design, course_at(100.0, 9.7 * F64(i), 90.0))
-  }
+  for i in 1..=count { design = with_seam(design, (100.0, 9.7 * F64(i)), 90.0) }
 
   design
 }
@@ -252,7 +250,7 @@ test "a seam that ends on another brings that one with it, unless there's no roo
   // These are all outside the window, and so are idle.
   others = each(38, 39)
   var crowded = copy design
-  for _ in 0..others { crowded = with_seam(crowded, course_at(0.0, 0.0, 0.0)) }
+  for _ in 0..others { crowded = with_seam(crowded, (0.0, 0.0), 0.0) }
   tab = opened_on(crowded)
   pick_seam(tab, place + 1)
   tab.click("Keep this seam")

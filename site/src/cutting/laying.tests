@@ -3,7 +3,7 @@ import ../design/motif { Motif }
 import ../design/own_seam { Anchor, OwnSeam }
 import ../fixtures/drawn
 import ../fixtures/measures { figures }
-import ../fixtures/windows { at_skill, course_at, square, twelve_petals, with_seam, with_spokes }
+import ../fixtures/windows { at_skill, square, twelve_petals, with_seam, with_spokes }
 import ../geometry/point { at, polar }
 import ./pattern { Pattern }
 import ./regions
@@ -21,26 +21,26 @@ test "with no seams of hers, the page starts from just what absorbing the sliver
 }
 
 test "a seam runs to the rim, or to an earlier seam" {
-  one = with_seam(square, course_at(100.0, 200.0, 90.0))
+  one = with_seam(square, (100.0, 200.0), 90.0)
   expect figures(one) == "2 pieces, 0 flagged, 1 mine, 0 added, 2.00 m"
   for piece in Pattern(one).pieces {
     expect piece.template.bounds().size().distance(at(398.5, 198.5)) < 0.001
   }
 
-  two = with_seam(one, course_at(200.0, 50.0, 0.0))
+  two = with_seam(one, (200.0, 50.0), 0.0)
   expect figures(two) == "3 pieces, 0 flagged, 2 mine, 0 added, 2.20 m"
   expect figures(Design { ..two, seams: two.seams[1..].list() })
     == "2 pieces, 0 flagged, 1 mine, 0 added, 2.00 m"
 }
 
 test "a seam whose spot is on an earlier one only runs forward" {
-  level = with_seam(square, course_at(100.0, 100.0, 90.0))
-  expect figures(with_seam(level, course_at(200.0, 100.0, 0.0))).ends_with("2.10 m")
-  expect figures(with_seam(level, course_at(200.0, 100.0, 180.0))).ends_with("2.30 m")
+  level = with_seam(square, (100.0, 100.0), 90.0)
+  expect figures(with_seam(level, (200.0, 100.0), 0.0)).ends_with("2.10 m")
+  expect figures(with_seam(level, (200.0, 100.0), 180.0)).ends_with("2.30 m")
 }
 
 test "a sliver that a seam makes is flagged, and never absorbed" {
-  strip = with_seam(square, course_at(100.0, 8.0, 90.0))
+  strip = with_seam(square, (100.0, 8.0), 90.0)
   pattern = Pattern(strip)
   expect pattern.pieces.map(piece => piece.flaws()) == [[:sliver], []]
     and pattern.slivers.is_empty()
@@ -48,7 +48,7 @@ test "a sliver that a seam makes is flagged, and never absorbed" {
 }
 
 test "the page cures what a bent seam leaves, and leaves that seam where it was" {
-  arch = with_seam(square, course_at(200.0, 300.0, 90.0, bend: 0.01))
+  arch = with_seam(square, (200.0, 300.0), 90.0, bend: 0.01)
   strict = at_skill(arch, :practiced, allows_crosscuts: false)
   expect figures(strict) == "2 pieces, 1 flagged, 1 mine, 0 added, 1.91 m"
   expect Pattern(strict).pieces.map(piece => piece.flaws()) == [[:deep], []]
@@ -57,37 +57,32 @@ test "the page cures what a bent seam leaves, and leaves that seam where it was"
 }
 
 test "the page may carry either end of a seam on" {
-  arch = with_seam(square, course_at(200.0, 300.0, 90.0, bend: 0.01))
-  both = with_seam(arch, course_at(200.0, 350.0, each(0.0, 180.0)))
+  arch = with_seam(square, (200.0, 300.0), 90.0, bend: 0.01)
+  both = with_seam(arch, (200.0, 350.0), each(0.0, 180.0))
   [added] = Pattern(both).mends else panic("one seam would do")
   expect added.seam().style == :continuation and added.seam().lead == 300
 }
 
 test "an idle seam cuts nothing, and says why" {
-  (design, course, surface, reason) = each(
-    (square, course_at(200.0, 100.0, 90.0, bend: 0.01), Surface.ground, Idleness.no_lead),
-    (square, course_at(200.0, 0.0, 0.0), Surface.ground, Idleness.no_lead),
-    (square, course_at(100.0, 0.0, 90.0), Surface.ground, Idleness.along_line),
-    (square, course_at(-5.0, 100.0, 90.0), Surface.ground, Idleness.off_surface),
-    (twelve_petals, course_at(200.0, 30.0, 90.0), Surface.motif(0), Idleness.off_surface),
-    (twelve_petals, course_at(200.0, 130.0, 90.0), Surface.gone, Idleness.off_surface),
-    (twelve_petals, course_at(200.0, 100.0, 180.0), Surface.ground, Idleness.heads_away),
-    (
-      twelve_petals,
-      course_at(200.0, 25.0, 90.0, bend: 1.0 / 175.0),
-      Surface.ground,
-      Idleness.along_line,
-    ),
+  (design, reason) = each(
+    (with_seam(square, (200.0, 100.0), 90.0, bend: 0.01), Idleness.no_lead),
+    (with_seam(square, (200.0, 0.0), 0.0), Idleness.no_lead),
+    (with_seam(square, (100.0, 0.0), 90.0), Idleness.along_line),
+    (with_seam(square, (-5.0, 100.0), 90.0), Idleness.off_surface),
+    (with_seam(twelve_petals, (200.0, 30.0), 90.0, surface: :motif(0)), Idleness.off_surface),
+    (with_seam(twelve_petals, (200.0, 130.0), 90.0, surface: :gone), Idleness.off_surface),
+    (with_seam(twelve_petals, (200.0, 100.0), 180.0), Idleness.heads_away),
+    (with_seam(twelve_petals, (200.0, 25.0), 90.0, bend: 1.0 / 175.0), Idleness.along_line),
   )
-  expect reasons(with_seam(design, course, surface)) == [reason]
-  expect Pattern(with_seam(design, course, surface)).pieces == Pattern(design).pieces
+  expect reasons(design) == [reason]
+  expect Pattern(design).pieces == Pattern(Design { ..design, seams: [] }).pieces
 }
 
 test "both sides of a seam keep their glass, on the border or on a motif" {
   (down, surface, glass) = each((10.0, Surface.border, Glass.cobalt), (200.0, :motif(0), :gold))
   (before, after) = (
     Pattern(twelve_petals),
-    Pattern(with_seam(twelve_petals, course_at(215.0, down, 0.0), surface)),
+    Pattern(with_seam(twelve_petals, (215.0, down), 0.0, surface: surface)),
   )
   expect after.pieces.count(piece => piece.glass == glass)
     == before.pieces.count(piece => piece.glass == glass) + 1
@@ -129,15 +124,14 @@ fn island() -> Design {
 }
 
 test "a seam that only opens a ring is idle, until a seam of hers or the page's parts it" {
-  opened = with_seam(island(), course_at(200.0, 50.0, 0.0))
+  opened = with_seam(island(), (200.0, 50.0), 0.0)
   expect reasons(opened) == [:one_piece] and Pattern(opened).pieces == Pattern(island()).pieces
-  expect reasons(with_seam(opened, course_at(200.0, 350.0, 0.0))).is_empty()
+  expect reasons(with_seam(opened, (200.0, 350.0), 0.0)).is_empty()
   expect reasons(at_skill(opened, :beginner)).is_empty()
 }
 
 test "a seam that's only parted for some of its length is idle too, and then stops no other" {
-  crossed =
-    with_seam(with_seam(island(), course_at(200.0, 50.0, 0.0)), course_at(100.0, 50.0, 90.0))
+  crossed = with_seam(with_seam(island(), (200.0, 50.0), 0.0), (100.0, 50.0), 90.0)
   expect reasons(crossed) == [:one_piece]
   expect Pattern(crossed).own_paths().map(path => shape.length_of(path).round()) == [400.0]
 }

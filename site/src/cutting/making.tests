@@ -2,7 +2,9 @@ import ../design/gallery { Example }
 import ../design/motif { Motif }
 import ../fixtures/drawn as designs { scribbled_on }
 import ../fixtures/measures { expect_seams_to_part, figures, sides_of }
-import ../fixtures/windows { at_skill, course_at, small_sun, square, twelve_petals }
+import ../fixtures/windows {
+  Place, at_skill, course_in, heading_of, point_in, small_sun, square, twelve_petals,
+}
 import ../geometry/arc { flatten }
 import ../geometry/cut { Site }
 import ../geometry/point { at, polar }
@@ -24,7 +26,7 @@ fn repeated(design: Design) -> Design {
 }
 
 test "a spot snaps to a corner, or else to a line, and otherwise stays where it is" {
-  board = board_of(with_drawn(square, course_at(100.0, 100.0, 90.0)))
+  board = board_of(with_drawn(square, course_in(square, (100.0, 100.0), 90.0)))
   (point, expected) = each(
     (at(-196.0, -197.0), at(-200.0, -200.0)),
     (at(197.0, -97.0), at(200.0, -100.0)),
@@ -39,14 +41,15 @@ test "a seam belongs to the frontmost motif that it touches, and cuts what it's 
   disc = Motif { id: 5, kind: :sunburst, across: 25, size: 5, reach: 10 }
   flower = Motif { id: 2, kind: :flower, across: 75, size: 15, point: 60 }
   design = Design { ..square, motifs: [disc, flower] }
-  (course, owner, surface) = each(
-    (course_at(200.0, 30.0, 90.0), -1, Surface.ground),
-    (course_at(100.0, 30.0, 0.0), 5, Surface.ground),
-    (course_at(200.0, 200.0, each(90.0, -90.0)), 2, Surface.ground),
-    (course_at(100.0, 205.0, 90.0), 5, Surface.motif(5)),
-    (course_at(300.0, 140.0, 0.0), 2, Surface.ground),
-    (course_at(300.0, 140.0, 180.0), 2, Surface.motif(2)),
+  (place, direction, owner, surface) = each(
+    ((200.0, 30.0), 90.0, -1, Surface.ground),
+    ((100.0, 30.0), 0.0, 5, Surface.ground),
+    ((200.0, 200.0), each(90.0, -90.0), 2, Surface.ground),
+    ((100.0, 205.0), 90.0, 5, Surface.motif(5)),
+    ((300.0, 140.0), 0.0, 2, Surface.ground),
+    ((300.0, 140.0), 180.0, 2, Surface.motif(2)),
   )
+  course = course_in(design, place, direction)
   seam = drawn(design, board_of(design), course) else panic("it's inside the window")
   expect (seam.owner else -1, seam.surface) == (owner, surface)
 }
@@ -54,29 +57,29 @@ test "a seam belongs to the frontmost motif that it touches, and cuts what it's 
 test "a hidden motif isn't touched, and there's nothing to draw on outside the window" {
   sun = Motif { id: 1, kind: :sunburst, across: 0, size: 5 }
   design = Design { ..square, motifs: [Motif { id: 0, kind: :flower }, sun] }
-  expect drawn(design, board_of(design), course_at(200.0, 170.0, 0.0))?.owner == 1
-  expect drawn(twelve_petals, board_of(twelve_petals), course_at(5.0, 5.0, 135.0)) is none
+  expect drawn(design, board_of(design), course_in(design, (200.0, 170.0), 0.0))?.owner == 1
+  outside = course_in(twelve_petals, (5.0, 5.0), 135.0)
+  expect drawn(twelve_petals, board_of(twelve_petals), outside) is none
 }
 
 test "a new seam stops at one that the pattern hasn't caught up with, but needs the right window" {
-  level = with_drawn(twelve_petals, course_at(200.0, 60.0, 90.0))
+  level = with_drawn(twelve_petals, course_in(twelve_petals, (200.0, 60.0), 90.0))
   board = board_for(level, Pattern(twelve_petals)) else panic("it's the same window")
-  expect drawn(level, board, course_at(200.0, 40.0, 0.0)) is some(seam) and seam.owner is none
+  upright = course_in(level, (200.0, 40.0), 0.0)
+  expect drawn(level, board, upright) is some(seam) and seam.owner is none
   expect board_for(square, Pattern(twelve_petals)) is none
 }
 
 test "seams from between a beginner's petals aren't enough, so the page adds its own" {
   design = at_skill(twelve_petals, :beginner)
   from = snapped(board_of(design), polar(80.0, (-75.0).to_radians()), 4.0)
-  spoked = repeated(with_drawn(design, Course { ..course_at(0.0, 0.0, 15.0), from }))
+  spoked = repeated(with_drawn(design, Course { from, heading: heading_of(15.0) }))
   expect figures(spoked) == "49 pieces, 0 flagged, 12 mine, 12 added, 5.75 m"
   expect (F64(Pattern(spoked).seam_length()) / 1000.0).to_fixed(2) == "0.35"
 }
 
-// The place is in millimeters from the top left, and the direction in degrees from straight up.
-fn from_press(design: Design, board: Laying, place: Point, direction: Int) -> Course {
-  from = snapped(board, place - design.frame.size() / 2.0, 4.0)
-  Course { ..course_at(0.0, 0.0, F64(direction)), from }
+fn from_press(design: Design, board: Laying, place: Place, direction: Int) -> Course {
+  Course { from: snapped(board, point_in(design, place), 4.0), heading: heading_of(F64(direction)) }
 }
 
 // How her seam would be laid, without the page's search for its own. An idle one has no path.
@@ -93,12 +96,12 @@ test "a seam from any press near the corner of Compass's border crosses the ray"
   (direction, length, lead) = each((90, 114.0, "7.48"), (120, 166.0, "7.51"))
   for across in 22..=28 {
     for down in 326..=332 {
-      course = from_press(compass, board, at(F64(across), F64(down)), direction)
+      course = from_press(compass, board, (F64(across), F64(down)), direction)
       expect length_of(path_once_drawn(compass, board, course)).round() == length
     }
   }
 
-  expect figures(with_drawn(compass, from_press(compass, board, at(25.0, 329.0), direction)))
+  expect figures(with_drawn(compass, from_press(compass, board, (25.0, 329.0), direction)))
     == "50 pieces, 0 flagged, 1 mine, 8 added, {lead} m"
 }
 
@@ -106,14 +109,14 @@ test "one from where a ray's side meets a petal in Morning garden crosses the pe
   garden = Example.morning.design()
   board = board_of(garden)
   (direction, length) = each((135, 17.0), (160, 33.0))
-  path = path_once_drawn(garden, board, from_press(garden, board, at(378.0, 438.0), direction))
+  path = path_once_drawn(garden, board, from_press(garden, board, (378.0, 438.0), direction))
   expect length_of(path).is_near(length, 1.0)
   expect Pattern(garden).piece(39)?.outline.has(path[0].halfway_to(path[1])) == true
 }
 
 test "turned back into the ray, that seam heads away from the petal, and hasn't left it" {
   garden = Example.morning.design()
-  course = from_press(garden, board_of(garden), at(378.0, 438.0), 135)
+  course = from_press(garden, board_of(garden), (378.0, 438.0), 135)
   design = with_drawn(garden, course)
   anchor = design.anchor_of(design.seams[0]) else panic("its motif is there")
   turned = OwnSeam { ..design.seams[0], pose: anchor.pose(course.reversed()) }
@@ -124,12 +127,12 @@ test "from each inner corner of Compass's border, a seam is as long as its mirro
   set_time_limit(300s)
   compass = Example.compass.design()
   board = board_of(compass)
-  place = each(at(25.0, 151.0), at(25.0, 329.0), at(151.0, 25.0), at(151.0, 455.0))
+  (x, y) = each((25.0, 151.0), (25.0, 329.0), (151.0, 25.0), (151.0, 455.0))
   for direction in 0..360 {
     [one, across, down] = [
-      (place, direction),
-      (at(480.0 - place.x, place.y), -direction),
-      (at(place.x, 480.0 - place.y), 180 - direction),
+      ((x, y), direction),
+      ((480.0 - x, y), -direction),
+      ((x, 480.0 - y), 180 - direction),
     ].map(((spot, aim)) => {
       length_of(path_once_drawn(compass, board, from_press(compass, board, spot, aim)))
     }) else panic("there are three")
@@ -142,7 +145,7 @@ test "a seam that runs well into its glass isn't moved, though it only takes off
   // The second makes another corner, 1.5 mm from the window's own.
   var design = copy square
   for (across, down, direction) in [(100.0, 80.0, 90.0), (1.5, 0.0, 135.0), (0.0, 0.0, 179.0)] {
-    design = with_drawn(design, course_at(across, down, direction))
+    design = with_drawn(design, course_in(design, (across, down), direction))
   }
 
   expect Pattern(design).own_paths()[2][0].distance(at(-200.0, -200.0)) < 0.1

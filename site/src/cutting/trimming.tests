@@ -5,7 +5,7 @@ import ../design/limits { EdgeAllowance, Lead }
 import ../design/motif { Motif }
 import ../fixtures/drawn { scribbled_on }
 import ../fixtures/measures { depth_in, expect_true_widths, figures }
-import ../fixtures/windows { course_at, square, twelve_petals, with_seam, with_spokes }
+import ../fixtures/windows { square, twelve_petals, with_seam, with_spokes }
 import ../geometry/point { Point, at }
 import ../printing/inventory
 import ./gauges { worst_stretch }
@@ -36,8 +36,8 @@ test "the allowance takes the place of half the gap, whatever the lead" {
 }
 
 test "her seams still run to the window's edge, and keep their gap" {
-  level = with_seam(square.with_allowance(6), course_at(100.0, 200.0, 90.0))
-  both = with_seam(level, course_at(200.0, 50.0, 0.0))
+  level = with_seam(square.with_allowance(6), (100.0, 200.0), 90.0)
+  both = with_seam(level, (200.0, 50.0), 0.0)
   expect figures(both) == "3 pieces, 0 flagged, 2 mine, 0 added, 2.20 m"
   expect sizes(both) == ["193.25 by 193.25", "193.25 by 193.25", "388 by 193.25"]
 }
@@ -74,7 +74,7 @@ test "a piece that only meets the edge at its corners has them cut off square" {
   for (across, down, direction) in [
     (100.0, 100.0, 45.0), (300.0, 100.0, 135.0), (300.0, 300.0, 45.0), (100.0, 300.0, 135.0),
   ] {
-    diamond = with_seam(diamond, course_at(across, down, direction))
+    diamond = with_seam(diamond, (across, down), direction)
   }
 
   expect sizes(diamond)[2] == "397.88 by 397.88"
@@ -129,14 +129,14 @@ test "a border that the trim leaves too narrow is flagged, and its numbers stay 
 
 test "a thin tip that's trimmed off is no longer flagged" {
   // The wedge's tip is 11 degrees, and runs 33.0 mm beyond the last circle of 7 mm that fits.
-  wedge = with_seam(with_seam(square, course_at(200.0, 0.0, 174.5)), course_at(200.0, 0.0, 185.5))
+  wedge = with_seam(with_seam(square, (200.0, 0.0), 174.5), (200.0, 0.0), 185.5)
   expect flaws(wedge) == [[], [], [:needle]]
   expect flaws(wedge.with_allowance(12)) == [[], [], []]
 }
 
 test "a piece that the trim parts keeps both lobes under one number, and is flagged" {
   // The seam is a hump whose top is 10 mm from the top of the window.
-  humped = with_seam(square, course_at(200.0, 10.0, 90.0, bend: 1.0 / 600.0))
+  humped = with_seam(square, (200.0, 10.0), 90.0, bend: 1.0 / 600.0)
   expect flaws(humped) == [[], []]
   [parted, _] = Pattern(humped.with_allowance(12)).pieces else panic("there aren't two pieces")
   expect parted.template.rings.size == 2 and parted.flaws().has(:waist)
@@ -145,7 +145,7 @@ test "a piece that the trim parts keeps both lobes under one number, and is flag
 
 test "a piece that's all in the strip keeps its number, and is flagged with nothing to cut" {
   // With Wide came, the seam's edge is right on the line of a 9 mm allowance.
-  striped = with_lead(with_seam(square, course_at(100.0, 10.0, 90.0)), :wide)
+  striped = with_lead(with_seam(square, (100.0, 10.0), 90.0), :wide)
   expect flaws(striped) == [[], []] and flaws(striped.with_allowance(8)) == [[:sliver], []]
   framed = striped.with_allowance(each(9, 10, 11, 12))
   expect flaws(framed) == [[:no_glass], []]
@@ -154,9 +154,9 @@ test "a piece that's all in the strip keeps its number, and is flagged with noth
 }
 
 test "the outline that's printed for a sliver thinner than the lead is trimmed too" {
-  level = with_lead(with_seam(square, course_at(100.0, 200.0, 90.0)), :wide)
+  level = with_lead(with_seam(square, (100.0, 200.0), 90.0), :wide)
   allowance = each(1, 6)
-  pattern = Pattern(with_seam(level, course_at(100.0, 201.0, 90.0)).with_allowance(allowance))
+  pattern = Pattern(with_seam(level, (100.0, 201.0), 90.0).with_allowance(allowance))
   [sliver] = pattern.flagged() else panic("just the sliver should be flagged")
   expect sliver.flaws() == [:sliver] and sliver.template.rings.is_empty()
   expect sliver.to_draw().bounds().size().distance(at(400.0 - 2.0 * F64(allowance), 1.0)) < 0.01

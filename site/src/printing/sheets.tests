@@ -3,9 +3,8 @@ import ../design/frame { Frame }
 import ../design/gallery { Example }
 import ../design/limits { Limits }
 import ../design/motif { Motif }
-import ../design/own_seam { Anchor, OwnSeam }
 import ../fixtures/drawn
-import ../fixtures/windows { course_at, square }
+import ../fixtures/windows { square, with_seam }
 import ../geometry/point { at }
 import ./inventory
 
@@ -72,9 +71,7 @@ test "a template's faults, and which way is up, turn with it" {
 
 test "a curved sliver has its number on it and a template, even if it's thinner than the lead" {
   round = Design { frame: Frame { ..square.frame, outline: :round } }
-  course = course_at(200.0, each(0.5, 1.0, 4.0), 90.0, bend: 1.0 / 230.0)
-  seam = OwnSeam { surface: :ground, pose: (Anchor { frame: round.frame }).pose(course) }
-  pattern = Pattern(Design { ..round, seams: [seam] })
+  pattern = Pattern(with_seam(round, (200.0, each(0.5, 1.0, 4.0)), 90.0, bend: 1.0 / 230.0))
   [sliver] = pattern.flagged() else panic("just the sliver should be flagged")
   expect sliver.outline.has(sliver.middle) and sliver.number_height(10.0) == 6.0
   printed = template.of(sliver)

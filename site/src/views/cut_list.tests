@@ -3,7 +3,7 @@ import ../design/design { Design }
 import ../design/frame { Frame }
 import ../design/limits { Limits }
 import ../fixtures/steps { clear_motifs, opened, opened_on, opened_on_star, turn }
-import ../fixtures/windows { course_at, square, with_seam }
+import ../fixtures/windows { square, with_seam }
 
 with test_tabs
 
@@ -59,7 +59,7 @@ test "sizes and areas go by the trimmed templates" {
 
 test "a piece with no glass left keeps its row, and takes no glass" {
   set_time_limit(120s)
-  tab = opened_on(with_seam(square, course_at(100.0, 10.0, 90.0)).with_allowance(12))
+  tab = opened_on(with_seam(square, (100.0, 10.0), 90.0).with_allowance(12))
   tab.click("Cut list")
   expect tab.texts(css(".stock li")) == ["Sky 2 pieces, 1414 cm²"]
   expect tab.texts(css("tbody td:not(:empty)"))
@@ -75,8 +75,7 @@ test "a strip that lies aslant on its sheet is still listed as a strip" {
     limits: Limits { lead: :wide, edge_allowance },
   }
 
-  // That's 20 mm from the top of this window.
-  tab = opened_on(with_seam(panel, course_at(200.0, 95.0, 90.0)))
+  tab = opened_on(with_seam(panel, (125.0, 20.0), 90.0))
   tab.click("Cut list")
   rows = tab.texts(css("tbody td:not(:empty)")).chunks(6).list()
   expect rows.map(row => "{row[2]} by {row[3]}").join(", ") == sizes

@@ -6,7 +6,7 @@ import ../design/frame { Frame }
 import ../design/limits { Limits }
 import ../fixtures/drawn { scribbled_on }
 import ../fixtures/steps { opened_on }
-import ../fixtures/windows { course_at, with_seam }
+import ../fixtures/windows { with_seam }
 import ../geometry/point { Bounds, Point, at }
 import ../geometry/shape { Shape }
 
@@ -22,10 +22,7 @@ const beginners_border = Design {
   limits: Limits { skill: :beginner, edge_allowance: 5 },
 }
 
-// The seam is at (225, 29), in a window of 450 mm.
-fn crescent() -> Design {
-  with_seam(Design {}, course_at(200.0, 4.0, 90.0, bend: 1.0 / 200.0))
-}
+fn crescent() -> Design { with_seam(Design {}, (225.0, 29.0), 90.0, bend: 1.0 / 200.0) }
 
 fn numbers_in(text: Str) -> List<F64> {
   var spaced: Text = text

@@ -1,6 +1,6 @@
 import test_tabs { BrowserTab, css, open_tab, wait }
 import ../fixtures/steps { opened_on, reading, report, turn }
-import ../fixtures/windows { at_skill, course_at, square, twelve_petals, with_seam }
+import ../fixtures/windows { at_skill, square, twelve_petals, with_seam }
 
 with test_tabs
 
@@ -8,7 +8,7 @@ fn idle(tab: BrowserTab) -> List<Text> { tab.texts(css(".idle button")) }
 
 test "a seam can be bent, and moved until it's idle, and comes back when it can" {
   strict = at_skill(square, :practiced, allows_crosscuts: false)
-  tab = opened_on(with_seam(strict, course_at(200.0, 300.0, 90.0)))
+  tab = opened_on(with_seam(strict, (200.0, 300.0), 90.0))
   tab.click("Edit your seams")
   expect tab.is_visible("It follows the window, and cuts the ground.")
     and not tab.is_visible("Repeat")
@@ -34,8 +34,8 @@ test "a seam can be bent, and moved until it's idle, and comes back when it can"
 }
 
 test "deleting a seam lets a later one run on, and Undo brings it back after a reload" {
-  level = with_seam(square, course_at(100.0, 200.0, 90.0))
-  tab = opened_on(with_seam(level, course_at(200.0, 50.0, 0.0)))
+  level = with_seam(square, (100.0, 200.0), 90.0)
+  tab = opened_on(with_seam(level, (200.0, 50.0), 0.0))
   expect report(tab) == "All 3 pieces pass: 2 mine, 0 added, 2.20 m"
   tab.click("Edit your seams")
   tab.click("Next seam")
@@ -51,7 +51,7 @@ test "deleting a seam lets a later one run on, and Undo brings it back after a r
 const spoked = "All 37 pieces pass: 12 mine, 0 added, 5.17 m"
 
 fn opened_on_spokes() -> BrowserTab {
-  tab = opened_on(with_seam(twelve_petals, course_at(200.0, 100.0, 0.0)))
+  tab = opened_on(with_seam(twelve_petals, (200.0, 100.0), 0.0))
   tab.click("Edit your seams")
   tab.click("Repeat")
   expect report(tab) == spoked
@@ -90,7 +90,7 @@ test "a link has her seams, a friend who edits one has made the window hers, and
 
 test "a drag of the bend's dial is one step, and slows down toward the tight bends" {
   set_time_limit(120s)
-  tab = opened_on(with_seam(square, course_at(200.0, 300.0, 90.0)))
+  tab = opened_on(with_seam(square, (200.0, 300.0), 90.0))
   tab.click("Edit your seams")
   dial = css(`.knob:has([aria-label="Bend"]) svg`)
   tab.point_at(dial, 0.0, 0.0)

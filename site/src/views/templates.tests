@@ -1,6 +1,6 @@
 import test_tabs { css, wait }
 import ../fixtures/steps { clear_motifs, opened, opened_on, opened_on_star, summary, turn }
-import ../fixtures/windows { course_at, square, with_seam }
+import ../fixtures/windows { square, with_seam }
 
 with test_tabs
 
@@ -93,7 +93,7 @@ test "the sheets and the file go by the trimmed template, and the lead stays at 
 }
 
 test "a piece with no glass left has its number on paper and in the file, and no line to cut" {
-  tab = opened_on(with_seam(square, course_at(100.0, 10.0, 90.0)).with_allowance(12))
+  tab = opened_on(with_seam(square, (100.0, 10.0), 90.0).with_allowance(12))
   expect summary(tab) == "1 piece of 2 is flagged"
   tab.click("Templates")
   expect tab.texts(css(`[aria-label="Sheet 2"] .label`)) == ["1", "NO GLASS LEFT"]
