@@ -4,9 +4,11 @@ import ./cutting/pattern { Pattern }
 import ./design/design { Design }
 import ./design/gallery { Example }
 import ./design/link
-import ./fixtures/steps { opened, opened_on, reading, report, turn }
-import ./fixtures/windows { Place, at_skill, point_in, small_sun, square, twelve_petals, with_seam }
-import ./geometry/point { Point, at }
+import ./fixtures/pictures { line_of }
+import ./fixtures/steps { opened, opened_on, reading, report, turn, turn_all }
+import ./fixtures/windows {
+  Place, at_skill, point_in, square, sun_near_border, twelve_petals, with_seam,
+}
 import ./geometry/shape { distance_to }
 
 with test_tabs
@@ -106,10 +108,7 @@ test "a seam can be added by keyboard, and snaps to the corner between two petal
   tab = opened_to_draw(at_skill(twelve_petals, :beginner))
   tab.press_in("Draw a seam", "enter")
   expect tab.is_focused(css(".closeup"))
-  for (dial, setting) in [("Spot across", 221), ("Spot down", 123), ("Direction", 15)] {
-    turn(tab, dial, setting)
-  }
-
+  turn_all(tab, [("Spot across", 221), ("Spot down", 123), ("Direction", 15)])
   expect tab.count(css(".draft")) == 1 and tab.is_disabled("Undo")
   tab.press_in("Add this seam", "enter")
   expect tab.is_focused(css(".closeup"))
@@ -126,7 +125,7 @@ test "a seam from the corner of Compass's border crosses the ray, by dragging or
     draw(tab, compass, (25.0, 329.0), (140.0, 329.0))
   } else {
     tab.click("Draw a seam")
-    for (dial, setting) in [("Spot across", 25), ("Spot down", 329)] { turn(tab, dial, setting) }
+    turn_all(tab, [("Spot across", 25), ("Spot down", 329)])
     tab.click("Add this seam")
   }
 
@@ -171,7 +170,7 @@ fn pick_seam(tab: BrowserTab, number: Int) {
 }
 
 test "a seam of the page's can be kept, and then repeated" {
-  tab = opened_on(small_sun)
+  tab = opened_on(sun_near_border)
   expect report(tab) == "All 31 pieces pass: 0 mine, 6 added, 6.19 m"
   pick_seam(tab, 3)
   tab.click("Keep this seam")
@@ -181,20 +180,12 @@ test "a seam of the page's can be kept, and then repeated" {
   expect report(tab) == "All 37 pieces pass: 12 mine, 0 added, 6.28 m"
 }
 
-// The line that an element draws.
-fn points_of(tab: BrowserTab, selector: Str) -> List<Point> {
-  (tab.attribute(css(selector), "d") else "M")[1..].split('L').list().map(pair => {
-    [x, y] = pair.words().list().filter_map(word => word.to_float()) else panic("it isn't a point")
-    at(x, y)
-  })
-}
-
 test "a dashed rival becomes hers where it was, outlasts a reload, and is one step" {
   set_time_limit(300s)
   tab = opened()
   pick_seam(tab, each(1, 7))
   tab.focus(css(".rivals button:last-child"))
-  dashed = points_of(tab, ".eyed")
+  dashed = line_of(tab, ".eyed")
   if each(false, true) {
     tab.press("enter")
   } else {
@@ -207,7 +198,7 @@ test "a dashed rival becomes hers where it was, outlasts a reload, and is one st
   tab.reload()
   expect report(tab).contains(": 1 mine")
   tab.click("Pattern")
-  mine = points_of(tab, ".seam.own")
+  mine = line_of(tab, ".seam.own")
   expect mine.all(point => distance_to(dashed, point) < 0.1)
   expect dashed.all(point => distance_to(mine, point) < 0.1)
   tab.click("Undo")
@@ -216,10 +207,10 @@ test "a dashed rival becomes hers where it was, outlasts a reload, and is one st
 
 test "panning from a rival doesn't choose it, and nor does a click on a seam that it lies along" {
   set_time_limit(300s)
-  tab = opened_on(small_sun)
+  tab = opened_on(sun_near_border)
   pick_seam(tab, 1)
   [first, second, ..] =
-    Pattern(small_sun).mends.map(mend => mend.seam().cut.path) else panic("none")
+    Pattern(sun_near_border).mends.map(mend => mend.seam().cut.path) else panic("none")
   on_second = second[0].halfway_to(second[1])
   tab.point_at(css(".cartoon"), on_second.x, on_second.y)
   tab.pointer_down()

@@ -3,7 +3,8 @@ import ../design/motif { Motif }
 import ../fixtures/drawn as designs { scribbled_on }
 import ../fixtures/measures { expect_seams_to_part, figures, sides_of }
 import ../fixtures/windows {
-  Place, at_skill, course_in, heading_of, point_in, small_sun, square, twelve_petals,
+  Place, at_skill, course_in, heading_of, point_in, small_sun, square, sun_near_border,
+  twelve_petals,
 }
 import ../geometry/arc { flatten }
 import ../geometry/cut { Site }
@@ -182,9 +183,10 @@ test "a seam from any corner crosses the glass that it heads into" {
   )
 }
 
-test "any of a small sun's seams can be kept, and then repeated" {
-  expect figures(small_sun) == "31 pieces, 0 flagged, 0 mine, 6 added, 6.19 m"
-  one = small_sun.with_seams(kept(Pattern(small_sun), each(0..6))) else panic("there's room")
+test "any of a sun's seams can be kept, and then repeated" {
+  expect figures(sun_near_border) == "31 pieces, 0 flagged, 0 mine, 6 added, 6.19 m"
+  one = sun_near_border.with_seams(kept(Pattern(sun_near_border), each(0..6)))
+    else panic("there's room")
   expect figures(one) == "31 pieces, 0 flagged, 1 mine, 5 added, 6.19 m"
   expect figures(repeated(one)) == "37 pieces, 0 flagged, 12 mine, 0 added, 6.28 m"
 }
@@ -316,6 +318,6 @@ test "whatever she draws, each seam parts its own glass or is idle, and the wind
 
 test "so it is with any seams that a link could hold" (seams: [OwnSeam; 3]) {
   set_time_limit(300s)
-  sun = Motif { ..small_sun.motifs[0], reach: 100, curl: 40 }
+  sun = Motif { ..small_sun, reach: 100, curl: 40 }
   expect_her_seams_to_hold((Design { motifs: [sun], seams: seams.list() }).renumbered())
 }

@@ -7,13 +7,11 @@ import ../design/motif { Motif, Turn }
 import ../design/surprise
 import ../fixtures/drawn
 import ../fixtures/measures { expect_seams_to_part, expect_to_part }
+import ../fixtures/windows { small_sun }
 import ../geometry/middle
 import ./pattern { Pattern }
 import ./plain_search { is_cured, part_by_part }
 import ./regions
-
-// Its rays end 118.3 mm from the middle, which is 81.7 mm from the border.
-const small_sun = Motif { kind: :sunburst, size: 10, count: 12, reach: 25 }
 
 fn alone(motif: Motif, skill: Skill, allows_crosscuts: Bool) -> Design {
   Design { motifs: [motif], limits: Limits { skill, allows_crosscuts } }

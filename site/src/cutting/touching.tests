@@ -4,13 +4,10 @@ import ../design/frame { Frame }
 import ../design/limits { Limits }
 import ../design/motif { Count, Motif, Percent, Turn }
 import ../fixtures/measures { figures }
-import ../fixtures/windows { at_skill, new_flower }
+import ../fixtures/windows { at_skill, new_flower, new_sun }
 import ./inspection { Inspection, inspect }
 import ./pattern { Pattern }
 import ./regions
-
-// As Add sunburst leaves it.
-const new_sun = Motif { kind: :sunburst, size: 10, count: 12, glass: :amber, accent: :cream }
 
 fn flower_in_sun(disc: Int, flower: Int, petals: Int = 6) -> Design {
   Design {

@@ -2,7 +2,7 @@ import test_tabs { css }
 import ../design/design { Design }
 import ../design/frame { Frame }
 import ../design/limits { Limits }
-import ../fixtures/steps { clear_motifs, opened, opened_on, opened_on_star, turn }
+import ../fixtures/steps { clear_motifs, opened, opened_on, opened_on_star, turn_all }
 import ../fixtures/windows { square, with_seam }
 
 with test_tabs
@@ -22,10 +22,7 @@ test "a piece's row gives its size, and the sheet that its template is on" {
   clear_motifs(tab)
   tab.click("Panel")
   tab.type("Lead", "Wide came, with a gap of 2 mm")
-  for (dial, setting) in [("Width", 250), ("Height", 80), ("Border", 40)] {
-    turn(tab, dial, setting)
-  }
-
+  turn_all(tab, [("Width", 250), ("Height", 80), ("Border", 40)])
   tab.click("Cut list")
   cells = tab.texts(css("tbody td:not(:empty)"))
   row = cells.chunks(6).list().first_where(found => found[1] == "Sky") else panic("it has no row")
@@ -40,7 +37,7 @@ test "the rows that say Flagged are the pieces that the report flags" {
   set_time_limit(120s)
   tab = opened_on_star()
   tab.click("Beginner")
-  for (dial, setting) in [("Size", 45), ("Petals", 20)] { turn(tab, dial, setting) }
+  turn_all(tab, [("Size", 45), ("Petals", 20)])
   flagged = tab.texts(css(".flags b"))
   tab.click("Cut list")
   rows = tab.texts(css("tbody td:not(:empty)"))

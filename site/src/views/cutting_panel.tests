@@ -5,7 +5,7 @@ import ../design/frame { Frame }
 import ../design/link
 import ../design/motif { Motif }
 import ../design/surprise
-import ../fixtures/steps { clear_motifs, opened, opened_on_star, summary, turn }
+import ../fixtures/steps { clear_motifs, opened, opened_on_star, summary, turn, turn_all }
 
 with test_tabs
 
@@ -24,8 +24,7 @@ test "a beginner's thin points are flagged wherever they show, and an expert's p
   tab = opened_on_star()
 
   // Each point is then 15.6 degrees, and runs 32 mm beyond the last circle of 10 mm that fits.
-  turn(tab, "Size", 45)
-  turn(tab, "Petals", 20)
+  turn_all(tab, [("Size", 45), ("Petals", 20)])
   tab.click("Beginner")
   wait(1s)
   expect tab.texts(css(".limits dd")) == ["10 mm", "30 mm", "25 mm", "70°", "20°"]
@@ -82,7 +81,7 @@ test "curves that only crosscuts can cure are flagged once they're switched off"
 
   tab.click("Remove Rose flower")
   tab.click("Add sunburst")
-  for (dial, setting) in [("Reach", 10), ("Rays", 3), ("Size", 20)] { turn(tab, dial, setting) }
+  turn_all(tab, [("Reach", 10), ("Rays", 3), ("Size", 20)])
   tab.click("Beginner")
   wait(1s)
   expect summary(tab).ends_with("pieces pass")
@@ -109,9 +108,8 @@ fn opened_on_small_sun() -> BrowserTab {
   clear_motifs(tab)
   tab.click("Round")
   tab.click("Add sunburst")
-  for (dial, setting) in [("Width", 450), ("Reach", 25)] { tab.type(dial, "{setting}") }
   tab.click("Beginner")
-  wait(1s)
+  turn_all(tab, [("Width", 450), ("Reach", 25)])
   tab
 }
 
@@ -143,11 +141,7 @@ fn opened_on_flower() -> BrowserTab {
   tab = opened_on_small_sun()
   clear_motifs(tab)
   tab.click("Add flower")
-  for (dial, setting) in [("Size", 25), ("Petals", 8), ("Point", 30)] {
-    tab.type(dial, "{setting}")
-  }
-
-  wait(1s)
+  turn_all(tab, [("Size", 25), ("Petals", 8), ("Point", 30)])
   tab
 }
 
@@ -191,11 +185,6 @@ test "a seam whose line crosses another says why, and has no rivals of its own" 
   expect tab.texts(css(".closeup p"))[2]
     == "Its line crosses an earlier seam to get at a fault, so it was chosen along with that seam."
   expect tab.count(css(".rival")) == 0
-}
-
-fn turn_all(tab: BrowserTab, settings: [(Str, Int)]) {
-  for (dial, setting) in settings { tab.type(dial, "{setting}") }
-  wait(1s)
 }
 
 test "a thin ring of ground is shared among the rays, and is drawn and counted once" {

@@ -5,6 +5,7 @@ import ../design/design { Design }
 import ../design/frame { Frame }
 import ../design/limits { Limits }
 import ../fixtures/drawn { scribbled_on }
+import ../fixtures/pictures { numbers_of, shape_of }
 import ../fixtures/steps { opened_on }
 import ../fixtures/windows { with_seam }
 import ../geometry/point { Bounds, Point, at }
@@ -24,12 +25,6 @@ const beginners_border = Design {
 
 fn crescent() -> Design { with_seam(Design {}, (225.0, 29.0), 90.0, bend: 1.0 / 200.0) }
 
-fn numbers_in(text: Str) -> List<F64> {
-  var spaced: Text = text
-  for mark in ["(", ")", "M", "L", "Z"] { spaced = spaced.replace(mark, " ") }
-  spaced.words().list().filter_map(word => word.to_float())
-}
-
 fn nth(selector: Str, index: Int) -> Text { ":nth-child({index + 1} of {selector})" }
 
 test "each flagged piece has the middle of its ring on it, in Sunlight, in Pattern and on the map" {
@@ -42,8 +37,8 @@ test "each flagged piece has the middle of its ring on it, in Sunlight, in Patte
     tab.click(view)
     expect tab.count(css("g.fault")) == owners.size
     for i, piece in owners {
-      transform = tab.attribute(css(nth("g.fault", i)), "transform") else ""
-      [x, y, _] = numbers_in(transform) else panic("a ring has no place")
+      [x, y, _] =
+        numbers_of(tab, nth("g.fault", i), ["transform"]) else panic("a ring has no place")
       expect is_on(piece.template, at(x, y))
     }
   }
@@ -80,21 +75,14 @@ test "on its sheet, a sliver's ring is on it and clear of its number" {
     on_sheet = nth(".sheet", sheet)
     for i in 0..tab.count(css("{on_sheet} .template:has(.fault)")) {
       template = "{on_sheet} {nth(".template:has(.fault)", i)}"
-      corners = numbers_in(tab.attribute(css("{template} .glass"), "d") else "").chunks(2).list()
-      [x, y] = ["cx", "cy"].filter_map(
-        name => tab.attribute(css("{template} .fault"), name)?.to_float()
-      ) else panic("a ring has no place")
-      expect (Shape { rings: [corners.map(pair => at(pair[0], pair[1]))] }).has(at(x, y))
+      [x, y] = numbers_of(tab, "{template} .fault", ["cx", "cy"]) else panic("a ring has no place")
+      expect shape_of(tab, "{template} .glass").has(at(x, y))
       expect not box_of(tab, "{template} .fault").meets(box_of(tab, "{template} .number"))
       seen += 1
     }
   }
 
   expect seen == count
-}
-
-fn figures_of(tab: BrowserTab, selector: Str, names: [Str]) -> List<F64> {
-  names.flat_map(name => numbers_in(tab.attribute(css(selector), name) else ""))
 }
 
 // A ring's line runs this far each side of its radius. It's clear of a number that it's right
@@ -116,7 +104,7 @@ fn is_on(shape: Shape, point: Point) -> Bool { shape.has(point) or shape.clearan
 
 fn expect_true_rings(tab: BrowserTab, picture: Str, pieces: [Piece]) {
   numbers = List.filled_by(tab.count(css("{picture} > text")), i => {
-    [x, y, size] = figures_of(tab, "{picture} > {nth("text", i)}", ["x", "y", "font-size"])
+    [x, y, size] = numbers_of(tab, "{picture} > {nth("text", i)}", ["x", "y", "font-size"])
       else panic("a number has no place")
     ink_of(i + 1, at(x, y), size)
   })
@@ -127,7 +115,7 @@ fn expect_true_rings(tab: BrowserTab, picture: Str, pieces: [Piece]) {
   expect count == owners.size or (not numbers.is_empty() and 10 * count >= 8 * owners.size)
   var passed = 0
   for i in 0..count {
-    [x, y, radius] = figures_of(tab, "{picture} {nth("g.fault", i)}", ["transform"])
+    [x, y, radius] = numbers_of(tab, "{picture} {nth("g.fault", i)}", ["transform"])
       else panic("a ring has no place")
     passed += 1
       + (owners[passed..].find_where(outline => is_on(outline, at(x, y))) else owners.size)
@@ -141,15 +129,13 @@ fn expect_true_rings_on_sheets(tab: BrowserTab) {
     on_sheet = nth(".sheet", sheet)
     for i in 0..tab.count(css("{on_sheet} .template:has(.fault)")) {
       template = "{on_sheet} {nth(".template:has(.fault)", i)}"
-      outlines = (tab.attribute(css("{template} .glass"), "d") else "").split('Z').list()
-      rings = outlines.map(path => numbers_in(path).chunks(2).list().map(xy => at(xy[0], xy[1])))
-      shape = Shape { rings: rings.filter(ring => not ring.is_empty()) }
+      shape = shape_of(tab, "{template} .glass")
       [x, y, degrees] =
-        figures_of(tab, "{template} > g", ["transform"]) else panic("it has no place")
-      size = figures_of(tab, "{template} .number", ["font-size"])[0]
+        numbers_of(tab, "{template} > g", ["transform"]) else panic("it has no place")
+      size = numbers_of(tab, "{template} .number", ["font-size"])[0]
       number = ink_of(tab.texts(css("{template} .number"))[0].to_int() else 0, Point {}, size)
       for j in 0..tab.count(css("{template} .fault")) {
-        [cx, cy, radius] = figures_of(tab, "{template} {nth(".fault", j)}", ["cx", "cy", "r"])
+        [cx, cy, radius] = numbers_of(tab, "{template} {nth(".fault", j)}", ["cx", "cy", "r"])
           else panic("a ring has no place")
         expect shape.rings.is_empty() or is_on(shape, at(cx, cy))
         expect is_clear_of(at(cx - x, cy - y).rotated(-degrees.to_radians()), radius, number)

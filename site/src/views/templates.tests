@@ -1,5 +1,5 @@
 import test_tabs { css, wait }
-import ../fixtures/steps { clear_motifs, opened, opened_on, opened_on_star, summary, turn }
+import ../fixtures/steps { clear_motifs, opened, opened_on, opened_on_star, summary, turn_all }
 import ../fixtures/windows { square, with_seam }
 
 with test_tabs
@@ -21,10 +21,7 @@ test "a template prints at its true size, less the gap for the lead" {
   tab = opened()
   clear_motifs(tab)
   tab.click("Panel")
-  for (dial, setting) in [("Width", 250), ("Height", 80), ("Border", 40)] {
-    turn(tab, dial, setting)
-  }
-
+  turn_all(tab, [("Width", 250), ("Height", 80), ("Border", 40)])
   tab.click("Templates")
   tab.set_printing(true)
 
@@ -51,8 +48,7 @@ test "a template that's larger than the paper is drawn on each of its sheets, mo
 test "a flagged piece is flagged on paper and in the file" {
   tab = opened_on_star()
   tab.click("Beginner")
-  turn(tab, "Size", 45)
-  turn(tab, "Petals", 20)
+  turn_all(tab, [("Size", 45), ("Petals", 20)])
   tab.click("Templates")
   expect tab.count(css(".template .flagged")) == 20 and tab.count(css(".template .fault")) == 20
   tab.click("Full-size SVG")
