@@ -44,6 +44,19 @@ test "each flagged piece has the middle of its ring on it, in Sunlight, in Patte
   }
 }
 
+test "a picked piece has its ring on its glass, and none if it passes" {
+  set_time_limit(120s)
+  tab = opened_on(thin_border)
+  tab.click("Cut list")
+  tab.click("Piece 1")
+  expect tab.count(css(".closeup g.fault")) == 1
+  [x, y, _] = numbers_of(tab, ".closeup g.fault", ["transform"]) else panic("a ring has no place")
+  expect shape_of(tab, ".closeup .glass").has(at(x, y))
+  tab.click("Piece 5")
+  expect tab.count(css(".closeup g.fault")) == 0
+  expect tab.is_visible("It passes your curve and width limits.")
+}
+
 fn box_of(tab: BrowserTab, selector: Str) -> Bounds {
   box = tab.bounding_box(css(selector))
   Bounds { low: at(box.x, box.y), high: at(box.x + box.width, box.y + box.height) }

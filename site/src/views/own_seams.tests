@@ -1,5 +1,5 @@
 import test_tabs { BrowserTab, css, open_tab, wait }
-import ../fixtures/steps { opened_on, reading, report, turn }
+import ../fixtures/steps { add_seam, opened_on, reading, report, turn, turn_all }
 import ../fixtures/windows { at_skill, square, twelve_petals, with_seam }
 
 with test_tabs
@@ -31,6 +31,21 @@ test "a seam can be bent, and moved until it's idle, and comes back when it can"
   expect tab.count(css(".spot")) == 1 and tab.count(css(".seam.own")) == 0
   turn(tab, "Spot down", 300)
   expect tab.attribute(css(".seam.own"), "d") == path and idle(tab).is_empty()
+}
+
+test "a seam that only opens the ground round a flower is idle, until a crosscut can part it" {
+  set_time_limit(120s)
+  tab = opened_on(at_skill(square, :beginner, allows_crosscuts: false))
+  tab.click("Add flower")
+  turn_all(tab, [("Size", 10), ("Petals", 3), ("Point", 0), ("Fullness", 100)])
+  before = report(tab)
+  expect reading(tab, "Size") == "80 mm"
+    and before == "4 pieces of 5 are flagged: 0 mine, 0 added, 1.96 m"
+  add_seam(tab, [("Spot across", 200), ("Spot down", 50), ("Direction", 0)])
+  expect idle(tab) == ["Your seam 1 is idle. It would have one piece on both sides."]
+  expect report(tab) == before
+  tab.click("Crosscut if no line can be carried on")
+  expect report(tab).contains(": 1 mine") and idle(tab).is_empty()
 }
 
 test "deleting a seam lets a later one run on, and Undo brings it back after a reload" {

@@ -1,5 +1,6 @@
 import test_tabs { BrowserTab, css, wait }
-import ../fixtures/steps { opened, opened_on_star, reading, turn }
+import ../fixtures/pictures { numbers_of }
+import ../fixtures/steps { opened, opened_on_star, reading, report, turn }
 
 with test_tabs
 
@@ -57,4 +58,23 @@ test "a drag doesn't pass to another motif when Undo takes its own away" {
   tab.point_at(css(".room"), 80.0, -120.0)
   tab.pointer_up()
   expect (reading(tab, "Across"), reading(tab, "Down")) == ("50%", "50%")
+}
+
+test "the sun goes from left to right through the day, which is no part of the design" {
+  tab = opened()
+  expect tab.is_visible("Sun at 10:00")
+  expect numbers_of(tab, `[aria-label="Time of day"]`, ["min", "max", "step"])
+    == [6.0 * 60.0, 18.0 * 60.0, 10.0]
+  var across = List<F64>()
+  for (minutes, time) in [(360, "6:00"), (370, "6:10"), (720, "12:00"), (1080, "18:00")] {
+    turn(tab, "Time of day", minutes)
+    expect tab.is_visible("Sun at {time}")
+    across.append(numbers_of(tab, "#sun", ["cx"]))
+  }
+
+  expect across[0] < across[1] < across[2] < across[3] and across[2] == 0.0
+  expect report(tab) == "All 88 pieces pass: 0 mine, 16 added, 12.47 m" and tab.is_disabled("Undo")
+  tab.reload()
+  wait(1s)
+  expect tab.is_visible("Sun at 10:00")
 }

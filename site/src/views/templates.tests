@@ -1,5 +1,7 @@
 import test_tabs { css, wait }
-import ../fixtures/steps { clear_motifs, opened, opened_on, opened_on_star, summary, turn_all }
+import ../fixtures/steps {
+  clear_motifs, cut_list, opened, opened_on, opened_on_star, summary, turn_all,
+}
 import ../fixtures/windows { square, with_seam }
 
 with test_tabs
@@ -101,4 +103,23 @@ test "a piece with no glass left has its number on paper and in the file, and no
     tab.downloads()[0].text().lines() else panic("the file is too short")
   expect templates.contains("d=''") and not templates.contains("200")
   expect numbers.contains("fill='red'>1<") and numbers.contains("'10'>2<")
+}
+
+test "in copper foil, a bare panel is one piece of 399 mm, on six sheets to join" {
+  set_time_limit(120s)
+  tab = opened_on(square)
+  tab.type("Lead", "Copper foil, with a gap of 0.8 mm")
+  wait(1s)
+  tab.click("Cut list")
+  expect tab.texts(css(".stock li")) == ["Sky 1 piece, 1594 cm²"]
+  expect cut_list(tab) == [["1", "Sky", "399 mm", "399 mm", "2", "Passes"]]
+  tab.click("Piece 1")
+  expect tab.is_visible("Sky glass, cut 0.4 mm inside the middle of the lead.")
+  tab.click("Templates")
+  expect tab.texts(css(".actions p"))[0]
+    .starts_with("1 template and a map, on 7 sheets of A4 or Letter.")
+  expect tab.texts(css(`[aria-label="Sheet 2"] > .note`))
+    == ["Piece 1: row 1 of 2, column 1 of 3. Join on the dashes"]
+  expect tab.texts(css(`[aria-label="Sheet 7"] > .note`))
+    == ["Piece 1: row 2 of 2, column 3 of 3. Join on the dashes"]
 }
