@@ -26,7 +26,7 @@ pub var draft = Course { from: Point {}, heading: at(1.0, 0.0) }
 var reach = dials_reach
 
 pub live course = Course { ..@draft, from: snapped(@draft.from, @reach) }
-pub live path: List<Point>? = @board?.run(@course).map(((_, found)) => found.path)
+pub live path: List<Point>? = @board?.cut_by(@course)?.cut.path
 
 fn snapped(point: Point, within: F64) -> Point {
   if @board is some(board) { making.snapped(board, point, within) } else { point }

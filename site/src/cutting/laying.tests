@@ -1,4 +1,5 @@
 import ../design/design { Design }
+import ../design/glass { Glass }
 import ../design/motif { Motif }
 import ../design/own_seam { Anchor, OwnSeam }
 import ../fixtures/drawn

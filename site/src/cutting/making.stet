@@ -4,6 +4,7 @@ import ../design/own_seam { Anchor, OwnSeam, Surface }
 import ../geometry/cut { Course, Cut }
 import ../geometry/point { Point, at }
 import ../geometry/shape { distance_to }
+import ./areas { areas_at }
 import ./laying { Laying }
 import ./pattern { Pattern }
 
@@ -31,13 +32,12 @@ pub fn snapped(board: Laying, point: Point, reach: F64) -> Point {
 
 // It's none if the spot is outside the window.
 pub fn drawn(design: Design, board: Laying, course: Course) -> OwnSeam? {
-  if board.run(course) is some((index, found)) {
-    return made(design, board, course, board.areas[index].surface, ends_of(found))
+  if board.cut_by(course) is some(found) {
+    return made(design, board, course, board.areas[found.index].surface, ends_of(found.cut))
   }
 
-  made(design, board, course, board.areas[try board.areas_at(course.from).first()].surface, [
-    course.from,
-  ])
+  under_spot = try areas_at(board.areas, course.from).first()
+  made(design, board, course, board.areas[under_spot].surface, [course.from])
 }
 
 // The seam at this place among the page's, or a `rival` of it, after any that it starts or ends on.
@@ -85,7 +85,7 @@ fn made(
   touches: [Point],
 ) -> OwnSeam {
   touched =
-    touches.flat_map(point => board.areas_at(point)).map(index => board.areas[index].surface)
+    touches.flat_map(point => areas_at(board.areas, point)).map(index => board.areas[index].surface)
   motif = design.motifs.last_where(motif => touched.has(:motif(motif.id)))
   OwnSeam { owner: motif?.id, surface, pose: (Anchor { frame: design.frame, motif }).pose(course) }
 }

@@ -170,8 +170,8 @@ fn expect_corners_to_lead_across(design: Design) {
         continue
       }
 
-      expect board.run(course) is some((index, found))
-        and found.parts(board.areas[index].outline).all(part => part.area() > 20.0)
+      expect board.cut_by(course) is some(found)
+        and found.cut.parts(board.areas[found.index].outline).all(part => part.area() > 20.0)
     }
   }
 }
