@@ -60,5 +60,10 @@ fn Area.cut_by(self, course: Course) -> Cut? {
 pub fn Area.parts(self, cut: Cut) -> List<Area>? {
   outlines = cut.parts(@outline)
   if outlines.size < (if cut.slit(@outline) is none { 2 } else { 1 }) { return none }
-  outlines.map(outline => Area { surface: @surface, glass: @glass, outline, bounds: outline.bounds() })
+  outlines.map(outline => Area {
+    surface: @surface,
+    glass: @glass,
+    outline,
+    bounds: outline.bounds(),
+  })
 }

@@ -1,7 +1,6 @@
 // Makes a piece's template, and checks it against the limits.
 import ../design/limits { Limits, Skill, max_taper }
 import ../geometry/inset
-import ../geometry/middle
 import ../geometry/point { Point }
 import ../geometry/shape { Shape, edge_of }
 import ../geometry/turning { Corner, along_arcs, corners_of }
@@ -38,16 +37,6 @@ pub fn Inspection.needles(self) -> Int { @faults.count(fault => fault.flaw == :n
 // parted, even if it has no fault because the lead hides the rest of the ring.
 pub fn Inspection.needs_seam(self) -> Bool {
   @faults.any(fault => fault.flaw != :needle) or @outline.has_slit()
-}
-
-// A sliver that the maker cuts may be thinner than the lead. It's flagged, and shown by its
-// outline.
-pub fn to_draw(template: Shape, outline: Shape) -> read Shape {
-  if template.rings.is_empty() { outline } else { template }
-}
-
-pub fn spot_for_number(drawn: Shape, limits: Limits) -> Point {
-  middle.of(drawn, 0.45 * F64(limits.skill.min_width))
 }
 
 pub fn inspect(outline: Shape, limits: Limits) -> Inspection {

@@ -186,8 +186,8 @@ fn expect_true_verdicts(design: Design, leeway_in_degrees: F64 = 4.0) {
   (pattern, limits) = (Pattern(design), design.limits)
   lead = lead_of(pattern)
   for piece in pattern.pieces {
-    found = Inspection { outline: piece.outline, template: piece.template, faults: piece.faults }
-    curves = piece.template.rings.map(ring => bends_round(ring, lead, limits.lead.gap))
+    found = Inspection { outline: piece.outline, template: piece.template(), faults: piece.faults }
+    curves = piece.template().rings.map(ring => bends_round(ring, lead, limits.lead.gap))
     expect_true_widths(found, limits.skill)
     expect_true_curves(found, curves, limits.skill, leeway_in_degrees)
   }

@@ -25,7 +25,7 @@ test "a seam runs to the rim, or to an earlier seam" {
   one = with_seam(square, (100.0, 200.0), 90.0)
   expect figures(one) == "2 pieces, 0 flagged, 1 mine, 0 added, 2.00 m"
   for piece in Pattern(one).pieces {
-    expect piece.template.bounds().size().distance(at(398.5, 198.5)) < 0.001
+    expect piece.template().bounds().size().distance(at(398.5, 198.5)) < 0.001
   }
 
   two = with_seam(one, (200.0, 50.0), 0.0)

@@ -4,10 +4,11 @@ import ../design/glass { Glass }
 import ../design/limits { Limits }
 import ../geometry/point { Point }
 import ../geometry/shape { Shape }
-import ./inspection { inspect, spot_for_number, to_draw }
+import ./inspection { inspect }
 import ./laying { Lay, Laying }
 import ./mending { Mend, Pane, Rivals, has_crosscut }
 import ./regions
+import ./remains { Remains }
 import ./slivers
 
 // The pieces are read like lines of text, in bands this many millimeters deep.
@@ -64,7 +65,7 @@ fn blanks_of(panes: [Pane], limits: Limits) -> List<Blank> {
     .map(pane => Blank {
       glass: pane.glass,
       outline: pane.inspection.outline,
-      middle: spot_for_number(to_draw(pane.inspection.template, pane.inspection.outline), limits),
+      middle: Remains.of(pane.inspection).spot_for_number(limits),
     })
     .sorted_by(blank => ((blank.middle.y / band_depth).round(), blank.middle.x))
 }

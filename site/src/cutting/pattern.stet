@@ -5,40 +5,42 @@ import ../design/limits { EdgeAllowance, Limits }
 import ../design/own_seam { Surface }
 import ../geometry/point { Point }
 import ../geometry/shape { Shape }
-import ./inspection {
-  Fault, Flaw, Inspection, flaws_among, inspect, keeps_curve_limits, spot_for_number, to_draw,
-}
+import ./inspection { Fault, Flaw, flaws_among, inspect, keeps_curve_limits }
 import ./laying { Idleness, Lay, Laying }
 import ./layout { Blank }
 import ./mending { Mend, has_crosscut }
-import ./trimming { Strip, strip_of }
+import ./remains { Remains }
+import ./trimming { Strip, Trimmed, strip_of }
 
-// `outline` runs along the middle of the lead, and `template` is the glass inside it. If the edge
-// allowance has trimmed that, `trimmed` is the outline of what it has left.
+// `outline` runs along the middle of the lead, and `remains` is what there is to cut inside it.
+// `is_trimmed` is set if the edge allowance has taken some of that.
 pub data Piece {
   key number: Int,
   glass: Glass,
   outline: Shape,
-  trimmed: Shape?,
-  template: Shape,
+  remains: Remains,
+  is_trimmed: Bool,
   faults: List<Fault>,
   middle: Point,
 }
 
 pub fn Piece.is_flagged(self) -> Bool { not @faults.is_empty() }
 pub fn Piece.flaws(self) -> List<Flaw> { flaws_among(@faults) }
+pub fn Piece.template(self) -> read Shape { @remains.template() }
+pub fn Piece.has_no_glass(self) -> Bool { @remains is :no_glass }
 
-// It has no rings if the edge allowance has taken the whole piece.
-pub fn Piece.to_draw(self) -> read Shape {
-  if @trimmed is some(left) { to_draw(@template, left) } else { to_draw(@template, @outline) }
-}
+// It's a sliver, or has no glass at all.
+pub fn Piece.is_too_thin(self) -> Bool { @has_no_glass() or @flaws().has(:sliver) }
 
 // A piece carries the template and the faults that an inspection of its outline gives, once any
 // strip has been trimmed from it.
 spec fn is_inspected(piece: Piece, strip: Strip?, limits: Limits) -> Bool {
   whole = inspect(piece.outline, limits)
-  found = strip?.trim(whole, limits) else whole
-  identical(piece.template, found.template) and identical(piece.faults, found.faults)
+  if strip?.trim(whole, limits) is some(left) {
+    identical(piece.remains, left.remains) and identical(piece.faults, left.faults)
+  } else {
+    identical(piece.template(), whole.template) and identical(piece.faults, whole.faults)
+  }
 }
 
 pub type Pattern {
@@ -54,12 +56,12 @@ pub type Pattern {
 
   // Nobody is handed a curve that's beyond her, without a warning.
   claim every piece in @pieces {
-    piece.is_flagged() or keeps_curve_limits(piece.template, @design.limits.skill)
+    piece.is_flagged() or keeps_curve_limits(piece.template(), @design.limits.skill)
   }
 
   // Nor is she left to find that the edge allowance has parted a template, or taken all of it.
   claim every piece in @pieces {
-    piece.trimmed is none or piece.is_flagged() or piece.template.rings.size == 1
+    not piece.is_trimmed or piece.is_flagged() or piece.template().rings.size == 1
   }
 
   claim every mend in @mends { mend.is_well_chosen() and mend.suits(@design.limits) }
@@ -123,8 +125,8 @@ fn numbered(blanks: [Blank], strip: Strip?, limits: Limits) -> List<Piece> {
   claim every i, piece in result {
     piece.number == i + 1
       and is_inspected(piece, strip, limits)
-      and (piece.is_flagged() or keeps_curve_limits(piece.template, limits.skill))
-      and (piece.trimmed is none or piece.is_flagged() or piece.template.rings.size == 1)
+      and (piece.is_flagged() or keeps_curve_limits(piece.template(), limits.skill))
+      and (not piece.is_trimmed or piece.is_flagged() or piece.template().rings.size == 1)
   }
 
   var pieces = List<Piece>()
@@ -134,8 +136,8 @@ fn numbered(blanks: [Blank], strip: Strip?, limits: Limits) -> List<Piece> {
       number: i + 1,
       glass: blank.glass,
       outline: whole.outline,
-      trimmed: none,
-      template: whole.template,
+      remains: Remains.of(whole),
+      is_trimmed: false,
       faults: whole.faults,
       middle: blank.middle,
     }
@@ -148,11 +150,11 @@ fn numbered(blanks: [Blank], strip: Strip?, limits: Limits) -> List<Piece> {
 }
 
 // The number moves to stay on what's left.
-fn Piece.trim_to(edit self, left: Inspection, limits: Limits) {
-  @trimmed = left.outline
-  @template = left.template
+fn Piece.trim_to(edit self, left: Trimmed, limits: Limits) {
+  @remains = left.remains
+  @is_trimmed = true
   @faults = left.faults
-  if not @to_draw().rings.is_empty() { @middle = spot_for_number(@to_draw(), limits) }
+  if not @has_no_glass() { @middle = @remains.spot_for_number(limits) }
 }
 
 pub fn Pattern.piece(self, number: Int) -> read Piece? { @pieces.get(number - 1) }
@@ -184,7 +186,7 @@ pub fn Pattern.seam_length(self) -> Int { @mends.sum(mend => Int(mend.seam().lea
 
 // The height at which a piece's number fits inside its template. A sliver's has to overhang.
 pub fn Piece.number_height(self, largest: F64) -> F64 {
-  if @flaws().any(flaw => flaw is :sliver | :no_glass) { return 0.6 * largest }
+  if @is_too_thin() { return 0.6 * largest }
   digits = F64("{@number}".size)
-  min(largest, 2.0 * @template.clearance(@middle) / (0.4 + 0.45 * digits))
+  min(largest, 2.0 * @template().clearance(@middle) / (0.4 + 0.45 * digits))
 }

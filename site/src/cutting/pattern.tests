@@ -26,7 +26,7 @@ test "a star's four points are each carried on to the frame" {
 // Where an edge has been trimmed, there's more room than the lead needs.
 fn expect_room_for_lead(piece: Piece, design: Design) {
   (half_gap, allowance) = (design.limits.lead.gap / 2.0, F64(design.limits.edge_allowance))
-  for edge in piece.template.edges() {
+  for edge in piece.template().edges() {
     for share in [0.0, 0.25, 0.5, 0.75] {
       point = edge.point_at(share)
       room = piece.outline.clearance(point)
@@ -48,10 +48,10 @@ fn expect_templates_to_cover(design: Design) {
     .is_near(area_of(window), area_of(window) / 1000.0)
   for piece in pieces {
     expect_room_for_lead(piece, design)
-    if piece.trimmed is not none and piece.flaws().has(:no_glass) { continue }
-    expect piece.template.has(piece.middle)
-    if piece.trimmed is not none and piece.flaws().has(:sliver) { continue }
-    expect piece.template.clearance(piece.middle) > 0.35 * F64(limits.skill.min_width)
+    if piece.is_trimmed and piece.flaws().has(:no_glass) { continue }
+    expect piece.template().has(piece.middle)
+    if piece.is_trimmed and piece.flaws().has(:sliver) { continue }
+    expect piece.template().clearance(piece.middle) > 0.35 * F64(limits.skill.min_width)
   }
 
   boxes = pieces.map(piece => piece.outline.bounds().grown(2.0))
@@ -59,7 +59,7 @@ fn expect_templates_to_cover(design: Design) {
     (across, down) = ((F64(i) * 0.618034).floor_mod(1.0), (F64(i) + 0.42) / 1000.0)
     spot = at((across - 0.5) * frame.size().x, (down - 0.5) * frame.size().y)
     near = pieces.filter(piece => boxes[piece.number - 1].has(spot))
-    under = near.count(piece => piece.template.has(spot))
+    under = near.count(piece => piece.template().has(spot))
     is_in_lead = near.any(piece => piece.outline.clearance(spot) < limits.lead.gap / 2.0 + 0.1)
     is_in_strip =
       limits.edge_allowance > 0 and depth_in(frame, spot) < F64(limits.edge_allowance) + 0.1

@@ -3,8 +3,9 @@
 import ../design/design { Design }
 import ../design/limits { Limits }
 import ../geometry/shape { Ring, Shape, encloses }
-import ./inspection { Fault, Inspection, inspect, keeps_curve_limits, spot_for_number, to_draw }
+import ./inspection { Fault, Inspection, inspect, keeps_curve_limits }
 import ./regions { parts_within }
+import ./remains { Remains }
 
 // Glass with less area than this is finer than the trim is measured, and counts as none.
 const speck = 0.1 * 0.1
@@ -25,43 +26,50 @@ pub fn strip_of(design: Design) -> Strip? {
   }
 }
 
-// An inspection of what the strip leaves of a piece, or none if it takes nothing.
-pub fn Strip.trim(self, whole: Inspection, limits: Limits) -> Inspection? {
+// What the strip leaves of a piece, and the faults of that.
+pub data Trimmed { remains: Remains, faults: List<Fault> }
+
+// It's none if the strip takes nothing.
+pub fn Strip.trim(self, whole: Inspection, limits: Limits) -> Trimmed? {
   claim if result is some(left) and left.faults.is_empty() {
-    left.template.rings.size == 1 and keeps_curve_limits(left.template, limits.skill)
+    left.remains is :glass(template)
+      and template.rings.size == 1
+      and keeps_curve_limits(template, limits.skill)
   }
 
   // A window never curves inward, so a shape is clear of the strip if its corners are.
-  corners = to_draw(whole.template, whole.outline).points()
-  if corners.all(corner => encloses(@glass_line, corner)) { return none }
-  if whole.template.rings.is_empty() { return @trim_hairline(whole, limits) }
+  untrimmed = Remains.of(whole)
+  if untrimmed.to_draw().points().all(corner => encloses(@glass_line, corner)) { return none }
+  if untrimmed is :hairline(outline) {
+    return @trim_hairline(outline, limits) else all_taken(untrimmed, limits)
+  }
 
   parts = parts_within(whole.outline, try @lead_line)
     .map(outline => inspect(outline, limits))
     .filter(part => not part.template.rings.is_empty() and part.template.area() > speck)
-  var left = copy parts.first() else return nothing_left(whole, limits)
+  first = parts.first() else return all_taken(untrimmed, limits)
+  var template = copy first.template, faults = copy first.faults
   for part in parts[1..] {
-    place = part.template.points().min_by(corner => left.template.clearance(corner))
+    place = part.template.points().min_by(corner => template.clearance(corner))
       else panic("a template has no corners")
-    left.faults.append([Fault { flaw: :waist, place }] + part.faults)
-    left.outline.rings.extend(part.outline.rings)
-    left.template.rings.extend(part.template.rings)
+    faults.append([Fault { flaw: :waist, place }] + part.faults)
+    template.rings.extend(part.template.rings)
   }
 
-  left
+  Trimmed { remains: :glass(template), faults }
 }
 
-// A sliver that's thinner than the lead is printed by its outline, so that has to keep clear too.
-fn Strip.trim_hairline(self, whole: Inspection, limits: Limits) -> Inspection {
-  outline = Shape { rings: parts_within(whole.outline, @glass_line).flat_map(part => part.rings) }
-  if outline.rings.is_empty() { return nothing_left(whole, limits) }
-  sliver = Fault { flaw: :sliver, place: spot_for_number(outline, limits) }
-  Inspection { outline, template: Shape { rings: [] }, faults: [sliver] }
+// A hairline is printed by its outline, so that has to keep clear too. It's none if none of it
+// does.
+fn Strip.trim_hairline(self, outline: Shape, limits: Limits) -> Trimmed? {
+  rings = parts_within(outline, @glass_line).flat_map(part => part.rings)
+  if rings.is_empty() { return none }
+  remains = Remains.hairline(Shape { rings })
+  Trimmed { remains, faults: [Fault { flaw: :sliver, place: remains.spot_for_number(limits) }] }
 }
 
 // The fault is marked where the piece's number is.
-fn nothing_left(whole: Inspection, limits: Limits) -> Inspection {
-  (nothing, place) =
-    (Shape { rings: [] }, spot_for_number(to_draw(whole.template, whole.outline), limits))
-  Inspection { outline: nothing, template: nothing, faults: [Fault { flaw: :no_glass, place }] }
+fn all_taken(untrimmed: Remains, limits: Limits) -> Trimmed {
+  place = untrimmed.spot_for_number(limits)
+  Trimmed { remains: :no_glass, faults: [Fault { flaw: :no_glass, place }] }
 }

@@ -14,7 +14,7 @@ import ./pattern { Pattern, Piece }
 
 fn sizes(design: Design) -> List<Text> {
   Pattern(design).pieces.map(piece => {
-    size = piece.template.bounds().size()
+    size = piece.template().bounds().size()
     "{size.x.round_to(2)} by {size.y.round_to(2)}"
   })
 }
@@ -64,7 +64,7 @@ test "a round window's border is trimmed to a circle, and the rest is as it was"
 
 // Whether its corners are all on these two circles round the middle of the window.
 fn spans(piece: Piece, inner: F64, outer: F64) -> Bool {
-  radii = piece.template.points().map(corner => corner.length())
+  radii = piece.template().points().map(corner => corner.length())
   on = [inner, outer].map(wanted => radii.count(radius => radius.is_near(wanted, 0.06)))
   on[0] > 2 and on[1] > 2 and on.sum() == radii.size
 }
@@ -82,7 +82,7 @@ test "a piece that only meets the edge at its corners has them cut off square" {
   expect figures(framed) == "5 pieces, 0 flagged, 4 mine, 0 added, 2.73 m"
   corner = "178.94 by 178.94"
   expect sizes(framed) == [corner, corner, "380 by 380", corner, corner]
-  expect Pattern(framed).pieces.map(piece => piece.template.points().size) == [3, 3, 8, 3, 3]
+  expect Pattern(framed).pieces.map(piece => piece.template().points().size) == [3, 3, 8, 3, 3]
 }
 
 test "the trim follows each shape of window" {
@@ -95,7 +95,7 @@ test "the trim follows each shape of window" {
 
   [piece] = Pattern(Design { frame }.with_allowance(8)).pieces else panic("it isn't one piece")
   expect not piece.is_flagged()
-  for point in round_the_edge(piece.template) { expect depth_in(frame, point).is_near(8.0, 0.1) }
+  for point in round_the_edge(piece.template()) { expect depth_in(frame, point).is_near(8.0, 0.1) }
 }
 
 test "only the border of Morning garden is trimmed" {
@@ -106,7 +106,7 @@ test "only the border of Morning garden is trimmed" {
   changed = after.pieces.filter(piece => piece != before.pieces[piece.number - 1])
   expect changed.size == 20
   for piece in changed {
-    expect piece.template != before.pieces[piece.number - 1].template
+    expect piece.template() != before.pieces[piece.number - 1].template()
     expect depth_in(garden.frame, piece.middle) < F64(garden.frame.border)
   }
 }
@@ -123,7 +123,7 @@ test "a border that the trim leaves too narrow is flagged, and its numbers stay 
   pattern = Pattern(bordered.with_allowance(each(8, 12)))
   expect pattern.flagged().size == pattern.pieces.size - 1 and pattern.mends.is_empty()
   for piece in pattern.flagged() {
-    expect piece.flaws() == [:sliver] and piece.template.has(piece.middle)
+    expect piece.flaws() == [:sliver] and piece.template().has(piece.middle)
   }
 }
 
@@ -139,8 +139,8 @@ test "a piece that the trim parts keeps both lobes under one number, and is flag
   humped = with_seam(square, (200.0, 10.0), 90.0, bend: 1.0 / 600.0)
   expect flaws(humped) == [[], []]
   [parted, _] = Pattern(humped.with_allowance(12)).pieces else panic("there aren't two pieces")
-  expect parted.template.rings.size == 2 and parted.flaws().has(:waist)
-  expect parted.template.has(parted.middle)
+  expect parted.template().rings.size == 2 and parted.flaws().has(:waist)
+  expect parted.template().has(parted.middle)
 }
 
 test "a piece that's all in the strip keeps its number, and is flagged with nothing to cut" {
@@ -150,7 +150,8 @@ test "a piece that's all in the strip keeps its number, and is flagged with noth
   framed = striped.with_allowance(each(9, 10, 11, 12))
   expect flaws(framed) == [[:no_glass], []]
   lost = Pattern(framed).pieces[0]
-  expect lost.number == 1 and lost.to_draw().rings.is_empty() and lost.outline.has(lost.middle)
+  expect lost.number == 1 and lost.remains is :no_glass and lost.outline.has(lost.middle)
+  expect lost.remains.to_draw().rings.is_empty()
 }
 
 test "the outline that's printed for a sliver thinner than the lead is trimmed too" {
@@ -158,8 +159,9 @@ test "the outline that's printed for a sliver thinner than the lead is trimmed t
   allowance = each(1, 6)
   pattern = Pattern(with_seam(level, (100.0, 201.0), 90.0).with_allowance(allowance))
   [sliver] = pattern.flagged() else panic("just the sliver should be flagged")
-  expect sliver.flaws() == [:sliver] and sliver.template.rings.is_empty()
-  expect sliver.to_draw().bounds().size().distance(at(400.0 - 2.0 * F64(allowance), 1.0)) < 0.01
+  expect sliver.flaws() == [:sliver] and sliver.remains is :hairline(_)
+  expect sliver.remains.to_draw().bounds().size().distance(at(400.0 - 2.0 * F64(allowance), 1.0))
+    < 0.01
 }
 
 // This takes nothing from the code that trims, but compares what comes out with the pattern at
@@ -170,7 +172,7 @@ fn expect_only_a_trim(before: Pattern, allowance: EdgeAllowance) {
   expect after.pieces.size == before.pieces.size and after.lead_length() == before.lead_length()
   for i, piece in after.pieces {
     whole = before.pieces[i]
-    (was, now) = (whole.to_draw(), piece.to_draw())
+    (was, now) = (whole.remains.to_draw(), piece.remains.to_draw())
     if was.points().all(corner => depth_in(frame, corner) > depth + 0.1) {
       expect piece == whole
       continue
@@ -193,9 +195,15 @@ fn expect_only_a_trim(before: Pattern, allowance: EdgeAllowance) {
     }
 
     expect now.has(piece.middle) or piece.flaws() == [:no_glass]
-    if piece.template.rings.size != 1 { expect piece.is_flagged() }
-    if piece.template.rings.size == 1 {
-      found = Inspection { outline: piece.outline, template: piece.template, faults: piece.faults }
+    expect piece.has_no_glass() == piece.flaws().has(:no_glass)
+    if piece.template().rings.size != 1 { expect piece.is_flagged() }
+    if piece.template().rings.size == 1 {
+      found = Inspection {
+        outline: piece.outline,
+        template: piece.template(),
+        faults: piece.faults,
+      }
+
       expect_true_widths(found, skill)
     }
 

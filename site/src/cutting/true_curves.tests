@@ -74,6 +74,6 @@ pub fn worst_of(bends: [Bend], allowance: F64) -> F64 {
 test "each of four rays wraps a quarter of the sun, less the lead at each side" {
   pattern = Pattern(Design { motifs: [Motif { kind: :sunburst, size: 10, count: 4 }] })
   ray = pattern.pieces.first_where(piece => piece.glass == :rose) else panic("there's no ray")
-  bends = bends_round(ray.template.rings[0], lead_of(pattern), 1.5)
+  bends = bends_round(ray.template().rings[0], lead_of(pattern), 1.5)
   expect worst_of(bends, 0.0).is_near(90.0 - 2.0 * (0.75 / 45.75).asin().to_degrees(), 0.5)
 }

@@ -20,7 +20,7 @@ pub fn file_of(pattern: Pattern) -> Text {
 fn lead_line(piece: Piece) -> Html { "<path d='{svg.shape(piece.outline)}'></path>" }
 
 fn cutting_line(piece: Piece) -> Html {
-  outline = svg.shape(piece.to_draw())
+  outline = svg.shape(piece.remains.to_draw())
   if piece.is_flagged() {
     return "<path stroke='red' fill='#fdd' d='{outline}'></path>"
   }
@@ -33,7 +33,7 @@ fn number(piece: Piece) -> Html {
   height = piece.number_height(10.0).round_to(1)
 
   // With no cutting line to show the flag, the number does.
-  if piece.to_draw().rings.is_empty() {
+  if piece.has_no_glass() {
     return "<text x='{x}' y='{y}' font-size='{height}' fill='red'>{piece.number}</text>"
   }
 

@@ -19,7 +19,7 @@ pub fn entries(pattern: Pattern) -> List<Entry> {
       number = placed.template.number
       if listed.has(number) { continue }
       piece = pattern.piece(number) else panic("a template has no piece")
-      size = extent.of(piece.to_draw().points())
+      size = extent.of(piece.remains.to_draw().points())
       listed[number] = Entry {
         number,
         glass: piece.glass,
@@ -41,7 +41,11 @@ pub fn stock(pattern: Pattern) -> List<Stock> {
   Glass.all
     .map(glass => {
       pieces = pattern.pieces.filter(piece => piece.glass == glass)
-      Stock { glass, pieces: pieces.size, area: pieces.sum(piece => piece.template.area()) / 100.0 }
+      Stock {
+        glass,
+        pieces: pieces.size,
+        area: pieces.sum(piece => piece.template().area()) / 100.0,
+      }
     })
     .into_filtered(needed => needed.pieces > 0)
 }

@@ -36,6 +36,6 @@ test "each template fits in a rectangle of its listed size, and in no narrower o
   )
   pattern = Pattern(design.with_allowance(each(0, 12)))
   for i, entry in entries(pattern) {
-    expect_true_size(entry, pattern.pieces[i].to_draw().points())
+    expect_true_size(entry, pattern.pieces[i].remains.to_draw().points())
   }
 }

@@ -26,7 +26,7 @@ pub fn in_window(pattern: Pattern, radius: F64, largest: F64? = none) -> List<Ma
 
 // Where the lead is drawn, a piece with no glass left still has its outline to be marked on.
 pub fn inside_lead(piece: Piece, radius: F64, numbers: [Bounds] = []) -> List<Mark> {
-  shape = if piece.to_draw().rings.is_empty() { piece.outline } else { piece.to_draw() }
+  shape = if piece.has_no_glass() { piece.outline } else { piece.remains.to_draw() }
   on(piece, shape, radius, numbers)
 }
 
@@ -36,7 +36,7 @@ pub fn inside_lead(piece: Piece, radius: F64, numbers: [Bounds] = []) -> List<Ma
 pub fn on(piece: Piece, shape: Shape, radius: F64, all_numbers: [Bounds]) -> List<Mark> {
   near = bounds_of(shape.points() + [piece.middle]).grown(outer_edge * radius)
   numbers = all_numbers.filter(number => number.meets(near))
-  is_all_over = piece.flaws().any(flaw => flaw is :sliver | :no_glass) and shape.rings.size <= 1
+  is_all_over = piece.is_too_thin() and shape.rings.size <= 1
   marks = piece.faults.map(fault => {
     is_of_piece = is_all_over and fault.flaw.is_of_width
     fitted(if is_of_piece { piece.middle } else { onto(shape, fault.place) }, radius, numbers)

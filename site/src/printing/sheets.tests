@@ -23,8 +23,8 @@ test "each piece is on paper once, whole, at its true size and the right way rou
     printed = placed[i].template
 
     // A mirrored shape would have a negative area.
-    expect printed.shape.area().is_near(piece.template.area(), 1e-6)
-    expect printed.shape.perimeter().is_near(piece.template.perimeter(), 1e-6)
+    expect printed.shape.area().is_near(piece.template().area(), 1e-6)
+    expect printed.shape.perimeter().is_near(piece.template().perimeter(), 1e-6)
     expect printed.shape.has(printed.middle)
     bounds = printed.shape.bounds()
     expect bounds.low.distance(at(3.0, 3.0)) < 1e-6

@@ -23,6 +23,7 @@ pub data Template {
   number: Int,
   glass: Glass,
   is_flagged: Bool,
+  has_no_glass: Bool,
   shape: Shape,
   marks: List<Mark>,
   middle: Point,
@@ -35,22 +36,24 @@ pub data Template {
 pub fn of(piece: Piece) -> Template {
   claim result.number == piece.number and result.is_flagged == piece.is_flagged()
 
-  corners = piece.to_draw().points()
-  angle = if corners.is_empty() { 0.0 } else { best_angle(corners) }
+  shape = piece.remains.to_draw()
+  corners = shape.points()
+  angle = if piece.has_no_glass() { 0.0 } else { best_angle(corners) }
   number = marks.box_of_number(piece, largest_number)
-  flags = marks.on(piece, piece.to_draw(), mark_radius, [number])
-  bounds = if corners.is_empty() {
+  flags = marks.on(piece, shape, mark_radius, [number])
+  bounds = if piece.has_no_glass() {
     bounds_of([piece.middle]).grown(label_room)
   } else {
     bounds_of(corners.map(point => point.rotated(angle)) + overhang(piece, number, flags, angle))
       .grown(margin)
   }
 
-  rings = piece.to_draw().rings.map(ring => ring.map(point => point.rotated(angle) - bounds.low))
+  rings = shape.rings.map(ring => ring.map(point => point.rotated(angle) - bounds.low))
   Template {
     number: piece.number,
     glass: piece.glass,
     is_flagged: piece.is_flagged(),
+    has_no_glass: piece.has_no_glass(),
     shape: Shape { rings },
     marks: flags.map(mark => Mark { ..mark, middle: mark.middle.rotated(angle) - bounds.low }),
     middle: piece.middle.rotated(angle) - bounds.low,

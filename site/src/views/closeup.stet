@@ -91,14 +91,14 @@ view PieceCloseup(piece: Piece, limits: Limits) {
     aria-label="The template of piece {piece.number}"
   >
     <path class="lead-line" d={svg.shape(piece.outline)}/>
-    <path class="glass" d={svg.shape(piece.template)} fill={piece.glass.color}/>
+    <path class="glass" d={svg.shape(piece.template())} fill={piece.glass.color}/>
     <FaultMarks rings={marks.inside_lead(piece, 4.0 * @unit)}/>
   </svg>
   <p>{how_to_cut(piece, limits)}</p>
   for flaw in piece.flaws() { <p class="flaw"><b>"{flaw.label}. "</b>{advice(flaw)}</p> }
   if not piece.is_flagged() {
     <p class="muted">"It passes your curve and width limits."</p>
-  } else if piece.trimmed is not none {
+  } else if piece.is_trimmed {
     <p class="muted">
       "It's checked after the trim, so a smaller edge allowance or a wider border may help."
     </p>
@@ -107,9 +107,9 @@ view PieceCloseup(piece: Piece, limits: Limits) {
 
 fn how_to_cut(piece: Piece, limits: Limits) -> Text {
   glass = "{piece.glass.label} glass"
-  if piece.flaws().has(:no_glass) { return "{glass}." }
+  if piece.has_no_glass() { return "{glass}." }
   cut = "{glass}, cut {limits.lead.gap / 2.0} mm inside the middle of the lead"
-  if piece.trimmed is none { return "{cut}." }
+  if not piece.is_trimmed { return "{cut}." }
   "{cut}, and {limits.edge_allowance} mm from the window's edge."
 }
 

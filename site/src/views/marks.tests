@@ -39,7 +39,7 @@ test "each flagged piece has the middle of its ring on it, in Sunlight, in Patte
     for i, piece in owners {
       [x, y, _] =
         numbers_of(tab, nth("g.fault", i), ["transform"]) else panic("a ring has no place")
-      expect is_on(piece.template, at(x, y))
+      expect is_on(piece.template(), at(x, y))
     }
   }
 }

@@ -119,7 +119,7 @@ view Outline(placed: Placed) {
     }
     <g transform="translate({@template.middle.x} {@template.middle.y}) rotate({@template.up.right().angle().to_degrees()})">
       <text class="label number" font-size={@template.number_height}>"{@template.number}"</text>
-      if @template.shape.rings.is_empty() {
+      if @template.has_no_glass {
         <text class="label" y="10.5" font-size="2.8">"NO GLASS LEFT"</text>
       } else if @template.shape.clearance(@template.middle) > 10.0 {
         <text class="label" y="7.2" font-size="2.8">
