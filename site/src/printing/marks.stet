@@ -1,5 +1,6 @@
 // Where the red rings go that mark a piece's faults. Each has its middle on its own piece, and
 // keeps clear of the numbers.
+import ../cutting/inspection { Fault }
 import ../cutting/pattern { Pattern, Piece }
 import ../geometry/point { Bounds, Point, at, bounds_of }
 import ../geometry/shape { Shape }
@@ -30,49 +31,67 @@ pub fn inside_lead(piece: Piece, radius: F64, numbers: [Bounds] = []) -> List<Ma
   on(piece, shape, radius, numbers)
 }
 
-// A ring that would be on a number shrinks, or moves along the `shape` that's drawn for its piece.
-// If that has too little room, it goes round the piece's own number, or else is a small one at a
-// corner. Where the numbers are too crowded for any of those, it's left out.
-pub fn on(piece: Piece, shape: Shape, radius: F64, all_numbers: [Bounds]) -> List<Mark> {
-  near = bounds_of(shape.points() + [piece.middle]).grown(outer_edge * radius)
-  numbers = all_numbers.filter(number => number.meets(near))
-  is_all_over = piece.is_too_thin() and shape.rings.size <= 1
-  marks = piece.faults.map(fault => {
-    is_of_piece = is_all_over and fault.flaw.is_of_width
-    fitted(if is_of_piece { piece.middle } else { onto(shape, fault.place) }, radius, numbers)
-  })
-
-  small = radius / 3.0
-  if marks.all(mark => mark.radius >= small) { return marks }
-  inside = spots_in(shape, radius).map(spot => fitted(spot, radius, numbers))
-  at_corners = shape.points().map(corner => fitted(corner, radius, numbers))
+// The marks on the `shape` that's drawn for a piece. One that would be on a number shrinks. If that
+// makes it too small, the nearest spare takes its place, or else it's left out.
+pub fn on(piece: Piece, shape: Shape, radius: F64, numbers: [Bounds]) -> List<Mark> {
+  room = Room(piece, shape, radius, numbers)
+  marks = piece.faults.map(fault => room.fitted(place_of(fault, piece, shape)))
+  if marks.all(mark => room.is_large_enough(mark)) { return marks }
+  spares = room.spares(piece, shape, numbers)
   marks.filter_map(mark => {
-    if mark.radius >= small { return mark }
-
-    // Any place on a sliver will do, but another ring stays as near to its fault as it can.
-    nearest_of(inside, if is_all_over { radius } else { small }, mark.middle)
-      else nearest_of(inside, small, mark.middle)
-      else round_number(piece.middle, small, all_numbers)
-      else nearest_of(at_corners, radius / 10.0, mark.middle)
+    if room.is_large_enough(mark) { return mark }
+    spares.min_by(spare => spare.middle.distance(mark.middle))
   })
 }
 
-fn nearest_of(marks: [Mark], least_radius: F64, wanted: Point) -> Mark? {
-  marks.filter(mark => mark.radius >= least_radius).min_by(mark => mark.middle.distance(wanted))
+// A piece that's too thin all over, and isn't in parts, is as well marked at one place as another.
+fn is_marked_whole(piece: Piece, shape: Shape) -> Bool {
+  piece.is_too_thin() and shape.rings.size <= 1
 }
 
-fn onto(shape: Shape, point: Point) -> Point {
-  if shape.has(point) { point } else { shape.nearest(point) }
+// A ring stands for its whole piece, or else for the place of its fault.
+fn place_of(fault: Fault, piece: Piece, shape: Shape) -> Point {
+  if fault.flaw.is_of_width and is_marked_whole(piece, shape) { return piece.middle }
+  if shape.has(fault.place) { fault.place } else { shape.nearest(fault.place) }
 }
 
-// The largest ring up to this radius that's beside all the numbers. On one, its radius is negative.
-fn fitted(middle: Point, radius: F64, numbers: [Bounds]) -> Mark {
-  var mark = Mark { middle, radius }
-  for number in numbers {
+// The radius that a piece's rings would have, and the numbers that are near enough to be in the
+// way.
+type Room { radius: F64, numbers: List<Bounds> }
+
+fn Room.new(piece: Piece, shape: Shape, radius: F64, numbers: [Bounds]) -> Room {
+  near = bounds_of(shape.points() + [piece.middle]).grown(outer_edge * radius)
+  Room { radius, numbers: numbers.filter(number => number.meets(near)) }
+}
+
+// The largest ring here that's beside all the numbers. On one, its radius is negative.
+fn Room.fitted(self, middle: Point) -> Mark {
+  var mark = Mark { middle, radius: @radius }
+  for number in @numbers {
     mark.radius = min(mark.radius, gap_to(number, middle) / outer_edge)
   }
 
   mark
+}
+
+fn Room.least_radius(self) -> F64 { @radius / 3.0 }
+fn Room.is_large_enough(self, mark: Mark) -> Bool { mark.radius >= @least_radius() }
+
+// The rings that a piece could have instead, of the first kind that there's room for.
+fn Room.spares(self, piece: Piece, shape: Shape, all_numbers: [Bounds]) -> List<Mark> {
+  inside = spots_in(shape, @radius).map(spot => @fitted(spot))
+
+  // Where any place will do, it keeps its full size.
+  full_size = inside.filter(mark => mark.radius >= @radius)
+  if is_marked_whole(piece, shape) and not full_size.is_empty() { return full_size }
+
+  // Otherwise it shrinks, so as to stay as near to its fault as it can.
+  shrunk = inside.filter(mark => @is_large_enough(mark))
+  if not shrunk.is_empty() { return shrunk }
+
+  // With no room on the glass, it goes round the piece's own number, or is a tiny one at a corner.
+  if round_number(piece.middle, @least_radius(), all_numbers) is some(mark) { return [mark] }
+  shape.points().map(corner => @fitted(corner)).filter(mark => mark.radius >= @radius / 10.0)
 }
 
 // How far a point is beyond a box, across or down.
