@@ -2,19 +2,17 @@
 import storage
 import tasks
 import worker
-import extra/undo { History }
 import ./cutting/pattern { Pattern }
 import ./design/design { Design }
 import ./design/desk { Desk }
 import ./design/dial { Dial }
 import ./design/frame { Frame }
 import ./design/gallery { Example }
+import ./design/history { History }
 import ./design/limits { Limits }
 import ./design/motif { Kind, Motif }
 import ./design/own_seam { OwnSeam }
 import ./keeping
-
-const max_steps = 200
 
 // This is longer than a held key takes to repeat.
 const settling_time = 200ms
@@ -22,7 +20,7 @@ const settling_time = 200ms
 live saved = storage.slot("design", Example.morning.design(), on.outside_change: forget_history())
 var visited: Design? = none
 live desk = Desk { own: @saved.value, visited: @visited }
-var history = history_of(keeping.steps_up_to(@saved.value), Desk { own: @saved.value })
+var history = History(keeping.steps_up_to(@saved.value))
 
 // While a dial is held, its changes go to a draft. That's saved as one step when it's let go.
 var draft: Design? = none
@@ -95,12 +93,9 @@ fn release() {
   step_to(@desk.showing(changed))
 }
 
-// A whole visit is one step, so that Undo always leads from it to the maker's own design.
 fn step_to(next: Desk) {
   if next == @desk { return }
-  var steps = steps_in(copy @history, @desk)
-  if @visited is none { steps.push(@desk.own) }
-  @history = history_of(steps, next)
+  @history.record(@desk, next)
   put_out(next)
 }
 
@@ -111,27 +106,7 @@ fn put_out(next: Desk) {
   // If there isn't room for both, the design comes before its steps.
   keeping.make_room()
   @saved.set(next.own)
-  steps = steps_in(copy @history, next)
-  keeping.save(steps[..steps.size - Int(is_only_looking(next, steps))], next.own)
-}
-
-// The last step only leads from a friend's window back to her own design, as it is. A reload does
-// that too, so it isn't one of the steps that are counted and saved.
-fn is_only_looking(desk: Desk, steps: [Design]) -> Bool {
-  desk.visited is not none and steps.last() == desk.own
-}
-
-fn history_of(steps: [Design], desk: Desk) -> History<Desk> {
-  var built = History<Desk>.new(max_steps: max_steps + Int(is_only_looking(desk, steps)))
-  for own in steps { built.record(Desk { own }) }
-  built
-}
-
-// The designs that Undo would go through, oldest first.
-fn steps_in(take history: History<Desk>, take desk: Desk) -> List<Design> {
-  var steps = List<Design>()
-  while history.undo(edit desk) { steps.push(desk.own) }
-  steps.reversed()
+  keeping.save(@history.own_steps(next), next.own)
 }
 
 fn change_to(changed: Design) {
@@ -141,22 +116,19 @@ fn change_to(changed: Design) {
 
 pub fn undo() {
   release()
-  var earlier = copy @desk
-  if @history.undo(edit earlier) { put_out(earlier) }
+  if @history.undo(@desk) is some(earlier) { put_out(earlier) }
 }
 
 pub fn redo() {
   release()
-  var later = copy @desk
-  if @history.redo(edit later) { put_out(later) }
+  if @history.redo(@desk) is some(later) { put_out(later) }
 }
 
 // Another tab has changed the design, and an Undo here would erase that work. The way back from a
 // visit stays, and leads to the design as it now is.
 fn forget_history() {
   keeping.disown()
-  @history.clear()
-  if @visited is not none { @history.record(Desk { own: @saved.value }) }
+  @history = if @visited is none { History([]) } else { History([@saved.value]) }
 }
 
 // The maker keeps her own skill, lead and edge allowance, whatever design she opens.
