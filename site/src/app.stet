@@ -5,6 +5,8 @@ import widgets/toasts
 import widgets/tooltips
 import ./design/surprise
 import ./drafting
+import ./editing
+import ./patterns
 import ./studio
 import ./views/closeup { Closeup }
 import ./views/cutting_panel { Report, SkillPanel }
@@ -42,7 +44,7 @@ view Page() {
       <div class="panel design"><FramePanel/><MotifPanel/></div>
       <div class="panel cutting">
         <SkillPanel/>
-        if studio.pattern is some(pattern) {
+        if patterns.latest is some(pattern) {
           <Report pattern={pattern}/>
           <Closeup pattern={pattern}/>
         }
@@ -79,7 +81,7 @@ view Masthead() {
         <Icon name={icons.redo_2}/>
       </button>
       <Gallery/>
-      <button on.click={studio.open(surprise.design(Random.below(1_000_000_000)))}>
+      <button on.click={editing.open(surprise.design(Random.below(1_000_000_000)))}>
         <Icon name={icons.dices}/>"Surprise me"
       </button>
       <ShareButton/>

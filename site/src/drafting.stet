@@ -4,9 +4,11 @@ import ./cutting/laying { Laying }
 import ./cutting/making
 import ./design/design { max_seams }
 import ./design/own_seam { OwnSeam }
+import ./editing
 import ./focus
 import ./geometry/cut { Course, Cut }
 import ./geometry/point { Point, at, polar }
+import ./patterns
 import ./studio
 
 // The dials move by a millimeter, so with this reach they can get to any corner or line.
@@ -15,7 +17,7 @@ const dials_reach = 0.7
 pub live is_on = focus.part == :new_seam
 
 // It's none until the pattern has caught up with a change of window.
-pub live board: Laying? = if @is_on and studio.pattern is some(pattern) {
+pub live board: Laying? = if @is_on and patterns.latest is some(pattern) {
   making.board_for(studio.design, pattern)
 } else {
   none
@@ -69,12 +71,12 @@ pub fn finish() {
 
 // Makes the seam of the page's that's picked her own, or else a rival of it.
 pub fn keep(rival: read Cut? = none) {
-  (some(:seam(number)), some(pattern)) = (focus.part, studio.pattern) else return
-  if studio.is_current { add(making.kept(pattern, number - 1, rival)) }
+  (some(:seam(number)), some(pattern)) = (focus.part, patterns.latest) else return
+  if patterns.is_current { add(making.kept(pattern, number - 1, rival)) }
 }
 
 fn add(seams: [OwnSeam]) {
-  focus.pick(:own(studio.add_seams(seams) else return refuse(seams.size)))
+  focus.pick(:own(editing.add_seams(seams) else return refuse(seams.size)))
 }
 
 fn refuse(wanted: Int) {

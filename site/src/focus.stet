@@ -5,6 +5,7 @@ import ./cutting/mending { Mend, Rivals }
 import ./cutting/pattern { Piece }
 import ./design/design { Design }
 import ./design/own_seam { OwnSeam }
+import ./patterns
 import ./studio
 
 pub table View | label: Str {
@@ -32,7 +33,7 @@ var choice: (Part, Design)? = none
 pub live part: Part? = match @choice {
   some((:own(_), _)) => @own.map(seam => Part.own(seam.id))
   some((:new_seam, _)) => :new_seam
-  some((part, design)) if design == studio.pattern?.design => part
+  some((part, design)) if design == patterns.latest?.design => part
   else => none
 }
 
@@ -43,13 +44,13 @@ pub live own: OwnSeam? = if @choice is some((:own(id), _)) {
 }
 
 pub live piece: Piece? = if @part is some(:piece(number)) {
-  studio.pattern?.piece(number)
+  patterns.latest?.piece(number)
 } else {
   none
 }
 
 pub live mend: Mend? = if @part is some(:seam(number)) {
-  studio.pattern?.mends.get(number - 1)
+  patterns.latest?.mends.get(number - 1)
 } else {
   none
 }
@@ -63,18 +64,18 @@ pub var eyed_rival: Int? = none
 pub fn eye_rival(place: Int?) { @eyed_rival = place }
 
 task find_rivals {
-  restart on @mend, studio.is_current
+  restart on @mend, patterns.is_current
 
   // A new pattern comes first, and there may be only one worker.
   @rivals = none
   @eyed_rival = none
-  if not studio.is_current { return }
+  if not patterns.is_current { return }
   chosen = @mend else return
   @rivals = await worker.run(() => layout.rivals_of(chosen)) else layout.rivals_of(chosen)
 }
 
 pub fn pick(part: Part) {
-  @choice = studio.pattern.map(pattern => (part, pattern.design))
+  @choice = patterns.latest.map(pattern => (part, pattern.design))
 }
 
 pub fn let_go() { @choice = none }

@@ -9,6 +9,7 @@ import ../design/limits { Limits }
 import ../drafting
 import ../focus
 import ../geometry/svg
+import ../patterns
 import ../printing/marks
 import ../studio
 import ./cartoon { FaultMarks }
@@ -140,7 +141,7 @@ view SeamCloseup(mend: Mend, number: Int, count: Int) {
       "The search stopped at its limit of {max_trials} trial seams, so it may have missed a better way."
     </p>
   }
-  <button disabled={not studio.is_current} on.click={drafting.keep()}>
+  <button disabled={not patterns.is_current} on.click={drafting.keep()}>
     <Icon name={icons.pin}/>"Keep this seam"
   </button>
   if focus.rivals is some(rivals) and not rivals.splits.is_empty() {

@@ -2,7 +2,9 @@
 import icons { Icon }
 import ../cutting/pattern { Pattern }
 import ../design/limits { Lead, Limits, Skill, max_edge_allowance, max_taper }
+import ../editing
 import ../focus
+import ../patterns
 import ../studio
 import ./own_seams { IdleSeams }
 
@@ -16,7 +18,7 @@ pub view SkillPanel() {
       for skill in Skill.all {
         <button
           aria-pressed={@skill == skill}
-          on.click={studio.set_limits(Limits { ..@limits, skill })}
+          on.click={editing.set_limits(Limits { ..@limits, skill })}
         >
           {skill.label}
         </button>
@@ -32,7 +34,7 @@ pub view SkillPanel() {
     <select
       aria-label="Lead"
       value={@limits.lead}
-      on.change={studio.set_limits(Limits { ..@limits, lead: value })}
+      on.change={editing.set_limits(Limits { ..@limits, lead: value })}
     >
       for lead in Lead.all {
         <option value={lead.name}>"{lead.label}, with a gap of {lead.gap} mm"</option>
@@ -42,7 +44,7 @@ pub view SkillPanel() {
       "Edge allowance"
       <select
         value={@limits.edge_allowance}
-        on.change={studio.set_limits(Limits { ..@limits, edge_allowance: value })}
+        on.change={editing.set_limits(Limits { ..@limits, edge_allowance: value })}
       >
         <option value="0">"None"</option>
         for depth in 1..=max_edge_allowance { <option value="{depth}">"{depth} mm"</option> }
@@ -53,7 +55,7 @@ pub view SkillPanel() {
         type="checkbox"
         role="switch"
         checked={@limits.allows_crosscuts}
-        on.change={studio.set_limits(Limits { ..@limits, allows_crosscuts: checked })}
+        on.change={editing.set_limits(Limits { ..@limits, allows_crosscuts: checked })}
       />
       "Crosscut if no line can be carried on"
     </label>
@@ -63,7 +65,7 @@ pub view SkillPanel() {
 pub view Report(pattern: Pattern) {
   live flagged = pattern.flagged()
 
-  <section aria-label="Report" aria-busy={not studio.is_current}>
+  <section aria-label="Report" aria-busy={not patterns.is_current}>
     <p class="verdict" class.failing={not @flagged.is_empty()} role="status">
       <Icon name={if @flagged.is_empty() { icons.circle_check } else { icons.triangle_alert }}/>
       {verdict(pattern.pieces.size, @flagged.size)}

@@ -1,5 +1,6 @@
 // The controls for the window's shape, size and border.
 import ../design/frame { Border, Frame, Outline, Tallness, Width }
+import ../editing
 import ../geometry/arc { flatten }
 import ../geometry/svg
 import ../studio
@@ -23,7 +24,7 @@ pub view FramePanel() {
         scale={Scale { low: 250, high: 900, step: 10 }}
         setting={@frame.width}
         reading="{@frame.width} mm"
-        on.turn={studio.set_frame(Frame { ..@frame, width: Width.of(value) else return })}
+        on.turn={editing.set_frame(Frame { ..@frame, width: Width.of(value) else return })}
       />
       if @frame.outline.has_own_height {
         <Knob
@@ -31,7 +32,7 @@ pub view FramePanel() {
           scale={Scale { low: 80, high: 200, step: 5 }}
           setting={@frame.tallness}
           reading="{@frame.size().y.to_fixed(0)} mm"
-          on.turn={studio.set_frame(Frame { ..@frame, tallness: Tallness.of(value) else return })}
+          on.turn={editing.set_frame(Frame { ..@frame, tallness: Tallness.of(value) else return })}
         />
       }
       <Knob
@@ -39,25 +40,25 @@ pub view FramePanel() {
         scale={Scale { low: no_border, high: 40, step: 5 }}
         setting={max(no_border, @frame.border)}
         reading={if @frame.border == 0 { "None" } else { "{@frame.border} mm" }}
-        on.turn={studio.set_frame(Frame { ..@frame, border: Border.of(value) else 0 })}
+        on.turn={editing.set_frame(Frame { ..@frame, border: Border.of(value) else 0 })}
       />
     </div>
     <div class="glasses">
       <GlassPicker
         label="Ground"
         chosen={@frame.ground}
-        on.pick={studio.set_frame(Frame { ..@frame, ground: value })}
+        on.pick={editing.set_frame(Frame { ..@frame, ground: value })}
       />
       if @frame.border > 0 {
         <GlassPicker
           label="Border"
           chosen={@frame.border_glass}
-          on.pick={studio.set_frame(Frame { ..@frame, border_glass: value })}
+          on.pick={editing.set_frame(Frame { ..@frame, border_glass: value })}
         />
         <GlassPicker
           label="Trim"
           chosen={@frame.border_accent}
-          on.pick={studio.set_frame(Frame { ..@frame, border_accent: value })}
+          on.pick={editing.set_frame(Frame { ..@frame, border_accent: value })}
         />
       }
     </div>
@@ -76,7 +77,7 @@ view OutlineButton(outline: Outline) {
     aria-label={outline.label}
     data-tip={outline.label}
     aria-pressed={studio.design.frame.outline == outline}
-    on.click={studio.set_frame(Frame { ..studio.design.frame, outline })}
+    on.click={editing.set_frame(Frame { ..studio.design.frame, outline })}
   >
     <svg viewBox="-225 -225 450 450" aria-hidden="true">
       <path d={svg.ring(flatten(@sample.edge()))}/>

@@ -3,10 +3,10 @@ import icons { Icon }
 import widgets/dialog
 import ../design/gallery { Example }
 import ../design/patch { Patch }
+import ../editing
 import ../geometry/arc { flatten }
 import ../geometry/point { Bounds }
 import ../geometry/svg
-import ../studio
 
 pub view Gallery() {
   var is_open = false
@@ -25,7 +25,7 @@ pub view Gallery() {
           <button
             class="ghost"
             on.click={
-              studio.open(example.design())
+              editing.open(example.design())
               @is_open = false
             }
           >

@@ -4,6 +4,7 @@ import extra/sortable { Sortable }
 import ../design/design { max_motifs }
 import ../design/dial { Dial, has_dial }
 import ../design/motif { Motif }
+import ../editing
 import ../studio
 import ./glass_picker { GlassPicker }
 import ./knob { Knob, Scale }
@@ -15,7 +16,7 @@ pub view MotifPanel() {
   fn reorder(move: sortable.Move<Int>) {
     var motifs = copy @front_first
     move.apply(edit motifs, motif => motif.id)
-    studio.set_motifs(motifs.reversed())
+    editing.set_motifs(motifs.reversed())
   }
 
   <section aria-label="Flowers and rays">
@@ -36,13 +37,17 @@ pub view MotifPanel() {
       </Sortable>
     }
     <div class="adders">
-      <button class="small" disabled={studio.design.is_full()} on.click={studio.add_motif(:flower)}>
+      <button
+        class="small"
+        disabled={studio.design.is_full()}
+        on.click={editing.add_motif(:flower)}
+      >
         <Icon name={icons.plus}/>"Add flower"
       </button>
       <button
         class="small"
         disabled={studio.design.is_full()}
-        on.click={studio.add_motif(:sunburst)}
+        on.click={editing.add_motif(:sunburst)}
       >
         <Icon name={icons.plus}/>"Add sunburst"
       </button>
@@ -50,15 +55,15 @@ pub view MotifPanel() {
     if studio.design.is_full() {
       <p class="muted">"A window has room for {max_motifs} of these."</p>
     }
-    if studio.motif is some(motif) { <MotifDials key={motif.id} motif={motif}/> }
+    if editing.motif is some(motif) { <MotifDials key={motif.id} motif={motif}/> }
   </section>
 }
 
 view MotifRow(motif: Motif) {
   <button
     class="plain choose"
-    aria-pressed={studio.motif?.id == motif.id}
-    on.click={studio.choose(motif.id)}
+    aria-pressed={editing.motif?.id == motif.id}
+    on.click={editing.choose(motif.id)}
   >
     <Icon
       name={if motif.kind == :flower { icons.flower } else { icons.sun }}
@@ -69,7 +74,7 @@ view MotifRow(motif: Motif) {
   <button
     class="ghost icon small"
     aria-label="Remove {motif.name()}"
-    on.click={studio.remove_motif(motif.id)}
+    on.click={editing.remove_motif(motif.id)}
   >
     <Icon name={icons.x}/>
   </button>
@@ -85,7 +90,7 @@ view MotifDials(motif: Motif) {
         scale={Scale { low: dial.low, high: dial.high }}
         setting={dial.setting(motif)}
         reading={dial.reading(motif, studio.design.frame)}
-        on.turn={studio.set_dial(dial, value)}
+        on.turn={editing.set_dial(dial, value)}
       />
     }
   </div>
@@ -93,20 +98,20 @@ view MotifDials(motif: Motif) {
     <GlassPicker
       label={if @is_flower { "Petals" } else { "Rays" }}
       chosen={motif.glass}
-      on.pick={studio.set_motif(Motif { ..motif, glass: value })}
+      on.pick={editing.set_motif(Motif { ..motif, glass: value })}
     />
     if not @is_flower or motif.rows > 1 {
       <GlassPicker
         label={if @is_flower { "Row 2" } else { "Between" }}
         chosen={motif.accent}
-        on.pick={studio.set_motif(Motif { ..motif, accent: value })}
+        on.pick={editing.set_motif(Motif { ..motif, accent: value })}
       />
     }
     if not @is_flower or motif.heart > 0 {
       <GlassPicker
         label={if @is_flower { "Heart" } else { "Disc" }}
         chosen={motif.center_glass}
-        on.pick={studio.set_motif(Motif { ..motif, center_glass: value })}
+        on.pick={editing.set_motif(Motif { ..motif, center_glass: value })}
       />
     }
   </div>

@@ -7,6 +7,7 @@ import ../design/design { Design }
 import ../design/own_seam { OwnSeam, Surface }
 import ../design/seam_dial { SeamDial }
 import ../drafting
+import ../editing
 import ../focus
 import ../geometry/cut { Course }
 import ../studio
@@ -32,7 +33,7 @@ pub view OwnSeamCloseup(seam: OwnSeam) {
   <SeamDials
     key={seam.id}
     course={anchor.course(seam.pose)}
-    on.turn={studio.set_seam(OwnSeam { ..seam, pose: anchor.pose(value) })}
+    on.turn={editing.set_seam(OwnSeam { ..seam, pose: anchor.pose(value) })}
   />
   <div class="row">
     if anchor.motif is not none {
@@ -41,7 +42,7 @@ pub view OwnSeamCloseup(seam: OwnSeam) {
           type="checkbox"
           role="switch"
           checked={seam.is_repeated}
-          on.change={studio.set_seam(OwnSeam { ..seam, is_repeated: checked })}
+          on.change={editing.set_seam(OwnSeam { ..seam, is_repeated: checked })}
         />
         "Repeat"
       </label>
@@ -49,7 +50,7 @@ pub view OwnSeamCloseup(seam: OwnSeam) {
     <button
       class="small end"
       on.click={
-        studio.remove_seam(seam.id)
+        editing.remove_seam(seam.id)
         focus.let_go()
       }
     >

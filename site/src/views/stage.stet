@@ -1,7 +1,7 @@
 // The middle of the page, which shows the window.
 import widgets/tabs
 import ../focus { View }
-import ../studio
+import ../patterns
 import ./cartoon { Cartoon }
 import ./cut_list { CutList }
 import ./sunlight { Sunlight }
@@ -19,7 +19,7 @@ pub view Stage() {
     class="stage"
     class.pinned={focus.shown is :sunlight | :pattern}
     aria-label="Preview"
-    aria-busy={studio.is_waiting}
+    aria-busy={patterns.is_waiting}
   >
     <tabs.Tabs
       id="views"
@@ -31,14 +31,14 @@ pub view Stage() {
       view label(tab) { {tab.label} }
     </tabs.Tabs>
     <tabs.Panel id="views" class="view">
-      if studio.pattern is some(pattern) {
+      if patterns.latest is some(pattern) {
         match focus.shown {
           :sunlight => <Sunlight pattern={pattern}/>
           :pattern => <Cartoon pattern={pattern}/>
           :templates => <Templates pattern={pattern}/>
           :cut_list => <CutList pattern={pattern}/>
         }
-      } else if studio.has_failed {
+      } else if patterns.has_failed {
         <p class="failure" role="alert">
           "This design's pattern couldn't be made. Turn a dial, press Undo or open an Example."
         </p>
@@ -46,7 +46,7 @@ pub view Stage() {
         <p class="waiting">"Finding the pieces…"</p>
       }
     </tabs.Panel>
-    if studio.pattern is not none and not studio.is_current {
+    if patterns.latest is not none and not patterns.is_current {
       <span class="spinner busy" aria-hidden="true"></span>
     }
   </section>

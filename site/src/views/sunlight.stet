@@ -3,6 +3,7 @@ import ../cutting/pattern { Pattern }
 import ../design/design { patches_of }
 import ../design/motif { Motif }
 import ../design/placing { Handle }
+import ../editing
 import ../geometry/arc { flatten }
 import ../geometry/point { Point, at }
 import ../geometry/svg
@@ -22,7 +23,7 @@ pub view Sunlight(pattern: Pattern) {
   live unit = @bounds.size().length() / 1000.0
 
   fn grab(motif: Motif, handle: Handle, pointer: Point) {
-    studio.choose(motif.id)
+    editing.choose(motif.id)
     studio.hold()
     @grip = Grip { motif_id: motif.id, handle, start: handle.place(motif, @frame), pointer }
   }
@@ -37,7 +38,7 @@ pub view Sunlight(pattern: Pattern) {
     // The picture is drawn as large as fits in its element.
     scale = max(@bounds.size().x / event.width, @bounds.size().y / event.height)
     to = held.start + (at(event.client_x, event.client_y) - held.pointer) * scale
-    studio.set_motif(held.handle.moved(motif, @frame, to))
+    editing.set_motif(held.handle.moved(motif, @frame, to))
   }
 
   <svg
@@ -59,7 +60,7 @@ pub view Sunlight(pattern: Pattern) {
           on.grab={grab(motif, :center, value)}
         />
       }
-      if studio.motif is some(motif) {
+      if editing.motif is some(motif) {
         center = motif.center(@frame)
         if @grip is not none { <path class="sketch" d={sketch(motif)}/> }
         <circle class="ring" cx={center.x} cy={center.y} r={motif.radius(@frame)}/>
@@ -86,7 +87,7 @@ pub view Sunlight(pattern: Pattern) {
         value={edit @time_of_day}
       />
     </label>
-    if studio.motif is not none { <span>"Drag a stud to move or size a motif."</span> }
+    if editing.motif is not none { <span>"Drag a stud to move or size a motif."</span> }
   </footer>
 }
 

@@ -4,12 +4,12 @@ import icons { Icon }
 import ../cutting/pattern { Pattern }
 import ../geometry/point { Bounds }
 import ../geometry/svg
+import ../patterns
 import ../printing/drawing
 import ../printing/inventory { first_template_sheet }
 import ../printing/marks
 import ../printing/packing { sheet_height, sheet_width }
 import ../printing/sheets { Placed, Sheet }
-import ../studio
 import ./cartoon { FaultMarks }
 
 const heading_height = 16
@@ -22,11 +22,11 @@ pub view Templates(pattern: Pattern) {
     <p>
       "{pattern.pieces.size.with_noun("template")} and a map, on {@count} sheets of A4 or Letter. Print at 100%, and check the ruler."
     </p>
-    <button class="primary" disabled={not studio.is_current} on.click={Window.print()}>
+    <button class="primary" disabled={not patterns.is_current} on.click={Window.print()}>
       <Icon name={icons.printer}/>"Print"
     </button>
     <button
-      disabled={not studio.is_current}
+      disabled={not patterns.is_current}
       on.click={Files.download(File([drawing.file_of(pattern)], "window.svg"))}
     >
       <Icon name={icons.download}/>"Full-size SVG"
