@@ -55,7 +55,7 @@ pub live mend: Mend? = if @part is some(:seam(number)) {
   none
 }
 
-// The splits that the chosen one was preferred to. It's none while they're being worked out.
+// The seams that the chosen one was preferred to. It's none while they're being worked out.
 pub var rivals: Rivals? = none
 
 // The rival that the pointer or the focus is on, by its place among them.

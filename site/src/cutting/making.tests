@@ -234,7 +234,7 @@ fn stray_once_kept(pattern: Pattern, place: Int, rival: Cut?) -> F64 {
 fn expect_to_stay(pattern: Pattern) {
   for place, mend in pattern.mends {
     expect stray_once_kept(pattern, place, none) < 0.1
-    for rival in mend.rivals().splits {
+    for rival in mend.rivals().found {
       expect stray_once_kept(pattern, place, rival.seam.cut) < 0.1
     }
   }
@@ -249,7 +249,7 @@ test "in Morning garden, none of them then ends up idle, though some are under a
   set_time_limit(300s)
   pattern = Pattern(Example.morning.design())
   place = each(0..16)
-  for rival in [none] + pattern.mends[place].rivals().splits.map(split => some(split.seam.cut)) {
+  for rival in [none] + pattern.mends[place].rivals().found.map(other => some(other.seam.cut)) {
     design = pattern.design.with_seams(kept(pattern, place, rival)) else panic("there's room")
     expect Pattern(design).idlers().is_empty()
   }

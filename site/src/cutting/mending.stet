@@ -35,32 +35,39 @@ pub spec fn Mend.suits(self, limits: Limits) -> Bool {
 
 pub fn has_crosscut(mends: [Mend]) -> Bool { mends.any(added => added.seam().style == :crosscut) }
 
+// Another seam that could have been made. `lead` counts any seams that are known to follow it.
+pub data Rival { seam: Seam, lead: Int }
+
 // The other seams that would have done, by their lead. If there are too many to find a cure that
 // starts with each, these are the ones that would have helped, with just their own lead.
-pub data Rivals { splits: List<Split>, are_too_many: Bool = false }
+pub data Rivals { found: List<Rival>, are_too_many: Bool = false }
 
 pub fn Mend.rivals(self) -> Rivals {
   // She's never told that a seam with less lead would have worked.
   claim if @is_well_chosen() and not result.are_too_many {
-    every rival in result.splits { rival.lead >= @split.lead }
+    every rival in result.found { rival.lead >= @split.lead }
   }
 
-  if @role == :help { return Rivals { splits: @problem.rivals_of(@split) } }
-  if @role == :crossing { return Rivals { splits: [] } }
+  if @role == :crossing { return Rivals { found: [] } }
+  if @role == :help {
+    splits = @problem.rivals_of(@split)
+    return Rivals { found: splits.map(split => Rival { seam: split.seam, lead: split.lead }) }
+  }
+
   others = cures.rivals(@problem.piece, @problem.ends, @problem.limits, cures.max_rival_trials)
-  splits = if others is some(found) {
+  found = if others is some(all) {
     // The seam has already given way to any shorter rival, unless its cure's review stopped first.
-    found
-      .map(cure => Split { seam: cure.steps[0].seam, lead: cure.lead(), faults_left: 0 })
-      .filter(split => split.lead >= @split.lead)
+    all
+      .map(cure => Rival { seam: cure.steps[0].seam, lead: cure.lead() })
+      .filter(rival => rival.lead >= @split.lead)
   } else {
     continuations(@problem.piece.outline, @problem.ends)
       .filter(seam => seam.works(@problem.piece, @problem.limits))
-      .map(seam => Split { seam, lead: seam.lead, faults_left: 0 })
+      .map(seam => Rival { seam, lead: seam.lead })
   }
 
   Rivals {
-    splits: splits.filter(split => split.seam != @seam()).sorted_by(split => split.lead),
+    found: found.filter(rival => rival.seam != @seam()).sorted_by(rival => rival.lead),
     are_too_many: others is none,
   }
 }
@@ -174,7 +181,7 @@ fn Bench.split(edit self, stuck: Stuck) {
   glass = stuck.glass
   problem = stuck.problem.opened_by(slit_in(stuck.problem.piece.outline, @lays))
   split = problem.solve() else return @keep(glass, problem.piece)
-  @add(Mend { problem, split, role: :help, is_cut_short: problem.gave_up_at is not none })
+  @add(Mend { problem, split, role: :help, is_cut_short: problem.was_cut_short() })
   for part in reverse problem.after(split.seam) { @cure(glass, part) }
 }
 

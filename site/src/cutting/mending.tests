@@ -118,7 +118,7 @@ fn expect_honest_figures(design: Design) {
   mends = Pattern(design).mends
   for i, added in mends {
     rivals = added.rivals()
-    expect rivals.are_too_many or rivals.splits.all(rival => rival.lead >= added.split.lead)
+    expect rivals.are_too_many or rivals.found.all(rival => rival.lead >= added.split.lead)
     if added.role != :cure { continue }
     outline = added.problem.piece.outline
     inside = mends[i..]

@@ -140,7 +140,7 @@ test "a seam's rivals are the other seams that a cure could have started with" {
   star = Motif { kind: :flower, across: 60, count: 4, point: 100, fullness: 0, heart: 0 }
   first = Pattern(Design { ..square, motifs: [star] }).mends[0]
   expect (first.seam().lead, first.split.lead) == (61, 61 + 102 + 102 + 143)
-  expect layout.rivals_of(first).splits.map(rival => rival.lead - first.split.lead)
+  expect layout.rivals_of(first).found.map(rival => rival.lead - first.split.lead)
     == [0, 0, 0, 0, 0, 0, 0, 203, 203, 260, 260]
 }
 

@@ -14,23 +14,35 @@ const max_foreseen_faults = 4
 // A first seam, with the lead that it and those after it add, and the faults that they'd leave.
 pub data Split { seam: Seam, lead: Int, faults_left: Size }
 
+// When a piece, or a part that's split from it, is searched for a cure.
+// - `always`: no search of it has been cut short.
+// - `once_halved`: one was, back when the piece had this many faults. It would only run out again
+//   one seam later, so the next waits until half of those are gone.
+// - `only_to_part`: it's being cured by one helpful seam after another, in place of a search. Only
+//   a ring that has no fault left, and just needs parting, is searched.
+pub type Searching = always | once_halved(faults: Int) | only_to_part
+
 // A piece that's to be split, with the lines that end on it.
 // - `slit`: the last seam only opened a ring, so the next has to part it.
 // - `spare`: how many faults that next seam is let off.
-// - `gave_up_at`: the search for a cure was cut short, back when the piece had this many faults.
 pub data Problem {
   piece: Inspection,
   ends: List<Course>,
   limits: Limits,
   slit: Slit? = none,
   spare: Int = 0,
-  gave_up_at: Int? = none,
+  searching: Searching = :always,
 }
 
-// A search that ran out would only do so again, one seam later.
 fn Problem.is_worth_searching(self) -> Bool {
-  not (@gave_up_at is some(faults) and 2 * @piece.faults.size > faults)
+  match @searching {
+    :always => true
+    :once_halved(faults) => 2 * @piece.faults.size <= faults
+    :only_to_part => @piece.faults.is_empty()
+  }
 }
+
+pub fn Problem.was_cut_short(self) -> Bool { @searching is :once_halved(_) }
 
 fn Problem.search(self) -> Finding {
   if not @is_worth_searching() { return Finding { cure: none, is_cut_short: true } }
@@ -46,7 +58,7 @@ pub fn Problem.cure(self) -> Finding {
 
   // The search may not have got as far as the obvious way.
   limits = Limits { ..@limits, allows_crosscuts: false }
-  obvious = (Problem { ..self, limits, gave_up_at: 0 }).cure_by_splits()
+  obvious = (Problem { ..self, limits, searching: :only_to_part }).cure_by_splits()
   both = [found.cure, obvious].filter_map(cure => cure)
   (Finding { ..found, cure: both.min_by(cure => cure.lead()) }).reviewed(@ends, @limits)
 }
@@ -54,7 +66,10 @@ pub fn Problem.cure(self) -> Finding {
 // The same problem, once a search has found no cure for it.
 pub fn Problem.without_cure(self, found: Finding) -> Problem {
   if not @is_worth_searching() { return self }
-  Problem { ..self, gave_up_at: if found.is_cut_short { @piece.faults.size } else { none } }
+  Problem {
+    ..self,
+    searching: if found.is_cut_short { :once_halved(@piece.faults.size) } else { :always },
+  }
 }
 
 // The cure that comes of making one helpful seam after another, if that gets all the way.

@@ -1,8 +1,8 @@
 // The pattern on paper, which a glazier calls the cartoon.
 import icons { Icon }
 import extra/zoomable { Zoomable }
+import ../cutting/mending { Rival }
 import ../cutting/pattern { Pattern, Piece }
-import ../cutting/splits { Split }
 import ../design/frame { Frame }
 import ../drafting
 import ../focus
@@ -99,7 +99,7 @@ view Strip(frame: Frame, depth: F64, unit: F64) {
 }
 
 view Seams(pattern: Pattern, unit: F64) {
-  live rivals = focus.rivals?.splits else []
+  live rivals = focus.rivals?.found else []
 
   // A click that's right on a line beats one that's only near another. A rival may lie along one of
   // the page's seams, and then the click is for picking that seam.
@@ -137,7 +137,7 @@ view Seams(pattern: Pattern, unit: F64) {
   }
 }
 
-view RivalReaches(rivals: [Split], width: F64) {
+view RivalReaches(rivals: [Rival], width: F64) {
   for i, rival in rivals key i {
     <path
       class="rival-reach"

@@ -144,7 +144,7 @@ view SeamCloseup(mend: Mend, number: Int, count: Int) {
   <button disabled={not patterns.is_current} on.click={drafting.keep()}>
     <Icon name={icons.pin}/>"Keep this seam"
   </button>
-  if focus.rivals is some(rivals) and not rivals.splits.is_empty() {
+  if focus.rivals is some(rivals) and not rivals.found.is_empty() {
     <RivalButtons rivals={rivals}/>
   }
 }
@@ -152,7 +152,7 @@ view SeamCloseup(mend: Mend, number: Int, count: Int) {
 view RivalButtons(rivals: Rivals) {
   <small class="muted" id="rivals">"Or choose a dashed one, here or on the pattern:"</small>
   <div class="rivals" role="group" aria-labelledby="rivals">
-    for i, rival in rivals.splits key i {
+    for i, rival in rivals.found key i {
       <button
         class="ghost small"
         aria-label="Choose rival {i + 1}, of {rival.seam.lead} mm"
@@ -175,19 +175,19 @@ table account(style: Style, is_cut_short: Bool) -> Str {
 }
 
 fn comparison(rivals: Rivals) -> Text {
-  splits = rivals.splits
+  found = rivals.found
   too_many = "There are too many other seams to follow each one up."
-  [shortest, ..] = splits else {
+  [shortest, ..] = found else {
     return if rivals.are_too_many { too_many } else { "No other would have worked as well." }
   }
 
-  (least, most) = (shortest.lead, splits[splits.size - 1].lead)
+  (least, most) = (shortest.lead, found[found.size - 1].lead)
   range = if least == most { "{least} mm" } else { "from {least} to {most} mm" }
   if rivals.are_too_many {
-    return "{too_many} {splits.size} would have helped, shown dashed, taking {range} before any seams that follow."
+    return "{too_many} {found.size} would have helped, shown dashed, taking {range} before any seams that follow."
   }
 
-  have_sequels = splits.any(rival => rival.lead > rival.seam.lead)
+  have_sequels = found.any(rival => rival.lead > rival.seam.lead)
   ending = if have_sequels { " with any seams that follow" } else { "" }
-  "{splits.size.with_noun("other")} would have worked, shown dashed, taking {range}{ending}."
+  "{found.size.with_noun("other")} would have worked, shown dashed, taking {range}{ending}."
 }
