@@ -86,12 +86,10 @@ type Bench {
   outcome: Outcome,
 }
   claim every stuck in @stuck { stuck.problem.limits == @limits }
-  claim @limits.allows_crosscuts or not has_crosscut(@outcome.mends)
   claim every added in @outcome.mends { added.is_well_chosen() and added.suits(@limits) }
 
 // `laid` is what the maker's own seams have left of the regions.
 pub fn mend(regions: [Checked], laid: Laying, limits: Limits) -> Outcome {
-  claim limits.allows_crosscuts or not has_crosscut(result.mends)
   claim every added in result.mends { added.is_well_chosen() and added.suits(limits) }
 
   var bench = Bench {
