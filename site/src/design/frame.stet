@@ -3,7 +3,7 @@ import json { Json }
 import math { pi }
 import ../geometry/arc { Arc, around, flatten, line }
 import ../geometry/inset
-import ../geometry/point { Point, at }
+import ../geometry/point { Bounds, Point, at }
 import ../geometry/shape { Ring, Shape }
 import ./glass { Glass }
 import ./patch { Patch }
@@ -47,6 +47,11 @@ pub fn Frame.size(self) -> Point {
     :fanlight => at(width, width / 2.0)
     else => at(width, width * F64(@tallness) / 100.0)
   }
+}
+
+pub fn Frame.bounds(self) -> Bounds {
+  half = @size() / 2.0
+  Bounds { low: -half, high: half }
 }
 
 pub fn Frame.edge(self) -> List<Arc> { @outline.arcs(@size(), 0.0) }

@@ -1,12 +1,10 @@
 // The whole pattern as an SVG file at full size, to lay the pieces out on or to send to a cutter.
 import markup
 import ../cutting/pattern { Pattern, Piece }
-import ../geometry/point { Bounds }
 import ../geometry/svg
 
 pub fn file_of(pattern: Pattern) -> Text {
-  half = pattern.design.frame.size() / 2.0
-  paper = (Bounds { low: -half, high: half }).grown(10.0)
+  paper = pattern.design.frame.bounds().grown(10.0)
   drawing: Html = """
     <svg xmlns="http://www.w3.org/2000/svg" width="{paper.size().x}mm" height="{paper.size().y}mm" viewBox="{svg.view_box(paper)}">
     <g id="lead" fill="none" stroke="#999" stroke-width="0.2">{pattern.pieces.map(lead_line)}</g>

@@ -6,8 +6,8 @@ path { stroke-linejoin: round; stroke-linecap: round }
 .piece { fill: color-mix(in srgb, var(--glass) 24%, white); stroke: var(--ink); cursor: pointer }
 .piece:hover { fill: color-mix(in srgb, var(--glass) 45%, white) }
 .piece.flagged { fill: #f0483e }
-.seam, .seam-reach, .rival-reach, .eyed, .halo, .picked, .rival, path.sliver, g.fault { fill: none }
-.picked, .rival, .eyed, .in-hand, .split, .spot, path.strip, path.sliver, g.fault, text { pointer-events: none }
+.seam, .seam-reach, .rival-reach, .eyed, .halo, .picked, .rival, path.sliver { fill: none }
+.picked, .rival, .eyed, .in-hand, .split, .spot, path.strip, path.sliver { pointer-events: none }
 .seam-reach, .rival-reach { stroke: transparent; cursor: pointer }
 .seam-reach:hover { stroke: #1467e033 }
 .seam { cursor: pointer }
@@ -22,7 +22,7 @@ path.sliver { stroke: #8a7a6a; stroke-dasharray: 0.1 2.5 }
 .picked { stroke: #f08c00 }
 .split { fill: #ffc94055 }
 .rival { stroke: #a3480b; stroke-dasharray: 4 4 }
-text { fill: var(--ink); font-weight: 600; text-anchor: middle; dominant-baseline: central }
+.cartoon :global(text) { fill: var(--ink); pointer-events: none }
 
 footer { display: flex; align-items: center; justify-content: space-between; gap: 1rem; padding: 0.6rem 1rem }
 footer button { flex: none }

@@ -2,26 +2,21 @@
 import icons { Icon }
 import extra/zoomable { Zoomable }
 import ../cutting/mending { Rival }
-import ../cutting/pattern { Pattern, Piece }
+import ../cutting/pattern { Pattern }
 import ../design/frame { Frame }
 import ../drafting
 import ../focus
 import ../geometry/arc { flatten }
 import ../geometry/cut { Course }
-import ../geometry/point { Bounds }
 import ../geometry/svg
-import ../printing/marks { Mark }
 import ../studio
 import ./drawing_board { DrawingBoard }
+import ./markings { NumbersAndRings, unit_of }
 
 pub view Cartoon(pattern: Pattern) {
-  live half = pattern.design.frame.size() / 2.0
-
-  // Numbers and marks are sized in this unit, so that they look alike on any window.
-  live unit = max(@half.x, @half.y) / 300.0
-  live number_height = 13.0 * @unit
+  live unit = unit_of(pattern.design.frame)
   live allowance = pattern.design.limits.edge_allowance
-  live paper = (Bounds { low: -@half, high: @half }).grown(16.0 * @unit)
+  live paper = pattern.design.frame.bounds().grown(16.0 * @unit)
 
   <div class="table">
     <Zoomable label="The pattern" fills>
@@ -54,8 +49,7 @@ pub view Cartoon(pattern: Pattern) {
         if focus.piece is some(piece) {
           <path class="picked" d={svg.shape(piece.outline)} stroke-width={4.0 * @unit}/>
         }
-        <FaultMarks rings={marks.in_window(pattern, 9.0 * @unit, largest: @number_height)}/>
-        for piece in pattern.pieces { <Number piece={piece} largest={@number_height}/> }
+        <NumbersAndRings pattern={pattern} number_height={13.0} ring_radius={9.0}/>
         if drafting.is_on { <DrawingBoard paper={@paper} unit={@unit}/> }
       </svg>
     </Zoomable>
@@ -181,19 +175,4 @@ pub view Spot(course: Course, unit: F64) {
     <path d="M8 -5L16 0L8 5Z"/>
     <circle r="4.5"/>
   </g>
-}
-
-view Number(piece: Piece, largest: F64) {
-  <text x={piece.middle.x} y={piece.middle.y} font-size={piece.number_height(largest)}>
-    "{piece.number}"
-  </text>
-}
-
-pub view FaultMarks(rings: [Mark]) {
-  for i, mark in rings key i {
-    <g class="fault" transform="translate({mark.middle.x} {mark.middle.y}) scale({mark.radius})">
-      <circle r="1" stroke="white" stroke-width="0.42"/>
-      <circle r="1" stroke="#d81e1e" stroke-width="0.24"/>
-    </g>
-  }
 }

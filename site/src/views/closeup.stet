@@ -12,7 +12,7 @@ import ../geometry/svg
 import ../patterns
 import ../printing/marks
 import ../studio
-import ./cartoon { FaultMarks }
+import ./markings { FaultMarks }
 import ./own_seams { NewSeamCloseup, OwnSeamCloseup }
 
 table advice(flaw: Flaw) -> Str {

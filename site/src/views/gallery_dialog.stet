@@ -5,7 +5,6 @@ import ../design/gallery { Example }
 import ../design/patch { Patch }
 import ../editing
 import ../geometry/arc { flatten }
-import ../geometry/point { Bounds }
 import ../geometry/svg
 
 pub view Gallery() {
@@ -41,12 +40,11 @@ pub view Gallery() {
 // The design as it's drawn, before any seams, which is quick.
 view Thumbnail(example: Example) {
   live design = example.design()
-  live half = @design.frame.size() / 2.0
   live field = svg.ring(flatten(@design.frame.field()))
 
   <svg
     class="thumbnail"
-    viewBox={svg.view_box((Bounds { low: -@half, high: @half }).grown(6.0))}
+    viewBox={svg.view_box(@design.frame.bounds().grown(6.0))}
     aria-hidden="true"
   >
     <clipPath id="field-{Int(example)}"><path d={@field}/></clipPath>

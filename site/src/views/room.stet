@@ -7,7 +7,7 @@ import ../geometry/arc { flatten }
 import ../geometry/point { Bounds, Point, at }
 import ../geometry/svg
 import ../printing/marks
-import ./cartoon { FaultMarks }
+import ./markings { FaultMarks }
 
 // The light falls on each piece in one of these ways, so that no two neighbors look quite alike.
 const highlights = [at(0.3, 0.25), at(0.7, 0.45), at(0.45, 0.75)]

@@ -2,15 +2,13 @@
 import browser
 import icons { Icon }
 import ../cutting/pattern { Pattern }
-import ../geometry/point { Bounds }
 import ../geometry/svg
 import ../patterns
 import ../printing/drawing
 import ../printing/inventory { first_template_sheet }
-import ../printing/marks
 import ../printing/packing { sheet_height, sheet_width }
 import ../printing/sheets { Placed, Sheet }
-import ./cartoon { FaultMarks }
+import ./markings { NumbersAndRings, unit_of }
 
 const heading_height = 16
 
@@ -71,35 +69,19 @@ view Paper(number: Int, count: Int, title: Str, children: view()) {
 }
 
 view WindowMap(pattern: Pattern) {
-  live half = pattern.design.frame.size() / 2.0
-  live unit = max(@half.x, @half.y) / 300.0
-  live number_height = 12.0 * @unit
+  live frame = pattern.design.frame
 
-  <svg
-    viewBox={svg.view_box((Bounds { low: -@half, high: @half }).grown(4.0))}
-    width={sheet_width}
-    height={sheet_height}
-  >
+  <svg viewBox={svg.view_box(@frame.bounds().grown(4.0))} width={sheet_width} height={sheet_height}>
     for piece in pattern.pieces {
       <path
         class="glass"
         class.flagged={piece.is_flagged()}
         d={svg.shape(piece.outline)}
         style.--glass={piece.glass.color}
-        stroke-width={@unit}
+        stroke-width={unit_of(@frame)}
       />
     }
-    <FaultMarks rings={marks.in_window(pattern, 7.0 * @unit, largest: @number_height)}/>
-    for piece in pattern.pieces {
-      <text
-        class="label"
-        x={piece.middle.x}
-        y={piece.middle.y}
-        font-size={piece.number_height(@number_height)}
-      >
-        "{piece.number}"
-      </text>
-    }
+    <NumbersAndRings pattern={pattern} number_height={12.0} ring_radius={7.0}/>
   </svg>
 }
 
