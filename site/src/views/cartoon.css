@@ -7,7 +7,7 @@ path { stroke-linejoin: round; stroke-linecap: round }
 .piece:hover { fill: color-mix(in srgb, var(--glass) 45%, white) }
 .piece.flagged { fill: #f0483e }
 .seam, .seam-reach, .rival-reach, .eyed, .halo, .picked, .rival, path.sliver { fill: none }
-.picked, .rival, .eyed, .in-hand, .split, .spot, path.strip, path.sliver { pointer-events: none }
+.picked, .rival, .eyed, .in-hand, .split, path.strip, path.sliver { pointer-events: none }
 .seam-reach, .rival-reach { stroke: transparent; cursor: pointer }
 .seam-reach:hover { stroke: #1467e033 }
 .seam { cursor: pointer }
@@ -16,7 +16,6 @@ path { stroke-linejoin: round; stroke-linecap: round }
 .crosscut { stroke: #0b9460; color: #1fbd82 }
 .own { stroke: #a21caf; color: #e26bee }
 .halo { stroke: #e26bee73 }
-.spot { fill: white; stroke: #a21caf; stroke-width: 2 }
 path.strip { fill: #5b636ba6; stroke: var(--ink) }
 path.sliver { stroke: #8a7a6a; stroke-dasharray: 0.1 2.5 }
 .picked { stroke: #f08c00 }

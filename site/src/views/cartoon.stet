@@ -7,11 +7,11 @@ import ../design/frame { Frame }
 import ../drafting
 import ../focus
 import ../geometry/arc { flatten }
-import ../geometry/cut { Course }
 import ../geometry/svg
 import ../studio
 import ./drawing_board { DrawingBoard }
 import ./markings { NumbersAndRings, unit_of }
+import ./spot { Spot }
 
 pub view Cartoon(pattern: Pattern) {
   live unit = unit_of(pattern.design.frame)
@@ -163,16 +163,4 @@ view OwnSeams(pattern: Pattern, unit: F64) {
       <Spot course={stroke.course} unit={if i == 0 { unit } else { 0.6 * unit }}/>
     }
   }
-}
-
-pub view Spot(course: Course, unit: F64) {
-  live degrees = course.heading.angle().to_degrees()
-
-  <g
-    class="spot"
-    transform="translate({course.from.x} {course.from.y}) rotate({@degrees}) scale({unit})"
-  >
-    <path d="M8 -5L16 0L8 5Z"/>
-    <circle r="4.5"/>
-  </g>
 }

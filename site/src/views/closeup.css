@@ -1,5 +1,3 @@
-header { display: flex; align-items: center }
-h2 { flex: 1 }
 svg[role="img"] { width: 100%; height: 8.5rem; border-radius: 6px; background: var(--paper) }
 .lead-line { fill: var(--ink) }
 .flaw b { color: #ff8f86 }

@@ -12,6 +12,7 @@ import ../geometry/svg
 import ../patterns
 import ../printing/marks
 import ../studio
+import ./closeup_heading { Heading, Stepper }
 import ./markings { FaultMarks }
 import ./own_seams { NewSeamCloseup, OwnSeamCloseup }
 
@@ -56,29 +57,6 @@ pub view Closeup(pattern: Pattern) {
       }
     }
   </section>
-}
-
-pub view Heading(title: Str, children: view()) {
-  <header>
-    <h2>{title}</h2>
-    children()
-    <button class="ghost icon small" aria-label="Close" on.click={focus.let_go()}>
-      <Icon name={icons.x}/>
-    </button>
-  </header>
-}
-
-pub view Stepper(number: Int, count: Int, on.step: Int) {
-  <button
-    class="ghost icon small"
-    aria-label="Previous seam"
-    on.click={on.step((number - 2).floor_mod(count) + 1)}
-  >
-    <Icon name={icons.chevron_left}/>
-  </button>
-  <button class="ghost icon small" aria-label="Next seam" on.click={on.step(number % count + 1)}>
-    <Icon name={icons.chevron_right}/>
-  </button>
 }
 
 view PieceCloseup(piece: Piece, limits: Limits) {

@@ -2,7 +2,7 @@
 import ../drafting
 import ../geometry/point { Bounds, Point, at }
 import ../geometry/svg
-import ./cartoon { Spot }
+import ./spot { Spot }
 
 // A press snaps to a line that's this many pixels away, and a shorter drag than this is only a
 // click.

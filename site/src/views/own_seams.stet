@@ -11,7 +11,7 @@ import ../editing
 import ../focus
 import ../geometry/cut { Course }
 import ../studio
-import ./closeup { Heading, Stepper }
+import ./closeup_heading { Heading, Stepper }
 import ./knob { Knob, Scale }
 
 pub view OwnSeamCloseup(seam: OwnSeam) {

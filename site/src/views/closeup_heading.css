@@ -1,0 +1,2 @@
+header { display: flex; align-items: center }
+h2 { flex: 1 }
