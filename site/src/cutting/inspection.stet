@@ -4,7 +4,7 @@ import ../geometry/inset
 import ../geometry/point { Point }
 import ../geometry/shape { Shape, edge_of }
 import ../geometry/turning { Corner, along_arcs, corners_of }
-import ./stretches { Step, Stretch, breaks_round, shortest_round, stays_within }
+import ./stretches { Millidegrees, Stretch, breaks_round, shortest_round, stays_within }
 
 pub table Flaw | label: Str           | is_of_width: Bool {
   no_glass     | "No glass left"      | true
@@ -163,11 +163,11 @@ fn spaced_out(faults: [Fault]) -> List<Fault> {
   kept
 }
 
-fn inward_turns(corners: [Corner]) -> List<Step> { along_arcs(corners).map(millidegrees) }
+fn inward_turns(corners: [Corner]) -> List<Millidegrees> { along_arcs(corners).map(millidegrees) }
 
 // Each corner's inward turn, and then, to take away from it, the turn that the next edge's length
 // would allow at the least radius.
-fn turns_beyond_radius(corners: [Corner], skill: Skill) -> List<Step> {
+fn turns_beyond_radius(corners: [Corner], skill: Skill) -> List<Millidegrees> {
   allowance = 1.0 / F64(skill.min_radius)
   turns = along_arcs(corners, allowance)
   List.filled_by(2 * corners.size, step => {
@@ -177,6 +177,6 @@ fn turns_beyond_radius(corners: [Corner], skill: Skill) -> List<Step> {
   })
 }
 
-fn millidegrees(radians: F64) -> Step {
+fn millidegrees(radians: F64) -> Millidegrees {
   (radians.to_degrees() * 1000.0).round().to_int_clamped(-1_000_000_000, 1_000_000_000)
 }

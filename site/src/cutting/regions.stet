@@ -4,7 +4,7 @@ import ../design/glass { Glass }
 import ../design/own_seam { Surface }
 import ../design/patch { Patch }
 import ../geometry/arc { line }
-import ../geometry/mesh { Edge, corners_of }
+import ../geometry/mesh { Edge, points_of }
 import ../geometry/point { Bounds, Point, bounds_of }
 import ../geometry/shape { Ring, Shape, area_of, edges_of, encloses, simplified }
 
@@ -14,7 +14,7 @@ pub data Region { rings: List<List<Edge>>, glass: Glass, surface: Surface = :gro
 
 pub fn Region.edges(self) -> List<Edge> { @rings.flatten() }
 
-pub fn Region.shape(self) -> Shape { tidied(@rings.map(ring => corners_of(ring)), 0.03) }
+pub fn Region.shape(self) -> Shape { tidied(@rings.map(ring => points_of(ring)), 0.03) }
 
 fn tidied(rings: [Ring], tolerance: F64) -> Shape {
   kept = rings.map(ring => simplified(ring, tolerance))
@@ -33,7 +33,7 @@ pub fn of(design: Design) -> List<Region> {
   patches.append(design.frame.border_tiles())
   surfaces.grow_by(patches.size - first_tile, :border)
   outlines = mesh.of(patches.map(patch => patch.outline))
-  rings = outlines.map(edges => corners_of(edges))
+  rings = outlines.map(edges => points_of(edges))
   stack = Stack { rings, bounds: rings.map(ring => bounds_of(ring)), first_tile }
 
   var regions = List<Region>()
@@ -83,7 +83,7 @@ pub fn parts_within(shape: Shape, fence: Ring) -> List<Shape> {
   outlines = mesh.of(
     ([fence] + shape.rings).map(ring => edges_of(ring).map(edge => line(edge.from, edge.to)))
   )
-  rings = outlines.map(edges => corners_of(edges))
+  rings = outlines.map(edges => points_of(edges))
   snapped = Shape { rings: rings[1..].list() }
   var kept = List<Edge>(), seen = Set<(Int, Int)>()
   for edge in outlines.flatten().flat_map(edge => [edge, edge.reversed()]) {
@@ -113,7 +113,7 @@ fn sorted_out(edges: [Edge]) -> List<List<List<Edge>>> {
   rims = rings.filter(ring => area(ring) > 0.0).sorted_by(ring => area(ring))
   var parts: List<List<List<Edge>>> = rims.map(rim => [rim])
   for hole in rings.filter(ring => area(ring) < 0.0) {
-    owner = rims.find_where(rim => encloses(corners_of(rim), hole[0].just_right()))
+    owner = rims.find_where(rim => encloses(points_of(rim), hole[0].just_right()))
       else panic("a hole is outside every rim")
     parts[owner].push(hole)
   }
@@ -121,4 +121,4 @@ fn sorted_out(edges: [Edge]) -> List<List<List<Edge>>> {
   parts
 }
 
-fn area(ring: [Edge]) -> F64 { area_of(corners_of(ring)) }
+fn area(ring: [Edge]) -> F64 { area_of(points_of(ring)) }

@@ -1,13 +1,13 @@
 // Finds the stretches of an outline that turn inward too far. An outline is given as steps, each of
 // which is how far it turns inward there.
 
-pub type Step = Int where -1_000_000_000 <= it <= 1_000_000_000
+pub type Millidegrees = Int where -1_000_000_000 <= it <= 1_000_000_000
 
-spec fn turn(steps: [Step], from: Int, to: Int) -> Int { steps[from..to].sum() }
+spec fn turn(steps: [Millidegrees], from: Int, to: Int) -> Int { steps[from..to].sum() }
 
 // No stretch turns further than the limit, not even one that runs on past the last step to the
 // first.
-pub spec fn stays_within(steps: [Step], limit: Int) -> Bool {
+pub spec fn stays_within(steps: [Millidegrees], limit: Int) -> Bool {
   twice_round = steps + steps
   every to in 0..=twice_round.size {
     every from in 0..to { turn(twice_round, from, to) <= limit }
@@ -15,7 +15,7 @@ pub spec fn stays_within(steps: [Step], limit: Int) -> Bool {
 }
 
 // The steps at which an outline would have to be broken, to keep every stretch within the limit.
-pub fn breaks_round(steps: [Step], limit: Step) -> List<Int> {
+pub fn breaks_round(steps: [Millidegrees], limit: Millidegrees) -> List<Int> {
   require limit >= 0
   claim result.is_empty() == stays_within(steps, limit)
 
@@ -30,12 +30,12 @@ pub fn breaks_round(steps: [Step], limit: Step) -> List<Int> {
 }
 
 // Some stretch that ends with this step turns too far.
-spec fn overturns_at(steps: [Step], at: Int, limit: Int) -> Bool {
+spec fn overturns_at(steps: [Millidegrees], at: Int, limit: Int) -> Bool {
   0 <= at < steps.size and any from in 0..=at { turn(steps, from, at + 1) > limit }
 }
 
 // A stretch that turns too far in the first lap does so again in the second.
-proof fn comes_round_again(steps: [Step], at: Int, limit: Int) {
+proof fn comes_round_again(steps: [Millidegrees], at: Int, limit: Int) {
   require at < steps.size and overturns_at(steps + steps, at, limit)
   claim any from in steps.size..=at + steps.size {
     turn(steps + steps, from, at + steps.size + 1) > limit
@@ -46,7 +46,7 @@ proof fn comes_round_again(steps: [Step], at: Int, limit: Int) {
   }
 }
 
-fn breaks_along(steps: [Step], limit: Step) -> List<Int> {
+fn breaks_along(steps: [Millidegrees], limit: Millidegrees) -> List<Int> {
   require limit >= 0
 
   // Each stretch that turns too far has a break in it, and each break ends such a stretch.
@@ -82,7 +82,7 @@ fn breaks_along(steps: [Step], limit: Step) -> List<Int> {
 pub data Stretch { first: Int, last: Int }
 
 // Each stretch that turns further than the limit and has no shorter one inside it, in order.
-pub fn shortest_round(steps: [Step], limit: Step) -> List<Stretch> {
+pub fn shortest_round(steps: [Millidegrees], limit: Millidegrees) -> List<Stretch> {
   var found = List<Stretch>()
   for first in 0..steps.size {
     var run = 0

@@ -149,4 +149,4 @@ pub fn rings_of(edges: [Edge]) -> List<List<Edge>> {
   rings
 }
 
-pub fn corners_of(ring: [Edge]) -> List<Point> { ring.map(edge => edge.from) }
+pub fn points_of(ring: [Edge]) -> List<Point> { ring.map(edge => edge.from) }

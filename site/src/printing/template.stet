@@ -16,7 +16,8 @@ const label_room = 14.0
 const largest_number = 8.0
 const mark_radius = 2.6
 
-pub type Extent = Int where 1 <= it <= 10_000
+// In whole millimeters.
+pub type BoxSide = Int where 1 <= it <= 10_000
 
 // The shape is never mirrored or scaled. It lies in a box of `width` by `height`, from (0, 0).
 pub data Template {
@@ -29,8 +30,8 @@ pub data Template {
   middle: Point,
   number_height: F64,
   up: Point,  // The direction that's up in the window, for glass that has a grain.
-  width: Extent,
-  height: Extent,
+  width: BoxSide,
+  height: BoxSide,
 }
 
 pub fn of(piece: Piece) -> Template {
