@@ -4,12 +4,14 @@ import ../design/own_seam { Anchor, OwnSeam, Surface }
 import ../geometry/cut { Course, Cut }
 import ../geometry/point { Point, at }
 import ../geometry/shape { distance_to }
+import ../geometry/tidying { cut_tolerance }
 import ./areas { areas_at }
 import ./laying { Laying }
 import ./pattern { Pattern }
 
-// Outlines are tidied as they're cut, which can leave a seam's end this far off the seam it's on.
-const on_seam = 0.03
+// Each cut tidies its parts, which may shift an earlier seam's edge. This is how far that can leave
+// a seam's end off the seam that it's on, allowing for a few such shifts.
+const on_seam = 2.5 * cut_tolerance
 
 // The glass that her next seam would be laid on. The pattern needn't have caught up with her
 // seams, but it has to be of this window.

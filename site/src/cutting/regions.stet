@@ -6,7 +6,8 @@ import ../design/patch { Patch }
 import ../geometry/arc { line }
 import ../geometry/mesh { Edge, points_of }
 import ../geometry/point { Bounds, Point, bounds_of }
-import ../geometry/shape { Ring, Shape, area_of, edges_of, encloses, simplified }
+import ../geometry/shape { Ring, Shape, area_of, edges_of, encloses }
+import ../geometry/tidying { region_tolerance, simplified, trim_tolerance }
 
 // One connected area of one patch. Its rim is its first ring. Two regions that touch have the very
 // same edges there, in opposite directions.
@@ -14,7 +15,9 @@ pub data Region { rings: List<List<Edge>>, glass: Glass, surface: Surface = :gro
 
 pub fn Region.edges(self) -> List<Edge> { @rings.flatten() }
 
-pub fn Region.shape(self) -> Shape { tidied(@rings.map(ring => points_of(ring)), 0.03) }
+pub fn Region.shape(self) -> Shape {
+  tidied(@rings.map(ring => points_of(ring)), region_tolerance)
+}
 
 fn tidied(rings: [Ring], tolerance: F64) -> Shape {
   kept = rings.map(ring => simplified(ring, tolerance))
@@ -99,7 +102,7 @@ pub fn parts_within(shape: Shape, fence: Ring) -> List<Shape> {
     .map(
       part => part.map(ring => ring.map(edge => exact.get(mesh.key_of(edge.from)) else edge.from))
     )
-    .map(part => tidied(part, 0.006))
+    .map(part => tidied(part, trim_tolerance))
     .into_filtered(part => not part.rings.is_empty())
 }
 

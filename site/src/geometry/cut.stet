@@ -2,7 +2,8 @@
 import math { pi, tau }
 import ./arc { Arc }
 import ./point { Bounds, Point, Segment, bounds_of }
-import ./shape { Ring, Shape, area_of, edge_of, edges_of, encloses, length_of, simplified, turn_at }
+import ./shape { Ring, Shape, area_of, edge_of, edges_of, encloses, length_of, turn_at }
+import ./tidying { cut_tolerance, simplified }
 
 // A point this near an edge is on it. Outlines only follow their arcs to within about as much.
 pub const touching = 0.08
@@ -186,7 +187,7 @@ pub fn Cut.parts(self, shape: Shape) -> List<Shape> {
     if r != @start.ring and r != @end.ring { rings.push(ring) }
   }
 
-  assembled(rings.map(ring => simplified(ring, 0.012, keeps_slits: true)))
+  assembled(rings.map(ring => simplified(ring, cut_tolerance, keeps_slits: true)))
 }
 
 // The two sides of a cut that comes back to its start. The ring that it touches joins one of them.

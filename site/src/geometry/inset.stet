@@ -4,7 +4,8 @@
 // out. What's left is the new outline, still in order.
 import math { pi }
 import ./point { Bounds, Point, Segment, bounds_of }
-import ./shape { Shape, edge_of, simplified }
+import ./shape { Shape, edge_of }
+import ./tidying { cut_tolerance, simplified }
 
 // An inward corner is rounded in steps of this angle.
 const corner_step = pi / 18.0
@@ -46,7 +47,7 @@ fn joined(rings: [Parts], distance: F64) -> Inset {
 
   var inset = Inset { shape: Shape { rings: [] }, pinches: [] }
   for parts in rings {
-    outline = simplified(parts.flat_map(part => [part.from, part.to]), 0.012)
+    outline = simplified(parts.flat_map(part => [part.from, part.to]), cut_tolerance)
     if not outline.is_empty() { inset.shape.rings.push(outline) }
     for i, part in parts {
       inset.note_gap(part.to, parts[(i + 1) % parts.size].from, distance)

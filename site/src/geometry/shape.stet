@@ -5,8 +5,8 @@ import ./point { Point, Segment, Bounds, bounds_of }
 // runs clockwise and a hole runs the other way.
 pub type Ring = List<Point>
 
-// The first ring is the rim, and any others are holes. Only an inset that has fallen into lobes has
-// several rims, in any order.
+// The first ring is the rim, and any others are holes. But an inset or a trimmed outline may have
+// fallen into lobes, and then has a rim for each, in any order.
 pub data Shape { rings: List<Ring> }
 
 pub fn edge_of(ring: [Point], index: Int) -> Segment {
@@ -55,39 +55,6 @@ pub fn encloses(ring: [Point], point: Point) -> Bool {
   }
 
   is_inside
-}
-
-// Leaves out each corner that's within `tolerance` of the line between its neighbors. A tiny edge
-// may point anywhere, and would look like a notch.
-//
-// With `keeps_slits`, an edge isn't moved where the ring touches itself. The two sides of a slit
-// would then overlap, and a cut that came to one of them could be joined to the other.
-pub fn simplified(ring: [Point], tolerance: F64, keeps_slits: Bool = false) -> Ring {
-  var kept = List<Point>()
-  for i, point in ring {
-    before = kept.last() else ring[ring.size - 1]
-    after = if i + 1 < ring.size { ring[i + 1] } else { kept.first() else point }
-    shift = (Segment { from: before, to: after }).distance(point)
-    is_needed = shift > tolerance
-      or (keeps_slits
-        and shift > rounding
-        and (is_touched([before, point, after], kept)
-          or is_touched([before, point, after], ring[i + 1..])))
-    if is_needed { kept.push(point) }
-  }
-
-  if kept.size < 3 { [] } else { kept }
-}
-
-// Points that are this near differ only by rounding.
-const rounding = 1e-6
-
-// Whether one of these corners is on a path, and not at either end.
-fn is_touched(path: [Point], corners: [Point]) -> Bool {
-  corners.any(corner => {
-    distance_to(path, corner) <= rounding
-      and min(corner.distance(path[0]), corner.distance(path[path.size - 1])) > rounding
-  })
 }
 
 pub fn Shape.points(self) -> List<Point> { @rings.flatten() }
