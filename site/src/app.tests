@@ -2,7 +2,7 @@ import test_tabs { BrowserTab, css, role, wait }
 import ./cutting/pattern { Pattern }
 import ./design/gallery { Example }
 import ./design/glass { Glass }
-import ./fixtures/steps { clear_motifs, motif_names, opened, reading, turn }
+import ./fixtures/steps { clear_motifs, motif_names, opened, reading, summary, turn }
 
 with test_tabs
 
@@ -114,4 +114,33 @@ test "nothing that's pressed at random breaks the page" {
   tab.run_random_steps(60)
   wait(1s)
   expect tab.count(css(".verdict")) == 1
+}
+
+test "the example in README.md runs as it's shown" {
+  set_time_limit(180s)
+  tab = opened()
+  expect summary(tab) == "All 88 pieces pass" and motif_names(tab).size == 4
+  clear_motifs(tab)
+  tab.click("Round")
+  turn(tab, "Width", 450)
+  expect reading(tab, "Border") == "25 mm" and summary(tab) == "All 13 pieces pass"
+  tab.click("Add sunburst")
+  turn(tab, "Reach", 25)
+  expect summary(tab) == "All 29 pieces pass" and tab.texts(css(".totals dd"))[0] == "4"
+  tab.click("Beginner")
+  wait(1s)
+  expect summary(tab) == "All 31 pieces pass"
+  expect tab.texts(css(".totals dd")) == ["6", "0", "0.49 m", "5.37 m"]
+  tab.click("Why these seams?")
+  wait(1s)
+  expect tab.count(css(".seam.continuation")) == 6
+  expect tab.texts(css(".closeup p"))[1]
+    .starts_with("This seam carries a line on across it, with 82 mm of lead.")
+  tab.click("Cut list")
+  stock = tab.texts(css(".stock li"))
+  expect stock.size == 6 and stock.has("Sky 6 pieces, 795 cm²")
+  tab.click("Templates")
+  expect tab.texts(css(".actions p"))[0]
+    .starts_with("31 templates and a map, on 10 sheets of A4 or Letter.")
+  expect tab.count(css(".sheet .note", text: "50 mm")) == 10 and not tab.is_disabled("Print")
 }
